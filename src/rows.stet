@@ -1,0 +1,15 @@
+// The rows that the server saves. A form shows the message that follows each `where`.
+
+pub type UserName = Text
+  where not it.is_blank() and it.char_count() <= 100, "Enter a name of up to 100 characters."
+
+pub type Title = Text
+  where not it.is_blank() and it.char_count() <= 100, "Enter a few words, up to 100 characters."
+
+pub type Note = Text where it.char_count() <= 1_000, "Keep this to 1,000 characters."
+
+// The address is in lower case, and its owner has shown that it's theirs.
+pub data Person { name: UserName, email: Text }
+
+// `if_missed` is what the traveler wants her friends to do when she misses a check-in.
+pub data Trip { title: Title, if_missed: Note }
