@@ -3,24 +3,94 @@
 import calls
 import server/backend { User }
 import server/private_rows
-import ./rows { Trip }
+import ./rows { Person, Trip }
 import ./state { State }
 
 // Someone who may see a trip. Only `viewer` makes one.
-pub check Viewer { pub readonly user_id: Text, pub readonly trip_id: Text, pub readonly trip: Trip }
+pub check Viewer {
+  pub readonly user_id: Text,
+  pub readonly traveler_id: Text,
+  pub readonly trip_id: Text,
+  pub readonly trip: Trip,
+}
+
+pub fn Viewer.is_traveler(self) -> Bool { @user_id == @traveler_id }
 
 const no_such_trip = "That trip has been deleted, or it isn't shared with you."
 
 // A stranger gets the same answer whether or not the trip exists.
 pub fn viewer(db: State, user: User, trip_id: Str) -> Viewer {
-  claim succeeds == db.is_traveler(trip_id, user.id)
+  claim succeeds
+    == (db.trips.get(trip_id) is some(saved)
+      and (saved.owner == user.id or db.friends.has((trip_id, user.id))))
 
   stored = db.trips.get(trip_id) else fail calls.not_found(no_such_trip)
-  if stored.owner != user.id { fail calls.not_found(no_such_trip) }
+  if stored.owner != user.id and not db.is_friend(trip_id, user.id) {
+    fail calls.not_found(no_such_trip)
+  }
+
   trip = stored.read(private_rows.read_as(stored.owner)) else panic("its owner can read a row")
-  Viewer { user_id: user.id, trip_id, trip }
+  Viewer { user_id: user.id, traveler_id: stored.owner, trip_id, trip }
 }
 
+pub fn traveler(db: State, user: User, trip_id: Str) -> Viewer {
+  caller = viewer(db, user, trip_id)
+  if not caller.is_traveler() { fail calls.forbidden("Only the traveler can do that.") }
+  caller
+}
+
+pub fn friend(db: State, user: User, trip_id: Str) -> Viewer {
+  caller = viewer(db, user, trip_id)
+  if caller.is_traveler() {
+    fail calls.forbidden("This is your own trip. Only your friends can do that.")
+  }
+
+  caller
+}
+
+// The user's own trips, and then those that they're a friend on.
 pub fn trip_ids(db: State, user: User) -> List<Text> {
   db.trips.all_with_key(it => it.traveler, user.id).keys()
+    + db.friends.all_with_key(it => it.person, user.id).keys().map(key => key.0)
+}
+
+// ## Invitations
+
+// Who has invited the user, by trip. That's all that they learn until they accept.
+pub fn inviters(db: State, user: User) -> Map<Text, Person> {
+  var found = Map<Text, Person>()
+  for (trip_id, _) in db.invitations
+      .all_with_key(it => it.person, db.person(user.id).email)
+      .keys() {
+    if db.trips.get(trip_id) is some(trip) { found[trip_id] = db.person(trip.owner) }
+  }
+
+  found
+}
+
+// Returns the key of the user's invitation to this trip.
+pub fn own_invitation(db: State, user: User, trip_id: Text) -> (Text, Text) {
+  key = (trip_id, db.person(user.id).email)
+  if not db.invitations.has(key) or db.is_traveler(trip_id, user.id) {
+    fail calls.not_found("That invitation has been withdrawn, or you've already answered it.")
+  }
+
+  key
+}
+
+// Only the traveler sees who hasn't answered.
+pub fn Viewer.invited_addresses(self, db: State) -> List<Text> {
+  if not @is_traveler() { return [] }
+  db.invitations.all().under(@trip_id).keys().map(key => key.1)
+}
+
+// ## A trip's rows
+
+// These are in the order in which they accepted.
+pub fn Viewer.friend_ids(self, db: State) -> List<Text> {
+  db.friends.all()
+    .under(@trip_id)
+    .to_list()
+    .sorted_by(((_, since)) => since)
+    .map(((key, _)) => key.1)
 }

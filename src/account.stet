@@ -7,9 +7,7 @@ import ./state { database, State }
 
 pub type UserName = rows.UserName
 
-pub fn name_of(db: State, user_id: Str) -> Text { db.people.get(user_id)?.name else "" }
-
-export query my_name(user: User, db: State) -> Text { name_of(db, user.id) }
+export query my_name(user: User, db: State) -> Text { db.person(user.id).name }
 
 // The page calls this twice: the first call mails a code, and the second brings it. Without that, a
 // stranger could take someone's address, and with it their invitations.

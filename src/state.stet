@@ -5,12 +5,19 @@ import server/private_rows { Private }
 import server/saved_state
 import server/store
 import ./rows { Person, Trip }
+import ./rules { Change }
 
 pub type State {
   pub people: store.Table<Text, Person> = store.Table(),  // by user id
 
   // A trip's owner is its traveler.
   pub trips: store.Table<Text, Private<Trip>, store.InMemory, TripIndexes> = store.Table(),
+
+  // When each was sent, by trip and email address.
+  pub invitations: store.Table<(Text, Text), Moment, store.InMemory, PersonIndexes> = store.Table(),
+
+  // When each accepted, by trip and user id.
+  pub friends: store.Table<(Text, Text), Moment, store.InMemory, PersonIndexes> = store.Table(),
 }
 
 pub State is store.Tables
@@ -21,8 +28,23 @@ pub TripIndexes is store.Indexes<Text, Private<Trip>> {
   fn add_keys(edit self, _id: Text, trip: Private<Trip>) { @traveler.add(trip.owner) }
 }
 
+// Finds one person's rows on every trip.
+pub data PersonIndexes { person: store.Index<Text> }
+
+pub PersonIndexes is store.Indexes<(Text, Text), Moment> {
+  fn add_keys(edit self, key: (Text, Text), _since: Moment) { @person.add(key.1) }
+}
+
 pub fn State.is_traveler(self, trip_id: Str, user_id: Str) -> Bool {
   @trips.get(trip_id) is some(trip) and trip.owner == user_id
+}
+
+pub fn State.is_friend(self, trip_id: Str, user_id: Str) -> Bool {
+  @friends.has((trip_id, user_id))
+}
+
+pub fn State.person(self, user_id: Str) -> Person {
+  @people.get(user_id) else panic("joining saves a person, and nobody is removed")
 }
 
 pub const database = saved_state.Database<State>.new()
@@ -37,17 +59,29 @@ pub State is saved_state.Stored {
   keeps_jobs = true
 
   // This runs after every change, whichever mutation, job or sign-up made it. If a rule is broken,
-  // nothing is saved.
+  // nothing is saved. rules.stet spells each one out.
   fn rules(before: State, after: State, edit tx: saved_state.Tx) {
-    State { people, trips } = after
+    // A new table won't compile until it's listed here, as a reminder to give it a rule.
+    State { people: _, trips: _, invitations: _, friends: _ } = after
+    change = Change { before, after, user_id: tx.user_id, now: tx.now }
 
-    only_own_account =
-      people.all_changes(before.people, (id, was, _) => id == tx.user_id and was is none)
-    tx.guard_rule("a name and an address are set once, by their owner", only_own_account)
+    tx.guard_rule(
+      "a name and an address are set once, by their owner",
+      change.only_adds_own_account(),
+    )
 
-    only_own_trips = trips.all_old_rows(before.trips, trip => trip.owner == tx.user_id)
-      and trips.all_new_values(before.trips, trip => trip.owner, id => id == tx.user_id)
-    kept_trips = tx.keeps_rule("only its traveler changes a trip", only_own_trips)
+    kept_trips = tx.keeps_rule("only its traveler changes a trip", change.only_edits_own_trips())
     proved require kept_trips
+
+    kept_invitations =
+      tx.keeps_rule("only the traveler invites", change.only_invites_to_own_trips())
+    proved require kept_invitations
+
+    kept_friends =
+      tx.keeps_rule("a friend was invited and has accepted", change.only_adds_chosen_friends())
+    proved require kept_friends
+
+    kept_deletion = tx.keeps_rule("a deleted trip leaves no rows", change.deletes_whole_trips())
+    proved require kept_deletion
   }
 }

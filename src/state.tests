@@ -1,15 +1,19 @@
 // These tests break each rule on purpose. The mutations never do, so nothing else would notice if
 // one were weakened.
 
+const now = Moment.epoch() + 100h
+
 fn trip_of(traveler: Str, title: Str = "Andes") -> Private<Trip> {
   Private(traveler, Trip { title, if_missed: "" })
 }
 
-// Ann is the traveler on the trip "t".
+// Ann is the traveler on the trip "t". Bo and Cy are her friends, and she has invited Di.
 fn sample_state() -> State {
   var db = State {}
   for id in ["ann", "bo", "cy", "di"] { db.people.insert(id, person(id)) }
   db.trips.insert("t", trip_of("ann"))
+  for id in ["bo", "cy"] { db.friends.insert(("t", id), now) }
+  db.invitations.insert(("t", "di@example.com"), now)
   db
 }
 
@@ -17,7 +21,7 @@ fn person(id: Str) -> Person { Person { name: id, email: "{id}@example.com" } }
 
 fn is_allowed(user_id: Str, make_edit: fn(edit State)) -> Bool {
   before = sample_state()
-  var after = copy before, tx = saved_state.fake_tx(user_id, Moment.epoch())
+  var after = copy before, tx = saved_state.fake_tx(user_id, now)
   make_edit(edit after)
   saved_state.run_rules(before, after, edit tx)
   tx.broken_rule is none
@@ -35,3 +39,28 @@ test "only its traveler changes a trip" {
   expect not is_allowed("bo", db => db.trips.put("t", trip_of(each("ann", "bo"), "Alps")))
   expect not is_allowed("bo", db => db.trips.remove("t"))
 }
+
+test "only the traveler invites, and only she or its addressee ends an invitation" {
+  expect is_allowed("ann", db => db.invitations.put(("t", "ed@example.com"), now))
+  expect not is_allowed(each("bo", "ed"), db => db.invitations.put(("t", "ed@example.com"), now))
+  expect is_allowed(each("ann", "di"), db => db.invitations.remove(("t", "di@example.com")))
+  expect not is_allowed("bo", db => db.invitations.remove(("t", "di@example.com")))
+}
+
+fn accept_as(edit db: State, id: Str) {
+  db.invitations.remove(("t", "{id}@example.com"))
+  db.friends.put(("t", id), now)
+}
+
+test "a friend was invited and has accepted, which uses up the invitation" {
+  expect is_allowed("di", db => accept_as(edit db, "di"))
+  expect not is_allowed("di", db => db.friends.put(("t", "di"), now))
+  expect not is_allowed("ann", db => accept_as(edit db, each("ann", "di")))
+  expect not is_allowed("ed", db => accept_as(edit db, "ed"))
+  expect is_allowed(each("ann", "cy"), db => remove_friend(edit db, "cy"))
+  expect not is_allowed("bo", db => remove_friend(edit db, "cy"))
+}
+
+fn remove_friend(edit db: State, id: Str) { db.friends.remove(("t", id)) }
+
+test "a deleted trip leaves no rows" { expect not is_allowed("ann", db => db.trips.remove("t")) }

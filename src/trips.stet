@@ -1,5 +1,5 @@
-// Starting and listing trips.
-import calls
+// Starting, editing and deleting a trip.
+import calls { Edit }
 import server/backend { Tx, User }
 import server/private_rows { Private }
 import ./access
@@ -24,4 +24,27 @@ export mutation start(user: User, edit db: State, edit tx: Tx, details: TripDeta
   id = tx.new_id()
   db.trips.insert(id, Private(user.id, Trip { title: details.title, if_missed: details.if_missed }))
   id
+}
+
+pub fn details_of(trip: Trip) -> TripDetails {
+  TripDetails { title: trip.title, if_missed: trip.if_missed }
+}
+
+export mutation update(
+  user: User,
+  edit db: State,
+  trip_id: Text,
+  change: Edit<TripDetails>,
+) -> TripDetails {
+  traveler = access.traveler(db, user, trip_id)
+  TripDetails { title, if_missed } = change.over(details_of(traveler.trip))
+  db.trips.put(trip_id, Private(user.id, Trip { title, if_missed }))
+  TripDetails { title, if_missed }
+}
+
+export mutation delete(user: User, edit db: State, trip_id: Text) {
+  _ = access.traveler(db, user, trip_id)
+  db.trips.remove(trip_id)
+  _ = db.invitations.remove_range(:under(trip_id))
+  _ = db.friends.remove_range(:under(trip_id))
 }

@@ -1,0 +1,71 @@
+// Choosing the friends who may see a trip. An invitation goes to an email address, whether or not
+// that has an account yet, so inviting someone doesn't reveal who uses the site.
+import calls
+import email { Email }
+import unicode
+import server/backend { Tx, User }
+import ./access
+import ./state { State }
+
+// This counts those who haven't answered too.
+const max_friends = 20
+
+pub data Invitation { key trip_id: Text, traveler: Text, traveler_email: Text }
+
+export query invitations(user: User, db: State) -> List<Invitation> {
+  access.inviters(db, user).map((trip_id, person) => {
+    Invitation { trip_id, traveler: person.name, traveler_email: person.email }
+  })
+}
+
+export mutation invite(user: User, edit db: State, edit tx: Tx, trip_id: Text, address: Email) {
+  _ = access.traveler(db, user, trip_id)
+  invitee = unicode.lower("{address}")
+  if reason_not_to_invite(db, user, trip_id, invitee) is some(reason) {
+    fail calls.invalid(reason, field: "address")
+  }
+
+  db.invitations.put((trip_id, invitee), tx.now)
+}
+
+fn reason_not_to_invite(db: State, user: User, trip_id: Str, invitee: Str) -> Text? {
+  friend_keys = db.friends.all().under(trip_id).keys()
+  if invitee == db.person(user.id).email {
+    "That's your own address. Someone else has to do the watching."
+  } else if friend_keys.any(key => db.person(key.1).email == invitee) {
+    "They're already a friend on this trip."
+  } else if db.invitations.has((trip_id, invitee)) {
+    "You've already invited them."
+  } else if friend_keys.size + db.invitations.count_under(trip_id) >= max_friends {
+    "A trip can have up to {max_friends} friends."
+  } else {
+    none
+  }
+}
+
+// If they've accepted since the traveler's screen was drawn, she still means them to be out.
+export mutation remove(user: User, edit db: State, trip_id: Text, address: Text) {
+  traveler = access.traveler(db, user, trip_id)
+  unwanted = unicode.lower(address)
+  friend_id = traveler.friend_ids(db).first_where(id => db.person(id).email == unwanted)
+  db.invitations.remove((trip_id, unwanted))
+  if friend_id is some(id) { drop_friend(edit db, trip_id, id) }
+}
+
+export mutation accept(user: User, edit db: State, edit tx: Tx, trip_id: Text) {
+  db.invitations.remove(access.own_invitation(db, user, trip_id))
+  db.friends.put((trip_id, user.id), tx.now)
+}
+
+export mutation decline(user: User, edit db: State, trip_id: Text) {
+  db.invitations.remove(access.own_invitation(db, user, trip_id))
+}
+
+export mutation leave(user: User, edit db: State, trip_id: Text) {
+  _ = access.friend(db, user, trip_id)
+  drop_friend(edit db, trip_id, user.id)
+}
+
+fn drop_friend(edit db: State, trip_id: Str, friend_id: Str) {
+  db.friends.remove((trip_id, friend_id))
+}

@@ -1,0 +1,84 @@
+import tasks
+import server/scenarios { TestClient }
+import ./account { joined }
+import ./main { play }
+import ./trips { start_trip }
+
+with scenarios
+
+pub fn invite_by_name(traveler: TestClient, trip_id: Str, name: Str) {
+  address = Email.read("{name}@example.com") else panic("that's an address")
+  traveler.send(Server.friends.invite(trip_id, address))
+}
+
+// Has someone join the site and become a friend on the trip.
+pub fn befriend(traveler: TestClient, trip_id: Str, name: Str) -> TestClient {
+  invite_by_name(traveler, trip_id, name)
+  friend = joined(name)
+  friend.send(Server.friends.accept(trip_id))
+  friend
+}
+
+fn trip_count(client: TestClient) -> Int { client.send(Server.trips.list()).size }
+
+test "an invitation waits for its addressee to join, and shows only who sent it" {
+  play(() => {
+    ann = joined("Ann")
+    trip_id = start_trip(ann)
+    invite_by_name(ann, trip_id, "BO")
+    (bo, mal) = (joined("Bo"), joined("Mal"))
+    expect bo.send(Server.friends.invitations())
+      == [Invitation { trip_id, traveler: "Ann", traveler_email: "ann@example.com" }]
+    expect trip_count(bo) == 0 and mal.send(Server.friends.invitations()).is_empty()
+    expect mal.send(Server.friends.accept(trip_id)) fails e and e.kind is :not_found
+
+    bo.send(Server.friends.accept(trip_id))
+    _ = start_trip(ann, "Another trip")
+    expect trip_count(bo) == 1 and bo.send(Server.friends.invitations()).is_empty()
+  })
+}
+
+test "someone who has declined, left or been removed can't let themselves back in" {
+  play(() => {
+    ann = joined("Ann")
+    trip_id = start_trip(ann)
+    (bo, cy, di) = (befriend(ann, trip_id, "Bo"), befriend(ann, trip_id, "Cy"), joined("Di"))
+    invite_by_name(ann, trip_id, "Di")
+    bo.send(Server.friends.leave(trip_id))
+    ann.send(Server.friends.remove(trip_id, "cy@example.com"))
+    di.send(Server.friends.decline(trip_id))
+    for client in [bo, cy, di] {
+      expect client.send(Server.friends.accept(trip_id)) fails e and e.kind is :not_found
+      expect trip_count(client) == 0
+    }
+  })
+}
+
+test "a pointless invitation is refused with its reason" {
+  play(() => {
+    ann = joined("Ann")
+    trip_id = start_trip(ann)
+    _ = befriend(ann, trip_id, "Bo")
+    for number in 0..19 { invite_by_name(ann, trip_id, "pal{number}") }
+    expect invite_by_name(ann, trip_id, "ANN") fails e and e.message.contains("your own address")
+    expect invite_by_name(ann, trip_id, "bo") fails e and e.message.contains("already a friend")
+    expect invite_by_name(ann, trip_id, "pal0") fails e and e.message.contains("already invited")
+    expect invite_by_name(ann, trip_id, "cy") fails e and e.message.contains("up to 20 friends")
+  })
+}
+
+test "if she withdraws an invitation just as it's accepted, that friend is out" {
+  play(() => {
+    simulate(only: [], () => {
+      (ann, bo) = (joined("Ann"), joined("Bo"))
+      trip_id = start_trip(ann)
+      invite_by_name(ann, trip_id, "Bo")
+      _ = tasks.map_index(2, turn => match turn {
+        0 => bo.post_call(Server.friends.accept(trip_id))
+        else => ann.post_call(Server.friends.remove(trip_id, "bo@example.com"))
+      })
+
+      expect trip_count(bo) == 0 and bo.send(Server.friends.invitations()).is_empty()
+    })
+  })
+}
