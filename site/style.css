@@ -19,3 +19,29 @@
 .sign-in-again > .row { order: -1 }
 .sign-in-again::backdrop { background: var(--background) }
 fieldset[name=code] { display: contents }
+
+/* What people have typed keeps its lines, and a long word can't push the page sideways. */
+main, dialog { overflow-wrap: anywhere }
+.typed { white-space: pre-line }
+
+/* The list of trips */
+
+.invitation { background: var(--selected) }
+.invitation p { flex: 1 1 14rem }
+.invitation small { display: block }
+
+/* A trip's board */
+
+.trip-header { flex-wrap: nowrap; align-items: start }
+.board { display: grid; grid-template-columns: minmax(0, 1fr) 20rem; gap: 2rem; align-items: start }
+.board > * { display: grid; grid-template-columns: minmax(0, 1fr); gap: 2rem }
+.board > aside { gap: 1rem }
+.board > aside h2 { font-size: 1.1rem }
+.board > aside li { flex-wrap: nowrap }
+.board > aside li > div { flex: 1; min-width: 0 }
+.board > aside b { font-weight: 550 }
+.avatar.invited { background: var(--secondary); color: var(--muted-foreground) }
+
+@media (max-width: 60rem) {
+  .board { grid-template-columns: minmax(0, 1fr) }
+}

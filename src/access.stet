@@ -84,6 +84,11 @@ pub fn Viewer.invited_addresses(self, db: State) -> List<Text> {
   db.invitations.all().under(@trip_id).keys().map(key => key.1)
 }
 
+// Nor do friends see each other's addresses.
+pub fn Viewer.friend_address(self, db: State, friend_id: Str) -> Text? {
+  if @is_traveler() { db.person(friend_id).email } else { none }
+}
+
 // ## A trip's rows
 
 // These are in the order in which they accepted.

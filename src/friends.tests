@@ -1,5 +1,6 @@
 import tasks
-import server/scenarios { TestClient }
+import test_tabs { css }
+import server/scenarios { TestClient, becomes_true, wait }
 import ./account { joined }
 import ./main { play }
 import ./trips { start_trip }
@@ -80,5 +81,44 @@ test "if she withdraws an invitation just as it's accepted, that friend is out" 
 
       expect trip_count(bo) == 0 and bo.send(Server.friends.invitations()).is_empty()
     })
+  })
+}
+
+// ## Through the page
+
+test "a friend sees the trip from when they accept until they're removed" with test_tabs {
+  play(() => {
+    ann = joined("Ann")
+    (hers, his) = (ann.open_tab("/trips/{start_trip(ann)}"), joined("Bo").open_tab("/"))
+    hers.type("A friend's email", "bo@example.com")
+    hers.click("Invite")
+    expect hers.texts(css(".friends b")) == ["bo@example.com"]
+    wait(5s)
+    his.click("Accept")
+    expect his.is_visible("Andes") and his.is_visible("Call the hostel.")
+    expect his.texts(css(".friends b")) == ["Bo (you)"] and not his.is_visible("Invite")
+
+    wait(5s)
+    hers.click("Remove Bo")
+    hers.click("Remove")
+    expect becomes_true(5s, () => his.has_text(css("body"), "isn't shared with you"))
+    expect not his.screen().contains("Andes")
+  })
+}
+
+test "a friend sees the others' names but no addresses, and can leave" with test_tabs {
+  play(() => {
+    ann = joined("Ann")
+    trip_id = start_trip(ann)
+    _ = befriend(ann, trip_id, "Cy")
+    invite_by_name(ann, trip_id, "Di")
+    bo = befriend(ann, trip_id, "Bo")
+    tab = bo.open_tab("/trips/{trip_id}")
+    expect tab.texts(css(".friends b")) == ["Cy", "Bo (you)"]
+    expect not tab.received_text().contains(each("cy@example.com", "di@example.com"))
+    tab.click("Trip options")
+    tab.click("Leave trip")
+    tab.click("Leave")
+    expect tab.address() == "/" and trip_count(bo) == 0
   })
 }

@@ -1,7 +1,9 @@
 import test_tabs { css, open_tab }
 import server/scenarios { TestClient }
 import ./account { join_by_form, joined }
+import ./friends { befriend }
 import ./main { play }
+import ./board
 
 pub fn start_trip(traveler: TestClient, title: Str = "Andes") -> Text {
   traveler.send(Server.trips.start(TripDetails { title, if_missed: "Call the hostel." }))
@@ -28,5 +30,24 @@ test "a traveler can have 50 trips" with scenarios {
     ann = joined("Ann")
     for _ in 0..50 { _ = start_trip(ann) }
     expect start_trip(ann) fails e and e.message.contains("Delete an old one")
+  })
+}
+
+test "a traveler edits her trip, and then deletes it for everyone" with scenarios, test_tabs {
+  play(() => {
+    ann = joined("Ann")
+    trip_id = start_trip(ann)
+    (bo, tab) = (befriend(ann, trip_id, "Bo"), ann.open_tab("/trips/{trip_id}"))
+    tab.click("Trip options")
+    tab.click("Edit trip")
+    tab.type("What should friends do if you miss a check-in?", "Call my sister.")
+    tab.click("Save")
+    expect tab.texts(css(".instructions p")) == ["Call my sister."]
+
+    tab.click("Trip options")
+    tab.click("Delete trip")
+    tab.click("Delete")
+    expect tab.address() == "/"
+    expect bo.send(Server.board.show(trip_id)) fails e and e.kind is :not_found
   })
 }

@@ -1,5 +1,7 @@
 // The forms that start a trip and edit one.
 import editing { Draft }
+import router
+import ../../src/board { Board }
 import ../../src/trips { TripDetails }
 import ./layout { Field, FormButtons, FormDialog, LongField }
 
@@ -11,12 +13,30 @@ pub view NewTripDialog(on.close) {
       edits={edit @draft}
       key="new trip"
       on.submit={
-        _ = await Server.trips.start(form)
-        on.close()
+        id = await Server.trips.start(form)
+        router.push("/trips/{id}")
       }
     >
       <TripFields trip={edit @draft}/>
       <FormButtons submit="Create trip" on.cancel={on.close()}/>
+    </form>
+  </FormDialog>
+}
+
+pub view EditTripDialog(trip: Board, on.close) {
+  var draft = Draft.of(trip.details)
+
+  <FormDialog title="Your trip" on.close={on.close()}>
+    <form
+      edits={edit @draft}
+      key={trip.trip_id}
+      on.submit={
+        await Server.trips.update(trip.trip_id, form)
+        on.close()
+      }
+    >
+      <TripFields trip={edit @draft}/>
+      <FormButtons submit="Save" on.cancel={on.close()}/>
     </form>
   </FormDialog>
 }

@@ -1,0 +1,88 @@
+// A trip's board, which its traveler and her friends share.
+import icons { Icon }
+import router
+import widgets/dialog
+import widgets/menus
+import ../../src/board { Board }
+import ../../src/friends
+import ../../src/trips
+import ./friends_panel { FriendsPanel }
+import ./layout { Shell }
+import ./trip_forms { EditTripDialog }
+
+view TripScreen(id: Text) at "/trips/{id}" in Shell {
+  live trip = await Server.board.show(id)
+
+  <title>{@trip.details.title}</title>
+  <main class="flow">
+    <TripHeader trip={@trip}/>
+    <div class="board">
+      <aside>
+        <Instructions trip={@trip}/>
+        <FriendsPanel trip={@trip}/>
+      </aside>
+    </div>
+  </main>
+}
+
+view TripHeader(trip: Board) {
+  var is_editing = false
+
+  <header class="trip-header">
+    <hgroup>
+      <h1>{trip.details.title}</h1>
+      <p>
+        if trip.is_traveler {
+          "Only you and the friends you've chosen can see this."
+        } else {
+          "{trip.traveler} has shared this trip with you."
+        }
+      </p>
+    </hgroup>
+    <menus.Menu aria-label="Trip options" class="ghost icon">
+      view label() { <Icon name={icons.ellipsis}/> }
+      if trip.is_traveler {
+        <menus.MenuItem on.click={@is_editing = true}>"Edit trip"</menus.MenuItem>
+        <menus.MenuItem on.click={delete_trip(trip.trip_id)}>"Delete trip"</menus.MenuItem>
+      } else {
+        <menus.MenuItem on.click={leave_trip(trip.trip_id)}>"Leave trip"</menus.MenuItem>
+      }
+    </menus.Menu>
+  </header>
+  if @is_editing {
+    <EditTripDialog trip={trip} on.close={@is_editing = false}/>
+  }
+}
+
+action delete_trip(id: Text) {
+  skip if running
+
+  detail = "Its check-ins, watches and follow-ups will be gone for everyone."
+  if await dialog.confirm("Delete this trip?", detail, accept: "Delete", is_destructive: true) {
+    await Server.trips.delete(id)
+    router.replace("/")
+  }
+}
+
+action leave_trip(id: Text) {
+  skip if running
+
+  detail = "You'll no longer see it, and your watches will be taken back."
+  if await dialog.confirm("Leave this trip?", detail, accept: "Leave", is_destructive: true) {
+    await Server.friends.leave(id)
+    router.replace("/")
+  }
+}
+
+view Instructions(trip: Board) {
+  <section class="card stack instructions">
+    <h2>"If a check-in is missed"</h2>
+    if not trip.details.if_missed.is_blank() {
+      <p class="typed">{trip.details.if_missed}</p>
+    } else if trip.is_traveler {
+      <p class="muted">"Edit the trip to tell your friends whom to call, and how soon."</p>
+    } else {
+      <p class="muted">"{trip.traveler} hasn't left any instructions."</p>
+    }
+  </section>
+}
