@@ -25,5 +25,5 @@ Anyone can be the *traveler* on their own trips and a *friend* on other people's
 8. Only a friend who is on watch records a follow-up, in their own name, and only on a check-in that was missed.
 9. A follow-up is never changed, and only goes when the whole trip does.
 10. A deadline is never set in the past. A tick has the time at which it was made, and is final once its deadline has passed.
-11. A missed check-in can't be removed.
+11. A check-in can't be removed while its deadline is in the past.
 12. Deleting a trip leaves none of its rows behind.

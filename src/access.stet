@@ -2,8 +2,8 @@
 // user themselves.
 import calls
 import server/backend { User }
-import server/private_rows
-import ./rows { Person, Trip }
+import server/private_rows { Private, Reader }
+import ./rows { CheckIn, Person, Trip }
 import ./state { State }
 
 // Someone who may see a trip. Only `viewer` makes one.
@@ -12,6 +12,7 @@ pub check Viewer {
   pub readonly traveler_id: Text,
   pub readonly trip_id: Text,
   pub readonly trip: Trip,
+  reader: Reader,
 }
 
 pub fn Viewer.is_traveler(self) -> Bool { @user_id == @traveler_id }
@@ -23,6 +24,7 @@ pub fn viewer(db: State, user: User, trip_id: Str) -> Viewer {
   claim succeeds
     == (db.trips.get(trip_id) is some(saved)
       and (saved.owner == user.id or db.friends.has((trip_id, user.id))))
+  claim if succeeds { result.reader.owner == trip_id }
 
   stored = db.trips.get(trip_id) else fail calls.not_found(no_such_trip)
   if stored.owner != user.id and not db.is_friend(trip_id, user.id) {
@@ -30,7 +32,8 @@ pub fn viewer(db: State, user: User, trip_id: Str) -> Viewer {
   }
 
   trip = stored.read(private_rows.read_as(stored.owner)) else panic("its owner can read a row")
-  Viewer { user_id: user.id, traveler_id: stored.owner, trip_id, trip }
+  reader = private_rows.read_as(trip_id)
+  Viewer { user_id: user.id, traveler_id: stored.owner, trip_id, trip, reader }
 }
 
 pub fn traveler(db: State, user: User, trip_id: Str) -> Viewer {
@@ -91,6 +94,10 @@ pub fn Viewer.friend_address(self, db: State, friend_id: Str) -> Text? {
 
 // ## A trip's rows
 
+fn Viewer.open<T: Copy + Owned>(self, stored: Private<T>) -> T {
+  stored.read(@reader) else panic("the rules make a trip the owner of the rows under its id")
+}
+
 // These are in the order in which they accepted.
 pub fn Viewer.friend_ids(self, db: State) -> List<Text> {
   db.friends.all()
@@ -98,4 +105,14 @@ pub fn Viewer.friend_ids(self, db: State) -> List<Text> {
     .to_list()
     .sorted_by(((_, since)) => since)
     .map(((key, _)) => key.1)
+}
+
+pub fn Viewer.check_in(self, db: State, id: Str) -> CheckIn {
+  @open(
+    db.check_ins.get((@trip_id, id)) else fail calls.not_found("That check-in has been removed.")
+  )
+}
+
+pub fn Viewer.check_ins(self, db: State) -> List<(Text, CheckIn)> {
+  db.check_ins.all().under(@trip_id).map(row => (row.key().1, @open(row.value())))
 }

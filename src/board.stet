@@ -1,6 +1,8 @@
 // Everything that a trip's screen shows, as one person may see it.
 import server/backend { User }
 import ./access { Viewer }
+import ./check_ins { Plan }
+import ./rows { Tick }
 import ./state { State }
 import ./trips { TripDetails }
 
@@ -11,9 +13,13 @@ pub data Board {
   is_traveler: Bool,
   friends: List<Friend>,
   invited: List<Text>,
+  entries: List<Entry>,  // by deadline
 }
 
 pub data Friend { key id: Text, name: Text, email: Text?, is_me: Bool }
+
+// A check-in, with what the board says about it.
+pub data Entry { key id: Text, plan: Plan, deadline: Moment, moved_from: Moment?, tick: Tick? }
 
 export query show(user: User, db: State, trip_id: Text) -> Board {
   viewer = access.viewer(db, user, trip_id)
@@ -24,6 +30,7 @@ export query show(user: User, db: State, trip_id: Text) -> Board {
     is_traveler: viewer.is_traveler(),
     friends: list_friends(db, viewer),
     invited: viewer.invited_addresses(db),
+    entries: list_entries(db, viewer),
   }
 }
 
@@ -34,4 +41,16 @@ fn list_friends(db: State, viewer: Viewer) -> List<Friend> {
     email: viewer.friend_address(db, id),
     is_me: id == viewer.user_id,
   })
+}
+
+fn list_entries(db: State, viewer: Viewer) -> List<Entry> {
+  entries = viewer.check_ins(db).map(((id, check_in)) => Entry {
+    id,
+    plan: check_ins.plan_of(check_in),
+    deadline: check_in.deadline,
+    moved_from: check_in.moved_from,
+    tick: check_in.tick,
+  })
+
+  entries.sorted_by(entry => entry.deadline)
 }

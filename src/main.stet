@@ -16,8 +16,8 @@ import ./access
 import ./routes
 import ./state { database }
 
-// Only a Viewer can look inside a trip's private rows. This doesn't cover a copy of one.
-claim never uses private_rows.read_as except [access.viewer]
+// Only a Viewer and the rules can look inside a trip's private rows. This doesn't cover a copy.
+claim never uses private_rows.read_as except [access.viewer, state.State.rules]
 
 fn main() {
   system.private_file_modes()  // so that this machine's other users can't read what it saves

@@ -4,10 +4,12 @@ import server/http
 import ./account
 import ./account_mail
 import ./board
+import ./check_ins
 import ./friends
 import ./reset
 import ./state { database }
 import ./trips
+import ./zones
 
 pub fn config() -> http.Config {
   http.Config {
@@ -19,9 +21,11 @@ pub fn config() -> http.Config {
 pub fn add(edit router: backend.Router) {
   account.add_routes(edit router)
   board.add_routes(edit router)
+  check_ins.add_routes(edit router)
   friends.add_routes(edit router)
   reset.add_routes(edit router)
   trips.add_routes(edit router)
+  zones.add_routes(edit router)
   backend.add_sign_out(edit router, database)
   router.background(() => account_mail.send_codes(database))
   router.background(() => account_mail.send_links(database))

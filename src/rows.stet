@@ -8,8 +8,23 @@ pub type Title = Text
 
 pub type Note = Text where it.char_count() <= 1_000, "Keep this to 1,000 characters."
 
+// A deadline or a watch that's further off than this is taken for a mistyped year.
+pub const furthest_ahead = 24h * 731
+
 // The address is in lower case, and its owner has shown that it's theirs.
 pub data Person { name: UserName, email: Text }
 
 // `if_missed` is what the traveler wants her friends to do when she misses a check-in.
 pub data Trip { title: Title, if_missed: Note }
+
+pub data CheckIn {
+  title: Title,
+  note: Note,
+  deadline: Moment,
+  zone: Text,  // where she'll be, such as America/Lima
+  moved_from: Moment? = none,
+  tick: Tick? = none,
+}
+
+// The traveler's word that she's safe.
+pub data Tick { at: Moment, message: Note }

@@ -1,9 +1,17 @@
 // What every change to the saved data has to obey. `State.rules` asks each of these questions.
+import server/private_rows { Private }
+import ./rows { CheckIn }
 import ./state { State }
 
 pub data Change { before: read State, after: read State, user_id: Text, now: Moment }
 
 fn Change.is_by_traveler(self, trip_id: Str) -> Bool { @before.is_traveler(trip_id, @user_id) }
+
+// The rules judge everyone's rows. This stays private, so that they only give out a yes or a no.
+fn contents<T: Copy + Owned>(stored: Private<T>?) -> T? {
+  row = try stored
+  row.read(private_rows.read_as(row.owner))
+}
 
 // ## People and trips
 
@@ -19,8 +27,10 @@ pub fn Change.only_edits_own_trips(self) -> Bool {
 
 pub fn Change.deletes_whole_trips(self) -> Bool {
   @after.trips.all_changes(@before.trips, (trip_id, _, trip) => {
-    trip is not none
-      or (@after.invitations.count_under(trip_id) == 0 and @after.friends.count_under(trip_id) == 0)
+    if trip is not none { return true }
+    @after.invitations.count_under(trip_id) == 0
+      and @after.friends.count_under(trip_id) == 0
+      and @after.check_ins.count_under(trip_id) == 0
   })
 }
 
@@ -46,4 +56,30 @@ fn Change.uses_up_invitation(self, trip_id: Str) -> Bool {
   person = @before.people.get(@user_id) else return false
   @before.invitations.has((trip_id, person.email))
     and not @after.invitations.has((trip_id, person.email))
+}
+
+// ## Check-ins
+
+pub fn Change.only_edits_own_check_ins(self) -> Bool {
+  @after.check_ins.all_changes(@before.check_ins, ((trip_id, _), _, stored) => {
+    @is_by_traveler(trip_id) and (stored is none or stored?.owner == trip_id)
+  })
+}
+
+pub fn Change.keeps_check_ins_truthful(self) -> Bool {
+  @after.check_ins.all_changes(@before.check_ins, ((trip_id, _), old_row, new_row) => {
+    match (contents(old_row), contents(new_row)) {
+      (none, some(added)) => added.deadline > @now and added.tick is none
+      (some(was), some(edited)) => is_truthful_edit(was, edited, @now)
+      (some(removed), none) => removed.deadline > @now or not @after.trips.has(trip_id)
+      (none, none) => true
+    }
+  })
+}
+
+fn is_truthful_edit(was: CheckIn, edited: CheckIn, now: Moment) -> Bool {
+  is_final = was.tick is not none and was.deadline <= now
+  has_fair_deadline = edited.deadline == was.deadline or edited.deadline > now
+  has_fair_tick = edited.tick == was.tick or edited.tick is none or edited.tick?.at == now
+  not is_final and has_fair_deadline and has_fair_tick
 }

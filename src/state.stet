@@ -4,7 +4,7 @@ import server/members
 import server/private_rows { Private }
 import server/saved_state
 import server/store
-import ./rows { Person, Trip }
+import ./rows { CheckIn, Person, Trip }
 import ./rules { Change }
 
 pub type State {
@@ -18,6 +18,9 @@ pub type State {
 
   // When each accepted, by trip and user id.
   pub friends: store.Table<(Text, Text), Moment, store.InMemory, PersonIndexes> = store.Table(),
+
+  // By trip and id. A row's owner is its trip.
+  pub check_ins: store.Table<(Text, Text), Private<CheckIn>> = store.Table(),
 }
 
 pub State is store.Tables
@@ -62,7 +65,7 @@ pub State is saved_state.Stored {
   // nothing is saved. rules.stet spells each one out.
   fn rules(before: State, after: State, edit tx: saved_state.Tx) {
     // A new table won't compile until it's listed here, as a reminder to give it a rule.
-    State { people: _, trips: _, invitations: _, friends: _ } = after
+    State { people: _, trips: _, invitations: _, friends: _, check_ins: _ } = after
     change = Change { before, after, user_id: tx.user_id, now: tx.now }
 
     tx.guard_rule(
@@ -80,6 +83,14 @@ pub State is saved_state.Stored {
     kept_friends =
       tx.keeps_rule("a friend was invited and has accepted", change.only_adds_chosen_friends())
     proved require kept_friends
+
+    kept_check_ins =
+      tx.keeps_rule("only the traveler changes a check-in", change.only_edits_own_check_ins())
+    proved require kept_check_ins
+
+    kept_record =
+      tx.keeps_rule("a check-in's past isn't rewritten", change.keeps_check_ins_truthful())
+    proved require kept_record
 
     kept_deletion = tx.keeps_rule("a deleted trip leaves no rows", change.deletes_whole_trips())
     proved require kept_deletion

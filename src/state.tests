@@ -14,7 +14,16 @@ fn sample_state() -> State {
   db.trips.insert("t", trip_of("ann"))
   for id in ["bo", "cy"] { db.friends.insert(("t", id), now) }
   db.invitations.insert(("t", "di@example.com"), now)
+  db.check_ins.insert(("t", "done"), due(-2h, ticked: -3h))
+  db.check_ins.insert(("t", "missed"), due(-1h))
+  db.check_ins.insert(("t", "next"), due(5h))
   db
+}
+
+// Times are counted from now.
+fn due(wait: Duration, ticked: Duration? = none, trip_id: Str = "t") -> Private<CheckIn> {
+  tick = ticked.map(offset => rows.Tick { at: now + offset, message: "" })
+  Private(trip_id, CheckIn { title: "Bus", note: "", deadline: now + wait, zone: "UTC", tick })
 }
 
 fn person(id: Str) -> Person { Person { name: id, email: "{id}@example.com" } }
@@ -64,3 +73,19 @@ test "a friend was invited and has accepted, which uses up the invitation" {
 fn remove_friend(edit db: State, id: Str) { db.friends.remove(("t", id)) }
 
 test "a deleted trip leaves no rows" { expect not is_allowed("ann", db => db.trips.remove("t")) }
+
+test "only the traveler changes a check-in" {
+  expect is_allowed("ann", db => db.check_ins.put(("t", each("next", "new")), due(6h)))
+  expect not is_allowed("ann", db => db.check_ins.put(("t", "new"), due(6h, trip_id: "other")))
+  expect not is_allowed("bo", db => db.check_ins.put(("t", each("next", "new")), due(6h)))
+  expect not is_allowed("bo", db => db.check_ins.put(("t", "missed"), due(-1h, ticked: 0s)))
+  expect not is_allowed("bo", db => db.check_ins.remove(("t", "next")))
+}
+
+test "a check-in's past isn't rewritten" {
+  expect is_allowed("ann", db => db.check_ins.put(("t", "missed"), due(-1h, ticked: 0s)))
+  expect not is_allowed("ann", db => db.check_ins.put(("t", "missed"), due(-1h, ticked: -2h)))
+  expect not is_allowed("ann", db => db.check_ins.put(("t", each("next", "new")), due(0s)))
+  expect not is_allowed("ann", db => db.check_ins.put(("t", "done"), due(-2h)))
+  expect not is_allowed("ann", db => db.check_ins.remove(("t", each("missed", "done"))))
+}

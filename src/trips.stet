@@ -47,4 +47,5 @@ export mutation delete(user: User, edit db: State, trip_id: Text) {
   db.trips.remove(trip_id)
   _ = db.invitations.remove_range(:under(trip_id))
   _ = db.friends.remove_range(:under(trip_id))
+  _ = db.check_ins.remove_range(:under(trip_id))
 }

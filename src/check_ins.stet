@@ -1,0 +1,125 @@
+// The traveler's check-ins: planning them, moving them and ticking them off.
+import calls { Edit, Seen }
+import time
+import server/backend { Tx, User }
+import server/private_rows { Private }
+import ./access
+import ./rows { CheckIn, Note, Tick, Title, furthest_ahead }
+import ./state { State }
+import ./zones
+
+const max_check_ins = 200
+
+// A check-in as it's typed. The date and the time are those in `zone`.
+pub data Plan { title: Title, note: Note, date: time.Date, time: time.TimeOfDay, zone: Text? }
+
+pub fn plan_of(check_in: CheckIn) -> Plan {
+  CheckIn { title, note, deadline, zone, .. } = check_in
+  local = zones.local_time(deadline, zone)
+  Plan { title, note, date: local.date, time: local.time, zone }
+}
+
+fn Plan.to_check_in(self) -> CheckIn {
+  zone = @zone else ""
+  CheckIn { title: @title, note: @note, deadline: zones.moment_at(@date, @time, zone), zone }
+}
+
+fn check_deadline(deadline: Moment, now: Moment) {
+  if deadline <= now {
+    fail calls.invalid("That time has already passed there. Choose a later one.")
+  }
+
+  if deadline > now + furthest_ahead {
+    fail calls.invalid("That's over two years away. Check the year.")
+  }
+}
+
+fn save(edit db: State, trip_id: Str, id: Str, take check_in: CheckIn) {
+  db.check_ins.put((trip_id, id), Private(trip_id, check_in))
+}
+
+export mutation add(user: User, edit db: State, edit tx: Tx, trip_id: Text, plan: Plan) -> Text {
+  _ = access.traveler(db, user, trip_id)
+  if db.check_ins.count_under(trip_id) >= max_check_ins {
+    fail calls.invalid(
+      "A trip can have up to {max_check_ins} check-ins. Start another for the rest."
+    )
+  }
+
+  check_in = plan.to_check_in()
+  check_deadline(check_in.deadline, tx.now)
+  id = tx.new_id()
+  db.check_ins.insert((trip_id, id), Private(trip_id, check_in))
+  id
+}
+
+// A watch isn't tied to any check-in, so a deadline that moves may simply leave it.
+export mutation update(
+  user: User,
+  edit db: State,
+  edit tx: Tx,
+  trip_id: Text,
+  id: Text,
+  change: Edit<Plan>,
+) -> Plan {
+  saved = access.traveler(db, user, trip_id).check_in(db, id)
+  if saved.tick is not none { fail calls.invalid("You've already ticked that one off.") }
+
+  var edited = change.over(plan_of(saved)).to_check_in()
+  is_moved = edited.deadline != saved.deadline
+  if is_moved { check_deadline(edited.deadline, tx.now) }
+  edited.moved_from = if is_moved { saved.deadline } else { saved.moved_from }
+  save(edit db, trip_id, id, edited)
+  plan_of(edited)
+}
+
+export mutation remove(
+  user: User,
+  edit db: State,
+  edit tx: Tx,
+  trip_id: Text,
+  id: Text,
+  seen: Seen<Plan>,
+) {
+  saved = access.traveler(db, user, trip_id).check_in(db, id)
+  seen.check_unchanged(plan_of(saved))
+  if saved.deadline <= tx.now {
+    fail calls.invalid("Its deadline has passed, so it stays on the record.")
+  }
+
+  db.check_ins.remove((trip_id, id))
+}
+
+// This takes no Seen, since word that she's safe shouldn't be refused over a screen that's behind.
+export mutation tick(
+  user: User,
+  edit db: State,
+  edit tx: Tx,
+  trip_id: Text,
+  id: Text,
+  message: Note,
+) {
+  var check_in = access.traveler(db, user, trip_id).check_in(db, id)
+  if check_in.tick is not none { fail calls.invalid("You've already ticked that one off.") }
+  check_in.tick = Tick { at: tx.now, message }
+  save(edit db, trip_id, id, check_in)
+}
+
+// For a tick on the wrong check-in, which would otherwise leave nobody looking out for it.
+export mutation undo_tick(
+  user: User,
+  edit db: State,
+  edit tx: Tx,
+  trip_id: Text,
+  id: Text,
+  seen: Seen<Tick>,
+) {
+  var check_in = access.traveler(db, user, trip_id).check_in(db, id)
+  seen.check_unchanged(check_in.tick else return)
+  if check_in.deadline <= tx.now {
+    fail calls.invalid("Its deadline has passed, so the tick stays. Add a new check-in instead.")
+  }
+
+  check_in.tick = none
+  save(edit db, trip_id, id, check_in)
+}

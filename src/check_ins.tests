@@ -1,0 +1,91 @@
+import server/scenarios { kill, start }
+import ./main { play }
+import ./scenes { SharedTrip, plan, shared_trip, utc, wait_until }
+
+with scenarios
+
+fn remove_as_shown(trip: SharedTrip, id: Str) {
+  trip.ann.send(Server.check_ins.remove(trip.id, id, Seen.of(trip.entry(id).plan)))
+}
+
+fn undo_call(trip: SharedTrip, id: Str) -> calls.ExportCall<()> {
+  Server.check_ins.undo_tick(trip.id, id, Seen.of(trip.entry(id).tick else panic("no tick")))
+}
+
+test "check-ins are listed by when they're due, whatever their own clocks say" {
+  play(() => {
+    trip = shared_trip()
+    _ = trip.add(plan("Lima", 2, "08:00", "America/Lima"))
+    _ = trip.add(plan("Tokyo", 2, "20:00", "Asia/Tokyo"))
+    expect trip.board().entries.map(entry => entry.deadline) == [utc(2, "11:00"), utc(2, "13:00")]
+    expect trip.board().entries[0].plan == plan("Tokyo", 2, "20:00", "Asia/Tokyo")
+  })
+}
+
+test "a deadline can't be in the past, or years away" {
+  play(() => {
+    trip = shared_trip()
+    expect trip.add(plan("Bus", 1, "17:00", "Asia/Tokyo")) fails e and e.message.contains("passed")
+    typo = Plan { ..plan("Bus", 1, "12:00"), date: time.Date.of(2072, 3, 1) else never }
+    expect trip.add(typo) fails e and e.message.contains("Check the year")
+    bus = trip.add(plan("Bus", 1, "12:00"))
+    expect trip.move(bus, 1, "08:00") fails e and e.message.contains("passed")
+  })
+}
+
+test "a missed check-in can be reworded or moved, but not removed" {
+  play(() => {
+    trip = shared_trip()
+    bus = trip.add(plan("Bus", 1, "10:00"))
+    wait_until(1, "10:05")
+    expect remove_as_shown(trip, bus) fails e and e.message.contains("stays on the record")
+    rewording = Edit.of(plan("Bus", 1, "10:00"), plan("Coach", 1, "10:00"))
+    _ = trip.ann.send(Server.check_ins.update(trip.id, bus, rewording))
+    expect trip.entry(bus).moved_from is none
+    trip.move(bus, 1, "12:00")
+    expect trip.entry(bus).moved_from == utc(1, "10:00")
+  })
+}
+
+test "a screen that's behind can't overwrite or remove a check-in that has moved" {
+  play(() => {
+    (trip, shown) = (shared_trip(), plan("Bus", 1, "10:00"))
+    bus = trip.add(shown)
+    trip.move(bus, 1, "12:00")
+    stale_edit = Server.check_ins.update(trip.id, bus, Edit.of(shown, plan("Bus", 1, "11:00")))
+    stale_removal = Server.check_ins.remove(trip.id, bus, Seen.of(shown))
+    expect trip.ann.send(stale_edit) fails e and e.code == "changed_elsewhere"
+    expect trip.ann.send(stale_removal) fails e and e.code == "changed_elsewhere"
+    remove_as_shown(trip, bus)
+    expect trip.board().entries.is_empty()
+  })
+}
+
+test "a tick can be undone until its deadline, but not by an undo of an earlier tick" {
+  play(() => {
+    trip = shared_trip()
+    bus = trip.add(plan("Bus", 1, "10:00"))
+    trip.tick(bus, "Oops")
+    expect trip.move(bus, 1, "12:00") fails e and e.message.contains("already ticked")
+    expect trip.tick(bus) fails e and e.message.contains("already ticked")
+    first_undo = undo_call(trip, bus)
+    trip.ann.send(first_undo)
+    trip.tick(bus, "Here")
+    expect trip.ann.send(first_undo) fails e and e.code == "changed_elsewhere"
+    wait_until(1, "10:00")
+    expect trip.ann.send(undo_call(trip, bus)) fails e and e.message.contains("the tick stays")
+  })
+}
+
+test "a tick whose reply never came can be sent again, even through a crash" {
+  play(() => {
+    trip = shared_trip()
+    bus = trip.add(plan("Bus", 2, "10:00"))
+    same_call = trip.ann.with_header("idempotency-key", "tick")
+    _ = simulate(() => same_call.post_call(Server.check_ins.tick(trip.id, bus, "Here")))
+    same_call.send(Server.check_ins.tick(trip.id, bus, "Here"))
+    kill()
+    start([])
+    expect trip.entry(bus).tick?.message == "Here"
+  })
+}

@@ -1,0 +1,52 @@
+// What the scenes share. Each starts on Monday, March 1, 2027, just after 09:00 UTC, and they name
+// a day by its number in that month.
+import calls { Edit }
+import test_tabs { BrowserTab }
+import time
+import server/scenarios { TestClient, wait }
+import ./account { joined }
+import ./board { Board, Entry }
+import ./check_ins { Plan }
+import ./friends { befriend }
+import ./trips { start_trip }
+
+// Ann is the traveler, and Bo is her friend.
+pub data SharedTrip { id: Text, ann: TestClient, bo: TestClient }
+
+pub fn shared_trip() -> SharedTrip {
+  ann = joined("Ann")
+  id = start_trip(ann)
+  bo = befriend(ann, id, "Bo")
+  SharedTrip { id, ann, bo }
+}
+
+fn date(day: Int) -> time.Date { time.Date.of(2027, 3, day) else panic("no such day") }
+fn clock(text: Str) -> time.TimeOfDay { time.TimeOfDay.parse(text) else panic("no such time") }
+
+pub fn utc(day: Int, of_day: Str) -> Moment { date(day).at(clock(of_day)) }
+
+pub fn wait_until(day: Int, of_day: Str) { wait(utc(day, of_day) - Clock.now()) }
+
+pub fn plan(title: Str, day: Int, of_day: Str, zone: Str = "UTC") -> Plan {
+  Plan { title, note: "", date: date(day), time: clock(of_day), zone }
+}
+
+pub fn SharedTrip.add(self, planned: Plan) -> Text { @ann.send(Server.check_ins.add(@id, planned)) }
+
+pub fn SharedTrip.move(self, id: Str, day: Int, of_day: Str) {
+  was = @entry(id).plan
+  moved = Plan { ..was, date: date(day), time: clock(of_day) }
+  _ = @ann.send(Server.check_ins.update(@id, id, Edit.of(was, moved)))
+}
+
+pub fn SharedTrip.tick(self, id: Str, message: Str = "") {
+  @ann.send(Server.check_ins.tick(@id, id, message))
+}
+
+pub fn SharedTrip.board(self) -> Board { @ann.send(Server.board.show(@id)) }
+
+pub fn SharedTrip.entry(self, id: Str) -> Entry {
+  copy (@board().entries.first_where(entry => entry.id == id) else panic("it isn't on the board"))
+}
+
+pub fn SharedTrip.open(self, person: TestClient) -> BrowserTab { person.open_tab("/trips/{@id}") }
