@@ -3,6 +3,7 @@
 import calls
 import server/backend { User }
 import server/private_rows { Private, Reader }
+import ../share/coverage { Span }
 import ./rows { CheckIn, Person, Trip }
 import ./state { State }
 
@@ -115,4 +116,17 @@ pub fn Viewer.check_in(self, db: State, id: Str) -> CheckIn {
 
 pub fn Viewer.check_ins(self, db: State) -> List<(Text, CheckIn)> {
   db.check_ins.all().under(@trip_id).map(row => (row.key().1, @open(row.value())))
+}
+
+pub fn Viewer.watches_of(self, db: State, friend_id: Str) -> List<(Text, Span)> {
+  db.watches.all().under((@trip_id, friend_id)).map(row => (row.key().2, @open(row.value()).span))
+}
+
+pub fn Viewer.own_watch(self, db: State, id: Str) -> Span {
+  stored = db.watches.get((@trip_id, @user_id, id))
+  @open(stored else fail calls.not_found("That watch has been taken back, or it isn't yours.")).span
+}
+
+pub fn Viewer.current_watch_id(self, db: State, now: Moment) -> Text? {
+  @watches_of(db, @user_id).first_where(((_, span)) => span.includes(now))?.0
 }

@@ -1,5 +1,7 @@
 // Everything that a trip's screen shows, as one person may see it.
-import server/backend { User }
+import time
+import server/backend { Now, User }
+import ../share/coverage { Span }
 import ./access { Viewer }
 import ./check_ins { Plan }
 import ./rows { Tick }
@@ -14,15 +16,27 @@ pub data Board {
   friends: List<Friend>,
   invited: List<Text>,
   entries: List<Entry>,  // by deadline
+  watches: List<Watch>,  // by start
 }
 
 pub data Friend { key id: Text, name: Text, email: Text?, is_me: Bool }
 
 // A check-in, with what the board says about it.
-pub data Entry { key id: Text, plan: Plan, deadline: Moment, moved_from: Moment?, tick: Tick? }
+pub data Entry {
+  key id: Text,
+  plan: Plan,
+  deadline: Moment,
+  moved_from: Moment?,
+  tick: Tick?,
+  gap: time.Milliseconds?,  // none if nobody is on watch at the deadline or after it
+}
 
-export query show(user: User, db: State, trip_id: Text) -> Board {
+pub data Watch { key id: Text, friend: Friend, span: Span, phase: Phase }
+pub type Phase = ahead | on | over
+
+export query show(user: User, db: State, now: Now, trip_id: Text) -> Board {
   viewer = access.viewer(db, user, trip_id)
+  watches = list_watches(db, viewer, now)
   Board {
     trip_id,
     details: trips.details_of(viewer.trip),
@@ -30,7 +44,8 @@ export query show(user: User, db: State, trip_id: Text) -> Board {
     is_traveler: viewer.is_traveler(),
     friends: list_friends(db, viewer),
     invited: viewer.invited_addresses(db),
-    entries: list_entries(db, viewer),
+    entries: list_entries(db, viewer, watches),
+    watches,
   }
 }
 
@@ -43,13 +58,30 @@ fn list_friends(db: State, viewer: Viewer) -> List<Friend> {
   })
 }
 
-fn list_entries(db: State, viewer: Viewer) -> List<Entry> {
+fn list_watches(db: State, viewer: Viewer, now: Moment) -> List<Watch> {
+  var watches = List<Watch>()
+  for friend in list_friends(db, viewer) {
+    for (id, span) in viewer.watches_of(db, friend.id) {
+      watches.push(Watch { id, friend, span, phase: phase_of(span, now) })
+    }
+  }
+
+  watches.sorted_by(watch => watch.span.start)
+}
+
+fn phase_of(span: Span, now: Moment) -> Phase {
+  if span.includes(now) { :on } else if now < span.start { :ahead } else { :over }
+}
+
+fn list_entries(db: State, viewer: Viewer, watches: [Watch]) -> List<Entry> {
+  spans = watches.map(watch => watch.span)
   entries = viewer.check_ins(db).map(((id, check_in)) => Entry {
     id,
     plan: check_ins.plan_of(check_in),
     deadline: check_in.deadline,
     moved_from: check_in.moved_from,
     tick: check_in.tick,
+    gap: coverage.unnoticed_gap(check_in.deadline, spans),
   })
 
   entries.sorted_by(entry => entry.deadline)

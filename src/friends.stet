@@ -68,4 +68,5 @@ export mutation leave(user: User, edit db: State, trip_id: Text) {
 
 fn drop_friend(edit db: State, trip_id: Str, friend_id: Str) {
   db.friends.remove((trip_id, friend_id))
+  _ = db.watches.remove_range(:under((trip_id, friend_id)))
 }

@@ -9,6 +9,7 @@ import ./friends
 import ./reset
 import ./state { database }
 import ./trips
+import ./watches
 import ./zones
 
 pub fn config() -> http.Config {
@@ -25,6 +26,7 @@ pub fn add(edit router: backend.Router) {
   friends.add_routes(edit router)
   reset.add_routes(edit router)
   trips.add_routes(edit router)
+  watches.add_routes(edit router)
   zones.add_routes(edit router)
   backend.add_sign_out(edit router, database)
   router.background(() => account_mail.send_codes(database))

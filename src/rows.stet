@@ -1,4 +1,5 @@
 // The rows that the server saves. A form shows the message that follows each `where`.
+import ../share/coverage { Span }
 
 pub type UserName = Text
   where not it.is_blank() and it.char_count() <= 100, "Enter a name of up to 100 characters."
@@ -28,3 +29,6 @@ pub data CheckIn {
 
 // The traveler's word that she's safe.
 pub data Tick { at: Moment, message: Note }
+
+// Whose it is goes in its key.
+pub data SavedWatch { span: Span }

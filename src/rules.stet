@@ -31,6 +31,7 @@ pub fn Change.deletes_whole_trips(self) -> Bool {
     @after.invitations.count_under(trip_id) == 0
       and @after.friends.count_under(trip_id) == 0
       and @after.check_ins.count_under(trip_id) == 0
+      and @after.watches.count_under(trip_id) == 0
   })
 }
 
@@ -82,4 +83,36 @@ fn is_truthful_edit(was: CheckIn, edited: CheckIn, now: Moment) -> Bool {
   has_fair_deadline = edited.deadline == was.deadline or edited.deadline > now
   has_fair_tick = edited.tick == was.tick or edited.tick is none or edited.tick?.at == now
   not is_final and has_fair_deadline and has_fair_tick
+}
+
+// ## Watches
+
+// Someone else can only end a friend's watches by removing that friend.
+pub fn Change.only_edits_own_watches(self) -> Bool {
+  @after.watches.all_changes(@before.watches, ((trip_id, friend_id, _), _, stored) => {
+    is_friend = @after.is_friend(trip_id, friend_id)
+    match stored {
+      some(watch) => friend_id == @user_id and is_friend and watch.owner == trip_id
+      none => friend_id == @user_id or not is_friend
+    }
+  })
+}
+
+// A change that touches a check-in can't add or edit a watch, whoever makes it.
+pub fn Change.keeps_check_ins_and_watches_apart(self) -> Bool {
+  @after.check_ins.all_changes(@before.check_ins, (_, _, _) => false)
+    or @after.watches.all_changes(@before.watches, (_, _, watch) => watch is none)
+}
+
+pub fn Change.only_offers_the_future(self) -> Bool {
+  @after.watches.all_changes(@before.watches, (_, old_row, new_row) => {
+    span = contents(new_row)?.span else return true
+    span.start >= @now or (contents(old_row) is some(was) and span.is_within(was.span))
+  })
+}
+
+pub fn Change.drops_leavers_watches(self) -> Bool {
+  @after.friends.all_changes(@before.friends, (key, _, friend) => {
+    friend is not none or @after.watches.count_under(key) == 0
+  })
 }

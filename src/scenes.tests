@@ -4,11 +4,13 @@ import calls { Edit }
 import test_tabs { BrowserTab }
 import time
 import server/scenarios { TestClient, wait }
+import ../share/coverage { Span }
 import ./account { joined }
 import ./board { Board, Entry }
 import ./check_ins { Plan }
 import ./friends { befriend }
 import ./trips { start_trip }
+import ./watches
 
 // Ann is the traveler, and Bo is her friend.
 pub data SharedTrip { id: Text, ann: TestClient, bo: TestClient }
@@ -24,6 +26,10 @@ fn date(day: Int) -> time.Date { time.Date.of(2027, 3, day) else panic("no such 
 fn clock(text: Str) -> time.TimeOfDay { time.TimeOfDay.parse(text) else panic("no such time") }
 
 pub fn utc(day: Int, of_day: Str) -> Moment { date(day).at(clock(of_day)) }
+
+pub fn hours(day: Int, from: Str, until: Str) -> Span {
+  Span { start: utc(day, from), end: utc(day, until) }
+}
 
 pub fn wait_until(day: Int, of_day: Str) { wait(utc(day, of_day) - Clock.now()) }
 
@@ -41,6 +47,10 @@ pub fn SharedTrip.move(self, id: Str, day: Int, of_day: Str) {
 
 pub fn SharedTrip.tick(self, id: Str, message: Str = "") {
   @ann.send(Server.check_ins.tick(@id, id, message))
+}
+
+pub fn SharedTrip.offer(self, friend: TestClient, span: Span) {
+  friend.send(Server.watches.offer(@id, [span]))
 }
 
 pub fn SharedTrip.board(self) -> Board { @ann.send(Server.board.show(@id)) }

@@ -4,7 +4,7 @@ import server/members
 import server/private_rows { Private }
 import server/saved_state
 import server/store
-import ./rows { CheckIn, Person, Trip }
+import ./rows { CheckIn, Person, SavedWatch, Trip }
 import ./rules { Change }
 
 pub type State {
@@ -19,8 +19,11 @@ pub type State {
   // When each accepted, by trip and user id.
   pub friends: store.Table<(Text, Text), Moment, store.InMemory, PersonIndexes> = store.Table(),
 
-  // By trip and id. A row's owner is its trip.
+  // By trip and id. The owner of these rows, and of those below, is their trip.
   pub check_ins: store.Table<(Text, Text), Private<CheckIn>> = store.Table(),
+
+  // By trip, friend and id.
+  pub watches: store.Table<(Text, Text, Text), Private<SavedWatch>> = store.Table(),
 }
 
 pub State is store.Tables
@@ -65,7 +68,7 @@ pub State is saved_state.Stored {
   // nothing is saved. rules.stet spells each one out.
   fn rules(before: State, after: State, edit tx: saved_state.Tx) {
     // A new table won't compile until it's listed here, as a reminder to give it a rule.
-    State { people: _, trips: _, invitations: _, friends: _, check_ins: _ } = after
+    State { people: _, trips: _, invitations: _, friends: _, check_ins: _, watches: _ } = after
     change = Change { before, after, user_id: tx.user_id, now: tx.now }
 
     tx.guard_rule(
@@ -91,6 +94,24 @@ pub State is saved_state.Stored {
     kept_record =
       tx.keeps_rule("a check-in's past isn't rewritten", change.keeps_check_ins_truthful())
     proved require kept_record
+
+    kept_watches =
+      tx.keeps_rule("only a friend sets their own hours", change.only_edits_own_watches())
+    proved require kept_watches
+
+    kept_hours = tx.keeps_rule(
+      "moving a deadline never extends anyone's hours",
+      change.keeps_check_ins_and_watches_apart(),
+    )
+    proved require kept_hours
+
+    kept_past =
+      tx.keeps_rule("nobody offers to have been watching", change.only_offers_the_future())
+    proved require kept_past
+
+    kept_leavers =
+      tx.keeps_rule("a friend who has gone has no watches", change.drops_leavers_watches())
+    proved require kept_leavers
 
     kept_deletion = tx.keeps_rule("a deleted trip leaves no rows", change.deletes_whole_trips())
     proved require kept_deletion

@@ -1,5 +1,6 @@
 // These tests break each rule on purpose. The mutations never do, so nothing else would notice if
 // one were weakened.
+import ../share/coverage { Span }
 
 const now = Moment.epoch() + 100h
 
@@ -8,6 +9,7 @@ fn trip_of(traveler: Str, title: Str = "Andes") -> Private<Trip> {
 }
 
 // Ann is the traveler on the trip "t". Bo and Cy are her friends, and she has invited Di.
+// Bo is on watch, and Cy will be later.
 fn sample_state() -> State {
   var db = State {}
   for id in ["ann", "bo", "cy", "di"] { db.people.insert(id, person(id)) }
@@ -17,6 +19,8 @@ fn sample_state() -> State {
   db.check_ins.insert(("t", "done"), due(-2h, ticked: -3h))
   db.check_ins.insert(("t", "missed"), due(-1h))
   db.check_ins.insert(("t", "next"), due(5h))
+  db.watches.insert(("t", "bo", "w"), watch(-1h, 1h))
+  db.watches.insert(("t", "cy", "w"), watch(4h, 6h))
   db
 }
 
@@ -24,6 +28,10 @@ fn sample_state() -> State {
 fn due(wait: Duration, ticked: Duration? = none, trip_id: Str = "t") -> Private<CheckIn> {
   tick = ticked.map(offset => rows.Tick { at: now + offset, message: "" })
   Private(trip_id, CheckIn { title: "Bus", note: "", deadline: now + wait, zone: "UTC", tick })
+}
+
+fn watch(start: Duration, end: Duration) -> Private<SavedWatch> {
+  Private("t", SavedWatch { span: Span { start: now + start, end: now + end } })
 }
 
 fn person(id: Str) -> Person { Person { name: id, email: "{id}@example.com" } }
@@ -70,7 +78,10 @@ test "a friend was invited and has accepted, which uses up the invitation" {
   expect not is_allowed("bo", db => remove_friend(edit db, "cy"))
 }
 
-fn remove_friend(edit db: State, id: Str) { db.friends.remove(("t", id)) }
+fn remove_friend(edit db: State, id: Str) {
+  db.friends.remove(("t", id))
+  db.watches.remove(("t", id, "w"))
+}
 
 test "a deleted trip leaves no rows" { expect not is_allowed("ann", db => db.trips.remove("t")) }
 
@@ -88,4 +99,34 @@ test "a check-in's past isn't rewritten" {
   expect not is_allowed("ann", db => db.check_ins.put(("t", each("next", "new")), due(0s)))
   expect not is_allowed("ann", db => db.check_ins.put(("t", "done"), due(-2h)))
   expect not is_allowed("ann", db => db.check_ins.remove(("t", each("missed", "done"))))
+}
+
+test "only a friend sets their own hours" {
+  expect is_allowed("cy", db => db.watches.put(("t", "cy", "new"), watch(4h, 8h)))
+  expect not is_allowed(
+    each("ann", "bo"),
+    db => db.watches.put(("t", "cy", each("w", "new")), watch(4h, 8h)),
+  )
+  expect not is_allowed(each("ann", "bo"), db => db.watches.remove(("t", "cy", "w")))
+  for id in ["ann", "di"] {
+    expect not is_allowed(id, db => db.watches.put(("t", id, "new"), watch(4h, 8h)))
+  }
+}
+
+// The rules about who may do what refuse this too, so it's put to its own rule.
+test "moving a deadline never extends anyone's hours" {
+  before = sample_state()
+  var after = copy before
+  after.check_ins.put(("t", "next"), due(7h))
+  after.watches.put(("t", "cy", each("w", "new")), watch(4h, 8h))
+  expect not Change { before, after, user_id: "ann", now }.keeps_check_ins_and_watches_apart()
+}
+
+test "nobody offers to have been watching" {
+  expect is_allowed("bo", db => db.watches.put(("t", "bo", "w"), watch(-1h, 0s)))
+  expect not is_allowed("bo", db => db.watches.put(("t", "bo", each("w", "new")), watch(-2h, 1h)))
+}
+
+test "a friend who has gone has no watches" {
+  expect not is_allowed(each("ann", "cy"), db => db.friends.remove(("t", "cy")))
 }

@@ -48,4 +48,5 @@ export mutation delete(user: User, edit db: State, trip_id: Text) {
   _ = db.invitations.remove_range(:under(trip_id))
   _ = db.friends.remove_range(:under(trip_id))
   _ = db.check_ins.remove_range(:under(trip_id))
+  _ = db.watches.remove_range(:under(trip_id))
 }

@@ -1,0 +1,75 @@
+// The hours for which friends have agreed to look at the board.
+import calls
+import server/backend { Tx, User }
+import server/private_rows { Private }
+import ../share/coverage { Span }
+import ./access
+import ./rows { SavedWatch, furthest_ahead }
+import ./state { State }
+
+// This is for each friend on each trip.
+const max_watches = 200
+
+// A day has 25 hours when the clocks go back.
+const longest_watch = 25h
+
+pub type Offer = List<Span> where 1 <= it.size <= 31, "Offer from 1 to 31 days at a time."
+
+export mutation offer(user: User, edit db: State, edit tx: Tx, trip_id: Text, spans: Offer) {
+  earlier = access.friend(db, user, trip_id).watches_of(db, user.id)
+  for wanted in spans {
+    // The proofs of the rules need this: each new row is the caller's, and starts now or later.
+    invariant every key: (Text, Text, Text) {
+      identical(db.watches.row(key), (old db.watches).row(key))
+        or (key.0 == trip_id and key.1 == user.id and any span: Span {
+          span.start >= tx.now
+            and identical(db.watches.row(key), some(Private(trip_id, SavedWatch { span })))
+        })
+    }
+
+    span = part_still_to_come(wanted, tx.now)
+    if earlier.any(((_, offered)) => span.is_within(offered)) { continue }
+    db.watches.insert((trip_id, user.id, tx.new_id()), Private(trip_id, SavedWatch { span }))
+  }
+
+  if db.watches.count_under((trip_id, user.id)) > max_watches {
+    fail calls.invalid("You can offer up to {max_watches} watches on one trip.")
+  }
+}
+
+fn part_still_to_come(span: Span, now: Moment) -> Span {
+  // Nobody is put on watch for a moment that they didn't offer, or loses one that's still ahead.
+  claim if succeeds {
+    every moment: Moment {
+      result.includes(moment) == (span.includes(moment) and moment >= now)
+    }
+  }
+
+  if span.end <= span.start { fail calls.invalid("A watch has to end after it starts.") }
+  if span.end <= now { fail calls.invalid("Those hours have already passed.") }
+  if span.end - span.start > longest_watch { fail calls.invalid("A watch can last up to a day.") }
+  if span.start > now + furthest_ahead {
+    fail calls.invalid("That's over two years away. Check the year.")
+  }
+
+  Span { start: max(span.start, now), end: span.end }
+}
+
+// For a friend who happens to be awake. This may be an emergency, so `max_watches` doesn't stop it.
+export mutation start_now(user: User, edit db: State, edit tx: Tx, trip_id: Text) {
+  if access.friend(db, user, trip_id).current_watch_id(db, tx.now) is not none { return }
+  next_hour = SavedWatch { span: Span { start: tx.now, end: tx.now + 1h } }
+  db.watches.insert((trip_id, user.id, tx.new_id()), Private(trip_id, next_hour))
+}
+
+// A watch that has begun ends now, and the part that has passed stays on the record.
+export mutation take_back(user: User, edit db: State, edit tx: Tx, trip_id: Text, id: Text) {
+  span = access.friend(db, user, trip_id).own_watch(db, id)
+  if span.end <= tx.now { fail calls.invalid("That watch is already over.") }
+  if span.start < tx.now {
+    shortened = SavedWatch { span: Span { start: span.start, end: tx.now } }
+    db.watches.put((trip_id, user.id, id), Private(trip_id, shortened))
+  } else {
+    db.watches.remove((trip_id, user.id, id))
+  }
+}

@@ -1,0 +1,108 @@
+import tasks
+import server/scenarios
+import ./friends { befriend }
+import ./main { play }
+import ./scenes { hours, plan, shared_trip, utc, wait_until }
+import ./check_ins
+
+with scenarios
+
+test "moving a deadline past a friend's hours opens a gap, and leaves the hours as they were" {
+  play(() => {
+    trip = shared_trip()
+    bus = trip.add(plan("Bus", 2, "21:00"))
+    offered = [hours(2, "20:00", "22:00"), hours(3, "07:00", "08:00")]
+    trip.bo.send(Server.watches.offer(trip.id, offered))
+    expect trip.entry(bus).gap == 0s
+    trip.move(bus, 2, "22:00")
+    expect trip.entry(bus).gap == 9h
+    trip.move(bus, 2, "19:30")
+    expect trip.entry(bus).gap == 30m
+    trip.move(bus, 3, "08:00")
+    expect trip.entry(bus).gap is none
+    expect trip.board().watches.map(watch => watch.span) == offered
+  })
+}
+
+test "a friend who leaves or is removed no longer counts, but the others do" {
+  play(() => {
+    trip = shared_trip()
+    bus = trip.add(plan("Bus", 2, "21:00"))
+    trip.offer(trip.bo, hours(2, "20:00", "22:00"))
+    trip.offer(befriend(trip.ann, trip.id, "Cy"), hours(2, "23:00", "23:30"))
+    if each(true, false) {
+      trip.bo.send(Server.friends.leave(trip.id))
+    } else {
+      trip.ann.send(Server.friends.remove(trip.id, "bo@example.com"))
+    }
+
+    expect trip.entry(bus).gap == 2h
+  })
+}
+
+test "an offer can't reach into the past, so it doesn't hide a gap that has happened" {
+  play(() => {
+    trip = shared_trip()
+    bus = trip.add(plan("Bus", 1, "10:00"))
+    wait_until(1, "11:00")
+    trip.offer(trip.bo, hours(1, "09:30", "12:00"))
+    expect trip.entry(bus).gap?.round_down(1m) == 1h
+  })
+}
+
+test "hours that make no sense are refused, and so is the rest of their offer" {
+  play(() => {
+    trip = shared_trip()
+    (bad, reason) = each(
+      (hours(1, "07:00", "08:00"), "already passed"),
+      (hours(2, "08:00", "08:00"), "end after it starts"),
+      (Span { start: utc(2, "08:00"), end: utc(3, "09:01") }, "up to a day"),
+      (Span { start: utc(2, "08:00") + 20_000h, end: utc(2, "09:00") + 20_000h }, "Check the year"),
+    )
+    offering = Server.watches.offer(trip.id, [hours(5, "08:00", "09:00"), bad])
+    expect trip.bo.send(offering) fails e and e.message.contains(reason)
+    expect trip.board().watches.is_empty()
+  })
+}
+
+test "hours that a friend has already offered aren't listed twice" {
+  play(() => {
+    trip = shared_trip()
+    for end in ["22:00", "22:00", "21:00", "23:00"] { trip.offer(trip.bo, hours(2, "20:00", end)) }
+    for _ in 0..2 { trip.bo.send(Server.watches.start_now(trip.id)) }
+    expect trip.board().watches.map(watch => watch.span.end - watch.span.start) == [1h, 2h, 3h]
+  })
+}
+
+test "taking back a watch that has begun keeps only what has passed" {
+  play(() => {
+    trip = shared_trip()
+    (early, late) = (trip.add(plan("Bus", 1, "10:30")), trip.add(plan("Hike", 1, "11:30")))
+    trip.offer(trip.bo, hours(1, "10:00", "12:00"))
+    taking_back = Server.watches.take_back(trip.id, trip.board().watches[0].id)
+    wait_until(1, "11:00")
+    expect befriend(trip.ann, trip.id, "Cy").send(taking_back) fails e and e.kind is :not_found
+    trip.bo.send(taking_back)
+    expect trip.entry(early).gap == 0s and trip.entry(late).gap is none
+    expect trip.bo.send(taking_back) fails e and e.message.contains("already over")
+  })
+}
+
+test "a move, an offer and a withdrawal at the same time all take effect" {
+  play(() => {
+    simulate(only: [], () => {
+      trip = shared_trip()
+      (cy, bus) = (befriend(trip.ann, trip.id, "Cy"), trip.add(plan("Bus", 2, "18:00")))
+      trip.offer(trip.bo, hours(2, "20:00", "22:00"))
+      bos_watch = copy trip.board().watches[0].id
+      moving = calls.Edit.of(plan("Bus", 2, "18:00"), plan("Bus", 2, "21:00"))
+      _ = tasks.map_index(3, turn => match turn {
+        0 => trip.ann.post_call(Server.check_ins.update(trip.id, bus, moving))
+        1 => trip.bo.post_call(Server.watches.take_back(trip.id, bos_watch))
+        else => cy.post_call(Server.watches.offer(trip.id, [hours(2, "23:00", "23:30")]))
+      })
+
+      expect trip.entry(bus).gap == 2h and trip.board().watches.size == 1
+    })
+  })
+}
