@@ -4,7 +4,7 @@ import calls
 import server/backend { User }
 import server/private_rows { Private, Reader }
 import ../share/coverage { Span }
-import ./rows { CheckIn, Person, Trip }
+import ./rows { CheckIn, FollowUp, Person, Trip }
 import ./state { State }
 
 // Someone who may see a trip. Only `viewer` makes one.
@@ -128,5 +128,13 @@ pub fn Viewer.own_watch(self, db: State, id: Str) -> Span {
 }
 
 pub fn Viewer.current_watch_id(self, db: State, now: Moment) -> Text? {
-  @watches_of(db, @user_id).first_where(((_, span)) => span.includes(now))?.0
+  for (_, _, id) in db.watches.all().under((@trip_id, @user_id)).keys() {
+    if @own_watch(db, id).includes(now) { return id }
+  }
+
+  none
+}
+
+pub fn Viewer.follow_ups(self, db: State, check_in_id: Str) -> List<FollowUp> {
+  db.follow_ups.all().under((@trip_id, check_in_id)).map(row => @open(row.value()))
 }

@@ -4,8 +4,9 @@ import server/backend { Now, User }
 import ../share/coverage { Span }
 import ./access { Viewer }
 import ./check_ins { Plan }
-import ./rows { Tick }
+import ./rows { FollowUp, Outcome, Tick }
 import ./state { State }
+import ./status { Status, status_of, was_missed }
 import ./trips { TripDetails }
 
 pub data Board {
@@ -29,7 +30,12 @@ pub data Entry {
   moved_from: Moment?,
   tick: Tick?,
   gap: time.Milliseconds?,  // none if nobody is on watch at the deadline or after it
+  status: Status,
+  was_missed: Bool,
+  follow_ups: List<ShownFollowUp>,  // oldest first
 }
+
+pub data ShownFollowUp { author: Text, at: Moment, outcome: Outcome, note: Text }
 
 pub data Watch { key id: Text, friend: Friend, span: Span, phase: Phase }
 pub type Phase = ahead | on | over
@@ -44,7 +50,7 @@ export query show(user: User, db: State, now: Now, trip_id: Text) -> Board {
     is_traveler: viewer.is_traveler(),
     friends: list_friends(db, viewer),
     invited: viewer.invited_addresses(db),
-    entries: list_entries(db, viewer, watches),
+    entries: list_entries(db, viewer, watches, now),
     watches,
   }
 }
@@ -73,16 +79,27 @@ fn phase_of(span: Span, now: Moment) -> Phase {
   if span.includes(now) { :on } else if now < span.start { :ahead } else { :over }
 }
 
-fn list_entries(db: State, viewer: Viewer, watches: [Watch]) -> List<Entry> {
+fn list_entries(db: State, viewer: Viewer, watches: [Watch], now: Moment) -> List<Entry> {
   spans = watches.map(watch => watch.span)
-  entries = viewer.check_ins(db).map(((id, check_in)) => Entry {
-    id,
-    plan: check_ins.plan_of(check_in),
-    deadline: check_in.deadline,
-    moved_from: check_in.moved_from,
-    tick: check_in.tick,
-    gap: coverage.unnoticed_gap(check_in.deadline, spans),
+  entries = viewer.check_ins(db).map(((id, check_in)) => {
+    follow_ups = viewer.follow_ups(db, id)
+    Entry {
+      id,
+      plan: check_ins.plan_of(check_in),
+      deadline: check_in.deadline,
+      moved_from: check_in.moved_from,
+      tick: check_in.tick,
+      gap: coverage.unnoticed_gap(check_in.deadline, spans),
+      status: status_of(check_in, follow_ups, now),
+      was_missed: was_missed(check_in, now),
+      follow_ups: follow_ups.map(follow_up => show_follow_up(db, follow_up)),
+    }
   })
 
   entries.sorted_by(entry => entry.deadline)
+}
+
+fn show_follow_up(db: State, follow_up: FollowUp) -> ShownFollowUp {
+  FollowUp { author_id, at, outcome, note, .. } = follow_up
+  ShownFollowUp { author: db.person(author_id).name, at, outcome, note }
 }

@@ -87,6 +87,10 @@ export mutation remove(
     fail calls.invalid("Its deadline has passed, so it stays on the record.")
   }
 
+  if db.follow_ups.count_under((trip_id, id)) > 0 {
+    fail calls.invalid("A friend has followed it up, so it stays on the record.")
+  }
+
   db.check_ins.remove((trip_id, id))
 }
 

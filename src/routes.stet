@@ -5,6 +5,7 @@ import ./account
 import ./account_mail
 import ./board
 import ./check_ins
+import ./follow_ups
 import ./friends
 import ./reset
 import ./state { database }
@@ -23,6 +24,7 @@ pub fn add(edit router: backend.Router) {
   account.add_routes(edit router)
   board.add_routes(edit router)
   check_ins.add_routes(edit router)
+  follow_ups.add_routes(edit router)
   friends.add_routes(edit router)
   reset.add_routes(edit router)
   trips.add_routes(edit router)

@@ -32,3 +32,8 @@ pub data Tick { at: Moment, message: Note }
 
 // Whose it is goes in its key.
 pub data SavedWatch { span: Span }
+
+pub type Outcome = no_answer | called_for_help | heard_safe
+
+// `watch_id` is the watch that its author was on.
+pub data FollowUp { author_id: Text, watch_id: Text, at: Moment, outcome: Outcome, note: Note }

@@ -2,6 +2,7 @@
 import server/private_rows { Private }
 import ./rows { CheckIn }
 import ./state { State }
+import ./status
 
 pub data Change { before: read State, after: read State, user_id: Text, now: Moment }
 
@@ -32,6 +33,7 @@ pub fn Change.deletes_whole_trips(self) -> Bool {
       and @after.friends.count_under(trip_id) == 0
       and @after.check_ins.count_under(trip_id) == 0
       and @after.watches.count_under(trip_id) == 0
+      and @after.follow_ups.count_under(trip_id) == 0
   })
 }
 
@@ -115,4 +117,30 @@ pub fn Change.drops_leavers_watches(self) -> Bool {
   @after.friends.all_changes(@before.friends, (key, _, friend) => {
     friend is not none or @after.watches.count_under(key) == 0
   })
+}
+
+// ## Follow-ups
+
+pub fn Change.only_follows_up_on_watch(self) -> Bool {
+  @after.follow_ups.all_changes(@before.follow_ups, ((trip_id, check_in_id, _), _, stored) => {
+    follow_up = contents(stored) else return true
+    watch = contents(@before.watches.get((trip_id, @user_id, follow_up.watch_id))) else return false
+    check_in = contents(@before.check_ins.get((trip_id, check_in_id))) else return false
+    is_signed =
+      follow_up.author_id == @user_id and follow_up.at == @now and stored?.owner == trip_id
+    is_signed and watch.span.includes(@now) and status.was_missed(check_in, @now)
+  })
+}
+
+// Removing a check-in would hide its follow-ups, so that counts too.
+pub fn Change.keeps_follow_ups(self) -> Bool {
+  are_untouched = @after.follow_ups.all_changes(@before.follow_ups, ((trip_id, _, _), was, _) => {
+    was is none or not @after.trips.has(trip_id)
+  })
+
+  are_still_shown = @after.check_ins.all_changes(@before.check_ins, (key, _, check_in) => {
+    check_in is not none or @after.follow_ups.count_under(key) == 0
+  })
+
+  are_untouched and are_still_shown
 }

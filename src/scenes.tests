@@ -8,7 +8,9 @@ import ../share/coverage { Span }
 import ./account { joined }
 import ./board { Board, Entry }
 import ./check_ins { Plan }
+import ./follow_ups { Report }
 import ./friends { befriend }
+import ./rows { Outcome }
 import ./trips { start_trip }
 import ./watches
 
@@ -51,6 +53,10 @@ pub fn SharedTrip.tick(self, id: Str, message: Str = "") {
 
 pub fn SharedTrip.offer(self, friend: TestClient, span: Span) {
   friend.send(Server.watches.offer(@id, [span]))
+}
+
+pub fn SharedTrip.follow_up(self, friend: TestClient, id: Str, outcome: Outcome, note: Str = "") {
+  friend.send(Server.follow_ups.record(@id, id, Report { outcome, note }))
 }
 
 pub fn SharedTrip.board(self) -> Board { @ann.send(Server.board.show(@id)) }

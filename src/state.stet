@@ -4,7 +4,7 @@ import server/members
 import server/private_rows { Private }
 import server/saved_state
 import server/store
-import ./rows { CheckIn, Person, SavedWatch, Trip }
+import ./rows { CheckIn, FollowUp, Person, SavedWatch, Trip }
 import ./rules { Change }
 
 pub type State {
@@ -24,6 +24,9 @@ pub type State {
 
   // By trip, friend and id.
   pub watches: store.Table<(Text, Text, Text), Private<SavedWatch>> = store.Table(),
+
+  // By trip, check-in and id.
+  pub follow_ups: store.Table<(Text, Text, Text), Private<FollowUp>> = store.Table(),
 }
 
 pub State is store.Tables
@@ -68,7 +71,16 @@ pub State is saved_state.Stored {
   // nothing is saved. rules.stet spells each one out.
   fn rules(before: State, after: State, edit tx: saved_state.Tx) {
     // A new table won't compile until it's listed here, as a reminder to give it a rule.
-    State { people: _, trips: _, invitations: _, friends: _, check_ins: _, watches: _ } = after
+    State {
+      people: _,
+      trips: _,
+      invitations: _,
+      friends: _,
+      check_ins: _,
+      watches: _,
+      follow_ups: _,
+    } = after
+
     change = Change { before, after, user_id: tx.user_id, now: tx.now }
 
     tx.guard_rule(
@@ -112,6 +124,13 @@ pub State is saved_state.Stored {
     kept_leavers =
       tx.keeps_rule("a friend who has gone has no watches", change.drops_leavers_watches())
     proved require kept_leavers
+
+    kept_authors =
+      tx.keeps_rule("only a friend on watch follows up", change.only_follows_up_on_watch())
+    proved require kept_authors
+
+    kept_follow_ups = tx.keeps_rule("a follow-up is never changed", change.keeps_follow_ups())
+    proved require kept_follow_ups
 
     kept_deletion = tx.keeps_rule("a deleted trip leaves no rows", change.deletes_whole_trips())
     proved require kept_deletion

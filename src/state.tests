@@ -21,6 +21,7 @@ fn sample_state() -> State {
   db.check_ins.insert(("t", "next"), due(5h))
   db.watches.insert(("t", "bo", "w"), watch(-1h, 1h))
   db.watches.insert(("t", "cy", "w"), watch(4h, 6h))
+  db.follow_ups.insert(("t", "missed", "first"), follow_up_by("bo"))
   db
 }
 
@@ -32,6 +33,10 @@ fn due(wait: Duration, ticked: Duration? = none, trip_id: Str = "t") -> Private<
 
 fn watch(start: Duration, end: Duration) -> Private<SavedWatch> {
   Private("t", SavedWatch { span: Span { start: now + start, end: now + end } })
+}
+
+fn follow_up_by(author_id: Str, at: Moment = now, note: Str = "") -> Private<FollowUp> {
+  Private("t", FollowUp { author_id, watch_id: "w", at, outcome: :no_answer, note })
 }
 
 fn person(id: Str) -> Person { Person { name: id, email: "{id}@example.com" } }
@@ -129,4 +134,23 @@ test "nobody offers to have been watching" {
 
 test "a friend who has gone has no watches" {
   expect not is_allowed(each("ann", "cy"), db => db.friends.remove(("t", "cy")))
+}
+
+test "only a friend on watch follows up, in their own name, on a check-in that was missed" {
+  expect is_allowed("bo", db => db.follow_ups.put(("t", "missed", "new"), follow_up_by("bo")))
+  (user_id, check_in, follow_up) = each(
+    ("cy", "missed", follow_up_by("cy")),
+    ("ann", "missed", follow_up_by("ann")),
+    ("bo", "missed", follow_up_by("cy")),
+    ("bo", "missed", follow_up_by("bo", at: now - 1m)),
+    ("bo", "next", follow_up_by("bo")),
+    ("bo", "done", follow_up_by("bo")),
+  )
+  expect not is_allowed(user_id, db => db.follow_ups.put(("t", check_in, "new"), follow_up))
+}
+
+test "a follow-up is never changed" {
+  reworded = follow_up_by("bo", note: "On second thoughts")
+  expect not is_allowed("bo", db => db.follow_ups.put(("t", "missed", "first"), reworded))
+  expect not is_allowed(each("ann", "bo"), db => db.follow_ups.remove(("t", "missed", "first")))
 }

@@ -1,0 +1,38 @@
+// What the friend on watch did about a missed check-in.
+import calls
+import server/backend { Tx, User }
+import server/private_rows { Private }
+import ./access
+import ./rows { FollowUp, Note, Outcome }
+import ./state { State }
+import ./status
+
+// This is for each check-in.
+const max_follow_ups = 200
+
+pub data Report { outcome: Outcome, note: Note }
+
+export mutation record(
+  user: User,
+  edit db: State,
+  edit tx: Tx,
+  trip_id: Text,
+  check_in_id: Text,
+  report: Report,
+) {
+  friend = access.friend(db, user, trip_id)
+  if not status.was_missed(friend.check_in(db, check_in_id), tx.now) {
+    fail calls.invalid("That check-in isn't overdue. It may just have been moved.")
+  }
+
+  watch_id = friend.current_watch_id(db, tx.now) else fail calls.forbidden(
+    "Only a friend who's on watch can record a follow-up. Go on watch first."
+  )
+  if db.follow_ups.count_under((trip_id, check_in_id)) >= max_follow_ups {
+    fail calls.invalid("A check-in can have up to {max_follow_ups} follow-ups.")
+  }
+
+  Report { outcome, note } = report
+  follow_up = FollowUp { author_id: user.id, watch_id, at: tx.now, outcome, note }
+  db.follow_ups.insert((trip_id, check_in_id, tx.new_id()), Private(trip_id, follow_up))
+}

@@ -1,0 +1,34 @@
+// Where a check-in stands.
+import ./rows { CheckIn, FollowUp }
+
+// `found_safe` means that she hasn't ticked it off, but a friend has heard that she's safe.
+pub type Status = upcoming | missed | found_safe | ticked
+
+// The follow-ups are oldest first.
+pub fn status_of(check_in: CheckIn, follow_ups: [FollowUp], now: Moment) -> Status {
+  claim (result is :ticked) == (check_in.tick is not none)
+  claim (result is :upcoming) == (check_in.tick is none and now < check_in.deadline)
+
+  // The alarm is never silenced by old news, or by a friend who has only tried to reach her.
+  claim if result is :found_safe {
+    any news in follow_ups { news.outcome is :heard_safe and news.at >= check_in.deadline }
+  }
+
+  if check_in.tick is not none { return :ticked }
+  if now < check_in.deadline { return :upcoming }
+  latest = follow_ups.last() else return :missed
+  if latest.outcome is :heard_safe and latest.at >= check_in.deadline {
+    :found_safe
+  } else {
+    :missed
+  }
+}
+
+// This stays true after a late tick, since a friend may still have a search to call off.
+pub fn was_missed(check_in: CheckIn, now: Moment) -> Bool {
+  claim result
+    == (now >= check_in.deadline
+      and not (check_in.tick is some(tick) and tick.at < check_in.deadline))
+
+  check_in.deadline <= min(now, check_in.tick?.at else now)
+}
