@@ -45,3 +45,22 @@ main, dialog { overflow-wrap: anywhere }
 @media (max-width: 60rem) {
   .board { grid-template-columns: minmax(0, 1fr) }
 }
+
+/* Check-ins */
+
+.field-row { display: grid; grid-template-columns: repeat(auto-fit, minmax(8rem, 1fr)); gap: 1rem }
+.check-ins { display: grid; gap: .75rem; margin: 0; padding: 0; list-style: none }
+.check-in { display: grid; grid-template-columns: 6.25rem minmax(0, 1fr) auto; gap: .5rem 1rem; align-items: start; padding: 1rem }
+.due { display: grid; color: var(--muted-foreground) }
+.due b { color: var(--foreground); font-size: 1.15rem; font-variant-numeric: tabular-nums }
+.about { display: grid; gap: .25rem }
+.about h3 { font-size: 1.15rem; line-height: 1.5 }
+
+.cover { display: flex; gap: .5rem; margin-top: .25rem }
+.cover > svg { flex: none; margin-top: .2em }
+.cover b { font-weight: 600 }
+
+@media (max-width: 40rem) {
+  .check-in { grid-template-columns: minmax(0, 1fr) auto }
+  .about { grid-area: 2 / 1 / 3 / -1 }
+}

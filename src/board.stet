@@ -11,6 +11,7 @@ import ./trips { TripDetails }
 
 pub data Board {
   trip_id: Text,
+  now: Moment,  // to the minute, by the server's clock, since a phone's may be wrong
   details: TripDetails,
   traveler: Text,
   is_traveler: Bool,
@@ -45,6 +46,7 @@ export query show(user: User, db: State, now: Now, trip_id: Text) -> Board {
   watches = list_watches(db, viewer, now)
   Board {
     trip_id,
+    now: now.round_down(1m),
     details: trips.details_of(viewer.trip),
     traveler: db.person(viewer.traveler_id).name,
     is_traveler: viewer.is_traveler(),

@@ -1,6 +1,7 @@
-import server/scenarios { kill, start }
+import test_tabs { css }
+import server/scenarios { kill, start, wait }
 import ./main { play }
-import ./scenes { SharedTrip, plan, shared_trip, utc, wait_until }
+import ./scenes { SharedTrip, hours, plan, shared_trip, utc, wait_until }
 
 with scenarios
 
@@ -87,5 +88,66 @@ test "a tick whose reply never came can be sent again, even through a crash" {
     kill()
     start([])
     expect trip.entry(bus).tick?.message == "Here"
+  })
+}
+
+// ## Through the page
+
+test "she plans a check-in by Lima's clocks, and Bo reads it by Tokyo's" with test_tabs {
+  play(() => {
+    trip = shared_trip()
+    tab = trip.open(trip.ann)
+    tab.click("Add a check-in")
+    tab.type("After what?", "Night bus")
+    tab.type("Day", "2027-03-02")
+    tab.type("Deadline", "18:30")
+    tab.type("Time zone", "lima")
+    tab.click("America/Lima")
+    tab.set_network(each(:ok, :lost_reply(1)))
+    tab.click("Add")
+    wait(45s)
+    expect trip.board().entries.map(entry => entry.deadline) == [utc(2, "23:30")]
+
+    his = trip.open_in("Asia/Tokyo", trip.bo)
+    expect his.texts(css(".due")) == ["8:30 AM Wed, Mar 3"]
+    expect his.is_visible("Tue, Mar 2, 6:30 PM, Lima time") and not his.is_visible("Add a check-in")
+  })
+}
+
+test "she sees the gap that a move would open before she saves it" with test_tabs {
+  play(() => {
+    trip = shared_trip()
+    _ = trip.add(plan("Bus", 2, "21:00"))
+    for span in [hours(2, "20:00", "22:00"), hours(3, "07:00", "08:00")] {
+      trip.offer(trip.bo, span)
+    }
+
+    tab = trip.open(trip.ann)
+    expect tab.texts(css(".cover")) == ["Watched by Bo until 10:00 PM."]
+    tab.click("Options for Bus")
+    tab.click("Move or edit")
+    tab.type("Deadline", "22:30")
+    warning = "Could go unnoticed for 8 h 30 min. Next on watch: Bo, from Wed, Mar 3, 7:00 AM."
+    expect tab.texts(css("dialog .cover")) == [warning]
+    tab.click("Save")
+    expect tab.texts(css(".cover")) == [warning] and tab.is_visible("Moved from 9:00 PM")
+  })
+}
+
+test "she ticks off the wrong check-in, undoes that, and removes it" with test_tabs {
+  play(() => {
+    trip = shared_trip()
+    _ = trip.add(plan("Bus", 1, "21:00"))
+    tab = trip.open(trip.ann)
+    tab.click("Check in: Bus")
+    tab.type("A word for your friends, if you like", "Made it")
+    tab.click("I'm safe")
+    expect tab.texts(css("#earlier .cover")) == ["Checked in 9:00 AM. “Made it”"]
+    tab.click("Undo Bus")
+    expect tab.texts(css("#upcoming .cover b")) == ["Could go unnoticed indefinitely."]
+    tab.click("Options for Bus")
+    tab.click("Remove")
+    tab.click("Remove")
+    expect trip.board().entries.is_empty()
   })
 }

@@ -1,7 +1,7 @@
 // What the scenes share. Each starts on Monday, March 1, 2027, just after 09:00 UTC, and they name
 // a day by its number in that month.
 import calls { Edit }
-import test_tabs { BrowserTab }
+import test_tabs { BrowserTab, open_blank_tab }
 import time
 import server/scenarios { TestClient, wait }
 import ../share/coverage { Span }
@@ -66,3 +66,12 @@ pub fn SharedTrip.entry(self, id: Str) -> Entry {
 }
 
 pub fn SharedTrip.open(self, person: TestClient) -> BrowserTab { person.open_tab("/trips/{@id}") }
+
+// A page reads its time zone as it loads, so the first tab only signs the browser in.
+pub fn SharedTrip.open_in(self, zone: Str, person: TestClient) -> BrowserTab {
+  person.open_tab("/account", browser: "abroad").close()
+  tab = open_blank_tab("abroad")
+  tab.set_time_zone(zone)
+  tab.visit("/trips/{@id}")
+  tab
+}

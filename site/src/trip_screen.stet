@@ -6,23 +6,34 @@ import widgets/menus
 import ../../src/board { Board }
 import ../../src/friends
 import ../../src/trips
+import ./board_forms { BoardForm, OpenForm }
+import ./clocks { Clocks }
 import ./friends_panel { FriendsPanel }
+import ./itinerary { Itinerary }
 import ./layout { Shell }
 import ./trip_forms { EditTripDialog }
 
 view TripScreen(id: Text) at "/trips/{id}" in Shell {
   live trip = await Server.board.show(id)
+  live clocks = Clocks {}
+  var open_form: BoardForm? = none
 
   <title>{@trip.details.title}</title>
   <main class="flow">
     <TripHeader trip={@trip}/>
     <div class="board">
+      <div>
+        <Itinerary trip={@trip} clocks={@clocks} on.open={@open_form = value}/>
+      </div>
       <aside>
         <Instructions trip={@trip}/>
         <FriendsPanel trip={@trip}/>
       </aside>
     </div>
   </main>
+  if @open_form is some(wanted) {
+    <OpenForm trip={@trip} wanted={wanted} on.close={@open_form = none}/>
+  }
 }
 
 view TripHeader(trip: Board) {

@@ -1,0 +1,101 @@
+// One check-in: when it's due, who would notice, and what has happened.
+import calls
+import icons { Icon }
+import widgets/dialog
+import widgets/menus
+import ../../src/board { Board, Entry }
+import ../../src/check_ins
+import ./board_forms { BoardForm }
+import ./clocks { Clocks, city_of, length_text }
+import ./cover_note { CoverNote }
+
+pub view CheckInList(trip: Board, entries: List<Entry>, clocks: Clocks, on.open: BoardForm) {
+  <ol class="check-ins">
+    for entry in entries {
+      <li class="card check-in {entry.status.name}">
+        <p class="due">
+          <b>{clocks.time(entry.deadline)}</b> " " <span>{clocks.day(entry.deadline)}</span>
+        </p>
+        <Description trip={trip} entry={entry} clocks={clocks}/>
+        if trip.is_traveler {
+          <TravelerButtons trip={trip} entry={entry} on.open={on.open(value)}/>
+        }
+      </li>
+    }
+  </ol>
+}
+
+view Description(trip: Board, entry: Entry, clocks: Clocks) {
+  <div class="about">
+    <h3>{entry.plan.title}</h3>
+    there = Clocks { zone: entry.plan.zone else "" }
+    if there.day_and_time(entry.deadline) != clocks.day_and_time(entry.deadline) {
+      <small class="muted">
+        "{there.day_and_time(entry.deadline)}, {city_of(there.zone)} time"
+      </small>
+    }
+    if entry.moved_from is some(earlier) {
+      <small class="muted">"Moved from {clocks.time_near(earlier, entry.deadline)}"</small>
+    }
+    if not entry.plan.note.is_blank() { <p class="typed">{entry.plan.note}</p> }
+    if entry.status is :upcoming {
+      <CoverNote deadline={entry.deadline} gap={entry.gap} watches={trip.watches} clocks={clocks}/>
+    }
+    <TickNote entry={entry} clocks={clocks}/>
+  </div>
+}
+
+view TickNote(entry: Entry, clocks: Clocks) {
+  tick = entry.tick else return
+  lateness = if entry.was_missed { ", {length_text(tick.at - entry.deadline)} late" } else { "" }
+
+  <p class="cover success">
+    <Icon name={icons.circle_check}/>
+    <span>
+      <b>"Checked in"</b>
+      " {clocks.time_near(tick.at, entry.deadline)}{lateness}."
+      if not tick.message.is_blank() { " “{tick.message}”" }
+    </span>
+  </p>
+}
+
+view TravelerButtons(trip: Board, entry: Entry, on.open: BoardForm) {
+  live title = entry.plan.title
+  live decision = calls.deciding_on(entry.plan)
+
+  action remove() {
+    skip if running
+
+    if await dialog.confirm("Remove “{@title}”?", accept: "Remove", is_destructive: true) {
+      await Server.check_ins.remove(trip.trip_id, entry.id, @decision.seen)
+    }
+  }
+
+  <div class="row buttons">
+    if entry.tick is none {
+      <button
+        class.primary={entry.was_missed}
+        aria-label="Check in: {@title}"
+        on.click={on.open(:tick(entry.id))}
+      >
+        <Icon name={icons.check}/>
+        "Check in"
+      </button>
+      <menus.Menu aria-label="Options for {@title}" class="ghost icon">
+        view label() { <Icon name={icons.ellipsis}/> }
+        <menus.MenuItem on.click={on.open(:change(entry.id))}>"Move or edit"</menus.MenuItem>
+        if entry.status is :upcoming and entry.follow_ups.is_empty() {
+          <menus.MenuItem on.click={remove()}>"Remove"</menus.MenuItem>
+        }
+      </menus.Menu>
+    } else if entry.tick is some(tick) and trip.now < entry.deadline {
+      <button
+        class="ghost"
+        aria-label="Undo {@title}"
+        on.click={await Server.check_ins.undo_tick(trip.trip_id, entry.id, calls.Seen.of(tick))}
+      >
+        "Undo"
+      </button>
+    }
+  </div>
+}

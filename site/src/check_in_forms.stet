@@ -1,0 +1,114 @@
+// The traveler's forms, which add a check-in, change one and tick one off.
+import editing { Draft }
+import locale
+import widgets/combobox { Option, SelectField }
+import ../../share/coverage
+import ../../src/board { Board, Entry }
+import ../../src/check_ins { Plan }
+import ../../src/zones
+import ./clocks { Clocks, own_zone }
+import ./cover_note { CoverNote }
+import ./layout { Field, FormButtons, FormDialog, LongField }
+
+// A new check-in is probably in the same time zone as the last one.
+pub view NewCheckInDialog(trip: Board, on.close) {
+  var draft = Draft<Plan>.blank()
+    .preset((edit new) => new.zone.set(trip.entries.last()?.plan.zone else own_zone()))
+
+  <FormDialog title="A new check-in" on.close={on.close()}>
+    <form
+      edits={edit @draft}
+      key={trip.trip_id}
+      on.submit={
+        _ = await Server.check_ins.add(trip.trip_id, form)
+        on.close()
+      }
+    >
+      <PlanFields plan={edit @draft} trip={trip}/>
+      <FormButtons submit="Add" on.cancel={on.close()}/>
+    </form>
+  </FormDialog>
+}
+
+pub view EditCheckInDialog(trip: Board, entry: Entry, on.close) {
+  var draft = Draft.of(entry.plan)
+
+  <FormDialog title="Change this check-in" on.close={on.close()}>
+    <p class="muted">"If you move the deadline, your friends' hours stay as they are."</p>
+    <form
+      edits={edit @draft}
+      key={entry.id}
+      on.submit={
+        await Server.check_ins.update(trip.trip_id, entry.id, form)
+        on.close()
+      }
+    >
+      <PlanFields plan={edit @draft} trip={trip}/>
+      <FormButtons submit="Save" on.cancel={on.close()}/>
+    </form>
+  </FormDialog>
+}
+
+view PlanFields(edit plan: Draft<Plan>, trip: Board) {
+  <Field
+    label="After what?"
+    value={edit @plan.title}
+    placeholder="Night bus to Cusco"
+    required
+    autofocus
+  />
+  <div class="field-row">
+    <Field label="Day" type="date" value={edit @plan.date} required/>
+    <Field label="Deadline" type="time" value={edit @plan.time} required/>
+  </div>
+  <ZoneField zone={edit @plan.zone}/>
+  <LongField
+    label="Details for your friends"
+    value={edit @plan.note}
+    placeholder="The bus company, the trail, where you're staying"
+  />
+  if @plan.date.value() is some(date)
+      and @plan.time.value() is some(of_day)
+      and @plan.zone.value() is some(zone)
+      and locale.moment_at(date, of_day, zone) is some(deadline) {
+    gap = coverage.unnoticed_gap(deadline, trip.watches.map(watch => watch.span))
+    <CoverNote deadline={deadline} gap={gap} watches={trip.watches} clocks={Clocks { zone }}/>
+  }
+}
+
+view ZoneField(edit zone: Draft<Text?>) {
+  var typed = ""
+  live found = Server.zones.search(@typed)
+
+  <div>
+    <label>
+      "Time zone"
+      <SelectField
+        value={edit @zone}
+        options={@found?.map(name => zone_option(name))}
+        saved={@zone.value().map(name => zone_option(name))}
+        mode={:auto_highlight}
+        no_options="Try the nearest capital or large city."
+        on.search={@typed = value}
+        required
+      />
+    </label>
+  </div>
+}
+
+fn zone_option(name: Str) -> Option { Option { value: name, label: name.replace("_", " ") } }
+
+pub view TickDialog(trip: Board, entry: Entry, on.close) {
+  <FormDialog title="Check in: {entry.plan.title}" on.close={on.close()}>
+    <form
+      key={entry.id}
+      on.submit={
+        await Server.check_ins.tick(trip.trip_id, entry.id, form)
+        on.close()
+      }
+    >
+      <Field label="A word for your friends, if you like" name="message" autocomplete="off"/>
+      <FormButtons submit="I'm safe" on.cancel={on.close()}/>
+    </form>
+  </FormDialog>
+}
