@@ -1,5 +1,6 @@
 import tasks
-import server/scenarios
+import test_tabs { css }
+import server/scenarios { becomes_true }
 import ./friends { befriend }
 import ./main { play }
 import ./scenes { hours, plan, shared_trip, utc, wait_until }
@@ -104,5 +105,44 @@ test "a move, an offer and a withdrawal at the same time all take effect" {
 
       expect trip.entry(bus).gap == 2h and trip.board().watches.size == 1
     })
+  })
+}
+
+// ## Through the page
+
+test "Bo covers a check-in and then takes that back, and Ann's screen follows" with test_tabs {
+  play(() => {
+    trip = shared_trip()
+    _ = trip.add(plan("Bus", 2, "21:10"))
+    (hers, his) = (trip.open(trip.ann), trip.open(trip.bo))
+    his.click("Watch this: Bus")
+    expect his.texts(css("dialog .cover"))
+      == ["Tue, Mar 2, 8:30 PM to 10:30 PM. That covers “Bus”."]
+    his.click("Offer")
+    expect his.texts(css(".cover")) == ["Watched by you until 10:30 PM."]
+    expect becomes_true(5s, () => hers.texts(css(".cover")) == ["Watched by Bo until 10:30 PM."])
+
+    his.click("Take back Tue, Mar 2, 8:30 PM to 10:30 PM")
+    expect his.is_visible("Nobody else is watching “Bus”.")
+    his.click("Take it back")
+    expect becomes_true(5s, () => hers.is_visible("Could go unnoticed indefinitely."))
+  })
+}
+
+test "a nightly offer keeps to the friend's own clocks when those go forward" with test_tabs {
+  play(() => {
+    trip = shared_trip()
+    trip.offer(befriend(trip.ann, trip.id, "Cy"), hours(2, "08:00", "09:00"))
+    tab = trip.open_in("America/New_York", trip.bo)
+    tab.click("Offer hours")
+    tab.type("From", "22:00")
+    tab.type("Until", "01:00")
+    tab.type("Day", "2027-03-13")
+    tab.type("Days in a row", "2")
+    tab.click("Offer")
+    expect trip.board().watches[1..].map(watch => watch.span)
+      == [hours(14, "03:00", "06:00"), hours(15, "02:00", "05:00")]
+    expect tab.texts(css(".my-watches b")) == ["Sat, Mar 13", "Sun, Mar 14"]
+    expect tab.texts(css(".my-watches small")) == ["10:00 PM to 1:00 AM", "10:00 PM to 1:00 AM"]
   })
 }

@@ -1,13 +1,16 @@
 // The form that's open on a board. The screen keeps it, and not a check-in's card, since a card
 // moves to another list when its deadline passes, and someone may be typing just then.
+import ../../share/coverage { Span }
 import ../../src/board { Board, Entry }
 import ./check_in_forms { EditCheckInDialog, NewCheckInDialog, TickDialog }
+import ./offer_form { OfferDialog }
 
-pub type BoardForm = add_check_in | change(id: Text) | tick(id: Text)
+pub type BoardForm = add_check_in | change(id: Text) | tick(id: Text) | offer(suggested: Span)
 
 pub view OpenForm(trip: Board, wanted: BoardForm, on.close) {
   match wanted {
     :add_check_in => <NewCheckInDialog trip={trip} on.close={on.close()}/>
+    :offer(suggested) => <OfferDialog trip={trip} suggested={suggested} on.close={on.close()}/>
     :change(id) => if find_entry(trip, id) is some(entry) {
       <EditCheckInDialog trip={trip} entry={entry} on.close={on.close()}/>
     }

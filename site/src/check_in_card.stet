@@ -8,6 +8,7 @@ import ../../src/check_ins
 import ./board_forms { BoardForm }
 import ./clocks { Clocks, city_of, length_text }
 import ./cover_note { CoverNote }
+import ./offer_form { hours_around }
 
 pub view CheckInList(trip: Board, entries: List<Entry>, clocks: Clocks, on.open: BoardForm) {
   <ol class="check-ins">
@@ -19,6 +20,8 @@ pub view CheckInList(trip: Board, entries: List<Entry>, clocks: Clocks, on.open:
         <Description trip={trip} entry={entry} clocks={clocks}/>
         if trip.is_traveler {
           <TravelerButtons trip={trip} entry={entry} on.open={on.open(value)}/>
+        } else {
+          <FriendButtons entry={entry} on.open={on.open(value)}/>
         }
       </li>
     }
@@ -98,4 +101,16 @@ view TravelerButtons(trip: Board, entry: Entry, on.open: BoardForm) {
       </button>
     }
   </div>
+}
+
+view FriendButtons(entry: Entry, on.open: BoardForm) {
+  if entry.status is :upcoming and entry.gap != 0s {
+    <button
+      aria-label="Watch this: {entry.plan.title}"
+      on.click={on.open(:offer(hours_around(entry.deadline)))}
+    >
+      <Icon name={icons.eye}/>
+      "Watch this"
+    </button>
+  }
 }

@@ -1,5 +1,7 @@
 // How the page writes times.
 import locale
+import time
+import ../../share/coverage { Span }
 
 // The time zone that a screen shows its times in. An empty name means the reader's own.
 pub data Clocks { zone: Text = "" }
@@ -16,6 +18,16 @@ pub fn Clocks.day_and_time(self, at: Moment) -> Text { "{@day(at)}, {@time(at)}"
 pub fn Clocks.time_near(self, at: Moment, known: Moment) -> Text {
   if @day(at) == @day(known) { @time(at) } else { @day_and_time(at) }
 }
+
+pub fn Clocks.hours(self, span: Span) -> Text {
+  "{@day_and_time(span.start)} to {@time_near(span.end, span.start)}"
+}
+
+pub fn Clocks.date_of(self, at: Moment) -> time.Date { time.date(at + @offset(at)) }
+pub fn Clocks.time_of_day(self, at: Moment) -> time.TimeOfDay { time.time_of_day(at + @offset(at)) }
+
+// If the browser doesn't know the zone, `locale` writes times in UTC and says so. This matches it.
+fn Clocks.offset(self, at: Moment) -> Duration { locale.utc_offset(at, @zone) else 0s }
 
 pub fn own_zone() -> Text { locale.zone_name() else "UTC" }
 

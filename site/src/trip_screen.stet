@@ -12,6 +12,7 @@ import ./friends_panel { FriendsPanel }
 import ./itinerary { Itinerary }
 import ./layout { Shell }
 import ./trip_forms { EditTripDialog }
+import ./watches_panel { WatchesPanel }
 
 view TripScreen(id: Text) at "/trips/{id}" in Shell {
   live trip = await Server.board.show(id)
@@ -27,6 +28,9 @@ view TripScreen(id: Text) at "/trips/{id}" in Shell {
       </div>
       <aside>
         <Instructions trip={@trip}/>
+        if not @trip.is_traveler {
+          <WatchesPanel trip={@trip} clocks={@clocks} on.open={@open_form = value}/>
+        }
         <FriendsPanel trip={@trip}/>
       </aside>
     </div>

@@ -1,0 +1,93 @@
+// The form in which a friend offers hours. They're always typed by the friend's own clocks.
+import icons { Icon }
+import locale
+import time
+import widgets/toasts
+import ../../share/coverage { Span }
+import ../../src/board { Board }
+import ../../src/watches
+import ./clocks { Clocks, city_of, own_zone }
+import ./layout { Field, FormButtons, FormDialog }
+
+type DayCount = Int where 1 <= it <= 31, "Choose from 1 to 31 days."
+
+// Suggests some time beforehand, and an hour afterward in which to follow up.
+pub fn hours_around(deadline: Moment) -> Span {
+  Span { start: deadline.round_down(30m) - 30m, end: deadline.round_up(30m) + 1h }
+}
+
+// Each day is worked out from the clocks, so the hours stay the same when those change.
+fn daily_spans(
+  first: time.Date,
+  from: time.TimeOfDay,
+  until: time.TimeOfDay,
+  days: DayCount,
+) -> watches.Offer? {
+  if from == until { return none }
+  nights = if until < from { 1 } else { 0 }
+  var spans = List<Span>()
+  for day in 0..days {
+    start = try locale.moment_at(try first.plus_days(day), from)
+    end = try locale.moment_at(try first.plus_days(day + nights), until)
+    spans.push(Span { start, end })
+  }
+
+  watches.Offer.of(spans)
+}
+
+pub view OfferDialog(trip: Board, suggested: Span, on.close) {
+  var day = Clocks {}.date_of(suggested.start)
+  var from = Clocks {}.time_of_day(suggested.start)
+  var until = Clocks {}.time_of_day(suggested.end)
+  var days: DayCount = 1
+  live spans = daily_spans(@day, @from, @until, @days)
+
+  <FormDialog title="Offer to watch" on.close={on.close()}>
+    <p class="muted">
+      "When will you be awake, and willing to look at this page? These are {city_of(own_zone())} times."
+    </p>
+    <form
+      on.submit={
+        await Server.watches.offer(trip.trip_id, @spans else return)
+        toasts.show("Thank you. {trip.traveler} can see your hours.", kind: :success)
+        on.close()
+      }
+    >
+      <div class="field-row">
+        <Field label="From" type="time" value={edit @from} required/>
+        <Field label="Until" type="time" value={edit @until} required/>
+      </div>
+      <div class="field-row">
+        <Field label="Day" type="date" value={edit @day} required/>
+        <Field label="Days in a row" type="number" min="1" max="31" value={edit @days} required/>
+      </div>
+      match @spans {
+        some(offered) => <OfferPreview trip={trip} spans={offered}/>
+        none => <p class="danger">"A watch has to end at a different time than it starts."</p>
+      }
+      <FormButtons submit="Offer" on.cancel={on.close()}/>
+    </form>
+  </FormDialog>
+}
+
+view OfferPreview(trip: Board, spans: List<Span>) {
+  first = spans.first() else return
+  covered =
+    trip.entries.filter(it => it.status is :upcoming and coverage.is_watched(it.deadline, spans))
+
+  <p class="cover" class.success={not covered.is_empty()}>
+    <Icon name={icons.eye}/>
+    <span>
+      <b>
+        {Clocks {}.hours(first)}
+        if spans.size > 1 { ", for {spans.size} days" }
+        ". "
+      </b>
+      if covered.is_empty() {
+        "No check-in is due then."
+      } else {
+        "That covers {locale.list(covered.map(it => "“{it.plan.title}”"))}."
+      }
+    </span>
+  </p>
+}

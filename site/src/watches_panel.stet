@@ -1,0 +1,66 @@
+// A friend's own watches, which they can take back.
+import icons { Icon }
+import locale
+import widgets/dialog
+import ../../share/coverage
+import ../../src/board { Board, Watch }
+import ../../src/watches
+import ./board_forms { BoardForm }
+import ./clocks { Clocks }
+import ./offer_form { hours_around }
+
+pub view WatchesPanel(trip: Board, clocks: Clocks, on.open: BoardForm) {
+  live mine = trip.watches.filter(watch => watch.friend.is_me and watch.phase is not :over)
+
+  <section class="card stack my-watches">
+    <h2>"Your watches"</h2>
+    if @mine.is_empty() {
+      <p class="muted">"You have none coming up. Only you can add to your hours."</p>
+    } else {
+      <ul class="list">
+        for watch in @mine { <WatchRow trip={trip} watch={watch} clocks={clocks}/> }
+      </ul>
+    }
+    <button on.click={on.open(:offer(hours_around(trip.now + 1h)))}>
+      <Icon name={icons.plus}/>"Offer hours"
+    </button>
+  </section>
+}
+
+view WatchRow(trip: Board, watch: Watch, clocks: Clocks) {
+  action take_back() {
+    skip if running
+
+    question = if watch.phase is :on { "End this watch now?" } else { "Take back this watch?" }
+    if await dialog.confirm(question, cost_of_losing(trip, watch), accept: "Take it back") {
+      await Server.watches.take_back(trip.trip_id, watch.id)
+    }
+  }
+
+  <li>
+    <div>
+      <b>{clocks.day(watch.span.start)}</b>
+      <small>"{clocks.time(watch.span.start)} to {clocks.time(watch.span.end)}"</small>
+    </div>
+    if watch.phase is :on { <span class="badge success">"Now"</span> }
+    <button
+      class="ghost icon"
+      aria-label="Take back {clocks.hours(watch.span)}"
+      on.click={take_back()}
+    >
+      <Icon name={icons.x}/>
+    </button>
+  </li>
+}
+
+fn cost_of_losing(trip: Board, watch: Watch) -> Text {
+  others = trip.watches.filter(other => other.id != watch.id).map(other => other.span)
+  stranded = trip.entries.filter(entry => {
+    entry.status is :upcoming
+      and watch.span.includes(entry.deadline)
+      and not coverage.is_watched(entry.deadline, others)
+  })
+
+  if stranded.is_empty() { return "No check-in will lose its only watcher." }
+  "Nobody else is watching {locale.list(stranded.map(entry => "“{entry.plan.title}”"))}."
+}
