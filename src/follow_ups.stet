@@ -3,13 +3,14 @@ import calls
 import server/backend { Tx, User }
 import server/private_rows { Private }
 import ./access
-import ./rows { FollowUp, Note, Outcome }
+import ./rows { FollowUp, Note }
 import ./state { State }
 import ./status
 
 // This is for each check-in.
 const max_follow_ups = 200
 
+pub type Outcome = rows.Outcome
 pub data Report { outcome: Outcome, note: Note }
 
 export mutation record(

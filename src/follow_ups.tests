@@ -1,5 +1,6 @@
 import tasks
-import server/scenarios
+import test_tabs { css }
+import server/scenarios { becomes_true, kill, start }
 import ./check_ins
 import ./friends { befriend }
 import ./main { play }
@@ -90,5 +91,68 @@ test "a late tick and a follow-up at the same time are both kept" {
     })
 
     expect trip.entry(bus).status is :ticked and trip.entry(bus).follow_ups.size == 1
+  })
+}
+
+// ## Through the page
+
+test "an open page raises the alarm by itself, until a friend hears that she's safe"
+    with test_tabs {
+  play(() => {
+    trip = shared_trip()
+    _ = trip.add(plan("Bus", 1, "09:02"))
+    tab = trip.open(trip.bo)
+    expect tab.count(css(".alarm")) == 0
+    tab.hide()
+    wait_until(1, "09:05:10")
+    expect tab.title() == "Missed check-in! Andes"
+    tab.show()
+    expect tab.is_visible("Ann hasn't checked in") and tab.is_visible("Overdue by 3 min.")
+    expect tab.has_text(css(".alarm"), "Call the hostel.") and not tab.is_visible("Follow up: Bus")
+
+    tab.click(css(".alarm button"))
+    tab.click("Follow up: Bus")
+    tab.click("Heard that all is well")
+    tab.type("Details for the next friend", "Flat battery.")
+    tab.click("Record")
+    expect tab.count(css(".alarm")) == 0 and tab.title() == "Andes"
+    expect tab.texts(css("#earlier .follow-ups li > *"))
+      == ["Heard that all is well", "Bo, 9:05 AM", "Flat battery."]
+  })
+}
+
+test "a deadline passes while the server is down, and she then checks in late" with test_tabs {
+  play(() => {
+    trip = shared_trip()
+    _ = trip.add(plan("Bus", 1, "10:00"))
+    kill()
+    wait_until(1, "11:19:30")
+    start([])
+    (hers, his) = (trip.open(trip.ann), trip.open(trip.bo))
+    expect hers.is_visible("You haven't checked in") and his.is_visible("Overdue by 1 h 19 min.")
+    hers.click("Check in: Bus")
+    hers.click("I'm safe")
+    expect becomes_true(5s, () => his.count(css(".alarm")) == 0)
+    expect his.texts(css(".cover")) == ["Checked in 11:19 AM, 1 h 20 min late."]
+  })
+}
+
+test "a friend whose watch ends as they type has to agree to more, and loses nothing"
+    with test_tabs {
+  play(() => {
+    trip = shared_trip()
+    bus = trip.add(plan("Bus", 1, "09:30"))
+    trip.offer(trip.bo, hours(1, "09:15", "10:00"))
+    wait_until(1, "09:59")
+    tab = trip.open(trip.bo)
+    tab.click("Follow up: Bus")
+    tab.click("Called for help")
+    tab.type("Details for the next friend", "Rang the hostel.")
+    wait_until(1, "10:00:10")
+    tab.click("Record")
+    expect tab.has_text(css("dialog"), "Go on watch first.")
+    tab.click(css("dialog .alert button"))
+    tab.click("Record")
+    expect trip.entry(bus).follow_ups.map(it => it.note) == ["Rang the hostel."]
   })
 }

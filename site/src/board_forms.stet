@@ -3,9 +3,15 @@
 import ../../share/coverage { Span }
 import ../../src/board { Board, Entry }
 import ./check_in_forms { EditCheckInDialog, NewCheckInDialog, TickDialog }
+import ./follow_up_views { FollowUpDialog }
 import ./offer_form { OfferDialog }
 
-pub type BoardForm = add_check_in | change(id: Text) | tick(id: Text) | offer(suggested: Span)
+pub type BoardForm =
+  | add_check_in
+  | change(id: Text)
+  | tick(id: Text)
+  | follow_up(id: Text)
+  | offer(suggested: Span)
 
 pub view OpenForm(trip: Board, wanted: BoardForm, on.close) {
   match wanted {
@@ -13,6 +19,9 @@ pub view OpenForm(trip: Board, wanted: BoardForm, on.close) {
     :offer(suggested) => <OfferDialog trip={trip} suggested={suggested} on.close={on.close()}/>
     :change(id) => if find_entry(trip, id) is some(entry) {
       <EditCheckInDialog trip={trip} entry={entry} on.close={on.close()}/>
+    }
+    :follow_up(id) => if find_entry(trip, id) is some(entry) {
+      <FollowUpDialog trip={trip} entry={entry} on.close={on.close()}/>
     }
     :tick(id) => if find_entry(trip, id) is some(entry) {
       <TickDialog trip={trip} entry={entry} on.close={on.close()}/>

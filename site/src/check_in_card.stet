@@ -8,6 +8,7 @@ import ../../src/check_ins
 import ./board_forms { BoardForm }
 import ./clocks { Clocks, city_of, length_text }
 import ./cover_note { CoverNote }
+import ./follow_up_views { FollowUpLog, GoOnWatchButton, is_on_watch }
 import ./offer_form { hours_around }
 
 pub view CheckInList(trip: Board, entries: List<Entry>, clocks: Clocks, on.open: BoardForm) {
@@ -21,7 +22,7 @@ pub view CheckInList(trip: Board, entries: List<Entry>, clocks: Clocks, on.open:
         if trip.is_traveler {
           <TravelerButtons trip={trip} entry={entry} on.open={on.open(value)}/>
         } else {
-          <FriendButtons entry={entry} on.open={on.open(value)}/>
+          <FriendButtons trip={trip} entry={entry} on.open={on.open(value)}/>
         }
       </li>
     }
@@ -41,11 +42,29 @@ view Description(trip: Board, entry: Entry, clocks: Clocks) {
       <small class="muted">"Moved from {clocks.time_near(earlier, entry.deadline)}"</small>
     }
     if not entry.plan.note.is_blank() { <p class="typed">{entry.plan.note}</p> }
-    if entry.status is :upcoming {
-      <CoverNote deadline={entry.deadline} gap={entry.gap} watches={trip.watches} clocks={clocks}/>
-    }
-    <TickNote entry={entry} clocks={clocks}/>
+    <StatusNote trip={trip} entry={entry} clocks={clocks}/>
+    if not entry.follow_ups.is_empty() { <FollowUpLog entry={entry} clocks={clocks}/> }
   </div>
+}
+
+view StatusNote(trip: Board, entry: Entry, clocks: Clocks) {
+  match entry.status {
+    :upcoming => <CoverNote
+      deadline={entry.deadline}
+      gap={entry.gap}
+      watches={trip.watches}
+      clocks={clocks}
+    />
+    :missed => <p class="cover danger">
+      <Icon name={icons.clock_alert}/>
+      <b>"Overdue by {length_text(max(trip.now - entry.deadline, 1m))}."</b>
+    </p>
+    :found_safe => <p class="cover success">
+      <Icon name={icons.heart_handshake}/>
+      <span><b>"Reported safe"</b> " by a friend, but not ticked off."</span>
+    </p>
+    :ticked => <TickNote entry={entry} clocks={clocks}/>
+  }
 }
 
 view TickNote(entry: Entry, clocks: Clocks) {
@@ -103,7 +122,7 @@ view TravelerButtons(trip: Board, entry: Entry, on.open: BoardForm) {
   </div>
 }
 
-view FriendButtons(entry: Entry, on.open: BoardForm) {
+view FriendButtons(trip: Board, entry: Entry, on.open: BoardForm) {
   if entry.status is :upcoming and entry.gap != 0s {
     <button
       aria-label="Watch this: {entry.plan.title}"
@@ -112,5 +131,16 @@ view FriendButtons(entry: Entry, on.open: BoardForm) {
       <Icon name={icons.eye}/>
       "Watch this"
     </button>
+  } else if entry.was_missed and is_on_watch(trip) {
+    <button
+      class.primary={entry.status is :missed}
+      aria-label="Follow up: {entry.plan.title}"
+      on.click={on.open(:follow_up(entry.id))}
+    >
+      <Icon name={icons.phone}/>
+      "Follow up"
+    </button>
+  } else if entry.status is :missed {
+    <GoOnWatchButton trip_id={trip.trip_id}/>
   }
 }

@@ -7,7 +7,7 @@ import ./clocks { Clocks }
 
 pub view Itinerary(trip: Board, clocks: Clocks, on.open: BoardForm) {
   live upcoming = trip.entries.filter(entry => entry.status is :upcoming)
-  live earlier = trip.entries.filter(entry => entry.status is not :upcoming).reversed()
+  live earlier = trip.entries.filter(entry => entry.status is :ticked | :found_safe).reversed()
 
   <section class="stack" id="upcoming">
     <header class="row">

@@ -6,6 +6,7 @@ import widgets/menus
 import ../../src/board { Board }
 import ../../src/friends
 import ../../src/trips
+import ./alarm { Alarm }
 import ./board_forms { BoardForm, OpenForm }
 import ./clocks { Clocks }
 import ./friends_panel { FriendsPanel }
@@ -17,11 +18,23 @@ import ./watches_panel { WatchesPanel }
 view TripScreen(id: Text) at "/trips/{id}" in Shell {
   live trip = await Server.board.show(id)
   live clocks = Clocks {}
+  live missed = @trip.entries.filter(entry => entry.status is :missed)
   var open_form: BoardForm? = none
 
-  <title>{@trip.details.title}</title>
+  <title>
+    {
+      if @missed.is_empty() {
+        @trip.details.title
+      } else {
+        "Missed check-in! {@trip.details.title}"
+      }
+    }
+  </title>
   <main class="flow">
     <TripHeader trip={@trip}/>
+    if not @missed.is_empty() {
+      <Alarm trip={@trip} missed={@missed} clocks={@clocks} on.open={@open_form = value}/>
+    }
     <div class="board">
       <div>
         <Itinerary trip={@trip} clocks={@clocks} on.open={@open_form = value}/>

@@ -1,0 +1,75 @@
+// What friends did about a missed check-in, and the form that adds to that.
+import ../../src/board { Board, Entry, ShownFollowUp }
+import ../../src/follow_ups { Outcome }
+import ../../src/watches
+import ./clocks { Clocks }
+import ./layout { FormButtons, FormDialog, LongField }
+
+table outcome_text(outcome: Outcome) -> Str {
+  :no_answer       => "Tried, but no answer yet"
+  :called_for_help => "Called for help"
+  :heard_safe      => "Heard that all is well"
+}
+
+pub fn is_on_watch(trip: Board) -> Bool {
+  trip.watches.any(watch => watch.friend.is_me and watch.phase is :on)
+}
+
+pub view GoOnWatchButton(trip_id: Text) {
+  <button type="button" class="primary" on.click={await Server.watches.start_now(trip_id)}>
+    "Go on watch for an hour"
+  </button>
+}
+
+pub view FollowUpLog(entry: Entry, clocks: Clocks) {
+  <ol class="follow-ups" aria-label="Follow-ups">
+    for i, follow_up in entry.follow_ups key i {
+      <li>
+        <b>{outcome_text(follow_up.outcome)}</b>
+        <small class="muted">
+          " {follow_up.author}, {clocks.time_near(follow_up.at, entry.deadline)}"
+        </small>
+        if not follow_up.note.is_blank() { <p class="typed">{follow_up.note}</p> }
+      </li>
+    }
+  </ol>
+}
+
+pub view FollowUpDialog(trip: Board, entry: Entry, on.close) {
+  <FormDialog title="Follow up: {entry.plan.title}" on.close={on.close()}>
+    if entry.tick is not none {
+      <p class="alert success">"{trip.traveler} has now checked in."</p>
+    }
+
+    // A watch may end while its friend is typing.
+    if not is_on_watch(trip) {
+      <div class="alert warning row">
+        "Your watch has ended." <GoOnWatchButton trip_id={trip.trip_id}/>
+      </div>
+    }
+    <form
+      key={entry.id}
+      on.submit={
+        await Server.follow_ups.record(trip.trip_id, entry.id, form)
+        on.close()
+      }
+    >
+      <fieldset name="outcome">
+        <legend>"What happened?"</legend>
+        for outcome in Outcome.all {
+          <label>
+            <input type="radio" name="outcome" value={outcome.name} required/> {outcome_text(
+              outcome
+            )}
+          </label>
+        }
+      </fieldset>
+      <LongField
+        label="Details for the next friend"
+        name="note"
+        placeholder="Whom you called, and what they said"
+      />
+      <FormButtons submit="Record" on.cancel={on.close()}/>
+    </form>
+  </FormDialog>
+}
