@@ -26,6 +26,14 @@ main, dialog { overflow-wrap: anywhere }
 
 /* The list of trips */
 
+.trips { display: grid; grid-template-columns: repeat(auto-fill, minmax(min(19rem, 100%), 1fr)); gap: 1rem; padding: 0; list-style: none }
+.trips a { display: grid; gap: .25rem; align-content: start; justify-items: start; height: 100%; color: inherit; text-decoration: none }
+.trips a:hover { border-color: var(--primary) }
+.trips a.missed { border-color: var(--destructive) }
+.trips h2 { font-size: 1.3rem }
+.trips .muted { margin-bottom: .75rem }
+.trips .badge { margin-top: .5rem }
+
 .invitation { background: var(--selected) }
 .invitation p { flex: 1 1 14rem }
 .invitation small { display: block }
@@ -41,6 +49,25 @@ main, dialog { overflow-wrap: anywhere }
 .board > aside li > div { flex: 1; min-width: 0 }
 .board > aside b { font-weight: 550 }
 .avatar.invited { background: var(--secondary); color: var(--muted-foreground) }
+
+.overview {
+  display: grid;
+  grid-template-columns: repeat(auto-fit, minmax(8.5rem, 1fr));
+  gap: 1.25rem 1.5rem;
+  padding: 1.5rem;
+  border-radius: calc(var(--radius) * 1.5);
+  background: linear-gradient(120deg, var(--night), #35307c);
+  color: white;
+}
+.overview dt { display: flex; align-items: center; gap: .5rem; color: #c5c3ee }
+.overview dd { margin: 0; color: #dddcf7 }
+.overview dt + dd { margin-block: .15rem; color: white; font: 600 clamp(1.15rem, 3vw, 1.5rem) / 1.3 var(--font-heading) }
+.lamp { width: .65rem; height: .65rem; border: 1.5px solid; border-radius: 50% }
+.lamp.lit { border: 0; background: var(--lamp); box-shadow: 0 0 .6rem .15rem var(--lamp) }
+
+@media (max-width: 40rem) {
+  #on-watch { grid-column: 1 / -1 }
+}
 
 @media (max-width: 60rem) {
   .board { grid-template-columns: minmax(0, 1fr) }

@@ -4,6 +4,7 @@ import server/backend { Now, User }
 import ../share/coverage { Span }
 import ./access { Viewer }
 import ./check_ins { Plan }
+import ./outlook { Outlook, outlook_of }
 import ./rows { FollowUp, Outcome, Tick }
 import ./state { State }
 import ./status { Status, status_of, was_missed }
@@ -19,6 +20,7 @@ pub data Board {
   invited: List<Text>,
   entries: List<Entry>,  // by deadline
   watches: List<Watch>,  // by start
+  outlook: Outlook,
 }
 
 pub data Friend { key id: Text, name: Text, email: Text?, is_me: Bool }
@@ -42,18 +44,24 @@ pub data Watch { key id: Text, friend: Friend, span: Span, phase: Phase }
 pub type Phase = ahead | on | over
 
 export query show(user: User, db: State, now: Now, trip_id: Text) -> Board {
-  viewer = access.viewer(db, user, trip_id)
+  build(db, access.viewer(db, user, trip_id), now)
+}
+
+pub fn build(db: State, viewer: Viewer, now: Moment) -> Board {
   watches = list_watches(db, viewer, now)
+  entries = list_entries(db, viewer, watches, now)
+  outlook = outlook_of(entries.filter(entry => entry.status is :upcoming).map(entry => entry.gap))
   Board {
-    trip_id,
+    trip_id: viewer.trip_id,
     now: now.round_down(1m),
     details: trips.details_of(viewer.trip),
     traveler: db.person(viewer.traveler_id).name,
     is_traveler: viewer.is_traveler(),
     friends: list_friends(db, viewer),
     invited: viewer.invited_addresses(db),
-    entries: list_entries(db, viewer, watches, now),
+    entries,
     watches,
+    outlook,
   }
 }
 

@@ -4,6 +4,7 @@ import server/scenarios { TestClient, becomes_true, wait }
 import ./account { joined }
 import ./main { play }
 import ./trips { start_trip }
+import ./home
 
 with scenarios
 
@@ -20,7 +21,7 @@ pub fn befriend(traveler: TestClient, trip_id: Str, name: Str) -> TestClient {
   friend
 }
 
-fn trip_count(client: TestClient) -> Int { client.send(Server.trips.list()).size }
+fn trip_count(client: TestClient) -> Int { client.send(Server.home.list()).size }
 
 test "an invitation waits for its addressee to join, and shows only who sent it" {
   play(() => {

@@ -7,6 +7,7 @@ import ./board
 import ./check_ins
 import ./follow_ups
 import ./friends
+import ./home
 import ./reset
 import ./state { database }
 import ./trips
@@ -26,6 +27,7 @@ pub fn add(edit router: backend.Router) {
   check_ins.add_routes(edit router)
   follow_ups.add_routes(edit router)
   friends.add_routes(edit router)
+  home.add_routes(edit router)
   reset.add_routes(edit router)
   trips.add_routes(edit router)
   watches.add_routes(edit router)

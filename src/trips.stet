@@ -9,12 +9,6 @@ import ./state { State }
 const max_trips = 50
 
 pub data TripDetails { title: Title, if_missed: Note }
-pub data TripSummary { key id: Text, title: Text }
-
-export query list(user: User, db: State) -> List<TripSummary> {
-  access.trip_ids(db, user)
-    .map(id => TripSummary { id, title: access.viewer(db, user, id).trip.title })
-}
 
 export mutation start(user: User, edit db: State, edit tx: Tx, details: TripDetails) -> Text {
   if db.trips.count_by(it => it.traveler, user.id) >= max_trips {

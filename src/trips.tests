@@ -20,8 +20,8 @@ test "a newcomer joins and starts a trip, which nobody else sees" with scenarios
     tab.type("Where are you going?", "Andes")
     tab.click("Create trip")
     tab.visit("/")
-    expect tab.texts(css("h3")) == ["Andes"]
-    expect joined("Bo").open_tab("/", browser: "bo").count(css("h3")) == 0
+    expect tab.texts(css(".trips h2")) == ["Andes"]
+    expect joined("Bo").open_tab("/", browser: "bo").count(css(".trips h2")) == 0
   })
 }
 

@@ -40,11 +40,13 @@ fn one_per_friend(watches: [Watch]) -> List<Watch> {
   latest.values()
 }
 
+pub fn names_of(watches: [Watch]) -> Text { locale.list(one_per_friend(watches).map(name_on)) }
+
 pub fn names_on_watch(watches: [Watch], moment: Moment) -> Text {
-  locale.list(one_per_friend(watches.filter(it => it.span.includes(moment))).map(name_on))
+  names_of(watches.filter(it => it.span.includes(moment)))
 }
 
-pub fn who_until_when(watches: [Watch], since: Moment, clocks: Clocks) -> Text {
+fn who_until_when(watches: [Watch], since: Moment, clocks: Clocks) -> Text {
   locale.list(
     one_per_friend(watches).map(it => "{name_on(it)} until {clocks.time_near(it.span.end, since)}")
   )

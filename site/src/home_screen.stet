@@ -3,15 +3,18 @@ import avatar { Avatar }
 import icons { Icon }
 import router
 import ../../src/friends { Invitation }
-import ../../src/trips
+import ../../src/home { TripSummary }
+import ./clocks { Clocks }
 import ./layout { Shell }
+import ./overview { worst_gap_text }
 import ./trip_forms { NewTripDialog }
 
 view HomeScreen() at "/" in Shell {
-  live all_trips = await Server.trips.list()
+  live all_trips = await Server.home.list()
   live invitations = await Server.friends.invitations()
   var is_planning = false
 
+  if @all_trips.any(trip => trip.missed > 0) { <title>"Missed check-in! Someone Awake"</title> }
   <main class="flow">
     <header>
       <h1>"Trips"</h1>
@@ -20,9 +23,46 @@ view HomeScreen() at "/" in Shell {
       </button>
     </header>
     for invitation in @invitations { <InvitationCard invitation={invitation}/> }
-    for trip in @all_trips { <h3><a href="/trips/{trip.id}">{trip.title}</a></h3> }
+    if @all_trips.is_empty() { <NoTrips/> }
+    <ul class="trips">
+      for trip in @all_trips { <TripCard trip={trip}/> }
+    </ul>
   </main>
   if @is_planning { <NewTripDialog on.close={@is_planning = false}/> }
+}
+
+view NoTrips() {
+  <div class="empty">
+    <Icon name={icons.tent_tree}/>
+    <h2>"No trips yet"</h2>
+    <p>
+      "Plan one of your own, or ask a friend who's traveling to invite you by your email address."
+    </p>
+  </div>
+}
+
+view TripCard(trip: TripSummary) {
+  live outlook = trip.outlook
+
+  <li>
+    <a class="card" class.missed={trip.missed > 0} href="/trips/{trip.id}">
+      <h2>{trip.title}</h2>
+      <p class="muted">
+        {if trip.is_traveler { "Your trip" } else { "{trip.traveler}'s trip" }}
+      </p>
+      if trip.next_deadline is some(deadline) {
+        <p>"Next check-in: {Clocks {}.day_and_time(deadline)}"</p>
+        <p class={if @outlook.watched == @outlook.upcoming { "success" } else { "warning" }}>
+          "{@outlook.watched} of {@outlook.upcoming} watched. {worst_gap_text(@outlook)}"
+        </p>
+      } else {
+        <p>"No check-ins coming up"</p>
+      }
+      if trip.missed > 0 {
+        <p class="badge danger">{trip.missed.with_noun("missed check-in", "missed check-ins")}</p>
+      }
+    </a>
+  </li>
 }
 
 view InvitationCard(invitation: Invitation) {

@@ -12,6 +12,7 @@ import ./clocks { Clocks }
 import ./friends_panel { FriendsPanel }
 import ./itinerary { Itinerary }
 import ./layout { Shell }
+import ./overview { Overview }
 import ./trip_forms { EditTripDialog }
 import ./watches_panel { WatchesPanel }
 
@@ -35,6 +36,7 @@ view TripScreen(id: Text) at "/trips/{id}" in Shell {
     if not @missed.is_empty() {
       <Alarm trip={@trip} missed={@missed} clocks={@clocks} on.open={@open_form = value}/>
     }
+    <Overview trip={@trip} clocks={@clocks}/>
     <div class="board">
       <div>
         <Itinerary trip={@trip} clocks={@clocks} on.open={@open_form = value}/>

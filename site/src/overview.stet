@@ -1,0 +1,59 @@
+// The top of a board: who is on watch, what's next, and how well the rest is watched.
+import ../../src/board { Board }
+import ../../src/outlook { Outlook }
+import ./clocks { Clocks, length_text }
+import ./cover_note { names_of, names_on_watch }
+
+pub view Overview(trip: Board, clocks: Clocks) {
+  <dl class="overview dark">
+    <OnWatchNow trip={trip} clocks={clocks}/>
+    <NextCheckIn trip={trip}/>
+    <Coverage outlook={trip.outlook}/>
+  </dl>
+}
+
+view OnWatchNow(trip: Board, clocks: Clocks) {
+  live current = trip.watches.filter(watch => watch.phase is :on)
+
+  <div id="on-watch">
+    <dt><span class="lamp" class.lit={not @current.is_empty()}></span>"Right now"</dt>
+    if @current.map(watch => watch.span.end).max() is some(end) {
+      <dd>"Watched by {names_of(@current)}"</dd>
+      <dd>"Until {clocks.time_near(end, trip.now)}"</dd>
+    } else {
+      <dd>"Nobody is on watch"</dd>
+      match trip.watches.first_where(watch => watch.phase is :ahead)?.span.start {
+        some(start) => <dd>
+          "Next: {names_on_watch(trip.watches, start)}, from {clocks.time_near(start, trip.now)}"
+        </dd>
+        none => <dd>"No hours are on offer"</dd>
+      }
+    }
+  </div>
+}
+
+view NextCheckIn(trip: Board) {
+  <div id="next-check-in">
+    <dt>"Next check-in"</dt>
+    if trip.entries.first_where(entry => entry.status is :upcoming) is some(next) {
+      <dd>"In {length_text(next.deadline - trip.now)}"</dd>
+      <dd>{next.plan.title}</dd>
+    } else {
+      <dd>"None planned"</dd>
+    }
+  </div>
+}
+
+view Coverage(outlook: Outlook) {
+  if outlook.upcoming == 0 { return }
+  <div id="coverage">
+    <dt>"Still to come"</dt>
+    <dd>"{outlook.watched} of {outlook.upcoming} watched"</dd>
+    <dd>{worst_gap_text(outlook)}</dd>
+  </div>
+}
+
+pub fn worst_gap_text(outlook: Outlook) -> Text {
+  longest = outlook.longest_gap else return "Longest gap: no end"
+  if longest > 0s { "Longest gap: {length_text(longest)}" } else { "No gaps" }
+}
