@@ -4,11 +4,13 @@ import time
 import server/backend { Tx, User }
 import server/private_rows { Private }
 import ./access
-import ./rows { CheckIn, Note, Tick, Title, furthest_ahead }
+import ./rows { CheckIn, Note, Title, furthest_ahead }
 import ./state { State }
 import ./zones
 
 const max_check_ins = 200
+
+pub type Tick = rows.Tick
 
 // A check-in as it's typed. The date and the time are those in `zone`.
 pub data Plan { title: Title, note: Note, date: time.Date, time: time.TimeOfDay, zone: Text? }

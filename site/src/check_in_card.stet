@@ -111,15 +111,21 @@ view TravelerButtons(trip: Board, entry: Entry, on.open: BoardForm) {
         }
       </menus.Menu>
     } else if entry.tick is some(tick) and trip.now < entry.deadline {
-      <button
-        class="ghost"
-        aria-label="Undo {@title}"
-        on.click={await Server.check_ins.undo_tick(trip.trip_id, entry.id, calls.Seen.of(tick))}
-      >
-        "Undo"
-      </button>
+      <UndoButton trip_id={trip.trip_id} entry={entry} tick={tick}/>
     }
   </div>
+}
+
+view UndoButton(trip_id: Text, entry: Entry, tick: check_ins.Tick) {
+  live decision = calls.deciding_on(tick)
+
+  <button
+    class="ghost"
+    aria-label="Undo {entry.plan.title}"
+    on.click={await Server.check_ins.undo_tick(trip_id, entry.id, @decision.seen)}
+  >
+    "Undo"
+  </button>
 }
 
 view FriendButtons(trip: Board, entry: Entry, on.open: BoardForm) {
