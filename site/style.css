@@ -40,7 +40,7 @@ main, dialog { overflow-wrap: anywhere }
 
 /* A trip's board */
 
-.trip-header { flex-wrap: nowrap; align-items: start }
+.trip-header select { width: auto }
 .board { display: grid; grid-template-columns: minmax(0, 1fr) 20rem; gap: 2rem; align-items: start }
 .board > * { display: grid; grid-template-columns: minmax(0, 1fr); gap: 2rem }
 .board > aside { gap: 1rem }
@@ -77,17 +77,30 @@ main, dialog { overflow-wrap: anywhere }
 
 .field-row { display: grid; grid-template-columns: repeat(auto-fit, minmax(8rem, 1fr)); gap: 1rem }
 .check-ins { display: grid; gap: .75rem; margin: 0; padding: 0; list-style: none }
-.check-in { display: grid; grid-template-columns: 6.25rem minmax(0, 1fr) auto; gap: .5rem 1rem; align-items: start; padding: 1rem }
+.check-in { display: grid; grid-template-columns: auto 6rem minmax(0, 1fr) auto; gap: .5rem 1rem; align-items: start; padding: 1rem }
 .due { display: grid; color: var(--muted-foreground) }
 .due b { color: var(--foreground); font-size: 1.15rem; font-variant-numeric: tabular-nums }
 .about { display: grid; gap: .25rem }
 .about h3 { font-size: 1.15rem; line-height: 1.5 }
+
+/* A pin has a check-in's number, on its card and on the timeline. */
+.pin { display: grid; place-items: center; width: 1.4rem; height: 1.4rem; border-radius: 50%; background: var(--tone); color: var(--card); font-size: .75rem; font-weight: 700; text-decoration: none; white-space: nowrap }
+.check-in > .pin { margin-top: .15rem }
+.settled { --tone: var(--muted-foreground) }
+.watched { --tone: var(--success) }
+.unwatched { --tone: var(--warning) }
+.urgent { --tone: var(--destructive) }
+
+.alarm { padding: clamp(.75rem, 3vw, 1.5rem); border: 1px solid var(--destructive); border-radius: calc(var(--radius) * 1.5); background: var(--destructive-soft) }
+.alarm h2 { display: flex; align-items: center; gap: .6rem; color: var(--destructive); font-size: 1.5rem }
+.follow-ups { display: grid; gap: .5rem; margin: .5rem 0 0 .45rem; padding: 0 0 0 1rem; border-left: 2px solid var(--border); list-style: none }
+.follow-ups b { font-weight: 600 }
 
 .cover { display: flex; gap: .5rem; margin-top: .25rem }
 .cover > svg { flex: none; margin-top: .2em }
 .cover b { font-weight: 600 }
 
 @media (max-width: 40rem) {
-  .check-in { grid-template-columns: minmax(0, 1fr) auto }
+  .check-in { grid-template-columns: auto minmax(0, 1fr) auto }
   .about { grid-area: 2 / 1 / 3 / -1 }
 }

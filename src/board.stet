@@ -28,6 +28,7 @@ pub data Friend { key id: Text, name: Text, email: Text?, is_me: Bool }
 // A check-in, with what the board says about it.
 pub data Entry {
   key id: Text,
+  number: Int = 0,  // its place in the itinerary, from 1
   plan: Plan,
   deadline: Moment,
   moved_from: Moment?,
@@ -91,7 +92,7 @@ fn phase_of(span: Span, now: Moment) -> Phase {
 
 fn list_entries(db: State, viewer: Viewer, watches: [Watch], now: Moment) -> List<Entry> {
   spans = watches.map(watch => watch.span)
-  entries = viewer.check_ins(db).map(((id, check_in)) => {
+  var entries = viewer.check_ins(db).map(((id, check_in)) => {
     follow_ups = viewer.follow_ups(db, id)
     Entry {
       id,
@@ -106,7 +107,9 @@ fn list_entries(db: State, viewer: Viewer, watches: [Watch], now: Moment) -> Lis
     }
   })
 
-  entries.sorted_by(entry => entry.deadline)
+  entries.sort_by(entry => entry.deadline)
+  for i, edit entry in entries { entry.number = i + 1 }
+  entries
 }
 
 fn show_follow_up(db: State, follow_up: FollowUp) -> ShownFollowUp {

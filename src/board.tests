@@ -1,9 +1,10 @@
-// These read back the figures at the top of a board.
-import test_tabs { css }
+// These read back a board's figures and its timeline.
+import test_tabs { BoundingBox, BrowserTab, css }
 import server/scenarios
+import ../share/coverage { Span }
 import ./friends { befriend }
 import ./main { play }
-import ./scenes { hours, plan, shared_trip, wait_until }
+import ./scenes { hours, plan, shared_trip, utc, wait_until }
 
 with scenarios
 
@@ -44,5 +45,55 @@ test "the overview says who is on watch, or else who is next" with test_tabs {
     )
     wait_until(1, at)
     expect trip.open(trip.ann).texts(css("#on-watch dd")) == [headline, detail]
+  })
+}
+
+test "the timeline draws each watch and each gap where it belongs, across midnight" with test_tabs {
+  play(() => {
+    trip = shared_trip()
+    _ = trip.add(plan("Bus", 2, "18:00"))
+    _ = trip.add(plan("Hike", 3, "21:00"))
+    trip.tick(trip.add(plan("Ticked early", 2, "12:00")))
+    trip.offer(trip.bo, hours(3, "06:00", "09:00"))
+    trip.offer(befriend(trip.ann, trip.id, "Cy"), Span {
+      start: utc(3, "18:00"),
+      end: utc(4, "03:00"),
+    })
+
+    tab = trip.open(trip.ann)
+    expect tab.texts(css(".day > p")) == ["Tue Mar 2", "Wed Mar 3", "Thu Mar 4"]
+    expect hours_drawn(tab, ".gap") == [(0, 18, 24), (1, 0, 6)]
+    expect hours_drawn(tab, ".bar") == [(1, 6, 9), (1, 18, 24), (2, 0, 3)]
+    expect hours_drawn(tab, ".mark") == [(0, 12, 12), (0, 18, 18), (1, 21, 21)]
+    expect tab.texts(css(".bar")) == ["Bo", "Cy", "Cy"]
+    expect tab.name_of(css(".mark.unwatched")) == "Bus, 6:00 PM: unnoticed for 12 h"
+    expect tab.texts(css(".pin.watched")) == ["3", "3"]
+  })
+}
+
+// Measures each shape on the screen, as its row and the hours at which it starts and ends.
+fn hours_drawn(tab: BrowserTab, selector: Str) -> List<(Int, Int, Int)> {
+  rows = tab.bounding_boxes(css(".hours"))
+  tab.bounding_boxes(css(selector)).map(shape => {
+    row = rows.find_where(it => it.overlaps(shape)) else panic("it's outside the timeline")
+    (row, hour_at(shape.x, rows[row]), hour_at(shape.x + shape.width, rows[row]))
+  })
+}
+
+fn hour_at(x: F64, row: BoundingBox) -> Int {
+  ((x - row.x) / row.width * 24.0).round().to_int() else never
+}
+
+test "the whole board can be read by the traveler's clocks" with test_tabs {
+  play(() => {
+    trip = shared_trip()
+    _ = trip.add(plan("Bus", 2, "22:00", "America/Lima"))
+    trip.offer(trip.bo, hours(3, "02:00", "04:00"))
+    tab = trip.open(trip.bo)
+    expect tab.texts(css(".due")) == ["3:00 AM Wed, Mar 3"]
+    tab.type("Show times in", "Lima time")
+    expect tab.texts(css(".due")) == ["10:00 PM Tue, Mar 2"]
+    expect tab.texts(css(".cover")) == ["Watched by you until 11:00 PM."]
+    expect tab.texts(css(".day > p")) == ["Tue Mar 2"] and hours_drawn(tab, ".bar") == [(0, 21, 23)]
   })
 }

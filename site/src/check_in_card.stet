@@ -10,11 +10,13 @@ import ./clocks { Clocks, city_of, length_text }
 import ./cover_note { CoverNote }
 import ./follow_up_views { FollowUpLog, GoOnWatchButton, is_on_watch }
 import ./offer_form { hours_around }
+import ./timeline { tone }
 
 pub view CheckInList(trip: Board, entries: List<Entry>, clocks: Clocks, on.open: BoardForm) {
   <ol class="check-ins">
     for entry in entries {
-      <li class="card check-in {entry.status.name}">
+      <li class="card check-in" id="check-in-{entry.number}">
+        <span class="pin {tone(entry)}">"{entry.number}"</span>
         <p class="due">
           <b>{clocks.time(entry.deadline)}</b> " " <span>{clocks.day(entry.deadline)}</span>
         </p>

@@ -23,11 +23,12 @@ pub fn Clocks.hours(self, span: Span) -> Text {
   "{@day_and_time(span.start)} to {@time_near(span.end, span.start)}"
 }
 
-pub fn Clocks.date_of(self, at: Moment) -> time.Date { time.date(at + @offset(at)) }
-pub fn Clocks.time_of_day(self, at: Moment) -> time.TimeOfDay { time.time_of_day(at + @offset(at)) }
+pub fn Clocks.date_of(self, at: Moment) -> time.Date { time.date(@as_if_utc(at)) }
+pub fn Clocks.time_of_day(self, at: Moment) -> time.TimeOfDay { time.time_of_day(@as_if_utc(at)) }
 
-// If the browser doesn't know the zone, `locale` writes times in UTC and says so. This matches it.
-fn Clocks.offset(self, at: Moment) -> Duration { locale.utc_offset(at, @zone) else 0s }
+// The moment at which UTC shows the same day and time. For a zone that the browser doesn't know,
+// `locale` writes times in UTC and says so, and this matches that.
+pub fn Clocks.as_if_utc(self, at: Moment) -> Moment { at + (locale.utc_offset(at, @zone) else 0s) }
 
 pub fn own_zone() -> Text { locale.zone_name() else "UTC" }
 

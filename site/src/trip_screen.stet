@@ -8,17 +8,19 @@ import ../../src/friends
 import ../../src/trips
 import ./alarm { Alarm }
 import ./board_forms { BoardForm, OpenForm }
-import ./clocks { Clocks }
+import ./clocks { Clocks, city_of, own_zone }
 import ./friends_panel { FriendsPanel }
 import ./itinerary { Itinerary }
 import ./layout { Shell }
 import ./overview { Overview }
+import ./timeline { Timeline }
 import ./trip_forms { EditTripDialog }
 import ./watches_panel { WatchesPanel }
 
-view TripScreen(id: Text) at "/trips/{id}" in Shell {
+// `zone` is the time zone that the reader has chosen to see times in.
+view TripScreen(id: Text, edit zone: Text = "") at "/trips/{id}" in Shell {
   live trip = await Server.board.show(id)
-  live clocks = Clocks {}
+  live clocks = Clocks { zone: if other_zones(@trip).has(@zone) { @zone } else { "" } }
   live missed = @trip.entries.filter(entry => entry.status is :missed)
   var open_form: BoardForm? = none
 
@@ -32,13 +34,16 @@ view TripScreen(id: Text) at "/trips/{id}" in Shell {
     }
   </title>
   <main class="flow">
-    <TripHeader trip={@trip}/>
+    <TripHeader trip={@trip}>
+      <ZoneChoice trip={@trip} clocks={@clocks} on.choose={@zone = value}/>
+    </TripHeader>
     if not @missed.is_empty() {
       <Alarm trip={@trip} missed={@missed} clocks={@clocks} on.open={@open_form = value}/>
     }
     <Overview trip={@trip} clocks={@clocks}/>
     <div class="board">
       <div>
+        <Timeline trip={@trip} clocks={@clocks}/>
         <Itinerary trip={@trip} clocks={@clocks} on.open={@open_form = value}/>
       </div>
       <aside>
@@ -55,7 +60,20 @@ view TripScreen(id: Text) at "/trips/{id}" in Shell {
   }
 }
 
-view TripHeader(trip: Board) {
+fn other_zones(trip: Board) -> List<Text> {
+  Set.of(trip.entries.filter_map(entry => entry.plan.zone))
+    .keys()
+    .filter(zone => zone != own_zone())
+}
+
+view ZoneChoice(trip: Board, clocks: Clocks, on.choose: Text) {
+  <select aria-label="Show times in" value={clocks.zone} on.change={on.choose(value)}>
+    <option value="">"Your time ({city_of(own_zone())})"</option>
+    for zone in other_zones(trip) { <option value={zone}>"{city_of(zone)} time"</option> }
+  </select>
+}
+
+view TripHeader(trip: Board, children: view()) {
   var is_editing = false
 
   <header class="trip-header">
@@ -69,6 +87,7 @@ view TripHeader(trip: Board) {
         }
       </p>
     </hgroup>
+    children()
     <menus.Menu aria-label="Trip options" class="ghost icon">
       view label() { <Icon name={icons.ellipsis}/> }
       if trip.is_traveler {
