@@ -10,6 +10,7 @@
   --lamp: #ffcf70;
 }
 
+h2 { font-family: var(--font-heading); font-size: 1.4rem }
 .account { display: flex; align-items: center; gap: .5rem; color: inherit; text-decoration: none }
 
 .sign-in { width: 100%; max-width: 24rem; margin-inline: auto }
@@ -30,6 +31,7 @@ main, dialog { overflow-wrap: anywhere }
 .trips a { display: grid; gap: .25rem; align-content: start; justify-items: start; height: 100%; color: inherit; text-decoration: none }
 .trips a:hover { border-color: var(--primary) }
 .trips a.missed { border-color: var(--destructive) }
+.trips a > * { margin: 0 }
 .trips h2 { font-size: 1.3rem }
 .trips .muted { margin-bottom: .75rem }
 .trips .badge { margin-top: .5rem }
@@ -41,14 +43,26 @@ main, dialog { overflow-wrap: anywhere }
 /* A trip's board */
 
 .trip-header select { width: auto }
-.board { display: grid; grid-template-columns: minmax(0, 1fr) 20rem; gap: 2rem; align-items: start }
+.board { display: grid; grid-template-columns: minmax(0, 1fr) 20rem; gap: 2rem; align-items: start; margin-top: 2rem }
 .board > * { display: grid; grid-template-columns: minmax(0, 1fr); gap: 2rem }
+.board .stack { --gap: .75rem }
+.board header { margin: 0 }
 .board > aside { gap: 1rem }
-.board > aside h2 { font-size: 1.1rem }
-.board > aside li { flex-wrap: nowrap }
+.board > aside h2 { font-size: 1.2rem }
+.board > aside li { flex-wrap: nowrap; align-items: center }
 .board > aside li > div { flex: 1; min-width: 0 }
 .board > aside b { font-weight: 550 }
-.avatar.invited { background: var(--secondary); color: var(--muted-foreground) }
+.my-watches .list { max-height: 22rem; overflow-y: auto }
+
+/* A friend has the same color in the list and on the timeline. */
+.friends .avatar { background: var(--tint); color: var(--ink) }
+.invited { --tint: var(--secondary); --ink: var(--muted-foreground) }
+.friend-1 { --tint: var(--tint-1); --ink: var(--ink-1) }
+.friend-2 { --tint: var(--tint-2); --ink: var(--ink-2) }
+.friend-3 { --tint: var(--tint-3); --ink: var(--ink-3) }
+.friend-4 { --tint: var(--tint-4); --ink: var(--ink-4) }
+.friend-5 { --tint: var(--tint-5); --ink: var(--ink-5) }
+.friend-6 { --tint: var(--tint-6); --ink: var(--ink-6) }
 
 .overview {
   display: grid;
@@ -62,6 +76,7 @@ main, dialog { overflow-wrap: anywhere }
 .overview dt { display: flex; align-items: center; gap: .5rem; color: #c5c3ee }
 .overview dd { margin: 0; color: #dddcf7 }
 .overview dt + dd { margin-block: .15rem; color: white; font: 600 clamp(1.15rem, 3vw, 1.5rem) / 1.3 var(--font-heading) }
+.overview button { margin-top: .6rem; background: var(--lamp); color: var(--night) }
 .lamp { width: .65rem; height: .65rem; border: 1.5px solid; border-radius: 50% }
 .lamp.lit { border: 0; background: var(--lamp); box-shadow: 0 0 .6rem .15rem var(--lamp) }
 
@@ -76,11 +91,13 @@ main, dialog { overflow-wrap: anywhere }
 /* Check-ins */
 
 .field-row { display: grid; grid-template-columns: repeat(auto-fit, minmax(8rem, 1fr)); gap: 1rem }
+.zone-field input { width: 100% }
 .check-ins { display: grid; gap: .75rem; margin: 0; padding: 0; list-style: none }
 .check-in { display: grid; grid-template-columns: auto 6rem minmax(0, 1fr) auto; gap: .5rem 1rem; align-items: start; padding: 1rem }
 .due { display: grid; color: var(--muted-foreground) }
 .due b { color: var(--foreground); font-size: 1.15rem; font-variant-numeric: tabular-nums }
 .about { display: grid; gap: .25rem }
+.about > * { margin: 0 }
 .about h3 { font-size: 1.15rem; line-height: 1.5 }
 
 /* A pin has a check-in's number, on its card and on the timeline. */
@@ -92,9 +109,9 @@ main, dialog { overflow-wrap: anywhere }
 .urgent { --tone: var(--destructive) }
 
 .alarm { padding: clamp(.75rem, 3vw, 1.5rem); border: 1px solid var(--destructive); border-radius: calc(var(--radius) * 1.5); background: var(--destructive-soft) }
-.alarm h2 { display: flex; align-items: center; gap: .6rem; color: var(--destructive); font-size: 1.5rem }
+.alarm h2 { display: flex; align-items: center; gap: .6rem; margin: 0; color: var(--destructive); font-size: 1.5rem }
 .follow-ups { display: grid; gap: .5rem; margin: .5rem 0 0 .45rem; padding: 0 0 0 1rem; border-left: 2px solid var(--border); list-style: none }
-.follow-ups b { font-weight: 600 }
+.follow-ups b { margin-right: .25rem; font-weight: 600 }
 
 .cover { display: flex; gap: .5rem; margin-top: .25rem }
 .cover > svg { flex: none; margin-top: .2em }

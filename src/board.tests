@@ -31,6 +31,21 @@ test "the overview counts only the check-ins that are still to come" with test_t
   })
 }
 
+test "the overview lets her tick off a check-in that's near, unless one is overdue" with test_tabs {
+  play(() => {
+    trip = shared_trip()
+    for due in ["10:00", "11:00", "12:00"] { _ = trip.add(plan("Bus", 1, due)) }
+    expect not trip.open(trip.bo).is_visible("Check in now")
+    tab = trip.open(trip.ann)
+    tab.click("Check in now")
+    tab.click("I'm safe")
+    expect trip.board().entries.map(entry => entry.status) == [:ticked, :upcoming, :upcoming]
+    _ = trip.add(plan("Taxi", 1, "09:02"))
+    wait_until(1, "09:03")
+    expect not tab.is_visible("Check in now")
+  })
+}
+
 test "the overview says who is on watch, or else who is next" with test_tabs {
   play(() => {
     trip = shared_trip()

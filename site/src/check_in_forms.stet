@@ -80,7 +80,7 @@ view ZoneField(edit zone: Draft<Text?>) {
   var typed = ""
   live found = Server.zones.search(@typed)
 
-  <div>
+  <div class="zone-field">
     <label>
       "Time zone"
       <SelectField

@@ -5,6 +5,7 @@ import widgets/dialog
 import ../../src/board { Board, Friend }
 import ../../src/friends
 import ./layout { Field }
+import ./timeline { hue_of }
 
 pub view FriendsPanel(trip: Board) {
   <section class="card stack friends">
@@ -37,7 +38,7 @@ view FriendRow(trip: Board, friend: Friend) {
   }
 
   <li>
-    <Avatar name={friend.name}/>
+    <Avatar name={friend.name} class="friend-{hue_of(trip, friend)}"/>
     <div>
       <b>
         {friend.name}

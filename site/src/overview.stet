@@ -1,13 +1,14 @@
 // The top of a board: who is on watch, what's next, and how well the rest is watched.
 import ../../src/board { Board }
 import ../../src/outlook { Outlook }
+import ./board_forms { BoardForm }
 import ./clocks { Clocks, length_text }
 import ./cover_note { names_of, names_on_watch }
 
-pub view Overview(trip: Board, clocks: Clocks) {
+pub view Overview(trip: Board, clocks: Clocks, on.open: BoardForm) {
   <dl class="overview dark">
     <OnWatchNow trip={trip} clocks={clocks}/>
-    <NextCheckIn trip={trip}/>
+    <NextCheckIn trip={trip} on.open={on.open(value)}/>
     <Coverage outlook={trip.outlook}/>
   </dl>
 }
@@ -32,12 +33,20 @@ view OnWatchNow(trip: Board, clocks: Clocks) {
   </div>
 }
 
-view NextCheckIn(trip: Board) {
+view NextCheckIn(trip: Board, on.open: BoardForm) {
   <div id="next-check-in">
     <dt>"Next check-in"</dt>
     if trip.entries.first_where(entry => entry.status is :upcoming) is some(next) {
-      <dd>"In {length_text(next.deadline - trip.now)}"</dd>
+      left = next.deadline - trip.now
+      <dd>"In {length_text(if left > 24h { left.round_down(1h) } else { left })}"</dd>
       <dd>{next.plan.title}</dd>
+
+      // While an earlier one is open, she might press this for that, and tick off the wrong one.
+      if trip.is_traveler
+          and left <= 3h
+          and trip.entries.all(it => it.status is :upcoming | :ticked) {
+        <dd><button on.click={on.open(:tick(next.id))}>"Check in now"</button></dd>
+      }
     } else {
       <dd>"None planned"</dd>
     }

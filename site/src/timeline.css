@@ -30,15 +30,8 @@
 
 .bar { inset-block: 0; min-width: 3px; container-type: inline-size; color: var(--ink) }
 .bar, .legend i { border-radius: 4px; background: var(--tint); box-shadow: inset 0 0 0 1px color-mix(in srgb, var(--ink) 55%, transparent) }
-.bar span { display: block; padding-inline: .35rem; overflow: hidden; font-size: .72rem; font-weight: 600; line-height: 1.15rem; text-overflow: ellipsis; white-space: nowrap }
-@container (max-width: 2.4rem) { .bar span { display: none } }
+.bar span { display: block; padding-left: .25rem; overflow: hidden; font-size: .72rem; font-weight: 600; line-height: 1.15rem; text-overflow: ellipsis; white-space: nowrap }
+@container (max-width: 1.8rem) { .bar span { display: none } }
 
-.friend-1 { --tint: var(--tint-1); --ink: var(--ink-1) }
-.friend-2 { --tint: var(--tint-2); --ink: var(--ink-2) }
-.friend-3 { --tint: var(--tint-3); --ink: var(--ink-3) }
-.friend-4 { --tint: var(--tint-4); --ink: var(--ink-4) }
-.friend-5 { --tint: var(--tint-5); --ink: var(--ink-5) }
-.friend-6 { --tint: var(--tint-6); --ink: var(--ink-6) }
-
-.legend { display: flex; flex-wrap: wrap; gap: .25rem 1rem; padding-top: .75rem; border-top: 1px solid var(--border); color: var(--muted-foreground) }
+.legend { display: flex; max-width: none; flex-wrap: wrap; gap: .25rem 1rem; padding-top: .75rem; border-top: 1px solid var(--border); color: var(--muted-foreground) }
 .legend i { display: inline-block; width: 1.25rem; height: .7rem; margin-right: .4rem }

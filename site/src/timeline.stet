@@ -97,7 +97,7 @@ view Legend(trip: Board) {
   </p>
 }
 
-fn hue_of(trip: Board, friend: Friend) -> Int { (trip.friends.find(friend) else 0) % 6 + 1 }
+pub fn hue_of(trip: Board, friend: Friend) -> Int { (trip.friends.find(friend) else 0) % 6 + 1 }
 
 pub fn tone(entry: Entry) -> Literal {
   match entry.status {

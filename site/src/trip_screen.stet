@@ -40,7 +40,7 @@ view TripScreen(id: Text, edit zone: Text = "") at "/trips/{id}" in Shell {
     if not @missed.is_empty() {
       <Alarm trip={@trip} missed={@missed} clocks={@clocks} on.open={@open_form = value}/>
     }
-    <Overview trip={@trip} clocks={@clocks}/>
+    <Overview trip={@trip} clocks={@clocks} on.open={@open_form = value}/>
     <div class="board">
       <div>
         <Timeline trip={@trip} clocks={@clocks}/>
