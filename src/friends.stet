@@ -2,13 +2,19 @@
 // that has an account yet, so inviting someone doesn't reveal who uses the site.
 import calls
 import email { Email }
+import time
 import unicode
 import server/backend { Tx, User }
 import ./access
+import ./rows { DailyCount }
 import ./state { State }
+import ./trip_mail
 
 // This counts those who haven't answered too.
 const max_friends = 20
+
+// Anyone can join, so this keeps the site from being used to send junk mail.
+const max_invitations_a_day = 40
 
 pub data Invitation { key trip_id: Text, traveler: Text, traveler_email: Text }
 
@@ -25,7 +31,23 @@ export mutation invite(user: User, edit db: State, edit tx: Tx, trip_id: Text, a
     fail calls.invalid(reason, field: "address")
   }
 
+  count_invitation(edit db, user, time.date(tx.now))
   db.invitations.put((trip_id, invitee), tx.now)
+  trip_mail.queue(edit tx, :invited, trip_id, invitee)
+}
+
+fn count_invitation(edit db: State, user: User, today: time.Date) {
+  count = if db.invitations_sent.get(user.id) is some(sent) and sent.date == today {
+    sent.count
+  } else {
+    0
+  }
+
+  if count >= max_invitations_a_day {
+    fail calls.invalid("You've sent {max_invitations_a_day} invitations today. Try again tomorrow.")
+  }
+
+  db.invitations_sent.put(user.id, DailyCount { date: today, count: count + 1 })
 }
 
 fn reason_not_to_invite(db: State, user: User, trip_id: Str, invitee: Str) -> Text? {

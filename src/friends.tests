@@ -15,8 +15,8 @@ pub fn invite_by_name(traveler: TestClient, trip_id: Str, name: Str) {
 
 // Has someone join the site and become a friend on the trip.
 pub fn befriend(traveler: TestClient, trip_id: Str, name: Str) -> TestClient {
-  invite_by_name(traveler, trip_id, name)
   friend = joined(name)
+  invite_by_name(traveler, trip_id, name)
   friend.send(Server.friends.accept(trip_id))
   friend
 }
@@ -28,6 +28,7 @@ test "an invitation waits for its addressee to join, and shows only who sent it"
     ann = joined("Ann")
     trip_id = start_trip(ann)
     invite_by_name(ann, trip_id, "BO")
+    wait(5s)  // so that `joined` doesn't take the invitation for the mail with his code
     (bo, mal) = (joined("Bo"), joined("Mal"))
     expect bo.send(Server.friends.invitations())
       == [Invitation { trip_id, traveler: "Ann", traveler_email: "ann@example.com" }]

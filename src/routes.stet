@@ -10,6 +10,7 @@ import ./friends
 import ./home
 import ./reset
 import ./state { database }
+import ./trip_mail
 import ./trips
 import ./watches
 import ./zones
@@ -35,6 +36,7 @@ pub fn add(edit router: backend.Router) {
   backend.add_sign_out(edit router, database)
   router.background(() => account_mail.send_codes(database))
   router.background(() => account_mail.send_links(database))
+  router.background(() => trip_mail.send_queued())
 }
 
 // Says who sent each request.

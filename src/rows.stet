@@ -1,4 +1,5 @@
 // The rows that the server saves. A form shows the message that follows each `where`.
+import time
 import ../share/coverage { Span }
 
 pub type UserName = Text
@@ -14,6 +15,8 @@ pub const furthest_ahead = 24h * 731
 
 // The address is in lower case, and its owner has shown that it's theirs.
 pub data Person { name: UserName, email: Text }
+
+pub data DailyCount { date: time.Date, count: Int }
 
 // `if_missed` is what the traveler wants her friends to do when she misses a check-in.
 pub data Trip { title: Title, if_missed: Note }

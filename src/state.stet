@@ -4,7 +4,7 @@ import server/members
 import server/private_rows { Private }
 import server/saved_state
 import server/store
-import ./rows { CheckIn, FollowUp, Person, SavedWatch, Trip }
+import ./rows { CheckIn, DailyCount, FollowUp, Person, SavedWatch, Trip }
 import ./rules { Change }
 
 pub type State {
@@ -15,6 +15,9 @@ pub type State {
 
   // When each was sent, by trip and email address.
   pub invitations: store.Table<(Text, Text), Moment, store.InMemory, PersonIndexes> = store.Table(),
+
+  // How many each user sent on the last day that they sent any.
+  pub invitations_sent: store.Table<Text, DailyCount> = store.Table(),
 
   // When each accepted, by trip and user id.
   pub friends: store.Table<(Text, Text), Moment, store.InMemory, PersonIndexes> = store.Table(),
@@ -75,6 +78,7 @@ pub State is saved_state.Stored {
       people: _,
       trips: _,
       invitations: _,
+      invitations_sent: _,
       friends: _,
       check_ins: _,
       watches: _,

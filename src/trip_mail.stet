@@ -1,0 +1,67 @@
+// Mail about a trip. It has only the traveler's name and a link, since mail gets forwarded, and
+// stays with a friend who has been removed.
+import error
+import json { Json }
+import smtp
+import server/jobs
+import server/mail
+import server/saved_state { Tx }
+import ./mail_settings
+import ./state { database, State }
+
+pub type News = invited
+
+data Letter { news: News, trip_id: Text, address: Text }
+
+Letter is Json { is_saved = true }
+
+data Letters {}
+
+Letters is jobs.Queue {
+  name = "letters"
+  Value = Letter
+}
+
+pub fn queue(edit tx: Tx, news: News, trip_id: Str, address: Str) {
+  Letters {}.add(edit tx, trip_id, Letter { news, trip_id, address })
+}
+
+// Sends the queued mail until the server stops.
+pub fn send_queued() { Letters {}.run_calls(database, :one_peer, send) }
+
+fn send(job: jobs.Job<Letter>) {
+  letter = job.value
+  traveler = traveler_if_still_shared(database.state(), letter) else return
+  address = smtp.Address.parse_international(letter.address)
+    else fail jobs.give_up(error.other("bad address"))
+  mailer = mail_settings.mailer()
+  message = smtp.Mail {
+    sender: smtp.Mailbox { name: "Someone Awake", address: mailer.sender },
+    to: [smtp.Mailbox { name: "", address }],
+    subject: subject(letter.news, traveler),
+    text: "{mail_settings.site_url()}\n\n{subject(letter.news, traveler)}. {advice(letter.news)}\n",
+  }
+
+  jobs.require_sent(mail.try_send_smtp(mailer.relay, job.idempotency_key, message))
+}
+
+// A letter may wait for days if the relay is down, and its addressee may be removed meanwhile.
+fn traveler_if_still_shared(db: State, letter: Letter) -> Text? {
+  Letter { news, trip_id, address } = letter
+  traveler = db.person((try db.trips.get(trip_id)).owner)
+  is_shared = match news {
+    :invited => db.invitations.has((trip_id, address))
+  }
+
+  if is_shared { traveler.name } else { none }
+}
+
+fn subject(news: News, traveler: Str) -> Text {
+  match news {
+    :invited => "{traveler} would like you to watch over a trip"
+  }
+}
+
+table advice(news: News) -> Str {
+  :invited => "To answer, open that link, and sign in or create an account with this address."
+}
