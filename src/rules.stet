@@ -34,6 +34,7 @@ pub fn Change.deletes_whole_trips(self) -> Bool {
       and @after.check_ins.count_under(trip_id) == 0
       and @after.watches.count_under(trip_id) == 0
       and @after.follow_ups.count_under(trip_id) == 0
+      and @after.alarms.count_under(trip_id) == 0
   })
 }
 
@@ -85,6 +86,24 @@ fn is_truthful_edit(was: CheckIn, edited: CheckIn, now: Moment) -> Bool {
   has_fair_deadline = edited.deadline == was.deadline or edited.deadline > now
   has_fair_tick = edited.tick == was.tick or edited.tick is none or edited.tick?.at == now
   not is_final and has_fair_deadline and has_fair_tick
+}
+
+pub fn Change.keeps_alarms_set(self) -> Bool {
+  @after.check_ins.all_changes(@before.check_ins, (key, _, _) => @keeps_alarm_right(key))
+    and @after.alarms.all_changes(@before.alarms, (key, _, _) => @keeps_alarm_right(key))
+}
+
+fn Change.keeps_alarm_right(self, key: (Text, Text)) -> Bool {
+  has_right_alarm(@after, key, @now) or not has_right_alarm(@before, key, @now)
+}
+
+// Once a deadline has passed, its alarm may or may not have rung yet.
+fn has_right_alarm(db: State, key: (Text, Text), now: Moment) -> Bool {
+  alarm = db.alarms.get(key)
+  match contents(db.check_ins.get(key)) {
+    some(open) if open.tick is none => alarm == open.deadline or open.deadline <= now
+    else => alarm is none
+  }
 }
 
 // ## Watches

@@ -22,7 +22,7 @@ pub type State {
   // When each accepted, by trip and user id.
   pub friends: store.Table<(Text, Text), Moment, store.InMemory, PersonIndexes> = store.Table(),
 
-  // By trip and id. The owner of these rows, and of those below, is their trip.
+  // By trip and id. The owner of these rows, and of the next two tables', is their trip.
   pub check_ins: store.Table<(Text, Text), Private<CheckIn>> = store.Table(),
 
   // By trip, friend and id.
@@ -30,6 +30,9 @@ pub type State {
 
   // By trip, check-in and id.
   pub follow_ups: store.Table<(Text, Text, Text), Private<FollowUp>> = store.Table(),
+
+  // The deadlines that are still to be mailed about if they pass, by trip and check-in.
+  pub alarms: store.Table<(Text, Text), Moment, store.InMemory, AlarmIndexes> = store.Table(),
 }
 
 pub State is store.Tables
@@ -45,6 +48,12 @@ pub data PersonIndexes { person: store.Index<Text> }
 
 pub PersonIndexes is store.Indexes<(Text, Text), Moment> {
   fn add_keys(edit self, key: (Text, Text), _since: Moment) { @person.add(key.1) }
+}
+
+pub data AlarmIndexes { due: store.Due }
+
+pub AlarmIndexes is store.Indexes<(Text, Text), Moment> {
+  fn add_keys(edit self, _key: (Text, Text), deadline: Moment) { @due.add(deadline) }
 }
 
 pub fn State.is_traveler(self, trip_id: Str, user_id: Str) -> Bool {
@@ -83,6 +92,7 @@ pub State is saved_state.Stored {
       check_ins: _,
       watches: _,
       follow_ups: _,
+      alarms: _,
     } = after
 
     change = Change { before, after, user_id: tx.user_id, now: tx.now }
@@ -135,6 +145,9 @@ pub State is saved_state.Stored {
 
     kept_follow_ups = tx.keeps_rule("a follow-up is never changed", change.keeps_follow_ups())
     proved require kept_follow_ups
+
+    kept_alarms = tx.keeps_rule("an alarm follows its deadline", change.keeps_alarms_set())
+    proved require kept_alarms
 
     kept_deletion = tx.keeps_rule("a deleted trip leaves no rows", change.deletes_whole_trips())
     proved require kept_deletion

@@ -19,6 +19,7 @@ fn sample_state() -> State {
   db.check_ins.insert(("t", "done"), due(-2h, ticked: -3h))
   db.check_ins.insert(("t", "missed"), due(-1h))
   db.check_ins.insert(("t", "next"), due(5h))
+  db.alarms.insert(("t", "next"), now + 5h)
   db.watches.insert(("t", "bo", "w"), watch(-1h, 1h))
   db.watches.insert(("t", "cy", "w"), watch(4h, 6h))
   db.follow_ups.insert(("t", "missed", "first"), follow_up_by("bo"))
@@ -90,12 +91,30 @@ fn remove_friend(edit db: State, id: Str) {
 
 test "a deleted trip leaves no rows" { expect not is_allowed("ann", db => db.trips.remove("t")) }
 
+fn set_deadline(edit db: State, id: Str, wait: Duration, owner: Str = "t") {
+  db.check_ins.put(("t", id), due(wait, trip_id: owner))
+  db.alarms.put(("t", id), now + wait)
+}
+
+fn remove_check_in(edit db: State, id: Str) {
+  db.check_ins.remove(("t", id))
+  db.alarms.remove(("t", id))
+}
+
 test "only the traveler changes a check-in" {
-  expect is_allowed("ann", db => db.check_ins.put(("t", each("next", "new")), due(6h)))
-  expect not is_allowed("ann", db => db.check_ins.put(("t", "new"), due(6h, trip_id: "other")))
-  expect not is_allowed("bo", db => db.check_ins.put(("t", each("next", "new")), due(6h)))
+  id = each("next", "new")
+  expect is_allowed("ann", db => set_deadline(edit db, id, 6h))
+  expect not is_allowed("ann", db => set_deadline(edit db, id, 6h, owner: "another trip"))
+  expect not is_allowed("bo", db => set_deadline(edit db, id, 6h))
   expect not is_allowed("bo", db => db.check_ins.put(("t", "missed"), due(-1h, ticked: 0s)))
-  expect not is_allowed("bo", db => db.check_ins.remove(("t", "next")))
+  expect is_allowed("ann", db => remove_check_in(edit db, "next"))
+  expect not is_allowed("bo", db => remove_check_in(edit db, "next"))
+}
+
+test "an alarm follows its deadline" {
+  expect not is_allowed("ann", db => db.check_ins.put(("t", each("next", "new")), due(6h)))
+  expect not is_allowed("ann", db => db.check_ins.put(("t", "next"), due(5h, ticked: 0s)))
+  expect not is_allowed(each("ann", ""), db => db.alarms.remove(("t", "next")))
 }
 
 test "a check-in's past isn't rewritten" {

@@ -9,7 +9,7 @@ import server/saved_state { Tx }
 import ./mail_settings
 import ./state { database, State }
 
-pub type News = invited
+pub type News = invited | missed | checked_in_late | overdue
 
 data Letter { news: News, trip_id: Text, address: Text }
 
@@ -26,6 +26,19 @@ pub fn queue(edit tx: Tx, news: News, trip_id: Str, address: Str) {
   Letters {}.add(edit tx, trip_id, Letter { news, trip_id, address })
 }
 
+pub fn tell_friends(db: State, edit tx: Tx, news: News, trip_id: Str) {
+  for address in friend_addresses(db, trip_id) { queue(edit tx, news, trip_id, address) }
+}
+
+pub fn tell_traveler(db: State, edit tx: Tx, news: News, trip_id: Str) {
+  trip = db.trips.get(trip_id) else return
+  queue(edit tx, news, trip_id, db.person(trip.owner).email)
+}
+
+fn friend_addresses(db: State, trip_id: Str) -> List<Text> {
+  db.friends.all().under(trip_id).keys().map(key => db.person(key.1).email)
+}
+
 // Sends the queued mail until the server stops.
 pub fn send_queued() { Letters {}.run_calls(database, :one_peer, send) }
 
@@ -39,7 +52,7 @@ fn send(job: jobs.Job<Letter>) {
     sender: smtp.Mailbox { name: "Someone Awake", address: mailer.sender },
     to: [smtp.Mailbox { name: "", address }],
     subject: subject(letter.news, traveler),
-    text: "{mail_settings.site_url()}\n\n{subject(letter.news, traveler)}. {advice(letter.news)}\n",
+    text: "{link(letter)}\n\n{subject(letter.news, traveler)}. {advice(letter.news)}\n",
   }
 
   jobs.require_sent(mail.try_send_smtp(mailer.relay, job.idempotency_key, message))
@@ -51,17 +64,30 @@ fn traveler_if_still_shared(db: State, letter: Letter) -> Text? {
   traveler = db.person((try db.trips.get(trip_id)).owner)
   is_shared = match news {
     :invited => db.invitations.has((trip_id, address))
+    :missed | :checked_in_late => friend_addresses(db, trip_id).has(address)
+    :overdue => address == traveler.email
   }
 
   if is_shared { traveler.name } else { none }
 }
 
+fn link(letter: Letter) -> Href {
+  site_url = mail_settings.site_url()
+  if letter.news is :invited { site_url } else { "{site_url}/trips/{letter.trip_id}" }
+}
+
 fn subject(news: News, traveler: Str) -> Text {
   match news {
     :invited => "{traveler} would like you to watch over a trip"
+    :missed => "{traveler} has missed a check-in"
+    :checked_in_late => "{traveler} has now checked in"
+    :overdue => "Your check-in is overdue"
   }
 }
 
 table advice(news: News) -> Str {
-  :invited => "To answer, open that link, and sign in or create an account with this address."
+  :invited         => "To answer, open that link, and sign in or create an account with this address."
+  :missed          => "The board has the latest news, and says what to do."
+  :checked_in_late => "The board shows whether any other check-in is overdue."
+  :overdue         => "Your friends are being told. If you're safe, tick it off or move its deadline."
 }

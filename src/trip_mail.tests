@@ -1,7 +1,10 @@
-import server/scenarios { Checkpoint, anonymous, as_user, checkpoint, last_as_reply, wait }
+import server/scenarios {
+  Checkpoint, anonymous, as_user, checkpoint, kill, last_as_reply, start, wait,
+}
 import ./account { joined, mailed_code }
-import ./friends { invite_by_name }
+import ./friends { befriend, invite_by_name }
 import ./main { play }
+import ./scenes { plan, shared_trip, wait_until }
 import ./trips { start_trip }
 
 with scenarios
@@ -49,5 +52,45 @@ test "a line break in the traveler's name doesn't stop her mail" {
     invite_by_name(zoe, start_trip(zoe), "bo")
     wait(10s)
     expect count_to("bo", since) == 1 and count_to("mal", since) == 0
+  })
+}
+
+test "a missed check-in is mailed once to those on the trip, even after a restart" {
+  play(() => {
+    trip = shared_trip()
+    bus = trip.add(plan("Night bus", 1, "10:00"))
+    _ = befriend(trip.ann, trip.id, "Cy")
+    trip.ann.send(Server.friends.remove(trip.id, "cy@example.com"))
+    invite_by_name(trip.ann, trip.id, "di")
+    wait_until(1, "09:59")
+    since = checkpoint()
+    if each(false, true) {
+      kill()
+      wait(10m)
+      start([])
+    }
+
+    wait_until(1, "10:30")
+    expect ["ann", "bo", "cy", "di"].map(name => count_to(name, since)) == [1, 1, 0, 0]
+    expect last_to("bo", since).starts_with("https://app.example/trips/{trip.id}")
+    expect last_to("bo", since).contains("Ann has missed")
+      and not last_to("bo", since).contains("bus")
+    trip.tick(bus)
+    wait(10s)
+    expect last_to("bo", since).contains("Ann has now checked in")
+  })
+}
+
+test "a deadline that was met or moved alarms nobody, until the new one passes" {
+  play(() => {
+    trip = shared_trip()
+    wait(10s)
+    since = checkpoint()
+    trip.tick(trip.add(plan("Bus", 1, "10:00")))
+    trip.move(trip.add(plan("Hike", 1, "10:00")), 1, "11:00")
+    wait_until(1, "10:59")
+    expect count_to("bo", since) == 0
+    wait_until(1, "11:01")
+    expect count_to("bo", since) == 1
   })
 }

@@ -44,4 +44,5 @@ export mutation delete(user: User, edit db: State, trip_id: Text) {
   _ = db.check_ins.remove_range(:under(trip_id))
   _ = db.watches.remove_range(:under(trip_id))
   _ = db.follow_ups.remove_range(:under(trip_id))
+  _ = db.alarms.remove_range(:under(trip_id))
 }
