@@ -9,6 +9,7 @@ import ./access
 import ./rows { DailyCount }
 import ./state { State }
 import ./trip_mail
+import ./watches
 
 // This counts those who haven't answered too.
 const max_friends = 20
@@ -83,9 +84,11 @@ export mutation decline(user: User, edit db: State, trip_id: Text) {
   db.invitations.remove(access.own_invitation(db, user, trip_id))
 }
 
-export mutation leave(user: User, edit db: State, trip_id: Text) {
-  _ = access.friend(db, user, trip_id)
+export mutation leave(user: User, edit db: State, edit tx: Tx, trip_id: Text) {
+  friend = access.friend(db, user, trip_id)
+  watched_before = watches.watched_count(db, friend, tx.now)
   drop_friend(edit db, trip_id, user.id)
+  watches.warn_of_new_gaps(db, edit tx, friend, watched_before)
 }
 
 fn drop_friend(edit db: State, trip_id: Str, friend_id: Str) {

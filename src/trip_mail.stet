@@ -9,7 +9,7 @@ import server/saved_state { Tx }
 import ./mail_settings
 import ./state { database, State }
 
-pub type News = invited | missed | checked_in_late | overdue
+pub type News = invited | missed | checked_in_late | overdue | unwatched
 
 data Letter { news: News, trip_id: Text, address: Text }
 
@@ -65,7 +65,7 @@ fn traveler_if_still_shared(db: State, letter: Letter) -> Text? {
   is_shared = match news {
     :invited => db.invitations.has((trip_id, address))
     :missed | :checked_in_late => friend_addresses(db, trip_id).has(address)
-    :overdue => address == traveler.email
+    :overdue | :unwatched => address == traveler.email
   }
 
   if is_shared { traveler.name } else { none }
@@ -82,6 +82,7 @@ fn subject(news: News, traveler: Str) -> Text {
     :missed => "{traveler} has missed a check-in"
     :checked_in_late => "{traveler} has now checked in"
     :overdue => "Your check-in is overdue"
+    :unwatched => "One of your check-ins is no longer watched"
   }
 }
 
@@ -90,4 +91,5 @@ table advice(news: News) -> Str {
   :missed          => "The board has the latest news, and says what to do."
   :checked_in_late => "The board shows whether any other check-in is overdue."
   :overdue         => "Your friends are being told. If you're safe, tick it off or move its deadline."
+  :unwatched       => "A friend has taken back their hours. The board shows the gap."
 }

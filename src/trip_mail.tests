@@ -4,8 +4,9 @@ import server/scenarios {
 import ./account { joined, mailed_code }
 import ./friends { befriend, invite_by_name }
 import ./main { play }
-import ./scenes { plan, shared_trip, wait_until }
+import ./scenes { hours, plan, shared_trip, wait_until }
 import ./trips { start_trip }
+import ./watches
 
 with scenarios
 
@@ -92,5 +93,30 @@ test "a deadline that was met or moved alarms nobody, until the new one passes" 
     expect count_to("bo", since) == 0
     wait_until(1, "11:01")
     expect count_to("bo", since) == 1
+  })
+}
+
+test "she's warned when a check-in loses its last watcher, and not before" {
+  play(() => {
+    trip = shared_trip()
+    (cy, _) = (befriend(trip.ann, trip.id, "Cy"), trip.add(plan("Bus", 2, "10:00")))
+    trip.offer(trip.bo, hours(2, "09:00", "11:00"))
+    trip.offer(cy, hours(2, "09:30", "11:00"))
+    since = checkpoint()
+    leaves = each(true, false)
+    for warnings, friend in [copy trip.bo, cy] {
+      watch_id = copy trip.board().watches[0].id
+      friend.send(
+        if leaves {
+          Server.friends.leave(trip.id)
+        } else {
+          Server.watches.take_back(trip.id, watch_id)
+        }
+      )
+      wait(10s)
+      expect count_to("ann", since) == warnings
+    }
+
+    expect last_to("ann", since).contains("no longer watched")
   })
 }

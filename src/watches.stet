@@ -3,9 +3,11 @@ import calls
 import server/backend { Tx, User }
 import server/private_rows { Private }
 import ../share/coverage { Span }
-import ./access
+import ./access { Viewer }
+import ./board
 import ./rows { SavedWatch, furthest_ahead }
 import ./state { State }
+import ./trip_mail
 
 // This is for each friend on each trip.
 const max_watches = 200
@@ -64,12 +66,28 @@ export mutation start_now(user: User, edit db: State, edit tx: Tx, trip_id: Text
 
 // A watch that has begun ends now, and the part that has passed stays on the record.
 export mutation take_back(user: User, edit db: State, edit tx: Tx, trip_id: Text, id: Text) {
-  span = access.friend(db, user, trip_id).own_watch(db, id)
+  friend = access.friend(db, user, trip_id)
+  span = friend.own_watch(db, id)
   if span.end <= tx.now { fail calls.invalid("That watch is already over.") }
+
+  watched_before = watched_count(db, friend, tx.now)
   if span.start < tx.now {
     shortened = SavedWatch { span: Span { start: span.start, end: tx.now } }
     db.watches.put((trip_id, user.id, id), Private(trip_id, shortened))
   } else {
     db.watches.remove((trip_id, user.id, id))
+  }
+
+  warn_of_new_gaps(db, edit tx, friend, watched_before)
+}
+
+pub fn watched_count(db: State, viewer: Viewer, now: Moment) -> Int {
+  board.build(db, viewer, now).outlook.watched
+}
+
+// She may already have set off, believing that someone would be looking.
+pub fn warn_of_new_gaps(db: State, edit tx: Tx, viewer: Viewer, watched_before: Int) {
+  if watched_count(db, viewer, tx.now) < watched_before {
+    trip_mail.tell_traveler(db, edit tx, :unwatched, viewer.trip_id)
   }
 }
