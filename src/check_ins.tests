@@ -5,11 +5,11 @@ import ./scenes { SharedTrip, hours, plan, shared_trip, utc, wait_until }
 
 with scenarios
 
-fn remove_as_shown(trip: SharedTrip, id: Str) {
+pub fn remove_as_shown(trip: SharedTrip, id: Str) {
   trip.ann.send(Server.check_ins.remove(trip.id, id, Seen.of(trip.entry(id).plan)))
 }
 
-fn undo_call(trip: SharedTrip, id: Str) -> calls.ExportCall<()> {
+pub fn undo_call(trip: SharedTrip, id: Str) -> calls.ExportCall<()> {
   Server.check_ins.undo_tick(trip.id, id, Seen.of(trip.entry(id).tick else panic("no tick")))
 }
 
