@@ -1,0 +1,87 @@
+#!/usr/bin/env python3
+"""Starts the built server with no data, and fills one trip to every limit."""
+import json, os, re, subprocess, time, urllib.error, urllib.request, uuid
+from datetime import datetime, timedelta, timezone
+
+URL = os.environ["URL"].rstrip("/")
+FIRST_DAY = datetime.now(timezone.utc).replace(hour=0, minute=0, second=0, microsecond=0) + timedelta(days=2)
+
+
+def wait_for(find):
+    for _ in range(600):
+        try:
+            if found := find():
+                return found
+        except OSError:
+            pass
+        time.sleep(0.05)
+    raise TimeoutError(find)
+
+
+def mailed_code(address):
+    with open("server.log") as log:
+        return re.search(re.escape(address) + r'": "Your code to join"\n(?:.*\n)*?.* mail: +([\w-]+)\n', log.read())
+
+
+class Person:
+    def __init__(self, name):
+        self.address = f"{name}@example.com"
+        self.browser = urllib.request.build_opener(urllib.request.HTTPCookieProcessor())
+        details = dict(name=name, email=self.address, password="a long enough password")
+        self.call("account/join", **details)
+        self.call("account/join", **details, code=wait_for(lambda: mailed_code(self.address))[1])
+
+    def call(self, export, **arguments):
+        headers = {"Content-Type": "application/json", "Origin": URL, "Idempotency-Key": str(uuid.uuid4())}
+        request = urllib.request.Request(f"{URL}/_calls/{export}", json.dumps(arguments).encode(), headers)
+        return json.loads(self.browser.open(request, timeout=30).read() or "null")
+
+    def refusal(self, export, **arguments):
+        try:
+            self.call(export, **arguments)
+        except urllib.error.HTTPError as error:
+            return json.load(error)["message"]
+        raise AssertionError(f"{export} wasn't refused")
+
+
+def check_in(day):
+    date = (FIRST_DAY + timedelta(days=day)).date().isoformat()
+    return dict(title="t" * 100, note="n" * 1000, date=date, time="01:00", zone="UTC")
+
+
+def watch(day, hour):
+    start = FIRST_DAY + timedelta(days=day, hours=hour)
+    return dict(start=start.isoformat(), end=(start + timedelta(hours=1)).isoformat())
+
+
+def fill_a_trip():
+    ann = Person("ann")
+    trip = ann.call("trips/start", details=dict(title="Around the world", if_missed=""))
+    for day in range(200):
+        ann.call("check_ins/add", trip_id=trip, plan=check_in(day))
+    assert "up to 200 check-ins" in ann.refusal("check_ins/add", trip_id=trip, plan=check_in(200))
+
+    for hour in range(3, 23):
+        friend = Person(f"friend{hour}")
+        ann.call("friends/invite", trip_id=trip, address=friend.address)
+        friend.call("friends/accept", trip_id=trip)
+        for first in range(0, 200, 25):
+            friend.call("watches/offer", trip_id=trip, spans=[watch(first + day, hour) for day in range(25)])
+    assert "up to 200 watches" in friend.refusal("watches/offer", trip_id=trip, spans=[watch(200, 0)])
+    friend.call("watches/start_now", trip_id=trip)
+
+    started = time.monotonic()
+    board = ann.call("board/show", trip_id=trip)
+    print(f"The largest board took {time.monotonic() - started:.3f} s.")
+    assert len(board["watches"]) == 4001
+    assert board["outlook"] == dict(upcoming=200, watched=0, longest_gap=2 * 3600 * 1000)
+
+
+with open("server.log", "w") as log:
+    server = subprocess.Popen([os.environ["PROGRAM"]], env={**os.environ, "SMTP": "log"}, stdout=log, stderr=log)
+try:
+    wait_for(lambda: urllib.request.urlopen(f"{URL}/healthz"))
+    fill_a_trip()
+finally:
+    server.terminate()
+    server.wait()
