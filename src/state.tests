@@ -89,7 +89,21 @@ fn remove_friend(edit db: State, id: Str) {
   db.watches.remove(("t", id, "w"))
 }
 
-test "a deleted trip leaves no rows" { expect not is_allowed("ann", db => db.trips.remove("t")) }
+test "a deleted trip leaves no rows" {
+  forgotten =
+    each("nothing", "invitations", "friends", "check-ins", "watches", "follow-ups", "alarms")
+  is_deleted = is_allowed("ann", db => {
+    db.trips.remove("t")
+    if forgotten != "invitations" { _ = db.invitations.remove_range(:all) }
+    if forgotten != "friends" { _ = db.friends.remove_range(:all) }
+    if forgotten != "check-ins" { _ = db.check_ins.remove_range(:all) }
+    if forgotten != "watches" { _ = db.watches.remove_range(:all) }
+    if forgotten != "follow-ups" { _ = db.follow_ups.remove_range(:all) }
+    if forgotten != "alarms" { _ = db.alarms.remove_range(:all) }
+  })
+
+  expect is_deleted == (forgotten == "nothing")
+}
 
 fn set_deadline(edit db: State, id: Str, wait: Duration, owner: Str = "t") {
   db.check_ins.put(("t", id), due(wait, trip_id: owner))

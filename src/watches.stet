@@ -34,8 +34,12 @@ export mutation offer(user: User, edit db: State, edit tx: Tx, trip_id: Text, sp
     db.watches.insert((trip_id, user.id, tx.new_id()), Private(trip_id, SavedWatch { span }))
   }
 
-  if db.watches.count_under((trip_id, user.id)) > max_watches {
-    fail calls.invalid("You can offer up to {max_watches} watches on one trip.")
+  check_watch_count(db, trip_id, user, max_watches)
+}
+
+fn check_watch_count(db: State, trip_id: Str, user: User, limit: Int) {
+  if db.watches.count_under((trip_id, user.id)) > limit {
+    fail calls.invalid("You can offer up to {limit} watches on one trip.")
   }
 }
 
@@ -57,11 +61,12 @@ fn part_still_to_come(span: Span, now: Moment) -> Span {
   Span { start: max(span.start, now), end: span.end }
 }
 
-// For a friend who happens to be awake. This may be an emergency, so `max_watches` doesn't stop it.
+// For a friend who happens to be awake. This may be an emergency, so it has room to spare.
 export mutation start_now(user: User, edit db: State, edit tx: Tx, trip_id: Text) {
   if access.friend(db, user, trip_id).current_watch_id(db, tx.now) is not none { return }
   next_hour = SavedWatch { span: Span { start: tx.now, end: tx.now + 1h } }
   db.watches.insert((trip_id, user.id, tx.new_id()), Private(trip_id, next_hour))
+  check_watch_count(db, trip_id, user, 2 * max_watches)
 }
 
 // A watch that has begun ends now, and the part that has passed stays on the record.

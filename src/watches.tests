@@ -1,6 +1,6 @@
 import tasks
 import test_tabs { css }
-import server/scenarios { becomes_true }
+import server/scenarios { becomes_true, wait }
 import ./friends { befriend }
 import ./main { play }
 import ./scenes { hours, plan, shared_trip, utc, wait_until }
@@ -72,6 +72,21 @@ test "hours that a friend has already offered aren't listed twice" {
     for end in ["22:00", "22:00", "21:00", "23:00"] { trip.offer(trip.bo, hours(2, "20:00", end)) }
     for _ in 0..2 { trip.bo.send(Server.watches.start_now(trip.id)) }
     expect trip.board().watches.map(watch => watch.span.end - watch.span.start) == [1h, 2h, 3h]
+  })
+}
+
+test "going on and off watch can't fill the server" {
+  set_time_limit(2m)
+  play(() => {
+    trip = shared_trip()
+    for count in 0..400 {
+      trip.bo.send(Server.watches.start_now(trip.id))
+      wait(1s)
+      trip.bo.send(Server.watches.take_back(trip.id, trip.board().watches[count].id))
+    }
+
+    expect trip.bo.send(Server.watches.start_now(trip.id)) fails e
+      and e.message.contains("up to 400")
   })
 }
 
