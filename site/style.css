@@ -46,6 +46,7 @@ main, dialog { overflow-wrap: anywhere }
 .board { display: grid; grid-template-columns: minmax(0, 1fr) 20rem; gap: 2rem; align-items: start; margin-top: 2rem }
 .board > * { display: grid; grid-template-columns: minmax(0, 1fr); gap: 2rem }
 .board .stack { --gap: .75rem }
+.board .empty { max-width: none; border: 1px dashed var(--input); border-radius: var(--radius) }
 .board header { margin: 0 }
 .board > aside { gap: 1rem }
 .board > aside h2 { font-size: 1.2rem }
@@ -120,4 +121,5 @@ main, dialog { overflow-wrap: anywhere }
 @media (max-width: 40rem) {
   .check-in { grid-template-columns: auto minmax(0, 1fr) auto }
   .about { grid-area: 2 / 1 / 3 / -1 }
+  .alarm .check-in > button { grid-area: 3 / 1 / 4 / -1; width: 100% }
 }

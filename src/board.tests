@@ -112,3 +112,21 @@ test "the whole board can be read by the traveler's clocks" with test_tabs {
     expect tab.texts(css(".day > p")) == ["Tue Mar 2"] and hours_drawn(tab, ".bar") == [(0, 21, 23)]
   })
 }
+
+test "the timeline keeps a day that has a missed check-in, and shows a week at first"
+    with test_tabs {
+  play(() => {
+    trip = shared_trip()
+    trip.tick(trip.add(plan("Taxi", 1, "12:00")))
+    _ = trip.add(plan("Bus", 2, "18:00"))
+    for day in 3..=9 { trip.tick(trip.add(plan("Hostel", day, "12:00"))) }
+    wait_until(3, "06:00")
+    tab = trip.open(trip.bo)
+    expect tab.texts(css(".day b")) == ["Tue", "Today", "Thu", "Fri", "Sat", "Sun", "Mon"]
+    expect hours_drawn(tab, ".now") == [(1, 6, 6)]
+    expect hours_drawn(tab, ".gap")
+      == List.filled_by(7, row => (row, if row == 0 { 18 } else { 0 }, 24))
+    tab.click("Show all 8 days")
+    expect tab.count(css(".day")) == 8
+  })
+}

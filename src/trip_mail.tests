@@ -120,3 +120,21 @@ test "she's warned when a check-in loses its last watcher, and not before" {
     expect last_to("ann", since).contains("no longer watched")
   })
 }
+
+test "mail waits for the relay, and then skips a friend who was removed meanwhile" {
+  play(() => {
+    trip = shared_trip()
+    (_, _) = (befriend(trip.ann, trip.id, "Cy"), trip.add(plan("Bus", 1, "09:10")))
+    wait(10s)
+    since = checkpoint()
+    kill()
+    start(["SMTP=127.0.0.1:1"])
+    wait_until(1, "09:11")
+    trip.ann.send(Server.friends.remove(trip.id, "cy@example.com"))
+    expect count_to("bo", since) == 0
+    kill()
+    start(["SMTP={scenarios.mail_relay_address("smtp")}"])
+    wait(15m)
+    expect count_to("bo", since) == 1 and count_to("cy", since) == 0
+  })
+}

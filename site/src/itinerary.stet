@@ -13,7 +13,11 @@ pub view Itinerary(trip: Board, clocks: Clocks, on.open: BoardForm) {
     <header class="row">
       <h2>"Coming up"</h2>
       if trip.is_traveler {
-        <button class="end" on.click={on.open(:add_check_in)}>
+        <button
+          class="end"
+          class.primary={trip.entries.is_empty()}
+          on.click={on.open(:add_check_in)}
+        >
           <Icon name={icons.plus}/>"Add a check-in"
         </button>
       }
