@@ -27,3 +27,21 @@ Anyone can be the *traveler* on their own trips and a *friend* on other people's
 10. A deadline is never set in the past. A tick has the time at which it was made, and is final once its deadline has passed.
 11. A check-in can't be removed while its deadline is in the past.
 12. Deleting a trip leaves none of its rows behind.
+13. Every open check-in has an alarm at its deadline, until that has passed.
+
+## Other rules that a user would notice
+- A check-in is missed from the moment of its deadline, by the server's clock. There's no grace period.
+- If nobody is on watch at a deadline or ever after it, its gap has no end. Gaps are shown rounded up to the minute.
+- A missed check-in stops raising the alarm if its latest follow-up says that all is well, and was made since its current deadline.
+- Ticking off one check-in doesn't settle an earlier one. She can tick early, and undo that until the deadline.
+- A check-in that was ticked late can still be followed up. One that has follow-ups can't be removed.
+- A deadline is typed in the time zone where she'll be. A time that the clocks skip is refused, and one that they repeat means the earlier.
+- A friend offers hours by their own clocks, for up to 31 days in a row. An offer that has begun counts from now, and one that's inside an earlier offer of theirs adds nothing.
+- Taking back a watch that has begun ends it now.
+- A missed deadline is mailed to the traveler and all her friends, whether or not they're on watch. They're mailed again if she then ticks it off, but not if she moves it.
+- She's mailed if a friend's leaving, or taking back a watch, leaves a check-in unwatched.
+- Mail has only her name and a link. It never counts as someone being on watch.
+- Only the traveler sees her friends' email addresses.
+- She can delete a trip at any time, even while a check-in is missed.
+- A traveler can have 50 trips and send 40 invitations in a UTC day. A trip can have 20 friends and 200 check-ins, and a check-in 200 follow-ups.
+- A friend can have 200 watches on a trip, or 400 by going on watch at once. A watch lasts up to 25 hours, and nothing is planned over two years ahead.
