@@ -49,6 +49,10 @@ test "only fresh word that she's safe calms a missed check-in" {
     bus = trip.add(plan("Bus", 1, "10:00"))
     trip.offer(trip.bo, hours(1, "09:30", "13:00"))
     wait_until(1, "10:00")
+    if each(false, true) {
+      trip.follow_up(trip.bo, bus, :heard_safe, "This turns out to be wrong.")
+    }
+
     trip.follow_up(trip.bo, bus, each(:no_answer, :called_for_help))
     expect trip.entry(bus).status is :missed
     trip.follow_up(trip.bo, bus, :heard_safe)

@@ -4,6 +4,7 @@ import ./account { joined }
 import ./main { play }
 import ./scenes { hours, plan, shared_trip, wait_until }
 import ./trips { start_trip }
+import ./check_ins
 
 with scenarios
 
@@ -30,5 +31,19 @@ test "a friend's missed check-in is listed above one's own trips" with test_tabs
     ]
     expect tab.texts(css(".trips li:last-child a > *"))
       == ["Alps", "Your trip", "No check-ins coming up"]
+  })
+}
+
+test "trips go by urgency: missed, then soonest, then idle" {
+  play(() => {
+    ann = joined("Ann")
+    _ = start_trip(ann, "Idle")
+    for (title, due) in [("Later", "18:00"), ("Sooner", "12:00"), ("Missed", "10:00")] {
+      _ = ann.send(Server.check_ins.add(start_trip(ann, title), plan("Bus", 1, due)))
+    }
+
+    wait_until(1, "10:00")
+    expect ann.send(Server.home.list()).map(trip => trip.title)
+      == ["Missed", "Sooner", "Later", "Idle"]
   })
 }

@@ -161,3 +161,34 @@ test "a nightly offer keeps to the friend's own clocks when those go forward" wi
     expect tab.texts(css(".my-watches small")) == ["10:00 PM to 1:00 AM", "10:00 PM to 1:00 AM"]
   })
 }
+
+test "what a friend is told allows for the other friends, the past and repeats" with test_tabs {
+  play(() => {
+    trip = shared_trip()
+    cy = befriend(trip.ann, trip.id, "Cy")
+    for (title, day) in [("Bus", 2), ("Hike", 3), ("Ferry", 4)] {
+      _ = trip.add(plan(title, day, "21:00"))
+    }
+
+    for span in [hours(1, "09:00", "09:30"), hours(2, "20:00", "22:00")] {
+      trip.offer(trip.bo, span)
+    }
+
+    for span in [hours(2, "21:00", "23:00"), hours(4, "22:00", "23:00")] { trip.offer(cy, span) }
+    wait_until(1, "10:00")
+    tab = trip.open(trip.bo)
+    expect tab.texts(css(".my-watches b")) == ["Tue, Mar 2"]
+    expect tab.texts(css(".cover")) == [
+      "Watched by you until 10:00 PM and Cy until 11:00 PM.",
+      "Could go unnoticed for 1 day 1 h. Next on watch: Cy, from Thu, Mar 4, 10:00 PM.",
+      "Could go unnoticed for 1 h. Next on watch: Cy, from 10:00 PM.",
+    ]
+
+    tab.click("Watch this: Hike")
+    tab.type("Days in a row", "2")
+    expect tab.has_text(css("dialog .cover"), "for 2 days. That covers “Hike” and “Ferry”.")
+    tab.click("Cancel")
+    tab.click("Take back Tue, Mar 2, 8:00 PM to 10:00 PM")
+    expect tab.is_visible("No check-in will lose its only watcher.")
+  })
+}
