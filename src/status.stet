@@ -8,10 +8,23 @@ pub type Status = upcoming | missed | found_safe | ticked
 pub fn status_of(check_in: CheckIn, follow_ups: [FollowUp], now: Moment) -> Status {
   claim (result is :ticked) == (check_in.tick is not none)
   claim (result is :upcoming) == (check_in.tick is none and now < check_in.deadline)
+  claim (result is :found_safe)
+    == (check_in.tick is none
+      and now >= check_in.deadline
+      and follow_ups.last() is some(news)
+      and news.outcome is :heard_safe
+      and news.at >= check_in.deadline)
 
   // The alarm is never silenced by old news, or by a friend who has only tried to reach her.
   claim if result is :found_safe {
     any news in follow_ups { news.outcome is :heard_safe and news.at >= check_in.deadline }
+  }
+
+  // Nor does it stay silent once a friend has become worried again.
+  claim every i in 0..follow_ups.size {
+    if result is :found_safe and follow_ups[i].outcome is not :heard_safe {
+      any later in i + 1..follow_ups.size { follow_ups[later].outcome is :heard_safe }
+    }
   }
 
   if check_in.tick is not none { return :ticked }
