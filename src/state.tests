@@ -42,32 +42,42 @@ fn follow_up_by(author_id: Str, at: Moment = now, note: Str = "") -> Private<Fol
 
 fn person(id: Str) -> Person { Person { name: id, email: "{id}@example.com" } }
 
-fn is_allowed(user_id: Str, make_edit: fn(edit State)) -> Bool {
+fn first_broken_rule(user_id: Str, make_edit: fn(edit State)) -> Text? {
   before = sample_state()
   var after = copy before, tx = saved_state.fake_tx(user_id, now)
   make_edit(edit after)
   saved_state.run_rules(before, after, edit tx)
-  tx.broken_rule is none
+  tx.broken_rule.map(rule => "{rule.text()}")
+}
+
+fn is_allowed(user_id: Str, make_edit: fn(edit State)) -> Bool {
+  first_broken_rule(user_id, make_edit) is none
+}
+
+// A bad change often breaks several rules, so this takes some words from the name of the one that
+// has to refuse it. Otherwise a later rule could hide a hole in that one.
+fn breaks(rule: Str, user_id: Str, make_edit: fn(edit State)) -> Bool {
+  first_broken_rule(user_id, make_edit) is some(name) and name.contains(rule)
 }
 
 test "a name and an address are set once, by their owner" {
   expect is_allowed("ed", db => db.people.put("ed", person("ed")))
-  expect not is_allowed("bo", db => db.people.put("ed", person("ed")))
-  expect not is_allowed("bo", db => db.people.put("bo", person("di")))
+  expect breaks("set once", "bo", db => db.people.put("ed", person("ed")))
+  expect breaks("set once", "bo", db => db.people.put("bo", person("di")))
 }
 
 test "only its traveler changes a trip" {
   expect is_allowed("ann", db => db.trips.put("t", trip_of("ann", "Alps")))
-  expect not is_allowed("ann", db => db.trips.put(each("t", "new"), trip_of("bo")))
-  expect not is_allowed("bo", db => db.trips.put("t", trip_of(each("ann", "bo"), "Alps")))
-  expect not is_allowed("bo", db => db.trips.remove("t"))
+  expect breaks("changes a trip", "ann", db => db.trips.put(each("t", "new"), trip_of("bo")))
+  expect breaks("changes a trip", "bo", db => db.trips.put("t", trip_of(each("ann", "bo"), "Alps")))
+  expect breaks("changes a trip", "bo", db => db.trips.remove("t"))
 }
 
 test "only the traveler invites, and only she or its addressee ends an invitation" {
   expect is_allowed("ann", db => db.invitations.put(("t", "ed@example.com"), now))
-  expect not is_allowed(each("bo", "ed"), db => db.invitations.put(("t", "ed@example.com"), now))
+  expect breaks("invites", each("bo", "ed"), db => db.invitations.put(("t", "ed@example.com"), now))
   expect is_allowed(each("ann", "di"), db => db.invitations.remove(("t", "di@example.com")))
-  expect not is_allowed("bo", db => db.invitations.remove(("t", "di@example.com")))
+  expect breaks("invites", "bo", db => db.invitations.remove(("t", "di@example.com")))
 }
 
 fn accept_as(edit db: State, id: Str) {
@@ -77,11 +87,11 @@ fn accept_as(edit db: State, id: Str) {
 
 test "a friend was invited and has accepted, which uses up the invitation" {
   expect is_allowed("di", db => accept_as(edit db, "di"))
-  expect not is_allowed("di", db => db.friends.put(("t", "di"), now))
-  expect not is_allowed("ann", db => accept_as(edit db, each("ann", "di")))
-  expect not is_allowed("ed", db => accept_as(edit db, "ed"))
+  expect breaks("has accepted", "di", db => db.friends.put(("t", "di"), now))
+  expect breaks("has accepted", "ann", db => accept_as(edit db, each("ann", "di")))
+  expect breaks("has accepted", "ed", db => accept_as(edit db, "ed"))
   expect is_allowed(each("ann", "cy"), db => remove_friend(edit db, "cy"))
-  expect not is_allowed("bo", db => remove_friend(edit db, "cy"))
+  expect breaks("has accepted", "bo", db => remove_friend(edit db, "cy"))
 }
 
 fn remove_friend(edit db: State, id: Str) {
@@ -118,36 +128,53 @@ fn remove_check_in(edit db: State, id: Str) {
 test "only the traveler changes a check-in" {
   id = each("next", "new")
   expect is_allowed("ann", db => set_deadline(edit db, id, 6h))
-  expect not is_allowed("ann", db => set_deadline(edit db, id, 6h, owner: "another trip"))
-  expect not is_allowed("bo", db => set_deadline(edit db, id, 6h))
-  expect not is_allowed("bo", db => db.check_ins.put(("t", "missed"), due(-1h, ticked: 0s)))
+  expect breaks(
+    "changes a check-in",
+    "ann",
+    db => set_deadline(edit db, id, 6h, owner: "another trip"),
+  )
+  expect breaks("changes a check-in", "bo", db => set_deadline(edit db, id, 6h))
+  expect breaks(
+    "changes a check-in",
+    "bo",
+    db => db.check_ins.put(("t", "missed"), due(-1h, ticked: 0s)),
+  )
   expect is_allowed("ann", db => remove_check_in(edit db, "next"))
-  expect not is_allowed("bo", db => remove_check_in(edit db, "next"))
+  expect breaks("changes a check-in", "bo", db => remove_check_in(edit db, "next"))
 }
 
 test "an alarm follows its deadline" {
-  expect not is_allowed("ann", db => db.check_ins.put(("t", each("next", "new")), due(6h)))
-  expect not is_allowed("ann", db => db.check_ins.put(("t", "next"), due(5h, ticked: 0s)))
-  expect not is_allowed(each("ann", ""), db => db.alarms.remove(("t", "next")))
+  expect breaks(
+    "follows its deadline",
+    "ann",
+    db => db.check_ins.put(("t", each("next", "new")), due(6h)),
+  )
+  expect breaks(
+    "follows its deadline",
+    "ann",
+    db => db.check_ins.put(("t", "next"), due(5h, ticked: 0s)),
+  )
+  expect breaks("follows its deadline", each("ann", ""), db => db.alarms.remove(("t", "next")))
 }
 
 test "a check-in's past isn't rewritten" {
   expect is_allowed("ann", db => db.check_ins.put(("t", "missed"), due(-1h, ticked: 0s)))
-  expect not is_allowed("ann", db => db.check_ins.put(("t", "missed"), due(-1h, ticked: -2h)))
-  expect not is_allowed("ann", db => db.check_ins.put(("t", each("next", "new")), due(0s)))
-  expect not is_allowed("ann", db => db.check_ins.put(("t", "done"), due(-2h)))
-  expect not is_allowed("ann", db => db.check_ins.remove(("t", each("missed", "done"))))
+  expect breaks("rewritten", "ann", db => db.check_ins.put(("t", "missed"), due(-1h, ticked: -2h)))
+  expect breaks("rewritten", "ann", db => db.check_ins.put(("t", each("next", "new")), due(0s)))
+  expect breaks("rewritten", "ann", db => db.check_ins.put(("t", "done"), due(-2h)))
+  expect breaks("rewritten", "ann", db => db.check_ins.remove(("t", each("missed", "done"))))
 }
 
 test "only a friend sets their own hours" {
   expect is_allowed("cy", db => db.watches.put(("t", "cy", "new"), watch(4h, 8h)))
-  expect not is_allowed(
+  expect breaks(
+    "own hours",
     each("ann", "bo"),
     db => db.watches.put(("t", "cy", each("w", "new")), watch(4h, 8h)),
   )
-  expect not is_allowed(each("ann", "bo"), db => db.watches.remove(("t", "cy", "w")))
+  expect breaks("own hours", each("ann", "bo"), db => db.watches.remove(("t", "cy", "w")))
   for id in ["ann", "di"] {
-    expect not is_allowed(id, db => db.watches.put(("t", id, "new"), watch(4h, 8h)))
+    expect breaks("own hours", id, db => db.watches.put(("t", id, "new"), watch(4h, 8h)))
   }
 }
 
@@ -162,11 +189,15 @@ test "moving a deadline never extends anyone's hours" {
 
 test "nobody offers to have been watching" {
   expect is_allowed("bo", db => db.watches.put(("t", "bo", "w"), watch(-1h, 0s)))
-  expect not is_allowed("bo", db => db.watches.put(("t", "bo", each("w", "new")), watch(-2h, 1h)))
+  expect breaks(
+    "have been watching",
+    "bo",
+    db => db.watches.put(("t", "bo", each("w", "new")), watch(-2h, 1h)),
+  )
 }
 
 test "a friend who has gone has no watches" {
-  expect not is_allowed(each("ann", "cy"), db => db.friends.remove(("t", "cy")))
+  expect breaks("has gone", each("ann", "cy"), db => db.friends.remove(("t", "cy")))
 }
 
 test "only a friend on watch follows up, in their own name, on a check-in that was missed" {
@@ -179,11 +210,15 @@ test "only a friend on watch follows up, in their own name, on a check-in that w
     ("bo", "next", follow_up_by("bo")),
     ("bo", "done", follow_up_by("bo")),
   )
-  expect not is_allowed(user_id, db => db.follow_ups.put(("t", check_in, "new"), follow_up))
+  expect breaks("follows up", user_id, db => db.follow_ups.put(("t", check_in, "new"), follow_up))
 }
 
 test "a follow-up is never changed" {
   reworded = follow_up_by("bo", note: "On second thoughts")
-  expect not is_allowed("bo", db => db.follow_ups.put(("t", "missed", "first"), reworded))
-  expect not is_allowed(each("ann", "bo"), db => db.follow_ups.remove(("t", "missed", "first")))
+  expect breaks("never changed", "bo", db => db.follow_ups.put(("t", "missed", "first"), reworded))
+  expect breaks(
+    "never changed",
+    each("ann", "bo"),
+    db => db.follow_ups.remove(("t", "missed", "first")),
+  )
 }
