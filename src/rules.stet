@@ -88,6 +88,19 @@ fn is_truthful_edit(was: CheckIn, edited: CheckIn, now: Moment) -> Bool {
   not is_final and has_fair_deadline and has_fair_tick
 }
 
+// Otherwise a missed deadline could be moved, and look as if it had never been missed.
+pub fn Change.shows_moves(self) -> Bool {
+  @after.check_ins.all_changes(@before.check_ins, (_, old_row, new_row) => {
+    check_in = contents(new_row) else return true
+    was = contents(old_row) else return check_in.moved_from is none
+    if check_in.deadline == was.deadline {
+      check_in.moved_from == was.moved_from
+    } else {
+      check_in.moved_from == was.deadline
+    }
+  })
+}
+
 pub fn Change.keeps_alarms_set(self) -> Bool {
   @after.check_ins.all_changes(@before.check_ins, (key, _, _) => @keeps_alarm_right(key))
     and @after.alarms.all_changes(@before.alarms, (key, _, _) => @keeps_alarm_right(key))

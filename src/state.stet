@@ -121,6 +121,10 @@ pub State is saved_state.Stored {
       tx.keeps_rule("a check-in's past isn't rewritten", change.keeps_check_ins_truthful())
     proved require kept_record
 
+    kept_moves =
+      tx.keeps_rule("a moved deadline shows what it was moved from", change.shows_moves())
+    proved require kept_moves
+
     kept_watches =
       tx.keeps_rule("only a friend sets their own hours", change.only_edits_own_watches())
     proved require kept_watches

@@ -20,6 +20,8 @@ fn sample_state() -> State {
   db.check_ins.insert(("t", "missed"), due(-1h))
   db.check_ins.insert(("t", "next"), due(5h))
   db.alarms.insert(("t", "next"), now + 5h)
+  db.check_ins.insert(("t", "moved"), due(8h, was: 7h))
+  db.alarms.insert(("t", "moved"), now + 8h)
   db.watches.insert(("t", "bo", "w"), watch(-1h, 1h))
   db.watches.insert(("t", "cy", "w"), watch(4h, 6h))
   db.follow_ups.insert(("t", "missed", "first"), follow_up_by("bo"))
@@ -27,9 +29,15 @@ fn sample_state() -> State {
 }
 
 // Times are counted from now.
-fn due(wait: Duration, ticked: Duration? = none, trip_id: Str = "t") -> Private<CheckIn> {
+fn due(
+  wait: Duration,
+  ticked: Duration? = none,
+  was: Duration? = none,
+  trip_id: Str = "t",
+) -> Private<CheckIn> {
   tick = ticked.map(offset => rows.Tick { at: now + offset, message: "" })
-  Private(trip_id, CheckIn { title: "Bus", note: "", deadline: now + wait, zone: "UTC", tick })
+  (deadline, moved_from) = (now + wait, was.map(offset => now + offset))
+  Private(trip_id, CheckIn { title: "Bus", note: "", deadline, zone: "UTC", moved_from, tick })
 }
 
 fn watch(start: Duration, end: Duration) -> Private<SavedWatch> {
@@ -116,7 +124,8 @@ test "a deleted trip leaves no rows" {
 }
 
 fn set_deadline(edit db: State, id: Str, wait: Duration, owner: Str = "t") {
-  db.check_ins.put(("t", id), due(wait, trip_id: owner))
+  was = if id == "next" { some(5h) } else { none }
+  db.check_ins.put(("t", id), due(wait, was: was, trip_id: owner))
   db.alarms.put(("t", id), now + wait)
 }
 
@@ -143,12 +152,22 @@ test "only the traveler changes a check-in" {
   expect breaks("changes a check-in", "bo", db => remove_check_in(edit db, "next"))
 }
 
-test "an alarm follows its deadline" {
-  expect breaks(
-    "follows its deadline",
-    "ann",
-    db => db.check_ins.put(("t", each("next", "new")), due(6h)),
+test "a moved deadline shows what it was moved from" {
+  (id, check_in) = each(
+    ("next", due(6h)),
+    ("next", due(6h, was: 4h)),
+    ("missed", due(6h)),
+    ("new", due(6h, was: 5h)),
+    ("moved", due(8h)),
+    ("moved", due(8h, ticked: 0s)),
+    ("moved", due(9h, was: 7h)),
   )
+  expect breaks("moved from", "ann", db => db.check_ins.put(("t", id), check_in))
+}
+
+test "an alarm follows its deadline" {
+  (id, check_in) = each(("next", due(6h, was: 5h)), ("new", due(6h)))
+  expect breaks("follows its deadline", "ann", db => db.check_ins.put(("t", id), check_in))
   expect breaks(
     "follows its deadline",
     "ann",
