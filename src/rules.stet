@@ -145,6 +145,16 @@ pub fn Change.only_offers_the_future(self) -> Bool {
   })
 }
 
+// A friend can't hide that a check-in was missed on their watch, except by leaving the trip.
+pub fn Change.keeps_past_hours(self) -> Bool {
+  @after.watches.all_changes(@before.watches, ((trip_id, friend_id, _), old_row, new_row) => {
+    was = contents(old_row)?.span else return true
+    if was.start >= @now or not @after.is_friend(trip_id, friend_id) { return true }
+    span = contents(new_row)?.span else return false
+    span.start == was.start and span.end >= min(was.end, @now)
+  })
+}
+
 pub fn Change.drops_leavers_watches(self) -> Bool {
   @after.friends.all_changes(@before.friends, (key, _, friend) => {
     friend is not none or @after.watches.count_under(key) == 0

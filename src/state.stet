@@ -139,6 +139,9 @@ pub State is saved_state.Stored {
       tx.keeps_rule("nobody offers to have been watching", change.only_offers_the_future())
     proved require kept_past
 
+    kept_past_hours = tx.keeps_rule("a friend's past hours stay", change.keeps_past_hours())
+    proved require kept_past_hours
+
     kept_leavers =
       tx.keeps_rule("a friend who has gone has no watches", change.drops_leavers_watches())
     proved require kept_leavers

@@ -22,6 +22,7 @@ fn sample_state() -> State {
   db.alarms.insert(("t", "next"), now + 5h)
   db.check_ins.insert(("t", "moved"), due(8h, was: 7h))
   db.alarms.insert(("t", "moved"), now + 8h)
+  db.watches.insert(("t", "bo", "over"), watch(-5h, -3h))
   db.watches.insert(("t", "bo", "w"), watch(-1h, 1h))
   db.watches.insert(("t", "cy", "w"), watch(4h, 6h))
   db.follow_ups.insert(("t", "missed", "first"), follow_up_by("bo"))
@@ -213,6 +214,18 @@ test "nobody offers to have been watching" {
     "bo",
     db => db.watches.put(("t", "bo", each("w", "new")), watch(-2h, 1h)),
   )
+}
+
+test "a friend's past hours stay" {
+  expect is_allowed("cy", db => db.watches.remove(("t", "cy", "w")))
+  (id, cut) = each(
+    ("w", watch(-1h, -1ms)),
+    ("w", watch(-30m, 1h)),
+    ("w", watch(2h, 3h)),
+    ("over", watch(-5h, -4h)),
+  )
+  expect breaks("past hours", "bo", db => db.watches.put(("t", "bo", id), cut))
+  expect breaks("past hours", "bo", db => db.watches.remove(("t", "bo", id)))
 }
 
 test "a friend who has gone has no watches" {

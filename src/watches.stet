@@ -20,10 +20,10 @@ pub type Offer = List<Span> where 1 <= it.size <= 31, "Offer from 1 to 31 days a
 export mutation offer(user: User, edit db: State, edit tx: Tx, trip_id: Text, spans: Offer) {
   earlier = access.friend(db, user, trip_id).watches_of(db, user.id)
   for wanted in spans {
-    // The proofs of the rules need this: each new row is the caller's, and starts now or later.
+    // The proofs of the rules need this: it only adds rows, each the caller's and from now on.
     invariant every key: (Text, Text, Text) {
       identical(db.watches.row(key), (old db.watches).row(key))
-        or (key.0 == trip_id and key.1 == user.id and any span: Span {
+        or (key.0 == trip_id and key.1 == user.id and (old db.watches).row(key) is none and any span: Span {
           span.start >= tx.now
             and identical(db.watches.row(key), some(Private(trip_id, SavedWatch { span })))
         })
