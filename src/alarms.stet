@@ -11,9 +11,27 @@ pub fn ring_when_due() {
 }
 
 fn ring(edit db: State, edit tx: Tx, key: (Text, Text)) {
-  if db.alarms.get(key) is some(deadline) and deadline <= tx.now {
-    db.alarms.remove(key)
+  if is_due(db, key, tx.now) { set(edit db, edit tx, key, none) }
+}
+
+fn is_due(db: State, key: (Text, Text), now: Moment) -> Bool {
+  db.alarms.get(key) is some(deadline) and deadline <= now
+}
+
+// Sets a check-in's alarm, or removes it. The job may be running late, as after a restart, so an
+// alarm that's due is mailed before it goes.
+pub fn set(edit db: State, edit tx: Tx, key: (Text, Text), deadline: Moment?) {
+  if is_due(db, key, tx.now) {
     trip_mail.tell_friends(db, edit tx, :missed, key.0)
     trip_mail.tell_traveler(db, edit tx, :overdue, key.0)
   }
+
+  if deadline is some(due) { db.alarms.put(key, due) } else { db.alarms.remove(key) }
+}
+
+// For an open check-in that she has just ticked off.
+pub fn call_off(edit db: State, edit tx: Tx, key: (Text, Text)) {
+  is_late = not db.alarms.has(key) or is_due(db, key, tx.now)
+  set(edit db, edit tx, key, none)
+  if is_late { trip_mail.tell_friends(db, edit tx, :checked_in_late, key.0) }
 }

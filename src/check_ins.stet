@@ -4,9 +4,9 @@ import time
 import server/backend { Tx, User }
 import server/private_rows { Private }
 import ./access
+import ./alarms
 import ./rows { CheckIn, Note, Title, furthest_ahead }
 import ./state { State }
-import ./trip_mail
 import ./zones
 
 const max_check_ins = 200
@@ -52,7 +52,7 @@ export mutation add(user: User, edit db: State, edit tx: Tx, trip_id: Text, plan
   check_in = plan.to_check_in()
   check_deadline(check_in.deadline, tx.now)
   id = tx.new_id()
-  db.alarms.put((trip_id, id), check_in.deadline)
+  alarms.set(edit db, edit tx, (trip_id, id), check_in.deadline)
   db.check_ins.insert((trip_id, id), Private(trip_id, check_in))
   id
 }
@@ -74,7 +74,7 @@ export mutation update(
   if edited.deadline != saved.deadline {
     check_deadline(edited.deadline, tx.now)
     edited.moved_from = saved.deadline
-    db.alarms.put((trip_id, id), edited.deadline)
+    alarms.set(edit db, edit tx, (trip_id, id), edited.deadline)
   }
 
   save(edit db, trip_id, id, edited)
@@ -100,7 +100,7 @@ export mutation remove(
   }
 
   db.check_ins.remove((trip_id, id))
-  db.alarms.remove((trip_id, id))
+  alarms.set(edit db, edit tx, (trip_id, id), none)
 }
 
 // This takes no Seen, since word that she's safe shouldn't be refused over a screen that's behind.
@@ -116,13 +116,7 @@ export mutation tick(
   if check_in.tick is not none { fail calls.invalid("You've already ticked that one off.") }
   check_in.tick = Tick { at: tx.now, message }
   save(edit db, trip_id, id, check_in)
-
-  has_rung = not db.alarms.has((trip_id, id))
-  if has_rung {
-    trip_mail.tell_friends(db, edit tx, :checked_in_late, trip_id)
-  }
-
-  db.alarms.remove((trip_id, id))
+  alarms.call_off(edit db, edit tx, (trip_id, id))
 }
 
 // For a tick on the wrong check-in, which would otherwise leave nobody looking out for it.
@@ -141,6 +135,6 @@ export mutation undo_tick(
   }
 
   check_in.tick = none
-  db.alarms.put((trip_id, id), check_in.deadline)
+  alarms.set(edit db, edit tx, (trip_id, id), check_in.deadline)
   save(edit db, trip_id, id, check_in)
 }

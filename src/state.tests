@@ -2,7 +2,7 @@
 // one were weakened.
 import ../share/coverage { Span }
 
-const now = Moment.epoch() + 100h
+pub const now = Moment.epoch() + 100h
 
 fn trip_of(traveler: Str, title: Str = "Andes") -> Private<Trip> {
   Private(traveler, Trip { title, if_missed: "" })
@@ -10,7 +10,7 @@ fn trip_of(traveler: Str, title: Str = "Andes") -> Private<Trip> {
 
 // Ann is the traveler on the trip "t". Bo and Cy are her friends, and she has invited Di.
 // Bo is on watch, and Cy will be later.
-fn sample_state() -> State {
+pub fn sample_state() -> State {
   var db = State {}
   for id in ["ann", "bo", "cy", "di"] { db.people.insert(id, person(id)) }
   db.trips.insert("t", trip_of("ann"))

@@ -26,6 +26,8 @@ pub fn queue(edit tx: Tx, news: News, trip_id: Str, address: Str) {
   Letters {}.add(edit tx, trip_id, Letter { news, trip_id, address })
 }
 
+pub fn waiting_count(tx: Tx, trip_id: Str) -> Int { Letters {}.count_for(tx, trip_id) }
+
 pub fn tell_friends(db: State, edit tx: Tx, news: News, trip_id: Str) {
   for address in friend_addresses(db, trip_id) { queue(edit tx, news, trip_id, address) }
 }

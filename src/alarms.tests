@@ -1,0 +1,36 @@
+// These call the mutations directly, since a scene can't get in between a deadline and its alarm.
+import calls { Edit }
+import server/backend
+import ./access
+import ./check_ins { Plan }
+import ./state { sample_state }
+
+const deadline = state.now + 5h
+
+test "an alarm rings once, from its deadline on, for the traveler and both her friends" {
+  var db = sample_state()
+  for (offset, letters) in [(-1ms, 0), (0s, 3), (1ms, 0)] {
+    var tx = saved_state.fake_tx("", deadline + offset)
+    ring(edit db, edit tx, ("t", "next"))
+    expect trip_mail.waiting_count(tx, "t") == letters
+  }
+}
+
+test "a late tick that beats the alarm is mailed as missed, and then as checked in" {
+  (offset, letters) = each((-1ms, 0), (0s, 3 + 2))
+  var db = sample_state(), tx = saved_state.fake_tx("ann", deadline + offset)
+  check_ins.tick(backend.fake_user("ann"), edit db, edit tx, "t", "next", "")
+  ring(edit db, edit tx, ("t", "next"))
+  expect trip_mail.waiting_count(tx, "t") == letters
+}
+
+test "a late move that beats the alarm is still mailed as missed" {
+  (offset, letters) = each((-1ms, 0), (0s, 3))
+  var db = sample_state(), tx = saved_state.fake_tx("ann", deadline + offset)
+  ann = backend.fake_user("ann")
+  was = check_ins.plan_of(access.viewer(db, ann, "t").check_in(db, "next"))
+  moving = Edit.of(was, Plan { ..was, zone: "America/Lima" })
+  _ = check_ins.update(ann, edit db, edit tx, "t", "next", moving)
+  ring(edit db, edit tx, ("t", "next"))
+  expect trip_mail.waiting_count(tx, "t") == letters
+}
