@@ -11,6 +11,8 @@ pub fn ring_when_due() {
 }
 
 fn ring(edit db: State, edit tx: Tx, key: (Text, Text)) {
+  claim if db.alarms.row(key) is some(deadline) { deadline > old tx.now }
+
   if is_due(db, key, tx.now) { set(edit db, edit tx, key, none) }
 }
 
@@ -21,6 +23,14 @@ fn is_due(db: State, key: (Text, Text), now: Moment) -> Bool {
 // Sets a check-in's alarm, or removes it. The job may be running late, as after a restart, so an
 // alarm that's due is mailed before it goes.
 pub fn set(edit db: State, edit tx: Tx, key: (Text, Text), deadline: Moment?) {
+  claim db.alarms.row(key) == deadline and db.alarms.differs_only_at(old db.alarms, key)
+  claim if (old db).alarms.row(key) is some(was) and was <= old tx.now {
+    trip_mail.has_told_friends(old db, :missed, key.0)
+      and trip_mail.has_told_traveler(old db, :overdue, key.0)
+  } else {
+    trip_mail.queue never called
+  }
+
   if is_due(db, key, tx.now) {
     trip_mail.tell_friends(db, edit tx, :missed, key.0)
     trip_mail.tell_traveler(db, edit tx, :overdue, key.0)

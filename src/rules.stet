@@ -1,8 +1,10 @@
 // What every change to the saved data has to obey. `State.rules` asks each of these questions.
 import server/private_rows { Private }
+import server/saved_state { Tx }
 import ./rows { CheckIn }
 import ./state { State }
 import ./status
+import ./trip_mail
 
 pub data Change { before: read State, after: read State, user_id: Text, now: Moment }
 
@@ -114,9 +116,18 @@ fn Change.keeps_alarm_right(self, key: (Text, Text)) -> Bool {
 fn has_right_alarm(db: State, key: (Text, Text), now: Moment) -> Bool {
   alarm = db.alarms.get(key)
   match contents(db.check_ins.get(key)) {
-    some(open) if open.tick is none => alarm == open.deadline or open.deadline <= now
+    some(open) if open.tick is none =>
+      alarm == open.deadline or (alarm is none and open.deadline <= now)
     else => alarm is none
   }
+}
+
+// This counts the trip's letters, which a proof can't. `alarms.set` proves whom they're for.
+pub fn Change.mails_due_alarms(self, tx: Tx) -> Bool {
+  @after.alarms.all_changes(@before.alarms, ((trip_id, _), was, _) => {
+    is_owed = was is some(deadline) and deadline <= @now and @after.trips.has(trip_id)
+    not is_owed or trip_mail.waiting_count(tx, trip_id) >= @after.friends.count_under(trip_id) + 1
+  })
 }
 
 // ## Watches

@@ -156,6 +156,8 @@ pub State is saved_state.Stored {
     kept_alarms = tx.keeps_rule("an alarm follows its deadline", change.keeps_alarms_set())
     proved require kept_alarms
 
+    tx.guard_rule("an alarm that's due is mailed before it goes", change.mails_due_alarms(tx))
+
     kept_deletion = tx.keeps_rule("a deleted trip leaves no rows", change.deletes_whole_trips())
     proved require kept_deletion
   }

@@ -1,6 +1,7 @@
 // These tests break each rule on purpose. The mutations never do, so nothing else would notice if
 // one were weakened.
 import ../share/coverage { Span }
+import ./trip_mail
 
 pub const now = Moment.epoch() + 100h
 
@@ -175,6 +176,21 @@ test "an alarm follows its deadline" {
     db => db.check_ins.put(("t", "next"), due(5h, ticked: 0s)),
   )
   expect breaks("follows its deadline", each("ann", ""), db => db.alarms.remove(("t", "next")))
+}
+
+test "an alarm that has rung isn't set for another time" {
+  expect breaks("follows its deadline", "", db => db.alarms.put(("t", "missed"), now + 1h))
+}
+
+test "an alarm that's due is mailed before it goes" {
+  (tells_friends, tells_traveler) = (each(false, true), each(false, true))
+  before = sample_state()
+  var after = copy before, tx = saved_state.fake_tx(each("", "ann", "bo"), now + 5h)
+  after.alarms.remove(("t", "next"))
+  if tells_friends { trip_mail.tell_friends(after, edit tx, :missed, "t") }
+  if tells_traveler { trip_mail.tell_traveler(after, edit tx, :overdue, "t") }
+  saved_state.run_rules(before, after, edit tx)
+  expect (tx.broken_rule is none) == (tells_friends and tells_traveler)
 }
 
 test "a check-in's past isn't rewritten" {

@@ -28,16 +28,49 @@ pub fn queue(edit tx: Tx, news: News, trip_id: Str, address: Str) {
 
 pub fn waiting_count(tx: Tx, trip_id: Str) -> Int { Letters {}.count_for(tx, trip_id) }
 
+spec fn has_queued(news: News, trip_id: Str, address: Str) -> Bool {
+  queue(news: news, trip_id: trip_id, address: address) called
+}
+
+pub spec fn has_told_friends(db: State, news: News, trip_id: Str) -> Bool {
+  every id: Text {
+    if db.friends.row((trip_id, id)) is not none {
+      db.people.row(id) is some(friend) and has_queued(news, trip_id, friend.email)
+    }
+  }
+}
+
+pub spec fn has_told_traveler(db: State, news: News, trip_id: Str) -> Bool {
+  if db.trips.row(trip_id) is some(trip) {
+    db.people.row(trip.owner) is some(traveler) and has_queued(news, trip_id, traveler.email)
+  }
+}
+
 pub fn tell_friends(db: State, edit tx: Tx, news: News, trip_id: Str) {
-  for address in friend_addresses(db, trip_id) { queue(edit tx, news, trip_id, address) }
+  claim has_told_friends(db, news, trip_id)
+
+  addresses = friend_addresses(db, trip_id)
+  for done, address in addresses {
+    invariant every i in 0..done { has_queued(news, trip_id, addresses[i]) }
+
+    queue(edit tx, news, trip_id, address)
+  }
 }
 
 pub fn tell_traveler(db: State, edit tx: Tx, news: News, trip_id: Str) {
+  claim has_told_traveler(db, news, trip_id)
+
   trip = db.trips.get(trip_id) else return
   queue(edit tx, news, trip_id, db.person(trip.owner).email)
 }
 
 fn friend_addresses(db: State, trip_id: Str) -> List<Text> {
+  claim every id: Text {
+    if db.friends.row((trip_id, id)) is not none {
+      db.people.row(id) is some(friend) and result.has(friend.email)
+    }
+  }
+
   db.friends.all().under(trip_id).keys().map(key => db.person(key.1).email)
 }
 

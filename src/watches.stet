@@ -23,10 +23,13 @@ export mutation offer(user: User, edit db: State, edit tx: Tx, trip_id: Text, sp
     // The proofs of the rules need this: it only adds rows, each the caller's and from now on.
     invariant every key: (Text, Text, Text) {
       identical(db.watches.row(key), (old db.watches).row(key))
-        or (key.0 == trip_id and key.1 == user.id and (old db.watches).row(key) is none and any span: Span {
-          span.start >= tx.now
-            and identical(db.watches.row(key), some(Private(trip_id, SavedWatch { span })))
-        })
+        or (key.0 == trip_id
+          and key.1 == user.id
+          and (old db.watches).row(key) is none
+          and any span: Span {
+            span.start >= tx.now
+              and identical(db.watches.row(key), some(Private(trip_id, SavedWatch { span })))
+          })
     }
 
     span = part_still_to_come(wanted, tx.now)
