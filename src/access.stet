@@ -24,7 +24,7 @@ const no_such_trip = "That trip has been deleted, or it isn't shared with you."
 pub fn viewer(db: State, user: User, trip_id: Str) -> Viewer {
   claim succeeds
     == (db.trips.get(trip_id) is some(saved)
-      and (saved.owner == user.id or db.friends.has((trip_id, user.id))))
+      and (saved.owner == user.id or db.friend_rows().has((trip_id, user.id))))
   claim if succeeds { result.reader.owner == trip_id }
 
   stored = db.trips.get(trip_id) else fail calls.not_found(no_such_trip)
@@ -55,7 +55,7 @@ pub fn friend(db: State, user: User, trip_id: Str) -> Viewer {
 // The user's own trips, and then those that they're a friend on.
 pub fn trip_ids(db: State, user: User) -> List<Text> {
   db.trips.all_with_key(it => it.traveler, user.id).keys()
-    + db.friends.all_with_key(it => it.person, user.id).keys().map(key => key.0)
+    + db.friend_rows().all_with_key(it => it.person, user.id).keys().map(key => key.0)
 }
 
 // ## Invitations
@@ -63,7 +63,7 @@ pub fn trip_ids(db: State, user: User) -> List<Text> {
 // Who has invited the user, by trip. That's all that they learn until they accept.
 pub fn inviters(db: State, user: User) -> Map<Text, Person> {
   var found = Map<Text, Person>()
-  for (trip_id, _) in db.invitations
+  for (trip_id, _) in db.invitation_rows()
       .all_with_key(it => it.person, db.person(user.id).email)
       .keys() {
     if db.trips.get(trip_id) is some(trip) { found[trip_id] = db.person(trip.owner) }
@@ -75,7 +75,7 @@ pub fn inviters(db: State, user: User) -> Map<Text, Person> {
 // Returns the key of the user's invitation to this trip.
 pub fn own_invitation(db: State, user: User, trip_id: Text) -> (Text, Text) {
   key = (trip_id, db.person(user.id).email)
-  if not db.invitations.has(key) or db.is_traveler(trip_id, user.id) {
+  if not db.invitation_rows().has(key) or db.is_traveler(trip_id, user.id) {
     fail calls.not_found("That invitation has been withdrawn, or you've already answered it.")
   }
 
@@ -85,7 +85,7 @@ pub fn own_invitation(db: State, user: User, trip_id: Text) -> (Text, Text) {
 // Only the traveler sees who hasn't answered.
 pub fn Viewer.invited_addresses(self, db: State) -> List<Text> {
   if not @is_traveler() { return [] }
-  db.invitations.all().under(@trip_id).keys().map(key => key.1)
+  db.invitation_rows().all().under(@trip_id).keys().map(key => key.1)
 }
 
 // Nor do friends see each other's addresses.
@@ -101,7 +101,8 @@ fn Viewer.open<T: Copy + Owned>(self, stored: Private<T>) -> T {
 
 // These are in the order in which they accepted.
 pub fn Viewer.friend_ids(self, db: State) -> List<Text> {
-  db.friends.all()
+  db.friend_rows()
+    .all()
     .under(@trip_id)
     .to_list()
     .sorted_by(((_, since)) => since)
@@ -119,16 +120,23 @@ pub fn Viewer.check_ins(self, db: State) -> List<(Text, CheckIn)> {
 }
 
 pub fn Viewer.watches_of(self, db: State, friend_id: Str) -> List<(Text, Span)> {
-  db.watches.all().under((@trip_id, friend_id)).map(row => (row.key().2, @open(row.value()).span))
+  db.watch_rows()
+    .all()
+    .under((@trip_id, friend_id))
+    .map(row => (row.key().2, @open(row.value()).span))
 }
 
 pub fn Viewer.own_watch(self, db: State, id: Str) -> Span {
-  stored = db.watches.get((@trip_id, @user_id, id))
+  stored = db.watch_rows().get((@trip_id, @user_id, id))
   @open(stored else fail calls.not_found("That watch has been taken back, or it isn't yours.")).span
 }
 
+pub fn Viewer.own_watch_count(self, db: State) -> Int {
+  db.watch_rows().count_under((@trip_id, @user_id))
+}
+
 pub fn Viewer.current_watch_id(self, db: State, now: Moment) -> Text? {
-  for (_, _, id) in db.watches.all().under((@trip_id, @user_id)).keys() {
+  for (_, _, id) in db.watch_rows().all().under((@trip_id, @user_id)).keys() {
     if @own_watch(db, id).includes(now) { return id }
   }
 

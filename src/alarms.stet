@@ -7,24 +7,25 @@ import ./trip_mail
 
 // Runs until the server stops.
 pub fn ring_when_due() {
-  jobs.when_due(database, db => db.alarms.times(it => it.due), ring)
+  jobs.when_due(database, db => db.alarm_rows().times(it => it.due), ring)
 }
 
 fn ring(edit db: State, edit tx: Tx, key: (Text, Text)) {
-  claim if db.alarms.row(key) is some(deadline) { deadline > old tx.now }
+  claim if db.alarm_rows().row(key) is some(deadline) { deadline > old tx.now }
 
   if is_due(db, key, tx.now) { set(edit db, edit tx, key, none) }
 }
 
 fn is_due(db: State, key: (Text, Text), now: Moment) -> Bool {
-  db.alarms.get(key) is some(deadline) and deadline <= now
+  db.alarm_rows().get(key) is some(deadline) and deadline <= now
 }
 
 // Sets a check-in's alarm, or removes it. The job may be running late, as after a restart, so an
 // alarm that's due is mailed before it goes.
 pub fn set(edit db: State, edit tx: Tx, key: (Text, Text), deadline: Moment?) {
-  claim db.alarms.row(key) == deadline and db.alarms.differs_only_at(old db.alarms, key)
-  claim if (old db).alarms.row(key) is some(was) and was <= old tx.now {
+  claim db.alarm_rows().row(key) == deadline
+    and db.alarm_rows().differs_only_at(old db.alarm_rows(), key)
+  claim if (old db).alarm_rows().row(key) is some(was) and was <= old tx.now {
     trip_mail.has_told_friends(old db, :missed, key.0)
       and trip_mail.has_told_traveler(old db, :overdue, key.0)
   } else {
@@ -36,12 +37,12 @@ pub fn set(edit db: State, edit tx: Tx, key: (Text, Text), deadline: Moment?) {
     trip_mail.tell_traveler(db, edit tx, :overdue, key.0)
   }
 
-  if deadline is some(due) { db.alarms.put(key, due) } else { db.alarms.remove(key) }
+  db.save_alarm(key, deadline)
 }
 
 // For an open check-in that she has just ticked off.
 pub fn call_off(edit db: State, edit tx: Tx, key: (Text, Text)) {
-  is_late = not db.alarms.has(key) or is_due(db, key, tx.now)
+  is_late = not db.alarm_rows().has(key) or is_due(db, key, tx.now)
   set(edit db, edit tx, key, none)
   if is_late { trip_mail.tell_friends(db, edit tx, :checked_in_late, key.0) }
 }

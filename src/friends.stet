@@ -5,7 +5,7 @@ import email { Email }
 import time
 import unicode
 import server/backend { Tx, User }
-import ./access
+import ./access { Viewer }
 import ./rows { DailyCount }
 import ./state { State }
 import ./trip_mail
@@ -26,14 +26,14 @@ export query invitations(user: User, db: State) -> List<Invitation> {
 }
 
 export mutation invite(user: User, edit db: State, edit tx: Tx, trip_id: Text, address: Email) {
-  _ = access.traveler(db, user, trip_id)
+  traveler = access.traveler(db, user, trip_id)
   invitee = unicode.lower("{address}")
-  if reason_not_to_invite(db, user, trip_id, invitee) is some(reason) {
+  if reason_not_to_invite(db, traveler, invitee) is some(reason) {
     fail calls.invalid(reason, field: "address")
   }
 
   count_invitation(edit db, user, time.date(tx.now))
-  db.invitations.put((trip_id, invitee), tx.now)
+  db.add_invitation((trip_id, invitee), tx.now)
   trip_mail.queue(edit tx, :invited, trip_id, invitee)
 }
 
@@ -51,15 +51,15 @@ fn count_invitation(edit db: State, user: User, today: time.Date) {
   db.invitations_sent.put(user.id, DailyCount { date: today, count: count + 1 })
 }
 
-fn reason_not_to_invite(db: State, user: User, trip_id: Str, invitee: Str) -> Text? {
-  friend_keys = db.friends.all().under(trip_id).keys()
-  if invitee == db.person(user.id).email {
+fn reason_not_to_invite(db: State, traveler: Viewer, invitee: Str) -> Text? {
+  (friend_ids, invited) = (traveler.friend_ids(db), traveler.invited_addresses(db))
+  if invitee == db.person(traveler.user_id).email {
     "That's your own address. Someone else has to do the watching."
-  } else if friend_keys.any(key => db.person(key.1).email == invitee) {
+  } else if friend_ids.any(id => db.person(id).email == invitee) {
     "They're already a friend on this trip."
-  } else if db.invitations.has((trip_id, invitee)) {
+  } else if invited.has(invitee) {
     "You've already invited them."
-  } else if friend_keys.size + db.invitations.count_under(trip_id) >= max_friends {
+  } else if friend_ids.size + invited.size >= max_friends {
     "A trip can have up to {max_friends} friends."
   } else {
     none
@@ -71,27 +71,22 @@ export mutation remove(user: User, edit db: State, trip_id: Text, address: Text)
   traveler = access.traveler(db, user, trip_id)
   unwanted = unicode.lower(address)
   friend_id = traveler.friend_ids(db).first_where(id => db.person(id).email == unwanted)
-  db.invitations.remove((trip_id, unwanted))
-  if friend_id is some(id) { drop_friend(edit db, trip_id, id) }
+  db.remove_invitation((trip_id, unwanted))
+  if friend_id is some(id) { db.drop_friend(trip_id, id) }
 }
 
 export mutation accept(user: User, edit db: State, edit tx: Tx, trip_id: Text) {
-  db.invitations.remove(access.own_invitation(db, user, trip_id))
-  db.friends.put((trip_id, user.id), tx.now)
+  db.remove_invitation(access.own_invitation(db, user, trip_id))
+  db.add_friend(trip_id, user.id, tx.now)
 }
 
 export mutation decline(user: User, edit db: State, trip_id: Text) {
-  db.invitations.remove(access.own_invitation(db, user, trip_id))
+  db.remove_invitation(access.own_invitation(db, user, trip_id))
 }
 
 export mutation leave(user: User, edit db: State, edit tx: Tx, trip_id: Text) {
   friend = access.friend(db, user, trip_id)
   watched_before = watches.watched_count(db, friend, tx.now)
-  drop_friend(edit db, trip_id, user.id)
+  db.drop_friend(trip_id, user.id)
   watches.warn_of_new_gaps(db, edit tx, friend, watched_before)
-}
-
-fn drop_friend(edit db: State, trip_id: Str, friend_id: Str) {
-  db.friends.remove((trip_id, friend_id))
-  _ = db.watches.remove_range(:under((trip_id, friend_id)))
 }

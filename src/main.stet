@@ -13,11 +13,41 @@ import server/http
 import server/private_rows
 import server/saved_state
 import ./access
+import ./alarms
 import ./routes
 import ./state { database }
+import ./trip_mail
 
 // Only a Viewer and the rules can look inside a trip's private rows. This doesn't cover a copy.
 claim never uses private_rows.read_as except [access.viewer, state.State.rules]
+
+// Who is on a trip is read through a Viewer, about the caller, or to send them mail.
+claim never uses state.State.friend_rows except [
+  access.viewer,
+  access.Viewer.friend_ids,
+  access.trip_ids,
+  trip_mail.tell_friends,
+  trip_mail.send,
+  state.State.rules,
+]
+
+claim never uses state.State.invitation_rows except [
+  access.Viewer.invited_addresses,
+  access.inviters,
+  access.own_invitation,
+  trip_mail.send,
+]
+
+claim never uses state.State.watch_rows except [
+  access.Viewer.watches_of,
+  access.Viewer.own_watch,
+  access.Viewer.own_watch_count,
+  access.Viewer.current_watch_id,
+]
+
+// No query can read an alarm, and one that's due is mailed before anything replaces it.
+claim never uses state.State.alarm_rows except [alarms.ring_when_due, alarms.set, alarms.call_off]
+claim never uses state.State.save_alarm except [alarms.set]
 
 fn main() {
   system.private_file_modes()  // so that this machine's other users can't read what it saves

@@ -1,12 +1,11 @@
 // What every change to the saved data has to obey. `State.rules` asks each of these questions.
-import server/private_rows { Private }
+part of state
+
 import server/saved_state { Tx }
-import ./rows { CheckIn }
-import ./state { State }
 import ./status
 import ./trip_mail
 
-pub data Change { before: read State, after: read State, user_id: Text, now: Moment }
+data Change { before: read State, after: read State, user_id: Text, now: Moment }
 
 fn Change.is_by_traveler(self, trip_id: Str) -> Bool { @before.is_traveler(trip_id, @user_id) }
 
@@ -19,16 +18,16 @@ fn contents<T: Copy + Owned>(stored: Private<T>?) -> T? {
 // ## People and trips
 
 // Invitations go by address, so someone who could change theirs could take another person's.
-pub fn Change.only_adds_own_account(self) -> Bool {
+fn Change.only_adds_own_account(self) -> Bool {
   @after.people.all_changes(@before.people, (id, was, _) => id == @user_id and was is none)
 }
 
-pub fn Change.only_edits_own_trips(self) -> Bool {
+fn Change.only_edits_own_trips(self) -> Bool {
   @after.trips.all_old_rows(@before.trips, trip => trip.owner == @user_id)
     and @after.trips.all_new_values(@before.trips, trip => trip.owner, id => id == @user_id)
 }
 
-pub fn Change.deletes_whole_trips(self) -> Bool {
+fn Change.deletes_whole_trips(self) -> Bool {
   @after.trips.all_changes(@before.trips, (trip_id, _, trip) => {
     if trip is not none { return true }
     @after.invitations.count_under(trip_id) == 0
@@ -43,14 +42,14 @@ pub fn Change.deletes_whole_trips(self) -> Bool {
 // ## Friends
 
 // All that an invitation's addressee can do to it is answer it, which removes it.
-pub fn Change.only_invites_to_own_trips(self) -> Bool {
+fn Change.only_invites_to_own_trips(self) -> Bool {
   @after.invitations.all_changes(@before.invitations, ((trip_id, email), _, invitation) => {
     @is_by_traveler(trip_id)
       or (invitation is none and @before.people.get(@user_id)?.email == email)
   })
 }
 
-pub fn Change.only_adds_chosen_friends(self) -> Bool {
+fn Change.only_adds_chosen_friends(self) -> Bool {
   @after.friends.all_changes(@before.friends, ((trip_id, friend_id), _, friend) => {
     if friend is none { return friend_id == @user_id or @is_by_traveler(trip_id) }
     friend_id == @user_id and @uses_up_invitation(trip_id) and not @is_by_traveler(trip_id)
@@ -66,13 +65,13 @@ fn Change.uses_up_invitation(self, trip_id: Str) -> Bool {
 
 // ## Check-ins
 
-pub fn Change.only_edits_own_check_ins(self) -> Bool {
+fn Change.only_edits_own_check_ins(self) -> Bool {
   @after.check_ins.all_changes(@before.check_ins, ((trip_id, _), _, stored) => {
     @is_by_traveler(trip_id) and (stored is none or stored?.owner == trip_id)
   })
 }
 
-pub fn Change.keeps_check_ins_truthful(self) -> Bool {
+fn Change.keeps_check_ins_truthful(self) -> Bool {
   @after.check_ins.all_changes(@before.check_ins, ((trip_id, _), old_row, new_row) => {
     match (contents(old_row), contents(new_row)) {
       (none, some(added)) => added.deadline > @now and added.tick is none
@@ -91,7 +90,7 @@ fn is_truthful_edit(was: CheckIn, edited: CheckIn, now: Moment) -> Bool {
 }
 
 // Otherwise a missed deadline could be moved, and look as if it had never been missed.
-pub fn Change.shows_moves(self) -> Bool {
+fn Change.shows_moves(self) -> Bool {
   @after.check_ins.all_changes(@before.check_ins, (_, old_row, new_row) => {
     check_in = contents(new_row) else return true
     was = contents(old_row) else return check_in.moved_from is none
@@ -103,7 +102,7 @@ pub fn Change.shows_moves(self) -> Bool {
   })
 }
 
-pub fn Change.keeps_alarms_set(self) -> Bool {
+fn Change.keeps_alarms_set(self) -> Bool {
   @after.check_ins.all_changes(@before.check_ins, (key, _, _) => @keeps_alarm_right(key))
     and @after.alarms.all_changes(@before.alarms, (key, _, _) => @keeps_alarm_right(key))
 }
@@ -123,7 +122,7 @@ fn has_right_alarm(db: State, key: (Text, Text), now: Moment) -> Bool {
 }
 
 // This counts the trip's letters, which a proof can't. `alarms.set` proves whom they're for.
-pub fn Change.mails_due_alarms(self, tx: Tx) -> Bool {
+fn Change.mails_due_alarms(self, tx: Tx) -> Bool {
   @after.alarms.all_changes(@before.alarms, ((trip_id, _), was, _) => {
     is_owed = was is some(deadline) and deadline <= @now and @after.trips.has(trip_id)
     not is_owed or trip_mail.waiting_count(tx, trip_id) >= @after.friends.count_under(trip_id) + 1
@@ -133,7 +132,7 @@ pub fn Change.mails_due_alarms(self, tx: Tx) -> Bool {
 // ## Watches
 
 // Someone else can only end a friend's watches by removing that friend.
-pub fn Change.only_edits_own_watches(self) -> Bool {
+fn Change.only_edits_own_watches(self) -> Bool {
   @after.watches.all_changes(@before.watches, ((trip_id, friend_id, _), _, stored) => {
     is_friend = @after.is_friend(trip_id, friend_id)
     match stored {
@@ -144,12 +143,12 @@ pub fn Change.only_edits_own_watches(self) -> Bool {
 }
 
 // A change that touches a check-in can't add or edit a watch, whoever makes it.
-pub fn Change.keeps_check_ins_and_watches_apart(self) -> Bool {
+fn Change.keeps_check_ins_and_watches_apart(self) -> Bool {
   @after.check_ins.all_changes(@before.check_ins, (_, _, _) => false)
     or @after.watches.all_changes(@before.watches, (_, _, watch) => watch is none)
 }
 
-pub fn Change.only_offers_the_future(self) -> Bool {
+fn Change.only_offers_the_future(self) -> Bool {
   @after.watches.all_changes(@before.watches, (_, old_row, new_row) => {
     span = contents(new_row)?.span else return true
     span.start >= @now or (contents(old_row) is some(was) and span.is_within(was.span))
@@ -157,7 +156,7 @@ pub fn Change.only_offers_the_future(self) -> Bool {
 }
 
 // A friend can't hide that a check-in was missed on their watch, except by leaving the trip.
-pub fn Change.keeps_past_hours(self) -> Bool {
+fn Change.keeps_past_hours(self) -> Bool {
   @after.watches.all_changes(@before.watches, ((trip_id, friend_id, _), old_row, new_row) => {
     was = contents(old_row)?.span else return true
     if was.start >= @now or not @after.is_friend(trip_id, friend_id) { return true }
@@ -166,7 +165,7 @@ pub fn Change.keeps_past_hours(self) -> Bool {
   })
 }
 
-pub fn Change.drops_leavers_watches(self) -> Bool {
+fn Change.drops_leavers_watches(self) -> Bool {
   @after.friends.all_changes(@before.friends, (key, _, friend) => {
     friend is not none or @after.watches.count_under(key) == 0
   })
@@ -174,7 +173,7 @@ pub fn Change.drops_leavers_watches(self) -> Bool {
 
 // ## Follow-ups
 
-pub fn Change.only_follows_up_on_watch(self) -> Bool {
+fn Change.only_follows_up_on_watch(self) -> Bool {
   @after.follow_ups.all_changes(@before.follow_ups, ((trip_id, check_in_id, _), _, stored) => {
     follow_up = contents(stored) else return true
     watch = contents(@before.watches.get((trip_id, @user_id, follow_up.watch_id))) else return false
@@ -186,7 +185,7 @@ pub fn Change.only_follows_up_on_watch(self) -> Bool {
 }
 
 // Removing a check-in would hide its follow-ups, so that counts too.
-pub fn Change.keeps_follow_ups(self) -> Bool {
+fn Change.keeps_follow_ups(self) -> Bool {
   are_untouched = @after.follow_ups.all_changes(@before.follow_ups, ((trip_id, _, _), was, _) => {
     was is none or not @after.trips.has(trip_id)
   })

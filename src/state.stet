@@ -1,11 +1,17 @@
 // The server's tables. They're held in memory, and each change is synced to a log on disk before
 // the reply is sent.
+part closed_tables
+part rules
+
 import server/members
 import server/private_rows { Private }
 import server/saved_state
 import server/store
 import ./rows { CheckIn, DailyCount, FollowUp, Person, SavedWatch, Trip }
-import ./rules { Change }
+
+pub type PersonTable = store.Table<(Text, Text), Moment, store.InMemory, PersonIndexes>
+pub type WatchTable = store.Table<(Text, Text, Text), Private<SavedWatch>>
+pub type AlarmTable = store.Table<(Text, Text), Moment, store.InMemory, AlarmIndexes>
 
 pub type State {
   pub people: store.Table<Text, Person> = store.Table(),  // by user id
@@ -14,25 +20,25 @@ pub type State {
   pub trips: store.Table<Text, Private<Trip>, store.InMemory, TripIndexes> = store.Table(),
 
   // When each was sent, by trip and email address.
-  pub invitations: store.Table<(Text, Text), Moment, store.InMemory, PersonIndexes> = store.Table(),
+  invitations: PersonTable = store.Table(),
 
   // How many each user sent on the last day that they sent any.
   pub invitations_sent: store.Table<Text, DailyCount> = store.Table(),
 
   // When each accepted, by trip and user id.
-  pub friends: store.Table<(Text, Text), Moment, store.InMemory, PersonIndexes> = store.Table(),
+  friends: PersonTable = store.Table(),
 
   // By trip and id. The owner of these rows, and of the next two tables', is their trip.
   pub check_ins: store.Table<(Text, Text), Private<CheckIn>> = store.Table(),
 
   // By trip, friend and id.
-  pub watches: store.Table<(Text, Text, Text), Private<SavedWatch>> = store.Table(),
+  watches: WatchTable = store.Table(),
 
   // By trip, check-in and id.
   pub follow_ups: store.Table<(Text, Text, Text), Private<FollowUp>> = store.Table(),
 
   // The deadlines that are still to be mailed about if they pass, by trip and check-in.
-  pub alarms: store.Table<(Text, Text), Moment, store.InMemory, AlarmIndexes> = store.Table(),
+  alarms: AlarmTable = store.Table(),
 }
 
 pub State is store.Tables
@@ -61,7 +67,7 @@ pub fn State.is_traveler(self, trip_id: Str, user_id: Str) -> Bool {
 }
 
 pub fn State.is_friend(self, trip_id: Str, user_id: Str) -> Bool {
-  @friends.has((trip_id, user_id))
+  @friend_rows().has((trip_id, user_id))
 }
 
 pub fn State.person(self, user_id: Str) -> Person {

@@ -34,7 +34,7 @@ spec fn has_queued(news: News, trip_id: Str, address: Str) -> Bool {
 
 pub spec fn has_told_friends(db: State, news: News, trip_id: Str) -> Bool {
   every id: Text {
-    if db.friends.row((trip_id, id)) is not none {
+    if db.friend_rows().row((trip_id, id)) is not none {
       db.people.row(id) is some(friend) and has_queued(news, trip_id, friend.email)
     }
   }
@@ -66,12 +66,12 @@ pub fn tell_traveler(db: State, edit tx: Tx, news: News, trip_id: Str) {
 
 fn friend_addresses(db: State, trip_id: Str) -> List<Text> {
   claim every id: Text {
-    if db.friends.row((trip_id, id)) is not none {
+    if db.friend_rows().row((trip_id, id)) is not none {
       db.people.row(id) is some(friend) and result.has(friend.email)
     }
   }
 
-  db.friends.all().under(trip_id).keys().map(key => db.person(key.1).email)
+  db.friend_rows().all().under(trip_id).keys().map(key => db.person(key.1).email)
 }
 
 // Sends the queued mail until the server stops.
@@ -98,7 +98,7 @@ fn traveler_if_still_shared(db: State, letter: Letter) -> Text? {
   Letter { news, trip_id, address } = letter
   traveler = db.person((try db.trips.get(trip_id)).owner)
   is_shared = match news {
-    :invited => db.invitations.has((trip_id, address))
+    :invited => db.invitation_rows().has((trip_id, address))
     :missed | :checked_in_late => friend_addresses(db, trip_id).has(address)
     :overdue | :unwatched => address == traveler.email
   }

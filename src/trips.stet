@@ -38,11 +38,5 @@ export mutation update(
 
 export mutation delete(user: User, edit db: State, trip_id: Text) {
   _ = access.traveler(db, user, trip_id)
-  db.trips.remove(trip_id)
-  _ = db.invitations.remove_range(:under(trip_id))
-  _ = db.friends.remove_range(:under(trip_id))
-  _ = db.check_ins.remove_range(:under(trip_id))
-  _ = db.watches.remove_range(:under(trip_id))
-  _ = db.follow_ups.remove_range(:under(trip_id))
-  _ = db.alarms.remove_range(:under(trip_id))
+  db.delete_trip(trip_id)
 }

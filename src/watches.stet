@@ -18,30 +18,31 @@ const longest_watch = 25h
 pub type Offer = List<Span> where 1 <= it.size <= 31, "Offer from 1 to 31 days at a time."
 
 export mutation offer(user: User, edit db: State, edit tx: Tx, trip_id: Text, spans: Offer) {
-  earlier = access.friend(db, user, trip_id).watches_of(db, user.id)
+  friend = access.friend(db, user, trip_id)
+  earlier = friend.watches_of(db, user.id)
   for wanted in spans {
     // The proofs of the rules need this: it only adds rows, each the caller's and from now on.
     invariant every key: (Text, Text, Text) {
-      identical(db.watches.row(key), (old db.watches).row(key))
+      identical(db.watch_rows().row(key), (old db.watch_rows()).row(key))
         or (key.0 == trip_id
           and key.1 == user.id
-          and (old db.watches).row(key) is none
+          and (old db.watch_rows()).row(key) is none
           and any span: Span {
             span.start >= tx.now
-              and identical(db.watches.row(key), some(Private(trip_id, SavedWatch { span })))
+              and identical(db.watch_rows().row(key), some(Private(trip_id, SavedWatch { span })))
           })
     }
 
     span = part_still_to_come(wanted, tx.now)
     if earlier.any(((_, offered)) => span.is_within(offered)) { continue }
-    db.watches.insert((trip_id, user.id, tx.new_id()), Private(trip_id, SavedWatch { span }))
+    db.add_watch((trip_id, user.id, tx.new_id()), span)
   }
 
-  check_watch_count(db, trip_id, user, max_watches)
+  check_watch_count(db, friend, max_watches)
 }
 
-fn check_watch_count(db: State, trip_id: Str, user: User, limit: Int) {
-  if db.watches.count_under((trip_id, user.id)) > limit {
+fn check_watch_count(db: State, friend: Viewer, limit: Int) {
+  if friend.own_watch_count(db) > limit {
     fail calls.invalid("You can offer up to {limit} watches on one trip.")
   }
 }
@@ -66,10 +67,10 @@ fn part_still_to_come(span: Span, now: Moment) -> Span {
 
 // For a friend who happens to be awake. This may be an emergency, so it has room to spare.
 export mutation start_now(user: User, edit db: State, edit tx: Tx, trip_id: Text) {
-  if access.friend(db, user, trip_id).current_watch_id(db, tx.now) is not none { return }
-  next_hour = SavedWatch { span: Span { start: tx.now, end: tx.now + 1h } }
-  db.watches.insert((trip_id, user.id, tx.new_id()), Private(trip_id, next_hour))
-  check_watch_count(db, trip_id, user, 2 * max_watches)
+  friend = access.friend(db, user, trip_id)
+  if friend.current_watch_id(db, tx.now) is not none { return }
+  db.add_watch((trip_id, user.id, tx.new_id()), Span { start: tx.now, end: tx.now + 1h })
+  check_watch_count(db, friend, 2 * max_watches)
 }
 
 // A watch that has begun ends now, and the part that has passed stays on the record.
@@ -80,10 +81,9 @@ export mutation take_back(user: User, edit db: State, edit tx: Tx, trip_id: Text
 
   watched_before = watched_count(db, friend, tx.now)
   if span.start < tx.now {
-    shortened = SavedWatch { span: Span { start: span.start, end: tx.now } }
-    db.watches.put((trip_id, user.id, id), Private(trip_id, shortened))
+    db.change_watch((trip_id, user.id, id), Span { start: span.start, end: tx.now })
   } else {
-    db.watches.remove((trip_id, user.id, id))
+    db.remove_watch((trip_id, user.id, id))
   }
 
   warn_of_new_gaps(db, edit tx, friend, watched_before)

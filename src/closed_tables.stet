@@ -1,0 +1,52 @@
+// The only ways to the tables that `Private` can't protect, since their keys or their index say who
+// is on a trip and when she's due. main.stet lists the functions that may read each.
+part of state
+
+import ../share/coverage { Span }
+
+pub fn State.invitation_rows(self) -> read PersonTable { @invitations }
+
+pub fn State.add_invitation(edit self, key: (Text, Text), now: Moment) {
+  @invitations.put(key, now)
+}
+
+pub fn State.remove_invitation(edit self, key: (Text, Text)) { @invitations.remove(key) }
+
+pub fn State.friend_rows(self) -> read PersonTable { @friends }
+
+pub fn State.add_friend(edit self, trip_id: Str, friend_id: Str, now: Moment) {
+  @friends.put((trip_id, friend_id), now)
+}
+
+pub fn State.drop_friend(edit self, trip_id: Str, friend_id: Str) {
+  @friends.remove((trip_id, friend_id))
+  _ = @watches.remove_range(:under((trip_id, friend_id)))
+}
+
+pub fn State.watch_rows(self) -> read WatchTable { @watches }
+
+pub fn State.add_watch(edit self, key: (Text, Text, Text), span: Span) {
+  @watches.insert(key, Private(key.0, SavedWatch { span }))
+}
+
+pub fn State.change_watch(edit self, key: (Text, Text, Text), span: Span) {
+  @watches.put(key, Private(key.0, SavedWatch { span }))
+}
+
+pub fn State.remove_watch(edit self, key: (Text, Text, Text)) { @watches.remove(key) }
+
+pub fn State.alarm_rows(self) -> read AlarmTable { @alarms }
+
+pub fn State.save_alarm(edit self, key: (Text, Text), deadline: Moment?) {
+  if deadline is some(due) { @alarms.put(key, due) } else { @alarms.remove(key) }
+}
+
+pub fn State.delete_trip(edit self, trip_id: Str) {
+  @trips.remove(trip_id)
+  _ = @invitations.remove_range(:under(trip_id))
+  _ = @friends.remove_range(:under(trip_id))
+  _ = @check_ins.remove_range(:under(trip_id))
+  _ = @watches.remove_range(:under(trip_id))
+  _ = @follow_ups.remove_range(:under(trip_id))
+  _ = @alarms.remove_range(:under(trip_id))
+}
