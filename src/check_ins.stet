@@ -5,6 +5,7 @@ import server/backend { Tx, User }
 import server/private_rows { Private }
 import ./access
 import ./alarms
+import ./facts
 import ./rows { CheckIn, Note, Title, furthest_ahead }
 import ./state { State }
 import ./zones
@@ -27,6 +28,22 @@ fn Plan.to_check_in(self) -> CheckIn {
   CheckIn { title: @title, note: @note, deadline: zones.moment_at(@date, @time, zone), zone }
 }
 
+// This is none if the plan names no time that exists.
+spec fn deadline_in(plan: Plan) -> Moment? {
+  zones.moment_at(plan.date, plan.time, plan.zone else "") catch _ { return none }
+}
+
+spec fn can_be_set(deadline: Moment, now: Moment) -> Bool {
+  deadline > now and facts.is_within_two_years(deadline, now)
+}
+
+spec fn is_open_as_planned(check_in: CheckIn?, plan: Plan) -> Bool {
+  check_in is some(saved)
+    and saved.tick is none
+    and saved.deadline == deadline_in(plan)
+    and (saved.title, saved.note, saved.zone) == (plan.title, plan.note, plan.zone else "")
+}
+
 fn check_deadline(deadline: Moment, now: Moment) {
   if deadline <= now {
     fail calls.invalid("That time has already passed there. Choose a later one.")
@@ -42,6 +59,16 @@ fn save(edit db: State, trip_id: Str, id: Str, take check_in: CheckIn) {
 }
 
 export mutation add(user: User, edit db: State, edit tx: Tx, trip_id: Text, plan: Plan) -> Text {
+  claim succeeds
+    == (facts.is_traveler(old db, trip_id, user.id)
+      and (old db).check_ins.count_under(trip_id) < 200
+      and deadline_in(plan) is some(deadline)
+      and can_be_set(deadline, old tx.now))
+  claim if succeeds {
+    is_open_as_planned(facts.check_in(db, trip_id, result), plan)
+      and db.check_ins.differs_only_at(old db.check_ins, (trip_id, result))
+  }
+
   _ = access.traveler(db, user, trip_id)
   if db.check_ins.count_under(trip_id) >= max_check_ins {
     fail calls.invalid(
@@ -66,6 +93,20 @@ export mutation update(
   id: Text,
   change: Edit<Plan>,
 ) -> Plan {
+  claim succeeds
+    == (facts.is_traveler(old db, trip_id, user.id)
+      and facts.check_in(old db, trip_id, id) is some(was)
+      and was.tick is none
+      and change.over(plan_of(was)) returns typed
+      and deadline_in(typed) is some(deadline)
+      and (deadline == was.deadline or can_be_set(deadline, old tx.now)))
+  claim if succeeds {
+    facts.check_in(old db, trip_id, id) is some(was)
+      and change.over(plan_of(was)) returns typed
+      and is_open_as_planned(facts.check_in(db, trip_id, id), typed)
+      and db.check_ins.differs_only_at(old db.check_ins, (trip_id, id))
+  }
+
   saved = access.traveler(db, user, trip_id).check_in(db, id)
   if saved.tick is not none { fail calls.invalid("You've already ticked that one off.") }
 
@@ -112,6 +153,15 @@ export mutation tick(
   id: Text,
   message: Note,
 ) {
+  claim succeeds
+    == (facts.is_traveler(old db, trip_id, user.id)
+      and facts.check_in(old db, trip_id, id) is some(was)
+      and was.tick is none)
+  claim if succeeds and facts.check_in(old db, trip_id, id) is some(was) {
+    facts.check_in(db, trip_id, id) == CheckIn { ..was, tick: Tick { at: old tx.now, message } }
+      and db.check_ins.differs_only_at(old db.check_ins, (trip_id, id))
+  }
+
   var check_in = access.traveler(db, user, trip_id).check_in(db, id)
   if check_in.tick is not none { fail calls.invalid("You've already ticked that one off.") }
   check_in.tick = Tick { at: tx.now, message }
