@@ -4,6 +4,7 @@ import calls
 import server/backend { User }
 import server/private_rows { Private, Reader }
 import ../share/coverage { Span }
+import ./facts
 import ./rows { CheckIn, FollowUp, Person, Trip }
 import ./state { State }
 
@@ -120,6 +121,11 @@ pub fn Viewer.check_ins(self, db: State) -> List<(Text, CheckIn)> {
 }
 
 pub fn Viewer.watches_of(self, db: State, friend_id: Str) -> List<(Text, Span)> {
+  claim every (id, span) in result { facts.watch(db, @trip_id, friend_id, id) == span }
+  claim every id: Text {
+    if facts.watch(db, @trip_id, friend_id, id) is some(span) { result.has((id, span)) }
+  }
+
   db.watch_rows()
     .all()
     .under((@trip_id, friend_id))
@@ -136,8 +142,10 @@ pub fn Viewer.own_watch_count(self, db: State) -> Int {
 }
 
 pub fn Viewer.current_watch_id(self, db: State, now: Moment) -> Text? {
-  for (_, _, id) in db.watch_rows().all().under((@trip_id, @user_id)).keys() {
-    if @own_watch(db, id).includes(now) { return id }
+  claim (result is not none) == facts.is_on_watch(db, @trip_id, @user_id, now)
+
+  for (id, span) in @watches_of(db, @user_id) {
+    if span.includes(now) { return id }
   }
 
   none

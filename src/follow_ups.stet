@@ -3,6 +3,7 @@ import calls
 import server/backend { Tx, User }
 import server/private_rows { Private }
 import ./access
+import ./facts
 import ./rows { FollowUp, Note }
 import ./state { State }
 import ./status
@@ -21,6 +22,20 @@ export mutation record(
   check_in_id: Text,
   report: Report,
 ) {
+  claim succeeds
+    == (facts.is_friend(old db, trip_id, user.id)
+      and facts.is_on_watch(old db, trip_id, user.id, old tx.now)
+      and facts.check_in(old db, trip_id, check_in_id) is some(check_in)
+      and status.was_missed(check_in, old tx.now)
+      and (old db).follow_ups.count_under((trip_id, check_in_id)) < 200)
+  claim if succeeds {
+    any id: Text {
+      facts.follow_up(old db, trip_id, check_in_id, id) is none
+        and facts.follow_up(db, trip_id, check_in_id, id) is some(saved)
+        and (saved.outcome, saved.note) == (report.outcome, report.note)
+    }
+  }
+
   friend = access.friend(db, user, trip_id)
   if not status.was_missed(friend.check_in(db, check_in_id), tx.now) {
     fail calls.invalid("That check-in isn't overdue. It may just have been moved.")

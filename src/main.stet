@@ -42,7 +42,6 @@ claim never uses state.State.watch_rows except [
   access.Viewer.watches_of,
   access.Viewer.own_watch,
   access.Viewer.own_watch_count,
-  access.Viewer.current_watch_id,
 ]
 
 // No query can read an alarm, and one that's due is mailed before anything replaces it.
