@@ -17,6 +17,7 @@ import ./alarms
 import ./routes
 import ./state { database }
 import ./trip_mail
+import ./watches
 
 // Only a Viewer and the rules can look inside a trip's private rows. This doesn't cover a copy.
 claim never uses private_rows.read_as except [access.viewer, state.State.rules]
@@ -47,6 +48,10 @@ claim never uses state.State.watch_rows except [
 // No query can read an alarm, and one that's due is mailed before anything replaces it.
 claim never uses state.State.alarm_rows except [alarms.ring_when_due, alarms.set, alarms.call_off]
 claim never uses state.State.save_alarm except [alarms.set]
+
+// A friend's hours only grow when they ask for that.
+claim never uses state.State.add_watch except [watches.offer, watches.start_now]
+claim never uses state.State.change_watch except [watches.take_back]
 
 fn main() {
   system.private_file_modes()  // so that this machine's other users can't read what it saves

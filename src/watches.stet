@@ -5,6 +5,7 @@ import server/private_rows { Private }
 import ../share/coverage { Span }
 import ./access { Viewer }
 import ./board
+import ./facts
 import ./rows { SavedWatch, furthest_ahead }
 import ./state { State }
 import ./trip_mail
@@ -17,10 +18,37 @@ const longest_watch = 25h
 
 pub type Offer = List<Span> where 1 <= it.size <= 31, "Offer from 1 to 31 days at a time."
 
+spec fn can_be_offered(span: Span, now: Moment) -> Bool {
+  span.end > now
+    and 0s < span.end - span.start <= 25h
+    and facts.is_within_two_years(span.start, now)
+}
+
 export mutation offer(user: User, edit db: State, edit tx: Tx, trip_id: Text, spans: Offer) {
+  spec now = old tx.now
+  spec is_valid = facts.is_friend(old db, trip_id, user.id)
+    and every span in spans { can_be_offered(span, now) }
+  spec count_before = (old db).watch_rows().count_in(:under((trip_id, user.id)))
+  claim if succeeds { is_valid } else { not is_valid or count_before + spans.size > 200 }
+
+  // They gain just the hours that they offered, from now on, and lose none.
+  claim if succeeds {
+    every moment: Moment {
+      facts.is_on_watch(db, trip_id, user.id, moment)
+        == (facts.is_on_watch(old db, trip_id, user.id, moment)
+          or (moment >= now and any span in spans { span.start <= moment < span.end }))
+    }
+  }
+
+  claim every key: (Text, Text, Text) {
+    if key.0 != trip_id {
+      identical(db.watch_rows().row(key), (old db).watch_rows().row(key))
+    }
+  }
+
   friend = access.friend(db, user, trip_id)
   earlier = friend.watches_of(db, user.id)
-  for wanted in spans {
+  for done, wanted in spans {
     // The proofs of the rules need this: it only adds rows, each the caller's and from now on.
     invariant every key: (Text, Text, Text) {
       identical(db.watch_rows().row(key), (old db.watch_rows()).row(key))
@@ -31,6 +59,14 @@ export mutation offer(user: User, edit db: State, edit tx: Tx, trip_id: Text, sp
             span.start >= tx.now
               and identical(db.watch_rows().row(key), some(Private(trip_id, SavedWatch { span })))
           })
+    }
+
+    invariant every i in 0..done { can_be_offered(spans[i], now) }
+    invariant db.watch_rows().count_in(:under((trip_id, user.id))) <= count_before + done
+    invariant every moment: Moment {
+      facts.is_on_watch(db, trip_id, user.id, moment)
+        == (facts.is_on_watch(old db, trip_id, user.id, moment)
+          or (moment >= now and any i in 0..done { spans[i].start <= moment < spans[i].end }))
     }
 
     span = part_still_to_come(wanted, tx.now)
@@ -67,6 +103,21 @@ fn part_still_to_come(span: Span, now: Moment) -> Span {
 
 // For a friend who happens to be awake. This may be an emergency, so it has room to spare.
 export mutation start_now(user: User, edit db: State, edit tx: Tx, trip_id: Text) {
+  claim if facts.is_friend(old db, trip_id, user.id)
+      and (old db).watch_rows().count_in(:under((trip_id, user.id))) < 400 {
+    succeeds
+  }
+
+  claim if succeeds { facts.is_on_watch(db, trip_id, user.id, old tx.now) }
+
+  // One press never commits anyone to more than an hour.
+  claim every moment: Moment {
+    if succeeds and moment >= old tx.now + 1h {
+      facts.is_on_watch(db, trip_id, user.id, moment)
+        == facts.is_on_watch(old db, trip_id, user.id, moment)
+    }
+  }
+
   friend = access.friend(db, user, trip_id)
   if friend.current_watch_id(db, tx.now) is not none { return }
   db.add_watch((trip_id, user.id, tx.new_id()), Span { start: tx.now, end: tx.now + 1h })
@@ -75,6 +126,19 @@ export mutation start_now(user: User, edit db: State, edit tx: Tx, trip_id: Text
 
 // A watch that has begun ends now, and the part that has passed stays on the record.
 export mutation take_back(user: User, edit db: State, edit tx: Tx, trip_id: Text, id: Text) {
+  spec was = facts.watch(old db, trip_id, user.id, id)
+  claim succeeds
+    == (facts.is_friend(old db, trip_id, user.id) and was is some(span) and span.end > old tx.now)
+
+  // She's never left counting on hours that a friend has taken back.
+  claim if succeeds and facts.watch(db, trip_id, user.id, id) is some(left) {
+    left.end <= old tx.now
+  }
+
+  claim if succeeds {
+    db.watch_rows().differs_only_at((old db).watch_rows(), (trip_id, user.id, id))
+  }
+
   friend = access.friend(db, user, trip_id)
   span = friend.own_watch(db, id)
   if span.end <= tx.now { fail calls.invalid("That watch is already over.") }
