@@ -102,6 +102,10 @@ fn Viewer.open<T: Copy + Owned>(self, stored: Private<T>) -> T {
 
 // These are in the order in which they accepted.
 pub fn Viewer.friend_ids(self, db: State) -> List<Text> {
+  claim every id: Text {
+    result.has(id) == (db.friend_rows().row((@trip_id, id)) is not none)
+  }
+
   db.friend_rows()
     .all()
     .under(@trip_id)
@@ -117,7 +121,14 @@ pub fn Viewer.check_in(self, db: State, id: Str) -> CheckIn {
 }
 
 pub fn Viewer.check_ins(self, db: State) -> List<(Text, CheckIn)> {
-  db.check_ins.all().under(@trip_id).map(row => (row.key().1, @open(row.value())))
+  claim every (id, check_in) in result { facts.check_in(db, @trip_id, id) == check_in }
+  claim every id: Text {
+    if facts.check_in(db, @trip_id, id) is some(check_in) { result.has((id, check_in)) }
+  }
+
+  claim result.all_distinct(((id, _)) => id)
+
+  db.check_ins.all().under(@trip_id).to_list().map(((key, stored)) => (key.1, @open(stored)))
 }
 
 pub fn Viewer.watches_of(self, db: State, friend_id: Str) -> List<(Text, Span)> {
@@ -152,5 +163,27 @@ pub fn Viewer.current_watch_id(self, db: State, now: Moment) -> Text? {
 }
 
 pub fn Viewer.follow_ups(self, db: State, check_in_id: Str) -> List<FollowUp> {
-  db.follow_ups.all().under((@trip_id, check_in_id)).map(row => @open(row.value()))
+  claim result.is_empty()
+    or any id: Text { facts.is_latest_follow_up(db, @trip_id, check_in_id, id) }
+  claim every id: Text {
+    if facts.is_latest_follow_up(db, @trip_id, check_in_id, id) {
+      result.last() == facts.follow_up(db, @trip_id, check_in_id, id)
+    }
+  }
+
+  saved = db.follow_ups.all().under((@trip_id, check_in_id)).to_list()
+  prove every (key, _) in saved { key.0 == @trip_id and key.1 == check_in_id }
+  prove every i in 0..saved.size { saved[i].0 <= saved[saved.size - 1].0 }
+  prove every i in 0..saved.size { saved[i].0.2 <= saved[saved.size - 1].0.2 }
+  prove every id: Text {
+    if facts.follow_up(db, @trip_id, check_in_id, id) is not none {
+      any i in 0..saved.size { saved[i].0.2 == id }
+    }
+  }
+
+  prove if saved.last() is some((key, _)) {
+    facts.is_latest_follow_up(db, @trip_id, check_in_id, key.2)
+  }
+
+  saved.map(((_, stored)) => @open(stored))
 }

@@ -4,8 +4,9 @@ import server/backend { Now, User }
 import ../share/coverage { Span }
 import ./access { Viewer }
 import ./check_ins { Plan }
+import ./facts
 import ./outlook { Outlook, outlook_of }
-import ./rows { FollowUp, Outcome, Tick }
+import ./rows { CheckIn, FollowUp, Outcome, Tick }
 import ./state { State }
 import ./status { Status, status_of, was_missed }
 import ./trips { TripDetails }
@@ -44,14 +45,70 @@ pub data ShownFollowUp { author: Text, at: Moment, outcome: Outcome, note: Text 
 pub data Watch { key id: Text, friend: Friend, span: Span, phase: Phase }
 pub type Phase = ahead | on | over
 
+spec fn Entry.is_right(self, db: State, trip_id: Str, now: Moment) -> Bool {
+  facts.check_in(db, trip_id, @id) is some(saved)
+    and (@deadline, @moved_from, @tick) == (saved.deadline, saved.moved_from, saved.tick)
+    and facts.is_gap(db, trip_id, saved.deadline, @gap)
+    and @status
+      == if saved.tick is not none {
+        :ticked
+      } else if now < saved.deadline {
+        :upcoming
+      } else if facts.is_heard_safe(db, trip_id, @id, saved.deadline) {
+        :found_safe
+      } else {
+        :missed
+      }
+}
+
+// Each of the trip's check-ins is there once, and nothing else is.
+spec fn are_right(entries: [Entry], db: State, trip_id: Str, now: Moment) -> Bool {
+  (every entry in entries { entry.is_right(db, trip_id, now) })
+    and entries.all_distinct(entry => entry.id)
+    and every id: Text {
+      if facts.check_in(db, trip_id, id) is not none {
+        any entry in entries { entry.id == id }
+      }
+    }
+}
+
+spec fn is_longest_gap(gap: Duration?, entries: [Entry]) -> Bool {
+  (gap == 0s or any entry in entries { entry.status is :upcoming and entry.gap == gap })
+    and every entry in entries {
+      if entry.status is :upcoming and gap is some(longest) {
+        entry.gap is some(length) and length <= longest
+      }
+    }
+}
+
+pub spec fn Board.is_right(self, db: State, trip_id: Str, now: Moment) -> Bool {
+  are_right(@entries, db, trip_id, now)
+    and is_longest_gap(@outlook.longest_gap, @entries)
+    and @outlook.upcoming == @entries.count(entry => entry.tick is none and now < entry.deadline)
+    and @outlook.watched == @entries.count(entry => {
+      entry.tick is none and now < entry.deadline and facts.is_watched(db, trip_id, entry.deadline)
+    })
+}
+
 export query show(user: User, db: State, now: Now, trip_id: Text) -> Board {
+  claim succeeds
+    == (facts.is_traveler(db, trip_id, user.id) or facts.is_friend(db, trip_id, user.id))
+  claim if succeeds { result.is_right(db, trip_id, now) }
+
   build(db, access.viewer(db, user, trip_id), now)
 }
 
 pub fn build(db: State, viewer: Viewer, now: Moment) -> Board {
+  claim result.is_right(db, viewer.trip_id, now)
+
   watches = list_watches(db, viewer, now)
-  entries = list_entries(db, viewer, watches, now)
-  outlook = outlook_of(entries.filter(entry => entry.status is :upcoming).map(entry => entry.gap))
+  entries = list_entries(db, viewer, watches.map(watch => watch.span), now)
+  outlook = sum_up(entries)
+  prove every entry in entries {
+    (entry.status is :upcoming) == (entry.tick is none and now < entry.deadline)
+      and (entry.gap == 0s) == facts.is_watched(db, viewer.trip_id, entry.deadline)
+  }
+
   Board {
     trip_id: viewer.trip_id,
     now: now.round_down(1m),
@@ -66,6 +123,14 @@ pub fn build(db: State, viewer: Viewer, now: Moment) -> Board {
   }
 }
 
+fn sum_up(entries: [Entry]) -> Outlook {
+  claim result.upcoming == entries.count(entry => entry.status is :upcoming)
+  claim result.watched == entries.count(entry => entry.status is :upcoming and entry.gap == 0s)
+  claim is_longest_gap(result.longest_gap, entries)
+
+  outlook_of(entries.filter(entry => entry.status is :upcoming).map(entry => entry.gap))
+}
+
 fn list_friends(db: State, viewer: Viewer) -> List<Friend> {
   viewer.friend_ids(db).map(id => Friend {
     id,
@@ -76,40 +141,81 @@ fn list_friends(db: State, viewer: Viewer) -> List<Friend> {
 }
 
 fn list_watches(db: State, viewer: Viewer, now: Moment) -> List<Watch> {
-  var watches = List<Watch>()
-  for friend in list_friends(db, viewer) {
-    for (id, span) in viewer.watches_of(db, friend.id) {
-      watches.push(Watch { id, friend, span, phase: phase_of(span, now) })
-    }
+  claim every moment: Moment {
+    (any watch in result { watch.span.includes(moment) })
+      == facts.is_watched(db, viewer.trip_id, moment)
   }
 
-  watches.sorted_by(watch => watch.span.start)
+  list_friends(db, viewer)
+    .flat_map(friend => watches_by(db, viewer, friend, now))
+    .sorted_by(watch => watch.span.start)
+}
+
+fn watches_by(db: State, viewer: Viewer, friend: Friend, now: Moment) -> List<Watch> {
+  claim every moment: Moment {
+    (any watch in result { watch.span.includes(moment) })
+      == facts.is_on_watch(db, viewer.trip_id, friend.id, moment)
+  }
+
+  viewer.watches_of(db, friend.id)
+    .map(((id, span)) => Watch { id, friend, span, phase: phase_of(span, now) })
 }
 
 fn phase_of(span: Span, now: Moment) -> Phase {
   if span.includes(now) { :on } else if now < span.start { :ahead } else { :over }
 }
 
-fn list_entries(db: State, viewer: Viewer, watches: [Watch], now: Moment) -> List<Entry> {
-  spans = watches.map(watch => watch.span)
-  var entries = viewer.check_ins(db).map(((id, check_in)) => {
-    follow_ups = viewer.follow_ups(db, id)
-    Entry {
-      id,
-      plan: check_ins.plan_of(check_in),
-      deadline: check_in.deadline,
-      moved_from: check_in.moved_from,
-      tick: check_in.tick,
-      gap: coverage.unnoticed_gap(check_in.deadline, spans),
-      status: status_of(check_in, follow_ups, now),
-      was_missed: was_missed(check_in, now),
-      follow_ups: follow_ups.map(follow_up => show_follow_up(db, follow_up)),
-    }
-  })
+spec fn are_watched_hours(spans: [Span], db: State, trip_id: Str) -> Bool {
+  every moment: Moment {
+    coverage.is_watched(moment, spans) == facts.is_watched(db, trip_id, moment)
+  }
+}
 
+fn list_entries(db: State, viewer: Viewer, spans: [Span], now: Moment) -> List<Entry> {
+  proved require are_watched_hours(spans, db, viewer.trip_id)
+  claim are_right(result, db, viewer.trip_id, now)
+
+  var entries =
+    viewer.check_ins(db).map(((id, check_in)) => entry_for(db, viewer, id, check_in, spans, now))
+  prove are_right(entries, db, viewer.trip_id, now)
   entries.sort_by(entry => entry.deadline)
+  prove are_right(entries, db, viewer.trip_id, now)
+  spec unnumbered = entries
   for i, edit entry in entries { entry.number = i + 1 }
+  prove entries.size == unnumbered.size
+  prove every i in 0..entries.size {
+    identical(entries[i], Entry { ..unnumbered[i], number: entries[i].number })
+  }
+
   entries
+}
+
+fn entry_for(
+  db: State,
+  viewer: Viewer,
+  id: Str,
+  check_in: CheckIn,
+  spans: [Span],
+  now: Moment,
+) -> Entry {
+  claim result.id == id
+  claim if are_watched_hours(spans, db, viewer.trip_id)
+      and facts.check_in(db, viewer.trip_id, id) == check_in {
+    result.is_right(db, viewer.trip_id, now)
+  }
+
+  follow_ups = viewer.follow_ups(db, id)
+  Entry {
+    id,
+    plan: check_ins.plan_of(check_in),
+    deadline: check_in.deadline,
+    moved_from: check_in.moved_from,
+    tick: check_in.tick,
+    gap: coverage.unnoticed_gap(check_in.deadline, spans),
+    status: status_of(check_in, follow_ups, now),
+    was_missed: was_missed(check_in, now),
+    follow_ups: follow_ups.map(follow_up => show_follow_up(db, follow_up)),
+  }
 }
 
 fn show_follow_up(db: State, follow_up: FollowUp) -> ShownFollowUp {

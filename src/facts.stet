@@ -28,6 +28,22 @@ pub spec fn follow_up(db: State, trip_id: Str, check_in_id: Str, id: Str) -> Fol
   inside(db.follow_ups.row((trip_id, check_in_id, id)))
 }
 
+// Ids sort in the order in which they were made.
+pub spec fn is_latest_follow_up(db: State, trip_id: Str, check_in_id: Str, id: Str) -> Bool {
+  follow_up(db, trip_id, check_in_id, id) is not none and every other: Text {
+    if follow_up(db, trip_id, check_in_id, other) is not none { other <= id }
+  }
+}
+
+pub spec fn is_heard_safe(db: State, trip_id: Str, check_in_id: Str, since: Moment) -> Bool {
+  any id: Text {
+    is_latest_follow_up(db, trip_id, check_in_id, id)
+      and follow_up(db, trip_id, check_in_id, id) is some(news)
+      and news.outcome is :heard_safe
+      and news.at >= since
+  }
+}
+
 pub spec fn is_within_two_years(moment: Moment, now: Moment) -> Bool { moment <= now + 24h * 731 }
 
 pub spec fn watch(db: State, trip_id: Str, friend_id: Str, id: Str) -> Span? {
@@ -37,5 +53,25 @@ pub spec fn watch(db: State, trip_id: Str, friend_id: Str, id: Str) -> Span? {
 pub spec fn is_on_watch(db: State, trip_id: Str, friend_id: Str, moment: Moment) -> Bool {
   any id: Text {
     watch(db, trip_id, friend_id, id) is some(span) and span.start <= moment < span.end
+  }
+}
+
+pub spec fn is_watched(db: State, trip_id: Str, moment: Moment) -> Bool {
+  any friend_id: Text {
+    db.friend_rows().row((trip_id, friend_id)) is not none
+      and is_on_watch(db, trip_id, friend_id, moment)
+  }
+}
+
+// The gap runs from the deadline to the first moment that anyone is on watch, if there is one.
+pub spec fn is_gap(db: State, trip_id: Str, deadline: Moment, gap: Duration?) -> Bool {
+  ends_on_a_watch = if gap is some(length) {
+    length >= 0s and is_watched(db, trip_id, deadline + length)
+  }
+
+  ends_on_a_watch and every moment: Moment {
+    if moment >= deadline and is_watched(db, trip_id, moment) {
+      gap is some(length) and length <= moment - deadline
+    }
   }
 }

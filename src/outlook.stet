@@ -8,6 +8,9 @@ pub data Outlook {
 }
 
 pub fn outlook_of(gaps: [Duration?]) -> Outlook {
+  claim result.upcoming == gaps.size and result.watched == gaps.count(gap => gap == 0s)
+  claim result.longest_gap == 0s or gaps.has(result.longest_gap)
+
   // The summary never makes a trip look safer than its worst check-in.
   claim (result.longest_gap is none) == gaps.has(none)
   claim if result.longest_gap is some(longest) {
