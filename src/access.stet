@@ -55,6 +55,11 @@ pub fn friend(db: State, user: User, trip_id: Str) -> Viewer {
 
 // The user's own trips, and then those that they're a friend on.
 pub fn trip_ids(db: State, user: User) -> List<Text> {
+  claim every id: Text {
+    result.has(id)
+      == (facts.is_traveler(db, id, user.id) or db.friend_rows().row((id, user.id)) is not none)
+  }
+
   db.trips.all_with_key(it => it.traveler, user.id).keys()
     + db.friend_rows().all_with_key(it => it.person, user.id).keys().map(key => key.0)
 }

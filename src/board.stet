@@ -82,7 +82,8 @@ spec fn is_longest_gap(gap: Duration?, entries: [Entry]) -> Bool {
 }
 
 pub spec fn Board.is_right(self, db: State, trip_id: Str, now: Moment) -> Bool {
-  are_right(@entries, db, trip_id, now)
+  @trip_id == trip_id
+    and are_right(@entries, db, trip_id, now)
     and is_longest_gap(@outlook.longest_gap, @entries)
     and @outlook.upcoming == @entries.count(entry => entry.tick is none and now < entry.deadline)
     and @outlook.watched == @entries.count(entry => {
@@ -91,8 +92,7 @@ pub spec fn Board.is_right(self, db: State, trip_id: Str, now: Moment) -> Bool {
 }
 
 export query show(user: User, db: State, now: Now, trip_id: Text) -> Board {
-  claim succeeds
-    == (facts.is_traveler(db, trip_id, user.id) or facts.is_friend(db, trip_id, user.id))
+  claim succeeds == facts.may_see(db, trip_id, user.id)
   claim if succeeds { result.is_right(db, trip_id, now) }
 
   build(db, access.viewer(db, user, trip_id), now)

@@ -20,6 +20,10 @@ pub spec fn is_friend(db: State, trip_id: Str, user_id: Str) -> Bool {
     and db.friend_rows().row((trip_id, user_id)) is not none
 }
 
+pub spec fn may_see(db: State, trip_id: Str, user_id: Str) -> Bool {
+  is_traveler(db, trip_id, user_id) or is_friend(db, trip_id, user_id)
+}
+
 pub spec fn check_in(db: State, trip_id: Str, id: Str) -> CheckIn? {
   inside(db.check_ins.row((trip_id, id)))
 }

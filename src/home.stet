@@ -2,6 +2,7 @@
 import server/backend { Now, User }
 import ./access
 import ./board { Board }
+import ./facts
 import ./outlook { Outlook }
 import ./state { State }
 
@@ -15,13 +16,31 @@ pub data TripSummary {
   outlook: Outlook,
 }
 
+spec fn TripSummary.agrees_with_board(self, db: State, user: User, now: Now) -> Bool {
+  if board.show(user, db, now, @id) returns trip {
+    @outlook == trip.outlook and @missed == trip.entries.count(entry => entry.status is :missed)
+  }
+}
+
 // Trips with a missed check-in come first, and then those whose next one is soonest.
 export query list(user: User, db: State, now: Now) -> List<TripSummary> {
-  summaries = access.trip_ids(db, user)
-    .map(id => summarize(board.build(db, access.viewer(db, user, id), now)))
+  claim succeeds and every id: Text {
+    (any summary in result { summary.id == id }) == facts.may_see(db, id, user.id)
+  }
+
+  claim succeeds and every summary in result { summary.agrees_with_board(db, user, now) }
+
+  summaries = access.trip_ids(db, user).map(id => summary_for(db, user, now, id))
   summaries.sorted_by(
     trip => (trip.missed == 0, trip.next_deadline is none, trip.next_deadline else now)
   )
+}
+
+fn summary_for(db: State, user: User, now: Now, id: Text) -> TripSummary {
+  claim result.id == id and facts.may_see(db, id, user.id)
+  claim result.agrees_with_board(db, user, now)
+
+  summarize(board.show(user, db, now, id) catch _ { panic("a deleted trip leaves no friends") })
 }
 
 fn summarize(trip: Board) -> TripSummary {
