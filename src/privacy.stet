@@ -1,0 +1,86 @@
+// Proves that someone who isn't on a trip learns nothing of it from a reply. Nothing calls this.
+import calls { CallError, Edit, Seen }
+import email { Email }
+import server/backend { Now, Tx, User }
+import ./board
+import ./check_ins { Plan }
+import ./facts
+import ./follow_ups { Report }
+import ./friends
+import ./rows { Note, Tick }
+import ./state { State }
+import ./trips { TripDetails }
+import ./watches { Offer }
+
+// Every export that's given a trip's id, with its other arguments. Add a case for each new one.
+pub type TripCall =
+  | show(Now)
+  | update_trip(Edit<TripDetails>)
+  | delete_trip
+  | invite(Email)
+  | remove_friend(Text)
+  | accept
+  | decline
+  | leave
+  | add_check_in(Plan)
+  | update_check_in(Text, Edit<Plan>)
+  | remove_check_in(Text, Seen<Plan>)
+  | tick(Text, Note)
+  | undo_tick(Text, Seen<Tick>)
+  | offer(Offer)
+  | start_now
+  | take_back(Text)
+  | follow_up(Text, Report)
+
+fn make(call: TripCall, user: User, edit db: State, edit tx: Tx, trip_id: Text) {
+  match call {
+    :show(now) => _ = board.show(user, db, now, trip_id)
+    :update_trip(change) => _ = trips.update(user, edit db, trip_id, change)
+    :delete_trip => trips.delete(user, edit db, trip_id)
+    :invite(address) => friends.invite(user, edit db, edit tx, trip_id, address)
+    :remove_friend(address) => friends.remove(user, edit db, trip_id, address)
+    :accept => friends.accept(user, edit db, edit tx, trip_id)
+    :decline => friends.decline(user, edit db, trip_id)
+    :leave => friends.leave(user, edit db, edit tx, trip_id)
+    :add_check_in(plan) => _ = check_ins.add(user, edit db, edit tx, trip_id, plan)
+    :update_check_in(id, change) =>
+      _ = check_ins.update(user, edit db, edit tx, trip_id, id, change)
+    :remove_check_in(id, seen) => check_ins.remove(user, edit db, edit tx, trip_id, id, seen)
+    :tick(id, message) => check_ins.tick(user, edit db, edit tx, trip_id, id, message)
+    :undo_tick(id, seen) => check_ins.undo_tick(user, edit db, edit tx, trip_id, id, seen)
+    :offer(spans) => watches.offer(user, edit db, edit tx, trip_id, spans)
+    :start_now => watches.start_now(user, edit db, edit tx, trip_id)
+    :take_back(id) => watches.take_back(user, edit db, edit tx, trip_id, id)
+    :follow_up(id, report) => follow_ups.record(user, edit db, edit tx, trip_id, id, report)
+  }
+}
+
+spec fn is_invited(db: State, trip_id: Str, user_id: Str) -> Bool {
+  db.people.row(user_id) is some(person)
+    and db.invitation_rows().row((trip_id, person.email)) is not none
+}
+
+// Whatever is saved, and whether or not the trip exists, they get the same fixed words.
+pub fn outsider_is_refused(
+  call: TripCall,
+  user: User,
+  edit db: State,
+  edit tx: Tx,
+  trip_id: Text,
+) -> ProofOnly<Bool> fails nothing {
+  proved require not facts.may_see(db, trip_id, user.id)
+  proved require if call is :accept | :decline { not is_invited(db, trip_id, user.id) }
+  claim result
+
+  make(call, user, edit db, edit tx, trip_id) catch refusal {
+    words = if call is :accept | :decline {
+      "That invitation has been withdrawn, or you've already answered it."
+    } else {
+      "That trip has been deleted, or it isn't shared with you."
+    }
+
+    return proof_only(refusal is CallError(sent) and identical(sent, calls.not_found(words)))
+  }
+
+  proof_only(false)
+}
