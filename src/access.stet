@@ -1,8 +1,11 @@
 // Who may see and do what. Queries and mutations get a trip's rows from here, and don't test the
 // user themselves.
+part lemmas/access
+
 import calls
 import server/backend { User }
 import server/private_rows { Private, Reader }
+import server/store
 import ../share/coverage { Span }
 import ./facts
 import ./rows { CheckIn, FollowUp, Person, Trip }
@@ -91,7 +94,7 @@ pub fn own_invitation(db: State, user: User, trip_id: Text) -> (Text, Text) {
 // Only the traveler sees who hasn't answered.
 pub fn Viewer.invited_addresses(self, db: State) -> List<Text> {
   if not @is_traveler() { return [] }
-  db.invitation_rows().all().under(@trip_id).keys().map(key => key.1)
+  rows_under(db.invitation_rows(), @trip_id).map(((key, _)) => key.1)
 }
 
 // Nor do friends see each other's addresses.
@@ -101,22 +104,31 @@ pub fn Viewer.friend_address(self, db: State, friend_id: Str) -> Text? {
 
 // ## A trip's rows
 
+fn rows_under<K: store.SavedKey + Ordered, V: Copy + Owned, By: store.Indexes<K, V>>(
+  table: store.Table<K, V, store.InMemory, By>,
+  prefix: store.Prefix<K>,
+) -> List<(K, V)> {
+  claim every (key, row) in result { prefix.covers(key) and identical(table.row(key), some(row)) }
+  claim every key: K {
+    if prefix.covers(key) and table.row(key) is not none {
+      any i in 0..result.size { result[i].0 == key }
+    }
+  }
+
+  claim every j in 0..result.size {
+    every i in 0..j { result[i].0 < result[j].0 }
+  }
+
+  table.all().under(prefix).to_list()
+}
+
 fn Viewer.open<T: Copy + Owned>(self, stored: Private<T>) -> T {
   stored.read(@reader) else panic("the rules make a trip the owner of the rows under its id")
 }
 
 // These are in the order in which they accepted.
 pub fn Viewer.friend_ids(self, db: State) -> List<Text> {
-  claim every id: Text {
-    result.has(id) == (db.friend_rows().row((@trip_id, id)) is not none)
-  }
-
-  db.friend_rows()
-    .all()
-    .under(@trip_id)
-    .to_list()
-    .sorted_by(((_, since)) => since)
-    .map(((key, _)) => key.1)
+  rows_under(db.friend_rows(), @trip_id).sorted_by(((_, since)) => since).map(((key, _)) => key.1)
 }
 
 pub fn Viewer.check_in(self, db: State, id: Str) -> CheckIn {
@@ -126,26 +138,12 @@ pub fn Viewer.check_in(self, db: State, id: Str) -> CheckIn {
 }
 
 pub fn Viewer.check_ins(self, db: State) -> List<(Text, CheckIn)> {
-  claim every (id, check_in) in result { facts.check_in(db, @trip_id, id) == check_in }
-  claim every id: Text {
-    if facts.check_in(db, @trip_id, id) is some(check_in) { result.has((id, check_in)) }
-  }
-
-  claim result.all_distinct(((id, _)) => id)
-
-  db.check_ins.all().under(@trip_id).to_list().map(((key, stored)) => (key.1, @open(stored)))
+  rows_under(db.check_ins, @trip_id).map(((key, stored)) => (key.1, @open(stored)))
 }
 
 pub fn Viewer.watches_of(self, db: State, friend_id: Str) -> List<(Text, Span)> {
-  claim every (id, span) in result { facts.watch(db, @trip_id, friend_id, id) == span }
-  claim every id: Text {
-    if facts.watch(db, @trip_id, friend_id, id) is some(span) { result.has((id, span)) }
-  }
-
-  db.watch_rows()
-    .all()
-    .under((@trip_id, friend_id))
-    .map(row => (row.key().2, @open(row.value()).span))
+  rows_under(db.watch_rows(), (@trip_id, friend_id))
+    .map(((key, stored)) => (key.2, @open(stored).span))
 }
 
 pub fn Viewer.own_watch(self, db: State, id: Str) -> Span {
@@ -160,6 +158,7 @@ pub fn Viewer.own_watch_count(self, db: State) -> Int {
 pub fn Viewer.current_watch_id(self, db: State, now: Moment) -> Text? {
   claim (result is not none) == facts.is_on_watch(db, @trip_id, @user_id, now)
 
+  proof lists_watches(db, self, @user_id)
   for (id, span) in @watches_of(db, @user_id) {
     if span.includes(now) { return id }
   }
@@ -168,27 +167,5 @@ pub fn Viewer.current_watch_id(self, db: State, now: Moment) -> Text? {
 }
 
 pub fn Viewer.follow_ups(self, db: State, check_in_id: Str) -> List<FollowUp> {
-  claim result.is_empty()
-    or any id: Text { facts.is_latest_follow_up(db, @trip_id, check_in_id, id) }
-  claim every id: Text {
-    if facts.is_latest_follow_up(db, @trip_id, check_in_id, id) {
-      result.last() == facts.follow_up(db, @trip_id, check_in_id, id)
-    }
-  }
-
-  saved = db.follow_ups.all().under((@trip_id, check_in_id)).to_list()
-  prove every (key, _) in saved { key.0 == @trip_id and key.1 == check_in_id }
-  prove every i in 0..saved.size { saved[i].0 <= saved[saved.size - 1].0 }
-  prove every i in 0..saved.size { saved[i].0.2 <= saved[saved.size - 1].0.2 }
-  prove every id: Text {
-    if facts.follow_up(db, @trip_id, check_in_id, id) is not none {
-      any i in 0..saved.size { saved[i].0.2 == id }
-    }
-  }
-
-  prove if saved.last() is some((key, _)) {
-    facts.is_latest_follow_up(db, @trip_id, check_in_id, key.2)
-  }
-
-  saved.map(((_, stored)) => @open(stored))
+  rows_under(db.follow_ups, (@trip_id, check_in_id)).map(((_, stored)) => @open(stored))
 }

@@ -1,4 +1,6 @@
 // Everything that a trip's screen shows, as one person may see it.
+part lemmas/board
+
 import time
 import server/backend { Now, User }
 import ../share/coverage { Span }
@@ -102,7 +104,14 @@ pub fn build(db: State, viewer: Viewer, now: Moment) -> Board {
   claim result.is_right(db, viewer.trip_id, now)
 
   watches = list_watches(db, viewer, now)
-  entries = list_entries(db, viewer, watches.map(watch => watch.span), now)
+  spans = watches.map(watch => watch.span)
+  prove are_watched_hours(spans, db, viewer.trip_id) by { lists_all_watches(db, viewer, now) }
+  unordered = list_entries(db, viewer, spans, now)
+  prove are_right(unordered, db, viewer.trip_id, now) by {
+    lists_right_entries(db, viewer, spans, now)
+  }
+
+  entries = in_order(unordered)
   outlook = sum_up(entries)
   prove every entry in entries {
     (entry.status is :upcoming) == (entry.tick is none and now < entry.deadline)
@@ -141,22 +150,18 @@ fn list_friends(db: State, viewer: Viewer) -> List<Friend> {
 }
 
 fn list_watches(db: State, viewer: Viewer, now: Moment) -> List<Watch> {
-  claim every moment: Moment {
-    (any watch in result { watch.span.includes(moment) })
-      == facts.is_watched(db, viewer.trip_id, moment)
+  by_start(list_friends(db, viewer).map(friend => watches_by(db, viewer, friend, now)))
+}
+
+fn by_start(lists: [List<Watch>]) -> List<Watch> {
+  claim every watch: Watch {
+    result.has(watch) == any list in lists { list.has(watch) }
   }
 
-  list_friends(db, viewer)
-    .flat_map(friend => watches_by(db, viewer, friend, now))
-    .sorted_by(watch => watch.span.start)
+  lists.flat_map(list => list).sorted_by(watch => watch.span.start)
 }
 
 fn watches_by(db: State, viewer: Viewer, friend: Friend, now: Moment) -> List<Watch> {
-  claim every moment: Moment {
-    (any watch in result { watch.span.includes(moment) })
-      == facts.is_on_watch(db, viewer.trip_id, friend.id, moment)
-  }
-
   viewer.watches_of(db, friend.id)
     .map(((id, span)) => Watch { id, friend, span, phase: phase_of(span, now) })
 }
@@ -172,21 +177,30 @@ spec fn are_watched_hours(spans: [Span], db: State, trip_id: Str) -> Bool {
 }
 
 fn list_entries(db: State, viewer: Viewer, spans: [Span], now: Moment) -> List<Entry> {
-  proved require are_watched_hours(spans, db, viewer.trip_id)
-  claim are_right(result, db, viewer.trip_id, now)
+  viewer.check_ins(db).map(((id, check_in)) => entry_for(db, viewer, id, check_in, spans, now))
+}
 
-  var entries =
-    viewer.check_ins(db).map(((id, check_in)) => entry_for(db, viewer, id, check_in, spans, now))
-  prove are_right(entries, db, viewer.trip_id, now)
+spec fn Entry.is_numbered(self, original: Entry) -> Bool {
+  identical(self, Entry { ..original, number: @number })
+}
+
+fn in_order(take entries: List<Entry>) -> List<Entry> {
+  claim every entry in entries {
+    any shown in result { shown.is_numbered(entry) }
+  }
+
+  claim every shown in result {
+    any entry in entries { shown.is_numbered(entry) }
+  }
+
+  claim if entries.all_distinct(entry => entry.id) { result.all_distinct(entry => entry.id) }
+  claim every i in 1..result.size { result[i - 1].deadline <= result[i].deadline }
+
   entries.sort_by(entry => entry.deadline)
-  prove are_right(entries, db, viewer.trip_id, now)
   spec unnumbered = entries
   for i, edit entry in entries { entry.number = i + 1 }
   prove entries.size == unnumbered.size
-  prove every i in 0..entries.size {
-    identical(entries[i], Entry { ..unnumbered[i], number: entries[i].number })
-  }
-
+  prove every i in 0..entries.size { entries[i].is_numbered(unnumbered[i]) }
   entries
 }
 
@@ -205,6 +219,7 @@ fn entry_for(
   }
 
   follow_ups = viewer.follow_ups(db, id)
+  proof access.lists_latest_follow_up_last(db, viewer, id)
   Entry {
     id,
     plan: check_ins.plan_of(check_in),

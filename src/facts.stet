@@ -79,3 +79,22 @@ pub spec fn is_gap(db: State, trip_id: Str, deadline: Moment, gap: Duration?) ->
     }
   }
 }
+
+// Two states have the same accounts, and the same rows for this trip.
+pub spec fn agree_on(a: State, b: State, trip_id: Str) -> Bool {
+  identical(a.people, b.people)
+    and identical(a.trips.row(trip_id), b.trips.row(trip_id))
+    and (every key: (Text, Text) {
+      if key.0 == trip_id {
+        identical(a.invitation_rows().row(key), b.invitation_rows().row(key))
+          and identical(a.friend_rows().row(key), b.friend_rows().row(key))
+          and identical(a.check_ins.row(key), b.check_ins.row(key))
+      }
+    })
+    and every key: (Text, Text, Text) {
+      if key.0 == trip_id {
+        identical(a.watch_rows().row(key), b.watch_rows().row(key))
+          and identical(a.follow_ups.row(key), b.follow_ups.row(key))
+      }
+    }
+}

@@ -48,6 +48,7 @@ export mutation offer(user: User, edit db: State, edit tx: Tx, trip_id: Text, sp
 
   friend = access.friend(db, user, trip_id)
   earlier = friend.watches_of(db, user.id)
+  proof access.lists_watches(db, friend, user.id)
   for done, wanted in spans {
     // The proofs of the rules need this: it only adds rows, each the caller's and from now on.
     invariant every key: (Text, Text, Text) {
