@@ -9,7 +9,7 @@ import server/store
 import ../share/coverage { Span }
 import ./facts
 import ./rows { CheckIn, FollowUp, Person, Trip }
-import ./state { State }
+import ./state { PersonTable, State }
 
 // Someone who may see a trip. Only `viewer` makes one.
 pub check Viewer {
@@ -58,27 +58,34 @@ pub fn friend(db: State, user: User, trip_id: Str) -> Viewer {
 
 // The user's own trips, and then those that they're a friend on.
 pub fn trip_ids(db: State, user: User) -> List<Text> {
-  claim every id: Text {
-    result.has(id)
-      == (facts.is_traveler(db, id, user.id) or db.friend_rows().row((id, user.id)) is not none)
-  }
+  own_trip_ids(db, user) + keys_naming(db.friend_rows(), user.id).map(key => key.0)
+}
+
+fn own_trip_ids(db: State, user: User) -> List<Text> {
+  claim every id: Text { result.has(id) == facts.is_traveler(db, id, user.id) }
+  claim result.strictly_sorted((first, second) => first < second)
 
   db.trips.all_with_key(it => it.traveler, user.id).keys()
-    + db.friend_rows().all_with_key(it => it.person, user.id).keys().map(key => key.0)
+}
+
+fn keys_naming(table: PersonTable, person: Str) -> List<(Text, Text)> {
+  claim every key: (Text, Text) {
+    result.has(key) == (key.1 == person and table.row(key) is not none)
+  }
+
+  claim result.strictly_sorted((first, second) => first < second)
+
+  table.all_with_key(it => it.person, person).keys()
 }
 
 // ## Invitations
 
-// Who has invited the user, by trip. That's all that they learn until they accept.
-pub fn inviters(db: State, user: User) -> Map<Text, Person> {
-  var found = Map<Text, Person>()
-  for (trip_id, _) in db.invitation_rows()
-      .all_with_key(it => it.person, db.person(user.id).email)
-      .keys() {
-    if db.trips.get(trip_id) is some(trip) { found[trip_id] = db.person(trip.owner) }
-  }
-
-  found
+// Who has invited the user to each trip. That's all that they learn until they accept.
+pub fn inviters(db: State, user: User) -> List<(Text, Person)> {
+  keys_naming(db.invitation_rows(), db.person(user.id).email).map(((trip_id, _)) => {
+    trip = db.trips.get(trip_id) else panic("a deleted trip leaves no invitations")
+    (trip_id, db.person(trip.owner))
+  })
 }
 
 // Returns the key of the user's invitation to this trip.

@@ -24,6 +24,15 @@ pub spec fn may_see(db: State, trip_id: Str, user_id: Str) -> Bool {
   is_traveler(db, trip_id, user_id) or is_friend(db, trip_id, user_id)
 }
 
+pub spec fn is_on_trip(db: State, trip_id: Str, user_id: Str) -> Bool {
+  is_traveler(db, trip_id, user_id) or db.friend_rows().row((trip_id, user_id)) is not none
+}
+
+pub spec fn is_invited(db: State, trip_id: Str, user_id: Str) -> Bool {
+  db.people.row(user_id) is some(person)
+    and db.invitation_rows().row((trip_id, person.email)) is not none
+}
+
 pub spec fn check_in(db: State, trip_id: Str, id: Str) -> CheckIn? {
   inside(db.check_ins.row((trip_id, id)))
 }
@@ -96,5 +105,18 @@ pub spec fn agree_on(a: State, b: State, trip_id: Str) -> Bool {
         identical(a.watch_rows().row(key), b.watch_rows().row(key))
           and identical(a.follow_ups.row(key), b.follow_ups.row(key))
       }
+    }
+}
+
+// Two states agree on all that this user may know: the trips that they're on, and who has invited
+// them to which. Any other trip may differ in every row, or exist in only one.
+pub spec fn look_alike(a: State, b: State, user_id: Str) -> Bool {
+  identical(a.people, b.people)
+    and (every id: Text {
+      if is_on_trip(a, id, user_id) or is_on_trip(b, id, user_id) { agree_on(a, b, id) }
+    })
+    and (every id: Text { is_invited(a, id, user_id) == is_invited(b, id, user_id) })
+    and every id: Text {
+      if is_invited(a, id, user_id) { a.trips.row(id)?.owner == b.trips.row(id)?.owner }
     }
 }

@@ -20,7 +20,7 @@ const max_invitations_a_day = 40
 pub data Invitation { key trip_id: Text, traveler: Text, traveler_email: Text }
 
 export query invitations(user: User, db: State) -> List<Invitation> {
-  access.inviters(db, user).map((trip_id, person) => {
+  access.inviters(db, user).map(((trip_id, person)) => {
     Invitation { trip_id, traveler: person.name, traveler_email: person.email }
   })
 }

@@ -1,4 +1,6 @@
 // The list of someone's trips, their own and their friends'.
+part lemmas/home
+
 import server/backend { Now, User }
 import ./access
 import ./board { Board }
@@ -30,7 +32,16 @@ export query list(user: User, db: State, now: Now) -> List<TripSummary> {
 
   claim succeeds and every summary in result { summary.agrees_with_board(db, user, now) }
 
-  summaries = access.trip_ids(db, user).map(id => summary_for(db, user, now, id))
+  summaries = list_summaries(db, user, now)
+  proof lists_visible_trips(db, user, now)
+  by_urgency(summaries, now)
+}
+
+fn list_summaries(db: State, user: User, now: Now) -> List<TripSummary> {
+  access.trip_ids(db, user).map(id => summary_for(db, user, now, id))
+}
+
+fn by_urgency(summaries: [TripSummary], now: Moment) -> List<TripSummary> {
   summaries.sorted_by(
     trip => (trip.missed == 0, trip.next_deadline is none, trip.next_deadline else now)
   )

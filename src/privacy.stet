@@ -2,15 +2,20 @@
 import calls { CallError, Edit, Seen }
 import email { Email }
 import server/backend { Now, Tx, User }
+import ./access
+import ./account
 import ./board
 import ./check_ins { Plan }
 import ./facts
 import ./follow_ups { Report }
 import ./friends
+import ./home
 import ./rows { Note, Tick }
 import ./state { State }
 import ./trips { TripDetails }
 import ./watches { Offer }
+
+// ## Calls on a trip that isn't theirs
 
 // Every export that's given a trip's id, with its other arguments. Add a case for each new one.
 pub type TripCall =
@@ -55,11 +60,6 @@ fn make(call: TripCall, user: User, edit db: State, edit tx: Tx, trip_id: Text) 
   }
 }
 
-spec fn is_invited(db: State, trip_id: Str, user_id: Str) -> Bool {
-  db.people.row(user_id) is some(person)
-    and db.invitation_rows().row((trip_id, person.email)) is not none
-}
-
 // Whatever is saved, and whether or not the trip exists, they get the same fixed words.
 pub fn outsider_is_refused(
   call: TripCall,
@@ -69,7 +69,7 @@ pub fn outsider_is_refused(
   trip_id: Text,
 ) -> ProofOnly<Bool> fails nothing {
   proved require not facts.may_see(db, trip_id, user.id)
-  proved require if call is :accept | :decline { not is_invited(db, trip_id, user.id) }
+  proved require if call is :accept | :decline { not facts.is_invited(db, trip_id, user.id) }
   claim result
 
   make(call, user, edit db, edit tx, trip_id) catch refusal {
@@ -83,4 +83,47 @@ pub fn outsider_is_refused(
   }
 
   proof_only(false)
+}
+
+// ## Queries
+// These are all the queries that read the saved data. Add a lemma for each new one.
+
+pub proof fn board_tells_nothing(a: State, b: State, user: User, now: Now, trip_id: Text) {
+  require facts.look_alike(a, b, user.id)
+  claim if board.show(user, a, now, trip_id) returns first
+      and board.show(user, b, now, trip_id) returns second {
+    identical(first, second)
+  }
+
+  claim if board.show(user, a, now, trip_id) fails first {
+    board.show(user, b, now, trip_id) fails second and identical(first, second)
+  }
+
+  if access.viewer(a, user, trip_id) returns viewer { board.same_board(a, b, viewer, now) }
+}
+
+pub proof fn trip_list_tells_nothing(a: State, b: State, user: User, now: Now) {
+  require facts.look_alike(a, b, user.id)
+  claim if home.list(user, a, now) returns first and home.list(user, b, now) returns second {
+    identical(first, second)
+  }
+
+  home.same_summaries(a, b, user, now)
+}
+
+pub proof fn invitations_tell_nothing(a: State, b: State, user: User) {
+  require facts.look_alike(a, b, user.id)
+  claim if friends.invitations(user, a) returns first
+      and friends.invitations(user, b) returns second {
+    identical(first, second)
+  }
+
+  access.same_inviters(a, b, user)
+}
+
+pub proof fn own_name_tells_nothing(a: State, b: State, user: User) {
+  require facts.look_alike(a, b, user.id)
+  claim if account.my_name(user, a) returns first and account.my_name(user, b) returns second {
+    first == second
+  }
 }

@@ -4,6 +4,12 @@ part of access
 
 // ## Each list has just the trip's rows
 
+pub proof fn lists_trips(db: State, user: User) {
+  claim if trip_ids(db, user) returns found {
+    every id: Text { found.has(id) == facts.is_on_trip(db, id, user.id) }
+  }
+}
+
 pub proof fn lists_friends(db: State, viewer: Viewer) {
   claim if viewer.friend_ids(db) returns found {
     every id: Text {
@@ -127,4 +133,37 @@ pub proof fn same_follow_ups(a: State, b: State, viewer: Viewer, id: Text) {
   }
 
   same_walk(a.follow_ups, b.follow_ups, (viewer.trip_id, id))
+}
+
+// ## A user's own lists are the same in any two states that look alike to them
+
+proof fn same_keys(a: PersonTable, b: PersonTable, person: Text) {
+  require every id: Text {
+    (a.row((id, person)) is none) == (b.row((id, person)) is none)
+  }
+
+  claim identical(keys_naming(a, person), keys_naming(b, person))
+
+  same_members_sorted(keys_naming(a, person), keys_naming(b, person), (x, y) => x < y)
+}
+
+pub proof fn same_trip_ids(a: State, b: State, user: User) {
+  require facts.look_alike(a, b, user.id)
+  claim if trip_ids(a, user) returns first and trip_ids(b, user) returns second {
+    identical(first, second)
+  }
+
+  same_members_sorted(own_trip_ids(a, user), own_trip_ids(b, user), (x, y) => x < y)
+  same_keys(a.friend_rows(), b.friend_rows(), user.id)
+}
+
+pub proof fn same_inviters(a: State, b: State, user: User) {
+  require facts.look_alike(a, b, user.id)
+  claim if inviters(a, user) returns first and inviters(b, user) returns second {
+    identical(first, second)
+  }
+
+  if a.people.row(user.id) is some(person) {
+    same_keys(a.invitation_rows(), b.invitation_rows(), person.email)
+  }
 }
