@@ -178,6 +178,10 @@ export mutation undo_tick(
   id: Text,
   seen: Seen<Tick>,
 ) {
+  claim if succeeds and facts.check_in(old db, trip_id, id) is some(was) {
+    facts.check_in(db, trip_id, id) == CheckIn { ..was, tick: none }
+  }
+
   var check_in = access.traveler(db, user, trip_id).check_in(db, id)
   seen.check_unchanged(check_in.tick else return)
   if check_in.deadline <= tx.now {

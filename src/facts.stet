@@ -33,6 +33,12 @@ pub spec fn is_invited(db: State, trip_id: Str, user_id: Str) -> Bool {
     and db.invitation_rows().row((trip_id, person.email)) is not none
 }
 
+pub spec fn alone_has_address(db: State, user_id: Str, address: Str) -> Bool {
+  every id: Text {
+    (db.people.row(id) is some(person) and person.email == address) == (id == user_id)
+  }
+}
+
 pub spec fn check_in(db: State, trip_id: Str, id: Str) -> CheckIn? {
   inside(db.check_ins.row((trip_id, id)))
 }

@@ -6,6 +6,7 @@ import time
 import unicode
 import server/backend { Tx, User }
 import ./access { Viewer }
+import ./facts
 import ./rows { DailyCount }
 import ./state { State }
 import ./trip_mail
@@ -68,6 +69,17 @@ fn reason_not_to_invite(db: State, traveler: Viewer, invitee: Str) -> Text? {
 
 // If they've accepted since the traveler's screen was drawn, she still means them to be out.
 export mutation remove(user: User, edit db: State, trip_id: Text, address: Text) {
+  claim succeeds == facts.is_traveler(old db, trip_id, user.id)
+  claim if succeeds {
+    db.invitation_rows().row((trip_id, unicode.lower(address))) is none
+  }
+
+  claim every id: Text {
+    if succeeds and facts.alone_has_address(old db, id, unicode.lower(address)) {
+      not facts.is_friend(db, trip_id, id)
+    }
+  }
+
   traveler = access.traveler(db, user, trip_id)
   unwanted = unicode.lower(address)
   friend_id = traveler.friend_ids(db).first_where(id => db.person(id).email == unwanted)
@@ -76,6 +88,11 @@ export mutation remove(user: User, edit db: State, trip_id: Text, address: Text)
 }
 
 export mutation accept(user: User, edit db: State, edit tx: Tx, trip_id: Text) {
+  claim succeeds
+    == (facts.is_invited(old db, trip_id, user.id)
+      and not facts.is_traveler(old db, trip_id, user.id))
+  claim if succeeds { facts.is_on_trip(db, trip_id, user.id) }
+
   db.remove_invitation(access.own_invitation(db, user, trip_id))
   db.add_friend(trip_id, user.id, tx.now)
 }
@@ -85,6 +102,9 @@ export mutation decline(user: User, edit db: State, trip_id: Text) {
 }
 
 export mutation leave(user: User, edit db: State, edit tx: Tx, trip_id: Text) {
+  claim succeeds == facts.is_friend(old db, trip_id, user.id)
+  claim if succeeds { not facts.is_on_trip(db, trip_id, user.id) }
+
   friend = access.friend(db, user, trip_id)
   watched_before = watches.watched_count(db, friend, tx.now)
   db.drop_friend(trip_id, user.id)

@@ -127,3 +127,14 @@ pub proof fn own_name_tells_nothing(a: State, b: State, user: User) {
     first == second
   }
 }
+
+// ## Between friends
+
+pub proof fn friend_gets_no_addresses(db: State, user: User, now: Now, trip_id: Text) {
+  require facts.is_friend(db, trip_id, user.id)
+  claim if board.show(user, db, now, trip_id) returns shown {
+    shown.invited.is_empty()
+      and (every friend in shown.friends { friend.email is none })
+      and every watch in shown.watches { watch.friend.email is none }
+  }
+}
