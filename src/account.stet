@@ -1,4 +1,5 @@
 // Joining, signing in, and a user's own account.
+import calls
 import unicode
 import server/backend { Password, Session, User }
 import ./account_mail
@@ -21,9 +22,19 @@ export mutation join(
   safe to repeat
 
   account_mail.check_can_send()
+  if has_false_capital(email) {
+    fail calls.invalid("Type your address in lower case.", field: "email")
+  }
+
   backend.sign_up_with_code(edit session, email, password, code, database, (draft, user) => {
     draft.state.people.insert(user.id, rows.Person { name, email: unicode.lower(user.name) })
   })
+}
+
+// Invitations go by an address's lower case. That turns the Kelvin sign into a plain k, so a code
+// that was mailed to a look-alike of kim@example.com would earn Kim's invitations.
+fn has_false_capital(address: Str) -> Bool {
+  unicode.upper(unicode.lower(address)) != unicode.upper(address)
 }
 
 export mutation sign_in(edit session: Session, email: Text, password: Password) by anyone {

@@ -70,3 +70,15 @@ test "nobody joins without the code that was mailed to their address" with scena
     expect anonymous().send(Server.account.sign_in("bo@example.com", "a-password")) fails _
   })
 }
+
+test "nobody joins with a look-alike whose lower case is another's address" with scenarios {
+  play(() => {
+    for name in ["\u{212A}im", "\u{212B}sa", "\u{2126}mega"] {
+      expect post_join(name, none).contains("Type your address in lower case.")
+    }
+
+    for name in ["KIM", "Åsa", "Ωmega", "Strauß", "Οδυσσέας"] {
+      expect post_join(name, none).status() == 200
+    }
+  })
+}
