@@ -34,6 +34,8 @@ fn set_up_circle(name: Str) -> Customer {
   trip = SharedTrip { id: start_trip(traveler, "{name}'s trip"), ann: traveler, bo: friend }
   invite_by_name(traveler, trip.id, "pal-{name}")
   friend.send(Server.friends.accept(trip.id))
+  invite_by_name(traveler, trip.id, "typo-{name}")
+  traveler.send(Server.friends.remove(trip.id, "typo-{name}@example.com"))
   invite_by_name(friend, start_trip(friend, "pal-{name}'s trip"), name)
 
   soon = Plan { ..plan("{name}'s taxi", 1, "09:00"), time: time.time_of_day(Clock.now() + 2s) }
@@ -51,6 +53,15 @@ fn set_up_circle(name: Str) -> Customer {
   Customer { people: [traveler, friend], refused: [(signed_out, "/_calls/account/my_name")] }
 }
 
+// A former friend, someone who is invited, a stranger, a friend on her other trip, and a visitor.
+fn outsiders_to(trip: SharedTrip) -> List<TestClient> {
+  (removed, invited, stranger) = (befriend(trip.ann, trip.id, "Cy"), joined("Di"), joined("Mal"))
+  on_another_trip = befriend(trip.ann, start_trip(trip.ann, "Alps"), "Ed")
+  trip.ann.send(Server.friends.remove(trip.id, "cy@example.com"))
+  invite_by_name(trip.ann, trip.id, "Di")
+  [removed, invited, stranger, on_another_trip, anonymous()]
+}
+
 // Accepting is left out, since it's meant to let Di in. friends.tests has the others try it.
 test "nobody outside the circle can tell what's on the itinerary" {
   set_time_limit(5m)
@@ -58,18 +69,34 @@ test "nobody outside the circle can tell what's on the itinerary" {
     play,
     worlds => {
       trip = shared_trip()
-      (removed, invited, stranger) =
-        (befriend(trip.ann, trip.id, "Cy"), joined("Di"), joined("Mal"))
-      on_another_trip = befriend(trip.ann, start_trip(trip.ann, "Alps"), "Ed")
-      trip.ann.send(Server.friends.remove(trip.id, "cy@example.com"))
-      invite_by_name(trip.ann, trip.id, "Di")
       _ = worlds.secretly_either(
         owner: trip.ann,
-        outsiders: [removed, invited, stranger, on_another_trip, anonymous()],
+        outsiders: outsiders_to(trip),
         () => trip.ann.post_call(Server.check_ins.add(trip.id, plan("Bus", 2, "10:00"))),
         () => trip.ann.post_call(
           Server.check_ins.add(trip.id, plan("Hike", 3, "18:00", "Asia/Tokyo"))
         ),
+      )
+    },
+    except: ["POST /_calls/friends/accept"],
+  )
+}
+
+test "nobody outside the circle can tell who is in it, or when they watch" {
+  set_time_limit(5m)
+  two_worlds.run(
+    play,
+    worlds => {
+      trip = shared_trip()
+      _ = trip.add(plan("Bus", 2, "10:00"))
+      _ = worlds.secretly_either(
+        owner: trip.ann,
+        outsiders: outsiders_to(trip),
+        () => trip.bo.post_call(Server.friends.leave(trip.id)),
+        () => {
+          invite_by_name(trip.ann, trip.id, "Flo")
+          trip.bo.post_call(Server.watches.offer(trip.id, [hours(2, "09:00", "11:00")]))
+        },
       )
     },
     except: ["POST /_calls/friends/accept"],
