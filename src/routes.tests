@@ -1,0 +1,153 @@
+// Runs generated steps on the exports and on a plain model, which goes by whole hours. A proof that
+// a call is accepted leaves out a panic, and a refusal by a rule that's only checked. This doesn't.
+import calls { Edit }
+import time
+import server/saved_state { Tx }
+import ../share/coverage { Span }
+import ./check_ins { Plan }
+import ./follow_ups { Report }
+import ./rows { Outcome, Person }
+import ./state { State, sample_state }
+import ./status { Status }
+
+type Friend = bo | cy
+type Hours = Int where 0 <= it <= 3
+
+// Hours are counted from now, except that an offer is counted from an hour ago.
+type Step =
+  | wait
+  | move(Hours)
+  | tick
+  | offer(Friend, Hours, Hours)
+  | follow_up(Friend, Outcome)
+  | leave(Friend)
+
+// Ann's trip has one check-in.
+data Model {
+  now: Int = 0,
+  deadline: Int = 1,
+  moved_from: Int? = none,
+  ticked_at: Int? = none,
+  friends: List<Friend> = [:bo, :cy],
+  watched: List<(Friend, Int)> = [],
+  latest_news: (Outcome, Int)? = none,
+}
+
+// Returns whether the step is accepted.
+fn Model.apply(edit self, step: Step) -> Bool {
+  match step {
+    :wait => {}
+    :move(ahead) => {
+      if @ticked_at is not none { return false }
+      if @now + ahead == @deadline { return true }
+      if ahead == 0 { return false }
+      (@moved_from, @deadline) = (@deadline, @now + ahead)
+    }
+    :tick => {
+      if @ticked_at is not none { return false }
+      @ticked_at = @now
+    }
+    :offer(friend, from, length) => {
+      (start, end) = (max(@now - 1 + from, @now), @now - 1 + from + length)
+      if not @friends.has(friend) or end <= start { return false }
+      for number in start..end { @watched.push((friend, number)) }
+    }
+    :follow_up(friend, outcome) => {
+      if not @watched.has((friend, @now)) or (@ticked_at else @now) < @deadline { return false }
+      @latest_news = (outcome, @now)
+    }
+    :leave(friend) => {
+      if not @friends.has(friend) { return false }
+      @friends.retain(other => other != friend)
+      @watched.retain(((other, _)) => other != friend)
+    }
+  }
+
+  true
+}
+
+fn Model.status(self) -> Status {
+  if @ticked_at is not none { return :ticked }
+  if @now < @deadline { return :upcoming }
+  if @latest_news is some((:heard_safe, at)) and at >= @deadline { :found_safe } else { :missed }
+}
+
+fn Model.gap(self) -> Duration? {
+  @watched.map(((_, number)) => 1h * (number - @deadline)).filter(wait => wait >= 0s).min()
+}
+
+fn hour(number: Int) -> Moment { Moment.epoch() + 1h * (100 + number) }
+
+fn plan_at(number: Int) -> Plan {
+  due = hour(number)
+  Plan { title: "Bus", note: "", date: time.date(due), time: time.time_of_day(due), zone: "UTC" }
+}
+
+data Real { db: State, trip_id: Text, bus: Text, call_count: Int = 0 }
+
+// The sample has the same friends watching another trip, which mustn't count.
+fn start_real() -> Real {
+  var db = sample_state(), tx = saved_state.fake_tx("ann", hour(0))
+  ann = backend.fake_user("ann")
+  trip_id = trips.start(ann, edit db, edit tx, trips.TripDetails { title: "Andes", if_missed: "" })
+  for friend in Friend.all { db.add_friend(trip_id, friend.name, hour(0)) }
+  bus = check_ins.add(ann, edit db, edit tx, trip_id, plan_at(1))
+  Real { db, trip_id, bus }
+}
+
+fn Real.call(edit self, edit tx: Tx, step: Step, model: Model) {
+  user = backend.fake_user(tx.user_id)
+  match step {
+    :wait => {}
+    :move(ahead) => {
+      change = Edit.of(plan_at(model.deadline), plan_at(model.now + ahead))
+      _ = check_ins.update(user, edit @db, edit tx, @trip_id, @bus, change)
+    }
+    :tick => check_ins.tick(user, edit @db, edit tx, @trip_id, @bus, "")
+    :offer(_, from, length) => {
+      start = hour(model.now - 1 + from)
+      watches.offer(user, edit @db, edit tx, @trip_id, [Span { start, end: start + 1h * length }])
+    }
+    :follow_up(_, outcome) =>
+      follow_ups.record(user, edit @db, edit tx, @trip_id, @bus, Report { outcome, note: "" })
+    :leave(_) => friends.leave(user, edit @db, edit tx, @trip_id)
+  }
+}
+
+fn Real.apply(edit self, step: Step, model: Model) -> Bool {
+  caller = match step {
+    :offer(friend, _, _) | :follow_up(friend, _) | :leave(friend) => friend.name
+    else => "ann"
+  }
+
+  before = copy @db
+  var tx = saved_state.fake_tx(caller, hour(model.now))
+
+  // Each fake transaction starts its ids afresh, so skip those that earlier calls may have used.
+  for _ in 0..@call_count { _ = tx.new_id() }
+  @call_count += 1
+  @call(edit tx, step, model) catch _ {
+    @db = before
+    return false
+  }
+
+  saved_state.run_rules(before, @db, edit tx)
+  expect tx.broken_rule is none
+  true
+}
+
+test "the exports accept what a plain model does, and the board agrees with it" (
+  steps: List<Step>,
+) {
+  var real = start_real(), model = Model {}
+  for step in steps {
+    is_accepted = real.apply(step, model)
+    expect is_accepted == model.apply(step)
+    if step is :wait { model.now += 1 }
+    shown = board.show(backend.fake_user("ann"), real.db, hour(model.now), real.trip_id)
+    entry = shown.entries[0]
+    expect (entry.status, entry.gap) == (model.status(), model.gap())
+    expect (entry.deadline, entry.moved_from) == (hour(model.deadline), model.moved_from.map(hour))
+    expect (shown.outlook.watched == 1) == (model.status() is :upcoming and model.gap() == 0s)
+  }
+}
