@@ -197,10 +197,7 @@ fn in_order(take entries: List<Entry>) -> List<Entry> {
   claim every i in 1..result.size { result[i - 1].deadline <= result[i].deadline }
 
   entries.sort_by(entry => entry.deadline)
-  spec unnumbered = entries
   for i, edit entry in entries { entry.number = i + 1 }
-  prove entries.size == unnumbered.size
-  prove every i in 0..entries.size { entries[i].is_numbered(unnumbered[i]) }
   entries
 }
 

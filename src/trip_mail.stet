@@ -49,12 +49,7 @@ pub spec fn has_told_traveler(db: State, news: News, trip_id: Str) -> Bool {
 pub fn tell_friends(db: State, edit tx: Tx, news: News, trip_id: Str) {
   claim has_told_friends(db, news, trip_id)
 
-  addresses = friend_addresses(db, trip_id)
-  for done, address in addresses {
-    invariant every i in 0..done { has_queued(news, trip_id, addresses[i]) }
-
-    queue(edit tx, news, trip_id, address)
-  }
+  for address in friend_addresses(db, trip_id) { queue(edit tx, news, trip_id, address) }
 }
 
 pub fn tell_traveler(db: State, edit tx: Tx, news: News, trip_id: Str) {

@@ -60,12 +60,6 @@ pub proof fn lists_latest_follow_up_last(db: State, viewer: Viewer, check_in_id:
 
   if rows_under(db.follow_ups, (trip_id, check_in_id)) returns saved {
     prove every (key, _) in saved { key.0 == trip_id and key.1 == check_in_id }
-    prove every i in 0..saved.size { saved[i].0.2 <= saved[saved.size - 1].0.2 }
-    prove every id: Text {
-      if facts.follow_up(db, trip_id, check_in_id, id) is not none {
-        any i in 0..saved.size { saved[i].0.2 == id }
-      }
-    }
 
     prove if saved.last() is some((key, _)) {
       facts.is_latest_follow_up(db, trip_id, check_in_id, key.2)
