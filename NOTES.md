@@ -4,6 +4,7 @@
 - **Is a deadline at the very end of a watch covered?** We say no. A watch from 20:00 to 22:00 covers a deadline at 20:00, and not one at 22:00, when the friend has just left. One at 21:59 is covered, so the board also says when that watch ends.
 - **May a friend who isn't on watch record a follow-up?** We say no, as the brief has it. A friend who happens to be awake can go on watch with one press, and then record it.
 - **May the traveler move a deadline that she has already missed?** We say yes, since buses run late. Her friends see what it was moved from, and its follow-ups stay.
+- **Is a miss still mailed if she ticks it off or moves it before the mail is queued,** as just after a restart? We say yes, so that what her friends hear doesn't depend on which came first.
 
 ## Rules that must always hold
 Anyone can be the *traveler* on their own trips and a *friend* on other people's. Nobody is in charge of the site.
@@ -20,14 +21,14 @@ Anyone can be the *traveler* on their own trips and a *friend* on other people's
 3. Only the traveler changes her trip or its check-ins, or ticks one off.
 4. The unnoticed gap runs from a check-in's deadline to the first moment that anyone is on watch.
 5. Moving a deadline never extends a friend's offered hours. Nobody but that friend can add to them.
-6. Nobody can offer to have been watching in the past.
+6. Nobody can offer to have been watching in the past, and a friend's past hours stay while they're a friend. An offer adds just the hours that were offered.
 7. A friend who leaves or is removed no longer counts as watching.
 8. Only a friend who is on watch records a follow-up, in their own name, and only on a check-in that was missed.
 9. A follow-up is never changed, and only goes when the whole trip does.
-10. A deadline is never set in the past. A tick has the time at which it was made, and is final once its deadline has passed.
+10. A deadline is never set in the past, and one that's moved shows what it was last moved from. A tick has the time at which it was made, and is final once its deadline has passed.
 11. A check-in can't be removed while its deadline is in the past.
 12. Deleting a trip leaves none of its rows behind.
-13. Every open check-in has an alarm at its deadline, until that has passed.
+13. Every open check-in has an alarm at its deadline, until that has passed. An alarm that's due only goes once its mail is queued, or with the whole trip.
 
 ## Other rules that a user would notice
 - A check-in is missed from the moment of its deadline, by the server's clock. There's no grace period.
@@ -42,6 +43,7 @@ Anyone can be the *traveler* on their own trips and a *friend* on other people's
 - She's mailed if a friend's leaving, or taking back a watch, leaves a check-in unwatched.
 - Mail has only her name and a link. It never counts as someone being on watch.
 - Only the traveler sees her friends' email addresses.
+- An invitation goes to an address whatever its case. Nobody can join with a look-alike capital, such as the Kelvin sign for K, and they're asked to use lower case.
 - She can delete a trip at any time, even while a check-in is missed.
 - A traveler can have 50 trips and send 40 invitations in a UTC day. A trip can have 20 friends and 200 check-ins, and a check-in 200 follow-ups.
 - A friend can have 200 watches on a trip, or 400 by going on watch at once. A watch lasts up to 25 hours, and nothing is planned over two years ahead.

@@ -8,24 +8,53 @@ A trip check-in board. A solo traveler lists the moments when she expects to che
 
 To try it, create two accounts in two browsers, with the codes that are printed, and have one invite the other. A built server starts with no settings, but nobody can join until it can send mail, or has `SMTP=log` to print it.
 
-NOTES.md has the rules and the open questions. In the code, start with share/coverage.stet for the gap, src/rules.stet for what every change has to obey, and src/access.stet for who sees what. The page starts at site/src/app.stet.
+NOTES.md has the rules and the open questions. In the code, start with share/coverage.stet for the gap, src/rules.stet for what every change has to obey, and src/access.stet for who sees what. The claims are written in the words of src/facts.stet. The page starts at site/src/app.stet.
 
 ## What's proved
-- **The gap** ends at the first moment, from the deadline on, that's in any of the watches it's given. It's zero exactly when someone is on watch at the deadline. Finding a trip's watches is only tested.
-- **Only the traveler and her friends can open a trip,** and no query can look inside its rows any other way. A friend is someone whom she invited and who accepted.
-- **Moving a deadline never extends anyone's hours.** Only a friend adds to their own hours, and never in the past. Their watches go when they do.
-- **Only the traveler changes her trip and its check-ins.** She can't backdate a deadline or a tick.
-- **Only a friend on watch records a follow-up,** on a check-in that was missed, and it's never changed.
-- **A check-in that's past its deadline and isn't ticked counts as missed,** unless a friend has heard since then that she's safe.
-- **Deleting a trip removes its rows from every table.** Backups and the log on disk may still hold them.
+The proofs stop at what the server's functions return and save. They trust Stet's store, and that signing in found the right person, and they say nothing of a call that panics.
 
-The rules about changes are proved for every mutation and job, trusting Stet's store, and are checked again as each change is saved.
+**The board** (src/board.stet, src/home.stet)
+- It lists each of the trip's check-ins once, with its saved deadline, its tick and what it was moved from.
+- A gap ends at the first moment, from the deadline on, at which one of this trip's current friends is on watch for it. All of their watches count, and no others do.
+- In "N of M watched", M is the check-ins that are still ahead and not ticked, and N is those of them with someone on watch at the deadline. The longest gap is the longest of those M.
+- A check-in that's past its deadline and isn't ticked is found safe exactly when its latest follow-up says that all is well, and was made since that deadline. Otherwise it's missed. "Latest" trusts the store to give out ids in order.
+- The list of trips has just those that you're on, each with its board's totals.
+
+**Privacy** (src/privacy.stet, src/main.stet)
+- Only the traveler and her friends can open a trip. A stranger, an invitee or a former friend gets the same refusal from every call on it as for a trip that doesn't exist, except that an invitee may answer.
+- No query's reply depends on a trip that the caller isn't on, except that an invitee gets its id and who its traveler is.
+- A friend's board has no other friend's address, and no invitations.
+- A friend who leaves is out. So is one who is removed, given that no two accounts have one address.
+- The first two of these cover the exports that src/privacy.stet lists, which is every one that's about a trip today. For any that's added, the compiler checks that it reaches what's inside a trip's rows, and its friends, invitations, watches and alarms, only through the functions that src/main.stet lists. It could still read the accounts, whose each trip is, how many invitations someone has sent in a day, and the ids of check-ins and follow-ups.
+
+**Every change** (src/rules.stet). These are proved for every mutation and job, and checked again as each change is saved.
+- A friend is someone whom the traveler invited and who accepted.
+- Only she changes her trip and its check-ins. She can't backdate a deadline or a tick, and a moved deadline records the one before it.
+- Moving a deadline never extends anyone's hours. Only a friend adds to their own hours, and never in the past. Their past hours stay for as long as they're a friend, and their watches go when they do.
+- Only a friend on watch records a follow-up, on a check-in that was missed, and it's never changed.
+- An open check-in has an alarm at its deadline, until that has passed.
+- Deleting a trip removes its rows from every table. Backups and the log on disk may still hold them.
+
+**Alarms** (src/alarms.stet)
+- An alarm that's due only goes once a letter is queued for the traveler and for each friend, or with the whole trip. Setting or removing one that isn't due queues none.
+
+**Valid calls** (src/check_ins.stet, src/watches.stet, src/follow_ups.stet, src/friends.stet)
+- A valid new check-in, move, tick or follow-up is accepted, and saved as it was sent. Which moment a typed time means, and telling that a form is out of date, are only tested.
+- A valid offer is accepted if there's room for all of its days. It adds exactly the hours that were offered, from now on.
+- A friend who has room can always go on watch at once, which commits them to an hour at most. They can always leave, or take back a watch that isn't over, and an invitee can always accept.
+
+## What's checked as each change is saved, but not proved
+- A name and an address are set once, by their owner.
+- When an alarm that's due goes, the trip's queue holds at least as many letters as the trip has people.
 
 ## What's only tested
-- That what's allowed actually works, and that each refusal says why.
-- Everything on the page, including the timeline and the totals, and all conversion between time zones.
-- That no reply gives an outsider anything from an itinerary, or gives a friend another's address. The lists of friends and invitations, and the bare deadlines that alarms wait for, are in tables that any query could read.
-- Signing in, mail, the limits, lost replies, restarts, and people acting at the same time.
+- Everything on the page, including the timeline, and all conversion between time zones.
+- The rest of a board: its titles and notes, its lists of friends, watches and follow-ups, and the order of each list.
+- That a valid call doesn't panic or trip one of the two checks above. src/routes.tests compares generated calls with a plain model.
+- That the other calls work, such as inviting, undoing a tick and editing a trip, and that each refusal says why.
+- That the reply to a change on one trip tells nothing of another. How long a reply takes isn't checked at all.
+- That an alarm rings on time, that queued mail is sent and skips former friends, and all other mail.
+- Signing in, the other limits, lost replies, restarts, and people acting at the same time.
 
 ## Stet's parts
 The page uses the starter's look, icons, avatar, dialog, toasts, menus, tooltips and combobox. It leaves out:
