@@ -48,6 +48,19 @@ test "a missed check-in can be reworded or moved, but not removed" {
   })
 }
 
+test "a missed check-in stays on the record, however often it's moved" {
+  play(() => {
+    trip = shared_trip()
+    bus = trip.add(plan("Bus", 1, "10:00"))
+    wait_until(1, "10:05")
+    for due in ["12:00", "13:00"] {
+      trip.move(bus, 1, due)
+      expect remove_as_shown(trip, bus) fails e and e.message.contains("stays on the record")
+      expect trip.entry(bus).was_missed
+    }
+  })
+}
+
 test "a screen that's behind can't overwrite or remove a check-in that has moved" {
   play(() => {
     (trip, shown) = (shared_trip(), plan("Bus", 1, "10:00"))

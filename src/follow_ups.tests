@@ -160,3 +160,20 @@ test "a friend whose watch ends as they type has to agree to more, and loses not
     expect trip.entry(bus).follow_ups.map(it => it.note) == ["Rang the hostel."]
   })
 }
+
+test "a friend who has called for help can record that, though she moves the deadline as they type"
+    with test_tabs {
+  play(() => {
+    trip = shared_trip()
+    bus = trip.add(plan("Bus", 1, "09:30"))
+    trip.offer(trip.bo, hours(1, "09:15", "10:00"))
+    wait_until(1, "09:45")
+    tab = trip.open(trip.bo)
+    tab.click("Follow up: Bus")
+    tab.click("Called for help")
+    trip.move(bus, 1, "12:00")
+    tab.click("Record")
+    expect trip.entry(bus).follow_ups.map(it => it.outcome) == [:called_for_help]
+    expect tab.is_visible("Follow up: Bus") and tab.is_visible("Watch this: Bus")
+  })
+}

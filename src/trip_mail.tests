@@ -96,6 +96,19 @@ test "a deadline that was met or moved alarms nobody, until the new one passes" 
   })
 }
 
+test "friends who were told of a miss hear that she has checked in, even if she moved it first" {
+  play(() => {
+    trip = shared_trip()
+    bus = trip.add(plan("Bus", 1, "09:10"))
+    wait_until(1, "09:15")
+    since = checkpoint()
+    trip.move(bus, 1, "11:00")
+    trip.tick(bus)
+    wait(10s)
+    expect count_to("bo", since) == 1 and last_to("bo", since).contains("Ann has now checked in")
+  })
+}
+
 test "she's warned when a check-in loses its last watcher, and not before" {
   play(() => {
     trip = shared_trip()
