@@ -8,6 +8,8 @@ import ./alarms
 import ./facts
 import ./rows { CheckIn, Note, Title, furthest_ahead }
 import ./state { State }
+import ./status
+import ./trip_mail
 import ./zones
 
 const max_check_ins = 200
@@ -160,6 +162,13 @@ export mutation tick(
   claim if succeeds and facts.check_in(old db, trip_id, id) is some(was) {
     facts.check_in(db, trip_id, id) == CheckIn { ..was, tick: Tick { at: old tx.now, message } }
       and db.check_ins.differs_only_at(old db.check_ins, (trip_id, id))
+  }
+
+  // Friends who were alarmed are never left to go on looking for her.
+  claim if succeeds
+      and facts.check_in(old db, trip_id, id) is some(was)
+      and status.was_missed(was, old tx.now) {
+    trip_mail.has_told_friends(db, :checked_in_late, trip_id)
   }
 
   var check_in = access.traveler(db, user, trip_id).check_in(db, id)

@@ -89,7 +89,6 @@ fn is_truthful_edit(was: CheckIn, edited: CheckIn, now: Moment) -> Bool {
   not is_final and has_fair_deadline and has_fair_tick
 }
 
-// Otherwise a missed deadline could be moved, and look as if it had never been missed.
 fn Change.shows_moves(self) -> Bool {
   @after.check_ins.all_changes(@before.check_ins, (_, old_row, new_row) => {
     check_in = contents(new_row) else return true
@@ -98,6 +97,17 @@ fn Change.shows_moves(self) -> Bool {
       check_in.moved_from == was.moved_from
     } else {
       check_in.moved_from == was.deadline
+    }
+  })
+}
+
+// Her friends have been alarmed, so no run of later changes may make it look as if they weren't.
+fn Change.keeps_misses(self) -> Bool {
+  @after.check_ins.all_changes(@before.check_ins, ((trip_id, _), old_row, new_row) => {
+    was_missed = contents(old_row) is some(was) and status.was_missed(was, @now)
+    match contents(new_row) {
+      some(check_in) => status.was_missed(check_in, @now) == was_missed
+      none => not was_missed or not @after.trips.has(trip_id)
     }
   })
 }

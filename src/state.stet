@@ -131,6 +131,9 @@ pub State is saved_state.Stored {
       tx.keeps_rule("a moved deadline shows what it was moved from", change.shows_moves())
     proved require kept_moves
 
+    kept_misses = tx.keeps_rule("a miss stays on the record", change.keeps_misses())
+    proved require kept_misses
+
     kept_watches =
       tx.keeps_rule("only a friend sets their own hours", change.only_edits_own_watches())
     proved require kept_watches
