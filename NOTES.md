@@ -3,7 +3,7 @@
 ## Open questions for the owner
 - **Is a deadline at the very end of a watch covered?** We say no. A watch from 20:00 to 22:00 covers a deadline at 20:00, and not one at 22:00, when the friend has just left. One at 21:59 is covered, so the board also says when that watch ends.
 - **May a friend who isn't on watch record a follow-up?** We say no, as the brief has it. A friend who happens to be awake can go on watch with one press, and then record it.
-- **May the traveler move a deadline that she has already missed?** We say yes, since buses run late. Her friends see what it was moved from, and its follow-ups stay.
+- **May the traveler move a deadline that she has already missed?** We say yes, since buses run late. It stays on the record as missed, and the friend on watch can still follow it up.
 - **Is a miss still mailed if she ticks it off or moves it before the mail is queued,** as just after a restart? We say yes, so that what her friends hear doesn't depend on which came first.
 
 ## Rules that must always hold
@@ -26,7 +26,7 @@ Anyone can be the *traveler* on their own trips and a *friend* on other people's
 8. Only a friend who is on watch records a follow-up, in their own name, and only on a check-in that was missed.
 9. A follow-up is never changed, and only goes when the whole trip does.
 10. A deadline is never set in the past, and one that's moved shows what it was last moved from. A tick has the time at which it was made, and is final once its deadline has passed.
-11. A check-in can't be removed while its deadline is in the past.
+11. A miss stays on the record, even if she moves the deadline. A check-in can't be removed once it has been missed, or while its deadline is in the past.
 12. Deleting a trip leaves none of its rows behind.
 13. Every open check-in has an alarm at its deadline, until that has passed. An alarm that's due only goes once its mail is queued, or with the whole trip.
 
@@ -35,11 +35,11 @@ Anyone can be the *traveler* on their own trips and a *friend* on other people's
 - If nobody is on watch at a deadline or ever after it, its gap has no end. Gaps are shown rounded up to the minute.
 - A missed check-in stops raising the alarm if its latest follow-up says that all is well, and was made since its current deadline.
 - Ticking off one check-in doesn't settle an earlier one. She can tick early, and undo that until the deadline.
-- A check-in that was ticked late can still be followed up. One that has follow-ups can't be removed.
+- A check-in that was ticked or moved late can still be followed up. One that was moved late shows the first deadline that she missed.
 - A deadline is typed in the time zone where she'll be. A time that the clocks skip is refused, and one that they repeat means the earlier.
 - A friend offers hours by their own clocks, for up to 31 days in a row. An offer that has begun counts from now, and one that's inside an earlier offer of theirs adds nothing.
 - Taking back a watch that has begun ends it now.
-- A missed deadline is mailed to the traveler and all her friends, whether or not they're on watch. They're mailed again if she then ticks it off, but not if she moves it.
+- A missed deadline is mailed to the traveler and all her friends, whether or not they're on watch. They're mailed again when she ticks it off, even if she moved it first. The move itself isn't mailed.
 - She's mailed if a friend's leaving, or taking back a watch, leaves a check-in unwatched.
 - Mail has only her name and a link. It never counts as someone being on watch.
 - Only the traveler sees her friends' email addresses.

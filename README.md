@@ -30,6 +30,7 @@ The proofs stop at what the server's functions return and save. They trust Stet'
 **Every change** (src/rules.stet). These are proved for every mutation and job, and checked again as each change is saved.
 - A friend is someone whom the traveler invited and who accepted.
 - Only she changes her trip and its check-ins. She can't backdate a deadline or a tick, and a moved deadline records the one before it.
+- A check-in that was missed still counts as missed after any change, and only goes with its trip.
 - Moving a deadline never extends anyone's hours. Only a friend adds to their own hours, and never in the past. Their past hours stay for as long as they're a friend, and their watches go when they do.
 - Only a friend on watch records a follow-up, on a check-in that was missed, and it's never changed.
 - An open check-in has an alarm at its deadline, until that has passed.
@@ -37,6 +38,7 @@ The proofs stop at what the server's functions return and save. They trust Stet'
 
 **Alarms** (src/alarms.stet)
 - An alarm that's due only goes once a letter is queued for the traveler and for each friend, or with the whole trip. Setting or removing one that isn't due queues none.
+- Ticking off a check-in that was missed queues a letter for each friend, even if she moved it first.
 
 **Valid calls** (src/check_ins.stet, src/watches.stet, src/follow_ups.stet, src/friends.stet)
 - A valid new check-in, move, tick or follow-up is accepted, and saved as it was sent. Which moment a typed time means, and telling that a form is out of date, are only tested.

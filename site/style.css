@@ -95,6 +95,7 @@ main, dialog { overflow-wrap: anywhere }
 .zone-field input { width: 100% }
 .check-ins { display: grid; gap: .75rem; margin: 0; padding: 0; list-style: none }
 .check-in { display: grid; grid-template-columns: auto 6rem minmax(0, 1fr) auto; gap: .5rem 1rem; align-items: start; padding: 1rem }
+.check-in > button + button { grid-column: -2 }
 .due { display: grid; color: var(--muted-foreground) }
 .due b { color: var(--foreground); font-size: 1.15rem; font-variant-numeric: tabular-nums }
 .about { display: grid; gap: .25rem }

@@ -40,9 +40,10 @@ pub fn set(edit db: State, edit tx: Tx, key: (Text, Text), deadline: Moment?) {
   db.save_alarm(key, deadline)
 }
 
-// For an open check-in that she has just ticked off.
-pub fn call_off(edit db: State, edit tx: Tx, key: (Text, Text)) {
-  is_late = not db.alarm_rows().has(key) or is_due(db, key, tx.now)
+// For an open check-in that she has just ticked off. Its alarm may have rung though it doesn't
+// count as missed, if the clock has been set back since.
+pub fn call_off(edit db: State, edit tx: Tx, key: (Text, Text), was_missed: Bool) {
+  is_late = was_missed or not db.alarm_rows().has(key)
   set(edit db, edit tx, key, none)
   if is_late { trip_mail.tell_friends(db, edit tx, :checked_in_late, key.0) }
 }

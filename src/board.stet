@@ -35,6 +35,7 @@ pub data Entry {
   plan: Plan,
   deadline: Moment,
   moved_from: Moment?,
+  first_miss: Moment?,  // none unless she moved it after missing it
   tick: Tick?,
   gap: time.Milliseconds?,  // none if nobody is on watch at the deadline or after it
   status: Status,
@@ -50,6 +51,7 @@ pub type Phase = ahead | on | over
 spec fn Entry.is_right(self, db: State, trip_id: Str, now: Moment) -> Bool {
   facts.check_in(db, trip_id, @id) is some(saved)
     and (@deadline, @moved_from, @tick) == (saved.deadline, saved.moved_from, saved.tick)
+    and (@first_miss, @was_missed) == (saved.first_miss, was_missed(saved, now))
     and facts.is_gap(db, trip_id, saved.deadline, @gap)
     and @status
       == if saved.tick is not none {
@@ -222,6 +224,7 @@ fn entry_for(
     plan: check_ins.plan_of(check_in),
     deadline: check_in.deadline,
     moved_from: check_in.moved_from,
+    first_miss: check_in.first_miss,
     tick: check_in.tick,
     gap: coverage.unnoticed_gap(check_in.deadline, spans),
     status: status_of(check_in, follow_ups, now),

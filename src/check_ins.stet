@@ -114,9 +114,11 @@ export mutation update(
 
   var edited = change.over(plan_of(saved)).to_check_in()
   edited.moved_from = saved.moved_from
+  edited.first_miss = saved.first_miss
   if edited.deadline != saved.deadline {
     check_deadline(edited.deadline, tx.now)
     edited.moved_from = saved.deadline
+    if saved.deadline <= tx.now { edited.first_miss = saved.first_miss else saved.deadline }
     alarms.set(edit db, edit tx, (trip_id, id), edited.deadline)
   }
 
@@ -140,6 +142,10 @@ export mutation remove(
 
   if db.follow_ups.count_under((trip_id, id)) > 0 {
     fail calls.invalid("A friend has followed it up, so it stays on the record.")
+  }
+
+  if saved.first_miss is not none {
+    fail calls.invalid("It was missed before you moved it, so it stays on the record.")
   }
 
   db.check_ins.remove((trip_id, id))
@@ -175,7 +181,7 @@ export mutation tick(
   if check_in.tick is not none { fail calls.invalid("You've already ticked that one off.") }
   check_in.tick = Tick { at: tx.now, message }
   save(edit db, trip_id, id, check_in)
-  alarms.call_off(edit db, edit tx, (trip_id, id))
+  alarms.call_off(edit db, edit tx, (trip_id, id), status.was_missed(check_in, tx.now))
 }
 
 // For a tick on the wrong check-in, which would otherwise leave nobody looking out for it.

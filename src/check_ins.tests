@@ -56,7 +56,7 @@ test "a missed check-in stays on the record, however often it's moved" {
     for due in ["12:00", "13:00"] {
       trip.move(bus, 1, due)
       expect remove_as_shown(trip, bus) fails e and e.message.contains("stays on the record")
-      expect trip.entry(bus).was_missed
+      expect trip.entry(bus).was_missed and trip.entry(bus).first_miss == utc(1, "10:00")
     }
   })
 }

@@ -175,5 +175,8 @@ test "a friend who has called for help can record that, though she moves the dea
     tab.click("Record")
     expect trip.entry(bus).follow_ups.map(it => it.outcome) == [:called_for_help]
     expect tab.is_visible("Follow up: Bus") and tab.is_visible("Watch this: Bus")
+    trip.tick(bus)
+    expect becomes_true(5s, () => tab.texts(css(".cover")) == ["Checked in 9:45 AM."])
+    expect tab.is_visible("Missed its deadline of 9:30 AM")
   })
 }

@@ -28,6 +28,7 @@ data Model {
   deadline: Int = 1,
   moved_from: Int? = none,
   ticked_at: Int? = none,
+  was_missed: Bool = false,
   friends: List<Friend> = [:bo, :cy],
   watched: List<(Friend, Int)> = [],
   latest_news: (Outcome, Int)? = none,
@@ -53,7 +54,7 @@ fn Model.apply(edit self, step: Step) -> Bool {
       for number in start..end { @watched.push((friend, number)) }
     }
     :follow_up(friend, outcome) => {
-      if not @watched.has((friend, @now)) or (@ticked_at else @now) < @deadline { return false }
+      if not @watched.has((friend, @now)) or not @was_missed { return false }
       @latest_news = (outcome, @now)
     }
     :leave(friend) => {
@@ -144,9 +145,11 @@ test "the exports accept what a plain model does, and the board agrees with it" 
     is_accepted = real.apply(step, model)
     expect is_accepted == model.apply(step)
     if step is :wait { model.now += 1 }
+    if model.status() is :missed { model.was_missed = true }
     shown = board.show(backend.fake_user("ann"), real.db, hour(model.now), real.trip_id)
     entry = shown.entries[0]
     expect (entry.status, entry.gap) == (model.status(), model.gap())
+    expect entry.was_missed == model.was_missed
     expect (entry.deadline, entry.moved_from) == (hour(model.deadline), model.moved_from.map(hour))
     expect (shown.outlook.watched == 1) == (model.status() is :upcoming and model.gap() == 0s)
   }

@@ -28,6 +28,7 @@ pub data CheckIn {
   zone: Text,  // where she'll be, such as America/Lima
   moved_from: Moment? = none,
   tick: Tick? = none,
+  first_miss: Moment? = none,  // the first deadline that had already passed when she moved it
 }
 
 // The traveler's word that she's safe.

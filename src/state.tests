@@ -167,6 +167,10 @@ test "a moved deadline shows what it was moved from" {
   expect breaks("moved from", "ann", db => db.check_ins.put(("t", id), check_in))
 }
 
+test "a miss stays on the record" {
+  expect breaks("a miss stays", "ann", db => db.check_ins.put(("t", "missed"), due(6h, was: -1h)))
+}
+
 test "an alarm follows its deadline" {
   (id, check_in) = each(("next", due(6h, was: 5h)), ("new", due(6h)))
   expect breaks("follows its deadline", "ann", db => db.check_ins.put(("t", id), check_in))

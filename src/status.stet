@@ -37,11 +37,12 @@ pub fn status_of(check_in: CheckIn, follow_ups: [FollowUp], now: Moment) -> Stat
   }
 }
 
-// This stays true after a late tick, since a friend may still have a search to call off.
+// This stays true after a late tick or a move, since a friend may still have a search to call off.
 pub fn was_missed(check_in: CheckIn, now: Moment) -> Bool {
   claim result
-    == (now >= check_in.deadline
-      and not (check_in.tick is some(tick) and tick.at < check_in.deadline))
+    == (check_in.first_miss is not none
+      or (now >= check_in.deadline
+        and not (check_in.tick is some(tick) and tick.at < check_in.deadline)))
 
-  check_in.deadline <= min(now, check_in.tick?.at else now)
+  check_in.first_miss is not none or check_in.deadline <= min(now, check_in.tick?.at else now)
 }

@@ -43,6 +43,11 @@ view Description(trip: Board, entry: Entry, clocks: Clocks) {
     if entry.moved_from is some(earlier) {
       <small class="muted">"Moved from {clocks.time_near(earlier, entry.deadline)}"</small>
     }
+    if entry.first_miss is some(missed) {
+      <small class="muted">
+        "Missed its deadline of {clocks.time_near(missed, entry.deadline)}"
+      </small>
+    }
     if not entry.plan.note.is_blank() { <p class="typed">{entry.plan.note}</p> }
     <StatusNote trip={trip} entry={entry} clocks={clocks}/>
     if not entry.follow_ups.is_empty() { <FollowUpLog entry={entry} clocks={clocks}/> }
@@ -71,7 +76,11 @@ view StatusNote(trip: Board, entry: Entry, clocks: Clocks) {
 
 view TickNote(entry: Entry, clocks: Clocks) {
   tick = entry.tick else return
-  lateness = if entry.was_missed { ", {length_text(tick.at - entry.deadline)} late" } else { "" }
+  lateness = if tick.at >= entry.deadline {
+    ", {length_text(tick.at - entry.deadline)} late"
+  } else {
+    ""
+  }
 
   <p class="cover success">
     <Icon name={icons.circle_check}/>
@@ -98,7 +107,7 @@ view TravelerButtons(trip: Board, entry: Entry, on.open: BoardForm) {
   <div class="row buttons">
     if entry.tick is none {
       <button
-        class.primary={entry.was_missed}
+        class.primary={entry.status is not :upcoming}
         aria-label="Check in: {@title}"
         on.click={on.open(:tick(entry.id))}
       >
@@ -108,7 +117,7 @@ view TravelerButtons(trip: Board, entry: Entry, on.open: BoardForm) {
       <menus.Menu aria-label="Options for {@title}" class="ghost icon">
         view label() { <Icon name={icons.ellipsis}/> }
         <menus.MenuItem on.click={on.open(:change(entry.id))}>"Move or edit"</menus.MenuItem>
-        if entry.status is :upcoming and entry.follow_ups.is_empty() {
+        if not entry.was_missed and entry.follow_ups.is_empty() {
           <menus.MenuItem on.click={remove()}>"Remove"</menus.MenuItem>
         }
       </menus.Menu>
@@ -139,7 +148,8 @@ view FriendButtons(trip: Board, entry: Entry, on.open: BoardForm) {
       <Icon name={icons.eye}/>
       "Watch this"
     </button>
-  } else if entry.was_missed and is_on_watch(trip) {
+  }
+  if entry.was_missed and is_on_watch(trip) {
     <button
       class.primary={entry.status is :missed}
       aria-label="Follow up: {entry.plan.title}"
