@@ -80,6 +80,23 @@ test "a follow-up outlasts its author's leaving, and keeps its check-in from bei
   })
 }
 
+test "a friend who keeps saying that all is well can't stop another from raising the alarm" {
+  set_time_limit(2m)
+  play(() => {
+    trip = shared_trip()
+    (cy, bus) = (befriend(trip.ann, trip.id, "Cy"), trip.add(plan("Bus", 1, "09:10")))
+    wait_until(1, "09:15")
+    for friend in [copy trip.bo, copy cy] { friend.send(Server.watches.start_now(trip.id)) }
+    for _ in 0..1000 {
+      trip.follow_up(trip.bo, bus, :heard_safe) catch _ { break }
+    }
+
+    expect trip.follow_up(trip.bo, bus, :heard_safe) fails e and e.message.contains("up to")
+    trip.follow_up(cy, bus, :called_for_help)
+    expect trip.entry(bus).status is :missed
+  })
+}
+
 test "a late tick and a follow-up at the same time are both kept" {
   play(() => {
     trip = shared_trip()

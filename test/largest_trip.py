@@ -1,6 +1,7 @@
 #!/usr/bin/env python3
 """Starts the built server with no data, and fills one trip to every limit."""
-import json, os, re, subprocess, time, urllib.error, urllib.request, uuid
+import itertools, json, os, re, subprocess, time, urllib.error, urllib.request, uuid
+from concurrent.futures import ThreadPoolExecutor
 from datetime import datetime, timedelta, timezone
 
 URL = os.environ["URL"].rstrip("/")
@@ -61,8 +62,8 @@ def fill_a_trip():
         ann.call("check_ins/add", trip_id=trip, plan=check_in(day))
     assert "up to 200 check-ins" in ann.refusal("check_ins/add", trip_id=trip, plan=check_in(200))
 
-    for hour in range(3, 23):
-        friend = Person(f"friend{hour}")
+    friends = [Person(f"friend{number}") for number in range(20)]
+    for hour, friend in enumerate(friends, start=3):
         ann.call("friends/invite", trip_id=trip, address=friend.address)
         friend.call("friends/accept", trip_id=trip)
         for first in range(0, 200, 25):
@@ -75,6 +76,35 @@ def fill_a_trip():
     print(f"The largest board took {time.monotonic() - started:.3f} s.")
     assert len(board["watches"]) == 4001
     assert board["outlook"] == dict(upcoming=200, watched=0, longest_gap=2 * 3600 * 1000)
+
+    replace_with_missed_check_ins(ann, trip)
+    board = ann.call("board/show", trip_id=trip)
+    with ThreadPoolExecutor(len(friends)) as pool:
+        recorded = sum(pool.map(lambda friend: follow_up_until_refused(friend, board), friends))
+    assert sum(len(entry["follow_ups"]) for entry in ann.call("board/show", trip_id=trip)["entries"]) == recorded > 0
+    assert friend.call("home/list")[0]["missed"] == 200
+    friend.call("friends/leave", trip_id=trip)
+
+
+def replace_with_missed_check_ins(ann, trip):
+    for entry in ann.call("board/show", trip_id=trip)["entries"]:
+        soon = datetime.now(timezone.utc) + timedelta(seconds=5)
+        plan = {**entry["plan"], "date": soon.date().isoformat(), "time": soon.strftime("%H:%M:%S")}
+        ann.call("check_ins/remove", trip_id=trip, id=entry["id"], seen=entry["plan"])
+        ann.call("check_ins/add", trip_id=trip, plan=plan)
+    time.sleep(5)
+
+
+def follow_up_until_refused(friend, board):
+    """Returns how many were accepted. Each of a note's characters takes six bytes in JSON."""
+    friend.call("watches/start_now", trip_id=board["trip_id"])
+    report = dict(outcome="no_answer", note="\x01" * 1000)
+    for count, entry in enumerate(itertools.cycle(board["entries"])):
+        try:
+            friend.call("follow_ups/record", trip_id=board["trip_id"], check_in_id=entry["id"], report=report)
+        except urllib.error.HTTPError as error:
+            assert re.search(r"up to \S+ follow-ups", json.load(error)["message"])
+            return count
 
 
 with open("server.log", "w") as log:
