@@ -47,6 +47,13 @@ pub spec fn follow_up(db: State, trip_id: Str, check_in_id: Str, id: Str) -> Fol
   inside(db.follow_ups.row((trip_id, check_in_id, id)))
 }
 
+pub spec fn follow_up_count(db: State, trip_id: Str, author_id: Str) -> Int {
+  db.follow_ups.all()
+    .under(trip_id)
+    .to_list()
+    .count(((_, row)) => inside(row)?.author_id == author_id)
+}
+
 // Ids sort in the order in which they were made.
 pub spec fn is_latest_follow_up(db: State, trip_id: Str, check_in_id: Str, id: Str) -> Bool {
   follow_up(db, trip_id, check_in_id, id) is not none and every other: Text {

@@ -27,7 +27,8 @@ export mutation record(
       and facts.is_on_watch(old db, trip_id, user.id, old tx.now)
       and facts.check_in(old db, trip_id, check_in_id) is some(check_in)
       and status.was_missed(check_in, old tx.now)
-      and (old db).follow_ups.count_under((trip_id, check_in_id)) < 200)
+      and facts.follow_up_count(old db, trip_id, user.id) < 400
+      and (old db).follow_ups.count_under(trip_id) < 10_000)
   claim if succeeds {
     any id: Text {
       facts.follow_up(old db, trip_id, check_in_id, id) is none
