@@ -45,5 +45,5 @@ Anyone can be the *traveler* on their own trips and a *friend* on other people's
 - Only the traveler sees her friends' email addresses.
 - An invitation goes to an address whatever its case. Nobody can join with a look-alike capital, such as the Kelvin sign for K, and they're asked to use lower case.
 - She can delete a trip at any time, even while a check-in is missed.
-- A traveler can have 50 trips and send 40 invitations in a UTC day. A trip can have 20 friends and 200 check-ins, and a check-in 200 follow-ups.
+- A traveler can have 50 trips and send 40 invitations in a UTC day. A trip can have 20 friends, 200 check-ins and 10,000 follow-ups, and each friend can record 400 of those.
 - A friend can have 200 watches on a trip, or 400 by going on watch at once. A watch lasts up to 25 hours, and nothing is planned over two years ahead.

@@ -129,7 +129,11 @@ fn rows_under<K: store.SavedKey + Ordered, V: Copy + Owned, By: store.Indexes<K,
   table.all().under(prefix).to_list()
 }
 
-fn Viewer.open<T: Copy + Owned>(self, stored: Private<T>) -> T {
+fn Viewer.open<T: Copy + Owned>(self, stored: Private<T>) -> T { @look_inside(stored) }
+
+fn Viewer.look_inside<T: Copy + Owned>(self, stored: Private<T>) -> read T {
+  from stored
+
   stored.read(@reader) else panic("the rules make a trip the owner of the rows under its id")
 }
 
@@ -175,4 +179,31 @@ pub fn Viewer.current_watch_id(self, db: State, now: Moment) -> Text? {
 
 pub fn Viewer.follow_ups(self, db: State, check_in_id: Str) -> List<FollowUp> {
   rows_under(db.follow_ups, (@trip_id, check_in_id)).map(((_, stored)) => @open(stored))
+}
+
+// This copies no notes, since other changes wait for it.
+pub fn Viewer.own_follow_up_count(self, db: State) -> Int {
+  claim result == facts.follow_up_count(db, @trip_id, @user_id)
+
+  var own = List<(Text, Text, Text)>()
+  for row in db.follow_ups.all().under(@trip_id) {
+    invariant own.all_distinct(key => key)
+    invariant every key: (Text, Text, Text) {
+      own.has(key)
+        == (key.0 == @trip_id
+          and facts.is_written_by(db, key, @user_id)
+          and not _rest.rows_left().has(key))
+    }
+
+    if row.read(stored => @look_inside(stored).author_id == @user_id) { own.push(row.key()) }
+  }
+
+  // The two lists have the same keys, and neither has any twice.
+  spec keys = db.follow_ups.all().under(@trip_id).keys()
+  spec written = keys.filter(key => facts.is_written_by(db, key, @user_id))
+  prove keys.strictly_sorted((first, second) => first < second)
+  prove keys.all_distinct(key => key)
+  proof pigeonhole(own, key => key, written)
+  proof pigeonhole(written, key => key, own)
+  own.size
 }

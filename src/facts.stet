@@ -47,11 +47,12 @@ pub spec fn follow_up(db: State, trip_id: Str, check_in_id: Str, id: Str) -> Fol
   inside(db.follow_ups.row((trip_id, check_in_id, id)))
 }
 
+pub spec fn is_written_by(db: State, key: (Text, Text, Text), author_id: Str) -> Bool {
+  inside(db.follow_ups.row(key))?.author_id == author_id
+}
+
 pub spec fn follow_up_count(db: State, trip_id: Str, author_id: Str) -> Int {
-  db.follow_ups.all()
-    .under(trip_id)
-    .to_list()
-    .count(((_, row)) => inside(row)?.author_id == author_id)
+  db.follow_ups.all().under(trip_id).keys().count(key => is_written_by(db, key, author_id))
 }
 
 // Ids sort in the order in which they were made.

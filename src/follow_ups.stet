@@ -8,8 +8,11 @@ import ./rows { FollowUp, Note }
 import ./state { State }
 import ./status
 
-// This is for each check-in.
-const max_follow_ups = 200
+// Each friend on a trip has their own limit, so that none can keep another from raising the alarm.
+const max_per_friend = 400
+
+// A former friend's follow-ups stay, and the board has to fit in one reply.
+const max_per_trip = 10_000
 
 pub type Outcome = rows.Outcome
 pub data Report { outcome: Outcome, note: Note }
@@ -45,8 +48,12 @@ export mutation record(
   watch_id = friend.current_watch_id(db, tx.now) else fail calls.forbidden(
     "Only a friend who's on watch can record a follow-up. Go on watch first."
   )
-  if db.follow_ups.count_under((trip_id, check_in_id)) >= max_follow_ups {
-    fail calls.invalid("A check-in can have up to {max_follow_ups} follow-ups.")
+  if friend.own_follow_up_count(db) >= max_per_friend {
+    fail calls.invalid("You can record up to {max_per_friend} follow-ups on one trip.")
+  }
+
+  if db.follow_ups.count_under(trip_id) >= max_per_trip {
+    fail calls.invalid("A trip can have up to {max_per_trip.with_commas()} follow-ups.")
   }
 
   Report { outcome, note } = report

@@ -1,10 +1,12 @@
 import tasks
 import test_tabs { css }
+import server/saved_state
 import server/scenarios { becomes_true, kill, start }
 import ./check_ins
 import ./friends { befriend }
 import ./main { play }
 import ./scenes { hours, plan, shared_trip, wait_until }
+import ./state { sample_state }
 import ./watches
 
 with scenarios
@@ -95,6 +97,27 @@ test "a friend who keeps saying that all is well can't stop another from raising
     trip.follow_up(cy, bus, :called_for_help)
     expect trip.entry(bus).status is :missed
   })
+}
+
+test "a trip's follow-ups are limited, however many friends have come and gone" {
+  var db = sample_state(), tx = saved_state.fake_tx("bo", state.now)
+  earlier = FollowUp {
+    author_id: "gone",
+    watch_id: "w",
+    at: state.now,
+    outcome: :no_answer,
+    note: "",
+  }
+
+  // The sample has one already.
+  for number in 0..9_998 {
+    db.follow_ups.insert(("t", "done", "{number}"), Private("t", earlier))
+  }
+
+  (bo, report) = (backend.fake_user("bo"), Report { outcome: :no_answer, note: "" })
+  record(bo, edit db, edit tx, "t", "missed", report)
+  expect record(bo, edit db, edit tx, "t", "missed", report) fails e
+    and "{e}".contains("up to 10,000")
 }
 
 test "a late tick and a follow-up at the same time are both kept" {

@@ -81,7 +81,7 @@ def fill_a_trip():
     board = ann.call("board/show", trip_id=trip)
     with ThreadPoolExecutor(len(friends)) as pool:
         recorded = sum(pool.map(lambda friend: follow_up_until_refused(friend, board), friends))
-    assert sum(len(entry["follow_ups"]) for entry in ann.call("board/show", trip_id=trip)["entries"]) == recorded > 0
+    assert sum(len(entry["follow_ups"]) for entry in ann.call("board/show", trip_id=trip)["entries"]) == recorded == 8000
     assert friend.call("home/list")[0]["missed"] == 200
     friend.call("friends/leave", trip_id=trip)
 
