@@ -1,5 +1,5 @@
 import server/scenarios {
-  Checkpoint, anonymous, as_user, checkpoint, kill, last_as_reply, start, wait,
+  Checkpoint, anonymous, as_user, checkpoint, kill, last_as_reply, set_peer, start, wait,
 }
 import ./account { joined, mailed_code }
 import ./friends { befriend, invite_by_name }
@@ -16,6 +16,10 @@ fn count_to(name: Str, since: Checkpoint) -> Int {
 
 fn last_to(name: Str, since: Checkpoint) -> Text {
   last_as_reply(since.outgoing_calls("MAIL {name}@example.com")).body
+}
+
+fn subjects_to(name: Str, since: Checkpoint) -> List<Text> {
+  since.outgoing_calls("MAIL {name}@example.com").map(sent => sent.header("subject"))
 }
 
 test "an invitation is mailed, without the trip's title" {
@@ -149,5 +153,20 @@ test "mail waits for the relay, and then skips a friend who was removed meanwhil
     start(["SMTP={scenarios.mail_relay_address("smtp")}"])
     wait(15m)
     expect count_to("bo", since) == 1 and count_to("cy", since) == 0
+  })
+}
+
+test "friends aren't told that she has now checked in once she has missed the next one" {
+  play(() => {
+    trip = shared_trip()
+    (bus, _) = (trip.add(plan("Bus", 1, "09:10")), trip.add(plan("Hike", 1, "09:20")))
+    wait_until(1, "09:15")
+    set_peer("smtp", :down)
+    trip.tick(bus)
+    wait_until(1, "09:21")
+    since = checkpoint()
+    set_peer("smtp", :ok)
+    wait(15m)
+    expect subjects_to("bo", since) == ["Ann has missed a check-in"]
   })
 }
