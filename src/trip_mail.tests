@@ -1,7 +1,9 @@
+import time
 import server/scenarios {
   Checkpoint, anonymous, as_user, checkpoint, kill, last_as_reply, set_peer, start, wait,
 }
 import ./account { joined, mailed_code }
+import ./check_ins { Plan }
 import ./friends { befriend, invite_by_name }
 import ./main { play }
 import ./scenes { hours, plan, shared_trip, wait_until }
@@ -9,6 +11,8 @@ import ./trips { start_trip }
 import ./watches
 
 with scenarios
+
+const alarm = "Ann has missed a check-in"
 
 fn count_to(name: Str, since: Checkpoint) -> Int {
   since.outgoing_calls("MAIL {name}@example.com").size
@@ -167,6 +171,48 @@ test "friends aren't told that she has now checked in once she has missed the ne
     since = checkpoint()
     set_peer("smtp", :ok)
     wait(15m)
-    expect subjects_to("bo", since) == ["Ann has missed a check-in"]
+    expect subjects_to("bo", since) == [alarm]
+  })
+}
+
+type Event = miss | tick | pause | relay_down | relay_up
+type Events = List<Event> where it.size <= 10
+
+test "whatever the relay does, each miss reaches a friend, and no all-clear hides one" (
+  events: Events,
+) {
+  set_time_limit(5m)
+  play(() => {
+    trip = shared_trip()
+    wait(10s)
+    since = checkpoint()
+    var overdue = List<Text>(), since_tick: Checkpoint? = none
+    for event in [Event.miss] + events {
+      match event {
+        :miss => {
+          soon = Plan { ..plan("Bus", 1, "09:00"), time: time.time_of_day(Clock.now() + 5s) }
+          overdue.push(trip.add(soon))
+          since_tick = none
+        }
+        :tick => if overdue.pop() is some(id) {
+          since_tick = checkpoint()
+          trip.tick(id)
+        }
+        :pause => wait(3m)
+        :relay_down => set_peer("smtp", :down, optional: true)
+        :relay_up => set_peer("smtp", :ok, optional: true)
+      }
+
+      wait(10s)
+    }
+
+    set_peer("smtp", :ok, optional: true)
+    wait(30m)
+    subjects = subjects_to("bo", since)
+    expect subjects.count(it => it == alarm) == 1 + events.count(it => it is :miss)
+    match since_tick {
+      some(ticked) => expect subjects_to("bo", ticked).has("Ann has now checked in")
+      none => expect subjects.last() == alarm
+    }
   })
 }
