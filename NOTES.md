@@ -39,7 +39,7 @@ Anyone can be the *traveler* on their own trips and a *friend* on other people's
 - A deadline is typed in the time zone where she'll be. A time that the clocks skip is refused, and one that they repeat means the earlier.
 - A friend offers hours by their own clocks, for up to 31 days in a row. An offer that has begun counts from now, and one that's inside an earlier offer of theirs adds nothing.
 - Taking back a watch that has begun ends it now.
-- A missed deadline is mailed to the traveler and all her friends, whether or not they're on watch. They're mailed again when she ticks it off, even if she moved it first. The move itself isn't mailed.
+- A missed deadline is mailed to the traveler and all her friends, whether or not they're on watch. They're mailed again when she ticks it off, even if she moved it first. The move itself isn't mailed, and word of a tick that's still waiting is dropped if she misses another.
 - She's mailed if a friend's leaving, or taking back a watch, leaves a check-in unwatched.
 - Mail has only her name and a link. It never counts as someone being on watch.
 - Only the traveler sees her friends' email addresses.

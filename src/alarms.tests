@@ -12,16 +12,17 @@ test "an alarm rings once, from its deadline on, for the traveler and both her f
   for (offset, letters) in [(-1ms, 0), (0s, 3), (1ms, 0)] {
     var tx = saved_state.fake_tx("", deadline + offset)
     ring(edit db, edit tx, ("t", "next"))
-    expect trip_mail.waiting_count(tx, "t") == letters
+    expect trip_mail.waiting_count(tx, :missed, "t") == letters
   }
 }
 
 test "a late tick that beats the alarm is mailed as missed, and then as checked in" {
-  (offset, letters) = each((-1ms, 0), (0s, 3 + 2))
+  (offset, letters, all_clears) = each((-1ms, 0, 0), (0s, 3, 2))
   var db = sample_state(), tx = saved_state.fake_tx("ann", deadline + offset)
   check_ins.tick(backend.fake_user("ann"), edit db, edit tx, "t", "next", "")
   ring(edit db, edit tx, ("t", "next"))
-  expect trip_mail.waiting_count(tx, "t") == letters
+  expect trip_mail.waiting_count(tx, :missed, "t") == letters
+  expect trip_mail.waiting_count(tx, :checked_in_late, "t") == all_clears
 }
 
 test "a late move that beats the alarm is still mailed as missed" {
@@ -32,5 +33,5 @@ test "a late move that beats the alarm is still mailed as missed" {
   moving = Edit.of(was, Plan { ..was, zone: "America/Lima" })
   _ = check_ins.update(ann, edit db, edit tx, "t", "next", moving)
   ring(edit db, edit tx, ("t", "next"))
-  expect trip_mail.waiting_count(tx, "t") == letters
+  expect trip_mail.waiting_count(tx, :missed, "t") == letters
 }

@@ -135,7 +135,8 @@ fn has_right_alarm(db: State, key: (Text, Text), now: Moment) -> Bool {
 fn Change.mails_due_alarms(self, tx: Tx) -> Bool {
   @after.alarms.all_changes(@before.alarms, ((trip_id, _), was, _) => {
     is_owed = was is some(deadline) and deadline <= @now and @after.trips.has(trip_id)
-    not is_owed or trip_mail.waiting_count(tx, trip_id) >= @after.friends.count_under(trip_id) + 1
+    not is_owed
+      or trip_mail.waiting_count(tx, :missed, trip_id) >= @after.friends.count_under(trip_id) + 1
   })
 }
 

@@ -22,11 +22,24 @@ Letters is jobs.Queue {
   Value = Letter
 }
 
-pub fn queue(edit tx: Tx, news: News, trip_id: Str, address: Str) {
-  Letters {}.add(edit tx, trip_id, Letter { news, trip_id, address })
+// The queue counts and removes letters by their line, which it calls their owner.
+fn line_for(news: News, trip_id: Str) -> Text {
+  if news is :checked_in_late { "{trip_id}/{news.name}" } else { trip_id }
 }
 
-pub fn waiting_count(tx: Tx, trip_id: Str) -> Int { Letters {}.count_for(tx, trip_id) }
+pub fn queue(edit tx: Tx, news: News, trip_id: Str, address: Str) {
+  Letters {}.add(edit tx, line_for(news, trip_id), Letter { news, trip_id, address })
+}
+
+// This counts all the letters in the same line as `news`.
+pub fn waiting_count(tx: Tx, news: News, trip_id: Str) -> Int {
+  Letters {}.count_for(tx, line_for(news, trip_id))
+}
+
+// Letters go in any order, so word that she has checked in could otherwise follow a later alarm.
+pub fn withdraw_all_clears(edit tx: Tx, trip_id: Str) {
+  Letters {}.remove_for(edit tx, line_for(:checked_in_late, trip_id))
+}
 
 spec fn has_queued(news: News, trip_id: Str, address: Str) -> Bool {
   queue(news: news, trip_id: trip_id, address: address) called
