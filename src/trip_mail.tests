@@ -175,6 +175,20 @@ test "friends aren't told that she has now checked in once she has missed the ne
   })
 }
 
+test "an alarm that the relay refuses, as for a sending limit, is sent once that's over" {
+  play(() => {
+    trip = shared_trip()
+    _ = trip.add(plan("Bus", 1, "09:10"))
+    wait_until(1, "09:09")
+    since = checkpoint()
+    set_peer("smtp", :status(each(550, 552)))
+    wait_until(1, "09:11")
+    set_peer("smtp", :ok)
+    wait(20m)
+    expect subjects_to("bo", since) == [alarm]
+  })
+}
+
 type Event = miss | tick | pause | relay_down | relay_up
 type Events = List<Event> where it.size <= 10
 
