@@ -189,7 +189,15 @@ test "an alarm that the relay refuses, as for a sending limit, is sent once that
   })
 }
 
-type Event = miss | tick | pause | relay_down | relay_up
+table Refusal  | code: Int {
+  closing      | 421
+  try_later    | 451
+  not_accepted | 550
+  mailbox_full | 552
+  failed       | 554
+}
+
+type Event = miss | tick | pause | relay_down | relay_refuses(Refusal) | relay_up
 type Events = List<Event> where it.size <= 10
 
 test "whatever the relay does, each miss reaches a friend, and no all-clear hides one" (
@@ -214,6 +222,7 @@ test "whatever the relay does, each miss reaches a friend, and no all-clear hide
         }
         :pause => wait(3m)
         :relay_down => set_peer("smtp", :down, optional: true)
+        :relay_refuses(refusal) => set_peer("smtp", :status(refusal.code), optional: true)
         :relay_up => set_peer("smtp", :ok, optional: true)
       }
 
