@@ -41,6 +41,7 @@ Anyone can be the *traveler* on their own trips and a *friend* on other people's
 - Taking back a watch that has begun ends it now.
 - A missed deadline is mailed to the traveler and all her friends, whether or not they're on watch. They're mailed again when she ticks it off, even if she moved it first. The move itself isn't mailed, and word of a tick that's still waiting is dropped if she misses another.
 - She's mailed if a friend's leaving, or taking back a watch, leaves a check-in unwatched.
+- Mail that fails or is refused is tried again for three days. An invitation that's refused isn't.
 - Mail has only her name and a link. It never counts as someone being on watch.
 - Only the traveler sees her friends' email addresses.
 - An invitation goes to an address whatever its case. Nobody can join with a look-alike capital, such as the Kelvin sign for K, and they're asked to use lower case.

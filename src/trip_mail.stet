@@ -82,10 +82,21 @@ fn friend_addresses(db: State, trip_id: Str) -> List<Text> {
   db.friend_rows().all().under(trip_id).keys().map(key => db.person(key.1).email)
 }
 
-// Sends the queued mail until the server stops.
-pub fn send_queued() { Letters {}.run_calls(database, :one_peer, send) }
+// Sends the queued mail until the server stops. Left to itself, the queue would give up as soon as
+// the relay refused a letter, though that may only mean a sending limit or a full mailbox.
+pub fn send_queued() {
+  Letters {}.run_calls(database, :one_peer, send, options: jobs.Options { give_up: :not_ever })
+}
+
+const keep_trying_for = 72h
 
 fn send(job: jobs.Job<Letter>) {
+  try_once(job) catch failure {
+    fail if Clock.now() > job.added_at + keep_trying_for { jobs.give_up(failure) } else { failure }
+  }
+}
+
+fn try_once(job: jobs.Job<Letter>) {
   letter = job.value
   traveler = traveler_if_still_shared(database.state(), letter) else return
   address = smtp.Address.parse_international(letter.address)
@@ -98,7 +109,11 @@ fn send(job: jobs.Job<Letter>) {
     text: "{link(letter)}\n\n{subject(letter.news, traveler)}. {advice(letter.news)}\n",
   }
 
-  jobs.require_sent(mail.try_send_smtp(mailer.relay, job.idempotency_key, message))
+  verdict = mail.try_send_smtp(mailer.relay, job.idempotency_key, message)
+
+  // Nobody has confirmed an invitation's address, so one that's refused was probably mistyped.
+  if letter.news is :invited and verdict is :give_up(refusal, _) { fail jobs.give_up(refusal) }
+  jobs.require_sent(verdict)
 }
 
 // A letter may wait for days if the relay is down, and its addressee may be removed meanwhile.

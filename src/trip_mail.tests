@@ -189,6 +189,23 @@ test "an alarm that the relay refuses, as for a sending limit, is sent once that
   })
 }
 
+test "a refused invitation is given up at once, and other mail after three days" {
+  set_time_limit(2m)
+  play(() => {
+    trip = shared_trip()
+    _ = trip.add(plan("Bus", 1, "09:10"))
+    wait(10s)
+    since = checkpoint()
+    set_peer("smtp", :status(550))
+    invite_by_name(trip.ann, trip.id, "typo")
+    (outage, alarms) = each((71h, 1), (74h, 0))
+    wait(outage, jumps: 150)
+    set_peer("smtp", :ok)
+    wait(30m)
+    expect count_to("bo", since) == alarms and count_to("typo", since) == 0
+  })
+}
+
 table Refusal  | code: Int {
   closing      | 421
   try_later    | 451
