@@ -34,7 +34,7 @@ class Person:
 
     def call(self, export, **arguments):
         headers = {"Content-Type": "application/json", "Origin": URL, "Idempotency-Key": str(uuid.uuid4())}
-        request = urllib.request.Request(f"{URL}/_calls/{export}", json.dumps(arguments).encode(), headers)
+        request = urllib.request.Request(f"{URL}/_calls/{export}", json.dumps(arguments, ensure_ascii=False).encode(), headers)
         return json.loads(self.browser.open(request, timeout=30).read() or "null")
 
     def refusal(self, export, **arguments):
@@ -53,6 +53,14 @@ def check_in(day):
 def watch(day, hour):
     start = FIRST_DAY + timedelta(days=day, hours=hour)
     return dict(start=start.isoformat(), end=(start + timedelta(hours=1)).isoformat())
+
+
+def send_huge_texts():
+    mal = Person("mal")
+    huge = "\ufdfa" * 600_000  # This character is among the costliest to normalize.
+    started = time.monotonic()
+    assert mal.call("zones/search", typed=huge) == []
+    assert time.monotonic() - started < 3, "zones/search was slow"
 
 
 def fill_a_trip():
@@ -111,6 +119,7 @@ with open("server.log", "w") as log:
     server = subprocess.Popen([os.environ["PROGRAM"]], env={**os.environ, "SMTP": "log"}, stdout=log, stderr=log)
 try:
     wait_for(lambda: urllib.request.urlopen(f"{URL}/healthz"))
+    send_huge_texts()
     fill_a_trip()
 finally:
     server.terminate()
