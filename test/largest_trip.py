@@ -1,5 +1,5 @@
 #!/usr/bin/env python3
-"""Starts the built server with no data, and fills one trip to every limit."""
+"""Starts the built server with no data, sends it huge texts, and fills one trip to every limit."""
 import itertools, json, os, re, subprocess, time, urllib.error, urllib.request, uuid
 from concurrent.futures import ThreadPoolExecutor
 from datetime import datetime, timedelta, timezone
@@ -58,9 +58,24 @@ def watch(day, hour):
 def send_huge_texts():
     mal = Person("mal")
     huge = "\ufdfa" * 600_000  # This character is among the costliest to normalize.
-    started = time.monotonic()
+    trip = mal.call("trips/start", details=dict(title="Nowhere", if_missed=""))
+    password = "a long enough password"
+    for send, export, arguments in [
+        (mal.refusal, "account/join", dict(name="mal", email=huge, password=password)),
+        (mal.refusal, "account/join", dict(name="mal", email="new@example.com", password=password, code=huge)),
+        (mal.refusal, "account/sign_in", dict(email=huge, password=password)),
+        (mal.refusal, "board/show", dict(trip_id=huge)),
+        (mal.refusal, "check_ins/add", dict(trip_id=trip, plan={**check_in(0), "zone": huge})),
+        (mal.refusal, "check_ins/tick", dict(trip_id=trip, id=huge, message="")),
+        (mal.refusal, "friends/invite", dict(trip_id=trip, address=huge)),
+        (mal.call, "friends/remove", dict(trip_id=trip, address=huge)),
+        (mal.refusal, "reset/set_password", dict(code=huge, password=password)),
+        (mal.call, "zones/search", dict(typed=huge)),
+    ]:
+        started = time.monotonic()
+        send(export, **arguments)
+        assert time.monotonic() - started < 3, f"{export} was slow"
     assert mal.call("zones/search", typed=huge) == []
-    assert time.monotonic() - started < 3, "zones/search was slow"
 
 
 def fill_a_trip():
