@@ -6,7 +6,11 @@ import tzdata
 import zone { LocalTime }
 import server/backend { User }
 
+// No zone's name is near this long, and what's typed is read again for each of them.
+const longest_search = 200
+
 export query search(_user: User, typed: Text) -> List<Text> {
+  if typed.size > longest_search { return [] }
   var found = tzdata.names()
     .filter(name => is_offered(name) and text_search.contains(name.replace("_", " "), typed.trim()))
   found.truncate(8)
