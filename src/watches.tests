@@ -192,3 +192,15 @@ test "what a friend is told allows for the other friends, the past and repeats" 
     expect tab.is_visible("No check-in will lose its only watcher.")
   })
 }
+
+test "the only friend on watch while she's missing is warned before they stop" with test_tabs {
+  play(() => {
+    trip = shared_trip()
+    _ = trip.add(plan("Bus", 1, "09:10"))
+    trip.offer(trip.bo, hours(1, "09:05", "11:00"))
+    wait_until(1, "09:15")
+    tab = trip.open(trip.bo)
+    tab.click("Take back Mon, Mar 1, 9:05 AM to 11:00 AM")
+    expect tab.is_visible("Nobody else is watching “Bus”.")
+  })
+}
