@@ -204,3 +204,39 @@ test "the only friend on watch while she's missing is warned before they stop" w
     expect tab.is_visible("Nobody else is watching “Bus”.")
   })
 }
+
+// Minutes after 09:00. Bo looks at 09:03:30, when his watch may be ahead or on.
+type Minute = Int where 1 <= it <= 8
+
+test "a friend is warned just when taking back a watch leaves a check-in unnoticed for longer" (
+  due: Minute,
+  bo_from: Minute,
+  cy_from: Minute,
+  cy_for: Minute,
+) with test_tabs {
+  set_time_limit(5m)
+  play(() => {
+    (trip, nine) = (shared_trip(), utc(1, "09:00"))
+    _ = trip.add(plan("Bus", 1, "09:0{due}"))
+    trip.offer(trip.bo, Span { start: nine + 1m * bo_from, end: nine + 1m * (bo_from + 4) })
+    cy = befriend(trip.ann, trip.id, "Cy")
+    trip.offer(cy, Span { start: nine + 1m * cy_from, end: nine + 1m * (cy_from + cy_for) })
+    wait_until(1, "09:03:30")
+
+    var is_bo_first = false
+    for minute in max(due, 3)..20 {
+      if cy_from <= minute < cy_from + cy_for { break }
+      if bo_from <= minute < bo_from + 4 { is_bo_first = true }
+    }
+
+    tab = trip.open(trip.bo)
+    tab.click(css(".my-watches li button"))
+    expect tab.is_visible(
+      if is_bo_first {
+        "Nobody else is watching “Bus”."
+      } else {
+        "No check-in will lose its only watcher."
+      }
+    )
+  })
+}
