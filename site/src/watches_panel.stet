@@ -53,12 +53,18 @@ view WatchRow(trip: Board, watch: Watch, clocks: Clocks) {
   </li>
 }
 
+// Names the open check-ins that would go unnoticed for longer, from now on.
 fn cost_of_losing(trip: Board, watch: Watch) -> Text {
-  others = trip.watches.filter(other => other.id != watch.id).map(other => other.span)
+  current = trip.watches.filter(it => it.phase is not :over)
+  with_it = current.map(it => it.span)
+  without_it = current.filter(it => it.id != watch.id).map(it => it.span)
+
+  // The board's time is to the minute, and a watch that's on may have begun since.
+  now = max(trip.now, current.filter(it => it.phase is :on).map(it => it.span.start).max() else trip.now)
   stranded = trip.entries.filter(entry => {
-    entry.status is :upcoming
-      and watch.span.includes(entry.deadline)
-      and not coverage.is_watched(entry.deadline, others)
+    since = max(entry.deadline, now)
+    entry.status is :upcoming | :missed
+      and coverage.first_watched(since, with_it) != coverage.first_watched(since, without_it)
   })
 
   if stranded.is_empty() { return "No check-in will lose its only watcher." }
