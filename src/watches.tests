@@ -1,10 +1,11 @@
 import tasks
-import test_tabs { css }
+import test_tabs { BrowserTab, css }
+import time
 import server/scenarios { becomes_true, wait }
 import ./friends { befriend }
 import ./main { play }
 import ./scenes { hours, plan, shared_trip, utc, wait_until }
-import ./check_ins
+import ./check_ins { Plan }
 
 with scenarios
 
@@ -144,21 +145,52 @@ test "Bo covers a check-in and then takes that back, and Ann's screen follows" w
   })
 }
 
+fn offer_nightly(tab: BrowserTab, from: Str, until: Str, first: Str, days: Int) {
+  tab.click("Offer hours")
+  tab.type("From", from)
+  tab.type("Until", until)
+  tab.type("Day", first)
+  tab.type("Days in a row", "{days}")
+  tab.click("Offer")
+}
+
 test "a nightly offer keeps to the friend's own clocks when those go forward" with test_tabs {
   play(() => {
     trip = shared_trip()
     trip.offer(befriend(trip.ann, trip.id, "Cy"), hours(2, "08:00", "09:00"))
     tab = trip.open_in("America/New_York", trip.bo)
-    tab.click("Offer hours")
-    tab.type("From", "22:00")
-    tab.type("Until", "01:00")
-    tab.type("Day", "2027-03-13")
-    tab.type("Days in a row", "2")
-    tab.click("Offer")
+    offer_nightly(tab, "22:00", "01:00", "2027-03-13", 2)
     expect trip.board().watches[1..].map(watch => watch.span)
       == [hours(14, "03:00", "06:00"), hours(15, "02:00", "05:00")]
     expect tab.texts(css(".my-watches b")) == ["Sat, Mar 13", "Sun, Mar 14"]
     expect tab.texts(css(".my-watches small")) == ["10:00 PM to 1:00 AM", "10:00 PM to 1:00 AM"]
+  })
+}
+
+test "a nightly offer leaves out a night on which the clocks skip its hours" with test_tabs {
+  play(() => {
+    trip = shared_trip()
+    tab = trip.open_in("America/New_York", trip.bo)
+    offer_nightly(tab, "02:00", "03:00", "2027-03-13", 3)
+    expect trip.board().watches.map(watch => watch.span)
+      == [hours(13, "07:00", "08:00"), hours(15, "06:00", "07:00")]
+  })
+}
+
+// New York's clocks go back at 06:00 UTC that day.
+fn on_november_7(take planned: Plan) -> Plan {
+  Plan { ..planned, date: time.Date.of(2027, 11, 7) else never }
+}
+
+test "the suggested hours cover a check-in that's due just before the clocks go back"
+    with test_tabs {
+  play(() => {
+    trip = shared_trip()
+    bus = trip.add(on_november_7(plan("Bus", 1, "05:30")))
+    tab = trip.open_in("America/New_York", trip.bo)
+    tab.click("Watch this: Bus")
+    tab.click("Offer")
+    expect trip.entry(bus).gap == 0s
   })
 }
 
