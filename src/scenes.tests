@@ -25,7 +25,7 @@ pub fn shared_trip() -> SharedTrip {
 }
 
 fn date(day: Int) -> time.Date { time.Date.of(2027, 3, day) else panic("no such day") }
-fn clock(text: Str) -> time.TimeOfDay { time.TimeOfDay.parse(text) else panic("no such time") }
+pub fn clock(text: Str) -> time.TimeOfDay { time.TimeOfDay.parse(text) else panic("no such time") }
 
 pub fn utc(day: Int, of_day: Str) -> Moment { date(day).at(clock(of_day)) }
 

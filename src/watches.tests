@@ -4,8 +4,9 @@ import time
 import server/scenarios { becomes_true, wait }
 import ./friends { befriend }
 import ./main { play }
-import ./scenes { hours, plan, shared_trip, utc, wait_until }
+import ./scenes { clock, hours, plan, shared_trip, utc, wait_until }
 import ./check_ins { Plan }
+import ./zones
 
 with scenarios
 
@@ -191,6 +192,50 @@ test "the suggested hours cover a check-in that's due just before the clocks go 
     tab.click("Watch this: Bus")
     tab.click("Offer")
     expect trip.entry(bus).gap == 0s
+  })
+}
+
+test "when the clocks go forward, a friend is on watch just while those show the hours that they typed"
+    with test_tabs {
+  set_time_limit(5m)
+  play(() => {
+    trip = shared_trip()
+    tab = trip.open_in("America/New_York", trip.bo)
+    times = ["01:30", "02:00", "02:30", "03:00", "04:00"]
+    for i, from in times {
+      for until in times[i + 1..] {
+        offer_nightly(tab, from, until, "2027-03-13", 2)
+        offered = trip.board().watches
+        expect not offered.is_empty()
+        for quarter in 0..16 {
+          moment = utc(14, "05:00") + 15m * quarter
+          shown = zones.local_time(moment, "America/New_York").time
+          expect offered.any(watch => watch.span.includes(moment))
+            == (clock(from) <= shown < clock(until))
+        }
+
+        for watch in offered { trip.bo.send(Server.watches.take_back(trip.id, watch.id)) }
+      }
+    }
+  })
+}
+
+test "the suggested hours cover a check-in at any time around a change of the clocks"
+    with test_tabs {
+  set_time_limit(5m)
+  play(() => {
+    trip = shared_trip()
+    for due in ["04:45", "05:00", "05:15", "06:00", "06:15", "06:45", "07:00", "07:15"] {
+      _ = trip.add(plan("March {due}", 14, due))
+      _ = trip.add(on_november_7(plan("November {due}", 1, due)))
+    }
+
+    tab = trip.open_in("America/New_York", trip.bo)
+    for entry in trip.board().entries {
+      tab.click("Watch this: {entry.plan.title}")
+      expect tab.has_text(css("dialog .cover"), entry.plan.title)
+      tab.click("Cancel")
+    }
   })
 }
 
