@@ -37,7 +37,7 @@ Anyone can be the *traveler* on their own trips and a *friend* on other people's
 - Ticking off one check-in doesn't settle an earlier one. She can tick early, and undo that until the deadline.
 - A check-in that was ticked or moved late can still be followed up. One that was moved late shows the first deadline that she missed.
 - A deadline is typed in the time zone where she'll be. A time that the clocks skip is refused, and one that they repeat means the earlier.
-- A friend offers hours by their own clocks, for up to 31 days in a row. An offer that has begun counts from now, and one that's inside an earlier offer of theirs adds nothing.
+- A friend offers hours by their own clocks, for up to 31 days in a row, leaving out any time that those skip. An offer that has begun counts from now, and one that's inside an earlier offer of theirs adds nothing.
 - Taking back a watch that has begun ends it now. The friend is first told of any missed or upcoming check-in that would then go unnoticed for longer.
 - A missed deadline is mailed to the traveler and all her friends, whether or not they're on watch. They're mailed again when she ticks it off, even if she moved it first. The move itself isn't mailed, and word of a tick that's still waiting is dropped if she misses another.
 - She's mailed if a friend's leaving, or taking back a watch, leaves a check-in unwatched.

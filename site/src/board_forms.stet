@@ -1,6 +1,5 @@
 // The form that's open on a board. The screen keeps it, and not a check-in's card, since a card
 // moves to another list when its deadline passes, and someone may be typing just then.
-import ../../share/coverage { Span }
 import ../../src/board { Board, Entry }
 import ./check_in_forms { EditCheckInDialog, NewCheckInDialog, TickDialog }
 import ./follow_up_views { FollowUpDialog }
@@ -11,12 +10,12 @@ pub type BoardForm =
   | change(id: Text)
   | tick(id: Text)
   | follow_up(id: Text)
-  | offer(suggested: Span)
+  | offer(around: Moment)
 
 pub view OpenForm(trip: Board, wanted: BoardForm, on.close) {
   match wanted {
     :add_check_in => <NewCheckInDialog trip={trip} on.close={on.close()}/>
-    :offer(suggested) => <OfferDialog trip={trip} suggested={suggested} on.close={on.close()}/>
+    :offer(around) => <OfferDialog trip={trip} around={around} on.close={on.close()}/>
     :change(id) => if find_entry(trip, id) is some(entry) {
       <EditCheckInDialog trip={trip} entry={entry} on.close={on.close()}/>
     }

@@ -9,7 +9,6 @@ import ./board_forms { BoardForm }
 import ./clocks { Clocks, city_of, length_text }
 import ./cover_note { CoverNote }
 import ./follow_up_views { FollowUpLog, GoOnWatchButton, is_on_watch }
-import ./offer_form { hours_around }
 import ./timeline { tone }
 
 pub view CheckInList(trip: Board, entries: List<Entry>, clocks: Clocks, on.open: BoardForm) {
@@ -143,7 +142,7 @@ view FriendButtons(trip: Board, entry: Entry, on.open: BoardForm) {
   if entry.status is :upcoming and entry.gap != 0s {
     <button
       aria-label="Watch this: {entry.plan.title}"
-      on.click={on.open(:offer(hours_around(entry.deadline)))}
+      on.click={on.open(:offer(entry.deadline))}
     >
       <Icon name={icons.eye}/>
       "Watch this"

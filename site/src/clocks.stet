@@ -24,7 +24,6 @@ pub fn Clocks.hours(self, span: Span) -> Text {
 }
 
 pub fn Clocks.date_of(self, at: Moment) -> time.Date { time.date(@as_if_utc(at)) }
-pub fn Clocks.time_of_day(self, at: Moment) -> time.TimeOfDay { time.time_of_day(@as_if_utc(at)) }
 
 // The moment at which UTC shows the same day and time. For a zone that the browser doesn't know,
 // `locale` writes times in UTC and says so, and this matches that.

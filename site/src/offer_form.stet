@@ -12,8 +12,18 @@ import ./layout { Field, FormButtons, FormDialog }
 type DayCount = Int where 1 <= it <= 31, "Choose from 1 to 31 days."
 
 // Suggests some time beforehand, and an hour afterward in which to follow up.
-pub fn hours_around(deadline: Moment) -> Span {
-  Span { start: deadline.round_down(30m) - 30m, end: deadline.round_up(30m) + 1h }
+// It's counted on the friend's clocks, as if those were UTC, since they may change in between.
+fn hours_around(deadline: Moment) -> Span {
+  shown = Clocks {}.as_if_utc(deadline)
+  Span { start: shown.round_down(30m) - 30m, end: shown.round_up(30m) + 1h }
+}
+
+// The first moment at which the clocks show this time or a later one. `locale.moment_at` moves a
+// skipped 02:30 on to 03:30, and this gives 03:00.
+fn when_clocks_reach(day: time.Date, of_day: time.TimeOfDay) -> Moment? {
+  var moment = try locale.moment_at(day, of_day)
+  while Clocks {}.as_if_utc(moment - 1m) >= day.at(of_day) { moment -= 1m }
+  moment
 }
 
 // Each day is worked out from the clocks, so the hours stay the same when those change.
@@ -27,18 +37,18 @@ fn daily_spans(
   nights = if until < from { 1 } else { 0 }
   var spans = List<Span>()
   for day in 0..days {
-    start = try locale.moment_at(try first.plus_days(day), from)
-    end = try locale.moment_at(try first.plus_days(day + nights), until)
-    spans.push(Span { start, end })
+    start = try when_clocks_reach(try first.plus_days(day), from)
+    end = try when_clocks_reach(try first.plus_days(day + nights), until)
+    if start < end { spans.push(Span { start, end }) }
   }
 
   watches.Offer.of(spans)
 }
 
-pub view OfferDialog(trip: Board, suggested: Span, on.close) {
-  var day = Clocks {}.date_of(suggested.start)
-  var from = Clocks {}.time_of_day(suggested.start)
-  var until = Clocks {}.time_of_day(suggested.end)
+pub view OfferDialog(trip: Board, around: Moment, on.close) {
+  var day = time.date(hours_around(around).start)
+  var from = time.time_of_day(hours_around(around).start)
+  var until = time.time_of_day(hours_around(around).end)
   var days: DayCount = 1
   live spans = daily_spans(@day, @from, @until, @days)
 
@@ -63,6 +73,7 @@ pub view OfferDialog(trip: Board, suggested: Span, on.close) {
       </div>
       match @spans {
         some(offered) => <OfferPreview trip={trip} spans={offered}/>
+        none if @from != @until => <p class="danger">"Your clocks skip those hours that day."</p>
         none => <p class="danger">"A watch has to end at a different time than it starts."</p>
       }
       <FormButtons submit="Offer" on.cancel={on.close()}/>

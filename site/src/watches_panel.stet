@@ -7,7 +7,6 @@ import ../../src/board { Board, Watch }
 import ../../src/watches
 import ./board_forms { BoardForm }
 import ./clocks { Clocks }
-import ./offer_form { hours_around }
 
 pub view WatchesPanel(trip: Board, clocks: Clocks, on.open: BoardForm) {
   live mine = trip.watches.filter(watch => watch.friend.is_me and watch.phase is not :over)
@@ -21,7 +20,7 @@ pub view WatchesPanel(trip: Board, clocks: Clocks, on.open: BoardForm) {
         for watch in @mine { <WatchRow trip={trip} watch={watch} clocks={clocks}/> }
       </ul>
     }
-    <button on.click={on.open(:offer(hours_around(trip.now + 1h)))}>
+    <button on.click={on.open(:offer(trip.now + 1h))}>
       <Icon name={icons.plus}/>"Offer hours"
     </button>
   </section>
