@@ -3,13 +3,14 @@ import calls { CallErrorKind, Edit, Seen }
 import time
 import server/access_test { Customer }
 import server/request_search
-import server/scenarios { TestClient, anonymous, wait }
+import server/scenarios { TestClient, anonymous, checkpoint, wait }
 import server/two_worlds
-import ./account { joined }
+import ./account { joined, mailed_code }
 import ./board
 import ./check_ins { Plan, remove_as_shown, undo_call }
 import ./friends { befriend, invite_by_name }
 import ./main { play }
+import ./reset
 import ./rows { Tick }
 import ./scenes { SharedTrip, hours, plan, shared_trip, utc }
 import ./trips { start_trip }
@@ -53,12 +54,20 @@ fn set_up_circle(name: Str) -> Customer {
   Customer { people: [traveler, friend], refused: [(signed_out, "/_calls/account/my_name")] }
 }
 
+fn reset_password(name: Str) {
+  since = checkpoint()
+  anonymous().send(Server.reset.send_link("{name}@example.com"))
+  anonymous().send(Server.reset.set_password(mailed_code(name, since), "another-password"))
+}
+
 // A former friend, someone who is invited, a stranger, a friend on her other trip, and a visitor.
 fn outsiders_to(trip: SharedTrip) -> List<TestClient> {
   (removed, invited, stranger) = (befriend(trip.ann, trip.id, "Cy"), joined("Di"), joined("Mal"))
   on_another_trip = befriend(trip.ann, start_trip(trip.ann, "Alps"), "Ed")
   trip.ann.send(Server.friends.remove(trip.id, "cy@example.com"))
   invite_by_name(trip.ann, trip.id, "Di")
+  _ = joined("fay")
+  reset_password("fay")  // so that the outsiders have such a request to copy
   [removed, invited, stranger, on_another_trip, anonymous()]
 }
 
