@@ -25,7 +25,7 @@ The proofs stop at what the server's functions return and save. They trust Stet'
 - No query's reply depends on a trip that the caller isn't on, except that an invitee gets its id and who its traveler is.
 - A friend's board has no other friend's address, and no invitations.
 - A friend who leaves is out. So is one who is removed, given that no two accounts have one address.
-- The first two of these cover the exports that src/privacy.stet lists, which is every one that's about a trip today. For any that's added, the compiler checks that it reaches what's inside a trip's rows, and its friends, invitations, watches and alarms, only through the functions that src/main.stet lists. It could still read the accounts, whose each trip is, how many invitations someone has sent in a day, and the ids of check-ins and follow-ups.
+- The first two of these cover the exports that src/privacy.stet lists, which is every one that's about a trip today. For any that's added, the compiler checks that it reaches what's inside a trip's rows, and its friends, invitations, watches and alarms, only through the functions that src/main.stet lists. It could still read the accounts, whose each trip is, how many invitations someone has sent in a day, and the ids of check-ins and follow-ups. A mutation could also queue mail for a trip's people, and count it.
 
 **Every change** (src/rules.stet). These are proved for every mutation and job, and checked again as each change is saved.
 - A friend is someone whom the traveler invited and who accepted.
@@ -47,15 +47,17 @@ The proofs stop at what the server's functions return and save. They trust Stet'
 
 ## What's checked as each change is saved, but not proved
 - A name and an address are set once, by their owner.
-- When an alarm that's due goes, the trip's queue holds at least as many letters as the trip has people.
+- When an alarm that's due goes, the trip's queue holds at least as many letters as the trip has people. Invitations and warnings count toward that.
 
 ## What's only tested
 - Everything on the page, including the timeline, and all conversion between time zones.
 - The rest of a board: its titles and notes, its lists of friends, watches and follow-ups, and the order of each list.
 - That a valid call doesn't panic or trip one of the two checks above. src/routes.tests compares generated calls with a plain model.
 - That the other calls work, such as inviting, undoing a tick and editing a trip, and that each refusal says why.
-- That the reply to a change on one trip tells nothing of another. How long a reply takes isn't checked at all.
-- That an alarm rings on time, that queued mail is sent and skips former friends, and all other mail.
+- That the reply to a change on one trip tells nothing of another. Whether the time that a reply takes gives anything away isn't checked at all.
+- That a trip with 20 friends at every limit still opens, and that a huge text isn't slow to answer (test/largest_trip.py).
+- That an alarm rings on time, that queued mail stays queued, is sent, is tried again and skips former friends, that an old all-clear doesn't follow a new alarm, and all other mail.
+- Which deadline a moved check-in shows as the one that was missed.
 - Signing in, the other limits, lost replies, restarts, and people acting at the same time.
 
 ## Stet's parts

@@ -170,7 +170,7 @@ export mutation tick(
       and db.check_ins.differs_only_at(old db.check_ins, (trip_id, id))
   }
 
-  // Friends who were alarmed are never left to go on looking for her.
+  // Friends who were alarmed may still be looking for her, so word is queued for each of them.
   claim if succeeds
       and facts.check_in(old db, trip_id, id) is some(was)
       and status.was_missed(was, old tx.now) {

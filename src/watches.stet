@@ -131,7 +131,7 @@ export mutation take_back(user: User, edit db: State, edit tx: Tx, trip_id: Text
   claim succeeds
     == (facts.is_friend(old db, trip_id, user.id) and was is some(span) and span.end > old tx.now)
 
-  // She's never left counting on hours that a friend has taken back.
+  // None of this watch is left to count on. Another of theirs may cover the same hours.
   claim if succeeds and facts.watch(db, trip_id, user.id, id) is some(left) {
     left.end <= old tx.now
   }

@@ -140,10 +140,7 @@ view UndoButton(trip_id: Text, entry: Entry, tick: check_ins.Tick) {
 
 view FriendButtons(trip: Board, entry: Entry, on.open: BoardForm) {
   if entry.status is :upcoming and entry.gap != 0s {
-    <button
-      aria-label="Watch this: {entry.plan.title}"
-      on.click={on.open(:offer(entry.deadline))}
-    >
+    <button aria-label="Watch this: {entry.plan.title}" on.click={on.open(:offer(entry.deadline))}>
       <Icon name={icons.eye}/>
       "Watch this"
     </button>

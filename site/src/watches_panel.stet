@@ -59,7 +59,10 @@ fn cost_of_losing(trip: Board, watch: Watch) -> Text {
   without_it = current.filter(it => it.id != watch.id).map(it => it.span)
 
   // The board's time is to the minute, and a watch that's on may have begun since.
-  now = max(trip.now, current.filter(it => it.phase is :on).map(it => it.span.start).max() else trip.now)
+  now = max(
+    trip.now,
+    current.filter(it => it.phase is :on).map(it => it.span.start).max() else trip.now,
+  )
   stranded = trip.entries.filter(entry => {
     since = max(entry.deadline, now)
     entry.status is :upcoming | :missed
