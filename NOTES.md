@@ -5,6 +5,14 @@
 - **May a friend who isn't on watch record a follow-up?** We say no, as the brief has it. A friend who happens to be awake can go on watch with one press, and then record it.
 - **May the traveler move a deadline that she has already missed?** We say yes, since buses run late. It stays on the record as missed, and the friend on watch can still follow it up.
 - **Is a miss still mailed if she ticks it off or moves it before the mail is queued,** as just after a restart? We say yes, so that what her friends hear doesn't depend on which came first.
+- **Should more bad news be mailed?** Today nobody is mailed if a friend calls for help after an "all is well", if the last friend on watch stops or leaves while she's missing, or if a short gap becomes endless because a later watch is taken back. Only the board shows those.
+- **Should taking back a watch also clear the friend's overlapping ones?** Today it doesn't. If Bo offers 20:00 to 22:00, then 20:00 to 23:00, and takes back the second, she's still told that he's watching at 21:00. The first stays in his list.
+- **May she delete a trip while a check-in is missed?** Today she may. Friends who were alarmed then get a dead link and no word, and mail that's still waiting is dropped. She could be made to tick it off first.
+- **How early may she tick?** Today at any time, so a slip can silence next month's alarm. Dates show no year either, so a deadline that's mistyped as next year looks much like this year's. Both could ask her to confirm.
+- **Should a page that has lost the server raise the alarm by itself?** Today it says that it's out of date, but goes on showing "In 5 min" after the deadline, and its tab's title doesn't change. It could go by the device's clock.
+- **Should one account's mail and storage be capped?** Anyone can join, and of a trip's mail only invitations are limited. A friend who keeps offering and taking back a watch can mail her a hundred times a second, which could use up the relay's quota. Accounts acting together can put 40 MB in each trip. A cap could also block a real warning.
+- **Was a build online before joining refused look-alike addresses?** If so, its accounts need checking by hand. One that joined then, with a Kelvin sign for the K of Kim, can still accept Kim's invitations.
+- **Should an address such as zoë@example.com be able to be a friend?** Today it can join and travel, but can't be invited.
 
 ## Rules that must always hold
 Anyone can be the *traveler* on their own trips and a *friend* on other people's. Nobody is in charge of the site.
