@@ -168,6 +168,9 @@ pub fn Viewer.own_watch_count(self, db: State) -> Int {
 
 pub fn Viewer.current_watch_id(self, db: State, now: Moment) -> Text? {
   claim (result is not none) == facts.is_on_watch(db, @trip_id, @user_id, now)
+  claim if result is some(id) {
+    facts.watch(db, @trip_id, @user_id, id) is some(span) and span.includes(now)
+  }
 
   proof lists_watches(db, self, @user_id)
   for (id, span) in @watches_of(db, @user_id) {
