@@ -13,6 +13,7 @@ import ./watches
 with scenarios
 
 const alarm = "Ann has missed a check-in"
+const all_clear = "Ann has now checked in"
 
 fn count_to(name: Str, since: Checkpoint) -> Int {
   since.outgoing_calls("MAIL {name}@example.com").size
@@ -172,6 +173,27 @@ test "friends aren't told that she has now checked in once she has missed the ne
     set_peer("smtp", :ok)
     wait(15m)
     expect subjects_to("bo", since) == [alarm]
+  })
+}
+
+test "after an outage, friends hear of a miss before they hear that she has checked in" {
+  play(() => {
+    trip = shared_trip()
+    (_, bus) = (befriend(trip.ann, trip.id, "Cy"), trip.add(plan("Bus", 1, "12:00")))
+    wait_until(1, "11:55")
+    since = checkpoint()
+    set_peer("smtp", :down)
+    wait_until(1, "12:59")
+    trip.tick(bus)
+    wait_until(1, "13:00")
+    if each(false, true) {
+      kill()
+      start([])
+    }
+
+    set_peer("smtp", :ok)
+    wait(15m)
+    for name in ["bo", "cy"] { expect subjects_to(name, since) == [alarm, all_clear] }
   })
 }
 
