@@ -239,7 +239,7 @@ table Refusal  | code: Int {
 type Event = miss | tick | pause | relay_down | relay_refuses(Refusal) | relay_up
 type Events = List<Event> where it.size <= 10
 
-test "whatever the relay does, each miss reaches a friend, and no all-clear hides one" (
+test "whatever the relay does, each miss reaches a friend, and their last mail is the latest news" (
   events: Events,
 ) {
   set_time_limit(5m)
@@ -273,7 +273,7 @@ test "whatever the relay does, each miss reaches a friend, and no all-clear hide
     subjects = subjects_to("bo", since)
     expect subjects.count(it => it == alarm) == 1 + events.count(it => it is :miss)
     match since_tick {
-      some(ticked) => expect subjects_to("bo", ticked).has("Ann has now checked in")
+      some(ticked) => expect subjects_to("bo", ticked).last() == all_clear
       none => expect subjects.last() == alarm
     }
   })
