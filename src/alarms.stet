@@ -33,7 +33,7 @@ pub fn set(edit db: State, edit tx: Tx, key: (Text, Text), deadline: Moment?) {
   }
 
   if is_due(db, key, tx.now) {
-    trip_mail.withdraw_all_clears(edit tx, key.0)
+    trip_mail.withdraw_all_clears(db, edit tx, key.0)
     trip_mail.tell_friends(db, edit tx, :missed, key.0)
     trip_mail.tell_traveler(db, edit tx, :overdue, key.0)
   }

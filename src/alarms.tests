@@ -7,12 +7,18 @@ import ./state { sample_state }
 
 const deadline = state.now + 5h
 
+fn letters_in(tx: Tx, news: trip_mail.News) -> Int {
+  ["ann", "bo", "cy", "di"].sum(
+    name => trip_mail.waiting_count(tx, news, "t", "{name}@example.com")
+  )
+}
+
 test "an alarm rings once, from its deadline on, for the traveler and both her friends" {
   var db = sample_state()
   for (offset, letters) in [(-1ms, 0), (0s, 3), (1ms, 0)] {
     var tx = saved_state.fake_tx("", deadline + offset)
     ring(edit db, edit tx, ("t", "next"))
-    expect trip_mail.waiting_count(tx, :missed, "t") == letters
+    expect letters_in(tx, :missed) == letters
   }
 }
 
@@ -21,8 +27,8 @@ test "a late tick that beats the alarm is mailed as missed, and then as checked 
   var db = sample_state(), tx = saved_state.fake_tx("ann", deadline + offset)
   check_ins.tick(backend.fake_user("ann"), edit db, edit tx, "t", "next", "")
   ring(edit db, edit tx, ("t", "next"))
-  expect trip_mail.waiting_count(tx, :missed, "t") == letters
-  expect trip_mail.waiting_count(tx, :checked_in_late, "t") == all_clears
+  expect letters_in(tx, :missed) == letters
+  expect letters_in(tx, :checked_in_late) == all_clears
 }
 
 test "a late move that beats the alarm is still mailed as missed" {
@@ -33,5 +39,5 @@ test "a late move that beats the alarm is still mailed as missed" {
   moving = Edit.of(was, Plan { ..was, zone: "America/Lima" })
   _ = check_ins.update(ann, edit db, edit tx, "t", "next", moving)
   ring(edit db, edit tx, ("t", "next"))
-  expect trip_mail.waiting_count(tx, :missed, "t") == letters
+  expect letters_in(tx, :missed) == letters
 }

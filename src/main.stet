@@ -29,6 +29,7 @@ claim never uses state.State.friend_rows except [
   access.Viewer.friend_ids,
   access.trip_ids,
   trip_mail.tell_friends,
+  trip_mail.withdraw_all_clears,
   trip_mail.send,
   state.State.rules,
 ]

@@ -131,13 +131,21 @@ fn has_right_alarm(db: State, key: (Text, Text), now: Moment) -> Bool {
   }
 }
 
-// This counts the trip's letters, which a proof can't. `alarms.set` proves whom they're for.
+// This counts each person's letters, which a proof can't. `alarms.set` proves what they say.
 fn Change.mails_due_alarms(self, tx: Tx) -> Bool {
   @after.alarms.all_changes(@before.alarms, ((trip_id, _), was, _) => {
-    is_owed = was is some(deadline) and deadline <= @now and @after.trips.has(trip_id)
-    not is_owed
-      or trip_mail.waiting_count(tx, :missed, trip_id) >= @after.friends.count_under(trip_id) + 1
+    trip = @after.trips.get(trip_id) else return true
+    if not (was is some(deadline) and deadline <= @now) { return true }
+    @has_mail_for(tx, :overdue, trip_id, trip.owner)
+      and @after.friends.all()
+        .under(trip_id)
+        .keys()
+        .all(key => @has_mail_for(tx, :missed, trip_id, key.1))
   })
+}
+
+fn Change.has_mail_for(self, tx: Tx, news: trip_mail.News, trip_id: Str, user_id: Str) -> Bool {
+  trip_mail.waiting_count(tx, news, trip_id, @after.person(user_id).email) > 0
 }
 
 // ## Watches

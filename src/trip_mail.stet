@@ -5,6 +5,7 @@ import json { Json }
 import smtp
 import server/jobs
 import server/mail
+import server/rules
 import server/saved_state { Tx }
 import ./mail_settings
 import ./state { database, State }
@@ -22,23 +23,30 @@ Letters is jobs.Queue {
   Value = Letter
 }
 
-// The queue counts and removes letters by their line, which it calls their owner.
-fn line_for(news: News, trip_id: Str) -> Text {
-  if news is :checked_in_late { "{trip_id}/{news.name}" } else { trip_id }
+// The queue counts and removes letters by their line, which it calls their owner. Each person has
+// their own, so that one friend's full mailbox holds up nobody else's news.
+fn line_for(news: News, trip_id: Str, address: Str) -> Text {
+  match news {
+    :missed | :overdue => "{trip_id}/alarms/{address}"
+    :checked_in_late => "{trip_id}/all-clears/{address}"
+    :invited | :unwatched => trip_id
+  }
 }
 
 pub fn queue(edit tx: Tx, news: News, trip_id: Str, address: Str) {
-  Letters {}.add(edit tx, line_for(news, trip_id), Letter { news, trip_id, address })
+  Letters {}.add(edit tx, line_for(news, trip_id, address), Letter { news, trip_id, address })
 }
 
-// This counts all the letters in the same line as `news`.
-pub fn waiting_count(tx: Tx, news: News, trip_id: Str) -> Int {
-  Letters {}.count_for(tx, line_for(news, trip_id))
+// This counts all the letters in the same line as `news`, including any that's being sent.
+pub fn waiting_count(tx: Tx, news: News, trip_id: Str, address: Str) -> Int {
+  Letters {}.count_for(tx, line_for(news, trip_id, address))
 }
 
 // Letters go in any order, so word that she has checked in could otherwise follow a later alarm.
-pub fn withdraw_all_clears(edit tx: Tx, trip_id: Str) {
-  Letters {}.remove_for(edit tx, line_for(:checked_in_late, trip_id))
+pub fn withdraw_all_clears(db: State, edit tx: Tx, trip_id: Str) {
+  for address in friend_addresses(db, trip_id) {
+    Letters {}.remove_for(edit tx, line_for(:checked_in_late, trip_id, address))
+  }
 }
 
 spec fn has_queued(news: News, trip_id: Str, address: Str) -> Bool {
@@ -91,9 +99,20 @@ pub fn send_queued() {
 const keep_trying_for = 72h
 
 fn send(job: jobs.Job<Letter>) {
+  if would_overtake_an_alarm(job.value) {
+    fail jobs.again_in((Clock.now() - job.added_at).clamp(1s, 1m))
+  }
+
   try_once(job) catch failure {
     fail if Clock.now() > job.added_at + keep_trying_for { jobs.give_up(failure) } else { failure }
   }
+}
+
+// An all-clear waits until its friend's alarms have gone. Only a change can count a line.
+fn would_overtake_an_alarm(letter: Letter) -> Bool {
+  letter.news is :checked_in_late and database.change(rules.no_caller(), (_, tx) => {
+    waiting_count(tx, :missed, letter.trip_id, letter.address) > 0
+  })
 }
 
 fn try_once(job: jobs.Job<Letter>) {

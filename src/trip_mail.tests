@@ -197,6 +197,23 @@ test "after an outage, friends hear of a miss before they hear that she has chec
   })
 }
 
+test "one friend's delayed alarm doesn't hold up another's all-clear" {
+  play(() => {
+    trip = shared_trip()
+    bus = trip.add(plan("Bus", 1, "09:10"))
+    wait(10s)
+    set_peer("smtp", :status(552))
+    wait_until(1, "09:31")
+    set_peer("smtp", :ok)
+    (_, since) = (befriend(trip.ann, trip.id, "Cy"), checkpoint())
+    trip.tick(bus)
+    wait(20s)
+    expect subjects_to("cy", since) == [all_clear] and count_to("bo", since) == 0
+    wait(15m)
+    expect subjects_to("bo", since) == [alarm, all_clear]
+  })
+}
+
 test "an alarm that the relay refuses, as for a sending limit, is sent once that's over" {
   play(() => {
     trip = shared_trip()
