@@ -13,6 +13,7 @@ import ./watches
 with scenarios
 
 const alarm = "Ann has missed a check-in"
+const renewed_alarm = "Ann may still need help"
 const all_clear = "Ann has now checked in"
 
 fn count_to(name: Str, since: Checkpoint) -> Int {
@@ -115,6 +116,45 @@ test "friends who were told of a miss hear that she has checked in, even if she 
     trip.tick(bus)
     wait(10s)
     expect count_to("bo", since) == 1 and last_to("bo", since).contains("Ann has now checked in")
+  })
+}
+
+test "everyone is mailed once when a follow-up raises the alarm again" {
+  play(() => {
+    trip = shared_trip()
+    (_, bus) = (befriend(trip.ann, trip.id, "Cy"), trip.add(plan("Bus", 1, "12:00")))
+    trip.offer(trip.bo, hours(1, "11:00", "13:00"))
+    wait_until(1, "12:05")
+    since = checkpoint()
+    trip.follow_up(trip.bo, bus, :no_answer)
+    trip.follow_up(trip.bo, bus, :heard_safe)
+    wait(1m)
+    expect since.outgoing_calls("MAIL").is_empty()
+
+    trip.follow_up(trip.bo, bus, each(:called_for_help, :no_answer), "Rang the police.")
+    trip.follow_up(trip.bo, bus, :no_answer)
+    wait(1m)
+    for name in ["bo", "cy"] { expect subjects_to(name, since) == [renewed_alarm] }
+    expect subjects_to("ann", since) == ["Your check-in is overdue"]
+    expect ["Andes", "Bus", "Bo", "police"].all(word => not last_to("cy", since).contains(word))
+  })
+}
+
+test "a renewed alarm drops an all-clear that's still waiting" {
+  play(() => {
+    trip = shared_trip()
+    (bus, hike) = (trip.add(plan("Bus", 1, "09:10")), trip.add(plan("Hike", 1, "09:10")))
+    trip.offer(trip.bo, hours(1, "09:00", "10:00"))
+    wait_until(1, "09:15")
+    since = checkpoint()
+    set_peer("smtp", :down)
+    trip.follow_up(trip.bo, hike, :heard_safe)
+    trip.tick(bus)
+    trip.follow_up(trip.bo, hike, :called_for_help)
+    wait(1m)
+    set_peer("smtp", :ok)
+    wait(15m)
+    expect subjects_to("bo", since) == [renewed_alarm]
   })
 }
 
