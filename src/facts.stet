@@ -71,6 +71,13 @@ pub spec fn is_heard_safe(db: State, trip_id: Str, check_in_id: Str, since: Mome
   }
 }
 
+pub spec fn is_reported_safe(db: State, trip_id: Str, id: Str, now: Moment) -> Bool {
+  check_in(db, trip_id, id) is some(saved)
+    and saved.tick is none
+    and saved.deadline <= now
+    and is_heard_safe(db, trip_id, id, saved.deadline)
+}
+
 pub spec fn is_within_two_years(moment: Moment, now: Moment) -> Bool { moment <= now + 24h * 731 }
 
 pub spec fn watch(db: State, trip_id: Str, friend_id: Str, id: Str) -> Span? {

@@ -7,6 +7,7 @@ import ./facts
 import ./rows { FollowUp, Note }
 import ./state { State }
 import ./status
+import ./trip_mail
 
 // Each friend on a trip has their own limit, so that none can keep another from raising the alarm.
 const max_per_friend = 400
@@ -37,6 +38,16 @@ export mutation record(
       facts.follow_up(old db, trip_id, check_in_id, id) is none
         and facts.follow_up(db, trip_id, check_in_id, id) is some(saved)
         and (saved.outcome, saved.note) == (report.outcome, report.note)
+    }
+  }
+
+  // Whoever last saw "Reported safe" has stopped looking, so they're told. No other follow-up is mailed.
+  claim if succeeds {
+    if facts.is_reported_safe(old db, trip_id, check_in_id, old tx.now) and report.outcome is not :heard_safe {
+      trip_mail.has_told_friends(db, :may_need_help, trip_id)
+        and trip_mail.has_told_traveler(db, :overdue, trip_id)
+    } else {
+      trip_mail.queue never called
     }
   }
 

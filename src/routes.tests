@@ -4,6 +4,7 @@ import calls { Edit }
 import time
 import server/saved_state { Tx }
 import ../share/coverage { Span }
+import ./alarms { run_alarm_job }
 import ./check_ins { Plan }
 import ./follow_ups { Report }
 import ./rows { Outcome, Person }
@@ -37,7 +38,7 @@ data Model {
 // Returns whether the step is accepted.
 fn Model.apply(edit self, step: Step) -> Bool {
   match step {
-    :wait => {}
+    :wait => @now += 1
     :move(ahead) => {
       if @ticked_at is not none { return false }
       if @now + ahead == @deadline { return true }
@@ -64,6 +65,7 @@ fn Model.apply(edit self, step: Step) -> Bool {
     }
   }
 
+  if @status() is :missed { @was_missed = true }
   true
 }
 
@@ -77,6 +79,17 @@ fn Model.gap(self) -> Duration? {
   @watched.map(((_, number)) => 1h * (number - @deadline)).filter(wait => wait >= 0s).min()
 }
 
+// Whom one step mails, by name.
+data Mailed { alarms: List<Text> = [], all_clears: List<Text> = [] }
+
+fn mail_owed(before: Model, after: Model) -> Mailed {
+  var owed = Mailed {}
+  names: List<Text> = after.friends.map(friend => "{friend.name}")
+  if after.status() is :missed and before.status() is not :missed { owed.alarms = names + ["ann"] }
+  if after.was_missed and after.ticked_at != before.ticked_at { owed.all_clears = names }
+  owed
+}
+
 fn hour(number: Int) -> Moment { Moment.epoch() + 1h * (100 + number) }
 
 fn plan_at(number: Int) -> Plan {
@@ -84,7 +97,7 @@ fn plan_at(number: Int) -> Plan {
   Plan { title: "Bus", note: "", date: time.date(due), time: time.time_of_day(due), zone: "UTC" }
 }
 
-data Real { db: State, trip_id: Text, bus: Text, call_count: Int = 0 }
+data Real { db: State, trip_id: Text, bus: Text, call_count: Int = 0, mailed: Mailed = Mailed {} }
 
 // The sample has the same friends watching another trip, which mustn't count.
 fn start_real() -> Real {
@@ -99,7 +112,7 @@ fn start_real() -> Real {
 fn Real.call(edit self, edit tx: Tx, step: Step, model: Model) {
   user = backend.fake_user(tx.user_id)
   match step {
-    :wait => {}
+    :wait => run_alarm_job(edit @db, edit tx, (@trip_id, @bus))
     :move(ahead) => {
       change = Edit.of(plan_at(model.deadline), plan_at(model.now + ahead))
       _ = check_ins.update(user, edit @db, edit tx, @trip_id, @bus, change)
@@ -122,7 +135,8 @@ fn Real.apply(edit self, step: Step, model: Model) -> Bool {
   }
 
   before = copy @db
-  var tx = saved_state.fake_tx(caller, hour(model.now))
+  var tx = saved_state.fake_tx(caller, hour(if step is :wait { model.now + 1 } else { model.now }))
+  @mailed = Mailed {}
 
   // Each fake transaction starts its ids afresh, so skip those that earlier calls may have used.
   for _ in 0..@call_count { _ = tx.new_id() }
@@ -134,18 +148,28 @@ fn Real.apply(edit self, step: Step, model: Model) -> Bool {
 
   saved_state.run_rules(before, @db, edit tx)
   expect tx.broken_rule is none
+  @mailed = Mailed {
+    alarms: @addressees(tx, :missed),
+    all_clears: @addressees(tx, :checked_in_late),
+  }
+
   true
 }
 
-test "the exports accept what a plain model does, and the board agrees with it" (
+fn Real.addressees(self, tx: Tx, news: trip_mail.News) -> List<Text> {
+  ["bo", "cy", "ann"].flat_map(name => {
+    List.filled(trip_mail.waiting_count(tx, news, @trip_id, "{name}@example.com"), "{name}")
+  })
+}
+
+test "the exports accept what a plain model does, and the board and the mail agree with it" (
   steps: List<Step>,
 ) {
   var real = start_real(), model = Model {}
   for step in steps {
-    is_accepted = real.apply(step, model)
+    (before, is_accepted) = (copy model, real.apply(step, model))
     expect is_accepted == model.apply(step)
-    if step is :wait { model.now += 1 }
-    if model.status() is :missed { model.was_missed = true }
+    expect real.mailed == mail_owed(before, model)
     shown = board.show(backend.fake_user("ann"), real.db, hour(model.now), real.trip_id)
     entry = shown.entries[0]
     expect (entry.status, entry.gap) == (model.status(), model.gap())

@@ -10,7 +10,7 @@ import server/saved_state { Tx }
 import ./mail_settings
 import ./state { database, State }
 
-pub type News = invited | missed | checked_in_late | overdue | unwatched
+pub type News = invited | missed | may_need_help | checked_in_late | overdue | unwatched
 
 data Letter { news: News, trip_id: Text, address: Text }
 
@@ -27,7 +27,7 @@ Letters is jobs.Queue {
 // their own, so that one friend's full mailbox holds up nobody else's news.
 fn line_for(news: News, trip_id: Str, address: Str) -> Text {
   match news {
-    :missed | :overdue => "{trip_id}/alarms/{address}"
+    :missed | :may_need_help | :overdue => "{trip_id}/alarms/{address}"
     :checked_in_late => "{trip_id}/all-clears/{address}"
     :invited | :unwatched => trip_id
   }
@@ -141,7 +141,7 @@ fn traveler_if_still_shared(db: State, letter: Letter) -> Text? {
   traveler = db.person((try db.trips.get(trip_id)).owner)
   is_shared = match news {
     :invited => db.invitation_rows().has((trip_id, address))
-    :missed | :checked_in_late => friend_addresses(db, trip_id).has(address)
+    :missed | :may_need_help | :checked_in_late => friend_addresses(db, trip_id).has(address)
     :overdue | :unwatched => address == traveler.email
   }
 
@@ -157,6 +157,7 @@ fn subject(news: News, traveler: Str) -> Text {
   match news {
     :invited => "{traveler} would like you to watch over a trip"
     :missed => "{traveler} has missed a check-in"
+    :may_need_help => "{traveler} may still need help"
     :checked_in_late => "{traveler} has now checked in"
     :overdue => "Your check-in is overdue"
     :unwatched => "One of your check-ins is no longer watched"
@@ -166,6 +167,7 @@ fn subject(news: News, traveler: Str) -> Text {
 table advice(news: News) -> Str {
   :invited         => "To answer, open that link, and sign in or create an account with this address."
   :missed          => "The board has the latest news, and says what to do."
+  :may_need_help   => "The board has the latest news, and says what to do."
   :checked_in_late => "The board shows whether any other check-in is overdue."
   :overdue         => "Your friends are being told. If you're safe, tick it off or move its deadline."
   :unwatched       => "A friend has taken back their hours. The board shows the gap."
