@@ -47,8 +47,9 @@ Anyone can be the *traveler* on their own trips and a *friend* on other people's
 - A deadline is typed in the time zone where she'll be. A time that the clocks skip is refused, and one that they repeat means the earlier.
 - A friend offers hours by their own clocks, for up to 31 days in a row, leaving out any time that those skip. An offer that has begun counts from now, and one that's inside an earlier offer of theirs adds nothing.
 - Taking back a watch that has begun ends it now. The friend is first told of any missed or upcoming check-in that would then go unnoticed for longer.
-- A missed deadline is mailed to the traveler and all her friends, whether or not they're on watch. They're mailed again when she ticks it off, even if she moved it first. The move itself isn't mailed, and word of a tick that's still waiting is dropped if she misses another.
-- Word of a tick waits until that friend's alarms for the trip have been sent or given up, and follows them within a minute.
+- A missed deadline is mailed to the traveler and all her friends, whether or not they're on watch. They're mailed again when she ticks it off, even if she moved it first. The move itself isn't mailed.
+- A follow-up that turns "Reported safe" back into an alarm is mailed to all of them too, even if it only says that there was no answer.
+- Word of a tick waits until that friend's alarms for the trip have been sent or given up, and follows them within a minute. A newer alarm to that friend drops it.
 - She's mailed if a friend's leaving, or taking back a watch, leaves a check-in unwatched.
 - Mail that fails or is refused is tried again for three days. An invitation that's refused isn't.
 - Mail has only her name and a link. It never counts as someone being on watch.

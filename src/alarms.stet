@@ -32,13 +32,15 @@ pub fn set(edit db: State, edit tx: Tx, key: (Text, Text), deadline: Moment?) {
     trip_mail.queue never called
   }
 
-  if is_due(db, key, tx.now) {
-    trip_mail.withdraw_all_clears(db, edit tx, key.0)
-    trip_mail.tell_friends(db, edit tx, :missed, key.0)
-    trip_mail.tell_traveler(db, edit tx, :overdue, key.0)
-  }
-
+  if is_due(db, key, tx.now) { raise(db, edit tx, :missed, key.0) }
   db.save_alarm(key, deadline)
+}
+
+// `news` is what her friends are told.
+pub fn raise(db: State, edit tx: Tx, news: trip_mail.News, trip_id: Str) {
+  trip_mail.withdraw_all_clears(db, edit tx, trip_id)
+  trip_mail.tell_friends(db, edit tx, news, trip_id)
+  trip_mail.tell_traveler(db, edit tx, :overdue, trip_id)
 }
 
 // For an open check-in that she has just ticked off. Its alarm may have rung though it doesn't

@@ -3,6 +3,7 @@ import calls
 import server/backend { Tx, User }
 import server/private_rows { Private }
 import ./access
+import ./alarms
 import ./facts
 import ./rows { FollowUp, Note }
 import ./state { State }
@@ -41,9 +42,11 @@ export mutation record(
     }
   }
 
-  // Whoever last saw "Reported safe" has stopped looking, so they're told. No other follow-up is mailed.
+  // Whoever last saw "Reported safe" has stopped looking, so they're told. No other follow-up is
+  // mailed.
   claim if succeeds {
-    if facts.is_reported_safe(old db, trip_id, check_in_id, old tx.now) and report.outcome is not :heard_safe {
+    if facts.is_reported_safe(old db, trip_id, check_in_id, old tx.now)
+        and report.outcome is not :heard_safe {
       trip_mail.has_told_friends(db, :may_need_help, trip_id)
         and trip_mail.has_told_traveler(db, :overdue, trip_id)
     } else {
@@ -52,7 +55,8 @@ export mutation record(
   }
 
   friend = access.friend(db, user, trip_id)
-  if not status.was_missed(friend.check_in(db, check_in_id), tx.now) {
+  check_in = friend.check_in(db, check_in_id)
+  if not status.was_missed(check_in, tx.now) {
     fail calls.invalid("That check-in isn't overdue. It may just have been moved.")
   }
 
@@ -68,6 +72,10 @@ export mutation record(
   }
 
   Report { outcome, note } = report
+  was = status.status_of(check_in, friend.latest_follow_up(db, check_in_id), tx.now)
   follow_up = FollowUp { author_id: user.id, watch_id, at: tx.now, outcome, note }
   db.follow_ups.insert((trip_id, check_in_id, tx.new_id()), Private(trip_id, follow_up))
+  if was is :found_safe and status.status_of(check_in, [follow_up], tx.now) is :missed {
+    alarms.raise(db, edit tx, :may_need_help, trip_id)
+  }
 }

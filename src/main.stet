@@ -52,7 +52,7 @@ claim never uses state.State.alarm_rows except [alarms.ring_when_due, alarms.set
 claim never uses state.State.save_alarm except [alarms.set]
 
 // Only a new alarm takes back word that she has checked in.
-claim never uses trip_mail.withdraw_all_clears except [alarms.set]
+claim never uses trip_mail.withdraw_all_clears except [alarms.raise]
 
 // A friend's hours only grow when they ask for that.
 claim never uses state.State.add_watch except [watches.offer, watches.start_now]

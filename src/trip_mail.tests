@@ -293,23 +293,32 @@ table Refusal  | code: Int {
   failed       | 554
 }
 
-type Event = miss | tick | pause | relay_down | relay_refuses(Refusal) | relay_up
+type Event = miss | renew | tick | pause | relay_down | relay_refuses(Refusal) | relay_up
 type Events = List<Event> where it.size <= 10
 
-test "whatever the relay does, each miss reaches a friend, and their last mail is the latest news" (
+test "whatever the relay does, each alarm reaches a friend, and their last mail is the latest news" (
   events: Events,
 ) {
   set_time_limit(5m)
   play(() => {
     trip = shared_trip()
+    cy = befriend(trip.ann, trip.id, "Cy")
     wait(10s)
     since = checkpoint()
-    var overdue = List<Text>(), since_tick: Checkpoint? = none
+    var overdue = List<Text>(), alarms = List<Text>(), since_tick: Checkpoint? = none
     for event in [Event.miss] + events {
       match event {
         :miss => {
           soon = Plan { ..plan("Bus", 1, "09:00"), time: time.time_of_day(Clock.now() + 5s) }
           overdue.push(trip.add(soon))
+          alarms.push(alarm)
+          since_tick = none
+        }
+        :renew => if overdue.last() is some(id) {
+          cy.send(Server.watches.start_now(trip.id))
+          trip.follow_up(cy, id, :heard_safe)
+          trip.follow_up(cy, id, :called_for_help)
+          alarms.push(renewed_alarm)
           since_tick = none
         }
         :tick => if overdue.pop() is some(id) {
@@ -328,10 +337,10 @@ test "whatever the relay does, each miss reaches a friend, and their last mail i
     set_peer("smtp", :ok, optional: true)
     wait(30m)
     subjects = subjects_to("bo", since)
-    expect subjects.count(it => it == alarm) == 1 + events.count(it => it is :miss)
+    expect subjects.filter(it => it != all_clear).sorted() == alarms.sorted()
     match since_tick {
       some(ticked) => expect subjects_to("bo", ticked).last() == all_clear
-      none => expect subjects.last() == alarm
+      none => expect subjects.last() is some(last) and alarms.has(last)
     }
   })
 }
