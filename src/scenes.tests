@@ -55,6 +55,13 @@ pub fn SharedTrip.offer(self, friend: TestClient, span: Span) {
   friend.send(Server.watches.offer(@id, [span]))
 }
 
+// Takes back the first of their watches that isn't over.
+pub fn SharedTrip.take_back(self, friend: TestClient) {
+  shown = friend.send(Server.board.show(@id))
+  watch = shown.watches.first_where(it => it.friend.is_me and it.phase is not :over)
+  friend.send(Server.watches.take_back(@id, watch?.id else panic("they have none")))
+}
+
 pub fn SharedTrip.follow_up(self, friend: TestClient, id: Str, outcome: Outcome, note: Str = "") {
   friend.send(Server.follow_ups.record(@id, id, Report { outcome, note }))
 }

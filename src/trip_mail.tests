@@ -14,6 +14,7 @@ with scenarios
 
 const alarm = "Ann has missed a check-in"
 const renewed_alarm = "Ann may still need help"
+const deserted = "Nobody is on watch for Ann"
 const all_clear = "Ann has now checked in"
 
 fn count_to(name: Str, since: Checkpoint) -> Int {
@@ -155,6 +156,58 @@ test "a renewed alarm drops an all-clear that's still waiting" {
     set_peer("smtp", :ok)
     wait(15m)
     expect subjects_to("bo", since) == [renewed_alarm]
+  })
+}
+
+test "the other friends are mailed when the last one on watch goes while she's missing" {
+  play(() => {
+    trip = shared_trip()
+    (cy, bus) = (befriend(trip.ann, trip.id, "Cy"), trip.add(plan("Bus", 1, "09:10")))
+    for friend in [copy trip.bo, copy cy] { trip.offer(friend, hours(1, "09:00", "10:00")) }
+    wait_until(1, "09:15")
+    (since, is_safe, leaves) = (checkpoint(), each(false, true), each(false, true))
+    if is_safe { trip.follow_up(trip.bo, bus, :heard_safe) }
+    trip.take_back(cy)
+    wait(1m)
+    expect since.outgoing_calls("MAIL").is_empty()
+
+    if leaves { trip.bo.send(Server.friends.leave(trip.id)) } else { trip.take_back(trip.bo) }
+    wait(1m)
+    expect since.outgoing_calls("MAIL").size == if is_safe { 0 } else { 1 }
+    expect is_safe or subjects_to("cy", since) == [deserted]
+  })
+}
+
+test "a watch that runs out while she's missing isn't mailed, nor is taking back a later one" {
+  play(() => {
+    trip = shared_trip()
+    (_, _) = (befriend(trip.ann, trip.id, "Cy"), trip.add(plan("Bus", 1, "09:10")))
+    trip.offer(trip.bo, hours(1, "09:00", "09:20"))
+    trip.offer(trip.bo, hours(1, "10:00", "11:00"))
+    wait_until(1, "09:15")
+    since = checkpoint()
+    wait_until(1, "09:25")
+    trip.take_back(trip.bo)
+    wait(1m)
+    expect since.outgoing_calls("MAIL").is_empty()
+  })
+}
+
+test "a friend who stops watching still gets the all-clear that their alarm drops for the others" {
+  play(() => {
+    trip = shared_trip()
+    (_, bus) = (befriend(trip.ann, trip.id, "Cy"), trip.add(plan("Bus", 1, "09:10")))
+    _ = trip.add(plan("Hike", 1, "09:10"))
+    trip.offer(trip.bo, hours(1, "09:00", "10:00"))
+    wait_until(1, "09:15")
+    since = checkpoint()
+    set_peer("smtp", :down)
+    trip.tick(bus)
+    trip.take_back(trip.bo)
+    wait(1m)
+    set_peer("smtp", :ok)
+    wait(15m)
+    expect subjects_to("bo", since) == [all_clear] and subjects_to("cy", since) == [deserted]
   })
 }
 
