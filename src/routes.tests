@@ -20,8 +20,19 @@ type Step =
   | move(Hours)
   | tick
   | offer(Friend, Hours, Hours)
+  | take_back(Friend)
   | follow_up(Friend, Outcome)
   | leave(Friend)
+
+fn caller_of(step: Step) -> Text {
+  match step {
+    :offer(friend, _, _) | :take_back(friend) | :follow_up(friend, _) | :leave(friend) =>
+      friend.name
+    else => "ann"
+  }
+}
+
+data Watch { friend: Friend, start: Int, end: Int }
 
 // Ann's trip has one check-in.
 data Model {
@@ -31,7 +42,7 @@ data Model {
   ticked_at: Int? = none,
   was_missed: Bool = false,
   friends: List<Friend> = [:bo, :cy],
-  watched: List<(Friend, Int)> = [],
+  watches: List<Watch> = [],
   latest_news: (Outcome, Int)? = none,
 }
 
@@ -52,21 +63,42 @@ fn Model.apply(edit self, step: Step) -> Bool {
     :offer(friend, from, length) => {
       (start, end) = (max(@now - 1 + from, @now), @now - 1 + from + length)
       if not @friends.has(friend) or end <= start { return false }
-      for number in start..end { @watched.push((friend, number)) }
+      is_repeat = @watches.any(it => it.friend == friend and it.start <= start and end <= it.end)
+      if not is_repeat { @watches.push(Watch { friend, start, end }) }
+    }
+    :take_back(friend) => {
+      position = @last_offered(friend) else return false
+      @watches[position].end = @now
     }
     :follow_up(friend, outcome) => {
-      if not @watched.has((friend, @now)) or not @was_missed { return false }
+      if not @watched().has((friend, @now)) or not @was_missed { return false }
       @latest_news = (outcome, @now)
     }
     :leave(friend) => {
       if not @friends.has(friend) { return false }
       @friends.retain(other => other != friend)
-      @watched.retain(((other, _)) => other != friend)
+      @watches.retain(it => it.friend != friend)
     }
   }
 
   if @status() is :missed { @was_missed = true }
   true
+}
+
+fn Model.watched(self) -> List<(Friend, Int)> {
+  var found = List<(Friend, Int)>()
+  for watch in @watches {
+    for number in watch.start..watch.end { found.push((watch.friend, number)) }
+  }
+
+  found
+}
+
+fn Model.is_watched_now(self) -> Bool { @watched().any(((_, number)) => number == @now) }
+
+// This is the watch that a step takes back.
+fn Model.last_offered(self, friend: Friend) -> Size? {
+  @watches.find_last_where(it => it.friend == friend and it.end > @now)
 }
 
 fn Model.status(self) -> Status {
@@ -76,16 +108,18 @@ fn Model.status(self) -> Status {
 }
 
 fn Model.gap(self) -> Duration? {
-  @watched.map(((_, number)) => 1h * (number - @deadline)).filter(wait => wait >= 0s).min()
+  @watched().map(((_, number)) => 1h * (number - @deadline)).filter(wait => wait >= 0s).min()
 }
 
 // Whom one step mails, by name.
 data Mailed { alarms: List<Text> = [], all_clears: List<Text> = [] }
 
-fn mail_owed(before: Model, after: Model) -> Mailed {
+fn mail_owed(before: Model, after: Model, caller: Str) -> Mailed {
   var owed = Mailed {}
   names: List<Text> = after.friends.map(friend => "{friend.name}")
   if after.status() is :missed and before.status() is not :missed { owed.alarms = names + ["ann"] }
+  is_deserted = before.now == after.now and before.is_watched_now() and not after.is_watched_now()
+  if after.status() is :missed and is_deserted { owed.alarms = names.filter(it => it != caller) }
   if after.was_missed and after.ticked_at != before.ticked_at { owed.all_clears = names }
   owed
 }
@@ -122,6 +156,13 @@ fn Real.call(edit self, edit tx: Tx, step: Step, model: Model) {
       start = hour(model.now - 1 + from)
       watches.offer(user, edit @db, edit tx, @trip_id, [Span { start, end: start + 1h * length }])
     }
+    :take_back(friend) => {
+      wanted = model.last_offered(friend)
+        .map(at => Span { start: hour(model.watches[at].start), end: hour(model.watches[at].end) })
+      shown = board.show(user, @db, hour(model.now), @trip_id)
+      id = shown.watches.first_where(it => it.friend.is_me and it.span == wanted)?.id else ""
+      watches.take_back(user, edit @db, edit tx, @trip_id, id)
+    }
     :follow_up(_, outcome) =>
       follow_ups.record(user, edit @db, edit tx, @trip_id, @bus, Report { outcome, note: "" })
     :leave(_) => friends.leave(user, edit @db, edit tx, @trip_id)
@@ -129,13 +170,11 @@ fn Real.call(edit self, edit tx: Tx, step: Step, model: Model) {
 }
 
 fn Real.apply(edit self, step: Step, model: Model) -> Bool {
-  caller = match step {
-    :offer(friend, _, _) | :follow_up(friend, _) | :leave(friend) => friend.name
-    else => "ann"
-  }
-
   before = copy @db
-  var tx = saved_state.fake_tx(caller, hour(if step is :wait { model.now + 1 } else { model.now }))
+  var tx = saved_state.fake_tx(
+    caller_of(step),
+    hour(if step is :wait { model.now + 1 } else { model.now }),
+  )
   @mailed = Mailed {}
 
   // Each fake transaction starts its ids afresh, so skip those that earlier calls may have used.
@@ -169,7 +208,7 @@ test "the exports accept what a plain model does, and the board and the mail agr
   for step in steps {
     (before, is_accepted) = (copy model, real.apply(step, model))
     expect is_accepted == model.apply(step)
-    expect real.mailed == mail_owed(before, model)
+    expect real.mailed == mail_owed(before, model, caller_of(step))
     shown = board.show(backend.fake_user("ann"), real.db, hour(model.now), real.trip_id)
     entry = shown.entries[0]
     expect (entry.status, entry.gap) == (model.status(), model.gap())
