@@ -49,6 +49,7 @@ Anyone can be the *traveler* on their own trips and a *friend* on other people's
 - Taking back a watch that has begun ends it now. The friend is first told of any missed or upcoming check-in that would then go unnoticed for longer.
 - A missed deadline is mailed to the traveler and all her friends, whether or not they're on watch. They're mailed again when she ticks it off, even if she moved it first. The move itself isn't mailed.
 - A follow-up that turns "Reported safe" back into an alarm is mailed to all of them too, even if it only says that there was no answer.
+- If the last friend on watch stops or leaves while a check-in is raising the alarm, every other friend is mailed, and that's an alarm too. A watch that runs out sends nothing, and nor does her removing that friend.
 - Word of a tick waits until that friend's alarms for the trip have been sent or given up, and follows them within a minute. A newer alarm to that friend drops it.
 - She's mailed if a friend's leaving, or taking back a watch, leaves a check-in unwatched.
 - Mail that fails or is refused is tried again for three days. An invitation that's refused isn't.

@@ -186,7 +186,8 @@ pub fn Viewer.follow_ups(self, db: State, check_in_id: Str) -> List<FollowUp> {
 
 // The last of those, if there is one, for a change that shouldn't copy them all.
 pub fn Viewer.latest_follow_up(self, db: State, check_in_id: Str) -> List<FollowUp> {
-  claim result.is_empty() or any id: Text { facts.is_latest_follow_up(db, @trip_id, check_in_id, id) }
+  claim result.is_empty()
+    or any id: Text { facts.is_latest_follow_up(db, @trip_id, check_in_id, id) }
   claim every id: Text {
     if facts.is_latest_follow_up(db, @trip_id, check_in_id, id) {
       result.last() == facts.follow_up(db, @trip_id, check_in_id, id)

@@ -38,8 +38,7 @@ pub fn set(edit db: State, edit tx: Tx, key: (Text, Text), deadline: Moment?) {
 
 // `news` is what her friends are told.
 pub fn raise(db: State, edit tx: Tx, news: trip_mail.News, trip_id: Str) {
-  trip_mail.withdraw_all_clears(db, edit tx, trip_id)
-  trip_mail.tell_friends(db, edit tx, news, trip_id)
+  trip_mail.alarm_friends(db, edit tx, news, trip_id)
   trip_mail.tell_traveler(db, edit tx, :overdue, trip_id)
 }
 

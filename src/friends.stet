@@ -6,11 +6,12 @@ import time
 import unicode
 import server/backend { Tx, User }
 import ./access { Viewer }
+import ./board
 import ./facts
+import ./lost_hours
 import ./rows { DailyCount }
 import ./state { State }
 import ./trip_mail
-import ./watches
 
 // This counts those who haven't answered too.
 const max_friends = 20
@@ -106,7 +107,7 @@ export mutation leave(user: User, edit db: State, edit tx: Tx, trip_id: Text) {
   claim if succeeds { not facts.is_on_trip(db, trip_id, user.id) }
 
   friend = access.friend(db, user, trip_id)
-  watched_before = watches.watched_count(db, friend, tx.now)
+  before = board.build(db, friend, tx.now)
   db.drop_friend(trip_id, user.id)
-  watches.warn_of_new_gaps(db, edit tx, friend, watched_before)
+  lost_hours.report(db, edit tx, friend, before)
 }

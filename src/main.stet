@@ -14,6 +14,7 @@ import server/private_rows
 import server/saved_state
 import ./access
 import ./alarms
+import ./lost_hours
 import ./privacy
 import ./routes
 import ./state { database }
@@ -29,7 +30,7 @@ claim never uses state.State.friend_rows except [
   access.Viewer.friend_ids,
   access.trip_ids,
   trip_mail.tell_friends,
-  trip_mail.withdraw_all_clears,
+  trip_mail.alarm_friends,
   trip_mail.send,
   state.State.rules,
 ]
@@ -52,7 +53,8 @@ claim never uses state.State.alarm_rows except [alarms.ring_when_due, alarms.set
 claim never uses state.State.save_alarm except [alarms.set]
 
 // Only a new alarm takes back word that she has checked in.
-claim never uses trip_mail.withdraw_all_clears except [alarms.raise]
+claim never uses trip_mail.withdraw_all_clears except [trip_mail.alarm_friends]
+claim never uses trip_mail.alarm_friends except [alarms.raise, lost_hours.report]
 
 // A friend's hours only grow when they ask for that.
 claim never uses state.State.add_watch except [watches.offer, watches.start_now]

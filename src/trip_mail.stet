@@ -10,7 +10,14 @@ import server/saved_state { Tx }
 import ./mail_settings
 import ./state { database, State }
 
-pub type News = invited | missed | may_need_help | checked_in_late | overdue | unwatched
+pub type News =
+  | invited
+  | missed
+  | may_need_help
+  | nobody_on_watch
+  | checked_in_late
+  | overdue
+  | unwatched
 
 data Letter { news: News, trip_id: Text, address: Text }
 
@@ -27,7 +34,7 @@ Letters is jobs.Queue {
 // their own, so that one friend's full mailbox holds up nobody else's news.
 fn line_for(news: News, trip_id: Str, address: Str) -> Text {
   match news {
-    :missed | :may_need_help | :overdue => "{trip_id}/alarms/{address}"
+    :missed | :may_need_help | :nobody_on_watch | :overdue => "{trip_id}/alarms/{address}"
     :checked_in_late => "{trip_id}/all-clears/{address}"
     :invited | :unwatched => trip_id
   }
@@ -43,10 +50,8 @@ pub fn waiting_count(tx: Tx, news: News, trip_id: Str, address: Str) -> Int {
 }
 
 // Letters go in any order, so word that she has checked in could otherwise follow a later alarm.
-pub fn withdraw_all_clears(db: State, edit tx: Tx, trip_id: Str) {
-  for address in friend_addresses(db, trip_id) {
-    Letters {}.remove_for(edit tx, line_for(:checked_in_late, trip_id, address))
-  }
+fn withdraw_all_clears(edit tx: Tx, trip_id: Str, address: Str) {
+  Letters {}.remove_for(edit tx, line_for(:checked_in_late, trip_id, address))
 }
 
 spec fn has_queued(news: News, trip_id: Str, address: Str) -> Bool {
@@ -54,8 +59,12 @@ spec fn has_queued(news: News, trip_id: Str, address: Str) -> Bool {
 }
 
 pub spec fn has_told_friends(db: State, news: News, trip_id: Str) -> Bool {
+  has_told_friends_but(db, news, trip_id, none)
+}
+
+pub spec fn has_told_friends_but(db: State, news: News, trip_id: Str, except_id: Str?) -> Bool {
   every id: Text {
-    if db.friend_rows().row((trip_id, id)) is not none {
+    if db.friend_rows().row((trip_id, id)) is not none and except_id != id {
       db.people.row(id) is some(friend) and has_queued(news, trip_id, friend.email)
     }
   }
@@ -73,6 +82,15 @@ pub fn tell_friends(db: State, edit tx: Tx, news: News, trip_id: Str) {
   for address in friend_addresses(db, trip_id) { queue(edit tx, news, trip_id, address) }
 }
 
+pub fn alarm_friends(db: State, edit tx: Tx, news: News, trip_id: Str, except_id: Str? = none) {
+  claim has_told_friends_but(db, news, trip_id, except_id)
+
+  for address in friend_addresses(db, trip_id, except_id) {
+    withdraw_all_clears(edit tx, trip_id, address)
+    queue(edit tx, news, trip_id, address)
+  }
+}
+
 pub fn tell_traveler(db: State, edit tx: Tx, news: News, trip_id: Str) {
   claim has_told_traveler(db, news, trip_id)
 
@@ -80,14 +98,15 @@ pub fn tell_traveler(db: State, edit tx: Tx, news: News, trip_id: Str) {
   queue(edit tx, news, trip_id, db.person(trip.owner).email)
 }
 
-fn friend_addresses(db: State, trip_id: Str) -> List<Text> {
+fn friend_addresses(db: State, trip_id: Str, except_id: Str? = none) -> List<Text> {
   claim every id: Text {
-    if db.friend_rows().row((trip_id, id)) is not none {
+    if db.friend_rows().row((trip_id, id)) is not none and except_id != id {
       db.people.row(id) is some(friend) and result.has(friend.email)
     }
   }
 
-  db.friend_rows().all().under(trip_id).keys().map(key => db.person(key.1).email)
+  keys = db.friend_rows().all().under(trip_id).keys()
+  keys.filter(key => except_id != key.1).map(key => db.person(key.1).email)
 }
 
 // Sends the queued mail until the server stops. Left to itself, the queue would give up as soon as
@@ -141,7 +160,8 @@ fn traveler_if_still_shared(db: State, letter: Letter) -> Text? {
   traveler = db.person((try db.trips.get(trip_id)).owner)
   is_shared = match news {
     :invited => db.invitation_rows().has((trip_id, address))
-    :missed | :may_need_help | :checked_in_late => friend_addresses(db, trip_id).has(address)
+    :missed | :may_need_help | :nobody_on_watch | :checked_in_late =>
+      friend_addresses(db, trip_id).has(address)
     :overdue | :unwatched => address == traveler.email
   }
 
@@ -158,6 +178,7 @@ fn subject(news: News, traveler: Str) -> Text {
     :invited => "{traveler} would like you to watch over a trip"
     :missed => "{traveler} has missed a check-in"
     :may_need_help => "{traveler} may still need help"
+    :nobody_on_watch => "Nobody is on watch for {traveler}"
     :checked_in_late => "{traveler} has now checked in"
     :overdue => "Your check-in is overdue"
     :unwatched => "One of your check-ins is no longer watched"
@@ -168,6 +189,7 @@ table advice(news: News) -> Str {
   :invited         => "To answer, open that link, and sign in or create an account with this address."
   :missed          => "The board has the latest news, and says what to do."
   :may_need_help   => "The board has the latest news, and says what to do."
+  :nobody_on_watch => "A check-in is still overdue. If you can, open the board and go on watch."
   :checked_in_late => "The board shows whether any other check-in is overdue."
   :overdue         => "Your friends are being told. If you're safe, tick it off or move its deadline."
   :unwatched       => "A friend has taken back their hours. The board shows the gap."

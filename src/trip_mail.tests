@@ -346,7 +346,7 @@ table Refusal  | code: Int {
   failed       | 554
 }
 
-type Event = miss | renew | tick | pause | relay_down | relay_refuses(Refusal) | relay_up
+type Event = miss | renew | desert | tick | pause | relay_down | relay_refuses(Refusal) | relay_up
 type Events = List<Event> where it.size <= 10
 
 test "whatever the relay does, each alarm reaches a friend, and their last mail is the latest news" (
@@ -372,6 +372,12 @@ test "whatever the relay does, each alarm reaches a friend, and their last mail 
           trip.follow_up(cy, id, :heard_safe)
           trip.follow_up(cy, id, :called_for_help)
           alarms.push(renewed_alarm)
+          since_tick = none
+        }
+        :desert => if not overdue.is_empty() {
+          cy.send(Server.watches.start_now(trip.id))
+          trip.take_back(cy)
+          alarms.push(deserted)
           since_tick = none
         }
         :tick => if overdue.pop() is some(id) {

@@ -6,9 +6,9 @@ import ../share/coverage { Span }
 import ./access { Viewer }
 import ./board
 import ./facts
+import ./lost_hours
 import ./rows { SavedWatch, furthest_ahead }
 import ./state { State }
-import ./trip_mail
 
 // This is for each friend on each trip.
 const max_watches = 200
@@ -144,23 +144,12 @@ export mutation take_back(user: User, edit db: State, edit tx: Tx, trip_id: Text
   span = friend.own_watch(db, id)
   if span.end <= tx.now { fail calls.invalid("That watch is already over.") }
 
-  watched_before = watched_count(db, friend, tx.now)
+  before = board.build(db, friend, tx.now)
   if span.start < tx.now {
     db.change_watch((trip_id, user.id, id), Span { start: span.start, end: tx.now })
   } else {
     db.remove_watch((trip_id, user.id, id))
   }
 
-  warn_of_new_gaps(db, edit tx, friend, watched_before)
-}
-
-pub fn watched_count(db: State, viewer: Viewer, now: Moment) -> Int {
-  board.build(db, viewer, now).outlook.watched
-}
-
-// She may already have set off, believing that someone would be looking.
-pub fn warn_of_new_gaps(db: State, edit tx: Tx, viewer: Viewer, watched_before: Int) {
-  if watched_count(db, viewer, tx.now) < watched_before {
-    trip_mail.tell_traveler(db, edit tx, :unwatched, viewer.trip_id)
-  }
+  lost_hours.report(db, edit tx, friend, before)
 }

@@ -1,0 +1,32 @@
+// Who is told when a friend leaves, or takes back a watch.
+import server/saved_state { Tx }
+import ./access { Viewer }
+import ./board { Board }
+import ./state { State }
+import ./trip_mail
+
+// `before` is the board as it was with the friend's hours.
+pub fn report(db: State, edit tx: Tx, friend: Viewer, before: Board) {
+  after = board.build(db, friend, tx.now)
+
+  // The others may have gone to bed, believing that this friend had it in hand.
+  is_missing = after.entries.any(entry => entry.status is :missed)
+  if is_missing and is_watched(before, tx.now) and not is_watched(after, tx.now) {
+    trip_mail.alarm_friends(
+      db,
+      edit tx,
+      :nobody_on_watch,
+      friend.trip_id,
+      except_id: friend.user_id,
+    )
+  }
+
+  // She may already have set off, believing that someone would be looking.
+  if after.outlook.watched < before.outlook.watched {
+    trip_mail.tell_traveler(db, edit tx, :unwatched, friend.trip_id)
+  }
+}
+
+fn is_watched(trip: Board, now: Moment) -> Bool {
+  trip.watches.any(watch => watch.span.includes(now))
+}
