@@ -17,7 +17,7 @@ const renewed_alarm = "Ann may still need help"
 const deserted = "Nobody is on watch for Ann"
 const all_clear = "Ann has now checked in"
 
-fn count_to(name: Str, since: Checkpoint) -> Int {
+pub fn count_to(name: Str, since: Checkpoint) -> Int {
   since.outgoing_calls("MAIL {name}@example.com").size
 }
 
@@ -25,7 +25,7 @@ fn last_to(name: Str, since: Checkpoint) -> Text {
   last_as_reply(since.outgoing_calls("MAIL {name}@example.com")).body
 }
 
-fn subjects_to(name: Str, since: Checkpoint) -> List<Text> {
+pub fn subjects_to(name: Str, since: Checkpoint) -> List<Text> {
   since.outgoing_calls("MAIL {name}@example.com").map(sent => sent.header("subject"))
 }
 
