@@ -1,7 +1,6 @@
-import tasks
 import server/scenarios { checkpoint, kill, set_peer, start, wait }
 import ../share/coverage { Span }
-import ./friends { befriend }
+import ./friends { befriend, invite_by_name }
 import ./main { play }
 import ./scenes { SharedTrip, hours, plan, shared_trip, utc, wait_until }
 import ./trip_mail { count_to, subjects_to }
@@ -67,4 +66,69 @@ test "fifty take-backs send two warnings, and hold back no alarm" {
     wait_until(1, "10:00")
     expect subjects_to("ann", since) == [warning, "Your check-in is overdue", warning]
   })
+}
+
+type Later = Int where 0 <= it <= 3
+type Minutes = Int where 1 <= it <= 11
+
+// A friend offers an hour that starts this long after 12:00, and then keeps it or loses it.
+type Event = keep(Later) | take_back(Later) | leave(Later) | pause(Minutes) | outage(Minutes)
+type Events = List<Event> where it.size <= 10
+
+test "a warning follows each longer gap within ten minutes, and no two are closer than that" (
+  events: Events,
+) {
+  set_time_limit(5m)
+  play(() => {
+    trip = shared_trip()
+    for due in ["12:00", "14:30"] { _ = trip.add(plan("Bus", 2, due)) }
+    (cy, since) = (befriend(trip.ann, trip.id, "Cy"), checkpoint())
+    var losses = List<Int>()
+    for event in [Event.take_back(0)] + events {
+      match event {
+        :keep(later) => trip.offer(cy, hour_from_noon(later))
+        :take_back(later) => if loses_hour(trip, later, leaves: false) is some(at) {
+          losses.push(at)
+        }
+        :leave(later) => if loses_hour(trip, later, leaves: true) is some(at) { losses.push(at) }
+        :pause(minutes) => wait(1m * minutes)
+        :outage(minutes) => {
+          set_peer("smtp", :down, optional: true)
+          if loses_hour(trip, 0, leaves: false) is some(at) { losses.push(at) }
+          wait(2m * minutes)
+          set_peer("smtp", :ok, optional: true)
+        }
+      }
+    }
+
+    wait(30m)
+    sent = since.outgoing_calls("MAIL ann@example.com").map(mail => mail.at)
+    expect sent.size <= losses.size
+    for i in 1..sent.size { expect Duration.from_ms(sent[i] - sent[i - 1]) >= 10m }
+    for lost in losses {
+      next = sent.first_where(at => at >= lost) else panic("she was never warned")
+
+      // The second is for reaching the relay.
+      expect events.any(it => it is :outage(_)) or Duration.from_ms(next - lost) <= 10m + 1s
+    }
+  })
+}
+
+fn hour_from_noon(later: Later) -> Span {
+  Span { start: utc(2, "12:00") + 1h * later, end: utc(2, "13:00") + 1h * later }
+}
+
+// Bo offers an hour and then loses it. If that lengthens a gap, this returns when it did, in ms.
+fn loses_hour(trip: SharedTrip, later: Later, leaves: Bool) -> Int? {
+  trip.offer(trip.bo, hour_from_noon(later))
+  (gaps, at) = (trip.board().entries.map(entry => entry.gap), scenarios.now())
+  if leaves {
+    trip.bo.send(Server.friends.leave(trip.id))
+    invite_by_name(trip.ann, trip.id, "Bo")
+    trip.bo.send(Server.friends.accept(trip.id))
+  } else {
+    trip.take_back(trip.bo)
+  }
+
+  if trip.board().entries.map(entry => entry.gap) == gaps { none } else { at }
 }
