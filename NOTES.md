@@ -51,7 +51,7 @@ Anyone can be the *traveler* on their own trips and a *friend* on other people's
 - A follow-up that turns "Reported safe" back into an alarm is mailed to all of them too, even if it only says that there was no answer.
 - If the last friend on watch stops or leaves while a check-in is raising the alarm, every other friend is mailed, and that's an alarm too. A watch that runs out sends nothing, and nor does her removing that friend.
 - Word of a tick waits until that friend's alarms for the trip have been sent or given up, and follows them within a minute. A newer alarm to that friend drops it.
-- She's mailed if a friend's leaving, or taking back a watch, leaves a check-in unwatched.
+- She's mailed if a friend's leaving, or taking back a watch, lengthens any upcoming check-in's gap. A trip sends at most one such warning in any ten minutes: the first at once, and any others as one when those minutes end. They count from when the relay took the last one, and hold back no other mail.
 - Mail that fails or is refused is tried again for three days. An invitation that's refused isn't.
 - Mail has only her name and a link. It never counts as someone being on watch.
 - Only the traveler sees her friends' email addresses.

@@ -41,6 +41,16 @@ pub fn State.save_alarm(edit self, key: (Text, Text), deadline: Moment?) {
   if deadline is some(due) { @alarms.put(key, due) } else { @alarms.remove(key) }
 }
 
+pub fn State.pause_rows(self) -> read PauseTable { @warning_pauses }
+
+pub fn State.save_pause(edit self, trip_id: Str, pause: WarningPause?) {
+  if pause is some(row) {
+    @warning_pauses.put(trip_id, row)
+  } else {
+    @warning_pauses.remove(trip_id)
+  }
+}
+
 pub fn State.delete_trip(edit self, trip_id: Str) {
   @trips.remove(trip_id)
   _ = @invitations.remove_range(:under(trip_id))
@@ -49,4 +59,5 @@ pub fn State.delete_trip(edit self, trip_id: Str) {
   _ = @watches.remove_range(:under(trip_id))
   _ = @follow_ups.remove_range(:under(trip_id))
   _ = @alarms.remove_range(:under(trip_id))
+  @warning_pauses.remove(trip_id)
 }

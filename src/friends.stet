@@ -109,5 +109,5 @@ export mutation leave(user: User, edit db: State, edit tx: Tx, trip_id: Text) {
   friend = access.friend(db, user, trip_id)
   before = board.build(db, friend, tx.now)
   db.drop_friend(trip_id, user.id)
-  lost_hours.report(db, edit tx, friend, before)
+  lost_hours.report(edit db, edit tx, friend, before)
 }

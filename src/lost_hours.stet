@@ -4,9 +4,10 @@ import ./access { Viewer }
 import ./board { Board }
 import ./state { State }
 import ./trip_mail
+import ./warnings
 
 // `before` is the board as it was with the friend's hours.
-pub fn report(db: State, edit tx: Tx, friend: Viewer, before: Board) {
+pub fn report(edit db: State, edit tx: Tx, friend: Viewer, before: Board) {
   after = board.build(db, friend, tx.now)
 
   // The others may have gone to bed, believing that this friend had it in hand.
@@ -22,9 +23,19 @@ pub fn report(db: State, edit tx: Tx, friend: Viewer, before: Board) {
   }
 
   // She may already have set off, believing that someone would be looking.
-  if after.outlook.watched < before.outlook.watched {
-    trip_mail.tell_traveler(db, edit tx, :unwatched, friend.trip_id)
-  }
+  if has_longer_gap(before, after) { warnings.warn(edit db, edit tx, friend.trip_id) }
+}
+
+fn has_longer_gap(before: Board, after: Board) -> Bool {
+  after.entries.any(entry => {
+    entry.status is :upcoming
+      and before.entries.any(was => was.id == entry.id and is_longer(entry.gap, was.gap))
+  })
+}
+
+// A gap that's none has no end.
+fn is_longer(gap: Duration?, other: Duration?) -> Bool {
+  other is some(shorter) and not (gap is some(length) and length <= shorter)
 }
 
 fn is_watched(trip: Board, now: Moment) -> Bool {

@@ -19,6 +19,7 @@ import ./privacy
 import ./routes
 import ./state { database }
 import ./trip_mail
+import ./warnings
 import ./watches
 
 // Only a Viewer and the rules can look inside a trip's private rows. This doesn't cover a copy.
@@ -55,6 +56,19 @@ claim never uses state.State.save_alarm except [alarms.set]
 // Only a new alarm takes back word that she has checked in.
 claim never uses trip_mail.withdraw_all_clears except [trip_mail.alarm_friends]
 claim never uses trip_mail.alarm_friends except [alarms.raise, lost_hours.report]
+
+// No export can read a warning that is owed, or put it off.
+claim never uses state.State.pause_rows except [
+  warnings.warn,
+  warnings.note_sent,
+  warnings.end_pauses_when_due,
+]
+
+claim never uses state.State.save_pause except [
+  warnings.warn,
+  warnings.note_sent,
+  warnings.end_pauses_when_due,
+]
 
 // A friend's hours only grow when they ask for that.
 claim never uses state.State.add_watch except [watches.offer, watches.start_now]

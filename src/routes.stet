@@ -13,6 +13,7 @@ import ./reset
 import ./state { database }
 import ./trip_mail
 import ./trips
+import ./warnings
 import ./watches
 import ./zones
 
@@ -38,6 +39,7 @@ pub fn add(edit router: backend.Router) {
   router.background(() => account_mail.send_codes(database))
   router.background(() => account_mail.send_links(database))
   router.background(() => alarms.ring_when_due())
+  router.background(() => warnings.end_pauses_when_due())
   router.background(() => trip_mail.send_queued())
 }
 

@@ -41,3 +41,7 @@ pub type Outcome = no_answer | called_for_help | heard_safe
 
 // `watch_id` is the watch that its author was on.
 pub data FollowUp { author_id: Text, watch_id: Text, at: Moment, outcome: Outcome, note: Note }
+
+// The quiet time after a warning that a gap has grown. `is_owed` means that another is due at its
+// end.
+pub data WarningPause { until: Moment, is_owed: Bool }

@@ -36,6 +36,7 @@ fn Change.deletes_whole_trips(self) -> Bool {
       and @after.watches.count_under(trip_id) == 0
       and @after.follow_ups.count_under(trip_id) == 0
       and @after.alarms.count_under(trip_id) == 0
+      and not @after.warning_pauses.has(trip_id)
   })
 }
 
@@ -187,6 +188,13 @@ fn Change.keeps_past_hours(self) -> Bool {
 fn Change.drops_leavers_watches(self) -> Bool {
   @after.friends.all_changes(@before.friends, (key, _, friend) => {
     friend is not none or @after.watches.count_under(key) == 0
+  })
+}
+
+fn Change.mails_owed_warnings(self, tx: Tx) -> Bool {
+  @after.warning_pauses.all_changes(@before.warning_pauses, (trip_id, was, pause) => {
+    is_cleared = was?.is_owed == true and pause?.is_owed != true and @after.trips.has(trip_id)
+    not is_cleared or trip_mail.has_warning_waiting(tx, trip_id)
   })
 }
 

@@ -7,11 +7,12 @@ import server/members
 import server/private_rows { Private }
 import server/saved_state
 import server/store
-import ./rows { CheckIn, DailyCount, FollowUp, Person, SavedWatch, Trip }
+import ./rows { CheckIn, DailyCount, FollowUp, Person, SavedWatch, Trip, WarningPause }
 
 pub type PersonTable = store.Table<(Text, Text), Moment, store.InMemory, PersonIndexes>
 pub type WatchTable = store.Table<(Text, Text, Text), Private<SavedWatch>>
 pub type AlarmTable = store.Table<(Text, Text), Moment, store.InMemory, AlarmIndexes>
+pub type PauseTable = store.Table<Text, WarningPause, store.InMemory, PauseIndexes>
 
 pub type State {
   pub people: store.Table<Text, Person> = store.Table(),  // by user id
@@ -39,6 +40,8 @@ pub type State {
 
   // The deadlines that are still to be mailed about if they pass, by trip and check-in.
   alarms: AlarmTable = store.Table(),
+
+  warning_pauses: PauseTable = store.Table(),  // by trip
 }
 
 pub State is store.Tables
@@ -60,6 +63,12 @@ pub data AlarmIndexes { due: store.Due }
 
 pub AlarmIndexes is store.Indexes<(Text, Text), Moment> {
   fn add_keys(edit self, _key: (Text, Text), deadline: Moment) { @due.add(deadline) }
+}
+
+pub data PauseIndexes { ends: store.Due }
+
+pub PauseIndexes is store.Indexes<Text, WarningPause> {
+  fn add_keys(edit self, _trip_id: Text, pause: WarningPause) { @ends.add(pause.until) }
 }
 
 pub fn State.is_traveler(self, trip_id: Str, user_id: Str) -> Bool {
@@ -99,6 +108,7 @@ pub State is saved_state.Stored {
       watches: _,
       follow_ups: _,
       alarms: _,
+      warning_pauses: _,
     } = after
 
     change = Change { before, after, user_id: tx.user_id, now: tx.now }
@@ -166,6 +176,8 @@ pub State is saved_state.Stored {
     proved require kept_alarms
 
     tx.guard_rule("an alarm that's due is mailed before it goes", change.mails_due_alarms(tx))
+
+    tx.guard_rule("a warning stays owed until it's mailed", change.mails_owed_warnings(tx))
 
     kept_deletion = tx.keeps_rule("a deleted trip leaves no rows", change.deletes_whole_trips())
     proved require kept_deletion

@@ -27,6 +27,7 @@ pub fn sample_state() -> State {
   db.watches.insert(("t", "bo", "w"), watch(-1h, 1h))
   db.watches.insert(("t", "cy", "w"), watch(4h, 6h))
   db.follow_ups.insert(("t", "missed", "first"), follow_up_by("bo"))
+  db.warning_pauses.insert("t", WarningPause { until: now + 5m, is_owed: true })
   db
 }
 
@@ -110,8 +111,16 @@ fn remove_friend(edit db: State, id: Str) {
 }
 
 test "a deleted trip leaves no rows" {
-  forgotten =
-    each("nothing", "invitations", "friends", "check-ins", "watches", "follow-ups", "alarms")
+  forgotten = each(
+    "nothing",
+    "invitations",
+    "friends",
+    "check-ins",
+    "watches",
+    "follow-ups",
+    "alarms",
+    "pauses",
+  )
   is_deleted = is_allowed("ann", db => {
     db.trips.remove("t")
     if forgotten != "invitations" { _ = db.invitations.remove_range(:all) }
@@ -120,6 +129,7 @@ test "a deleted trip leaves no rows" {
     if forgotten != "watches" { _ = db.watches.remove_range(:all) }
     if forgotten != "follow-ups" { _ = db.follow_ups.remove_range(:all) }
     if forgotten != "alarms" { _ = db.alarms.remove_range(:all) }
+    if forgotten != "pauses" { _ = db.warning_pauses.remove_range(:all) }
   })
 
   expect is_deleted == (forgotten == "nothing")
@@ -250,6 +260,11 @@ test "a friend's past hours stay" {
 
 test "a friend who has gone has no watches" {
   expect breaks("has gone", each("ann", "cy"), db => db.friends.remove(("t", "cy")))
+}
+
+test "a warning stays owed until it's mailed" {
+  cleared = each(none, some(WarningPause { until: now + 5m, is_owed: false }))
+  expect breaks("stays owed", each("", "bo"), db => db.save_pause("t", cleared))
 }
 
 test "only a friend on watch follows up, in their own name, on a check-in that was missed" {

@@ -9,6 +9,7 @@ import server/rules
 import server/saved_state { Tx }
 import ./mail_settings
 import ./state { database, State }
+import ./warnings
 
 pub type News =
   | invited
@@ -36,9 +37,12 @@ fn line_for(news: News, trip_id: Str, address: Str) -> Text {
   match news {
     :missed | :may_need_help | :nobody_on_watch | :overdue => "{trip_id}/alarms/{address}"
     :checked_in_late => "{trip_id}/all-clears/{address}"
-    :invited | :unwatched => trip_id
+    :unwatched => warning_line(trip_id)
+    :invited => trip_id
   }
 }
+
+fn warning_line(trip_id: Str) -> Text { "{trip_id}/warnings" }
 
 pub fn queue(edit tx: Tx, news: News, trip_id: Str, address: Str) {
   Letters {}.add(edit tx, line_for(news, trip_id, address), Letter { news, trip_id, address })
@@ -47,6 +51,10 @@ pub fn queue(edit tx: Tx, news: News, trip_id: Str, address: Str) {
 // This counts all the letters in the same line as `news`, including any that's being sent.
 pub fn waiting_count(tx: Tx, news: News, trip_id: Str, address: Str) -> Int {
   Letters {}.count_for(tx, line_for(news, trip_id, address))
+}
+
+pub fn has_warning_waiting(tx: Tx, trip_id: Str) -> Bool {
+  Letters {}.count_for(tx, warning_line(trip_id)) > 0
 }
 
 // Letters go in any order, so word that she has checked in could otherwise follow a later alarm.
@@ -112,7 +120,11 @@ fn friend_addresses(db: State, trip_id: Str, except_id: Str? = none) -> List<Tex
 // Sends the queued mail until the server stops. Left to itself, the queue would give up as soon as
 // the relay refused a letter, though that may only mean a sending limit or a full mailbox.
 pub fn send_queued() {
-  Letters {}.run_calls(database, :one_peer, send, options: jobs.Options { give_up: :not_ever })
+  Letters {}.run(database, :one_peer, send, note_sent, options: jobs.Options { give_up: :not_ever })
+}
+
+fn note_sent(edit db: State, edit tx: Tx, letter: Letter, _answer: ()) {
+  if letter.news is :unwatched { warnings.note_sent(edit db, letter.trip_id, tx.now) }
 }
 
 const keep_trying_for = 72h
@@ -181,7 +193,7 @@ fn subject(news: News, traveler: Str) -> Text {
     :nobody_on_watch => "Nobody is on watch for {traveler}"
     :checked_in_late => "{traveler} has now checked in"
     :overdue => "Your check-in is overdue"
-    :unwatched => "One of your check-ins is no longer watched"
+    :unwatched => "One of your check-ins could go unnoticed for longer"
   }
 }
 

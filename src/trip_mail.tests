@@ -232,7 +232,7 @@ test "she's warned when a check-in loses its last watcher, and not before" {
       expect count_to("ann", since) == warnings
     }
 
-    expect last_to("ann", since).contains("no longer watched")
+    expect last_to("ann", since).contains("could go unnoticed for longer")
   })
 }
 

@@ -151,5 +151,5 @@ export mutation take_back(user: User, edit db: State, edit tx: Tx, trip_id: Text
     db.remove_watch((trip_id, user.id, id))
   }
 
-  lost_hours.report(db, edit tx, friend, before)
+  lost_hours.report(edit db, edit tx, friend, before)
 }
