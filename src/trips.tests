@@ -1,9 +1,11 @@
 import test_tabs { css, open_tab }
-import server/scenarios { TestClient }
+import server/scenarios { TestClient, checkpoint, set_peer, wait }
 import ./account { join_by_form, joined }
 import ./friends { befriend }
 import ./main { play }
 import ./board
+import ./scenes { hours, plan, shared_trip, wait_until }
+import ./trip_mail { subjects_to }
 
 pub fn start_trip(traveler: TestClient, title: Str = "Andes") -> Text {
   traveler.send(Server.trips.start(TripDetails { title, if_missed: "Call the hostel." }))
@@ -49,5 +51,49 @@ test "a traveler edits her trip, and then deletes it for everyone" with scenario
     tab.click("Delete")
     expect tab.address() == "/"
     expect bo.send(Server.board.show(trip_id)) fails e and e.kind is :not_found
+  })
+}
+
+test "she's told to check in before she deletes a trip with a miss" with scenarios, test_tabs {
+  play(() => {
+    trip = shared_trip()
+    bus = trip.add(plan("Bus", 1, "09:10"))
+    trip.offer(trip.bo, hours(1, "09:00", "10:00"))
+    wait_until(1, "09:15")
+    if each(false, true) { trip.follow_up(trip.bo, bus, :heard_safe) }
+    if each(false, true) { trip.move(bus, 1, "18:00") }
+    tab = trip.open(trip.ann)
+    tab.click("Trip options")
+    tab.click("Delete trip")
+    tab.click("Delete")
+    expect tab.has_text(css("body"), "Check in first. You missed “Bus”")
+    expect trip.entry(bus).was_missed
+  })
+}
+
+test "her all-clear outlasts the trip, but not for a friend who has gone" with scenarios {
+  play(() => {
+    trip = shared_trip()
+    (cy, bus) = (befriend(trip.ann, trip.id, "Cy"), trip.add(plan("Bus", 1, "12:00")))
+    wait_until(1, "12:05")
+    trip.move(bus, 1, "18:00")
+    (since, ticks_first) = (checkpoint(), each(false, true))
+    set_peer("smtp", :down)
+    if ticks_first { trip.tick(bus) }
+    if each(true, false) {
+      trip.ann.send(Server.friends.remove(trip.id, "cy@example.com"))
+    } else {
+      cy.send(Server.friends.leave(trip.id))
+    }
+
+    if not ticks_first { trip.tick(bus) }
+    trip.ann.send(Server.trips.delete(trip.id))
+    scenarios.kill()
+    scenarios.start([])
+    wait(1m)
+    set_peer("smtp", :ok)
+    wait(15m)
+    expect subjects_to("bo", since) == ["Ann has now checked in"]
+    expect since.outgoing_calls("MAIL").size == 1
   })
 }
