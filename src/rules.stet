@@ -113,6 +113,14 @@ fn Change.keeps_misses(self) -> Bool {
   })
 }
 
+// Her tick is what sends them word, so not even deleting the trip may take its place.
+fn Change.keeps_misses_until_ticked(self) -> Bool {
+  @after.check_ins.all_changes(@before.check_ins, (_, old_row, new_row) => {
+    was = contents(old_row) else return true
+    new_row is not none or was.tick is not none or not status.was_missed(was, @now)
+  })
+}
+
 fn Change.keeps_alarms_set(self) -> Bool {
   @after.check_ins.all_changes(@before.check_ins, (key, _, _) => @keeps_alarm_right(key))
     and @after.alarms.all_changes(@before.alarms, (key, _, _) => @keeps_alarm_right(key))

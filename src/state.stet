@@ -144,6 +144,10 @@ pub State is saved_state.Stored {
     kept_misses = tx.keeps_rule("a miss stays on the record", change.keeps_misses())
     proved require kept_misses
 
+    kept_open_misses =
+      tx.keeps_rule("a miss is ticked off before it goes", change.keeps_misses_until_ticked())
+    proved require kept_open_misses
+
     kept_watches =
       tx.keeps_rule("only a friend sets their own hours", change.only_edits_own_watches())
     proved require kept_watches

@@ -53,8 +53,7 @@ fn follow_up_by(author_id: Str, at: Moment = now, note: Str = "") -> Private<Fol
 
 fn person(id: Str) -> Person { Person { name: id, email: "{id}@example.com" } }
 
-fn first_broken_rule(user_id: Str, make_edit: fn(edit State)) -> Text? {
-  before = sample_state()
+fn first_broken_rule(user_id: Str, before: State, make_edit: fn(edit State)) -> Text? {
   var after = copy before, tx = saved_state.fake_tx(user_id, now)
   make_edit(edit after)
   saved_state.run_rules(before, after, edit tx)
@@ -62,13 +61,13 @@ fn first_broken_rule(user_id: Str, make_edit: fn(edit State)) -> Text? {
 }
 
 fn is_allowed(user_id: Str, make_edit: fn(edit State)) -> Bool {
-  first_broken_rule(user_id, make_edit) is none
+  first_broken_rule(user_id, sample_state(), make_edit) is none
 }
 
 // A bad change often breaks several rules, so this takes some words from the name of the one that
 // has to refuse it. Otherwise a later rule could hide a hole in that one.
 fn breaks(rule: Str, user_id: Str, make_edit: fn(edit State)) -> Bool {
-  first_broken_rule(user_id, make_edit) is some(name) and name.contains(rule)
+  first_broken_rule(user_id, sample_state(), make_edit) is some(name) and name.contains(rule)
 }
 
 test "a name and an address are set once, by their owner" {
@@ -121,7 +120,9 @@ test "a deleted trip leaves no rows" {
     "alarms",
     "pauses",
   )
-  is_deleted = is_allowed("ann", db => {
+  var settled = sample_state()
+  settled.check_ins.put(("t", "missed"), due(-1h, ticked: -1m))
+  broken = first_broken_rule("ann", settled, db => {
     db.trips.remove("t")
     if forgotten != "invitations" { _ = db.invitations.remove_range(:all) }
     if forgotten != "friends" { _ = db.friends.remove_range(:all) }
@@ -132,7 +133,7 @@ test "a deleted trip leaves no rows" {
     if forgotten != "pauses" { _ = db.warning_pauses.remove_range(:all) }
   })
 
-  expect is_deleted == (forgotten == "nothing")
+  expect (broken is none) == (forgotten == "nothing")
 }
 
 fn set_deadline(edit db: State, id: Str, wait: Duration, owner: Str = "t") {
@@ -179,6 +180,10 @@ test "a moved deadline shows what it was moved from" {
 
 test "a miss stays on the record" {
   expect breaks("a miss stays", "ann", db => db.check_ins.put(("t", "missed"), due(6h, was: -1h)))
+}
+
+test "a miss is ticked off before it goes" {
+  expect breaks("ticked off before", "ann", db => db.delete_trip("t"))
 }
 
 test "an alarm follows its deadline" {

@@ -351,6 +351,8 @@ type Events = List<Event> where it.size <= 10
 
 test "whatever the relay does, each alarm reaches a friend, and their last mail is the latest news" (
   events: Events,
+  removes_cy: Bool,
+  deletes_trip: Bool,
 ) {
   set_time_limit(5m)
   play(() => {
@@ -393,8 +395,24 @@ test "whatever the relay does, each alarm reaches a friend, and their last mail 
       wait(10s)
     }
 
+    if deletes_trip {
+      for id in overdue {
+        expect trip.ann.send(Server.trips.delete(trip.id)) fails e and e.kind is :invalid
+        since_tick = checkpoint()
+        trip.tick(id)
+      }
+    }
+
+    if removes_cy {
+      wait(10s)  // A letter that's already on its way can't be recalled.
+      trip.ann.send(Server.friends.remove(trip.id, "cy@example.com"))
+    }
+
+    since_removal = checkpoint()
+    if deletes_trip { trip.ann.send(Server.trips.delete(trip.id)) }
     set_peer("smtp", :ok, optional: true)
     wait(30m)
+    expect not removes_cy or count_to("cy", since_removal) == 0
     subjects = subjects_to("bo", since)
     expect subjects.filter(it => it != all_clear).sorted() == alarms.sorted()
     match since_tick {
