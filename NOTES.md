@@ -35,7 +35,7 @@ Anyone can be the *traveler* on their own trips and a *friend* on other people's
 9. A follow-up is never changed, and only goes when the whole trip does.
 10. A deadline is never set in the past, and one that's moved shows what it was last moved from. A tick has the time at which it was made, and is final once its deadline has passed.
 11. A miss stays on the record, even if she moves the deadline. A check-in can't be removed once it has been missed, or while its deadline is in the past.
-12. Deleting a trip leaves none of its rows behind.
+12. A trip can't be deleted while a check-in that was missed is unticked, even if it was moved or reported safe. Deleting one leaves none of its rows behind.
 13. Every open check-in has an alarm at its deadline, until that has passed. An alarm that's due only goes once its mail is queued, or with the whole trip.
 
 ## Other rules that a user would notice
@@ -56,6 +56,6 @@ Anyone can be the *traveler* on their own trips and a *friend* on other people's
 - Mail has only her name and a link. It never counts as someone being on watch.
 - Only the traveler sees her friends' email addresses.
 - An invitation goes to an address whatever its case. Nobody can join with a look-alike capital, such as the Kelvin sign for K, and they're asked to use lower case.
-- She can delete a trip at any time, even while a check-in is missed.
+- Her friends' waiting alarms and all-clears still go out after she deletes the trip. They then say so, and link to the site. Its other mail is dropped. She can remove a friend at any time.
 - A traveler can have 50 trips and send 40 invitations in a UTC day. A trip can have 20 friends, 200 check-ins and 10,000 follow-ups, and each friend can record 400 of those.
 - A friend can have 200 watches on a trip, or 400 by going on watch at once. A watch lasts up to 25 hours, and nothing is planned over two years ahead.

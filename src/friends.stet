@@ -36,7 +36,7 @@ export mutation invite(user: User, edit db: State, edit tx: Tx, trip_id: Text, a
 
   count_invitation(edit db, user, time.date(tx.now))
   db.add_invitation((trip_id, invitee), tx.now)
-  trip_mail.queue(edit tx, :invited, trip_id, invitee)
+  trip_mail.queue(db, edit tx, :invited, trip_id, invitee)
 }
 
 fn count_invitation(edit db: State, user: User, today: time.Date) {
@@ -69,7 +69,7 @@ fn reason_not_to_invite(db: State, traveler: Viewer, invitee: Str) -> Text? {
 }
 
 // If they've accepted since the traveler's screen was drawn, she still means them to be out.
-export mutation remove(user: User, edit db: State, trip_id: Text, address: Text) {
+export mutation remove(user: User, edit db: State, edit tx: Tx, trip_id: Text, address: Text) {
   claim succeeds == facts.is_traveler(old db, trip_id, user.id)
   claim if succeeds {
     db.invitation_rows().row((trip_id, unicode.lower(address))) is none
@@ -85,7 +85,13 @@ export mutation remove(user: User, edit db: State, trip_id: Text, address: Text)
   unwanted = unicode.lower(address)
   friend_id = traveler.friend_ids(db).first_where(id => db.person(id).email == unwanted)
   db.remove_invitation((trip_id, unwanted))
-  if friend_id is some(id) { db.drop_friend(trip_id, id) }
+  if friend_id is some(id) { drop(edit db, edit tx, trip_id, id) }
+}
+
+// Their mail goes now, since nothing says who was a friend once the trip has been deleted.
+fn drop(edit db: State, edit tx: Tx, trip_id: Str, friend_id: Str) {
+  db.drop_friend(trip_id, friend_id)
+  trip_mail.withdraw_news(edit tx, trip_id, db.person(friend_id).email)
 }
 
 export mutation accept(user: User, edit db: State, edit tx: Tx, trip_id: Text) {
@@ -108,6 +114,6 @@ export mutation leave(user: User, edit db: State, edit tx: Tx, trip_id: Text) {
 
   friend = access.friend(db, user, trip_id)
   before = board.build(db, friend, tx.now)
-  db.drop_friend(trip_id, user.id)
+  drop(edit db, edit tx, trip_id, user.id)
   lost_hours.report(edit db, edit tx, friend, before)
 }

@@ -14,6 +14,7 @@ import server/private_rows
 import server/saved_state
 import ./access
 import ./alarms
+import ./friends
 import ./lost_hours
 import ./privacy
 import ./routes
@@ -53,8 +54,8 @@ claim never uses state.State.watch_rows except [
 claim never uses state.State.alarm_rows except [alarms.ring_when_due, alarms.set, alarms.call_off]
 claim never uses state.State.save_alarm except [alarms.set]
 
-// Only a new alarm takes back word that she has checked in.
-claim never uses trip_mail.withdraw_all_clears except [trip_mail.alarm_friends]
+// While they're a friend, only a new alarm takes back word that she has checked in.
+claim never uses trip_mail.withdraw_all_clears except [trip_mail.alarm_friends, friends.drop]
 claim never uses trip_mail.alarm_friends except [alarms.raise, lost_hours.report]
 
 // No export can read a warning that is owed, or put it off.
@@ -69,6 +70,9 @@ claim never uses state.State.save_pause except [
   warnings.note_sent,
   warnings.end_pauses_when_due,
 ]
+
+// A friend's waiting mail goes when they do.
+claim never uses state.State.drop_friend except [friends.drop]
 
 // A friend's hours only grow when they ask for that.
 claim never uses state.State.add_watch except [watches.offer, watches.start_now]

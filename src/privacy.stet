@@ -41,9 +41,9 @@ fn make(call: TripCall, user: User, edit db: State, edit tx: Tx, trip_id: Text) 
   match call {
     :show(now) => _ = board.show(user, db, now, trip_id)
     :update_trip(change) => _ = trips.update(user, edit db, trip_id, change)
-    :delete_trip => trips.delete(user, edit db, trip_id)
+    :delete_trip => trips.delete(user, edit db, edit tx, trip_id)
     :invite(address) => friends.invite(user, edit db, edit tx, trip_id, address)
-    :remove_friend(address) => friends.remove(user, edit db, trip_id, address)
+    :remove_friend(address) => friends.remove(user, edit db, edit tx, trip_id, address)
     :accept => friends.accept(user, edit db, edit tx, trip_id)
     :decline => friends.decline(user, edit db, trip_id)
     :leave => friends.leave(user, edit db, edit tx, trip_id)

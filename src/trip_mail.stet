@@ -20,7 +20,8 @@ pub type News =
   | overdue
   | unwatched
 
-data Letter { news: News, trip_id: Text, address: Text }
+// `traveler_id` is for when the trip has been deleted. An earlier build's letters don't have it.
+data Letter { news: News, trip_id: Text, address: Text, traveler_id: Text? = none }
 
 Letter is Json { is_saved = true }
 
@@ -44,8 +45,9 @@ fn line_for(news: News, trip_id: Str, address: Str) -> Text {
 
 fn warning_line(trip_id: Str) -> Text { "{trip_id}/warnings" }
 
-pub fn queue(edit tx: Tx, news: News, trip_id: Str, address: Str) {
-  Letters {}.add(edit tx, line_for(news, trip_id, address), Letter { news, trip_id, address })
+pub fn queue(db: State, edit tx: Tx, news: News, trip_id: Str, address: Str) {
+  letter = Letter { news, trip_id, address, traveler_id: db.trips.get(trip_id)?.owner }
+  Letters {}.add(edit tx, line_for(news, trip_id, address), letter)
 }
 
 // This counts all the letters in the same line as `news`, including any that's being sent.
@@ -60,6 +62,12 @@ pub fn has_warning_waiting(tx: Tx, trip_id: Str) -> Bool {
 // Letters go in any order, so word that she has checked in could otherwise follow a later alarm.
 fn withdraw_all_clears(edit tx: Tx, trip_id: Str, address: Str) {
   Letters {}.remove_for(edit tx, line_for(:checked_in_late, trip_id, address))
+}
+
+// For a friend who has left or been removed.
+pub fn withdraw_news(edit tx: Tx, trip_id: Str, address: Str) {
+  Letters {}.remove_for(edit tx, line_for(:missed, trip_id, address))
+  withdraw_all_clears(edit tx, trip_id, address)
 }
 
 spec fn has_queued(news: News, trip_id: Str, address: Str) -> Bool {
@@ -87,7 +95,7 @@ pub spec fn has_told_traveler(db: State, news: News, trip_id: Str) -> Bool {
 pub fn tell_friends(db: State, edit tx: Tx, news: News, trip_id: Str) {
   claim has_told_friends(db, news, trip_id)
 
-  for address in friend_addresses(db, trip_id) { queue(edit tx, news, trip_id, address) }
+  for address in friend_addresses(db, trip_id) { queue(db, edit tx, news, trip_id, address) }
 }
 
 pub fn alarm_friends(db: State, edit tx: Tx, news: News, trip_id: Str, except_id: Str? = none) {
@@ -95,7 +103,7 @@ pub fn alarm_friends(db: State, edit tx: Tx, news: News, trip_id: Str, except_id
 
   for address in friend_addresses(db, trip_id, except_id) {
     withdraw_all_clears(edit tx, trip_id, address)
-    queue(edit tx, news, trip_id, address)
+    queue(db, edit tx, news, trip_id, address)
   }
 }
 
@@ -103,7 +111,7 @@ pub fn tell_traveler(db: State, edit tx: Tx, news: News, trip_id: Str) {
   claim has_told_traveler(db, news, trip_id)
 
   trip = db.trips.get(trip_id) else return
-  queue(edit tx, news, trip_id, db.person(trip.owner).email)
+  queue(db, edit tx, news, trip_id, db.person(trip.owner).email)
 }
 
 fn friend_addresses(db: State, trip_id: Str, except_id: Str? = none) -> List<Text> {
@@ -151,12 +159,18 @@ fn try_once(job: jobs.Job<Letter>) {
   traveler = traveler_if_still_shared(database.state(), letter) else return
   address = smtp.Address.parse_international(letter.address)
     else fail jobs.give_up(error.other("bad address"))
+  (url, closing) = if database.state().trips.has(letter.trip_id) {
+    (link(letter), advice(letter.news))
+  } else {
+    (mail_settings.site_url(), advice_once_deleted)
+  }
+
   mailer = mail_settings.mailer()
   message = smtp.Mail {
     sender: smtp.Mailbox { name: "Someone Awake", address: mailer.sender },
     to: [smtp.Mailbox { name: "", address }],
     subject: subject(letter.news, traveler),
-    text: "{link(letter)}\n\n{subject(letter.news, traveler)}. {advice(letter.news)}\n",
+    text: "{url}\n\n{subject(letter.news, traveler)}. {closing}\n",
   }
 
   verdict = mail.try_send_smtp(mailer.relay, job.idempotency_key, message)
@@ -167,14 +181,16 @@ fn try_once(job: jobs.Job<Letter>) {
 }
 
 // A letter may wait for days if the relay is down, and its addressee may be removed meanwhile.
+// Only her friends' news outlasts the trip, so that they still hear how it ended.
 fn traveler_if_still_shared(db: State, letter: Letter) -> Text? {
-  Letter { news, trip_id, address } = letter
-  traveler = db.person((try db.trips.get(trip_id)).owner)
+  Letter { news, trip_id, address, traveler_id } = letter
+  trip = db.trips.get(trip_id)
+  traveler = db.person(trip?.owner else try traveler_id)
   is_shared = match news {
     :invited => db.invitation_rows().has((trip_id, address))
     :missed | :may_need_help | :nobody_on_watch | :checked_in_late =>
-      friend_addresses(db, trip_id).has(address)
-    :overdue | :unwatched => address == traveler.email
+      trip is none or friend_addresses(db, trip_id).has(address)
+    :overdue | :unwatched => trip is not none and address == traveler.email
   }
 
   if is_shared { traveler.name } else { none }
@@ -206,3 +222,5 @@ table advice(news: News) -> Str {
   :overdue         => "Your friends are being told. If you're safe, tick it off or move its deadline."
   :unwatched       => "A friend has taken back their hours. The board shows the gap."
 }
+
+const advice_once_deleted = "No check-in is overdue any more, and the trip has been deleted."

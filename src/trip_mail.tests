@@ -21,7 +21,7 @@ pub fn count_to(name: Str, since: Checkpoint) -> Int {
   since.outgoing_calls("MAIL {name}@example.com").size
 }
 
-fn last_to(name: Str, since: Checkpoint) -> Text {
+pub fn last_to(name: Str, since: Checkpoint) -> Text {
   last_as_reply(since.outgoing_calls("MAIL {name}@example.com")).body
 }
 

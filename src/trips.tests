@@ -5,7 +5,7 @@ import ./friends { befriend }
 import ./main { play }
 import ./board
 import ./scenes { hours, plan, shared_trip, wait_until }
-import ./trip_mail { subjects_to }
+import ./trip_mail { last_to, subjects_to }
 
 pub fn start_trip(traveler: TestClient, title: Str = "Andes") -> Text {
   traveler.send(Server.trips.start(TripDetails { title, if_missed: "Call the hostel." }))
@@ -95,5 +95,7 @@ test "her all-clear outlasts the trip, but not for a friend who has gone" with s
     wait(15m)
     expect subjects_to("bo", since) == ["Ann has now checked in"]
     expect since.outgoing_calls("MAIL").size == 1
+    expect last_to("bo", since).contains("has been deleted")
+      and not last_to("bo", since).contains(trip.id)
   })
 }
