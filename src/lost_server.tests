@@ -31,3 +31,40 @@ test "a page that has lost the server says that a check-in is due, and no more t
     expect tab.title() == "Andes" and not tab.screen().contains("unconfirmed")
   })
 }
+
+type Connection = fine | offline | server_down
+type Screen = board | home
+type Seconds = Int where 0 <= it <= 50
+
+test "any screen's title and text change at the deadline, and only say what it knows" (
+  screen: Screen,
+  connection: Connection,
+  is_hidden: Bool,
+  opened_after: Seconds,
+) {
+  set_time_limit(5m)
+  play(() => {
+    trip = shared_trip()
+    for due in ["09:03", "15:00"] { _ = trip.add(plan("Bus", 1, due)) }
+    trip.tick(trip.add(plan("Taxi", 1, "09:02")))
+    wait(1s * opened_after)
+    tab = if screen is :board { trip.open(trip.bo) } else { trip.bo.open_tab("/") }
+    if is_hidden { tab.hide() }
+    if connection is :offline { tab.set_network(:offline) }
+    if connection is :server_down { kill() }
+    is_lost = connection is not :fine
+    for (at, is_due) in [("09:02:58", false), ("09:03:02", true), ("09:04:00", true)] {
+      wait_until(1, at)
+      expect says_unconfirmed(tab) == (is_due and is_lost)
+    }
+
+    expect tab.title().contains("Missed") == not is_lost
+    expect not tab.screen().contains("In 3 min")
+      and not tab.screen().contains("check-in: Mon, Mar 1, 9:03")
+  })
+}
+
+fn says_unconfirmed(tab: BrowserTab) -> Bool {
+  expect tab.title().contains(unconfirmed) == tab.screen().contains(unconfirmed)
+  tab.title().contains(unconfirmed)
+}
