@@ -40,6 +40,7 @@ Anyone can be the *traveler* on their own trips and a *friend* on other people's
 
 ## Other rules that a user would notice
 - A check-in is missed from the moment of its deadline, by the server's clock. There's no grace period.
+- A board or a list of trips that has lost the server keeps time by itself. Once an open check-in's deadline passes, it says in its text and its title that one is due and unconfirmed, and never that it's missed. If the device's clock is wrong, that may be a minute out.
 - If nobody is on watch at a deadline or ever after it, its gap has no end. Gaps are shown rounded up to the minute.
 - A missed check-in stops raising the alarm if its latest follow-up says that all is well, and was made since its current deadline.
 - Ticking off one check-in doesn't settle an earlier one. She can tick early, and undo that until the deadline.

@@ -110,8 +110,10 @@ main, dialog { overflow-wrap: anywhere }
 .unwatched { --tone: var(--warning) }
 .urgent { --tone: var(--destructive) }
 
-.alarm { padding: clamp(.75rem, 3vw, 1.5rem); border: 1px solid var(--destructive); border-radius: calc(var(--radius) * 1.5); background: var(--destructive-soft) }
-.alarm h2 { display: flex; align-items: center; gap: .6rem; margin: 0; color: var(--destructive); font-size: 1.5rem }
+.alarm { --edge: var(--destructive); background: var(--destructive-soft) }
+.unconfirmed { --edge: var(--warning); background: var(--warning-soft) }
+.alarm, .unconfirmed { padding: clamp(.75rem, 3vw, 1.5rem); border: 1px solid var(--edge); border-radius: calc(var(--radius) * 1.5) }
+.alarm h2, .unconfirmed h2 { display: flex; align-items: center; gap: .6rem; margin: 0; color: var(--edge); font-size: 1.5rem }
 .follow-ups { display: grid; gap: .5rem; margin: .5rem 0 0 .45rem; padding: 0 0 0 1rem; border-left: 2px solid var(--border); list-style: none }
 .follow-ups b { margin-right: .25rem; font-weight: 600 }
 

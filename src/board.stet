@@ -4,10 +4,10 @@ part lemmas/board
 import time
 import server/backend { Now, User }
 import ../share/coverage { Span }
+import ../share/outlook { Outlook, outlook_of }
 import ./access { Viewer }
 import ./check_ins { Plan }
 import ./facts
-import ./outlook { Outlook, outlook_of }
 import ./rows { CheckIn, FollowUp, Outcome, Tick }
 import ./state { State }
 import ./status { Status, status_of, was_missed }

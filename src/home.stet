@@ -2,14 +2,15 @@
 part lemmas/home
 
 import server/backend { Now, User }
+import ../share/outlook { Outlook }
 import ./access
 import ./board { Board }
 import ./facts
-import ./outlook { Outlook }
 import ./state { State }
 
 pub data TripSummary {
   key id: Text,
+  now: Moment,  // as on its board
   title: Text,
   traveler: Text,
   is_traveler: Bool,
@@ -57,6 +58,7 @@ fn summary_for(db: State, user: User, now: Now, id: Text) -> TripSummary {
 fn summarize(trip: Board) -> TripSummary {
   TripSummary {
     id: trip.trip_id,
+    now: trip.now,
     title: trip.details.title,
     traveler: trip.traveler,
     is_traveler: trip.is_traveler,

@@ -32,6 +32,39 @@ test "a page that has lost the server says that a check-in is due, and no more t
   })
 }
 
+test "it says so beside an earlier miss, and though the notice of the outage was dismissed" {
+  play(() => {
+    trip = shared_trip()
+    for due in ["09:01", "09:05"] { _ = trip.add(plan("Bus", 1, due)) }
+    wait_until(1, "09:02")
+    tab = trip.open(trip.bo)
+    kill()
+    wait(30s)
+    tab.click("Dismiss")
+    wait_until(1, "09:04:30")
+    expect tab.title() == "Missed check-in! Andes" and tab.is_visible("In 1 min")
+    wait_until(1, "09:05:02")
+    expect tab.title() == "Missed check-in! {unconfirmed}: Andes"
+    start([])
+    expect becomes_true(30s, () => tab.count(css(".alarm h3")) == 2)
+    expect tab.title() == "Missed check-in! Andes"
+  })
+}
+
+test "going back to an older screen doesn't set its clock back" {
+  play(() => {
+    trip = shared_trip()
+    _ = trip.add(plan("Bus", 1, "09:04"))
+    tab = trip.bo.open_tab("/")
+    tab.click(css(".trips a"))
+    wait_until(1, "09:03:10")
+    tab.set_network(:offline)
+    tab.back()
+    wait_until(1, "09:04:02")
+    expect tab.title() == "{unconfirmed}: Someone Awake"
+  })
+}
+
 type Connection = fine | offline | server_down
 type Screen = board | home
 type Seconds = Int where 0 <= it <= 50

@@ -2,10 +2,12 @@
 import ./rows { CheckIn, FollowUp }
 
 // `found_safe` means that she hasn't ticked it off, but a friend has heard that she's safe.
-pub type Status = upcoming | missed | found_safe | ticked
+// Only a page that has lost the server finds one `unconfirmed`, once its deadline passes.
+pub type Status = upcoming | missed | found_safe | ticked | unconfirmed
 
 // The follow-ups are oldest first.
 pub fn status_of(check_in: CheckIn, follow_ups: [FollowUp], now: Moment) -> Status {
+  claim result is not :unconfirmed
   claim (result is :ticked) == (check_in.tick is not none)
   claim (result is :upcoming) == (check_in.tick is none and now < check_in.deadline)
   claim (result is :found_safe)

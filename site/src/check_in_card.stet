@@ -65,6 +65,10 @@ view StatusNote(trip: Board, entry: Entry, clocks: Clocks) {
       <Icon name={icons.clock_alert}/>
       <b>"Overdue by {length_text(max(trip.now - entry.deadline, 1m))}."</b>
     </p>
+    :unconfirmed => <p class="cover warning">
+      <Icon name={icons.clock_alert}/>
+      <b>"Due and unconfirmed."</b>
+    </p>
     :found_safe => <p class="cover success">
       <Icon name={icons.heart_handshake}/>
       <span><b>"Reported safe"</b> " by a friend, but not ticked off."</span>

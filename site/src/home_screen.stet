@@ -7,14 +7,15 @@ import ../../src/home { TripSummary }
 import ./clocks { Clocks }
 import ./layout { Shell }
 import ./overview { worst_gap_text }
+import ./server_clock { server_clock }
 import ./trip_forms { NewTripDialog }
+import ./unconfirmed { cannot_tell, tab_title, unconfirmed_headline }
 
 view HomeScreen() at "/" in Shell {
   live all_trips = await Server.home.list()
   live invitations = await Server.friends.invitations()
   var is_planning = false
 
-  if @all_trips.any(trip => trip.missed > 0) { <title>"Missed check-in! Someone Awake"</title> }
   <main class="flow">
     <header>
       <h1>"Trips"</h1>
@@ -23,10 +24,11 @@ view HomeScreen() at "/" in Shell {
       </button>
     </header>
     for invitation in @invitations { <InvitationCard invitation={invitation}/> }
-    if @all_trips.is_empty() { <NoTrips/> }
-    <ul class="trips">
-      for trip in @all_trips { <TripCard trip={trip}/> }
-    </ul>
+    if @all_trips.first() is some(first) {
+      <TripList trips={@all_trips} heard={first.now}/>
+    } else {
+      <NoTrips/>
+    }
   </main>
   if @is_planning { <NewTripDialog on.close={@is_planning = false}/> }
 }
@@ -41,7 +43,22 @@ view NoTrips() {
   </div>
 }
 
-view TripCard(trip: TripSummary) {
+fn is_unconfirmed(trip: TripSummary, now: Moment) -> Bool {
+  trip.next_deadline is some(deadline) and deadline <= now
+}
+
+view TripList(trips: List<TripSummary>, heard: Moment) {
+  live server_time = server_clock(heard)
+  live has_missed = trips.any(trip => trip.missed > 0)
+  live has_unconfirmed = trips.any(trip => is_unconfirmed(trip, @server_time.now))
+
+  <title>{tab_title("Someone Awake", @has_missed, @has_unconfirmed)}</title>
+  <ul class="trips">
+    for trip in trips { <TripCard trip={trip} now={@server_time.now}/> }
+  </ul>
+}
+
+view TripCard(trip: TripSummary, now: Moment) {
   live outlook = trip.outlook
 
   <li>
@@ -50,7 +67,11 @@ view TripCard(trip: TripSummary) {
       <p class="muted">
         {if trip.is_traveler { "Your trip" } else { "{trip.traveler}'s trip" }}
       </p>
-      if trip.next_deadline is some(deadline) {
+      if is_unconfirmed(trip, now) {
+        <p class="warning">
+          <b>"{unconfirmed_headline}."</b> " {cannot_tell(trip.traveler, trip.is_traveler)}"
+        </p>
+      } else if trip.next_deadline is some(deadline) {
         <p>"Next check-in: {Clocks {}.day_and_time(deadline)}"</p>
         <p class={if @outlook.watched == @outlook.upcoming { "success" } else { "warning" }}>
           "{@outlook.watched} of {@outlook.upcoming} watched. {worst_gap_text(@outlook)}"

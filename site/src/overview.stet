@@ -1,6 +1,6 @@
 // The top of a board: who is on watch, what's next, and how well the rest is watched.
+import ../../share/outlook { Outlook }
 import ../../src/board { Board }
-import ../../src/outlook { Outlook }
 import ./board_forms { BoardForm }
 import ./clocks { Clocks, length_text }
 import ./cover_note { names_of, names_on_watch }
@@ -36,7 +36,10 @@ view OnWatchNow(trip: Board, clocks: Clocks) {
 view NextCheckIn(trip: Board, on.open: BoardForm) {
   <div id="next-check-in">
     <dt>"Next check-in"</dt>
-    if trip.entries.first_where(entry => entry.status is :upcoming) is some(next) {
+    if trip.entries.first_where(entry => entry.status is :unconfirmed) is some(due) {
+      <dd>"Due, unconfirmed"</dd>
+      <dd>{due.plan.title}</dd>
+    } else if trip.entries.first_where(entry => entry.status is :upcoming) is some(next) {
       left = next.deadline - trip.now
       <dd>"In {length_text(if left > 24h { left.round_down(1h) } else { left })}"</dd>
       <dd>{next.plan.title}</dd>

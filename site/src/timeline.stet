@@ -113,6 +113,7 @@ fn verdict(entry: Entry) -> Text {
     (:ticked, _) => "checked in"
     (:found_safe, _) => "reported safe"
     (:missed, _) => "missed"
+    (:unconfirmed, _) => "due and unconfirmed"
     (:upcoming, none) => "unnoticed indefinitely"
     (:upcoming, some(gap)) => if gap > 0s { "unnoticed for {length_text(gap)}" } else { "watched" }
   }

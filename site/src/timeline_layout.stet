@@ -17,13 +17,14 @@ pub data Mark { entry: Entry, left: F64 }
 pub data Gap { entry: Entry, extent: Extent }
 pub data Bar { watch: Watch, extent: Extent }
 
-// The days that have a check-in or a watch, from today on, and any with a check-in that's missed.
+// The days that have a check-in or a watch, from today on, and any with a check-in that may be
+// missed.
 pub fn busy_dates(trip: Board, clocks: Clocks) -> List<time.Date> {
   today = clocks.date_of(trip.now)
   var dates = Set<time.Date>()
   for entry in trip.entries {
     date = clocks.date_of(entry.deadline)
-    if date >= today or entry.status is :missed { dates.add(date) }
+    if date >= today or entry.status is :missed | :unconfirmed { dates.add(date) }
   }
 
   for watch in trip.watches {
@@ -53,7 +54,8 @@ fn add_check_in(edit days: List<Day>, entry: Entry, clocks: Clocks) {
   for edit day in days {
     if position(start, day.date) is some(left) { day.marks.push(Mark { entry, left }) }
     gap = Span { start, end: noticed else whole(day.date).end }
-    if entry.status is :upcoming | :missed and extent_of(gap, day.date) is some(extent) {
+    if entry.status is :upcoming | :missed | :unconfirmed
+        and extent_of(gap, day.date) is some(extent) {
       day.gaps.push(Gap { entry, extent })
     }
   }

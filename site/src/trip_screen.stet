@@ -13,32 +13,32 @@ import ./friends_panel { FriendsPanel }
 import ./itinerary { Itinerary }
 import ./layout { Shell }
 import ./overview { Overview }
+import ./server_clock { server_clock }
 import ./timeline { Timeline }
 import ./trip_forms { EditTripDialog }
+import ./unconfirmed { Unconfirmed, as_of, tab_title }
 import ./watches_panel { WatchesPanel }
 
 // `zone` is the time zone that the reader has chosen to see times in.
 view TripScreen(id: Text, edit zone: Text = "") at "/trips/{id}" in Shell {
-  live trip = await Server.board.show(id)
+  live heard = await Server.board.show(id)
+  live server_time = server_clock(@heard.now)
+  live trip = as_of(@heard, @server_time.now)
   live clocks = Clocks { zone: if other_zones(@trip).has(@zone) { @zone } else { "" } }
   live missed = @trip.entries.filter(entry => entry.status is :missed)
+  live due = @trip.entries.filter(entry => entry.status is :unconfirmed)
   var open_form: BoardForm? = none
 
-  <title>
-    {
-      if @missed.is_empty() {
-        @trip.details.title
-      } else {
-        "Missed check-in! {@trip.details.title}"
-      }
-    }
-  </title>
+  <title>{tab_title(@trip.details.title, not @missed.is_empty(), not @due.is_empty())}</title>
   <main class="flow">
     <TripHeader trip={@trip}>
       <ZoneChoice trip={@trip} clocks={@clocks} on.choose={@zone = value}/>
     </TripHeader>
     if not @missed.is_empty() {
       <Alarm trip={@trip} missed={@missed} clocks={@clocks} on.open={@open_form = value}/>
+    }
+    if not @due.is_empty() {
+      <Unconfirmed trip={@trip} entries={@due} clocks={@clocks} on.open={@open_form = value}/>
     }
     <Overview trip={@trip} clocks={@clocks} on.open={@open_form = value}/>
     <div class="board">

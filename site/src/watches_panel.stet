@@ -65,7 +65,7 @@ fn cost_of_losing(trip: Board, watch: Watch) -> Text {
   )
   stranded = trip.entries.filter(entry => {
     since = max(entry.deadline, now)
-    entry.status is :upcoming | :missed
+    entry.status is :upcoming | :missed | :unconfirmed
       and coverage.first_watched(since, with_it) != coverage.first_watched(since, without_it)
   })
 
