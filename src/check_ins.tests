@@ -1,5 +1,5 @@
 import test_tabs { css }
-import server/scenarios { kill, start, wait }
+import server/scenarios { kill, move_clock, start, wait }
 import ./main { play }
 import ./scenes { SharedTrip, hours, plan, shared_trip, utc, wait_until }
 
@@ -162,5 +162,37 @@ test "she ticks off the wrong check-in, undoes that, and removes it" with test_t
     tab.click("Remove")
     tab.click("Remove")
     expect trip.board().entries.is_empty()
+  })
+}
+
+fn moment(text: Str) -> Moment { time.parse("{text}:00Z") else panic("no such time") }
+
+fn plan_at(title: Str, deadline: Moment) -> Plan {
+  Plan { title, note: "", date: time.date(deadline), time: time.time_of_day(deadline), zone: "UTC" }
+}
+
+test "she's warned before ticking over 12 hours early, and next year's date shows its year"
+    with test_tabs {
+  play(() => {
+    move_clock(moment("2027-01-08T08:00") - utc(1, "09:00"))
+    trip = shared_trip()
+    cases = [
+      ("Bus", "2027-01-08T20:00", none),
+      ("Hike", "2027-01-08T20:01", some("12 h 1 min")),
+      ("Ferry", "2028-01-09T08:00", some("366 days")),
+    ]
+    for (title, due, _) in cases { _ = trip.add(plan_at(title, moment(due))) }
+    tab = trip.open(trip.ann)
+    expect tab.texts(css(".due span")) == ["Fri, Jan 8", "Fri, Jan 8", "Sun, Jan 9, 2028"]
+    for (title, _, left) in cases {
+      tab.click("Check in: {title}")
+      expect tab.texts(css("dialog .alert")).first() == left.map(length => {
+        "This deadline is {length} away. If you check in now, nobody will be alarmed then."
+      })
+
+      tab.click("I'm safe")
+    }
+
+    expect trip.board().entries.all(entry => entry.status is :ticked)
   })
 }
