@@ -1,5 +1,6 @@
 import test_tabs { css }
 import server/scenarios { kill, move_clock, start, wait }
+import ../share/coverage { Span }
 import ./main { play }
 import ./scenes { SharedTrip, hours, plan, shared_trip, utc, wait_until }
 
@@ -195,4 +196,38 @@ test "she's warned before ticking over 12 hours early, and next year's date show
 
     expect trip.board().entries.all(entry => entry.status is :ticked)
   })
+}
+
+type Hours = Int where 0 <= it <= 30
+type Nudge = Int where -1 <= it <= 1
+
+test "around New Year, each date and each tick's form says how far off it is" (
+  due: Hours,
+  nudge: Nudge,
+  looks_at: Hours,
+) with test_tabs {
+  set_time_limit(5m)
+  play(() => {
+    eve = moment("2027-12-31T12:00")
+    (deadline, now) = (eve + 1h * due + 1m * nudge, eve + 1h * looks_at)
+    move_clock(eve - 1h - utc(1, "09:00"))
+    trip = shared_trip()
+    _ = trip.add(Plan { ..plan_at("Bus", deadline - 5h), zone: "America/Lima" })
+    trip.offer(trip.bo, Span { start: eve + 16h, end: eve + 31h })
+    move_clock(now - eve + 1h)
+    shows_other_years(trip.bo.open_tab("/").screen(), time.date(now).year)
+    (hers, his) = (trip.open(trip.ann), trip.open(trip.bo))
+    his.type("Show times in", "Lima time")
+    shows_other_years(his.screen(), time.date(now - 5h).year)
+    hers.click("Check in: Bus")
+    expect hers.has_text(css("dialog"), "nobody will be alarmed") == (deadline - now > 12h)
+  })
+}
+
+fn shows_other_years(screen: Str, this_year: Int) {
+  for (day, year) in [("Dec 31", 2027), ("Jan 1", 2028)] {
+    for rest in screen.split_text(day).list()[1..] {
+      expect rest.starts_with(", {year}") == (year != this_year)
+    }
+  }
 }
