@@ -43,7 +43,8 @@ Anyone can be the *traveler* on their own trips and a *friend* on other people's
 - A board or a list of trips that has lost the server keeps time by itself. Once an open check-in's deadline passes, it says in its text and its title that one is due and unconfirmed, and never that it's missed. If the device's clock is wrong, that may be a minute out.
 - If nobody is on watch at a deadline or ever after it, its gap has no end. Gaps are shown rounded up to the minute.
 - A missed check-in stops raising the alarm if its latest follow-up says that all is well, and was made since its current deadline.
-- Ticking off one check-in doesn't settle an earlier one. She can tick early, and undo that until the deadline.
+- Ticking off one check-in doesn't settle an earlier one. She can tick early, and undo that until the deadline. If it's over 12 hours early, the form first says how far off the deadline is, and that nobody will be alarmed then.
+- A date outside the current year shows its year. That goes by the server's clock, in the time zone that's shown.
 - A check-in that was ticked or moved late can still be followed up. One that was moved late shows the first deadline that she missed.
 - A deadline is typed in the time zone where she'll be. A time that the clocks skip is refused, and one that they repeat means the earlier.
 - A friend offers hours by their own clocks, for up to 31 days in a row, leaving out any time that those skip. An offer that has begun counts from now, and one that's inside an earlier offer of theirs adds nothing.

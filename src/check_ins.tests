@@ -218,7 +218,8 @@ test "around New Year, each date and each tick's form says how far off it is" (
     shows_other_years(trip.bo.open_tab("/").screen(), time.date(now).year)
     (hers, his) = (trip.open(trip.ann), trip.open(trip.bo))
     his.type("Show times in", "Lima time")
-    shows_other_years(his.screen(), time.date(now - 5h).year)
+    parts = his.texts(css(".overview, .day > p, .check-in, aside"))
+    shows_other_years(parts.join("\n"), time.date(now - 5h).year)
     hers.click("Check in: Bus")
     expect hers.has_text(css("dialog"), "nobody will be alarmed") == (deadline - now > 12h)
   })

@@ -33,7 +33,7 @@ pub view CheckInList(trip: Board, entries: List<Entry>, clocks: Clocks, on.open:
 view Description(trip: Board, entry: Entry, clocks: Clocks) {
   <div class="about">
     <h3>{entry.plan.title}</h3>
-    there = Clocks { zone: entry.plan.zone else "" }
+    there = Clocks { ..clocks, zone: entry.plan.zone else "" }
     if there.day_and_time(entry.deadline) != clocks.day_and_time(entry.deadline) {
       <small class="muted">
         "{there.day_and_time(entry.deadline)}, {city_of(there.zone)} time"

@@ -6,7 +6,7 @@ import ../../share/coverage
 import ../../src/board { Board, Entry }
 import ../../src/check_ins { Plan }
 import ../../src/zones
-import ./clocks { Clocks, own_zone }
+import ./clocks { Clocks, length_text, own_zone }
 import ./cover_note { CoverNote }
 import ./layout { Field, FormButtons, FormDialog, LongField }
 
@@ -72,7 +72,12 @@ view PlanFields(edit plan: Draft<Plan>, trip: Board) {
       and @plan.zone.value() is some(zone)
       and locale.moment_at(date, of_day, zone) is some(deadline) {
     gap = coverage.unnoticed_gap(deadline, trip.watches.map(watch => watch.span))
-    <CoverNote deadline={deadline} gap={gap} watches={trip.watches} clocks={Clocks { zone }}/>
+    <CoverNote
+      deadline={deadline}
+      gap={gap}
+      watches={trip.watches}
+      clocks={Clocks { zone, now: trip.now }}
+    />
   }
 }
 
@@ -99,7 +104,15 @@ view ZoneField(edit zone: Draft<Text?>) {
 fn zone_option(name: Str) -> Option { Option { value: name, label: name.replace("_", " ") } }
 
 pub view TickDialog(trip: Board, entry: Entry, on.close) {
+  live left = entry.deadline - trip.now
+
   <FormDialog title="Check in: {entry.plan.title}" on.close={on.close()}>
+    // A tick this early may be a slip.
+    if @left > 12h {
+      <p class="alert warning">
+        "This deadline is {length_text(@left)} away. If you check in now, nobody will be alarmed then."
+      </p>
+    }
     <form
       key={entry.id}
       on.submit={

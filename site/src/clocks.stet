@@ -1,15 +1,23 @@
 // How the page writes times.
 import locale
+import messages
 import time
 import ../../share/coverage { Span }
 
 // The time zone that a screen shows its times in. An empty name means the reader's own.
-pub data Clocks { zone: Text = "" }
+// `now` is the server's time, which says what year it is.
+pub data Clocks { zone: Text = "", now: Moment }
 
 pub fn Clocks.time(self, at: Moment) -> Text { locale.moment_time(at, zone: @zone) }
 
 pub fn Clocks.day(self, at: Moment) -> Text {
-  "{locale.moment_date(at, :short_weekday, @zone)}, {locale.moment_date(at, :month_and_day, @zone)}"
+  style = @style_for(@date_of(at))
+  "{locale.moment_date(at, :short_weekday, @zone)}, {locale.moment_date(at, style, @zone)}"
+}
+
+// A date outside the current year shows its year.
+pub fn Clocks.style_for(self, date: time.Date) -> messages.DateStyle {
+  if date.year == @date_of(@now).year { :month_and_day } else { :medium }
 }
 
 pub fn Clocks.day_and_time(self, at: Moment) -> Text { "{@day(at)}, {@time(at)}" }
@@ -27,7 +35,11 @@ pub fn Clocks.date_of(self, at: Moment) -> time.Date { time.date(@as_if_utc(at))
 
 // The moment at which UTC shows the same day and time. For a zone that the browser doesn't know,
 // `locale` writes times in UTC and says so, and this matches that.
-pub fn Clocks.as_if_utc(self, at: Moment) -> Moment { at + (locale.utc_offset(at, @zone) else 0s) }
+pub fn zone_as_if_utc(at: Moment, zone: Str = "") -> Moment {
+  at + (locale.utc_offset(at, zone) else 0s)
+}
+
+pub fn Clocks.as_if_utc(self, at: Moment) -> Moment { zone_as_if_utc(at, @zone) }
 
 pub fn own_zone() -> Text { locale.zone_name() else "UTC" }
 

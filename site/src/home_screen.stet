@@ -72,7 +72,7 @@ view TripCard(trip: TripSummary, now: Moment) {
           <b>"{unconfirmed_headline}."</b> " {cannot_tell(trip.traveler, trip.is_traveler)}"
         </p>
       } else if trip.next_deadline is some(deadline) {
-        <p>"Next check-in: {Clocks {}.day_and_time(deadline)}"</p>
+        <p>"Next check-in: {Clocks { now }.day_and_time(deadline)}"</p>
         <p class={if @outlook.watched == @outlook.upcoming { "success" } else { "warning" }}>
           "{@outlook.watched} of {@outlook.upcoming} watched. {worst_gap_text(@outlook)}"
         </p>

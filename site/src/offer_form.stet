@@ -6,7 +6,7 @@ import widgets/toasts
 import ../../share/coverage { Span }
 import ../../src/board { Board }
 import ../../src/watches
-import ./clocks { Clocks, city_of, own_zone }
+import ./clocks { Clocks, city_of, own_zone, zone_as_if_utc }
 import ./layout { Field, FormButtons, FormDialog }
 
 type DayCount = Int where 1 <= it <= 31, "Choose from 1 to 31 days."
@@ -14,7 +14,7 @@ type DayCount = Int where 1 <= it <= 31, "Choose from 1 to 31 days."
 // Suggests some time beforehand, and an hour afterward in which to follow up.
 // It's counted on the friend's clocks, as if those were UTC, since they may change in between.
 fn hours_around(deadline: Moment) -> Span {
-  shown = Clocks {}.as_if_utc(deadline)
+  shown = zone_as_if_utc(deadline)
   Span { start: shown.round_down(30m) - 30m, end: shown.round_up(30m) + 1h }
 }
 
@@ -22,7 +22,7 @@ fn hours_around(deadline: Moment) -> Span {
 // skipped 02:30 on to 03:30, and this gives 03:00.
 fn when_clocks_reach(day: time.Date, of_day: time.TimeOfDay) -> Moment? {
   var moment = try locale.moment_at(day, of_day)
-  while Clocks {}.as_if_utc(moment - 1m) >= day.at(of_day) { moment -= 1m }
+  while zone_as_if_utc(moment - 1m) >= day.at(of_day) { moment -= 1m }
   moment
 }
 
@@ -90,7 +90,7 @@ view OfferPreview(trip: Board, spans: List<Span>) {
     <Icon name={icons.eye}/>
     <span>
       <b>
-        {Clocks {}.hours(first)}
+        {Clocks { now: trip.now }.hours(first)}
         if spans.size > 1 { ", for {spans.size} days" }
         ". "
       </b>

@@ -34,7 +34,7 @@ view DayRow(trip: Board, day: Day, clocks: Clocks) {
       <b>
         {if day.now is none { locale.date(day.date, :short_weekday) } else { "Today" }}
       </b>
-      " {locale.date(day.date, :month_and_day)}"
+      " {locale.date(day.date, clocks.style_for(day.date))}"
     </p>
     <div class="hours">
       if day.now is some(left) { <span class="now" style.left="{left}%"></span> }

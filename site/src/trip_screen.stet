@@ -24,7 +24,11 @@ view TripScreen(id: Text, edit zone: Text = "") at "/trips/{id}" in Shell {
   live heard = await Server.board.show(id)
   live server_time = server_clock(@heard.now)
   live trip = as_of(@heard, @server_time.now)
-  live clocks = Clocks { zone: if other_zones(@trip).has(@zone) { @zone } else { "" } }
+  live clocks = Clocks {
+    zone: if other_zones(@trip).has(@zone) { @zone } else { "" },
+    now: @trip.now,
+  }
+
   live missed = @trip.entries.filter(entry => entry.status is :missed)
   live due = @trip.entries.filter(entry => entry.status is :unconfirmed)
   var open_form: BoardForm? = none
