@@ -282,6 +282,37 @@ test "the only friend on watch while she's missing is warned before they stop" w
   })
 }
 
+test "a friend is watching until the end of their unbroken hours" with test_tabs {
+  play(() => {
+    trip = shared_trip()
+    _ = trip.add(plan("Bus", 1, "12:00"))
+    trip.offer(trip.bo, hours(1, "11:00", "13:00"))
+    trip.offer(trip.bo, hours(1, "13:00", "15:00"))
+    trip.offer(befriend(trip.ann, trip.id, "Cy"), hours(1, "15:00", "16:00"))
+    wait_until(1, "11:30")
+    tab = trip.open(trip.ann)
+    expect tab.texts(css(".cover")) == ["Watched by Bo until 3:00 PM."]
+    expect tab.texts(css("#on-watch dd")) == ["Watched by Bo", "Until 3:00 PM"]
+    tab.click("Options for Bus")
+    tab.click("Move or edit")
+    expect tab.texts(css("dialog .cover")) == ["Watched by Bo until 3:00 PM."]
+  })
+}
+
+test "a friend who takes back a watch is first told which of its hours they still have"
+    with test_tabs {
+  play(() => {
+    trip = shared_trip()
+    _ = trip.add(plan("Bus", 1, "21:00"))
+    for end in ["22:00", "23:00"] { trip.offer(trip.bo, hours(1, "20:00", end)) }
+    tab = trip.open(trip.bo)
+    tab.click("Take back Mon, Mar 1, 8:00 PM to 11:00 PM")
+    expect tab.has_text(css("dialog"), "you'll still be on watch from 8:00 PM to 10:00 PM.")
+    tab.click("Take it back")
+    expect trip.open(trip.ann).texts(css(".cover")) == ["Watched by Bo until 10:00 PM."]
+  })
+}
+
 // Minutes after 09:00. Bo looks at 09:03:30, when his watch may be ahead or on.
 type Minute = Int where 1 <= it <= 8
 
