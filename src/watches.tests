@@ -348,3 +348,52 @@ test "a friend is warned just when taking back a watch leaves a check-in unnotic
     )
   })
 }
+
+// Whole hours, from 13:00 to 23:00.
+type Start = Int where 13 <= it <= 19
+type Length = Int where 1 <= it <= 4
+data Hours { is_bos: Bool, start: Start, length: Length }
+type SomeHours = List<Hours> where it.size <= 6
+
+test "what's said of a friend's hours is what going through them an hour at a time finds" (
+  offers: SomeHours,
+) with test_tabs {
+  set_time_limit(5m)
+  play(() => {
+    trip = shared_trip()
+    (cy, _) = (befriend(trip.ann, trip.id, "Cy"), trip.add(plan("Bus", 1, "12:00")))
+    trip.offer(trip.bo, hours(1, "09:00", "13:00"))
+    var his_hours = Set<Int>()
+    for offered in offers {
+      end = offered.start + offered.length
+      trip.offer(
+        if offered.is_bos { trip.bo } else { cy },
+        hours(1, "{offered.start}:00", "{end}:00"),
+      )
+      if not offered.is_bos { continue }
+      for hour in offered.start..end { his_hours.add(hour) }
+    }
+
+    var until = 13
+    while his_hours.has(until) { until += 1 }
+    tab = trip.open(trip.bo)
+    expect tab.texts(css(".cover")) == ["Watched by you until {until - 12}:00 PM."]
+    expect tab.texts(css("#on-watch dd")) == ["Watched by you", "Until {until - 12}:00 PM"]
+
+    var kept = List<Text>(), from = 15
+    for hour in 15..21 {
+      if not his_hours.has(hour) {
+        from = hour + 1
+      } else if hour == 20 or not his_hours.has(hour + 1) {
+        kept.push("from {from - 12}:00 PM to {hour - 11}:00 PM")
+      }
+    }
+
+    trip.offer(trip.bo, hours(1, "15:00", "21:00"))
+    tab.reload()
+    tab.click("Take back Mon, Mar 1, 3:00 PM to 9:00 PM")
+    question = tab.texts(css("dialog")).join("")
+    expect kept.all(words => question.contains(words))
+    expect question.split_text("from ").list().size == kept.size + 1
+  })
+}
