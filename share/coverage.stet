@@ -51,3 +51,33 @@ pub fn unnoticed_gap(deadline: Moment, watches: [Span]) -> Duration? {
   first = try first_watched(deadline, watches)
   first - deadline
 }
+
+// The first moment, from `since` on, at which none of these watches is on.
+pub fn watched_until(since: Moment, watches: [Span]) -> Moment {
+  claim result >= since and not is_watched(result, watches)
+  claim every moment: Moment {
+    if since <= moment < result { is_watched(moment, watches) }
+  }
+
+  var end = since
+  for watch in watches.sorted_by(it => it.start) {
+    if watch.includes(end) { end = watch.end }
+  }
+
+  end
+}
+
+// The unbroken stretches of `span` during which any of these watches is on.
+pub fn watched_parts(span: Span, watches: [Span]) -> List<Span> {
+  claim every moment: Moment {
+    is_watched(moment, result) == (span.includes(moment) and is_watched(moment, watches))
+  }
+
+  var parts = List<Span>(), end = span.start
+  while first_watched(end, watches) is some(start) and start < span.end {
+    end = min(watched_until(start, watches), span.end)
+    parts.push(Span { start, end })
+  }
+
+  parts
+}

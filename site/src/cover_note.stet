@@ -1,7 +1,8 @@
 // The sentence that says who would notice if a deadline were missed, and how soon.
 import icons { Icon }
 import locale
-import ../../src/board { Watch }
+import ../../share/coverage { Span }
+import ../../src/board { Board, Watch }
 import ./clocks { Clocks, length_text }
 
 pub view CoverNote(deadline: Moment, gap: Duration?, watches: List<Watch>, clocks: Clocks) {
@@ -23,31 +24,45 @@ pub view CoverNote(deadline: Moment, gap: Duration?, watches: List<Watch>, clock
       <Icon name={icons.eye}/>
       <span>
         <b>"Watched"</b>
-        " by {who_until_when(watches.filter(it => it.span.includes(deadline)), deadline, clocks)}."
+        " by {who_until_when(watches, deadline, clocks)}."
       </span>
     </p>
   }
 }
 
-fn name_on(watch: Watch) -> Text {
-  if watch.friend.is_me { "you" } else { watch.friend.name }
+// `until` is the end of their unbroken hours, which may be several watches.
+pub data Watcher { name: Text, until: Moment }
+
+// Who is on watch at this moment, in the order in which they'll stop.
+pub fn watchers_at(watches: [Watch], moment: Moment) -> List<Watcher> {
+  var hours = Map<Text, List<Span>>(), names = Map<Text, Text>()
+  for watch in watches {
+    friend = watch.friend
+    hours.get_or_insert(friend.id, []).push(watch.span)
+    if watch.span.includes(moment) {
+      names[friend.id] = if friend.is_me { "you" } else { friend.name }
+    }
+  }
+
+  names
+    .map((id, name) => Watcher { name, until: coverage.watched_until(moment, hours[id]) })
+    .sorted_by(it => it.until)
 }
 
-// A friend's own watches may overlap, so this keeps the one of each that ends last.
-fn one_per_friend(watches: [Watch]) -> List<Watch> {
-  var latest = Map<Text, Watch>()
-  for watch in watches.sorted_by(it => it.span.end) { latest[watch.friend.id] = watch }
-  latest.values()
-}
-
-pub fn names_of(watches: [Watch]) -> Text { locale.list(one_per_friend(watches).map(name_on)) }
+pub fn names_of(watchers: [Watcher]) -> Text { locale.list(watchers.map(it => it.name)) }
 
 pub fn names_on_watch(watches: [Watch], moment: Moment) -> Text {
-  names_of(watches.filter(it => it.span.includes(moment)))
+  names_of(watchers_at(watches, moment))
 }
 
 fn who_until_when(watches: [Watch], since: Moment, clocks: Clocks) -> Text {
   locale.list(
-    one_per_friend(watches).map(it => "{name_on(it)} until {clocks.time_near(it.span.end, since)}")
+    watchers_at(watches, since).map(it => "{it.name} until {clocks.time_near(it.until, since)}")
   )
+}
+
+// The board's time is to the minute, and a watch that's on may have begun since.
+pub fn latest_known_time(trip: Board) -> Moment {
+  starts = trip.watches.filter(it => it.phase is :on).map(it => it.span.start)
+  max(trip.now, starts.max() else trip.now)
 }

@@ -3,7 +3,7 @@ import ../../share/outlook { Outlook }
 import ../../src/board { Board }
 import ./board_forms { BoardForm }
 import ./clocks { Clocks, length_text }
-import ./cover_note { names_of, names_on_watch }
+import ./cover_note { latest_known_time, names_of, names_on_watch, watchers_at }
 
 pub view Overview(trip: Board, clocks: Clocks, on.open: BoardForm) {
   <dl class="overview dark">
@@ -14,11 +14,12 @@ pub view Overview(trip: Board, clocks: Clocks, on.open: BoardForm) {
 }
 
 view OnWatchNow(trip: Board, clocks: Clocks) {
-  live current = trip.watches.filter(watch => watch.phase is :on)
+  live current =
+    watchers_at(trip.watches.filter(watch => watch.phase is not :over), latest_known_time(trip))
 
   <div id="on-watch">
     <dt><span class="lamp" class.lit={not @current.is_empty()}></span>"Right now"</dt>
-    if @current.map(watch => watch.span.end).max() is some(end) {
+    if @current.map(watcher => watcher.until).max() is some(end) {
       <dd>"Watched by {names_of(@current)}"</dd>
       <dd>"Until {clocks.time_near(end, trip.now)}"</dd>
     } else {

@@ -2,11 +2,12 @@
 import icons { Icon }
 import locale
 import widgets/dialog
-import ../../share/coverage
+import ../../share/coverage { Span }
 import ../../src/board { Board, Watch }
 import ../../src/watches
 import ./board_forms { BoardForm }
 import ./clocks { Clocks }
+import ./cover_note { latest_known_time }
 
 pub view WatchesPanel(trip: Board, clocks: Clocks, on.open: BoardForm) {
   live mine = trip.watches.filter(watch => watch.friend.is_me and watch.phase is not :over)
@@ -31,7 +32,8 @@ view WatchRow(trip: Board, watch: Watch, clocks: Clocks) {
     skip if running
 
     question = if watch.phase is :on { "End this watch now?" } else { "Take back this watch?" }
-    if await dialog.confirm(question, cost_of_losing(trip, watch), accept: "Take it back") {
+    detail = cost_of_losing(trip, watch) + hours_kept(trip, watch, clocks)
+    if await dialog.confirm(question, detail, accept: "Take it back") {
       await Server.watches.take_back(trip.trip_id, watch.id)
     }
   }
@@ -57,12 +59,7 @@ fn cost_of_losing(trip: Board, watch: Watch) -> Text {
   current = trip.watches.filter(it => it.phase is not :over)
   with_it = current.map(it => it.span)
   without_it = current.filter(it => it.id != watch.id).map(it => it.span)
-
-  // The board's time is to the minute, and a watch that's on may have begun since.
-  now = max(
-    trip.now,
-    current.filter(it => it.phase is :on).map(it => it.span.start).max() else trip.now,
-  )
+  now = latest_known_time(trip)
   stranded = trip.entries.filter(entry => {
     since = max(entry.deadline, now)
     entry.status is :upcoming | :missed | :unconfirmed
@@ -71,4 +68,17 @@ fn cost_of_losing(trip: Board, watch: Watch) -> Text {
 
   if stranded.is_empty() { return "No check-in will lose its only watcher." }
   "Nobody else is watching {locale.list(stranded.map(entry => "“{entry.plan.title}”"))}."
+}
+
+// Says which of this watch's remaining hours the friend's other watches still commit them to.
+fn hours_kept(trip: Board, watch: Watch, clocks: Clocks) -> Text {
+  others =
+    trip.watches.filter(it => it.friend.is_me and it.id != watch.id and it.phase is not :over)
+  left = Span { start: max(watch.span.start, latest_known_time(trip)), end: watch.span.end }
+  kept = coverage.watched_parts(left, others.map(it => it.span)).map(part => {
+    "from {clocks.time_near(part.start, left.start)} to {clocks.time_near(part.end, part.start)}"
+  })
+
+  if kept.is_empty() { return "" }
+  " Your other watches stay, so you'll still be on watch {locale.list(kept)}."
 }
