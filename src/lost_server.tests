@@ -12,6 +12,8 @@ test "a page that has lost the server says that a check-in is due, and no more t
   play(() => {
     trip = shared_trip()
     bus = trip.add(plan("Bus", 1, "12:00"))
+    trip.offer(trip.bo, hours(1, "11:00", "11:57"))
+    trip.offer(trip.bo, hours(1, "12:00", "13:00"))
     wait_until(1, "11:55")
     tab = trip.open(trip.bo)
     expect tab.is_visible("In 5 min")
@@ -23,6 +25,8 @@ test "a page that has lost the server says that a check-in is due, and no more t
     expect tab.has_text(css(".unconfirmed"), "can't tell whether Ann has checked in")
     expect tab.texts(css(".unconfirmed h3")) == ["Bus"] and tab.count(css("#upcoming h3")) == 0
     expect tab.texts(css("#next-check-in dd")) == ["Due, unconfirmed", "Bus"]
+    expect tab.texts(css("#on-watch dd")) == ["Watched by you", "Until 1:00 PM"]
+    expect tab.texts(css(".my-watches small")) == ["12:00 PM to 1:00 PM"]
     expect tab.name_of(css(".mark")) == "Bus, 12:00 PM: due and unconfirmed"
     expect tab.count(css("#coverage")) == 0 and not tab.is_visible("Ann hasn't checked in")
 

@@ -15,6 +15,11 @@ pub fn as_of(take trip: Board, now: Moment) -> Board {
     if entry.status is :upcoming and entry.deadline <= now { entry.status = :unconfirmed }
   }
 
+  for edit watch in trip.watches {
+    if watch.phase is :ahead and watch.span.start <= now { watch.phase = :on }
+    if watch.span.end <= now { watch.phase = :over }
+  }
+
   trip.outlook = outlook_of(trip.entries.filter(it => it.status is :upcoming).map(it => it.gap))
   trip
 }
