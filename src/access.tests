@@ -44,14 +44,20 @@ fn set_up_circle(name: Str) -> Customer {
   trip.offer(friend, hours(9, "11:00", "13:00"))
   trip.move(bus, 9, "12:30")
   trip.tick(trip.add(plan("{name}'s hike", 10, "12:00")))
-  mistake = trip.add(plan("{name}'s mistake", 11, "12:00"))
-  trip.tick(mistake)
-  traveler.send(undo_call(trip, mistake))
-  remove_as_shown(trip, mistake)
+  remove_as_shown(trip, trip.add(plan("{name}'s mistake", 11, "12:00")))
+  undo_a_tick(SharedTrip { ..trip, id: start_trip(traveler, "{name}'s outing") }, name)
   friend.send(Server.watches.start_now(trip.id))
   wait(3s)
   trip.follow_up(friend, taxi, :no_answer, "Rang {name}")
   Customer { people: [traveler, friend], refused: [(signed_out, "/_calls/account/my_name")] }
+}
+
+// An undo names its tick's time, which a replay reads from the same place in the board's list. So
+// this check-in has a trip to itself, where its place doesn't depend on what else is replayed.
+fn undo_a_tick(trip: SharedTrip, name: Str) {
+  walk = trip.add(plan("{name}'s walk", 11, "12:00"))
+  trip.tick(walk)
+  trip.ann.send(undo_call(trip, walk))
 }
 
 fn reset_password(name: Str) {
