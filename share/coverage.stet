@@ -59,8 +59,11 @@ pub fn watched_until(since: Moment, watches: [Span]) -> Moment {
     if since <= moment < result { is_watched(moment, watches) }
   }
 
+  by_start = watches.sorted_by(it => it.start)
   var end = since
-  for watch in watches.sorted_by(it => it.start) {
+  for done, watch in by_start {
+    invariant every i in 0..done { not by_start[i].includes(end) }
+
     if watch.includes(end) { end = watch.end }
   }
 
@@ -75,6 +78,12 @@ pub fn watched_parts(span: Span, watches: [Span]) -> List<Span> {
 
   var parts = List<Span>(), end = span.start
   while first_watched(end, watches) is some(start) and start < span.end {
+    invariant end >= span.start
+    invariant every moment: Moment {
+      is_watched(moment, parts)
+        == (moment < end and span.includes(moment) and is_watched(moment, watches))
+    }
+
     end = min(watched_until(start, watches), span.end)
     parts.push(Span { start, end })
   }

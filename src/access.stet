@@ -217,12 +217,6 @@ pub fn Viewer.own_follow_up_count(self, db: State) -> Int {
     if row.read(stored => @look_inside(stored).author_id == @user_id) { own.push(row.key()) }
   }
 
-  // The two lists have the same keys, and neither has any twice.
-  spec keys = db.follow_ups.all().under(@trip_id).keys()
-  spec written = keys.filter(key => facts.is_written_by(db, key, @user_id))
-  prove keys.strictly_sorted((first, second) => first < second)
-  prove keys.all_distinct(key => key)
-  proof pigeonhole(own, key => key, written)
-  proof pigeonhole(written, key => key, own)
+  proof counts_own_follow_ups(db, @trip_id, @user_id, own)
   own.size
 }

@@ -38,6 +38,9 @@ pub fn set(edit db: State, edit tx: Tx, key: (Text, Text), deadline: Moment?) {
 
 // `news` is what her friends are told.
 pub fn raise(db: State, edit tx: Tx, news: trip_mail.News, trip_id: Str) {
+  claim trip_mail.has_told_friends(db, news, trip_id)
+    and trip_mail.has_told_traveler(db, :overdue, trip_id)
+
   trip_mail.alarm_friends(db, edit tx, news, trip_id)
   trip_mail.tell_traveler(db, edit tx, :overdue, trip_id)
 }

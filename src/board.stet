@@ -104,6 +104,8 @@ export query show(user: User, db: State, now: Now, trip_id: Text) -> Board {
 
 pub fn build(db: State, viewer: Viewer, now: Moment) -> Board {
   claim result.is_right(db, viewer.trip_id, now)
+  claim (any watch in result.watches { watch.span.includes(now) })
+    == facts.is_watched(db, viewer.trip_id, now)
 
   watches = list_watches(db, viewer, now)
   spans = watches.map(watch => watch.span)

@@ -52,7 +52,7 @@ pub spec fn is_written_by(db: State, key: (Text, Text, Text), author_id: Str) ->
 }
 
 pub spec fn follow_up_count(db: State, trip_id: Str, author_id: Str) -> Int {
-  db.follow_ups.all().under(trip_id).keys().count(key => is_written_by(db, key, author_id))
+  db.follow_ups.keys_in(:under(trip_id)).count(key => is_written_by(db, key, author_id))
 }
 
 // Ids sort in the order in which they were made.
@@ -107,6 +107,30 @@ pub spec fn is_gap(db: State, trip_id: Str, deadline: Moment, gap: Duration?) ->
     if moment >= deadline and is_watched(db, trip_id, moment) {
       gap is some(length) and length <= moment - deadline
     }
+  }
+}
+
+// A check-in is raising the alarm, and the change has left nobody on watch.
+pub spec fn is_deserted(before: State, after: State, trip_id: Str, now: Moment) -> Bool {
+  is_watched(before, trip_id, now) and not is_watched(after, trip_id, now) and any id: Text {
+    check_in(after, trip_id, id) is some(saved)
+      and saved.tick is none
+      and saved.deadline <= now
+      and not is_heard_safe(after, trip_id, id, saved.deadline)
+  }
+}
+
+// Someone would have noticed an upcoming check-in by some moment, and now nobody would have.
+pub spec fn is_noticed_later(before: State, after: State, trip_id: Str, now: Moment) -> Bool {
+  any id: Text {
+    check_in(after, trip_id, id) is some(saved)
+      and saved.tick is none
+      and now < saved.deadline
+      and any moment: Moment {
+        moment >= saved.deadline and is_watched(before, trip_id, moment) and every sooner: Moment {
+          if saved.deadline <= sooner <= moment { not is_watched(after, trip_id, sooner) }
+        }
+      }
   }
 }
 

@@ -42,17 +42,15 @@ export mutation record(
     }
   }
 
-  // Whoever last saw "Reported safe" has stopped looking, so they're told. No other follow-up is
-  // mailed.
-  claim if succeeds {
-    if facts.is_reported_safe(old db, trip_id, check_in_id, old tx.now)
-        and report.outcome is not :heard_safe {
-      trip_mail.has_told_friends(db, :may_need_help, trip_id)
-        and trip_mail.has_told_traveler(db, :overdue, trip_id)
-    } else {
-      trip_mail.queue never called
-    }
+  // Whoever last saw "Reported safe" has stopped looking, so they're told if that's overturned.
+  spec renews_alarm = facts.is_reported_safe(old db, trip_id, check_in_id, old tx.now)
+    and report.outcome is not :heard_safe
+  claim if succeeds and renews_alarm {
+    trip_mail.has_told_friends(old db, :may_need_help, trip_id)
+      and trip_mail.has_told_traveler(old db, :overdue, trip_id)
   }
+
+  claim if not renews_alarm { trip_mail.queue never called }
 
   friend = access.friend(db, user, trip_id)
   check_in = friend.check_in(db, check_in_id)
@@ -72,10 +70,11 @@ export mutation record(
   }
 
   Report { outcome, note } = report
-  was = status.status_of(check_in, friend.latest_follow_up(db, check_in_id), tx.now)
   follow_up = FollowUp { author_id: user.id, watch_id, at: tx.now, outcome, note }
-  db.follow_ups.insert((trip_id, check_in_id, tx.new_id()), Private(trip_id, follow_up))
-  if was is :found_safe and status.status_of(check_in, [follow_up], tx.now) is :missed {
+  was = status.status_of(check_in, friend.latest_follow_up(db, check_in_id), tx.now)
+  if was is :found_safe and outcome is not :heard_safe {
     alarms.raise(db, edit tx, :may_need_help, trip_id)
   }
+
+  db.follow_ups.insert((trip_id, check_in_id, tx.new_id()), Private(trip_id, follow_up))
 }

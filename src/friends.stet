@@ -111,6 +111,11 @@ export mutation decline(user: User, edit db: State, trip_id: Text) {
 export mutation leave(user: User, edit db: State, edit tx: Tx, trip_id: Text) {
   claim succeeds == facts.is_friend(old db, trip_id, user.id)
   claim if succeeds { not facts.is_on_trip(db, trip_id, user.id) }
+  claim if succeeds {
+    lost_hours.are_others_told(old db, db, trip_id, user.id, old tx.now)
+  }
+
+  claim if succeeds { lost_hours.is_she_warned(old db, db, trip_id, old tx.now) }
 
   friend = access.friend(db, user, trip_id)
   before = board.build(db, friend, tx.now)

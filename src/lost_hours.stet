@@ -2,9 +2,28 @@
 import server/saved_state { Tx }
 import ./access { Viewer }
 import ./board { Board }
+import ./facts
 import ./state { State }
 import ./trip_mail
 import ./warnings
+
+pub spec fn are_others_told(
+  before: State,
+  after: State,
+  trip_id: Str,
+  friend_id: Str,
+  now: Moment,
+) -> Bool {
+  if facts.is_deserted(before, after, trip_id, now) {
+    trip_mail.has_told_friends_but(after, :nobody_on_watch, trip_id, friend_id)
+  }
+}
+
+pub spec fn is_she_warned(before: State, after: State, trip_id: Str, now: Moment) -> Bool {
+  if facts.is_noticed_later(before, after, trip_id, now) {
+    warnings.is_warned_in_time(after, trip_id, now)
+  }
+}
 
 // `before` is the board as it was with the friend's hours.
 pub fn report(edit db: State, edit tx: Tx, friend: Viewer, before: Board) {

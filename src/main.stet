@@ -78,6 +78,10 @@ claim never uses state.State.drop_friend except [friends.drop]
 claim never uses state.State.add_watch except [watches.offer, watches.start_now]
 claim never uses state.State.change_watch except [watches.take_back]
 
+// They only shrink in the two calls that prove who is told, or when she removes that friend.
+claim never uses state.State.remove_watch except [watches.take_back]
+claim never uses friends.drop except [friends.leave, friends.remove]
+
 fn main() {
   system.private_file_modes()  // so that this machine's other users can't read what it saves
   host = settings.host("HOST") else "127.0.0.1"

@@ -140,6 +140,12 @@ export mutation take_back(user: User, edit db: State, edit tx: Tx, trip_id: Text
     db.watch_rows().differs_only_at((old db).watch_rows(), (trip_id, user.id, id))
   }
 
+  claim if succeeds {
+    lost_hours.are_others_told(old db, db, trip_id, user.id, old tx.now)
+  }
+
+  claim if succeeds { lost_hours.is_she_warned(old db, db, trip_id, old tx.now) }
+
   friend = access.friend(db, user, trip_id)
   span = friend.own_watch(db, id)
   if span.end <= tx.now { fail calls.invalid("That watch is already over.") }
