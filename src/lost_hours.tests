@@ -1,3 +1,4 @@
+import tasks
 import server/scenarios { checkpoint, kill, set_peer, start, wait }
 import ../share/coverage { Span }
 import ./friends { befriend, invite_by_name }
@@ -65,6 +66,23 @@ test "fifty take-backs send two warnings, and hold back no alarm" {
     expect subjects_to("ann", since) == [warning, "Your check-in is overdue"]
     wait_until(1, "10:00")
     expect subjects_to("ann", since) == [warning, "Your check-in is overdue", warning]
+  })
+}
+
+test "two friends who stop at the same time raise one alarm, and lose no warning" {
+  play(() => {
+    simulate(only: [], () => {
+      trip = shared_trip()
+      both = [copy trip.bo, befriend(trip.ann, trip.id, "Cy")]
+      for due in ["09:01", "12:00"] { _ = trip.add(plan("Bus", 1, due)) }
+      for friend in both { trip.offer(friend, hours(1, "09:00", "13:00")) }
+      wait_until(1, "09:02")
+      since = checkpoint()
+      _ = tasks.map_index(2, turn => trip.take_back(both[turn]))
+      wait(30s)
+      expect subjects_to("bo", since) + subjects_to("cy", since) == ["Nobody is on watch for Ann"]
+      expect subjects_to("ann", since) == [warning]
+    })
   })
 }
 

@@ -24,6 +24,18 @@ def mailed_code(address):
         return re.search(re.escape(address) + r'": "Your code to join"\n(?:.*\n)*?.* mail: +([\w-]+)\n', log.read())
 
 
+def subjects_to(person):
+    with open("server.log") as log:
+        return re.findall(re.escape(person.address) + r'": "(.*)"\n', log.read())
+
+
+def timed(send, export, **arguments):
+    started = time.monotonic()
+    answer = send(export, **arguments)
+    assert time.monotonic() - started < 3, f"{export} was slow"
+    return answer
+
+
 class Person:
     def __init__(self, name):
         self.address = f"{name}@example.com"
@@ -72,9 +84,7 @@ def send_huge_texts():
         (mal.refusal, "reset/set_password", dict(code=huge, password=password)),
         (mal.call, "zones/search", dict(typed=huge)),
     ]:
-        started = time.monotonic()
-        send(export, **arguments)
-        assert time.monotonic() - started < 3, f"{export} was slow"
+        timed(send, export, **arguments)
     assert mal.call("zones/search", typed=huge) == []
 
 
@@ -100,6 +110,10 @@ def fill_a_trip():
     assert len(board["watches"]) == 4001
     assert board["outlook"] == dict(upcoming=200, watched=0, longest_gap=2 * 3600 * 1000)
 
+    first_watch = next(it for it in board["watches"] if it["friend"]["name"] == "friend0")
+    timed(friends[0].call, "watches/take_back", trip_id=trip, id=first_watch["id"])
+    wait_for(lambda: "One of your check-ins could go unnoticed for longer" in subjects_to(ann))
+
     replace_with_missed_check_ins(ann, trip)
     board = ann.call("board/show", trip_id=trip)
     with ThreadPoolExecutor(len(friends)) as pool:
@@ -107,6 +121,20 @@ def fill_a_trip():
     assert sum(len(entry["follow_ups"]) for entry in ann.call("board/show", trip_id=trip)["entries"]) == recorded == 8000
     assert friend.call("home/list")[0]["missed"] == 200
     friend.call("friends/leave", trip_id=trip)
+    end_the_trip(ann, friends[:-1], board)
+
+
+def end_the_trip(ann, friends, board):
+    trip = board["trip_id"]
+    on_watch = {it["friend"]["email"]: it["id"] for it in ann.call("board/show", trip_id=trip)["watches"] if it["phase"] == "on"}
+    for friend in friends:
+        timed(friend.call, "watches/take_back", trip_id=trip, id=on_watch[friend.address])
+    assert "Check in first" in timed(ann.refusal, "trips/delete", trip_id=trip)
+    for entry in board["entries"]:
+        timed(ann.call, "check_ins/tick", trip_id=trip, id=entry["id"], message="")
+    timed(ann.call, "trips/delete", trip_id=trip)
+    wait_for(lambda: subjects_to(friends[0])[-200:] == ["ann has now checked in"] * 200)
+    assert subjects_to(friends[0]).count("Nobody is on watch for ann") == 1
 
 
 def replace_with_missed_check_ins(ann, trip):
