@@ -58,7 +58,9 @@ claim never uses state.State.save_alarm except [alarms.set]
 claim never uses trip_mail.withdraw_all_clears except [trip_mail.alarm_friends, friends.drop]
 claim never uses trip_mail.alarm_friends except [alarms.raise, lost_hours.report]
 
-// No export can read a warning that is owed, or put it off.
+// No export can read a warning that's owed, or put it off.
+claim never uses warnings.note_sent except [trip_mail.send_queued]
+
 claim never uses state.State.pause_rows except [
   warnings.warn,
   warnings.note_sent,
