@@ -8,7 +8,9 @@ A trip check-in board. A solo traveler lists the moments when she expects to che
 
 To try it, create two accounts in two browsers, with the codes that are printed, and have one invite the other. A built server starts with no settings, but nobody can join until it can send mail, or has `SMTP=log` to print it.
 
-NOTES.md has the rules and the open questions. In the code, start with share/coverage.stet for the gap, src/rules.stet for what every change has to obey, and src/access.stet for who sees what. The claims are written in the words of src/facts.stet. The page starts at site/src/app.stet.
+Storage has no cap for each account. An address such as zoë@example.com can join and travel, but can't be invited.
+
+NOTES.md has the rules and the other limits. In the code, start with share/coverage.stet for the gap, src/rules.stet for what every change has to obey, and src/access.stet for who sees what. The claims are written in the words of src/facts.stet. The page starts at site/src/app.stet.
 
 ## What's proved
 The proofs stop at what the server's functions return and save. They trust Stet's store, and that signing in found the right person, and they say nothing of a call that panics.
@@ -25,38 +27,47 @@ The proofs stop at what the server's functions return and save. They trust Stet'
 - No query's reply depends on a trip that the caller isn't on, except that an invitee gets its id and who its traveler is.
 - A friend's board has no other friend's address, and no invitations.
 - A friend who leaves is out. So is one who is removed, given that no two accounts have one address.
-- The first two of these cover the exports that src/privacy.stet lists, which is every one that's about a trip today. For any that's added, the compiler checks that it reaches what's inside a trip's rows, and its friends, invitations, watches and alarms, only through the functions that src/main.stet lists. It could still read the accounts, whose each trip is, how many invitations someone has sent in a day, and the ids of check-ins and follow-ups. A mutation could also queue mail for a trip's people, and count it.
+- The first two of these cover the exports that src/privacy.stet lists, which is every one that's about a trip today. For any that's added, the compiler checks that it reaches what's inside a trip's rows, and its friends, invitations, watches, alarms and warnings, only through the functions that src/main.stet lists. It could still read the accounts, whose each trip is, how many invitations someone has sent in a day, and the ids of check-ins and follow-ups. A mutation could also queue mail for a trip's people, and count it.
 
 **Every change** (src/rules.stet). These are proved for every mutation and job, and checked again as each change is saved.
 - A friend is someone whom the traveler invited and who accepted.
 - Only she changes her trip and its check-ins. She can't backdate a deadline or a tick, and a moved deadline records the one before it.
-- A check-in that was missed still counts as missed after any change, and only goes with its trip.
+- A check-in that was missed still counts as missed after any change, and only goes with its trip, once she has ticked it off.
 - Moving a deadline never extends anyone's hours. Only a friend adds to their own hours, and never in the past. Their past hours stay for as long as they're a friend, and their watches go when they do.
 - Only a friend on watch records a follow-up, on a check-in that was missed, and it's never changed.
 - An open check-in has an alarm at its deadline, until that has passed.
 - Deleting a trip removes its rows from every table. Backups and the log on disk may still hold them.
 
-**Alarms** (src/alarms.stet)
+**Alarms and warnings** (src/alarms.stet, src/follow_ups.stet, src/lost_hours.stet, src/warnings.stet). These stop at the mail queue.
 - An alarm that's due only goes once a letter is queued for the traveler and for each friend, or with the whole trip. Setting or removing one that isn't due queues none.
 - Ticking off a check-in that was missed queues a letter for each friend, even if she moved it first.
+- A follow-up that turns "Reported safe" back into an alarm queues a letter for the traveler and for each friend. No other follow-up queues any.
+- If a friend's leaving, or taking back a watch, leaves nobody on watch during an alarm, a letter is queued for each other friend.
+- If it lengthens an upcoming check-in's gap, her warning is queued, or is saved as owed within ten minutes. That an owed warning then goes on time is only tested.
 
-**Valid calls** (src/check_ins.stet, src/watches.stet, src/follow_ups.stet, src/friends.stet)
+**A friend's hours** (share/coverage.stet)
+- Given some watches, "until" is the first moment that none of them covers, and the hours that are kept are exactly those that they cover. That the page passes in the right friend's watches is only tested.
+
+**Valid calls** (src/check_ins.stet, src/watches.stet, src/follow_ups.stet, src/friends.stet, src/trips.stet)
 - A valid new check-in, move, tick or follow-up is accepted, and saved as it was sent. Which moment a typed time means, and telling that a form is out of date, are only tested.
 - A valid offer is accepted if there's room for all of its days. It adds exactly the hours that were offered, from now on.
 - A friend who has room can always go on watch at once, which commits them to an hour at most. They can always leave, or take back a watch that isn't over, and an invitee can always accept.
+- She can delete a trip exactly when none of its unticked check-ins was missed, and can always remove a friend.
 
 ## What's checked as each change is saved, but not proved
 - A name and an address are set once, by their owner.
-- When an alarm that's due goes, the trip's queue holds at least as many letters as the trip has people. Invitations and warnings count toward that.
+- When an alarm that's due goes, each person on the trip has an alarm waiting in the mail queue.
+- A warning stays owed until one is waiting in that queue, or its trip is deleted.
 
 ## What's only tested
-- Everything on the page, including the timeline, and all conversion between time zones.
+- Everything on the page, including the timeline and what it says once it has lost the server, and all conversion between time zones.
 - The rest of a board: its titles and notes, its lists of friends, watches and follow-ups, and the order of each list.
-- That a valid call doesn't panic or trip one of the two checks above. src/routes.tests compares generated calls with a plain model.
+- That a valid call doesn't panic or trip one of the three checks above. src/routes.tests compares generated calls with a plain model.
 - That the other calls work, such as inviting, undoing a tick and editing a trip, and that each refusal says why.
 - That the reply to a change on one trip tells nothing of another. Whether the time that a reply takes gives anything away isn't checked at all.
 - That a trip with 20 friends at every limit still opens, and that a huge text isn't slow to answer (test/largest_trip.py).
-- That an alarm rings on time, that queued mail stays queued, is sent, is tried again and skips former friends, that an old all-clear doesn't follow a new alarm, and all other mail.
+- That an alarm rings on time, that queued mail stays queued, is sent, is tried again and skips former friends, that an old all-clear doesn't follow a new alarm, and all other mail. A letter that's already on its way to the relay can't be recalled.
+- That an all-clear follows its alarms and outlasts a deleted trip, that warnings are ten minutes apart, and that a friend's lost hours send no mail that isn't called for.
 - Which deadline a moved check-in shows as the one that was missed.
 - Signing in, the other limits, lost replies, restarts, and people acting at the same time.
 
