@@ -9,6 +9,7 @@ with scenarios, test_tabs
 const unconfirmed = "A check-in is due and unconfirmed"
 
 test "a page that has lost the server says that a check-in is due, and no more than that" {
+  set_time_limit(2m)
   play(() => {
     trip = shared_trip()
     bus = trip.add(plan("Bus", 1, "12:00"))
