@@ -4,12 +4,12 @@
 There are none.
 
 ## Rules that must always hold
-Anyone can be the *traveler* on their own trips and a *friend* on other people's. Nobody is in charge of the site.
+Anyone can be the *traveler* on their own trips and a *friend* on other people's. Nobody is in charge of the site. A trip is *in alarm* while any of its check-ins is raising the alarm, and *unanswered* while it's in alarm with nobody in charge.
 
 | Who | May see | May do |
 |-|-|-|
 | The traveler | All of her trip, and whom she has invited | Edit or delete the trip, invite and remove friends, and add, move, remove and tick off check-ins |
-| A friend | The itinerary, everyone's watches and the follow-ups | Offer and take back their own watches, record a follow-up while on watch, and leave |
+| A friend | The itinerary, everyone's watches, the follow-ups and who is in charge | Offer and take back their own watches, record a follow-up or take charge while on watch, hand back their own charge, and leave |
 | Someone who is invited | The traveler's name and email address | Accept or decline |
 | Anyone else | Nothing, not even that the trip exists | Nothing |
 
@@ -29,6 +29,9 @@ Anyone can be the *traveler* on their own trips and a *friend* on other people's
 14. A friend who was alarmed is sent word when she ticks that check-in off, after the alarm, unless a newer alarm overtakes it. Deleting the trip can't get round that.
 15. No friend can lengthen an upcoming check-in's gap without her being sent a warning within ten minutes.
 16. Mail has only her name and a link, and none goes to a friend who left or was removed.
+17. At most one friend is in charge of a trip, by their own act, and only while on watch during an alarm.
+18. Until its 72 hours are up, an unanswered alarm never goes over an hour without mail to every friend.
+19. However an alarm ends, every friend is sent word after the last of its mail, unless a newer alarm overtakes that.
 
 ## Other rules that a user would notice
 - A check-in is missed from the moment of its deadline, by the server's clock. There's no grace period.
@@ -43,15 +46,24 @@ Anyone can be the *traveler* on their own trips and a *friend* on other people's
 - A friend offers hours by their own clocks, for up to 31 days in a row, leaving out any time that those skip. An offer that has begun counts from now, and one that's inside an earlier offer of theirs adds nothing.
 - Taking back a watch that has begun ends it now. The friend is first told of any missed or upcoming check-in that would then go unnoticed for longer, and which of its hours their other watches still commit them to, since only that one is taken back.
 - "Until" is the end of a friend's unbroken hours, across their own adjoining or overlapping watches. With several friends on watch, the overview gives the latest.
-- A missed deadline is mailed to the traveler and all her friends, whether or not they're on watch, and even if she ticks or moves it before the mail is queued. They're mailed again when she ticks it off, even if she moved it first. The move itself isn't mailed.
+- A missed deadline is mailed to the traveler and all her friends, whether or not they're on watch, and even if she ticks or moves it before the mail is queued. They're mailed again when she ticks it off, even if she moved it first.
 - A follow-up that turns "Reported safe" back into an alarm is mailed to all of them too, even if it only says that there was no answer.
-- If the last friend on watch stops or leaves while a check-in is raising the alarm, every other friend is mailed, and that's an alarm too. A watch that runs out sends nothing, and nor does her removing that friend.
-- Word of a tick waits until that friend's alarms for the trip have been sent or given up, and follows them within a minute. A newer alarm to that friend drops it.
+- If the last friend on watch stops or leaves while a check-in is raising the alarm, every other friend is mailed, and that's an alarm too. If that watch runs out instead, every friend is, including that one, unless another starts at that moment. Her removing that friend sends nothing.
+- A friend takes charge with "I'm on it", or with a follow-up that leaves its check-in raising the alarm. A second friend's press is refused and names the first, but their follow-ups are still recorded. Taking charge mails nobody, and adds no hours.
+- Charge lasts an hour from that friend's latest press or such follow-up, and "since" stays at their first. It ends sooner if they hand it back, stop being on watch or go, or if the alarm ends, and never resumes by itself. A further miss doesn't end it.
+- After 15 unanswered minutes, the friends who are on watch are reminded. After 30, and every hour from then, every friend is, and she gets her overdue mail. That stops after 72 hours. The count, with its 72 hours, starts afresh when a charge ends and at each further miss.
+- A friend whose unbroken hours begin during an alarm is mailed, even if someone is in charge or the 72 hours are up. Hours that begin the moment they're offered, or the moment the alarm does, aren't.
+- When the alarm ends without a tick, every friend is mailed that she has been reported safe, or has moved her missed check-in. Neither goes while another check-in is still raising the alarm.
+- Those two and word of a tick are *all-clears*. An all-clear waits until that friend's alarms for the trip have been sent, dropped or given up, and follows them within a minute. Word of a tick follows the other two in the same way. A newer alarm to that friend drops them all. Reminders, and mail that a watch has begun or that nobody is on watch, count as alarms.
+- After an outage of the server or the relay, each person gets one reminder at most, and one mail that their watch has begun, and the count keeps its old times. A reminder is dropped unless the count is then between 15 minutes and 72 hours, and the other mail unless they're still on watch during an alarm. She gets no reminder while her overdue mail is still waiting.
+- If the server was down at the 15 minutes, that reminder goes to whoever is on watch when it's back. A last watch that ran out meanwhile is mailed if there's still an alarm and nobody on watch.
+- An alarm that began under a build without reminders is counted from its latest missed deadline. What fell due before the upgrade isn't mailed.
+- The board and the list of trips say who is on it. On the board, "until" is the earlier of that hour's end and the end of their unbroken hours. Once that passes, a page that has lost the server says that nobody is on it as far as it can tell.
 - She's mailed if a friend's leaving, or taking back a watch, lengthens any upcoming check-in's gap. A trip sends at most one such warning in any ten minutes: the first at once, and any others as one when those minutes end. They count from when the relay took the last one, and hold back no other mail.
 - Mail that fails or is refused is tried again for three days. An invitation that's refused isn't.
 - Mail never counts as someone being on watch. A friend's waiting mail is dropped when they go, even if they come back.
 - Only the traveler sees her friends' email addresses.
 - An invitation goes to an address whatever its case. Nobody can join with a look-alike capital, such as the Kelvin sign for K, and they're asked to use lower case.
-- Her friends' waiting alarms and all-clears still go out after she deletes the trip. They then say so, and link to the site. Its other mail is dropped. She can remove a friend at any time.
+- Her friends' waiting alarms and all-clears still go out after she deletes the trip. They then say so, and link to the site. Its other mail is dropped, including reminders and mail that a watch has begun. She can remove a friend at any time.
 - A traveler can have 50 trips and send 40 invitations in a UTC day. A trip can have 20 friends, 200 check-ins and 10,000 follow-ups, and each friend can record 400 of those.
 - A friend can have 200 watches on a trip, or 400 by going on watch at once. A watch lasts up to 25 hours, and nothing is planned over two years ahead.
