@@ -10,7 +10,7 @@ pub fn ring_when_due() {
   jobs.when_due(database, db => db.alarm_rows().times(it => it.due), ring)
 }
 
-fn ring(edit db: State, edit tx: Tx, key: (Text, Text)) {
+pub fn ring(edit db: State, edit tx: Tx, key: (Text, Text)) {
   claim if db.alarm_rows().row(key) is some(deadline) { deadline > old tx.now }
 
   if is_due(db, key, tx.now) { set(edit db, edit tx, key, none) }

@@ -3,6 +3,7 @@ import calls { Edit }
 import server/backend
 import ./access
 import ./check_ins { Plan }
+import ./follow_ups { Report }
 import ./state { sample_state }
 
 const deadline = state.now + 5h
@@ -42,4 +43,13 @@ test "a late move that beats the alarm is still mailed as missed" {
   _ = check_ins.update(ann, edit db, edit tx, "t", "next", moving)
   ring(edit db, edit tx, ("t", "next"))
   expect letters_in(tx, :missed) == letters
+}
+
+test "word that she's safe that beats the alarm isn't overtaken by it" {
+  var db = sample_state(), tx = saved_state.fake_tx("cy", deadline)
+  db.check_ins.remove(("t", "missed"))
+  report = Report { outcome: :heard_safe, note: "" }
+  follow_ups.record(backend.fake_user("cy"), edit db, edit tx, "t", "next", report)
+  ring(edit db, edit tx, ("t", "next"))
+  expect letters_in(tx, :missed) == 3 and letters_in(tx, :reported_safe) == 2
 }

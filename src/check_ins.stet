@@ -5,6 +5,7 @@ import server/backend { Tx, User }
 import server/private_rows { Private }
 import ./access
 import ./alarms
+import ./escalation
 import ./facts
 import ./rows { CheckIn, Note, Title, furthest_ahead }
 import ./state { State }
@@ -109,7 +110,8 @@ export mutation update(
       and db.check_ins.differs_only_at(old db.check_ins, (trip_id, id))
   }
 
-  saved = access.traveler(db, user, trip_id).check_in(db, id)
+  traveler = access.traveler(db, user, trip_id)
+  saved = traveler.check_in(db, id)
   if saved.tick is not none { fail calls.invalid("You've already ticked that one off.") }
 
   var edited = change.over(plan_of(saved)).to_check_in()
@@ -122,7 +124,12 @@ export mutation update(
     alarms.set(edit db, edit tx, (trip_id, id), edited.deadline)
   }
 
+  was = status.status_of(saved, traveler.latest_follow_up(db, id), tx.now)
   save(edit db, trip_id, id, edited)
+  if was is :missed and edited.deadline != saved.deadline {
+    escalation.stand_down(db, edit tx, traveler, :moved)
+  }
+
   plan_of(edited)
 }
 

@@ -4,6 +4,7 @@ import server/backend { Tx, User }
 import server/private_rows { Private }
 import ./access
 import ./alarms
+import ./escalation
 import ./facts
 import ./rows { FollowUp, Note }
 import ./state { State }
@@ -50,7 +51,7 @@ export mutation record(
       and trip_mail.has_told_traveler(old db, :overdue, trip_id)
   }
 
-  claim if not renews_alarm { trip_mail.queue never called }
+  claim if not renews_alarm { alarms.raise(news: :may_need_help) never called }
 
   friend = access.friend(db, user, trip_id)
   check_in = friend.check_in(db, check_in_id)
@@ -69,6 +70,9 @@ export mutation record(
     fail calls.invalid("A trip can have up to {max_per_trip.with_commas()} follow-ups.")
   }
 
+  // If the miss were only mailed after this, it would overtake word that she's safe.
+  alarms.ring(edit db, edit tx, (trip_id, check_in_id))
+
   Report { outcome, note } = report
   follow_up = FollowUp { author_id: user.id, watch_id, at: tx.now, outcome, note }
   was = status.status_of(check_in, friend.latest_follow_up(db, check_in_id), tx.now)
@@ -77,4 +81,7 @@ export mutation record(
   }
 
   db.follow_ups.insert((trip_id, check_in_id, tx.new_id()), Private(trip_id, follow_up))
+  if was is :missed and outcome is :heard_safe {
+    escalation.stand_down(db, edit tx, friend, :reported_safe)
+  }
 }

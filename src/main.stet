@@ -51,7 +51,7 @@ claim never uses state.State.watch_rows except [
 ]
 
 // No query can read an alarm, and one that's due is mailed before anything replaces it.
-claim never uses state.State.alarm_rows except [alarms.ring_when_due, alarms.set, alarms.call_off]
+claim never uses state.State.alarm_rows except [alarms.ring_when_due, alarms.ring, alarms.set, alarms.call_off]
 claim never uses state.State.save_alarm except [alarms.set]
 
 // While they're a friend, only a new alarm takes back word that she has checked in.

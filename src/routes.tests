@@ -112,7 +112,7 @@ fn Model.gap(self) -> Duration? {
 }
 
 // Whom one step mails, by name.
-data Mailed { alarms: List<Text> = [], all_clears: List<Text> = [] }
+data Mailed { alarms: List<Text> = [], stand_downs: List<Text> = [], all_clears: List<Text> = [] }
 
 fn mail_owed(before: Model, after: Model, caller: Str) -> Mailed {
   var owed = Mailed {}
@@ -120,6 +120,10 @@ fn mail_owed(before: Model, after: Model, caller: Str) -> Mailed {
   if after.status() is :missed and before.status() is not :missed { owed.alarms = names + ["ann"] }
   is_deserted = before.now == after.now and before.is_watched_now() and not after.is_watched_now()
   if after.status() is :missed and is_deserted { owed.alarms = names.filter(it => it != caller) }
+  if before.status() is :missed and after.status() is :found_safe | :upcoming {
+    owed.stand_downs = names
+  }
+
   if after.was_missed and after.ticked_at != before.ticked_at { owed.all_clears = names }
   owed
 }
@@ -189,6 +193,7 @@ fn Real.apply(edit self, step: Step, model: Model) -> Bool {
   expect tx.broken_rule is none
   @mailed = Mailed {
     alarms: @addressees(tx, :missed),
+    stand_downs: @addressees(tx, :reported_safe),
     all_clears: @addressees(tx, :checked_in_late),
   }
 

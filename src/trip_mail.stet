@@ -19,6 +19,8 @@ pub type News =
   | checked_in_late
   | overdue
   | unwatched
+  | reported_safe
+  | moved
 
 // `traveler_id` is for when the trip has been deleted. An earlier build's letters don't have it.
 data Letter { news: News, trip_id: Text, address: Text, traveler_id: Text? = none }
@@ -37,11 +39,16 @@ Letters is jobs.Queue {
 fn line_for(news: News, trip_id: Str, address: Str) -> Text {
   match news {
     :missed | :may_need_help | :nobody_on_watch | :overdue => "{trip_id}/alarms/{address}"
+    :reported_safe | :moved => "{trip_id}/stand-downs/{address}"
     :checked_in_late => "{trip_id}/all-clears/{address}"
     :unwatched => warning_line(trip_id)
     :invited => trip_id
   }
 }
+
+// A letter from each of the lines that hold a friend's alarms, and their all-clears.
+const alarm_lines: List<News> = [:missed]
+const all_clear_lines: List<News> = [:reported_safe, :checked_in_late]
 
 fn warning_line(trip_id: Str) -> Text { "{trip_id}/warnings" }
 
@@ -59,14 +66,19 @@ pub fn has_warning_waiting(tx: Tx, trip_id: Str) -> Bool {
   Letters {}.count_for(tx, warning_line(trip_id)) > 0
 }
 
-// Letters go in any order, so word that she has checked in could otherwise follow a later alarm.
+// Letters go in any order, so an all-clear could otherwise follow a later alarm.
 fn withdraw_all_clears(edit tx: Tx, trip_id: Str, address: Str) {
-  Letters {}.remove_for(edit tx, line_for(:checked_in_late, trip_id, address))
+  for news in all_clear_lines {
+    Letters {}.remove_for(edit tx, line_for(news, trip_id, address))
+  }
 }
 
 // For a friend who has left or been removed.
 pub fn withdraw_news(edit tx: Tx, trip_id: Str, address: Str) {
-  Letters {}.remove_for(edit tx, line_for(:missed, trip_id, address))
+  for news in alarm_lines {
+    Letters {}.remove_for(edit tx, line_for(news, trip_id, address))
+  }
+
   withdraw_all_clears(edit tx, trip_id, address)
 }
 
@@ -138,7 +150,7 @@ fn note_sent(edit db: State, edit tx: Tx, letter: Letter, _answer: ()) {
 const keep_trying_for = 72h
 
 fn send(job: jobs.Job<Letter>) {
-  if would_overtake_an_alarm(job.value) {
+  if would_overtake(job.value) {
     fail jobs.again_in((Clock.now() - job.added_at).clamp(1s, 1m))
   }
 
@@ -147,10 +159,17 @@ fn send(job: jobs.Job<Letter>) {
   }
 }
 
-// An all-clear waits until its friend's alarms have gone. Only a change can count a line.
-fn would_overtake_an_alarm(letter: Letter) -> Bool {
-  letter.news is :checked_in_late and database.change(rules.no_caller(), (_, tx) => {
-    waiting_count(tx, :missed, letter.trip_id, letter.address) > 0
+// An all-clear waits until its friend's alarms have gone, and her own word comes last.
+fn would_overtake(letter: Letter) -> Bool {
+  earlier = match letter.news {
+    :reported_safe | :moved => alarm_lines
+    :checked_in_late => alarm_lines + [News.reported_safe]
+    else => return false
+  }
+
+  // Only a change can count a line.
+  database.change(rules.no_caller(), (_, tx) => {
+    earlier.any(news => waiting_count(tx, news, letter.trip_id, letter.address) > 0)
   })
 }
 
@@ -188,7 +207,7 @@ fn traveler_if_still_shared(db: State, letter: Letter) -> Text? {
   traveler = db.person(trip?.owner else try traveler_id)
   is_shared = match news {
     :invited => db.invitation_rows().has((trip_id, address))
-    :missed | :may_need_help | :nobody_on_watch | :checked_in_late =>
+    :missed | :may_need_help | :nobody_on_watch | :reported_safe | :moved | :checked_in_late =>
       trip is none or friend_addresses(db, trip_id).has(address)
     :overdue | :unwatched => trip is not none and address == traveler.email
   }
@@ -207,6 +226,8 @@ fn subject(news: News, traveler: Str) -> Text {
     :missed => "{traveler} has missed a check-in"
     :may_need_help => "{traveler} may still need help"
     :nobody_on_watch => "Nobody is on watch for {traveler}"
+    :reported_safe => "{traveler} has been reported safe"
+    :moved => "{traveler} has moved her missed check-in"
     :checked_in_late => "{traveler} has now checked in"
     :overdue => "Your check-in is overdue"
     :unwatched => "One of your check-ins could go unnoticed for longer"
@@ -218,6 +239,8 @@ table advice(news: News) -> Str {
   :missed          => "The board has the latest news, and says what to do."
   :may_need_help   => "The board has the latest news, and says what to do."
   :nobody_on_watch => "A check-in is still overdue. If you can, open the board and go on watch."
+  :reported_safe   => "A friend has heard that all is well. The board has the latest news."
+  :moved           => "The board shows the new deadline."
   :checked_in_late => "The board shows whether any other check-in is overdue."
   :overdue         => "Your friends are being told. If you're safe, tick it off or move its deadline."
   :unwatched       => "A friend has taken back their hours. The board shows the gap."

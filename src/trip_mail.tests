@@ -15,6 +15,8 @@ with scenarios
 const alarm = "Ann has missed a check-in"
 const renewed_alarm = "Ann may still need help"
 const deserted = "Nobody is on watch for Ann"
+const reported_safe = "Ann has been reported safe"
+const moved = "Ann has moved her missed check-in"
 const all_clear = "Ann has now checked in"
 
 pub fn count_to(name: Str, since: Checkpoint) -> Int {
@@ -116,7 +118,7 @@ test "friends who were told of a miss hear that she has checked in, even if she 
     trip.move(bus, 1, "11:00")
     trip.tick(bus)
     wait(10s)
-    expect count_to("bo", since) == 1 and last_to("bo", since).contains("Ann has now checked in")
+    expect subjects_to("bo", since) == [moved, all_clear]
   })
 }
 
@@ -126,12 +128,14 @@ test "everyone is mailed once when a follow-up raises the alarm again" {
     (_, bus) = (befriend(trip.ann, trip.id, "Cy"), trip.add(plan("Bus", 1, "12:00")))
     trip.offer(trip.bo, hours(1, "11:00", "13:00"))
     wait_until(1, "12:05")
-    since = checkpoint()
+    before = checkpoint()
     trip.follow_up(trip.bo, bus, :no_answer)
     trip.follow_up(trip.bo, bus, :heard_safe)
     wait(1m)
-    expect since.outgoing_calls("MAIL").is_empty()
+    expect before.outgoing_calls("MAIL").map(it => it.header("subject"))
+      == [reported_safe, reported_safe]
 
+    since = checkpoint()
     trip.follow_up(trip.bo, bus, each(:called_for_help, :no_answer), "Rang the police.")
     trip.follow_up(trip.bo, bus, :no_answer)
     wait(1m)
@@ -165,8 +169,10 @@ test "the other friends are mailed when the last one on watch goes while she's m
     (cy, bus) = (befriend(trip.ann, trip.id, "Cy"), trip.add(plan("Bus", 1, "09:10")))
     for friend in [copy trip.bo, copy cy] { trip.offer(friend, hours(1, "09:00", "10:00")) }
     wait_until(1, "09:15")
-    (since, is_safe, leaves) = (checkpoint(), each(false, true), each(false, true))
+    (is_safe, leaves) = (each(false, true), each(false, true))
     if is_safe { trip.follow_up(trip.bo, bus, :heard_safe) }
+    wait(10s)
+    since = checkpoint()
     trip.take_back(cy)
     wait(1m)
     expect since.outgoing_calls("MAIL").is_empty()
@@ -414,7 +420,8 @@ test "whatever the relay does, each alarm reaches a friend, and their last mail 
     wait(30m)
     expect not removes_cy or count_to("cy", since_removal) == 0
     subjects = subjects_to("bo", since)
-    expect subjects.filter(it => it != all_clear).sorted() == alarms.sorted()
+    expect subjects.filter(it => it != all_clear and it != reported_safe).sorted()
+      == alarms.sorted()
     match since_tick {
       some(ticked) => expect subjects_to("bo", ticked).last() == all_clear
       none => expect subjects.last() is some(last) and alarms.has(last)
