@@ -8,7 +8,7 @@ import server/private_rows { Private, Reader }
 import server/store
 import ../share/coverage { Span }
 import ./facts
-import ./rows { CheckIn, FollowUp, Person, Trip }
+import ./rows { CheckIn, Escalation, FollowUp, Person, Trip }
 import ./state { PersonTable, State }
 
 // Someone who may see a trip. Only `viewer` makes one.
@@ -157,6 +157,10 @@ pub fn Viewer.watches_of(self, db: State, friend_id: Str) -> List<(Text, Span)> 
     .map(((key, stored)) => (key.2, @open(stored).span))
 }
 
+pub fn Viewer.hours_of(self, db: State, friend_id: Str) -> List<Span> {
+  @watches_of(db, friend_id).map(((_, span)) => span)
+}
+
 pub fn Viewer.own_watch(self, db: State, id: Str) -> Span {
   stored = db.watch_rows().get((@trip_id, @user_id, id))
   @open(stored else fail calls.not_found("That watch has been taken back, or it isn't yours.")).span
@@ -179,6 +183,8 @@ pub fn Viewer.current_watch_id(self, db: State, now: Moment) -> Text? {
 
   none
 }
+
+pub fn Viewer.escalation(self, db: State) -> Escalation? { db.escalation_rows().get(@trip_id) }
 
 pub fn Viewer.follow_ups(self, db: State, check_in_id: Str) -> List<FollowUp> {
   rows_under(db.follow_ups, (@trip_id, check_in_id)).map(((_, stored)) => @open(stored))

@@ -7,6 +7,7 @@ import server/scenarios { TestClient, anonymous, checkpoint, wait }
 import server/two_worlds
 import ./account { joined, mailed_code }
 import ./board
+import ./charge
 import ./check_ins { Plan, remove_as_shown, undo_call }
 import ./friends { befriend, invite_by_name }
 import ./main { play }
@@ -49,6 +50,8 @@ fn set_up_circle(name: Str) -> Customer {
   friend.send(Server.watches.start_now(trip.id))
   wait(3s)
   trip.follow_up(friend, taxi, :no_answer, "Rang {name}")
+  friend.send(Server.charge.hand_back(trip.id))
+  friend.send(Server.charge.take_on(trip.id))
   Customer { people: [traveler, friend], refused: [(signed_out, "/_calls/account/my_name")] }
 }
 
@@ -161,6 +164,8 @@ fn refuses_friends_calls(trip: SharedTrip, id: Str, caller: TestClient, kind: Ca
     Server.friends.leave(trip.id),
     Server.watches.offer(trip.id, [hours(2, "09:00", "11:00")]),
     Server.watches.start_now(trip.id),
+    Server.charge.take_on(trip.id),
+    Server.charge.hand_back(trip.id),
     Server.watches.take_back(trip.id, trip.board().watches[0].id),
   ]
   for call in others { expect caller.send(call) fails e and e.kind == kind }

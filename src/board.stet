@@ -7,6 +7,7 @@ import ../share/coverage { Span }
 import ../share/outlook { Outlook, outlook_of }
 import ./access { Viewer }
 import ./check_ins { Plan }
+import ./escalation
 import ./facts
 import ./rows { CheckIn, FollowUp, Outcome, Tick }
 import ./state { State }
@@ -24,7 +25,12 @@ pub data Board {
   entries: List<Entry>,  // by deadline
   watches: List<Watch>,  // by start
   outlook: Outlook,
+  response: Response?,  // none unless a check-in is raising the alarm
 }
+
+// Who is on the alarm, or since when nobody has been.
+pub type Response = nobody(since: Moment) | friend(InCharge)
+pub data InCharge { name: Text, is_me: Bool, since: Moment, until: Moment }
 
 pub data Friend { key id: Text, name: Text, email: Text?, is_me: Bool }
 
@@ -130,9 +136,23 @@ pub fn build(db: State, viewer: Viewer, now: Moment) -> Board {
     is_traveler: viewer.is_traveler(),
     friends: list_friends(db, viewer),
     invited: viewer.invited_addresses(db),
+    response: response_to(db, viewer, entries, now),
     entries,
     watches,
     outlook,
+  }
+}
+
+fn response_to(db: State, viewer: Viewer, entries: [Entry], now: Moment) -> Response? {
+  latest_miss = try entries.filter(entry => entry.status is :missed).map(it => it.deadline).max()
+  match escalation.answer_after(db, viewer, latest_miss, now) {
+    :nobody(since) => Response.nobody(since)
+    :friend(charge) => Response.friend(InCharge {
+      name: db.person(charge.friend_id).name,
+      is_me: charge.friend_id == viewer.user_id,
+      since: charge.since,
+      until: escalation.charge_end(db, viewer, charge, now),
+    })
   }
 }
 

@@ -119,6 +119,7 @@ export mutation update(
   edited.first_miss = saved.first_miss
   if edited.deadline != saved.deadline {
     check_deadline(edited.deadline, tx.now)
+    escalation.catch_up(edit db, edit tx, traveler)
     edited.moved_from = saved.deadline
     if saved.deadline <= tx.now { edited.first_miss = saved.first_miss else saved.deadline }
     alarms.set(edit db, edit tx, (trip_id, id), edited.deadline)
@@ -127,7 +128,7 @@ export mutation update(
   was = status.status_of(saved, traveler.latest_follow_up(db, id), tx.now)
   save(edit db, trip_id, id, edited)
   if was is :missed and edited.deadline != saved.deadline {
-    escalation.stand_down(db, edit tx, traveler, :moved)
+    escalation.stand_down(edit db, edit tx, traveler, :moved)
   }
 
   plan_of(edited)
@@ -184,11 +185,14 @@ export mutation tick(
     trip_mail.has_told_friends(db, :checked_in_late, trip_id)
   }
 
-  var check_in = access.traveler(db, user, trip_id).check_in(db, id)
+  traveler = access.traveler(db, user, trip_id)
+  var check_in = traveler.check_in(db, id)
   if check_in.tick is not none { fail calls.invalid("You've already ticked that one off.") }
+  escalation.catch_up(edit db, edit tx, traveler)
   check_in.tick = Tick { at: tx.now, message }
   save(edit db, trip_id, id, check_in)
   alarms.call_off(edit db, edit tx, (trip_id, id), status.was_missed(check_in, tx.now))
+  escalation.settle(edit db, traveler, tx.now)
 }
 
 // For a tick on the wrong check-in, which would otherwise leave nobody looking out for it.

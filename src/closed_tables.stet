@@ -51,6 +51,16 @@ pub fn State.save_pause(edit self, trip_id: Str, pause: WarningPause?) {
   }
 }
 
+pub fn State.escalation_rows(self) -> read EscalationTable { @escalations }
+
+pub fn State.save_escalation(edit self, trip_id: Str, escalation: Escalation?) {
+  if escalation is some(row) {
+    @escalations.put(trip_id, row)
+  } else {
+    @escalations.remove(trip_id)
+  }
+}
+
 pub fn State.delete_trip(edit self, trip_id: Str) {
   @trips.remove(trip_id)
   _ = @invitations.remove_range(:under(trip_id))
@@ -60,4 +70,5 @@ pub fn State.delete_trip(edit self, trip_id: Str) {
   _ = @follow_ups.remove_range(:under(trip_id))
   _ = @alarms.remove_range(:under(trip_id))
   @warning_pauses.remove(trip_id)
+  @escalations.remove(trip_id)
 }

@@ -138,6 +138,7 @@ pub spec fn is_noticed_later(before: State, after: State, trip_id: Str, now: Mom
 pub spec fn agree_on(a: State, b: State, trip_id: Str) -> Bool {
   identical(a.people, b.people)
     and identical(a.trips.row(trip_id), b.trips.row(trip_id))
+    and identical(a.escalation_rows().row(trip_id), b.escalation_rows().row(trip_id))
     and (every key: (Text, Text) {
       if key.0 == trip_id {
         identical(a.invitation_rows().row(key), b.invitation_rows().row(key))

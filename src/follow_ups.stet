@@ -4,6 +4,7 @@ import server/backend { Tx, User }
 import server/private_rows { Private }
 import ./access
 import ./alarms
+import ./charge
 import ./escalation
 import ./facts
 import ./rows { FollowUp, Note }
@@ -70,6 +71,8 @@ export mutation record(
     fail calls.invalid("A trip can have up to {max_per_trip.with_commas()} follow-ups.")
   }
 
+  escalation.catch_up(edit db, edit tx, friend)
+
   // If the miss were only mailed after this, it would overtake word that she's safe.
   alarms.ring(edit db, edit tx, (trip_id, check_in_id))
 
@@ -81,7 +84,9 @@ export mutation record(
   }
 
   db.follow_ups.insert((trip_id, check_in_id, tx.new_id()), Private(trip_id, follow_up))
-  if was is :missed and outcome is :heard_safe {
-    escalation.stand_down(db, edit tx, friend, :reported_safe)
+  if was is :missed | :found_safe and outcome is not :heard_safe {
+    charge.take_if_free(edit db, friend, tx.now)
+  } else if was is :missed {
+    escalation.stand_down(edit db, edit tx, friend, :reported_safe)
   }
 }

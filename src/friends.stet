@@ -7,6 +7,7 @@ import unicode
 import server/backend { Tx, User }
 import ./access { Viewer }
 import ./board
+import ./escalation
 import ./facts
 import ./lost_hours
 import ./rows { DailyCount }
@@ -85,13 +86,15 @@ export mutation remove(user: User, edit db: State, edit tx: Tx, trip_id: Text, a
   unwanted = unicode.lower(address)
   friend_id = traveler.friend_ids(db).first_where(id => db.person(id).email == unwanted)
   db.remove_invitation((trip_id, unwanted))
-  if friend_id is some(id) { drop(edit db, edit tx, trip_id, id) }
+  if friend_id is some(id) { drop(edit db, edit tx, traveler, id) }
 }
 
 // Their mail goes now, since nothing says who was a friend once the trip has been deleted.
-fn drop(edit db: State, edit tx: Tx, trip_id: Str, friend_id: Str) {
-  db.drop_friend(trip_id, friend_id)
-  trip_mail.withdraw_news(edit tx, trip_id, db.person(friend_id).email)
+fn drop(edit db: State, edit tx: Tx, caller: Viewer, friend_id: Str) {
+  escalation.catch_up(edit db, edit tx, caller)
+  db.drop_friend(caller.trip_id, friend_id)
+  trip_mail.withdraw_news(edit tx, caller.trip_id, db.person(friend_id).email)
+  escalation.settle(edit db, caller, tx.now)
 }
 
 export mutation accept(user: User, edit db: State, edit tx: Tx, trip_id: Text) {
@@ -119,6 +122,6 @@ export mutation leave(user: User, edit db: State, edit tx: Tx, trip_id: Text) {
 
   friend = access.friend(db, user, trip_id)
   before = board.build(db, friend, tx.now)
-  drop(edit db, edit tx, trip_id, user.id)
+  drop(edit db, edit tx, friend, user.id)
   lost_hours.report(edit db, edit tx, friend, before)
 }

@@ -14,6 +14,9 @@ import server/private_rows
 import server/saved_state
 import ./access
 import ./alarms
+import ./charge
+import ./escalation
+import ./follow_ups
 import ./friends
 import ./lost_hours
 import ./privacy
@@ -72,6 +75,12 @@ claim never uses state.State.save_pause except [
   warnings.note_sent,
   warnings.end_pauses_when_due,
 ]
+
+// Who is in charge is read through a Viewer, and only a press or a follow-up puts them there.
+claim never uses state.State.escalation_rows except [access.Viewer.escalation]
+claim never uses state.State.save_escalation except [escalation.settle, escalation.save]
+claim never uses escalation.save except [escalation.settle, charge.take_if_free, charge.hand_back]
+claim never uses charge.take_if_free except [charge.take_on, follow_ups.record]
 
 // A friend's waiting mail goes when they do.
 claim never uses state.State.drop_friend except [friends.drop]

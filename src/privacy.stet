@@ -5,6 +5,7 @@ import server/backend { Now, Tx, User }
 import ./access
 import ./account
 import ./board
+import ./charge
 import ./check_ins { Plan }
 import ./facts
 import ./follow_ups { Report }
@@ -36,6 +37,8 @@ pub type TripCall =
   | start_now
   | take_back(Text)
   | follow_up(Text, Report)
+  | take_charge
+  | hand_back
 
 fn make(call: TripCall, user: User, edit db: State, edit tx: Tx, trip_id: Text) {
   match call {
@@ -57,6 +60,8 @@ fn make(call: TripCall, user: User, edit db: State, edit tx: Tx, trip_id: Text) 
     :start_now => watches.start_now(user, edit db, edit tx, trip_id)
     :take_back(id) => watches.take_back(user, edit db, edit tx, trip_id, id)
     :follow_up(id, report) => follow_ups.record(user, edit db, edit tx, trip_id, id, report)
+    :take_charge => charge.take_on(user, edit db, edit tx, trip_id)
+    :hand_back => charge.hand_back(user, edit db, edit tx, trip_id)
   }
 }
 

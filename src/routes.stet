@@ -5,6 +5,7 @@ import ./account
 import ./account_mail
 import ./alarms
 import ./board
+import ./charge
 import ./check_ins
 import ./follow_ups
 import ./friends
@@ -27,6 +28,7 @@ pub fn config() -> http.Config {
 pub fn add(edit router: backend.Router) {
   account.add_routes(edit router)
   board.add_routes(edit router)
+  charge.add_routes(edit router)
   check_ins.add_routes(edit router)
   follow_ups.add_routes(edit router)
   friends.add_routes(edit router)

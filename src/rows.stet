@@ -45,3 +45,12 @@ pub data FollowUp { author_id: Text, watch_id: Text, at: Moment, outcome: Outcom
 // The quiet time after a warning that a gap has grown. `is_owed` means that another is due at its
 // end.
 pub data WarningPause { until: Moment, is_owed: Bool }
+
+// `renewed_at` is the friend's latest press, or follow-up that counts as one.
+pub data Charge { friend_id: Text, since: Moment, renewed_at: Moment }
+
+// Who is on an alarm. If it's nobody, the unanswered minutes are counted from `since`.
+pub type Answer = nobody(since: Moment) | friend(Charge)
+
+// Where a trip's alarm stood at the moment `as_of`.
+pub data Escalation { answer: Answer, as_of: Moment }

@@ -37,6 +37,7 @@ fn Change.deletes_whole_trips(self) -> Bool {
       and @after.follow_ups.count_under(trip_id) == 0
       and @after.alarms.count_under(trip_id) == 0
       and not @after.warning_pauses.has(trip_id)
+      and not @after.escalations.has(trip_id)
   })
 }
 
@@ -230,4 +231,17 @@ fn Change.keeps_follow_ups(self) -> Bool {
   })
 
   are_untouched and are_still_shown
+}
+
+// ## Charge
+
+// A row only has room for one friend. Nobody else can put them there, or renew their hour.
+fn Change.only_takes_own_charge(self) -> Bool {
+  @after.escalations.all_changes(@before.escalations, (trip_id, was, row) => {
+    some(:friend(charge)) = row?.answer else return true
+    row?.answer == was?.answer
+      or (charge.friend_id == @user_id
+        and charge.renewed_at == @now
+        and @after.is_friend(trip_id, @user_id))
+  })
 }

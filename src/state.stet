@@ -7,12 +7,13 @@ import server/members
 import server/private_rows { Private }
 import server/saved_state
 import server/store
-import ./rows { CheckIn, DailyCount, FollowUp, Person, SavedWatch, Trip, WarningPause }
+import ./rows { CheckIn, DailyCount, Escalation, FollowUp, Person, SavedWatch, Trip, WarningPause }
 
 pub type PersonTable = store.Table<(Text, Text), Moment, store.InMemory, PersonIndexes>
 pub type WatchTable = store.Table<(Text, Text, Text), Private<SavedWatch>>
 pub type AlarmTable = store.Table<(Text, Text), Moment, store.InMemory, AlarmIndexes>
 pub type PauseTable = store.Table<Text, WarningPause, store.InMemory, PauseIndexes>
+pub type EscalationTable = store.Table<Text, Escalation>
 
 pub type State {
   pub people: store.Table<Text, Person> = store.Table(),  // by user id
@@ -42,6 +43,9 @@ pub type State {
   alarms: AlarmTable = store.Table(),
 
   warning_pauses: PauseTable = store.Table(),  // by trip
+
+  // By trip, for those that are in alarm.
+  escalations: EscalationTable = store.Table(),
 }
 
 pub State is store.Tables
@@ -109,6 +113,7 @@ pub State is saved_state.Stored {
       follow_ups: _,
       alarms: _,
       warning_pauses: _,
+      escalations: _,
     } = after
 
     change = Change { before, after, user_id: tx.user_id, now: tx.now }
@@ -182,6 +187,10 @@ pub State is saved_state.Stored {
     tx.guard_rule("an alarm that's due is mailed before it goes", change.mails_due_alarms(tx))
 
     tx.guard_rule("a warning stays owed until it's mailed", change.mails_owed_warnings(tx))
+
+    kept_charge =
+      tx.keeps_rule("a friend takes charge by their own act", change.only_takes_own_charge())
+    proved require kept_charge
 
     kept_deletion = tx.keeps_rule("a deleted trip leaves no rows", change.deletes_whole_trips())
     proved require kept_deletion

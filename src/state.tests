@@ -119,9 +119,11 @@ test "a deleted trip leaves no rows" {
     "follow-ups",
     "alarms",
     "pauses",
+    "escalations",
   )
   var settled = sample_state()
   settled.check_ins.put(("t", "missed"), due(-1h, ticked: -1m))
+  settled.escalations.put("t", in_charge("bo", now))
   broken = first_broken_rule("ann", settled, db => {
     db.trips.remove("t")
     if forgotten != "invitations" { _ = db.invitations.remove_range(:all) }
@@ -131,6 +133,7 @@ test "a deleted trip leaves no rows" {
     if forgotten != "follow-ups" { _ = db.follow_ups.remove_range(:all) }
     if forgotten != "alarms" { _ = db.alarms.remove_range(:all) }
     if forgotten != "pauses" { _ = db.warning_pauses.remove_range(:all) }
+    if forgotten != "escalations" { _ = db.escalations.remove_range(:all) }
   })
 
   expect (broken is none) == (forgotten == "nothing")
@@ -293,4 +296,22 @@ test "a follow-up is never changed" {
     each("ann", "bo"),
     db => db.follow_ups.remove(("t", "missed", "first")),
   )
+}
+
+fn in_charge(friend_id: Str, renewed_at: Moment) -> Escalation {
+  Escalation { answer: :friend(rows.Charge { friend_id, since: now - 5m, renewed_at }), as_of: now }
+}
+
+test "a friend takes charge by their own act" {
+  expect is_allowed("bo", db => db.escalations.put("t", in_charge("bo", now)))
+  (user_id, row) = each(
+    ("cy", in_charge("bo", now)),
+    ("", in_charge("bo", now)),
+    ("ann", in_charge("ann", now)),
+    ("bo", in_charge("bo", now + 1m)),
+  )
+  var before = sample_state()
+  if each(false, true) { before.escalations.put("t", in_charge("bo", now - 5m)) }
+  expect first_broken_rule(user_id, before, db => db.escalations.put("t", row)) is some(name)
+    and name.contains("own act")
 }

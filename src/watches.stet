@@ -5,6 +5,7 @@ import server/private_rows { Private }
 import ../share/coverage { Span }
 import ./access { Viewer }
 import ./board
+import ./escalation
 import ./facts
 import ./lost_hours
 import ./rows { SavedWatch, furthest_ahead }
@@ -47,6 +48,7 @@ export mutation offer(user: User, edit db: State, edit tx: Tx, trip_id: Text, sp
   }
 
   friend = access.friend(db, user, trip_id)
+  escalation.catch_up(edit db, edit tx, friend)
   earlier = friend.watches_of(db, user.id)
   proof access.lists_watches(db, friend, user.id)
   for done, wanted in spans {
@@ -76,6 +78,7 @@ export mutation offer(user: User, edit db: State, edit tx: Tx, trip_id: Text, sp
   }
 
   check_watch_count(db, friend, max_watches)
+  escalation.settle(edit db, friend, tx.now)
 }
 
 fn check_watch_count(db: State, friend: Viewer, limit: Int) {
@@ -121,8 +124,10 @@ export mutation start_now(user: User, edit db: State, edit tx: Tx, trip_id: Text
 
   friend = access.friend(db, user, trip_id)
   if friend.current_watch_id(db, tx.now) is not none { return }
+  escalation.catch_up(edit db, edit tx, friend)
   db.add_watch((trip_id, user.id, tx.new_id()), Span { start: tx.now, end: tx.now + 1h })
   check_watch_count(db, friend, 2 * max_watches)
+  escalation.settle(edit db, friend, tx.now)
 }
 
 // A watch that has begun ends now, and the part that has passed stays on the record.
@@ -150,6 +155,7 @@ export mutation take_back(user: User, edit db: State, edit tx: Tx, trip_id: Text
   span = friend.own_watch(db, id)
   if span.end <= tx.now { fail calls.invalid("That watch is already over.") }
 
+  escalation.catch_up(edit db, edit tx, friend)
   before = board.build(db, friend, tx.now)
   if span.start < tx.now {
     db.change_watch((trip_id, user.id, id), Span { start: span.start, end: tx.now })
@@ -157,5 +163,6 @@ export mutation take_back(user: User, edit db: State, edit tx: Tx, trip_id: Text
     db.remove_watch((trip_id, user.id, id))
   }
 
+  escalation.settle(edit db, friend, tx.now)
   lost_hours.report(edit db, edit tx, friend, before)
 }
