@@ -11,7 +11,7 @@ import ./facts
 import ./rows { CheckIn, Escalation, FollowUp, Person, Trip }
 import ./state { PersonTable, State }
 
-// Someone who may see a trip. Only `viewer` makes one.
+// Someone who may see a trip. Only `viewer` and `for_job` make one.
 pub check Viewer {
   pub readonly user_id: Text,
   pub readonly traveler_id: Text,
@@ -39,6 +39,14 @@ pub fn viewer(db: State, user: User, trip_id: Str) -> Viewer {
   trip = stored.read(private_rows.read_as(stored.owner)) else panic("its owner can read a row")
   reader = private_rows.read_as(trip_id)
   Viewer { user_id: user.id, traveler_id: stored.owner, trip_id, trip, reader }
+}
+
+// For the jobs that mail a trip's people, which main.stet lists. It's nobody on the trip.
+pub fn for_job(db: State, trip_id: Str) -> Viewer {
+  stored = db.trips.get(trip_id) else panic("a deleted trip leaves no rows")
+  trip = stored.read(private_rows.read_as(stored.owner)) else panic("its owner can read a row")
+  reader = private_rows.read_as(trip_id)
+  Viewer { user_id: "", traveler_id: stored.owner, trip_id, trip, reader }
 }
 
 pub fn traveler(db: State, user: User, trip_id: Str) -> Viewer {

@@ -2,12 +2,20 @@
 // by the clock each time that it's read.
 import server/jobs
 import server/saved_state { Tx }
+import ./access
+import ./escalation
 import ./state { database, State }
 import ./trip_mail
 
 // Runs until the server stops.
 pub fn ring_when_due() {
-  jobs.when_due(database, db => db.alarm_rows().times(it => it.due), ring)
+  jobs.when_due(database, db => db.alarm_rows().times(it => it.due), escalate_and_ring)
+}
+
+// This order lets `catch_up` see which misses are new.
+fn escalate_and_ring(edit db: State, edit tx: Tx, key: (Text, Text)) {
+  escalation.catch_up(edit db, edit tx, access.for_job(db, key.0))
+  ring(edit db, edit tx, key)
 }
 
 pub fn ring(edit db: State, edit tx: Tx, key: (Text, Text)) {
@@ -16,7 +24,7 @@ pub fn ring(edit db: State, edit tx: Tx, key: (Text, Text)) {
   if is_due(db, key, tx.now) { set(edit db, edit tx, key, none) }
 }
 
-fn is_due(db: State, key: (Text, Text), now: Moment) -> Bool {
+pub fn is_due(db: State, key: (Text, Text), now: Moment) -> Bool {
   db.alarm_rows().get(key) is some(deadline) and deadline <= now
 }
 

@@ -8,7 +8,9 @@ import ./state { sample_state }
 
 const deadline = state.now + 5h
 
-pub fn run_alarm_job(edit db: State, edit tx: Tx, key: (Text, Text)) { ring(edit db, edit tx, key) }
+pub fn run_alarm_job(edit db: State, edit tx: Tx, key: (Text, Text)) {
+  escalate_and_ring(edit db, edit tx, key)
+}
 
 fn letters_in(tx: Tx, news: trip_mail.News) -> Int {
   ["ann", "bo", "cy", "di"].sum(

@@ -2,11 +2,14 @@
 //
 // Its saved row is only true as of some moment, and time is added to that with the hours and the
 // misses as they now stand. So a change to either calls `catch_up` first, and `settle` afterward.
+import server/jobs
 import server/saved_state { Tx }
 import ../share/coverage
 import ./access { Viewer }
+import ./alarms
+import ./reminders
 import ./rows { Answer, Charge, Escalation }
-import ./state { State }
+import ./state { database, State }
 import ./status { status_of }
 import ./trip_mail
 
@@ -52,17 +55,71 @@ pub fn charge_end(db: State, viewer: Viewer, charge: Charge, held_at: Moment) ->
   min(charge.renewed_at + charge_length, coverage.watched_until(held_at, hours))
 }
 
-pub fn catch_up(edit db: State, edit tx: Tx, viewer: Viewer) { settle(edit db, viewer, tx.now) }
+// Runs until the server stops.
+pub fn catch_up_when_due() {
+  jobs.when_due(database, db => db.escalation_rows().times(it => it.due), catch_up_on)
+}
+
+fn catch_up_on(edit db: State, edit tx: Tx, trip_id: Text) {
+  catch_up(edit db, edit tx, access.for_job(db, trip_id))
+}
+
+// Queues the mail that has fallen due and is still true. The jobs may be running late, as after a
+// restart, so a new alarm is taken to have begun at the first deadline that's still to be mailed.
+pub fn catch_up(edit db: State, edit tx: Tx, viewer: Viewer) {
+  (trip_id, now) = (viewer.trip_id, tx.now)
+  misses = list_misses(db, viewer, now)
+  latest_miss = misses.map(miss => miss.deadline).max() else return close(edit db, viewer, now)
+  unmailed = misses.filter(miss => alarms.is_due(db, (trip_id, miss.id), now))
+  as_of = viewer.escalation(db)?.as_of else unmailed.map(miss => miss.deadline).min() else now
+  current = answer_after(db, viewer, latest_miss, now)
+  audience = if current is :nobody(since) { reminders.owed(since, as_of, now) } else { :nobody }
+
+  for id in viewer.friend_ids(db) {
+    is_on_watch = coverage.is_watched(now, viewer.hours_of(db, id))
+    if audience is :everyone or (audience is :watchers and is_on_watch) {
+      trip_mail.remind_friend(db, edit tx, :unanswered, trip_id, id)
+    }
+  }
+
+  // A miss that's still to be mailed is about to send her the same words.
+  if audience is :everyone and unmailed.is_empty() {
+    trip_mail.remind_traveler(db, edit tx, trip_id)
+  }
+
+  save(edit db, viewer, current, now)
+}
 
 pub fn settle(edit db: State, viewer: Viewer, now: Moment) {
   match answer(db, viewer, now) {
     some(current) => save(edit db, viewer, current, now)
-    none => db.save_escalation(viewer.trip_id, none)
+    none => close(edit db, viewer, now)
   }
 }
 
+// If the clock has been set back, the same miss may come round again, and won't ring twice.
+fn close(edit db: State, viewer: Viewer, now: Moment) {
+  kept = match viewer.escalation(db) {
+    some(row) if now < row.as_of => some(Escalation { ..row, answer: :nobody(row.as_of) })
+    else => none
+  }
+
+  db.save_escalation(viewer.trip_id, kept)
+}
+
 pub fn save(edit db: State, viewer: Viewer, current: Answer, now: Moment) {
-  db.save_escalation(viewer.trip_id, Escalation { answer: current, as_of: now })
+  due = match current {
+    :nobody(since) => reminders.next(since, now)
+    :friend(charge) => charge_end(db, viewer, charge, now)
+  }
+
+  db.save_escalation(viewer.trip_id, Escalation { answer: current, as_of: now, due })
+}
+
+// For a reminder that may have waited for the relay.
+pub fn is_still_unanswered(db: State, trip_id: Str, now: Moment) -> Bool {
+  answer(db, access.for_job(db, trip_id), now) is some(:nobody(since))
+    and reminders.are_running(since, now)
 }
 
 // For a check-in that has just stopped raising the alarm without a tick. `news` says why.

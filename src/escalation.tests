@@ -1,4 +1,7 @@
-import server/scenarios { Checkpoint, TestClient, checkpoint, set_peer, wait }
+import server/scenarios {
+  Checkpoint, TestClient, checkpoint, kill, move_clock, set_peer, start, wait,
+}
+import ./charge { take_charge, who_is_on_it }
 import ./friends { befriend }
 import ./main { play }
 import ./scenes { SharedTrip, hours, plan, shared_trip, utc, wait_until }
@@ -9,6 +12,7 @@ with scenarios
 
 const missed = "Ann has missed a check-in"
 const overdue = "Your check-in is overdue"
+const reminder = "Nobody has answered the alarm for Ann"
 const reported_safe = "Ann has been reported safe"
 const moved = "Ann has moved her missed check-in"
 const checked_in = "Ann has now checked in"
@@ -43,11 +47,13 @@ test "friends are stood down when the last miss is reported safe, and not before
     (trip, hike) = (noon.trip, noon.trip.add(plan("Hike", 1, "12:05")))
     wait_until(1, "12:10")
     trip.follow_up(trip.bo, noon.bus, :heard_safe)
+    expect who_is_on_it(trip) == "nobody since 12:05"
     wait_until(1, "12:12")
     for _ in 0..2 { trip.follow_up(trip.bo, hike, :heard_safe) }
     wait_until(1, "12:40")
     trip.follow_up(trip.bo, hike, :called_for_help)
     wait(1m)
+    expect who_is_on_it(trip) == "Bo from 12:40 to 13:40"
     for name in ["bo", "cy"] {
       expect noon.mail_to(name) == [
         at("12:00", missed),
@@ -92,6 +98,152 @@ test "after an outage, friends hear of the miss, then of the move, and then of h
     wait(15m)
     for name in ["bo", "cy"] {
       expect subjects_to(name, noon.since) == [missed, moved, checked_in]
+    }
+  })
+}
+
+// ## Reminders
+
+test "the first reminders follow the end of a charge, which only its own friend renews" {
+  play(() => {
+    noon = before_noon([("11:00", "16:00")], cy: [("11:00", "16:00")])
+    trip = noon.trip
+    wait_until(1, "12:10")
+    take_charge(trip, trip.bo)
+    for reader in [trip.ann, trip.bo, noon.cy] {
+      expect who_is_on_it(trip, reader) == "Bo from 12:10 to 13:10"
+    }
+
+    expect take_charge(trip, noon.cy) fails e and e.message == "Bo is already on it."
+    wait_until(1, "12:20")
+    trip.follow_up(noon.cy, noon.bus, :no_answer)
+    expect trip.entry(noon.bus).follow_ups.size == 1
+      and who_is_on_it(trip) == "Bo from 12:10 to 13:10"
+    wait_until(1, "12:50")
+    trip.follow_up(trip.bo, noon.bus, :no_answer)
+    expect who_is_on_it(trip) == "Bo from 12:10 to 13:50"
+    wait_until(1, "13:00")
+    (hands_back, first, later) = each((false, "14:05", "14:19"), (true, "13:15", "13:29"))
+    if hands_back { trip.bo.send(Server.charge.hand_back(trip.id)) }
+    wait_until(1, later)
+    for name in ["bo", "cy"] {
+      expect noon.mail_to(name) == [at("12:00", missed), at(first, reminder)]
+    }
+
+    expect noon.mail_to("ann") == [at("12:00", overdue)]
+  })
+}
+
+test "the count starts when she removes the friend in charge, who gets no more mail" {
+  play(() => {
+    noon = before_noon([("11:00", "16:00")])
+    wait_until(1, "12:10")
+    take_charge(noon.trip, noon.trip.bo)
+    wait_until(1, "12:20")
+    noon.trip.ann.send(Server.friends.remove(noon.trip.id, "bo@example.com"))
+    wait_until(1, "13:00")
+    expect noon.mail_to("bo") == [at("12:00", missed)]
+    expect noon.mail_to("cy") == [at("12:00", missed), at("12:50", reminder)]
+    expect noon.mail_to("ann") == [at("12:00", overdue), at("12:50", overdue)]
+    expect ["Andes", "Bus", "Bo"].all(word => not last_to("cy", noon.since).contains(word))
+  })
+}
+
+test "a move ends the charge, and the next miss starts with nobody on it" {
+  play(() => {
+    noon = before_noon([("11:00", "20:00")])
+    trip = noon.trip
+    wait_until(1, "12:10")
+    take_charge(trip, trip.bo)
+    wait_until(1, "12:20")
+    trip.move(noon.bus, 1, "12:40")
+    wait_until(1, "12:41")
+    expect who_is_on_it(trip) == "nobody since 12:40"
+    wait_until(1, "13:00")
+    trip.tick(noon.bus)
+    wait_until(1, "21:00")
+    both = [at("12:00", missed), at("12:20", moved), at("12:40", missed)]
+    expect noon.mail_to("bo") == both[..] + [at("12:55", reminder), at("13:00", checked_in)]
+    expect noon.mail_to("cy") == both[..] + [at("13:00", checked_in)]
+  })
+}
+
+test "a further miss starts the count afresh, even once she has ticked it off" {
+  play(() => {
+    noon = before_noon([])
+    hike = noon.trip.add(plan("Hike", 1, "12:30"))
+    wait_until(1, "12:35")
+    noon.trip.tick(hike)
+    wait_until(1, "13:45")
+    expect noon.mail_to("cy")
+      == [at("12:00", missed), at("12:30", missed), at("12:35", checked_in), at("13:00", reminder)]
+  })
+}
+
+test "reminders still come if a fast clock is put right, and her deadline then passes again" {
+  play(() => {
+    noon = before_noon([])
+    wait_until(1, "12:01")
+    move_clock(-2h)
+    wait(5s)
+    noon.trip.offer(noon.cy, hours(2, "11:00", "12:00"))
+    expect who_is_on_it(noon.trip) == "no alarm"
+    wait(3h)
+    expect subjects_to("cy", noon.since) == [missed, reminder]
+  })
+}
+
+// ## Outages
+
+test "a server that was down over the deadline sends one reminder, and keeps the old times" {
+  play(() => {
+    noon = before_noon([("11:00", "18:00")])
+    kill()
+    wait_until(1, "15:10")
+    start([])
+    wait_until(1, "15:31")
+    expect noon.mail_to("cy").sorted()
+      == [at("15:10", missed), at("15:10", reminder), at("15:30", reminder)]
+    expect noon.mail_to("ann") == [at("15:10", overdue), at("15:30", overdue)]
+  })
+}
+
+test "a relay that comes back brings one reminder, unless someone has taken charge" {
+  play(() => {
+    noon = before_noon([("11:00", "18:00")])
+    wait_until(1, "12:05")
+    set_peer("smtp", :down)
+    wait_until(1, "15:00")
+    is_answered = each(false, true)
+    if is_answered { take_charge(noon.trip, noon.trip.bo) }
+    if each(false, true) {
+      kill()
+      wait(5m)
+      start([])
+    }
+
+    set_peer("smtp", :ok)
+    wait_until(1, "15:29")
+    count = if is_answered { 0 } else { 1 }
+    for name in ["bo", "cy"] {
+      expect subjects_to(name, noon.since)[1..] == List<Text>.filled(count, reminder)
+    }
+
+    expect subjects_to("ann", noon.since) == List<Text>.filled(1 + count, overdue)
+  })
+}
+
+test "a reminder that's out of date doesn't hold up her all-clear" {
+  play(() => {
+    noon = before_noon([("11:00", "18:00")])
+    wait_until(1, "12:05")
+    set_peer("smtp", :status(451))
+    wait_until(1, "13:00")
+    set_peer("smtp", :ok)
+    noon.trip.tick(noon.bus)
+    wait_until(1, "14:00")
+    for name in ["bo", "cy"] {
+      expect noon.mail_to(name) == [at("12:00", missed), at("13:00", checked_in)]
     }
   })
 }

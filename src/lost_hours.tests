@@ -65,7 +65,8 @@ test "fifty take-backs send two warnings, and hold back no alarm" {
     wait_until(1, "09:05:05")
     expect subjects_to("ann", since) == [warning, "Your check-in is overdue"]
     wait_until(1, "10:00")
-    expect subjects_to("ann", since) == [warning, "Your check-in is overdue", warning]
+    expect subjects_to("ann", since)
+      == [warning, "Your check-in is overdue", warning, "Your check-in is overdue"]
   })
 }
 

@@ -7,6 +7,7 @@ import ./alarms
 import ./board
 import ./charge
 import ./check_ins
+import ./escalation
 import ./follow_ups
 import ./friends
 import ./home
@@ -41,6 +42,7 @@ pub fn add(edit router: backend.Router) {
   router.background(() => account_mail.send_codes(database))
   router.background(() => account_mail.send_links(database))
   router.background(() => alarms.ring_when_due())
+  router.background(() => escalation.catch_up_when_due())
   router.background(() => warnings.end_pauses_when_due())
   router.background(() => trip_mail.send_queued())
 }

@@ -52,5 +52,6 @@ pub data Charge { friend_id: Text, since: Moment, renewed_at: Moment }
 // Who is on an alarm. If it's nobody, the unanswered minutes are counted from `since`.
 pub type Answer = nobody(since: Moment) | friend(Charge)
 
-// Where a trip's alarm stood at the moment `as_of`.
-pub data Escalation { answer: Answer, as_of: Moment }
+// Where a trip's alarm stood at the moment `as_of`, up to which its mail has been queued. `due` is
+// when more may be owed.
+pub data Escalation { answer: Answer, as_of: Moment, due: Moment? }

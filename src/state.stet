@@ -13,7 +13,7 @@ pub type PersonTable = store.Table<(Text, Text), Moment, store.InMemory, PersonI
 pub type WatchTable = store.Table<(Text, Text, Text), Private<SavedWatch>>
 pub type AlarmTable = store.Table<(Text, Text), Moment, store.InMemory, AlarmIndexes>
 pub type PauseTable = store.Table<Text, WarningPause, store.InMemory, PauseIndexes>
-pub type EscalationTable = store.Table<Text, Escalation>
+pub type EscalationTable = store.Table<Text, Escalation, store.InMemory, EscalationIndexes>
 
 pub type State {
   pub people: store.Table<Text, Person> = store.Table(),  // by user id
@@ -73,6 +73,12 @@ pub data PauseIndexes { ends: store.Due }
 
 pub PauseIndexes is store.Indexes<Text, WarningPause> {
   fn add_keys(edit self, _trip_id: Text, pause: WarningPause) { @ends.add(pause.until) }
+}
+
+pub data EscalationIndexes { due: store.Due }
+
+pub EscalationIndexes is store.Indexes<Text, Escalation> {
+  fn add_keys(edit self, _trip_id: Text, escalation: Escalation) { @due.add(escalation.due) }
 }
 
 pub fn State.is_traveler(self, trip_id: Str, user_id: Str) -> Bool {

@@ -7,6 +7,7 @@ import server/jobs
 import server/mail
 import server/rules
 import server/saved_state { Tx }
+import ./escalation
 import ./mail_settings
 import ./state { database, State }
 import ./warnings
@@ -21,6 +22,8 @@ pub type News =
   | unwatched
   | reported_safe
   | moved
+  | unanswered
+  | still_overdue
 
 // `traveler_id` is for when the trip has been deleted. An earlier build's letters don't have it.
 data Letter { news: News, trip_id: Text, address: Text, traveler_id: Text? = none }
@@ -39,6 +42,7 @@ Letters is jobs.Queue {
 fn line_for(news: News, trip_id: Str, address: Str) -> Text {
   match news {
     :missed | :may_need_help | :nobody_on_watch | :overdue => "{trip_id}/alarms/{address}"
+    :unanswered | :still_overdue => "{trip_id}/reminders/{address}"
     :reported_safe | :moved => "{trip_id}/stand-downs/{address}"
     :checked_in_late => "{trip_id}/all-clears/{address}"
     :unwatched => warning_line(trip_id)
@@ -47,7 +51,8 @@ fn line_for(news: News, trip_id: Str, address: Str) -> Text {
 }
 
 // A letter from each of the lines that hold a friend's alarms, and their all-clears.
-const alarm_lines: List<News> = [:missed]
+const reminder_lines: List<News> = [:unanswered]
+const alarm_lines: List<News> = [News.missed][..] + reminder_lines
 const all_clear_lines: List<News> = [:reported_safe, :checked_in_late]
 
 fn warning_line(trip_id: Str) -> Text { "{trip_id}/warnings" }
@@ -104,10 +109,17 @@ pub spec fn has_told_traveler(db: State, news: News, trip_id: Str) -> Bool {
   }
 }
 
+// Sends an all-clear. It waits for their reminders, so those that it puts out of date are tried
+// now, which drops them.
 pub fn tell_friends(db: State, edit tx: Tx, news: News, trip_id: Str) {
   claim has_told_friends(db, news, trip_id)
 
-  for address in friend_addresses(db, trip_id) { queue(db, edit tx, news, trip_id, address) }
+  for address in friend_addresses(db, trip_id) {
+    queue(db, edit tx, news, trip_id, address)
+    for line in reminder_lines {
+      Letters {}.retry_now_for(edit tx, line_for(line, trip_id, address))
+    }
+  }
 }
 
 pub fn alarm_friends(db: State, edit tx: Tx, news: News, trip_id: Str, except_id: Str? = none) {
@@ -124,6 +136,21 @@ pub fn tell_traveler(db: State, edit tx: Tx, news: News, trip_id: Str) {
 
   trip = db.trips.get(trip_id) else return
   queue(db, edit tx, news, trip_id, db.person(trip.owner).email)
+}
+
+// One that's still waiting does instead, so that an outage doesn't end in a burst.
+pub fn remind_friend(db: State, edit tx: Tx, news: News, trip_id: Str, friend_id: Str) {
+  address = db.person(friend_id).email
+  withdraw_all_clears(edit tx, trip_id, address)
+  if waiting_count(tx, news, trip_id, address) == 0 { queue(db, edit tx, news, trip_id, address) }
+}
+
+pub fn remind_traveler(db: State, edit tx: Tx, trip_id: Str) {
+  trip = db.trips.get(trip_id) else return
+  address = db.person(trip.owner).email
+  if [News.overdue, :still_overdue].all(news => waiting_count(tx, news, trip_id, address) == 0) {
+    queue(db, edit tx, :still_overdue, trip_id, address)
+  }
 }
 
 fn friend_addresses(db: State, trip_id: Str, except_id: Str? = none) -> List<Text> {
@@ -176,6 +203,7 @@ fn would_overtake(letter: Letter) -> Bool {
 fn try_once(job: jobs.Job<Letter>) {
   letter = job.value
   traveler = traveler_if_still_shared(database.state(), letter) else return
+  if not is_still_true(database.state(), letter, Clock.now()) { return }
   address = smtp.Address.parse_international(letter.address)
     else fail jobs.give_up(error.other("bad address"))
   (url, closing) = if database.state().trips.has(letter.trip_id) {
@@ -209,10 +237,20 @@ fn traveler_if_still_shared(db: State, letter: Letter) -> Text? {
     :invited => db.invitation_rows().has((trip_id, address))
     :missed | :may_need_help | :nobody_on_watch | :reported_safe | :moved | :checked_in_late =>
       trip is none or friend_addresses(db, trip_id).has(address)
-    :overdue | :unwatched => trip is not none and address == traveler.email
+    :unanswered => friend_addresses(db, trip_id).has(address)
+    :overdue | :still_overdue | :unwatched => trip is not none and address == traveler.email
   }
 
   if is_shared { traveler.name } else { none }
+}
+
+// One that's out of date is dropped here, and isn't withdrawn when the alarm ends. It might be on
+// its way by then, and the all-clear has to wait for it.
+fn is_still_true(db: State, letter: Letter, now: Moment) -> Bool {
+  match letter.news {
+    :unanswered | :still_overdue => escalation.is_still_unanswered(db, letter.trip_id, now)
+    else => true
+  }
 }
 
 fn link(letter: Letter) -> Href {
@@ -229,21 +267,23 @@ fn subject(news: News, traveler: Str) -> Text {
     :reported_safe => "{traveler} has been reported safe"
     :moved => "{traveler} has moved her missed check-in"
     :checked_in_late => "{traveler} has now checked in"
-    :overdue => "Your check-in is overdue"
+    :unanswered => "Nobody has answered the alarm for {traveler}"
+    :overdue | :still_overdue => "Your check-in is overdue"
     :unwatched => "One of your check-ins could go unnoticed for longer"
   }
 }
 
 table advice(news: News) -> Str {
-  :invited         => "To answer, open that link, and sign in or create an account with this address."
-  :missed          => "The board has the latest news, and says what to do."
-  :may_need_help   => "The board has the latest news, and says what to do."
-  :nobody_on_watch => "A check-in is still overdue. If you can, open the board and go on watch."
-  :reported_safe   => "A friend has heard that all is well. The board has the latest news."
-  :moved           => "The board shows the new deadline."
-  :checked_in_late => "The board shows whether any other check-in is overdue."
-  :overdue         => "Your friends are being told. If you're safe, tick it off or move its deadline."
-  :unwatched       => "A friend has taken back their hours. The board shows the gap."
+  :invited                   => "To answer, open that link, and sign in or create an account with this address."
+  :missed                    => "The board has the latest news, and says what to do."
+  :may_need_help             => "The board has the latest news, and says what to do."
+  :nobody_on_watch           => "A check-in is still overdue. If you can, open the board and go on watch."
+  :unanswered                => "If you can, open the board, go on watch and press “I'm on it”."
+  :reported_safe             => "A friend has heard that all is well. The board has the latest news."
+  :moved                     => "The board shows the new deadline."
+  :checked_in_late           => "The board shows whether any other check-in is overdue."
+  :overdue or :still_overdue => "Your friends are being told. If you're safe, tick it off or move its deadline."
+  :unwatched                 => "A friend has taken back their hours. The board shows the gap."
 }
 
 const advice_once_deleted = "No check-in is overdue any more, and the trip has been deleted."

@@ -15,6 +15,7 @@ with scenarios
 const alarm = "Ann has missed a check-in"
 const renewed_alarm = "Ann may still need help"
 const deserted = "Nobody is on watch for Ann"
+const reminder = "Nobody has answered the alarm for Ann"
 const reported_safe = "Ann has been reported safe"
 const moved = "Ann has moved her missed check-in"
 const all_clear = "Ann has now checked in"
@@ -336,11 +337,11 @@ test "a refused invitation is given up at once, and other mail after three days"
     since = checkpoint()
     set_peer("smtp", :status(550))
     invite_by_name(trip.ann, trip.id, "typo")
-    (outage, alarms) = each((71h, 1), (74h, 0))
+    (outage, subjects) = each<(Duration, List<Text>)>((71h, [alarm, reminder]), (74h, []))
     wait(outage, jumps: 150)
     set_peer("smtp", :ok)
-    wait(30m)
-    expect count_to("bo", since) == alarms and count_to("typo", since) == 0
+    wait(25m)
+    expect subjects_to("bo", since).sorted() == subjects and count_to("typo", since) == 0
   })
 }
 
@@ -352,11 +353,23 @@ table Refusal  | code: Int {
   failed       | 554
 }
 
-type Event = miss | renew | desert | tick | pause | relay_down | relay_refuses(Refusal) | relay_up
+type Event =
+  | miss
+  | renew
+  | desert
+  | tick
+  | report_safe
+  | move
+  | pause
+  | relay_down
+  | relay_refuses(Refusal)
+  | relay_up
+
 type Events = List<Event> where it.size <= 10
 
 test "whatever the relay does, each alarm reaches a friend, and their last mail is the latest news" (
   events: Events,
+  is_reminder_near: Bool,
   removes_cy: Bool,
   deletes_trip: Bool,
 ) {
@@ -367,12 +380,14 @@ test "whatever the relay does, each alarm reaches a friend, and their last mail 
     wait(10s)
     since = checkpoint()
     var overdue = List<Text>(), alarms = List<Text>(), since_tick: Checkpoint? = none
-    for event in [Event.miss] + events {
+    var settled = List<Text>(), stand_down: (Checkpoint, Text)? = none
+    for turn, event in [Event.miss] + events {
       match event {
         :miss => {
           soon = Plan { ..plan("Bus", 1, "09:00"), time: time.time_of_day(Clock.now() + 5s) }
           overdue.push(trip.add(soon))
           alarms.push(alarm)
+          stand_down = none
           since_tick = none
         }
         :renew => if overdue.last() is some(id) {
@@ -392,17 +407,30 @@ test "whatever the relay does, each alarm reaches a friend, and their last mail 
           since_tick = checkpoint()
           trip.tick(id)
         }
+        :report_safe | :move => if overdue.pop() is some(id) {
+          settled.push(id)
+          if overdue.is_empty() {
+            stand_down = (checkpoint(), if event is :move { moved } else { reported_safe })
+          }
+
+          if event is :move {
+            trip.move(id, 2, "12:00")
+          } else {
+            cy.send(Server.watches.start_now(trip.id))
+            trip.follow_up(cy, id, :heard_safe)
+          }
+        }
         :pause => wait(3m)
         :relay_down => set_peer("smtp", :down, optional: true)
         :relay_refuses(refusal) => set_peer("smtp", :status(refusal.code), optional: true)
         :relay_up => set_peer("smtp", :ok, optional: true)
       }
 
-      wait(10s)
+      wait(if turn == 0 and is_reminder_near { 29m + 40s } else { 10s })
     }
 
     if deletes_trip {
-      for id in overdue {
+      for id in overdue + settled {
         expect trip.ann.send(Server.trips.delete(trip.id)) fails e and e.kind is :invalid
         since_tick = checkpoint()
         trip.tick(id)
@@ -420,11 +448,25 @@ test "whatever the relay does, each alarm reaches a friend, and their last mail 
     wait(30m)
     expect not removes_cy or count_to("cy", since_removal) == 0
     subjects = subjects_to("bo", since)
-    expect subjects.filter(it => it != all_clear and it != reported_safe).sorted()
+    all_clears = [all_clear, reported_safe, moved]
+    expect subjects.filter(it => not all_clears.has(it) and it != reminder).sorted()
       == alarms.sorted()
-    match since_tick {
-      some(ticked) => expect subjects_to("bo", ticked).last() == all_clear
-      none => expect subjects.last() is some(last) and alarms.has(last)
+
+    // A reminder is the latest news if she's still missing.
+    last = subjects.last() else panic("he was never told")
+    if last == reminder and not overdue.is_empty() and not deletes_trip { return }
+    if stand_down is some((ended, word)) {
+      expect subjects_to("bo", ended).has(word)
+      expect subjects[(subjects.find_last_where(it => it == word) else never)..].all(
+        it => all_clears.has(it)
+      )
+    } else if since_tick is none {
+      expect alarms.has(last)
+    }
+
+    if since_tick is some(ticked) {
+      expect subjects_to("bo", ticked).has(all_clear)
+        and (last == all_clear or last == stand_down?.1)
     }
   })
 }
