@@ -4,7 +4,7 @@
 // misses as they now stand. So a change to either calls `catch_up` first, and `settle` afterward.
 import server/jobs
 import server/saved_state { Tx }
-import ../share/coverage
+import ../share/coverage { Span }
 import ./access { Viewer }
 import ./alarms
 import ./reminders
@@ -75,11 +75,22 @@ pub fn catch_up(edit db: State, edit tx: Tx, viewer: Viewer) {
   current = answer_after(db, viewer, latest_miss, now)
   audience = if current is :nobody(since) { reminders.owed(since, as_of, now) } else { :nobody }
 
+  var all_hours = List<Span>()
   for id in viewer.friend_ids(db) {
-    is_on_watch = coverage.is_watched(now, viewer.hours_of(db, id))
-    if audience is :everyone or (audience is :watchers and is_on_watch) {
+    hours = viewer.hours_of(db, id)
+    if audience is :everyone or (audience is :watchers and coverage.is_watched(now, hours)) {
       trip_mail.remind_friend(db, edit tx, :unanswered, trip_id, id)
     }
+
+    if have_begun(hours, as_of, now) {
+      trip_mail.remind_friend(db, edit tx, :watch_begun, trip_id, id)
+    }
+
+    all_hours.extend(hours)
+  }
+
+  if have_run_out(all_hours, as_of, now) {
+    trip_mail.alarm_friends(db, edit tx, :nobody_on_watch, trip_id)
   }
 
   // A miss that's still to be mailed is about to send her the same words.
@@ -88,6 +99,16 @@ pub fn catch_up(edit db: State, edit tx: Tx, viewer: Viewer) {
   }
 
   save(edit db, viewer, current, now)
+}
+
+fn have_begun(hours: [Span], as_of: Moment, now: Moment) -> Bool {
+  coverage.is_watched(now, hours) and coverage.watched_until(as_of, hours) < now
+}
+
+fn have_run_out(hours: [Span], as_of: Moment, now: Moment) -> Bool {
+  not coverage.is_watched(now, hours)
+    and coverage.first_watched(as_of, hours) is some(first)
+    and first < now
 }
 
 pub fn settle(edit db: State, viewer: Viewer, now: Moment) {
@@ -108,9 +129,16 @@ fn close(edit db: State, viewer: Viewer, now: Moment) {
 }
 
 pub fn save(edit db: State, viewer: Viewer, current: Answer, now: Moment) {
-  due = match current {
+  var due = match current {
     :nobody(since) => reminders.next(since, now)
-    :friend(charge) => charge_end(db, viewer, charge, now)
+    :friend(charge) => some(charge_end(db, viewer, charge, now))
+  }
+
+  for id in viewer.friend_ids(db) {
+    for span in viewer.hours_of(db, id) {
+      edge = if now < span.start { span.start } else { span.end }
+      if now < edge { due = min(edge, due else edge) }
+    }
   }
 
   db.save_escalation(viewer.trip_id, Escalation { answer: current, as_of: now, due })
@@ -120,6 +148,14 @@ pub fn save(edit db: State, viewer: Viewer, current: Answer, now: Moment) {
 pub fn is_still_unanswered(db: State, trip_id: Str, now: Moment) -> Bool {
   answer(db, access.for_job(db, trip_id), now) is some(:nobody(since))
     and reminders.are_running(since, now)
+}
+
+// The same, for word that a watch has begun.
+pub fn is_still_watching(db: State, trip_id: Str, address: Str, now: Moment) -> Bool {
+  viewer = access.for_job(db, trip_id)
+  answer(db, viewer, now) is not none and viewer.friend_ids(db).any(id => {
+    db.person(id).email == address and coverage.is_watched(now, viewer.hours_of(db, id))
+  })
 }
 
 // For a check-in that has just stopped raising the alarm without a tick. `news` says why.

@@ -7,12 +7,15 @@ import ./main { play }
 import ./scenes { SharedTrip, hours, plan, shared_trip, utc, wait_until }
 import ./trip_mail { last_to, subjects_to }
 import ./trips
+import ./watches
 
 with scenarios
 
 const missed = "Ann has missed a check-in"
 const overdue = "Your check-in is overdue"
 const reminder = "Nobody has answered the alarm for Ann"
+const begun = "Your watch has begun, and Ann is overdue"
+const deserted = "Nobody is on watch for Ann"
 const reported_safe = "Ann has been reported safe"
 const moved = "Ann has moved her missed check-in"
 const checked_in = "Ann has now checked in"
@@ -38,6 +41,17 @@ fn Noon.mail_to(self, name: Str) -> List<(Moment, Text)> {
 }
 
 fn at(of_day: Str, subject: Str) -> (Moment, Text) { (utc(1, of_day), subject) }
+
+// A long wait moves the clock in jumps, which would make mail late. This lands on each quarter
+// hour.
+fn step_until(day: Int, of_day: Str) {
+  while Clock.now().round_down(15m) + 15m < utc(day, of_day) {
+    wait(Clock.now().round_down(15m) + 15m - Clock.now(), jumps: 2)
+    wait(3s)
+  }
+
+  wait_until(day, of_day)
+}
 
 // ## Standing down
 
@@ -104,6 +118,21 @@ test "after an outage, friends hear of the miss, then of the move, and then of h
 
 // ## Reminders
 
+test "an alarm that nobody answers keeps calling for 72 hours" {
+  set_time_limit(2m)
+  play(() => {
+    noon = before_noon([("11:00", "14:00")])
+    step_until(4, "16:00")
+    hourly = List.filled_by(72, i => utc(1, "12:30") + 1h * i)
+    expect hourly.last() == utc(4, "11:30")
+    to_both = hourly.map(due => (due, "{reminder}")) + [at("12:00", missed), at("14:00", deserted)]
+    expect noon.mail_to("bo") == (to_both + [at("12:15", reminder)]).sorted()
+    expect noon.mail_to("cy") == to_both.sorted()
+    expect noon.mail_to("ann") == [at("12:00", overdue)] + hourly.map(due => (due, "{overdue}"))
+    expect who_is_on_it(noon.trip) == "nobody since 12:00"
+  })
+}
+
 test "the first reminders follow the end of a charge, which only its own friend renews" {
   play(() => {
     noon = before_noon([("11:00", "16:00")], cy: [("11:00", "16:00")])
@@ -125,7 +154,7 @@ test "the first reminders follow the end of a charge, which only its own friend 
     wait_until(1, "13:00")
     (hands_back, first, later) = each((false, "14:05", "14:19"), (true, "13:15", "13:29"))
     if hands_back { trip.bo.send(Server.charge.hand_back(trip.id)) }
-    wait_until(1, later)
+    for time in [first, later] { wait_until(1, time) }
     for name in ["bo", "cy"] {
       expect noon.mail_to(name) == [at("12:00", missed), at(first, reminder)]
     }
@@ -174,7 +203,7 @@ test "a further miss starts the count afresh, even once she has ticked it off" {
     hike = noon.trip.add(plan("Hike", 1, "12:30"))
     wait_until(1, "12:35")
     noon.trip.tick(hike)
-    wait_until(1, "13:45")
+    step_until(1, "13:45")
     expect noon.mail_to("cy")
       == [at("12:00", missed), at("12:30", missed), at("12:35", checked_in), at("13:00", reminder)]
   })
@@ -193,7 +222,121 @@ test "reminders still come if a fast clock is put right, and her deadline then p
   })
 }
 
+// ## Watches that begin and end
+
+test "only the ends of unbroken hours are mailed, and a charge ends with them" {
+  play(() => {
+    noon = before_noon([("11:00", "12:30"), ("12:30", "12:45")], cy: [
+      ("15:00", "16:00"), ("16:00", "17:00"),
+    ])
+    wait_until(1, "12:10")
+    take_charge(noon.trip, noon.trip.bo)
+    expect who_is_on_it(noon.trip) == "Bo from 12:10 to 12:45"
+    step_until(1, "16:10")
+    both: List<(Moment, Text)> = [
+      at("12:00", missed),
+      at("12:45", deserted),
+      at("13:15", reminder),
+      at("14:15", reminder),
+      at("15:15", reminder),
+    ]
+    expect noon.mail_to("bo") == both
+    expect noon.mail_to("cy") == (both + [at("15:00", begun)]).sorted()
+  })
+}
+
+test "a watch that takes over is mailed though someone is in charge, and leaves no gap to mail" {
+  play(() => {
+    noon = before_noon([("12:00", "12:30")], cy: [
+      ("11:00", "12:00"), ("12:20", "12:25"), ("12:30", "13:00"),
+    ])
+    wait_until(1, "12:10")
+    take_charge(noon.trip, noon.trip.bo)
+    wait_until(1, "12:40")
+    expect noon.mail_to("bo") == [at("12:00", missed)]
+    expect noon.mail_to("cy") == [at("12:00", missed), at("12:20", begun), at("12:30", begun)]
+  })
+}
+
+test "hours that are offered during an alarm are mailed as they begin, unless that's at once" {
+  play(() => {
+    noon = before_noon([])
+    wait_until(1, "12:05")
+    if each(false, true) {
+      noon.trip.bo.send(Server.watches.start_now(noon.trip.id))
+    } else {
+      noon.trip.offer(noon.trip.bo, hours(1, "11:00", "13:00"))
+    }
+
+    noon.trip.offer(noon.cy, hours(1, "12:10", "13:00"))
+    wait_until(1, "12:14")
+    expect noon.mail_to("bo") == [at("12:00", missed)]
+    expect noon.mail_to("cy") == [at("12:00", missed), at("12:10", begun)]
+  })
+}
+
 // ## Outages
+
+test "a server that comes back sends what it owes once" {
+  play(() => {
+    noon = before_noon([("11:00", "18:00")], cy: [("13:00", "18:00")])
+    wait_until(1, "12:05")
+    kill()
+    wait_until(1, "15:10")
+    start([])
+    wait_until(1, "15:31")
+    both: List<(Moment, Text)> = [at("12:00", missed), at("15:10", reminder), at("15:30", reminder)]
+    expect noon.mail_to("bo") == both
+    expect noon.mail_to("cy").sorted() == (both + [at("15:10", begun)]).sorted()
+    expect noon.mail_to("ann") == ["12:00", "15:10", "15:30"].map(time => at(time, overdue))
+  })
+}
+
+test "a watch that came and went while the server was down is only mailed as having run out" {
+  play(() => {
+    noon = before_noon([], cy: [("12:02", "12:04")])
+    wait_until(1, each("11:55", "12:01"))
+    kill()
+    wait_until(1, "12:10")
+    start([])
+    wait(1m)
+    for name in ["bo", "cy"] {
+      expect subjects_to(name, noon.since).sorted() == [missed, deserted]
+    }
+  })
+}
+
+test "a relay that comes back after she's reported safe brings only the miss and the all-clear" {
+  play(() => {
+    noon = before_noon([("11:00", "18:00")], cy: [("13:00", "18:00")])
+    wait_until(1, "11:55")
+    set_peer("smtp", :down)
+    wait_until(1, "15:00")
+    noon.trip.follow_up(noon.trip.bo, noon.bus, :heard_safe)
+    wait_until(1, "15:10")
+    set_peer("smtp", :ok)
+    wait_until(1, "19:00")
+    for name in ["bo", "cy"] {
+      expect subjects_to(name, noon.since) == [missed, reported_safe]
+    }
+
+    expect subjects_to("ann", noon.since) == [overdue]
+  })
+}
+
+test "a relay that comes back says once that a watch has begun, and only if it's still on" {
+  play(() => {
+    noon = before_noon([("11:00", "18:00")], cy: [("12:10", "12:15"), ("12:20", "12:45")])
+    wait_until(1, "12:05")
+    take_charge(noon.trip, noon.trip.bo)
+    set_peer("smtp", :down)
+    (back, count) = each(("12:25", 1), ("12:46", 0))
+    wait_until(1, back)
+    set_peer("smtp", :ok)
+    wait_until(1, "13:04")
+    expect subjects_to("cy", noon.since)[1..] == List<Text>.filled(count, begun)
+  })
+}
 
 test "a server that was down over the deadline sends one reminder, and keeps the old times" {
   play(() => {

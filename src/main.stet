@@ -62,7 +62,7 @@ claim never uses state.State.save_alarm except [alarms.set]
 
 // While they're a friend, only a new alarm takes back an all-clear.
 claim never uses trip_mail.withdraw_all_clears except [trip_mail.alarm_friends, trip_mail.remind_friend, friends.drop]
-claim never uses trip_mail.alarm_friends except [alarms.raise, lost_hours.report]
+claim never uses trip_mail.alarm_friends except [alarms.raise, lost_hours.report, escalation.catch_up]
 claim never uses trip_mail.remind_friend except [escalation.catch_up]
 
 // No export can read a warning that's owed, or put it off.

@@ -118,8 +118,11 @@ fn mail_owed(before: Model, after: Model, caller: Str) -> Mailed {
   var owed = Mailed {}
   names: List<Text> = after.friends.map(friend => "{friend.name}")
   if after.status() is :missed and before.status() is not :missed { owed.alarms = names + ["ann"] }
-  is_deserted = before.now == after.now and before.is_watched_now() and not after.is_watched_now()
-  if after.status() is :missed and is_deserted { owed.alarms = names.filter(it => it != caller) }
+  is_deserted = before.is_watched_now() and not after.is_watched_now()
+  if before.status() is :missed and after.status() is :missed and is_deserted {
+    owed.alarms = names.filter(it => it != caller)
+  }
+
   if before.status() is :missed and after.status() is :found_safe | :upcoming {
     owed.stand_downs = names
   }

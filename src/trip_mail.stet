@@ -24,6 +24,7 @@ pub type News =
   | moved
   | unanswered
   | still_overdue
+  | watch_begun
 
 // `traveler_id` is for when the trip has been deleted. An earlier build's letters don't have it.
 data Letter { news: News, trip_id: Text, address: Text, traveler_id: Text? = none }
@@ -43,6 +44,7 @@ fn line_for(news: News, trip_id: Str, address: Str) -> Text {
   match news {
     :missed | :may_need_help | :nobody_on_watch | :overdue => "{trip_id}/alarms/{address}"
     :unanswered | :still_overdue => "{trip_id}/reminders/{address}"
+    :watch_begun => "{trip_id}/watch-starts/{address}"
     :reported_safe | :moved => "{trip_id}/stand-downs/{address}"
     :checked_in_late => "{trip_id}/all-clears/{address}"
     :unwatched => warning_line(trip_id)
@@ -51,7 +53,7 @@ fn line_for(news: News, trip_id: Str, address: Str) -> Text {
 }
 
 // A letter from each of the lines that hold a friend's alarms, and their all-clears.
-const reminder_lines: List<News> = [:unanswered]
+const reminder_lines: List<News> = [:unanswered, :watch_begun]
 const alarm_lines: List<News> = [News.missed][..] + reminder_lines
 const all_clear_lines: List<News> = [:reported_safe, :checked_in_late]
 
@@ -237,7 +239,7 @@ fn traveler_if_still_shared(db: State, letter: Letter) -> Text? {
     :invited => db.invitation_rows().has((trip_id, address))
     :missed | :may_need_help | :nobody_on_watch | :reported_safe | :moved | :checked_in_late =>
       trip is none or friend_addresses(db, trip_id).has(address)
-    :unanswered => friend_addresses(db, trip_id).has(address)
+    :unanswered | :watch_begun => friend_addresses(db, trip_id).has(address)
     :overdue | :still_overdue | :unwatched => trip is not none and address == traveler.email
   }
 
@@ -249,6 +251,7 @@ fn traveler_if_still_shared(db: State, letter: Letter) -> Text? {
 fn is_still_true(db: State, letter: Letter, now: Moment) -> Bool {
   match letter.news {
     :unanswered | :still_overdue => escalation.is_still_unanswered(db, letter.trip_id, now)
+    :watch_begun => escalation.is_still_watching(db, letter.trip_id, letter.address, now)
     else => true
   }
 }
@@ -267,6 +270,7 @@ fn subject(news: News, traveler: Str) -> Text {
     :reported_safe => "{traveler} has been reported safe"
     :moved => "{traveler} has moved her missed check-in"
     :checked_in_late => "{traveler} has now checked in"
+    :watch_begun => "Your watch has begun, and {traveler} is overdue"
     :unanswered => "Nobody has answered the alarm for {traveler}"
     :overdue | :still_overdue => "Your check-in is overdue"
     :unwatched => "One of your check-ins could go unnoticed for longer"
@@ -278,6 +282,7 @@ table advice(news: News) -> Str {
   :missed                    => "The board has the latest news, and says what to do."
   :may_need_help             => "The board has the latest news, and says what to do."
   :nobody_on_watch           => "A check-in is still overdue. If you can, open the board and go on watch."
+  :watch_begun => "The board says who is on it, and what to do."
   :unanswered                => "If you can, open the board, go on watch and press “I'm on it”."
   :reported_safe             => "A friend has heard that all is well. The board has the latest news."
   :moved                     => "The board shows the new deadline."

@@ -185,7 +185,7 @@ test "the other friends are mailed when the last one on watch goes while she's m
   })
 }
 
-test "a watch that runs out while she's missing isn't mailed, nor is taking back a later one" {
+test "a watch that runs out while she's missing is mailed, but taking back a later one isn't" {
   play(() => {
     trip = shared_trip()
     (_, _) = (befriend(trip.ann, trip.id, "Cy"), trip.add(plan("Bus", 1, "09:10")))
@@ -196,7 +196,8 @@ test "a watch that runs out while she's missing isn't mailed, nor is taking back
     wait_until(1, "09:25")
     trip.take_back(trip.bo)
     wait(1m)
-    expect since.outgoing_calls("MAIL").is_empty()
+    expect since.outgoing_calls("MAIL").size == 2
+    for name in ["bo", "cy"] { expect subjects_to(name, since) == [deserted] }
   })
 }
 
