@@ -57,7 +57,7 @@ Anyone can be the *traveler* on their own trips and a *friend* on other people's
 - Those two and word of a tick are *all-clears*. An all-clear waits until that friend's alarms for the trip have been sent, dropped or given up, and follows them within a minute. Word of a tick follows the other two in the same way. A newer alarm to that friend drops them all. Reminders, and mail that a watch has begun or that nobody is on watch, count as alarms.
 - After an outage of the server or the relay, each person gets one reminder at most, and one mail that their watch has begun, and the count keeps its old times. A reminder is dropped unless the count is then between 15 minutes and 72 hours, and the other mail unless they're still on watch during an alarm. She gets no reminder while her overdue mail is still waiting.
 - If the server was down at the 15 minutes, that reminder goes to whoever is on watch when it's back. A last watch that ran out meanwhile is mailed if there's still an alarm and nobody on watch.
-- An alarm that began under a build without reminders is counted from its latest missed deadline. What fell due before the upgrade isn't mailed.
+- An alarm that began under a build without reminders is picked up as if the server had been down since its deadline. If that was over 72 hours ago, nothing is mailed about its past.
 - The board and the list of trips say who is on it. On the board, "until" is the earlier of that hour's end and the end of their unbroken hours. Once that passes, a page that has lost the server says that nobody is on it as far as it can tell.
 - She's mailed if a friend's leaving, or taking back a watch, lengthens any upcoming check-in's gap. A trip sends at most one such warning in any ten minutes: the first at once, and any others as one when those minutes end. They count from when the relay took the last one, and hold back no other mail.
 - Mail that fails or is refused is tried again for three days. An invitation that's refused isn't.

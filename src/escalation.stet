@@ -2,7 +2,9 @@
 //
 // Its saved row is only true as of some moment, and time is added to that with the hours and the
 // misses as they now stand. So a change to either calls `catch_up` first, and `settle` afterward.
+import tasks
 import server/jobs
+import server/rules
 import server/saved_state { Tx }
 import ../share/coverage { Span }
 import ./access { Viewer }
@@ -61,17 +63,31 @@ pub fn catch_up_when_due() {
 }
 
 fn catch_up_on(edit db: State, edit tx: Tx, trip_id: Text) {
-  catch_up(edit db, edit tx, access.for_job(db, trip_id))
+  if db.trips.has(trip_id) { catch_up(edit db, edit tx, access.for_job(db, trip_id)) }
 }
 
-// Queues the mail that has fallen due and is still true. The jobs may be running late, as after a
-// restart, so a new alarm is taken to have begun at the first deadline that's still to be mailed.
+// An alarm that an earlier build rang has no row, so nothing else would wake up for it.
+pub fn pick_up_earlier_alarms() {
+  at_start = database.state()
+  for trip_id in at_start.trips.all().keys() {
+    if not tasks.yield_now() { return }
+    viewer = access.for_job(at_start, trip_id)
+    if viewer.escalation(at_start) is none and answer(at_start, viewer, Clock.now()) is not none {
+      database.change(rules.no_caller(), (db, tx) => catch_up_on(edit db, edit tx, trip_id))
+    }
+  }
+}
+
+// Queues the mail that has fallen due and is still true. It may be days late, as after an outage.
 pub fn catch_up(edit db: State, edit tx: Tx, viewer: Viewer) {
   (trip_id, now) = (viewer.trip_id, tx.now)
   misses = list_misses(db, viewer, now)
   latest_miss = misses.map(miss => miss.deadline).max() else return close(edit db, viewer, now)
   unmailed = misses.filter(miss => alarms.is_due(db, (trip_id, miss.id), now))
-  as_of = viewer.escalation(db)?.as_of else unmailed.map(miss => miss.deadline).min() else now
+
+  // An earlier build's alarm may be long forgotten, and then its past isn't mailed.
+  recent = misses.filter(miss => unmailed.has(miss) or now - miss.deadline < reminders.stop_after)
+  as_of = viewer.escalation(db)?.as_of else recent.map(miss => miss.deadline).min() else now
   current = answer_after(db, viewer, latest_miss, now)
   audience = if current is :nobody(since) { reminders.owed(since, as_of, now) } else { :nobody }
 

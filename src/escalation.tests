@@ -5,6 +5,7 @@ import ./charge { take_charge, who_is_on_it }
 import ./friends { befriend }
 import ./main { play }
 import ./scenes { SharedTrip, hours, plan, shared_trip, utc, wait_until }
+import ./state { sample_state }
 import ./trip_mail { last_to, subjects_to }
 import ./trips
 import ./watches
@@ -389,4 +390,17 @@ test "a reminder that's out of date doesn't hold up her all-clear" {
       expect noon.mail_to(name) == [at("12:00", missed), at("13:00", checked_in)]
     }
   })
+}
+
+// The sample's miss was an hour ago and has been mailed, and its last watch ends in six hours.
+test "an earlier build's alarm is picked up, and a long-forgotten one mails nobody" {
+  (later, count) = each((7h, 1), (72h, 0))
+  var db = sample_state(), tx = saved_state.fake_tx("", state.now + later)
+  for id in ["next", "moved"] { db.check_ins.remove(("t", id)) }
+  catch_up_on(edit db, edit tx, "t")
+  for news in [trip_mail.News.unanswered, :nobody_on_watch] {
+    expect trip_mail.waiting_count(tx, news, "t", "cy@example.com") == count
+  }
+
+  expect db.escalation_rows().get("t")?.answer == Answer.nobody(state.now - 1h)
 }

@@ -30,7 +30,12 @@ import ./watches
 claim never uses private_rows.read_as except [access.viewer, access.for_job, state.State.rules]
 
 // Only these jobs get one without being on the trip, and they reply to nobody.
-claim never uses access.for_job except [alarms.ring_when_due, escalation.catch_up_when_due, trip_mail.send]
+claim never uses access.for_job except [
+  alarms.ring_when_due,
+  escalation.catch_up_when_due,
+  escalation.pick_up_earlier_alarms,
+  trip_mail.send,
+]
 
 // Who is on a trip is read through a Viewer, about the caller, or to send them mail.
 claim never uses state.State.friend_rows except [
@@ -57,12 +62,29 @@ claim never uses state.State.watch_rows except [
 ]
 
 // No query can read an alarm, and one that's due is mailed before anything replaces it.
-claim never uses state.State.alarm_rows except [alarms.ring_when_due, alarms.ring, alarms.set, alarms.call_off, escalation.catch_up]
+claim never uses state.State.alarm_rows except [
+  alarms.ring_when_due,
+  alarms.ring,
+  alarms.set,
+  alarms.call_off,
+  escalation.catch_up,
+]
+
 claim never uses state.State.save_alarm except [alarms.set]
 
 // While they're a friend, only a new alarm takes back an all-clear.
-claim never uses trip_mail.withdraw_all_clears except [trip_mail.alarm_friends, trip_mail.remind_friend, friends.drop]
-claim never uses trip_mail.alarm_friends except [alarms.raise, lost_hours.report, escalation.catch_up]
+claim never uses trip_mail.withdraw_all_clears except [
+  trip_mail.alarm_friends,
+  trip_mail.remind_friend,
+  friends.drop,
+]
+
+claim never uses trip_mail.alarm_friends except [
+  alarms.raise,
+  lost_hours.report,
+  escalation.catch_up,
+]
+
 claim never uses trip_mail.remind_friend except [escalation.catch_up]
 
 // No export can read a warning that's owed, or put it off.
@@ -81,9 +103,20 @@ claim never uses state.State.save_pause except [
 ]
 
 // Who is in charge is read through a Viewer, and only a press or a follow-up puts them there.
-claim never uses state.State.escalation_rows except [access.Viewer.escalation, escalation.catch_up_when_due]
+claim never uses state.State.escalation_rows except [
+  access.Viewer.escalation,
+  escalation.catch_up_when_due,
+]
+
 claim never uses state.State.save_escalation except [escalation.close, escalation.save]
-claim never uses escalation.save except [escalation.catch_up, escalation.settle, charge.take_if_free, charge.hand_back]
+
+claim never uses escalation.save except [
+  escalation.catch_up,
+  escalation.settle,
+  charge.take_if_free,
+  charge.hand_back,
+]
+
 claim never uses charge.take_if_free except [charge.take_on, follow_ups.record]
 
 // A friend's waiting mail goes when they do.

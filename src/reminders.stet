@@ -3,7 +3,7 @@
 const to_watchers_after = 15m
 const to_everyone_after = 30m
 const interval = 1h
-const stop_after = 72h
+pub const stop_after = 72h
 
 pub type Audience = nobody | watchers | everyone
 

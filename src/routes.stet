@@ -43,6 +43,7 @@ pub fn add(edit router: backend.Router) {
   router.background(() => account_mail.send_links(database))
   router.background(() => alarms.ring_when_due())
   router.background(() => escalation.catch_up_when_due())
+  router.background(() => escalation.pick_up_earlier_alarms())
   router.background(() => warnings.end_pauses_when_due())
   router.background(() => trip_mail.send_queued())
 }

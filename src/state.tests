@@ -299,7 +299,11 @@ test "a follow-up is never changed" {
 }
 
 fn in_charge(friend_id: Str, renewed_at: Moment) -> Escalation {
-  Escalation { answer: :friend(rows.Charge { friend_id, since: now - 5m, renewed_at }), as_of: now, due: none }
+  Escalation {
+    answer: :friend(rows.Charge { friend_id, since: now - 5m, renewed_at }),
+    as_of: now,
+    due: none,
+  }
 }
 
 test "a friend takes charge by their own act" {

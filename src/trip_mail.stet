@@ -203,12 +203,12 @@ fn would_overtake(letter: Letter) -> Bool {
 }
 
 fn try_once(job: jobs.Job<Letter>) {
-  letter = job.value
-  traveler = traveler_if_still_shared(database.state(), letter) else return
-  if not is_still_true(database.state(), letter, Clock.now()) { return }
+  (letter, db) = (job.value, database.state())
+  traveler = traveler_if_still_shared(db, letter) else return
+  if not is_still_true(db, letter, Clock.now()) { return }
   address = smtp.Address.parse_international(letter.address)
     else fail jobs.give_up(error.other("bad address"))
-  (url, closing) = if database.state().trips.has(letter.trip_id) {
+  (url, closing) = if db.trips.has(letter.trip_id) {
     (link(letter), advice(letter.news))
   } else {
     (mail_settings.site_url(), advice_once_deleted)
@@ -282,7 +282,7 @@ table advice(news: News) -> Str {
   :missed                    => "The board has the latest news, and says what to do."
   :may_need_help             => "The board has the latest news, and says what to do."
   :nobody_on_watch           => "A check-in is still overdue. If you can, open the board and go on watch."
-  :watch_begun => "The board says who is on it, and what to do."
+  :watch_begun               => "The board says who is on it, and what to do."
   :unanswered                => "If you can, open the board, go on watch and press “I'm on it”."
   :reported_safe             => "A friend has heard that all is well. The board has the latest news."
   :moved                     => "The board shows the new deadline."
