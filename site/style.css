@@ -114,6 +114,9 @@ main, dialog { overflow-wrap: anywhere }
 .unconfirmed { --edge: var(--warning); background: var(--warning-soft) }
 .alarm, .unconfirmed { padding: clamp(.75rem, 3vw, 1.5rem); border: 1px solid var(--edge); border-radius: calc(var(--radius) * 1.5) }
 .alarm h2, .unconfirmed h2 { display: flex; align-items: center; gap: .6rem; margin: 0; color: var(--edge); font-size: 1.5rem }
+.on-it p { display: grid; flex: 1 1 100%; max-width: none; margin: 0 }
+.on-it button:not(.primary) { border: 1px solid var(--input); background: var(--card) }
+.on-it b { font-size: 1.25rem }
 .follow-ups { display: grid; gap: .5rem; margin: .5rem 0 0 .45rem; padding: 0 0 0 1rem; border-left: 2px solid var(--border); list-style: none }
 .follow-ups b { margin-right: .25rem; font-weight: 600 }
 
@@ -124,5 +127,9 @@ main, dialog { overflow-wrap: anywhere }
 @media (max-width: 40rem) {
   .check-in { grid-template-columns: auto minmax(0, 1fr) auto }
   .about { grid-area: 2 / 1 / 3 / -1 }
+
+  /* A second tap on "I'm on it" mustn't land on "Hand it back". */
+  .on-it button { width: 100% }
+
   .alarm .check-in > button { grid-area: 3 / 1 / 4 / -1; width: 100% }
 }

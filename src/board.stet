@@ -28,8 +28,9 @@ pub data Board {
   response: Response?,  // none unless a check-in is raising the alarm
 }
 
-// Who is on the alarm, or since when nobody has been.
-pub type Response = nobody(since: Moment) | friend(InCharge)
+// Who is on the alarm, or since when nobody has been. Only a page that has lost the server finds
+// that a charge has `lapsed`, since it may have been renewed.
+pub type Response = nobody(since: Moment) | friend(InCharge) | lapsed(at: Moment)
 pub data InCharge { name: Text, is_me: Bool, since: Moment, until: Moment }
 
 pub data Friend { key id: Text, name: Text, email: Text?, is_me: Bool }

@@ -1,5 +1,6 @@
 import tasks
-import server/scenarios { TestClient, kill, start, wait }
+import test_tabs { css }
+import server/scenarios { TestClient, becomes_true, kill, start, wait }
 import ./account { joined }
 import ./board
 import ./escalation { before_noon }
@@ -20,6 +21,7 @@ pub fn who_is_on_it(trip: SharedTrip, reader: TestClient? = none) -> Text {
     none => "no alarm"
     some(:nobody(since)) => "nobody since {minute(since)}"
     some(:friend(it)) => "{it.name} from {minute(it.since)} to {minute(it.until)}"
+    some(:lapsed(_)) => panic("only a page says that")
   }
 }
 
@@ -134,5 +136,50 @@ test "of two friends who press at once, exactly one is in charge" {
       expect refusals.sorted() == ["", "{winner} is already on it."]
       expect who_is_on_it(noon.trip) == "{winner} from 12:10 to 13:10"
     })
+  })
+}
+
+// ## Through the page
+
+test "every board and the list of trips say who is on it, and only he can hand it back"
+    with test_tabs {
+  play(() => {
+    noon = before_noon([("11:00", "16:00")], cy: [("11:00", "12:30")])
+    trip = noon.trip
+    wait_until(1, "12:10")
+    (hers, his, other) = (trip.open(trip.ann), trip.open(trip.bo), trip.open(noon.cy))
+    list = noon.cy.open_tab("/")
+    expect hers.texts(css(".on-it p > *")) == ["Nobody is on it", "Unanswered for 10 min."]
+    expect hers.count(css(".on-it button")) == 0 and list.is_visible("Nobody is on it")
+
+    his.click("I'm on it")
+    wait(2s)
+    for tab in [hers, his, other] {
+      expect tab.texts(css(".on-it p > *")) == ["Bo is on it", "Since 12:10 PM, until 1:10 PM."]
+    }
+
+    expect other.count(css(".on-it button")) == 0 and list.is_visible("Bo is on it")
+    wait_until(1, "12:12")
+    his.click("I'm still on it")
+    expect his.is_visible("Since 12:10 PM, until 1:12 PM.")
+    his.click("Hand it back")
+    wait_until(1, "12:15:10")
+    expect other.texts(css(".on-it p > *")) == ["Nobody is on it", "Unanswered for 3 min."]
+    other.click("I'm on it")
+    expect other.texts(css(".on-it p > *")) == ["Cy is on it", "Since 12:15 PM, until 12:30 PM."]
+  })
+}
+
+test "a friend whose page is behind is told who has it" with test_tabs {
+  play(() => {
+    noon = before_noon([("11:00", "16:00")], cy: [("11:00", "16:00")])
+    wait_until(1, "12:10")
+    tab = noon.trip.open(noon.cy)
+    tab.set_network(:late_request(5s))
+    tab.click("I'm on it")
+    take_charge(noon.trip, noon.trip.bo)
+    expect becomes_true(10s, () => tab.has_text(css("body"), "Bo is already on it."))
+    wait(10s)  // for the late request
+    expect who_is_on_it(noon.trip) == "Bo from 12:10 to 13:10"
   })
 }

@@ -4,7 +4,7 @@ part lemmas/home
 import server/backend { Now, User }
 import ../share/outlook { Outlook }
 import ./access
-import ./board { Board }
+import ./board { Board, Response }
 import ./facts
 import ./state { State }
 
@@ -15,13 +15,16 @@ pub data TripSummary {
   traveler: Text,
   is_traveler: Bool,
   missed: Int,
+  response: Response?,
   next_deadline: Moment?,
   outlook: Outlook,
 }
 
 spec fn TripSummary.agrees_with_board(self, db: State, user: User, now: Now) -> Bool {
   if board.show(user, db, now, @id) returns trip {
-    @outlook == trip.outlook and @missed == trip.entries.count(entry => entry.status is :missed)
+    @outlook == trip.outlook
+      and @response == trip.response
+      and @missed == trip.entries.count(entry => entry.status is :missed)
   }
 }
 
@@ -63,6 +66,7 @@ fn summarize(trip: Board) -> TripSummary {
     traveler: trip.traveler,
     is_traveler: trip.is_traveler,
     missed: trip.entries.count(entry => entry.status is :missed),
+    response: trip.response,
     next_deadline: trip.entries.first_where(entry => entry.status is :upcoming)?.deadline,
     outlook: trip.outlook,
   }

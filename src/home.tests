@@ -28,6 +28,7 @@ test "a friend's missed check-in is listed above one's own trips" with test_tabs
       "Next check-in: Mon, Mar 1, 3:00 PM",
       "1 of 2 watched. Longest gap: 2 h 30 min",
       "1 missed check-in",
+      "Nobody is on it",
     ]
     expect tab.texts(css(".trips li:last-child a > *"))
       == ["Alps", "Your trip", "No check-ins coming up"]

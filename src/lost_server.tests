@@ -1,6 +1,7 @@
 // What a page says once it can't reach the server.
 import test_tabs { BrowserTab, css }
 import server/scenarios { becomes_true, kill, start, wait }
+import ./charge { take_charge }
 import ./main { play }
 import ./scenes { hours, plan, shared_trip, wait_until }
 
@@ -67,6 +68,27 @@ test "going back to an older screen doesn't set its clock back" {
     tab.back()
     wait_until(1, "09:04:02")
     expect tab.title() == "{unconfirmed}: Someone Awake"
+  })
+}
+
+test "a screen stops saying that a friend is on it when his time is up, with or without the server" {
+  set_time_limit(2m)
+  play(() => {
+    trip = shared_trip()
+    _ = trip.add(plan("Bus", 1, "09:01"))
+    trip.offer(trip.bo, hours(1, "09:00", "09:04:30"))
+    wait_until(1, "09:02")
+    take_charge(trip, trip.bo)
+    tab = if each(true, false) { trip.open(trip.ann) } else { trip.ann.open_tab("/") }
+    is_lost = each(true, false)
+    if is_lost { kill() }
+    wait_until(1, "09:04:28")
+    expect tab.is_visible("Bo is on it")
+    wait_until(1, "09:04:32")
+    expect not tab.screen().contains("Bo is on it")
+    expect tab.is_visible(
+      if is_lost { "Nobody is on it, as far as this page can tell" } else { "Nobody is on it" }
+    )
   })
 }
 

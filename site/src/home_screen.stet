@@ -4,12 +4,13 @@ import icons { Icon }
 import router
 import ../../src/friends { Invitation }
 import ../../src/home { TripSummary }
+import ./alarm { who_is_on_it }
 import ./clocks { Clocks }
 import ./layout { Shell }
 import ./overview { worst_gap_text }
 import ./server_clock { server_clock }
 import ./trip_forms { NewTripDialog }
-import ./unconfirmed { cannot_tell, tab_title, unconfirmed_headline }
+import ./unconfirmed { cannot_tell, response_as_of, tab_title, unconfirmed_headline }
 
 view HomeScreen() at "/" in Shell {
   live all_trips = await Server.home.list()
@@ -81,6 +82,9 @@ view TripCard(trip: TripSummary, now: Moment) {
       }
       if trip.missed > 0 {
         <p class="badge danger">{trip.missed.with_noun("missed check-in", "missed check-ins")}</p>
+      }
+      if response_as_of(trip.response, now) is some(response) {
+        <p><b>{who_is_on_it(response)}</b></p>
       }
     </a>
   </li>

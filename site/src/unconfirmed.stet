@@ -1,7 +1,7 @@
 // The check-ins that have come due since the page lost the server.
 import icons { Icon }
 import ../../share/outlook { outlook_of }
-import ../../src/board { Board, Entry }
+import ../../src/board { Board, Entry, Response }
 import ./board_forms { BoardForm }
 import ./check_in_card { CheckInList }
 import ./clocks { Clocks }
@@ -20,8 +20,13 @@ pub fn as_of(take trip: Board, now: Moment) -> Board {
     if watch.span.end <= now { watch.phase = :over }
   }
 
+  trip.response = response_as_of(trip.response, now)
   trip.outlook = outlook_of(trip.entries.filter(it => it.status is :upcoming).map(it => it.gap))
   trip
+}
+
+pub fn response_as_of(heard: Response?, now: Moment) -> Response? {
+  if heard is some(:friend(it)) and it.until <= now { Response.lapsed(it.until) } else { heard }
 }
 
 pub fn tab_title(name: Str, has_missed: Bool, has_unconfirmed: Bool) -> Text {
