@@ -21,6 +21,13 @@ const reported_safe = "Ann has been reported safe"
 const moved = "Ann has moved her missed check-in"
 const checked_in = "Ann has now checked in"
 
+pub fn run_escalation_job(edit db: State, edit tx: Tx, trip_id: Text) {
+  if db.escalation_rows().get(trip_id)?.due is some(due) and due <= tx.now {
+    catch_up_on(edit db, edit tx, trip_id)
+    expect not (db.escalation_rows().get(trip_id)?.due is some(next) and next <= tx.now)
+  }
+}
+
 // Ann is about to miss her bus at 12:00. Bo and Cy are her friends.
 pub data Noon { trip: SharedTrip, cy: TestClient, bus: Text, since: Checkpoint }
 

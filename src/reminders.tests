@@ -1,0 +1,328 @@
+// Runs generated steps on the server and on a plain model of an alarm, which goes through every
+// quarter of an hour. The server's jobs only run when their rows say that they're due.
+import calls { Edit }
+import time
+import server/backend
+import server/saved_state { Tx }
+import ../share/coverage { Span }
+import ./alarms { run_alarm_job }
+import ./board { InCharge, Response }
+import ./check_ins { Plan }
+import ./escalation { run_escalation_job }
+import ./follow_ups { Report }
+import ./rows { Outcome }
+import ./state { State, sample_state }
+import ./trips
+import ./watches
+import ./charge
+import ./trip_mail
+
+type Friend = bo | cy
+type Stop = bus | hike
+type Quarters = Int where 1 <= it <= 5
+
+type Step =
+  | wait(Quarters)
+  | outage(Quarters)
+  | three_days_down
+  | offer(Friend, Quarters, Quarters)
+  | take_back(Friend)
+  | press(Friend)
+  | hand_back(Friend)
+  | follow_up(Friend, Stop, Outcome)
+  | move(Stop, Quarters)
+  | tick(Stop)
+
+// ## The model
+
+type Mail = alarm | reminder | watch_begun | stand_down
+
+data Watch { friend: Friend, start: Int, end: Int }
+data Due { deadline: Int, is_ticked: Bool = false, is_safe: Bool = false, was_missed: Bool = false }
+data Held { friend: Friend, since: Int, hour_ends: Int }
+
+data Model {
+  now: Int = 0,
+  stops: List<Due> = [Due { deadline: 1 }, Due { deadline: 4 }],
+  watches: List<Watch> = [],
+  held: Held? = none,
+  count_from: Int = 0,
+  waiting: List<(Text, Mail)> = [],
+  has_run_out: Bool = false,
+  is_first_reminder_due: Bool = false,
+}
+
+fn Model.is_raising(self, stop: Due) -> Bool {
+  stop.deadline <= @now and not stop.is_ticked and not stop.is_safe
+}
+
+fn Model.is_in_alarm(self) -> Bool { @stops.any(stop => @is_raising(stop)) }
+
+fn Model.is_on(self, friend: Friend, at: Int) -> Bool {
+  @watches.any(it => it.friend == friend and it.start <= at < it.end)
+}
+
+fn Model.is_watched(self, at: Int) -> Bool { Friend.all.any(friend => @is_on(friend, at)) }
+
+fn Model.tell(edit self, names: [Str], mail: Mail) {
+  for name in names { @waiting.push(("{name}", mail)) }
+}
+
+fn Model.end_charge_if_lost(edit self) {
+  held = @held else return
+  if @now >= held.hour_ends or not @is_on(held.friend, @now) or not @is_in_alarm() {
+    (@held, @count_from) = (none, @now)
+  }
+}
+
+fn Model.take_charge(edit self, friend: Friend) -> Bool {
+  if @held is some(held) and held.friend != friend { return false }
+  @held = Held { friend, since: @held?.since else @now, hour_ends: @now + 4 }
+  true
+}
+
+fn Model.pass_a_quarter(edit self) {
+  was_in_alarm = @is_in_alarm()
+  @now += 1
+  for i in 0..@stops.size {
+    if @stops[i].deadline != @now or @stops[i].is_ticked { continue }
+    (@stops[i].was_missed, @count_from) = (true, @now)
+    @waiting.retain(((_, mail)) => mail is not :reminder)
+    @tell(["ann", "bo", "cy"], :alarm)
+  }
+
+  if not was_in_alarm { return }
+  @end_charge_if_lost()
+  for friend in Friend.all {
+    if @is_on(friend, @now) and not @is_on(friend, @now - 1) { @tell([friend.name], :watch_begun) }
+  }
+
+  if @is_watched(@now - 1) and not @is_watched(@now) { @has_run_out = true }
+  if @held is none and @now - @count_from == 1 { @is_first_reminder_due = true }
+  if @held is none and (@now - @count_from) % 4 == 2 { @tell(["ann", "bo", "cy"], :reminder) }
+}
+
+// What goes out now, given all that has happened since the server last ran.
+fn Model.send(edit self) -> List<(Text, Mail)> {
+  if @has_run_out and not @is_watched(@now) { @tell(["bo", "cy"], :alarm) }
+  for friend in Friend.all {
+    if @is_first_reminder_due and @is_on(friend, @now) { @tell([friend.name], :reminder) }
+  }
+
+  var sent = List<(Text, Mail)>()
+  for (name, mail) in @waiting {
+    is_repeat = sent.has((name, mail)) or (name == "ann" and @waiting.has((name, Mail.alarm)))
+    goes = match mail {
+      :reminder => not is_repeat and 1 <= @now - @count_from < 72 * 4
+      :watch_begun => not is_repeat and @is_on(Friend.from_name(name) else never, @now)
+      else => true
+    }
+
+    if goes { sent.push((name, mail)) }
+  }
+
+  (@waiting, @has_run_out, @is_first_reminder_due) = ([], false, false)
+  sent
+}
+
+fn Model.first_open(self, friend: Friend) -> Size? {
+  @watches.find_where(it => it.friend == friend and it.end > max(it.start, @now))
+}
+
+// Returns whether the call is accepted.
+fn Model.call(edit self, step: Step) -> Bool {
+  (was_in_alarm, was_watched) = (@is_in_alarm(), @is_watched(@now))
+  match step {
+    :offer(friend, from, length) => {
+      (start, end) = (@now + from - 1, @now + from - 1 + length)
+      is_repeat = @watches.any(it => it.friend == friend and it.start <= start and end <= it.end)
+      if not is_repeat { @watches.push(Watch { friend, start, end }) }
+    }
+    :take_back(friend) => {
+      @watches[@first_open(friend) else return false].end = @now
+      if was_in_alarm and was_watched and not @is_watched(@now) {
+        @tell([if friend is :bo { "cy" } else { "bo" }], :alarm)
+      }
+    }
+    :press(friend) => return was_in_alarm and @is_on(friend, @now) and @take_charge(friend)
+    :hand_back(friend) => {
+      if @held?.friend != friend { return false }
+      (@held, @count_from) = (none, @now)
+    }
+    :follow_up(friend, stop, outcome) => {
+      was = copy @stops[Int(stop)]
+      if not was.was_missed or not @is_on(friend, @now) { return false }
+      @stops[Int(stop)].is_safe = outcome is :heard_safe and was.deadline <= @now
+      if @is_raising(@stops[Int(stop)]) {
+        if not @is_raising(was) { @tell(["ann", "bo", "cy"], :alarm) }
+        _ = @take_charge(friend)
+      }
+    }
+    :move(stop, ahead) => {
+      if @stops[Int(stop)].is_ticked { return false }
+      (@stops[Int(stop)].deadline, @stops[Int(stop)].is_safe) = (@now + ahead, false)
+    }
+    :tick(stop) => {
+      if @stops[Int(stop)].is_ticked { return false }
+      @stops[Int(stop)].is_ticked = true
+    }
+    else => panic("that isn't a call")
+  }
+
+  @end_charge_if_lost()
+  if was_in_alarm and not @is_in_alarm() and step is not :tick(_) {
+    @tell(["bo", "cy"], :stand_down)
+  }
+
+  true
+}
+
+fn Model.response(self) -> Response? {
+  if not @is_in_alarm() { return none }
+  held = @held else return Response.nobody(quarter(@count_from))
+  var end = @now
+  while end < held.hour_ends and @is_on(held.friend, end) { end += 1 }
+  (since, until) = (quarter(held.since), quarter(end))
+  Response.friend(InCharge { name: held.friend.name, is_me: false, since, until })
+}
+
+// ## The server
+
+fn quarter(number: Int) -> Moment { state.now + 15m * number }
+
+fn plan_at(number: Int) -> Plan {
+  due = quarter(number)
+  Plan { title: "Bus", note: "", date: time.date(due), time: time.time_of_day(due), zone: "UTC" }
+}
+
+data Real { db: State, trip_id: Text, stops: List<Text>, call_count: Int = 0 }
+
+fn start_real() -> Real {
+  var db = sample_state(), tx = saved_state.fake_tx("ann", quarter(0))
+  ann = backend.fake_user("ann")
+  trip_id = trips.start(ann, edit db, edit tx, trips.TripDetails { title: "Andes", if_missed: "" })
+  for friend in Friend.all { db.add_friend(trip_id, friend.name, quarter(0)) }
+  stops =
+    Model {}.stops.map(it => check_ins.add(ann, edit db, edit tx, trip_id, plan_at(it.deadline)))
+  Real { db, trip_id, stops }
+}
+
+fn caller_of(step: Step) -> Text {
+  match step {
+    :offer(friend, _, _)
+      | :take_back(friend)
+      | :press(friend)
+      | :hand_back(friend)
+      | :follow_up(friend, _, _) => friend.name
+    else => "ann"
+  }
+}
+
+fn Real.call(edit self, edit tx: Tx, step: Step, model: Model) {
+  user = backend.fake_user(tx.user_id)
+  match step {
+    :offer(_, from, length) => {
+      start = quarter(model.now + from - 1)
+      watches.offer(user, edit @db, edit tx, @trip_id, [Span { start, end: start + 15m * length }])
+    }
+    :take_back(friend) => {
+      wanted = model.first_open(friend).map(at => Span {
+        start: quarter(model.watches[at].start),
+        end: quarter(model.watches[at].end),
+      })
+
+      shown = board.show(user, @db, tx.now, @trip_id)
+      id = shown.watches.first_where(it => it.friend.is_me and it.span == wanted)?.id else ""
+      watches.take_back(user, edit @db, edit tx, @trip_id, id)
+    }
+    :press(_) => charge.take_on(user, edit @db, edit tx, @trip_id)
+    :hand_back(_) => charge.hand_back(user, edit @db, edit tx, @trip_id)
+    :follow_up(_, stop, outcome) => follow_ups.record(
+      user,
+      edit @db,
+      edit tx,
+      @trip_id,
+      @stops[Int(stop)],
+      Report { outcome, note: "" },
+    )
+    :move(stop, ahead) => {
+      change = Edit.of(plan_at(model.stops[Int(stop)].deadline), plan_at(model.now + ahead))
+      _ = check_ins.update(user, edit @db, edit tx, @trip_id, @stops[Int(stop)], change)
+    }
+    :tick(stop) => check_ins.tick(user, edit @db, edit tx, @trip_id, @stops[Int(stop)], "")
+    else => panic("that isn't a call")
+  }
+}
+
+fn Real.run_jobs(edit self, edit tx: Tx, rings_first: Bool) {
+  if not rings_first { run_escalation_job(edit @db, edit tx, @trip_id) }
+  for id in @stops {
+    if alarms.is_due(@db, (@trip_id, id), tx.now) {
+      run_alarm_job(edit @db, edit tx, (@trip_id, id))
+    }
+  }
+
+  run_escalation_job(edit @db, edit tx, @trip_id)
+}
+
+table news_for(mail: Mail) -> trip_mail.News {
+  :alarm       => :missed
+  :reminder    => :unanswered
+  :watch_begun => :watch_begun
+  :stand_down  => :reported_safe
+}
+
+fn compare(real: Real, before: State, edit tx: Tx, edit model: Model) {
+  saved_state.run_rules(before, real.db, edit tx)
+  expect tx.broken_rule is none
+  sent = model.send()
+  for name in ["ann", "bo", "cy"] {
+    for mail in Mail.all {
+      queued = trip_mail.waiting_count(tx, news_for(mail), real.trip_id, "{name}@example.com")
+      expect (name, mail, queued) == (name, mail, sent.count(it => it.0 == name and it.1 == mail))
+    }
+  }
+
+  expect board.show(backend.fake_user("ann"), real.db, tx.now, real.trip_id).response
+    == model.response()
+}
+
+fn pass(edit real: Real, edit model: Model, quarters: Int, rings_first: Bool) {
+  for _ in 0..quarters { model.pass_a_quarter() }
+  before = copy real.db
+  var tx = saved_state.fake_tx("", quarter(model.now))
+  real.run_jobs(edit tx, rings_first)
+  compare(real, before, edit tx, edit model)
+}
+
+fn call(edit real: Real, edit model: Model, step: Step) {
+  before = copy real.db
+  var tx = saved_state.fake_tx(caller_of(step), quarter(model.now))
+
+  // Each fake transaction starts its ids afresh, so skip those that earlier calls may have used.
+  for _ in 0..real.call_count { _ = tx.new_id() }
+  real.call_count += 1
+  real.call(edit tx, step, model) catch _ {
+    real.db = before
+    expect not model.call(step)
+    return
+  }
+
+  expect model.call(step)
+  compare(real, before, edit tx, edit model)
+}
+
+test "who is on it, and the mail at each quarter of an hour, agree with a plain model" (
+  steps: List<Step>,
+  rings_first: Bool,
+) {
+  var real = start_real(), model = Model {}
+  for step in [Step.offer(:bo, 1, 5), :offer(:cy, 3, 5), :wait(1)] + steps {
+    match step {
+      :wait(quarters) => for _ in 0..quarters { pass(edit real, edit model, 1, rings_first) }
+      :outage(quarters) => pass(edit real, edit model, quarters, rings_first)
+      :three_days_down => pass(edit real, edit model, 71 * 4, rings_first)
+      else => call(edit real, edit model, step)
+    }
+  }
+}
