@@ -208,8 +208,8 @@ pub fn Viewer.latest_follow_up(self, db: State, check_in_id: Str) -> List<Follow
     }
   }
 
-  keys = db.follow_ups.all().under((@trip_id, check_in_id)).keys()
-  key = keys.last() else return []
+  keys = db.follow_ups.all().under((@trip_id, check_in_id)).reversed().limit(1).keys()
+  key = keys.first() else return []
   prove facts.is_latest_follow_up(db, @trip_id, check_in_id, key.2)
   [@open(db.follow_ups.get(key) else panic("its key was just listed"))]
 }

@@ -83,12 +83,19 @@ pub fn catch_up(edit db: State, edit tx: Tx, viewer: Viewer) {
   (trip_id, now) = (viewer.trip_id, tx.now)
   misses = list_misses(db, viewer, now)
   latest_miss = misses.map(miss => miss.deadline).max() else return close(edit db, viewer, now)
+  current = answer_after(db, viewer, latest_miss, now)
+  saved = viewer.escalation(db)
+
+  // Most calls end here, without reading everyone's hours.
+  if saved is some(row) and row.answer == current and row.as_of <= now and not is_due(row, now) {
+    return db.save_escalation(trip_id, Escalation { ..row, as_of: now })
+  }
+
   unmailed = misses.filter(miss => alarms.is_due(db, (trip_id, miss.id), now))
 
   // An earlier build's alarm may be long forgotten, and then its past isn't mailed.
   recent = misses.filter(miss => unmailed.has(miss) or now - miss.deadline < reminders.stop_after)
-  as_of = viewer.escalation(db)?.as_of else recent.map(miss => miss.deadline).min() else now
-  current = answer_after(db, viewer, latest_miss, now)
+  as_of = saved?.as_of else recent.map(miss => miss.deadline).min() else now
   audience = if current is :nobody(since) { reminders.owed(since, as_of, now) } else { :nobody }
 
   var all_hours = List<Span>()
@@ -116,6 +123,8 @@ pub fn catch_up(edit db: State, edit tx: Tx, viewer: Viewer) {
 
   save(edit db, viewer, current, now)
 }
+
+fn is_due(row: Escalation, now: Moment) -> Bool { row.due is some(due) and due <= now }
 
 fn have_begun(hours: [Span], as_of: Moment, now: Moment) -> Bool {
   coverage.is_watched(now, hours) and coverage.watched_until(as_of, hours) < now

@@ -108,7 +108,11 @@ claim never uses state.State.escalation_rows except [
   escalation.catch_up_when_due,
 ]
 
-claim never uses state.State.save_escalation except [escalation.close, escalation.save]
+claim never uses state.State.save_escalation except [
+  escalation.catch_up,
+  escalation.close,
+  escalation.save,
+]
 
 claim never uses escalation.save except [
   escalation.catch_up,

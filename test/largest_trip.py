@@ -120,8 +120,18 @@ def fill_a_trip():
         recorded = sum(pool.map(lambda friend: follow_up_until_refused(friend, board), friends))
     assert sum(len(entry["follow_ups"]) for entry in ann.call("board/show", trip_id=trip)["entries"]) == recorded == 8000
     assert friend.call("home/list")[0]["missed"] == 200
-    friend.call("friends/leave", trip_id=trip)
+    pass_the_charge(friends, trip)
+    timed(friend.call, "friends/leave", trip_id=trip)
+    assert "nobody" in json.dumps(ann.call("home/list")[0]["response"])
     end_the_trip(ann, friends[:-1], board)
+
+
+def pass_the_charge(friends, trip):
+    """One of them has it, by their follow-ups. The last one ends up with it."""
+    holder = next(it for it in friends if '"is_me": true' in json.dumps(it.call("home/list")[0]["response"]))
+    assert "already on it" in timed(next(it for it in friends if it is not holder).refusal, "charge/take_on", trip_id=trip)
+    timed(holder.call, "charge/hand_back", trip_id=trip)
+    timed(friends[-1].call, "charge/take_on", trip_id=trip)
 
 
 def end_the_trip(ann, friends, board):
@@ -130,11 +140,26 @@ def end_the_trip(ann, friends, board):
     for friend in friends:
         timed(friend.call, "watches/take_back", trip_id=trip, id=on_watch[friend.address])
     assert "Check in first" in timed(ann.refusal, "trips/delete", trip_id=trip)
+    watch_for_a_moment(friends[0], trip)
+    for entry in board["entries"]:
+        plan = entry["plan"]
+        timed(ann.call, "check_ins/update", trip_id=trip, id=entry["id"], change=dict(was=plan, now=check_in(0)))
+    wait_for(lambda: subjects_to(friends[0])[-1] == "ann has moved her missed check-in")
     for entry in board["entries"]:
         timed(ann.call, "check_ins/tick", trip_id=trip, id=entry["id"], message="")
     timed(ann.call, "trips/delete", trip_id=trip)
     wait_for(lambda: subjects_to(friends[0])[-200:] == ["ann has now checked in"] * 200)
-    assert subjects_to(friends[0]).count("Nobody is on watch for ann") == 1
+    assert subjects_to(friends[0]).count("Nobody is on watch for ann") == 2
+
+
+def watch_for_a_moment(friend, trip):
+    # They have all the watches that they can offer, and the one that they've just taken back.
+    board = friend.call("board/show", trip_id=trip)
+    for spare in [it for it in board["watches"] if it["friend"]["is_me"] and it["phase"] == "ahead"][-2:]:
+        friend.call("watches/take_back", trip_id=trip, id=spare["id"])
+    start = datetime.now(timezone.utc) + timedelta(seconds=4)
+    timed(friend.call, "watches/offer", trip_id=trip, spans=[dict(start=start.isoformat(), end=(start + timedelta(seconds=3)).isoformat())])
+    wait_for(lambda: subjects_to(friend)[-2:] == ["Your watch has begun, and ann is overdue", "Nobody is on watch for ann"])
 
 
 def replace_with_missed_check_ins(ann, trip):
