@@ -102,15 +102,34 @@ pub spec fn Board.is_right(self, db: State, trip_id: Str, now: Moment) -> Bool {
     })
 }
 
+spec fn is_right_response(response: Response?, db: State, trip_id: Str, now: Moment) -> Bool {
+  (response is not none) == facts.is_in_alarm(db, trip_id, now) and match response {
+    none => true
+    some(:nobody(_)) => every id: Text { not facts.holds_charge(db, trip_id, id, now) }
+    some(:friend(shown)) => db.escalation_rows().row(trip_id)?.answer is some(:friend(charge))
+      and facts.holds_charge(db, trip_id, charge.friend_id, now)
+      and db.people.row(charge.friend_id)?.name == shown.name
+      and now < shown.until <= charge.renewed_at + 1h
+      and (shown.until == charge.renewed_at + 1h
+        or not facts.is_on_watch(db, trip_id, charge.friend_id, shown.until))
+      and every moment: Moment {
+        if now <= moment < shown.until { facts.is_on_watch(db, trip_id, charge.friend_id, moment) }
+      }
+    some(:lapsed(_)) => false
+  }
+}
+
 export query show(user: User, db: State, now: Now, trip_id: Text) -> Board {
   claim succeeds == facts.may_see(db, trip_id, user.id)
   claim if succeeds { result.is_right(db, trip_id, now) }
+  claim if succeeds { is_right_response(result.response, db, trip_id, now) }
 
   build(db, access.viewer(db, user, trip_id), now)
 }
 
 pub fn build(db: State, viewer: Viewer, now: Moment) -> Board {
   claim result.is_right(db, viewer.trip_id, now)
+  claim is_right_response(result.response, db, viewer.trip_id, now)
   claim (any watch in result.watches { watch.span.includes(now) })
     == facts.is_watched(db, viewer.trip_id, now)
 
@@ -145,6 +164,10 @@ pub fn build(db: State, viewer: Viewer, now: Moment) -> Board {
 }
 
 fn response_to(db: State, viewer: Viewer, entries: [Entry], now: Moment) -> Response? {
+  claim if are_right(entries, db, viewer.trip_id, now) {
+    is_right_response(result, db, viewer.trip_id, now)
+  }
+
   latest_miss = try entries.filter(entry => entry.status is :missed).map(it => it.deadline).max()
   match escalation.answer_after(db, viewer, latest_miss, now) {
     :nobody(since) => Response.nobody(since)

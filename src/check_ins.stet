@@ -110,28 +110,67 @@ export mutation update(
       and db.check_ins.differs_only_at(old db.check_ins, (trip_id, id))
   }
 
+  // The proofs of the rules need this.
+  claim if succeeds and facts.check_in(old db, trip_id, id) is some(was) {
+    facts.check_in(db, trip_id, id) is some(edited)
+      and keeps_history(was, edited, old tx.now)
+      and db.alarm_rows().differs_only_at((old db).alarm_rows(), (trip_id, id))
+      and db.alarm_rows().row((trip_id, id))
+        == if edited.deadline == was.deadline {
+          (old db).alarm_rows().row((trip_id, id))
+        } else {
+          some(edited.deadline)
+        }
+  }
+
+  claim if succeeds {
+    escalation.are_stood_down(old db, db, trip_id, old tx.now, :moved)
+  }
+
   traveler = access.traveler(db, user, trip_id)
   saved = traveler.check_in(db, id)
   if saved.tick is not none { fail calls.invalid("You've already ticked that one off.") }
 
-  var edited = change.over(plan_of(saved)).to_check_in()
-  edited.moved_from = saved.moved_from
-  edited.first_miss = saved.first_miss
+  edited = edit_of(saved, change.over(plan_of(saved)), tx.now)
+  was_in_alarm = escalation.is_in_alarm(db, traveler, tx.now)
+  escalation.catch_up(edit db, edit tx, traveler)
   if edited.deadline != saved.deadline {
-    check_deadline(edited.deadline, tx.now)
-    escalation.catch_up(edit db, edit tx, traveler)
-    edited.moved_from = saved.deadline
-    if saved.deadline <= tx.now { edited.first_miss = saved.first_miss else saved.deadline }
     alarms.set(edit db, edit tx, (trip_id, id), edited.deadline)
   }
 
-  was = status.status_of(saved, traveler.latest_follow_up(db, id), tx.now)
   save(edit db, trip_id, id, edited)
-  if was is :missed and edited.deadline != saved.deadline {
-    escalation.stand_down(edit db, edit tx, traveler, :moved)
+  escalation.settle(edit db, traveler, tx.now)
+  if was_in_alarm { escalation.stand_down(db, edit tx, traveler, :moved) }
+  plan_of(edited)
+}
+
+spec fn keeps_history(was: CheckIn, edited: CheckIn, now: Moment) -> Bool {
+  if edited.deadline == was.deadline {
+    (edited.moved_from, edited.first_miss) == (was.moved_from, was.first_miss)
+  } else {
+    edited.moved_from == was.deadline
+      and (edited.first_miss is none) == (was.first_miss is none and now < was.deadline)
+  }
+}
+
+fn edit_of(saved: CheckIn, typed: Plan, now: Moment) -> CheckIn {
+  claim succeeds
+    == (deadline_in(typed) is some(deadline)
+      and (deadline == saved.deadline or can_be_set(deadline, now)))
+  claim if succeeds {
+    is_open_as_planned(result, typed) and keeps_history(saved, result, now)
   }
 
-  plan_of(edited)
+  var edited = typed.to_check_in()
+  edited.moved_from = saved.moved_from
+  edited.first_miss = saved.first_miss
+  if edited.deadline != saved.deadline {
+    check_deadline(edited.deadline, now)
+    edited.moved_from = saved.deadline
+    if saved.deadline <= now { edited.first_miss = saved.first_miss else saved.deadline }
+  }
+
+  edited
 }
 
 export mutation remove(

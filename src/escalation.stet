@@ -9,8 +9,9 @@ import server/saved_state { Tx }
 import ../share/coverage { Span }
 import ./access { Viewer }
 import ./alarms
-import ./reminders
-import ./rows { Answer, Charge, Escalation }
+import ./facts
+import ./reminders { Audience }
+import ./rows { Answer, Charge, CheckIn, Escalation }
 import ./state { database, State }
 import ./status { status_of }
 import ./trip_mail
@@ -21,23 +22,52 @@ const charge_length = 1h
 data Miss { id: Text, deadline: Moment }
 
 fn list_misses(db: State, viewer: Viewer, now: Moment) -> List<Miss> {
-  var misses = List<Miss>()
-  for (id, check_in) in viewer.check_ins(db) {
-    if status_of(check_in, viewer.latest_follow_up(db, id), now) is :missed {
-      misses.push(Miss { id, deadline: check_in.deadline })
-    }
+  claim result.is_empty() == not facts.is_in_alarm(db, viewer.trip_id, now)
+
+  proof access.lists_check_ins(db, viewer)
+  viewer.check_ins(db)
+    .filter(((id, check_in)) => is_raising(db, viewer, id, check_in, now))
+    .map(((id, check_in)) => Miss { id, deadline: check_in.deadline })
+}
+
+pub fn is_in_alarm(db: State, viewer: Viewer, now: Moment) -> Bool {
+  claim result == facts.is_in_alarm(db, viewer.trip_id, now)
+
+  proof access.lists_check_ins(db, viewer)
+  viewer.check_ins(db).any(((id, check_in)) => is_raising(db, viewer, id, check_in, now))
+}
+
+fn is_raising(db: State, viewer: Viewer, id: Str, check_in: CheckIn, now: Moment) -> Bool {
+  claim if facts.check_in(db, viewer.trip_id, id) == check_in {
+    result == facts.is_raising(db, viewer.trip_id, id, now)
   }
 
-  misses
+  status_of(check_in, viewer.latest_follow_up(db, id), now) is :missed
+}
+
+spec fn is_right(found: Answer, db: State, trip_id: Str, now: Moment) -> Bool {
+  match found {
+    :friend(charge) => facts.holds_charge(db, trip_id, charge.friend_id, now)
+      and db.escalation_rows().row(trip_id)?.answer == found
+    :nobody(_) => every id: Text { not facts.holds_charge(db, trip_id, id, now) }
+  }
 }
 
 // Who is on it. This is none unless the trip is in alarm.
 pub fn answer(db: State, viewer: Viewer, now: Moment) -> Answer? {
-  latest_miss = try list_misses(db, viewer, now).map(miss => miss.deadline).max()
-  answer_after(db, viewer, latest_miss, now)
+  claim (result is none) == not facts.is_in_alarm(db, viewer.trip_id, now)
+  claim if result is some(found) { is_right(found, db, viewer.trip_id, now) }
+
+  answer_to(db, viewer, list_misses(db, viewer, now), now)
+}
+
+fn answer_to(db: State, viewer: Viewer, misses: [Miss], now: Moment) -> Answer? {
+  answer_after(db, viewer, try misses.map(miss => miss.deadline).max(), now)
 }
 
 pub fn answer_after(db: State, viewer: Viewer, latest_miss: Moment, now: Moment) -> Answer {
+  claim is_right(result, db, viewer.trip_id, now)
+
   saved = viewer.escalation(db) else return :nobody(latest_miss)
   since = match saved.answer {
     :nobody(earlier) => min(earlier, now)  // It's only ahead if the clock has been set back.
@@ -53,7 +83,17 @@ pub fn answer_after(db: State, viewer: Viewer, latest_miss: Moment, now: Moment)
 
 // `held_at` is a moment at which the friend had it.
 pub fn charge_end(db: State, viewer: Viewer, charge: Charge, held_at: Moment) -> Moment {
+  claim result <= charge.renewed_at + 1h
+  claim result == charge.renewed_at + 1h
+    or (result >= held_at and not facts.is_on_watch(db, viewer.trip_id, charge.friend_id, result))
+  claim every moment: Moment {
+    if held_at <= moment < result {
+      facts.is_on_watch(db, viewer.trip_id, charge.friend_id, moment)
+    }
+  }
+
   hours = viewer.hours_of(db, charge.friend_id)
+  proof access.lists_hours(db, viewer, charge.friend_id)
   min(charge.renewed_at + charge_length, coverage.watched_until(held_at, hours))
 }
 
@@ -72,7 +112,7 @@ pub fn pick_up_earlier_alarms() {
   for trip_id in at_start.trips.all().keys() {
     if not tasks.yield_now() { return }
     viewer = access.for_job(at_start, trip_id)
-    if viewer.escalation(at_start) is none and answer(at_start, viewer, Clock.now()) is not none {
+    if viewer.escalation(at_start) is none and is_in_alarm(at_start, viewer, Clock.now()) {
       database.change(rules.no_caller(), (db, tx) => catch_up_on(edit db, edit tx, trip_id))
     }
   }
@@ -80,10 +120,18 @@ pub fn pick_up_earlier_alarms() {
 
 // Queues the mail that has fallen due and is still true. It may be days late, as after an outage.
 pub fn catch_up(edit db: State, edit tx: Tx, viewer: Viewer) {
+  claim if (old db).escalation_rows().row(viewer.trip_id) is some(row)
+      and is_due(row, old tx.now)
+      and answer(old db, viewer, old tx.now) returns some(:nobody(since))
+      and reminders.owed(row.as_of - since, old tx.now - since) is :everyone {
+    has_reminded_friends(old db, viewer.trip_id)
+  }
+
+  claim trip_mail.tell_friends never called
+
   (trip_id, now) = (viewer.trip_id, tx.now)
   misses = list_misses(db, viewer, now)
-  latest_miss = misses.map(miss => miss.deadline).max() else return close(edit db, viewer, now)
-  current = answer_after(db, viewer, latest_miss, now)
+  current = answer_to(db, viewer, misses, now) else return close(edit db, viewer, now)
   saved = viewer.escalation(db)
 
   // Most calls end here, without reading everyone's hours.
@@ -96,10 +144,50 @@ pub fn catch_up(edit db: State, edit tx: Tx, viewer: Viewer) {
   // An earlier build's alarm may be long forgotten, and then its past isn't mailed.
   recent = misses.filter(miss => unmailed.has(miss) or now - miss.deadline < reminders.stop_after)
   as_of = saved?.as_of else recent.map(miss => miss.deadline).min() else now
-  audience = if current is :nobody(since) { reminders.owed(since, as_of, now) } else { :nobody }
+  audience = if current is :nobody(since) {
+    reminders.owed(as_of - since, now - since)
+  } else {
+    :nobody
+  }
 
+  mail_friends(db, edit tx, viewer, audience, as_of)
+
+  // A miss that's still to be mailed is about to send her the same words.
+  if audience is :everyone and unmailed.is_empty() {
+    trip_mail.remind_traveler(db, edit tx, trip_id)
+  }
+
+  save(edit db, viewer, current, now)
+}
+
+fn is_due(row: Escalation, now: Moment) -> Bool { row.due is some(due) and due <= now }
+
+spec fn has_reminded_friends(db: State, trip_id: Str) -> Bool {
+  every id: Text {
+    if db.friend_rows().row((trip_id, id)) is not none {
+      trip_mail.remind_friend(news: :unanswered, trip_id: trip_id, friend_id: id) called
+    }
+  }
+}
+
+fn mail_friends(db: State, edit tx: Tx, viewer: Viewer, audience: Audience, as_of: Moment) {
+  claim if audience is :everyone { has_reminded_friends(db, viewer.trip_id) }
+
+  (trip_id, now) = (viewer.trip_id, tx.now)
+  proof access.lists_friends(db, viewer)
   var all_hours = List<Span>()
-  for id in viewer.friend_ids(db) {
+  friend_ids = viewer.friend_ids(db)
+  for done, id in friend_ids {
+    invariant every i in 0..done {
+      if audience is :everyone {
+        trip_mail.remind_friend(
+          news: :unanswered,
+          trip_id: trip_id,
+          friend_id: friend_ids[i],
+        ) called
+      }
+    }
+
     hours = viewer.hours_of(db, id)
     if audience is :everyone or (audience is :watchers and coverage.is_watched(now, hours)) {
       trip_mail.remind_friend(db, edit tx, :unanswered, trip_id, id)
@@ -115,16 +203,7 @@ pub fn catch_up(edit db: State, edit tx: Tx, viewer: Viewer) {
   if have_run_out(all_hours, as_of, now) {
     trip_mail.alarm_friends(db, edit tx, :nobody_on_watch, trip_id)
   }
-
-  // A miss that's still to be mailed is about to send her the same words.
-  if audience is :everyone and unmailed.is_empty() {
-    trip_mail.remind_traveler(db, edit tx, trip_id)
-  }
-
-  save(edit db, viewer, current, now)
 }
-
-fn is_due(row: Escalation, now: Moment) -> Bool { row.due is some(due) and due <= now }
 
 fn have_begun(hours: [Span], as_of: Moment, now: Moment) -> Bool {
   coverage.is_watched(now, hours) and coverage.watched_until(as_of, hours) < now
@@ -154,8 +233,14 @@ fn close(edit db: State, viewer: Viewer, now: Moment) {
 }
 
 pub fn save(edit db: State, viewer: Viewer, current: Answer, now: Moment) {
+  claim db.escalation_rows().row(viewer.trip_id) is some(row)
+    and (row.answer, row.as_of) == (current, now)
+    and if current is :nobody(since) and reminders.next(now - since) is some(elapsed) {
+      row.due is some(due) and due <= since + elapsed
+    }
+
   var due = match current {
-    :nobody(since) => reminders.next(since, now)
+    :nobody(since) => reminders.next(now - since).map(elapsed => since + elapsed)
     :friend(charge) => some(charge_end(db, viewer, charge, now))
   }
 
@@ -172,21 +257,35 @@ pub fn save(edit db: State, viewer: Viewer, current: Answer, now: Moment) {
 // For a reminder that may have waited for the relay.
 pub fn is_still_unanswered(db: State, trip_id: Str, now: Moment) -> Bool {
   answer(db, access.for_job(db, trip_id), now) is some(:nobody(since))
-    and reminders.are_running(since, now)
+    and reminders.are_running(now - since)
 }
 
 // The same, for word that a watch has begun.
 pub fn is_still_watching(db: State, trip_id: Str, address: Str, now: Moment) -> Bool {
   viewer = access.for_job(db, trip_id)
-  answer(db, viewer, now) is not none and viewer.friend_ids(db).any(id => {
+  is_in_alarm(db, viewer, now) and viewer.friend_ids(db).any(id => {
     db.person(id).email == address and coverage.is_watched(now, viewer.hours_of(db, id))
   })
 }
 
-// For a check-in that has just stopped raising the alarm without a tick. `news` says why.
-pub fn stand_down(edit db: State, edit tx: Tx, viewer: Viewer, news: trip_mail.News) {
-  settle(edit db, viewer, tx.now)
-  if list_misses(db, viewer, tx.now).is_empty() {
+// Every friend is told if the change ended the alarm, and nobody is otherwise.
+pub spec fn are_stood_down(
+  before: State,
+  after: State,
+  trip_id: Str,
+  now: Moment,
+  news: trip_mail.News,
+) -> Bool {
+  if facts.is_in_alarm(before, trip_id, now) and not facts.is_in_alarm(after, trip_id, now) {
+    trip_mail.has_told_friends(before, news, trip_id)
+  } else {
+    trip_mail.tell_friends never called
+  }
+}
+
+// For a change that may have ended the alarm without a tick. `news` says how.
+pub fn stand_down(db: State, edit tx: Tx, viewer: Viewer, news: trip_mail.News) {
+  if not is_in_alarm(db, viewer, tx.now) {
     trip_mail.tell_friends(db, edit tx, news, viewer.trip_id)
   }
 }

@@ -110,6 +110,28 @@ pub spec fn is_gap(db: State, trip_id: Str, deadline: Moment, gap: Duration?) ->
   }
 }
 
+pub spec fn is_raising(db: State, trip_id: Str, id: Str, now: Moment) -> Bool {
+  check_in(db, trip_id, id) is some(saved)
+    and saved.tick is none
+    and saved.deadline <= now
+    and not is_heard_safe(db, trip_id, id, saved.deadline)
+}
+
+pub spec fn is_in_alarm(db: State, trip_id: Str, now: Moment) -> Bool {
+  any id: Text { is_raising(db, trip_id, id, now) }
+}
+
+// They took it or renewed it within the hour, and have been on watch since that was last saved.
+pub spec fn holds_charge(db: State, trip_id: Str, friend_id: Str, now: Moment) -> Bool {
+  db.escalation_rows().row(trip_id) is some(row)
+    and row.answer is :friend(charge)
+    and charge.friend_id == friend_id
+    and now < charge.renewed_at + 1h
+    and every moment: Moment {
+      if min(row.as_of, now) <= moment <= now { is_on_watch(db, trip_id, friend_id, moment) }
+    }
+}
+
 // A check-in is raising the alarm, and the change has left nobody on watch.
 pub spec fn is_deserted(before: State, after: State, trip_id: Str, now: Moment) -> Bool {
   is_watched(before, trip_id, now) and not is_watched(after, trip_id, now) and any id: Text {

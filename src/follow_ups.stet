@@ -54,6 +54,16 @@ export mutation record(
 
   claim if not renews_alarm { alarms.raise(news: :may_need_help) never called }
 
+  claim if succeeds {
+    escalation.are_stood_down(old db, db, trip_id, old tx.now, :reported_safe)
+  }
+
+  claim never uses trip_mail.queue except [
+    alarms.raise,
+    trip_mail.tell_friends,
+    escalation.catch_up,
+  ]
+
   friend = access.friend(db, user, trip_id)
   check_in = friend.check_in(db, check_in_id)
   if not status.was_missed(check_in, tx.now) {
@@ -83,10 +93,12 @@ export mutation record(
     alarms.raise(db, edit tx, :may_need_help, trip_id)
   }
 
+  was_in_alarm = escalation.is_in_alarm(db, friend, tx.now)
   db.follow_ups.insert((trip_id, check_in_id, tx.new_id()), Private(trip_id, follow_up))
+  if was_in_alarm { escalation.stand_down(db, edit tx, friend, :reported_safe) }
   if was is :missed | :found_safe and outcome is not :heard_safe {
     charge.take_if_free(edit db, friend, tx.now)
-  } else if was is :missed {
-    escalation.stand_down(edit db, edit tx, friend, :reported_safe)
+  } else {
+    escalation.settle(edit db, friend, tx.now)
   }
 }

@@ -1,4 +1,4 @@
-// When an unanswered alarm is mailed again, and to whom. The count runs from `since`.
+// When an unanswered alarm is mailed again, and to whom. Times are from the start of the count.
 
 const to_watchers_after = 15m
 const to_everyone_after = 30m
@@ -7,28 +7,43 @@ pub const stop_after = 72h
 
 pub type Audience = nobody | watchers | everyone
 
-// Whether a reminder may go at this moment, however late it is.
-pub fn are_running(since: Moment, now: Moment) -> Bool {
-  to_watchers_after <= now - since < stop_after
+// How many times everyone is to have been reminded by then.
+spec fn rounds(elapsed: Duration) -> Int {
+  if elapsed < 30m { 0 } else { 1 + (elapsed - 30m) / 1h }
 }
 
-// All the reminders that fell due after `as_of` go as one.
-pub fn owed(since: Moment, as_of: Moment, now: Moment) -> Audience {
-  if not are_running(since, now) { return :nobody }
-  (was, elapsed) = (as_of - since, now - since)
-  if next_to_everyone(was) <= elapsed {
+// Whether a reminder may go then, however late it is.
+pub fn are_running(elapsed: Duration) -> Bool { to_watchers_after <= elapsed < stop_after }
+
+// All the reminders that have fallen due since `done` go as one.
+pub fn owed(done: Duration, elapsed: Duration) -> Audience {
+  claim (result is :everyone) == (elapsed < 72h and rounds(elapsed) > rounds(done))
+  claim (result is :watchers) == (done < 15m <= elapsed < 30m)
+
+  // A whole hour never passes without one.
+  claim if 0s <= done and done + 1h <= elapsed < 72h { result is :everyone }
+
+  if not are_running(elapsed) { return :nobody }
+  if next_to_everyone(done) <= elapsed {
     :everyone
-  } else if was < to_watchers_after {
+  } else if done < to_watchers_after {
     :watchers
   } else {
     :nobody
   }
 }
 
-pub fn next(since: Moment, now: Moment) -> Moment? {
-  elapsed = now - since
+pub fn next(elapsed: Duration) -> Duration? {
+  claim (result is none) == (elapsed >= 71h + 30m)
+  claim if result is some(due) { elapsed < due <= max(elapsed, 0s) + 1h }
+
+  // Nothing is owed any sooner.
+  claim every later: Duration {
+    if not (result is some(due) and due <= later) { owed(elapsed, later) is :nobody }
+  }
+
   due = if elapsed < to_watchers_after { to_watchers_after } else { next_to_everyone(elapsed) }
-  if due < stop_after { since + due } else { none }
+  if due < stop_after { due } else { none }
 }
 
 fn next_to_everyone(elapsed: Duration) -> Duration {
@@ -36,10 +51,6 @@ fn next_to_everyone(elapsed: Duration) -> Duration {
   to_everyone_after + (elapsed - to_everyone_after).round_down(interval) + interval
 }
 
-const noon = Moment.epoch() + 12h
-
-expect next(noon, noon) == noon + 15m and next(noon, noon + 15m) == noon + 30m
-expect next(noon, noon + 30m) == noon + 90m and next(noon, noon + 90m - 1ms) == noon + 90m
-expect next(noon, noon + 71h) == noon + 71h + 30m and next(noon, noon + 71h + 30m) is none
-expect owed(noon, noon, noon + 29m) is :watchers and owed(noon, noon, noon + 71h) is :everyone
-expect owed(noon, noon + 30m, noon + 89m) is :nobody and owed(noon, noon, noon + 72h) is :nobody
+expect [0s, 15m, 30m, 90m - 1ms, 71h].filter_map(next) == [15m, 30m, 90m, 90m, 71h + 30m]
+expect owed(0s, 29m) is :watchers and owed(0s, 71h) is :everyone
+expect owed(30m, 89m) is :nobody and owed(0s, 72h) is :nobody

@@ -155,8 +155,8 @@ export mutation take_back(user: User, edit db: State, edit tx: Tx, trip_id: Text
   span = friend.own_watch(db, id)
   if span.end <= tx.now { fail calls.invalid("That watch is already over.") }
 
-  escalation.catch_up(edit db, edit tx, friend)
   before = board.build(db, friend, tx.now)
+  escalation.catch_up(edit db, edit tx, friend)
   if span.start < tx.now {
     db.change_watch((trip_id, user.id, id), Span { start: span.start, end: tx.now })
   } else {

@@ -44,6 +44,16 @@ pub proof fn lists_watches(db: State, viewer: Viewer, friend_id: Text) {
   }
 }
 
+pub proof fn lists_hours(db: State, viewer: Viewer, friend_id: Text) {
+  claim if viewer.hours_of(db, friend_id) returns hours {
+    every moment: Moment {
+      coverage.is_watched(moment, hours) == facts.is_on_watch(db, viewer.trip_id, friend_id, moment)
+    }
+  }
+
+  lists_watches(db, viewer, friend_id)
+}
+
 pub proof fn lists_latest_follow_up_last(db: State, viewer: Viewer, check_in_id: Text) {
   spec trip_id = viewer.trip_id
   claim if viewer.follow_ups(db, check_in_id) returns found {

@@ -96,6 +96,21 @@ proof fn same_entries(a: State, b: State, viewer: Viewer, spans: [Span], now: Mo
   }
 }
 
+proof fn same_response(a: State, b: State, viewer: Viewer, entries: [Entry], now: Moment) {
+  require facts.agree_on(a, b, viewer.trip_id)
+  claim if response_to(a, viewer, entries, now) returns first
+      and response_to(b, viewer, entries, now) returns second {
+    identical(first, second)
+  }
+
+  unfold response_to
+  unfold escalation.answer_after
+  unfold escalation.charge_end
+  if viewer.escalation(a)?.answer is some(:friend(charge)) {
+    access.same_watches_of(a, b, viewer, charge.friend_id)
+  }
+}
+
 pub proof fn same_board(a: State, b: State, viewer: Viewer, now: Moment) {
   require facts.agree_on(a, b, viewer.trip_id)
   claim if build(a, viewer, now) returns first and build(b, viewer, now) returns second {
@@ -109,4 +124,6 @@ pub proof fn same_board(a: State, b: State, viewer: Viewer, now: Moment) {
   if list_watches(a, viewer, now) returns watches {
     same_entries(a, b, viewer, watches.map(watch => watch.span), now)
   }
+
+  if build(a, viewer, now) returns built { same_response(a, b, viewer, built.entries, now) }
 }
