@@ -411,3 +411,19 @@ test "an earlier build's alarm is picked up, and a long-forgotten one mails nobo
 
   expect db.escalation_rows().get("t")?.answer == Answer.nobody(state.now - 1h)
 }
+
+test "her all-clear waits for a reminder that's already on its way" {
+  play(() => {
+    noon = before_noon([("11:00", "18:00")])
+    wait_until(1, "12:14:50")
+    set_peer("smtp", :slow(20s))
+    wait_until(1, "12:15:02")
+    set_peer("smtp", :ok)
+    noon.trip.tick(noon.bus)
+    wait(5s)
+    expect subjects_to("cy", noon.since) == [missed, checked_in]
+    expect not subjects_to("bo", noon.since).has(checked_in)
+    wait(5m)
+    expect subjects_to("bo", noon.since) == [missed, reminder, checked_in]
+  })
+}
