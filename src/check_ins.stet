@@ -139,6 +139,7 @@ export mutation update(
   }
 
   save(edit db, trip_id, id, edited)
+  prove facts.check_in(old db, trip_id, id) == saved and facts.check_in(db, trip_id, id) == edited
   escalation.settle(edit db, traveler, tx.now)
   if was_in_alarm { escalation.stand_down(db, edit tx, traveler, :moved) }
   plan_of(edited)

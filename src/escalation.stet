@@ -277,7 +277,7 @@ pub spec fn are_stood_down(
   news: trip_mail.News,
 ) -> Bool {
   if facts.is_in_alarm(before, trip_id, now) and not facts.is_in_alarm(after, trip_id, now) {
-    trip_mail.has_told_friends(before, news, trip_id)
+    trip_mail.has_told_friends(after, news, trip_id)
   } else {
     trip_mail.tell_friends never called
   }
@@ -285,6 +285,12 @@ pub spec fn are_stood_down(
 
 // For a change that may have ended the alarm without a tick. `news` says how.
 pub fn stand_down(db: State, edit tx: Tx, viewer: Viewer, news: trip_mail.News) {
+  claim if facts.is_in_alarm(db, viewer.trip_id, old tx.now) {
+    trip_mail.tell_friends never called
+  } else {
+    trip_mail.has_told_friends(db, news, viewer.trip_id)
+  }
+
   if not is_in_alarm(db, viewer, tx.now) {
     trip_mail.tell_friends(db, edit tx, news, viewer.trip_id)
   }

@@ -95,10 +95,11 @@ export mutation record(
 
   was_in_alarm = escalation.is_in_alarm(db, friend, tx.now)
   db.follow_ups.insert((trip_id, check_in_id, tx.new_id()), Private(trip_id, follow_up))
-  if was_in_alarm { escalation.stand_down(db, edit tx, friend, :reported_safe) }
   if was is :missed | :found_safe and outcome is not :heard_safe {
     charge.take_if_free(edit db, friend, tx.now)
   } else {
     escalation.settle(edit db, friend, tx.now)
   }
+
+  if was_in_alarm { escalation.stand_down(db, edit tx, friend, :reported_safe) }
 }

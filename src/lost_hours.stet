@@ -28,6 +28,12 @@ pub spec fn is_she_warned(before: State, after: State, trip_id: Str, now: Moment
 // `before` is the board as it was with the friend's hours.
 pub fn report(edit db: State, edit tx: Tx, friend: Viewer, before: Board) {
   claim every was: State {
+    if is_watched(before, old tx.now) == facts.is_watched(was, friend.trip_id, old tx.now) {
+      are_others_told(was, db, friend.trip_id, friend.user_id, old tx.now)
+    }
+  }
+
+  claim every was: State {
     if before.is_right(was, friend.trip_id, old tx.now)
         and identical(was.check_ins, (old db).check_ins) {
       is_she_warned(was, db, friend.trip_id, old tx.now)
