@@ -1,10 +1,14 @@
 // These call the mutations directly, since a scene can't get in between a deadline and its alarm.
 import calls { Edit }
 import server/backend
+import ../share/coverage { Span }
 import ./access
 import ./check_ins { Plan }
 import ./follow_ups { Report }
 import ./state { sample_state }
+import ./friends
+import ./watches
+import ./charge
 
 const deadline = state.now + 5h
 
@@ -54,4 +58,49 @@ test "word that she's safe that beats the alarm isn't overtaken by it" {
   follow_ups.record(backend.fake_user("cy"), edit db, edit tx, "t", "next", report)
   ring(edit db, edit tx, ("t", "next"))
   expect letters_in(tx, :missed) == 3 and letters_in(tx, :reported_safe) == 2
+}
+
+// Bo's watch ended three hours ago, and Cy's has just begun.
+test "a call that beats the job after an outage loses none of the mail that was owed" {
+  var db = sample_state(), earlier = saved_state.fake_tx("", state.now)
+  escalation.catch_up(edit db, edit earlier, access.for_job(db, "t"))
+  (name, call) = each(
+    ("ann", "tick"),
+    ("ann", "move"),
+    ("ann", "remove"),
+    ("bo", "offer"),
+    ("bo", "start"),
+    ("bo", "leave"),
+    ("cy", "take back"),
+    ("cy", "press"),
+    ("cy", "follow up"),
+  )
+  var tx = saved_state.fake_tx(name, state.now + 4h + 1m)
+  user = backend.fake_user(name)
+  match call {
+    "tick" => check_ins.tick(user, edit db, edit tx, "t", "next", "")
+    "move" => {
+      was = check_ins.plan_of(access.viewer(db, user, "t").check_in(db, "next"))
+      _ = check_ins.update(user, edit db, edit tx, "t", "next", Edit.of(was, Plan {
+        ..was,
+        zone: "America/Lima",
+      }))
+    }
+    "remove" => friends.remove(user, edit db, edit tx, "t", "bo@example.com")
+    "offer" =>
+      watches.offer(user, edit db, edit tx, "t", [Span { start: tx.now, end: tx.now + 1h }])
+    "start" => watches.start_now(user, edit db, edit tx, "t")
+    "leave" => friends.leave(user, edit db, edit tx, "t")
+    "take back" => watches.take_back(user, edit db, edit tx, "t", "w")
+    "press" => charge.take_on(user, edit db, edit tx, "t")
+    else => follow_ups.record(user, edit db, edit tx, "t", "missed", Report {
+      outcome: :no_answer,
+      note: "",
+    })
+  }
+
+  expect letters_in(tx, :watch_begun) == 1
+  for news in [trip_mail.News.unanswered, :watch_begun] {
+    expect trip_mail.waiting_count(tx, news, "t", "cy@example.com") == 1
+  }
 }
