@@ -22,19 +22,29 @@ const charge_length = 1h
 data Miss { id: Text, deadline: Moment }
 
 fn list_misses(db: State, viewer: Viewer, now: Moment) -> List<Miss> {
-  claim result.is_empty() == not facts.is_in_alarm(db, viewer.trip_id, now)
-
-  proof access.lists_check_ins(db, viewer)
   viewer.check_ins(db)
     .filter(((id, check_in)) => is_raising(db, viewer, id, check_in, now))
     .map(((id, check_in)) => Miss { id, deadline: check_in.deadline })
 }
 
+// This skips the follow-ups of those that can't be the latest, since other changes wait for it.
+fn find_latest_miss(db: State, viewer: Viewer, now: Moment) -> Moment? {
+  claim (result is not none) == facts.is_in_alarm(db, viewer.trip_id, now)
+
+  proof access.lists_check_ins(db, viewer)
+  var check_ins = viewer.check_ins(db)
+  check_ins.sort_by(((_, check_in)) => check_in.deadline)
+  prove every id: Text {
+    if facts.check_in(db, viewer.trip_id, id) is some(saved) { check_ins.has((id, saved)) }
+  }
+
+  check_ins.last_where(((id, check_in)) => is_raising(db, viewer, id, check_in, now))?.1.deadline
+}
+
 pub fn is_in_alarm(db: State, viewer: Viewer, now: Moment) -> Bool {
   claim result == facts.is_in_alarm(db, viewer.trip_id, now)
 
-  proof access.lists_check_ins(db, viewer)
-  viewer.check_ins(db).any(((id, check_in)) => is_raising(db, viewer, id, check_in, now))
+  find_latest_miss(db, viewer, now) is not none
 }
 
 fn is_raising(db: State, viewer: Viewer, id: Str, check_in: CheckIn, now: Moment) -> Bool {
@@ -58,11 +68,7 @@ pub fn answer(db: State, viewer: Viewer, now: Moment) -> Answer? {
   claim (result is none) == not facts.is_in_alarm(db, viewer.trip_id, now)
   claim if result is some(found) { is_right(found, db, viewer.trip_id, now) }
 
-  answer_to(db, viewer, list_misses(db, viewer, now), now)
-}
-
-fn answer_to(db: State, viewer: Viewer, misses: [Miss], now: Moment) -> Answer? {
-  answer_after(db, viewer, try misses.map(miss => miss.deadline).max(), now)
+  answer_after(db, viewer, try find_latest_miss(db, viewer, now), now)
 }
 
 pub fn answer_after(db: State, viewer: Viewer, latest_miss: Moment, now: Moment) -> Answer {
@@ -130,8 +136,7 @@ pub fn catch_up(edit db: State, edit tx: Tx, viewer: Viewer) {
   claim trip_mail.tell_friends never called
 
   (trip_id, now) = (viewer.trip_id, tx.now)
-  misses = list_misses(db, viewer, now)
-  current = answer_to(db, viewer, misses, now) else return close(edit db, viewer, now)
+  current = answer(db, viewer, now) else return close(edit db, viewer, now)
   saved = viewer.escalation(db)
 
   // Most calls end here, without reading everyone's hours.
@@ -139,6 +144,7 @@ pub fn catch_up(edit db: State, edit tx: Tx, viewer: Viewer) {
     return db.save_escalation(trip_id, Escalation { ..row, as_of: now })
   }
 
+  misses = list_misses(db, viewer, now)
   unmailed = misses.filter(miss => alarms.is_due(db, (trip_id, miss.id), now))
 
   // An earlier build's alarm may be long forgotten, and then its past isn't mailed.
