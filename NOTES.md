@@ -8,7 +8,7 @@ Anyone can be the *traveler* on their own trips and a *friend* on other people's
 
 | Who | May see | May do |
 |-|-|-|
-| The traveler | All of her trip, and whom she has invited | Edit or delete the trip, invite and remove friends, and add, move, remove and tick off check-ins |
+| The traveler | All of her trip, and whom she has invited | Edit or delete the trip, invite and remove friends, and add, move, push back, remove and tick off check-ins |
 | A friend | The itinerary, everyone's watches, the follow-ups and who is in charge | Offer and take back their own watches, record a follow-up or take charge while on watch, hand back their own charge, and leave |
 | Someone who is invited | The traveler's name and email address | Accept or decline |
 | Anyone else | Nothing, not even that the trip exists | Nothing |
@@ -32,6 +32,8 @@ Anyone can be the *traveler* on their own trips and a *friend* on other people's
 17. At most one friend is in charge of a trip, by their own act, and only while on watch during an alarm.
 18. Until its 72 hours are up, an unanswered alarm never goes over an hour without mail to every friend.
 19. However an alarm ends, every friend is sent word after the last of its mail, unless a newer alarm overtakes that.
+20. A delay moves every check-in that its form listed by exactly its amount, or none of them. No other check-in changes.
+21. One delay is never applied twice by a second tap, a second tab or a lost reply.
 
 ## Other rules that a user would notice
 - A check-in is missed from the moment of its deadline, by the server's clock. There's no grace period.
@@ -42,7 +44,11 @@ Anyone can be the *traveler* on their own trips and a *friend* on other people's
 - Ticking off one check-in doesn't settle an earlier one. She can tick early, and undo that until the deadline. If it's over 12 hours early, the form first says how far off the deadline is, and that nobody will be alarmed then.
 - A date outside the current year shows its year. That goes by the server's clock, in the time zone that's shown.
 - She may move a deadline that she has missed. A check-in that was ticked or moved late can still be followed up. One that was moved late shows the first deadline that she missed.
-- A deadline is typed in the time zone where she'll be. A time that the clocks skip is refused, and one that they repeat means the earlier.
+- A deadline is typed in the time zone where she'll be. A time that the clocks skip is refused, and one that they repeat means the earlier. A delay can put a deadline at the later, and an edit that leaves its day, time and zone alone keeps it there.
+- "Running late" is on every unticked check-in, even one that's missed or reported safe. Its *delay* is from 5 minutes to 48 hours, in whole minutes that really pass. It moves that check-in, and every unticked one that's due at the same moment or later.
+- Its form lists each new deadline with its gap. The list stays as it was when the form opened, though the gaps follow her friends' hours. If other check-ins would now move, or from other deadlines, the form says so and the delay is refused. She can then start again from the latest, and has to choose the amount afresh.
+- A delay is also refused if it would leave a deadline in the past, or put one over two years ahead. Each refusal says why.
+- A delay has no mail of its own, and counts as a move of each check-in. So a miss stays on the record, and if the delay ends the alarm, each friend is mailed once that she has moved her missed check-in.
 - A friend offers hours by their own clocks, for up to 31 days in a row, leaving out any time that those skip. An offer that has begun counts from now, and one that's inside an earlier offer of theirs adds nothing.
 - Taking back a watch that has begun ends it now. The friend is first told of any missed or upcoming check-in that would then go unnoticed for longer, and which of its hours their other watches still commit them to, since only that one is taken back.
 - "Until" is the end of a friend's unbroken hours, across their own adjoining or overlapping watches. With several friends on watch, the overview gives the latest.
