@@ -8,7 +8,7 @@ A trip check-in board. A solo traveler lists the moments when she expects to che
 
 To try it, create two accounts in two browsers, with the codes that are printed, and have one invite the other. A built server starts with no settings, but nobody can join until it can send mail, or has `SMTP=log` to print it.
 
-Storage has no cap for each account. An address such as zoë@example.com can join and travel, but can't be invited.
+Storage has no cap for each account. An address such as zoë@example.com can join and travel, but can't be invited. Mail as watches run out during an alarm has no limit, and needs none, since she can remove a friend who abuses it.
 
 NOTES.md has the rules and the other limits. In the code, start with share/coverage.stet for the gap, src/rules.stet for what every change has to obey, src/access.stet for who sees what, and src/escalation.stet for what happens during an alarm. The claims are written in the words of src/facts.stet. The page starts at site/src/app.stet.
 
