@@ -9,6 +9,7 @@ import ./account { joined, mailed_code }
 import ./board
 import ./charge
 import ./check_ins { Plan, remove_as_shown, undo_call }
+import ./delays { push_back_as_shown }
 import ./friends { befriend, invite_by_name }
 import ./main { play }
 import ./reset
@@ -52,6 +53,7 @@ fn set_up_circle(name: Str) -> Customer {
   trip.follow_up(friend, taxi, :no_answer, "Rang {name}")
   friend.send(Server.charge.hand_back(trip.id))
   friend.send(Server.charge.take_on(trip.id))
+  run_late(SharedTrip { ..trip, id: start_trip(traveler, "{name}'s errand") }, name)
   Customer { people: [traveler, friend], refused: [(signed_out, "/_calls/account/my_name")] }
 }
 
@@ -61,6 +63,11 @@ fn undo_a_tick(trip: SharedTrip, name: Str) {
   walk = trip.add(plan("{name}'s walk", 11, "12:00"))
   trip.tick(walk)
   trip.ann.send(undo_call(trip, walk))
+}
+
+// A delay names the deadlines that it moves, so it has a trip to itself too.
+fn run_late(trip: SharedTrip, name: Str) {
+  push_back_as_shown(trip, trip.add(plan("{name}'s train", 12, "12:00")), 30)
 }
 
 fn reset_password(name: Str) {
@@ -152,6 +159,7 @@ fn refuses_travelers_calls(trip: SharedTrip, id: Str, caller: TestClient, kind: 
     Server.trips.delete(trip.id),
     Server.friends.remove(trip.id, "bo@example.com"),
     Server.check_ins.remove(trip.id, id, Seen.of(planned)),
+    delays.delay_call(trip, id, 30),
     Server.check_ins.tick(trip.id, id, ""),
     Server.check_ins.undo_tick(trip.id, id, Seen.of(Tick { at: utc(1, "09:00"), message: "" })),
   ]

@@ -1,9 +1,10 @@
 // These call the mutations directly, since a scene can't get in between a deadline and its alarm.
-import calls { Edit }
+import calls { Edit, Seen }
 import server/backend
 import ../share/coverage { Span }
 import ./access
 import ./check_ins { Plan }
+import ./delays { Listed }
 import ./follow_ups { Report }
 import ./state { sample_state }
 import ./friends
@@ -51,6 +52,23 @@ test "a late move that beats the alarm is still mailed as missed" {
   expect letters_in(tx, :missed) == letters
 }
 
+test "a delay that beats the alarm is still mailed as missed, and then as moved" {
+  (offset, letters, stand_downs) = each((-1ms, 0, 0), (0s, 3, 2))
+  var db = sample_state(), tx = saved_state.fake_tx("ann", deadline + offset)
+  db.check_ins.remove(("t", "missed"))
+  delay_next(edit db, edit tx)
+  ring(edit db, edit tx, ("t", "next"))
+  expect letters_in(tx, :missed) == letters and letters_in(tx, :moved) == stand_downs
+}
+
+fn delay_next(edit db: State, edit tx: Tx) {
+  listed: List<Listed> = [
+    Listed { id: "moved", deadline: deadline + 3h },
+    Listed { id: "next", deadline },
+  ]
+  delays.push_back(backend.fake_user("ann"), edit db, edit tx, "t", "next", Seen.of(listed), 30)
+}
+
 test "word that she's safe that beats the alarm isn't overtaken by it" {
   var db = sample_state(), tx = saved_state.fake_tx("cy", deadline)
   db.check_ins.remove(("t", "missed"))
@@ -67,6 +85,7 @@ test "a call that beats the job after an outage loses none of the mail that was 
   (name, call) = each(
     ("ann", "tick"),
     ("ann", "move"),
+    ("ann", "delay"),
     ("ann", "remove"),
     ("bo", "offer"),
     ("bo", "start"),
@@ -86,6 +105,7 @@ test "a call that beats the job after an outage loses none of the mail that was 
         zone: "America/Lima",
       }))
     }
+    "delay" => delay_next(edit db, edit tx)
     "remove" => friends.remove(user, edit db, edit tx, "t", "bo@example.com")
     "offer" =>
       watches.offer(user, edit db, edit tx, "t", [Span { start: tx.now, end: tx.now + 1h }])

@@ -57,7 +57,7 @@ fn check_deadline(deadline: Moment, now: Moment) {
   }
 }
 
-fn save(edit db: State, trip_id: Str, id: Str, take check_in: CheckIn) {
+pub fn save(edit db: State, trip_id: Str, id: Str, take check_in: CheckIn) {
   db.check_ins.put((trip_id, id), Private(trip_id, check_in))
 }
 
@@ -162,16 +162,21 @@ fn edit_of(saved: CheckIn, typed: Plan, now: Moment) -> CheckIn {
     is_open_as_planned(result, typed) and keeps_history(saved, result, now)
   }
 
-  var edited = typed.to_check_in()
-  edited.moved_from = saved.moved_from
-  edited.first_miss = saved.first_miss
-  if edited.deadline != saved.deadline {
-    check_deadline(edited.deadline, now)
-    edited.moved_from = saved.deadline
-    if saved.deadline <= now { edited.first_miss = saved.first_miss else saved.deadline }
+  CheckIn { title, note, deadline, zone, .. } = typed.to_check_in()
+  reworded = CheckIn { ..saved, title, note, zone, tick: none }
+  if deadline == saved.deadline { return reworded }
+  check_deadline(deadline, now)
+  moved_to(reworded, deadline, now)
+}
+
+pub fn moved_to(take check_in: CheckIn, deadline: Moment, now: Moment) -> CheckIn {
+  if check_in.deadline <= now {
+    check_in.first_miss = check_in.first_miss else check_in.deadline
   }
 
-  edited
+  check_in.moved_from = check_in.deadline
+  check_in.deadline = deadline
+  check_in
 }
 
 export mutation remove(

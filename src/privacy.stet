@@ -2,11 +2,13 @@
 import calls { CallError, Edit, Seen }
 import email { Email }
 import server/backend { Now, Tx, User }
+import ../share/delay { Minutes }
 import ./access
 import ./account
 import ./board
 import ./charge
 import ./check_ins { Plan }
+import ./delays { Listed }
 import ./facts
 import ./follow_ups { Report }
 import ./friends
@@ -31,6 +33,7 @@ pub type TripCall =
   | add_check_in(Plan)
   | update_check_in(Text, Edit<Plan>)
   | remove_check_in(Text, Seen<Plan>)
+  | push_back(Text, Seen<List<Listed>>, Minutes)
   | tick(Text, Note)
   | undo_tick(Text, Seen<Tick>)
   | offer(Offer)
@@ -54,6 +57,7 @@ fn make(call: TripCall, user: User, edit db: State, edit tx: Tx, trip_id: Text) 
     :update_check_in(id, change) =>
       _ = check_ins.update(user, edit db, edit tx, trip_id, id, change)
     :remove_check_in(id, seen) => check_ins.remove(user, edit db, edit tx, trip_id, id, seen)
+    :push_back(id, seen, minutes) => delays.push_back(user, edit db, edit tx, trip_id, id, seen, minutes)
     :tick(id, message) => check_ins.tick(user, edit db, edit tx, trip_id, id, message)
     :undo_tick(id, seen) => check_ins.undo_tick(user, edit db, edit tx, trip_id, id, seen)
     :offer(spans) => watches.offer(user, edit db, edit tx, trip_id, spans)

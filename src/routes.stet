@@ -7,6 +7,7 @@ import ./alarms
 import ./board
 import ./charge
 import ./check_ins
+import ./delays
 import ./escalation
 import ./follow_ups
 import ./friends
@@ -31,6 +32,7 @@ pub fn add(edit router: backend.Router) {
   board.add_routes(edit router)
   charge.add_routes(edit router)
   check_ins.add_routes(edit router)
+  delays.add_routes(edit router)
   follow_ups.add_routes(edit router)
   friends.add_routes(edit router)
   home.add_routes(edit router)

@@ -1,0 +1,234 @@
+import tasks
+import time
+import server/scenarios { TestClient, checkpoint, kill, start, wait }
+import ./account { joined }
+import ./charge { take_charge, who_is_on_it }
+import ./check_ins { Plan, remove_as_shown }
+import ./friends { befriend }
+import ./main { play }
+import ./scenes { SharedTrip, hours, plan, shared_trip, utc, wait_until }
+import ./trip_mail { subjects_to }
+
+with scenarios
+
+// What the form on this check-in would list just now.
+fn listed_for(trip: SharedTrip, id: Str) -> List<Listed> {
+  first = trip.entry(id)
+  trip.board().entries
+    .filter(it => it.tick is none and it.deadline >= first.deadline)
+    .map(it => Listed { id: it.id, deadline: it.deadline })
+    .sorted_by(it => it.id)
+}
+
+pub fn delay_call(trip: SharedTrip, id: Str, minutes: Minutes) -> calls.ExportCall<()> {
+  Server.delays.push_back(trip.id, id, Seen.of(listed_for(trip, id)), minutes)
+}
+
+pub fn push_back_as_shown(trip: SharedTrip, id: Str, minutes: Minutes) {
+  trip.ann.send(delay_call(trip, id, minutes))
+}
+
+// Ann has Bus at 12:00, Hostel at 14:00 and Dinner at 19:00. Bo watches from 11:00 to 15:00, and Cy
+// from 16:00 to 20:00.
+data Day { trip: SharedTrip, cy: TestClient, bus: Text, hostel: Text, dinner: Text }
+
+fn planned_day() -> Day {
+  trip = shared_trip()
+  cy = befriend(trip.ann, trip.id, "Cy")
+  trip.offer(trip.bo, hours(1, "11:00", "15:00"))
+  trip.offer(cy, hours(1, "16:00", "20:00"))
+
+  // They're added out of order, so that their ids don't sort as their deadlines do.
+  dinner = trip.add(plan("Dinner", 1, "19:00"))
+  (bus, hostel) = (trip.add(plan("Bus", 1, "12:00")), trip.add(plan("Hostel", 1, "14:00")))
+  wait(10s)
+  Day { trip, cy, bus, hostel, dinner }
+}
+
+fn deadlines(trip: SharedTrip) -> List<Moment> { trip.board().entries.map(it => it.deadline) }
+
+fn today(times: [Str]) -> List<Moment> { times.map(of_day => utc(1, of_day)) }
+
+const everyone: List<Text> = ["ann", "bo", "cy"]
+
+test "a delayed check-in is missed at its new deadline, and not at its old one" {
+  play(() => {
+    (day, since) = (planned_day(), checkpoint())
+    push_back_as_shown(day.trip, day.bus, 60)
+    if each(false, true) {
+      kill()
+      start([])
+    }
+
+    wait_until(1, "12:59")
+    expect everyone.all(name => subjects_to(name, since).is_empty())
+    expect not day.trip.entry(day.bus).was_missed
+    wait_until(1, "13:01")
+    expect day.trip.entry(day.bus).status is :missed
+    expect subjects_to("ann", since) == ["Your check-in is overdue"]
+    for name in ["bo", "cy"] {
+      expect subjects_to(name, since) == ["Ann has missed a check-in"]
+    }
+  })
+}
+
+test "a delay takes a check-in that's due at the same moment, and leaves a ticked one" {
+  play(() => {
+    Day { trip, bus, dinner, .. } = planned_day()
+    lima = Plan { ..plan("Call home", 1, "07:00", "America/Lima"), note: "Ask for Mom" }
+    call_home = trip.add(lima)
+    trip.tick(dinner)
+    (ticked, watches) = (trip.entry(dinner), trip.board().watches)
+    push_back_as_shown(trip, each(bus, call_home), 60)
+    expect deadlines(trip) == today(["13:00", "13:00", "15:00", "19:00"])
+    expect trip.entry(call_home).plan == Plan { ..lima, time: scenes.clock("08:00") }
+    expect trip.entry(dinner) == ticked and trip.board().watches == watches
+    expect push_back_as_shown(trip, dinner, 60) fails e and e.message.contains("already ticked")
+  })
+}
+
+test "a delay is from 5 minutes to 48 hours, in whole minutes" {
+  play(() => {
+    Day { trip, dinner, .. } = planned_day()
+    valid = trip.ann.new_call(delay_call(trip, dinner, 77))
+    for minutes in ["-30", "0", "4", "2881", "7.5"] {
+      body = valid.body.replace("\"minutes\":77", "\"minutes\":{minutes}")
+      reply =
+        trip.ann.with_header("idempotency-key", minutes).post("/_calls/delays/push_back", body)
+      expect reply.status() == 400 and trip.entry(dinner).deadline == utc(1, "19:00")
+    }
+
+    push_back_as_shown(trip, dinner, 5)
+    expect deadlines(trip) == today(["12:00", "14:00", "19:05"])
+    push_back_as_shown(trip, dinner, 48 * 60)
+    expect trip.entry(dinner).deadline == utc(3, "19:05")
+  })
+}
+
+test "a delay is refused if other check-ins would move than were listed, or from other deadlines" {
+  play(() => {
+    Day { trip, hostel, bus, dinner, .. } = planned_day()
+    stale = delay_call(trip, hostel, 60)
+    match each("delay", "add", "move", "move an earlier one past it", "tick", "remove") {
+      "delay" => trip.ann.send(stale)
+      "add" => _ = trip.add(plan("Bar", 1, "21:00"))
+      "move" => trip.move(dinner, 1, "19:01")
+      "move an earlier one past it" => trip.move(bus, 1, "14:00")
+      "tick" => trip.tick(dinner)
+      else => remove_as_shown(trip, dinner)
+    }
+
+    before = trip.board().entries
+    expect trip.ann.send(stale) fails e and e.message == out_of_date
+    expect trip.board().entries == before
+  })
+}
+
+test "it isn't refused over a change to anything else" {
+  play(() => {
+    Day { trip, cy, hostel, bus, dinner } = planned_day()
+    call = delay_call(trip, hostel, 60)
+    trip.take_back(cy)
+    trip.tick(bus)
+    trip.tick(trip.add(plan("Bar", 1, "21:00")))
+    renaming = calls.Edit.of(plan("Dinner", 1, "19:00"), plan("Supper", 1, "19:00"))
+    _ = trip.ann.send(Server.check_ins.update(trip.id, dinner, renaming))
+    trip.ann.send(call)
+    expect deadlines(trip) == today(["12:00", "15:00", "20:00", "21:00"])
+    expect trip.entry(dinner).plan.title == "Supper"
+  })
+}
+
+test "a stranger is refused as for a trip that doesn't exist, and a friend is refused too" {
+  play(() => {
+    (Day { trip, bus, .. }, mal) = (planned_day(), joined("Mal"))
+    expect trip.bo.send(delay_call(trip, bus, 60)) fails e and e.kind is :forbidden
+    nowhere =
+      mal.post_call(Server.delays.push_back("none", bus, Seen.of(listed_for(trip, bus)), 60))
+    here = mal.post_call(delay_call(trip, bus, 60))
+    expect here.status() == 404 and (here.status(), here.body) == (nowhere.status(), nowhere.body)
+    expect deadlines(trip) == today(["12:00", "14:00", "19:00"])
+  })
+}
+
+test "nothing moves if the last check-in would be over two years away" {
+  play(() => {
+    Day { trip, bus, .. } = planned_day()
+    _ = trip.add(Plan { ..plan("Home", 1, "08:00"), date: time.Date.of(2029, 3, 1) else never })
+    before = deadlines(trip)
+    expect push_back_as_shown(trip, bus, 61) fails e
+      and e.message == "“Home” would be over two years away."
+    expect deadlines(trip) == before
+    push_back_as_shown(trip, bus, 60)
+  })
+}
+
+// ## During an alarm
+
+test "a delay has to take a missed check-in past now, and then stands each friend down once" {
+  play(() => {
+    Day { trip, bus, hostel, .. } = planned_day()
+    wait_until(1, "14:05")
+    take_charge(trip, trip.bo)
+    since = checkpoint()
+    expect push_back_as_shown(trip, bus, 125) fails e
+      and e.message.starts_with("“Bus” would still be overdue.")
+    expect deadlines(trip) == today(["12:00", "14:00", "19:00"])
+    push_back_as_shown(trip, bus, 180)
+    wait_until(1, "14:59")
+    expect trip.board().entries.map(it => it.first_miss)
+      == [some(utc(1, "12:00")), utc(1, "14:00"), none]
+    expect trip.board().response is none and subjects_to("ann", since).is_empty()
+    for name in ["bo", "cy"] {
+      expect subjects_to(name, since) == ["Ann has moved her missed check-in"]
+    }
+
+    expect remove_as_shown(trip, hostel) fails e and e.message.contains("stays on the record")
+  })
+}
+
+test "a delay that leaves an earlier miss stands nobody down, and its friend stays in charge" {
+  play(() => {
+    Day { trip, hostel, .. } = planned_day()
+    wait_until(1, "14:05")
+    take_charge(trip, trip.bo)
+    since = checkpoint()
+    push_back_as_shown(trip, hostel, 180)
+    wait(10m)
+    expect deadlines(trip) == today(["12:00", "17:00", "22:00"])
+    expect who_is_on_it(trip) == "Bo from 14:05 to 15:00"
+    expect everyone.all(name => subjects_to(name, since).is_empty())
+  })
+}
+
+// ## Never twice
+
+test "of two tabs that confirm at once, only one moves anything" {
+  play(() => {
+    Day { trip, bus, .. } = planned_day()
+    call = delay_call(trip, bus, 60)
+    simulate(only: [], () => {
+      refusals = tasks.map_index(2, _ => {
+        trip.ann.send(call) catch e { return copy e.message }
+        ""
+      })
+
+      expect refusals.sorted() == ["", out_of_date]
+      expect deadlines(trip) == today(["13:00", "15:00", "20:00"])
+    })
+  })
+}
+
+test "a crash moves all of them or none, and sending it again moves them once" {
+  play(() => {
+    Day { trip, bus, .. } = planned_day()
+    (call, same_tab) = (delay_call(trip, bus, 60), trip.ann.with_header("idempotency-key", "late"))
+    (before, after) = (today(["12:00", "14:00", "19:00"]), today(["13:00", "15:00", "20:00"]))
+    _ = simulate(() => same_tab.post_call(call))
+    expect deadlines(trip) == before or deadlines(trip) == after
+    same_tab.send(call)
+    kill()
+    start([])
+    expect deadlines(trip) == after
+  })
+}
