@@ -36,14 +36,21 @@ spec fn deadline_in(plan: Plan) -> Moment? {
   zones.moment_at(plan.date, plan.time, plan.zone else "") catch _ { return none }
 }
 
+// An edit keeps the saved deadline unless it changes the day, the time or the zone.
+spec fn deadline_after_edit(was: CheckIn, typed: Plan) -> Moment? {
+  shown = plan_of(was)
+  is_retyped = typed.date != shown.date or typed.time != shown.time or typed.zone != shown.zone
+  if is_retyped { deadline_in(typed) } else { was.deadline }
+}
+
 spec fn can_be_set(deadline: Moment, now: Moment) -> Bool {
   deadline > now and facts.is_within_two_years(deadline, now)
 }
 
-spec fn is_open_as_planned(check_in: CheckIn?, plan: Plan) -> Bool {
+spec fn is_open_as_planned(check_in: CheckIn?, plan: Plan, deadline: Moment?) -> Bool {
   check_in is some(saved)
     and saved.tick is none
-    and saved.deadline == deadline_in(plan)
+    and saved.deadline == deadline
     and (saved.title, saved.note, saved.zone) == (plan.title, plan.note, plan.zone else "")
 }
 
@@ -68,7 +75,7 @@ export mutation add(user: User, edit db: State, edit tx: Tx, trip_id: Text, plan
       and deadline_in(plan) is some(deadline)
       and can_be_set(deadline, old tx.now))
   claim if succeeds {
-    is_open_as_planned(facts.check_in(db, trip_id, result), plan)
+    is_open_as_planned(facts.check_in(db, trip_id, result), plan, deadline_in(plan))
       and db.check_ins.differs_only_at(old db.check_ins, (trip_id, result))
   }
 
@@ -101,12 +108,16 @@ export mutation update(
       and facts.check_in(old db, trip_id, id) is some(was)
       and was.tick is none
       and change.over(plan_of(was)) returns typed
-      and deadline_in(typed) is some(deadline)
+      and deadline_after_edit(was, typed) is some(deadline)
       and (deadline == was.deadline or can_be_set(deadline, old tx.now)))
   claim if succeeds {
     facts.check_in(old db, trip_id, id) is some(was)
       and change.over(plan_of(was)) returns typed
-      and is_open_as_planned(facts.check_in(db, trip_id, id), typed)
+      and is_open_as_planned(
+        facts.check_in(db, trip_id, id),
+        typed,
+        deadline_after_edit(was, typed),
+      )
       and db.check_ins.differs_only_at(old db.check_ins, (trip_id, id))
   }
 
@@ -156,14 +167,20 @@ spec fn keeps_history(was: CheckIn, edited: CheckIn, now: Moment) -> Bool {
 
 fn edit_of(saved: CheckIn, typed: Plan, now: Moment) -> CheckIn {
   claim succeeds
-    == (deadline_in(typed) is some(deadline)
+    == (deadline_after_edit(saved, typed) is some(deadline)
       and (deadline == saved.deadline or can_be_set(deadline, now)))
   claim if succeeds {
-    is_open_as_planned(result, typed) and keeps_history(saved, result, now)
+    is_open_as_planned(result, typed, deadline_after_edit(saved, typed))
+      and keeps_history(saved, result, now)
   }
 
-  CheckIn { title, note, deadline, zone, .. } = typed.to_check_in()
-  reworded = CheckIn { ..saved, title, note, zone, tick: none }
+  Plan { title, note, .. } = typed
+  reworded = CheckIn { ..saved, title, note, zone: typed.zone else "", tick: none }
+
+  // A delay can reach a time that the clocks repeat, which would be read back an hour early.
+  if typed == Plan { ..plan_of(saved), title, note } { return reworded }
+
+  deadline = typed.to_check_in().deadline
   if deadline == saved.deadline { return reworded }
   check_deadline(deadline, now)
   moved_to(reworded, deadline, now)

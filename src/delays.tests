@@ -1,4 +1,5 @@
 import tasks
+import test_tabs { css }
 import time
 import server/scenarios { TestClient, checkpoint, kill, start, wait }
 import ./account { joined }
@@ -8,6 +9,7 @@ import ./friends { befriend }
 import ./main { play }
 import ./scenes { SharedTrip, hours, plan, shared_trip, utc, wait_until }
 import ./trip_mail { subjects_to }
+import ../share/coverage
 
 with scenarios
 
@@ -160,6 +162,45 @@ test "nothing moves if the last check-in would be over two years away" {
       and e.message == "“Home” would be over two years away."
     expect deadlines(trip) == before
     push_back_as_shown(trip, bus, 60)
+  })
+}
+
+// ## When the clocks change
+
+test "an hour's delay over the clocks going forward is two hours by them" {
+  play(() => {
+    trip = shared_trip()
+    ferry = trip.add(plan("Ferry", 14, "01:30", "America/New_York"))
+    push_back_as_shown(trip, ferry, 60)
+    expect trip.entry(ferry).plan == plan("Ferry", 14, "03:30", "America/New_York")
+    expect deadlines(trip) == [utc(14, "07:30")]
+  })
+}
+
+test "a delay into the hour that the clocks repeat isn't undone by an edit" with test_tabs {
+  play(() => {
+    (trip, night) = (shared_trip(), time.Date.of(2027, 11, 7) else never)
+    ferry = trip.add(Plan { ..plan("Ferry", 1, "01:30", "America/New_York"), date: night })
+    (earlier, later) = (night.at(scenes.clock("05:30")), night.at(scenes.clock("06:30")))
+    trip.offer(trip.bo, coverage.Span { start: later, end: later + 1h })
+    push_back_as_shown(trip, ferry, 60)
+
+    tab = trip.open(trip.ann)
+    tab.click("Options for Ferry")
+    tab.click("Move or edit")
+    tab.type("After what?", "Night ferry")
+    expect tab.texts(css("dialog .cover b")) == ["Watched"]
+    tab.click("Save")
+    saved = trip.entry(ferry)
+    expect (saved.plan.title, saved.deadline, saved.moved_from) == ("Night ferry", later, earlier)
+
+    // A time that she types still means the earlier.
+    tab.click("Options for Night ferry")
+    tab.click("Move or edit")
+    tab.type("Deadline", "01:45")
+    expect tab.texts(css("dialog .cover b")) == ["Could go unnoticed for 45 min."]
+    tab.click("Save")
+    expect deadlines(trip) == [earlier + 15m]
   })
 }
 

@@ -1,6 +1,7 @@
 // The traveler's forms, which add a check-in, change one and tick one off.
 import editing { Draft }
 import locale
+import time
 import widgets/combobox { Option, SelectField }
 import ../../share/coverage
 import ../../src/board { Board, Entry }
@@ -43,13 +44,13 @@ pub view EditCheckInDialog(trip: Board, entry: Entry, on.close) {
         on.close()
       }
     >
-      <PlanFields plan={edit @draft} trip={trip}/>
+      <PlanFields plan={edit @draft} trip={trip} saved={entry}/>
       <FormButtons submit="Save" on.cancel={on.close()}/>
     </form>
   </FormDialog>
 }
 
-view PlanFields(edit plan: Draft<Plan>, trip: Board) {
+view PlanFields(edit plan: Draft<Plan>, trip: Board, saved: Entry? = none) {
   <Field
     label="After what?"
     value={edit @plan.title}
@@ -70,7 +71,7 @@ view PlanFields(edit plan: Draft<Plan>, trip: Board) {
   if @plan.date.value() is some(date)
       and @plan.time.value() is some(of_day)
       and @plan.zone.value() is some(zone)
-      and locale.moment_at(date, of_day, zone) is some(deadline) {
+      and deadline_at(date, of_day, zone, saved) is some(deadline) {
     gap = coverage.unnoticed_gap(deadline, trip.watches.map(watch => watch.span))
     <CoverNote
       deadline={deadline}
@@ -79,6 +80,15 @@ view PlanFields(edit plan: Draft<Plan>, trip: Board) {
       clocks={Clocks { zone, now: trip.now }}
     />
   }
+}
+
+// A saved deadline may be the later of two that the clocks show alike. It stays so until it's retyped.
+fn deadline_at(date: time.Date, of_day: time.TimeOfDay, zone: Str, saved: Entry?) -> Moment? {
+  if saved is some(entry) and entry.plan == Plan { ..entry.plan, date, time: of_day, zone } {
+    return entry.deadline
+  }
+
+  locale.moment_at(date, of_day, zone)
 }
 
 view ZoneField(edit zone: Draft<Text?>) {
