@@ -124,6 +124,11 @@ main, dialog { overflow-wrap: anywhere }
 .cover > svg { flex: none; margin-top: .2em }
 .cover b { font-weight: 600 }
 
+.delay-summary { display: grid; margin: 0 }
+.new-deadlines { max-height: 38dvh; margin: 0; padding-inline: .75rem; border: 1px solid var(--border); border-radius: var(--radius); overflow-y: auto }
+.new-deadlines > li { display: grid; gap: 0 }
+.new-deadlines p { margin: 0 }
+
 @media (max-width: 40rem) {
   .check-in { grid-template-columns: auto minmax(0, 1fr) auto }
   .about { grid-area: 2 / 1 / 3 / -1 }

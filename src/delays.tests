@@ -1,5 +1,5 @@
 import tasks
-import test_tabs { css }
+import test_tabs { BrowserTab, css }
 import time
 import server/scenarios { TestClient, checkpoint, kill, start, wait }
 import ./account { joined }
@@ -167,11 +167,14 @@ test "nothing moves if the last check-in would be over two years away" {
 
 // ## When the clocks change
 
-test "an hour's delay over the clocks going forward is two hours by them" {
+test "an hour's delay over the clocks going forward is two hours by them" with test_tabs {
   play(() => {
     trip = shared_trip()
     ferry = trip.add(plan("Ferry", 14, "01:30", "America/New_York"))
-    push_back_as_shown(trip, ferry, 60)
+    tab = trip.open(trip.ann)
+    choose(tab, "Ferry", "1 hour")
+    expect tab.texts(css(".new-deadlines small")) == ["Sun, Mar 14, 3:30 AM, New York time"]
+    tab.click("Push back")
     expect trip.entry(ferry).plan == plan("Ferry", 14, "03:30", "America/New_York")
     expect deadlines(trip) == [utc(14, "07:30")]
   })
@@ -271,5 +274,189 @@ test "a crash moves all of them or none, and sending it again moves them once" {
     kill()
     start([])
     expect deadlines(trip) == after
+  })
+}
+
+// ## Through the page
+
+fn open_form(tab: BrowserTab, title: Str) {
+  tab.click("Options for {title}")
+  tab.click("Running late")
+}
+
+fn choose(tab: BrowserTab, title: Str, amount: Str) {
+  open_form(tab, title)
+  tab.click(amount)
+}
+
+fn listed_on(tab: BrowserTab) -> List<Text> { tab.texts(css(".new-deadlines .row")) }
+
+test "she sees each new deadline and its gap, and then every board has them" with test_tabs {
+  play(() => {
+    (Day { trip, cy, .. }, since) = (planned_day(), checkpoint())
+    (hers, his, other) = (trip.open(trip.ann), trip.open(trip.bo), trip.open(cy))
+    open_form(hers, "Bus")
+    hers.type("Minutes late", "90")
+    expect hers.is_visible("3 check-ins move by 1 h 30 min.")
+    expect hers.has_text(css(".delay-summary"), "1 of 3 watched.")
+    expect listed_on(hers) == ["Bus 1:30 PM", "Hostel 3:30 PM", "Dinner 8:30 PM"]
+    expect hers.texts(css("dialog .cover"))
+      == ["Watched", "Could go unnoticed for 30 min.", "Could go unnoticed indefinitely."]
+    expect deadlines(trip) == today(["12:00", "14:00", "19:00"])
+
+    hers.click("Push back")
+    wait(30s)
+    for tab in [hers, his, other] {
+      expect tab.texts(css(".due b")) == ["1:30 PM", "3:30 PM", "8:30 PM"]
+      expect tab.is_visible("1 of 3 watched") and tab.count(css("dialog")) == 0
+    }
+
+    expect everyone.all(name => subjects_to(name, since).is_empty())
+    expect his.count(css(".check-in [aria-haspopup]")) == 0 and not his.is_visible("Running late")
+  })
+}
+
+test "she can run late twice, and each check-in shows its latest move" with test_tabs {
+  play(() => {
+    trip = planned_day().trip
+    tab = trip.open(trip.ann)
+    for (hostel, dinner) in [("2:30", "7:30"), ("3:00", "8:00")] {
+      choose(tab, "Hostel", "30 minutes")
+      expect listed_on(tab) == ["Hostel {hostel} PM", "Dinner {dinner} PM"]
+      tab.click("Push back")
+    }
+
+    expect deadlines(trip) == today(["12:00", "15:00", "20:00"])
+    expect tab.texts(css(".about small")) == ["Moved from 2:30 PM", "Moved from 7:30 PM"]
+  })
+}
+
+test "the form lists a check-in that's due at the same moment, and no ticked one" with test_tabs {
+  play(() => {
+    Day { trip, dinner, .. } = planned_day()
+    _ = trip.add(plan("Call home", 1, "12:00"))
+    trip.tick(dinner)
+    tab = trip.open(trip.ann)
+    expect not tab.is_visible("Options for Dinner")
+    choose(tab, each("Bus", "Call home"), "1 hour")
+    expect listed_on(tab) == ["Bus 1:00 PM", "Call home 1:00 PM", "Hostel 3:00 PM"]
+    tab.click("Push back")
+    expect deadlines(trip) == today(["13:00", "13:00", "15:00", "19:00"])
+  })
+}
+
+test "the form says why an amount is refused" with test_tabs {
+  play(() => {
+    trip = planned_day().trip
+    tab = trip.open(trip.ann)
+    open_form(tab, "Dinner")
+    tab.click("Push back")
+    expect tab.texts(css(".field-error")) == ["This is required."]
+    tab.click("1 hour")
+    expect tab.count(css(".field-error")) == 0
+    for typed in ["-30", "0", "4", "2881", "7.5"] {
+      reason = if typed == "7.5" {
+        "Enter a whole number."
+      } else {
+        "Choose from 5 minutes to 48 hours, which is 2,880 minutes."
+      }
+
+      tab.type("Minutes late", typed)
+      tab.click("Push back")
+      expect tab.texts(css(".field-error")) == [reason]
+      expect listed_on(tab).is_empty() and deadlines(trip) == today(["12:00", "14:00", "19:00"])
+    }
+
+    tab.type("Minutes late", "2880")
+    expect listed_on(tab) == ["Dinner Wed, Mar 3, 7:00 PM"]
+    tab.click("Push back")
+    expect deadlines(trip).last() == utc(3, "19:00")
+  })
+}
+
+test "on a missed check-in, the form says when a delay isn't enough" with test_tabs {
+  play(() => {
+    trip = planned_day().trip
+    wait_until(1, "13:00")
+    tab = trip.open(trip.ann)
+    choose(tab, "Bus", "1 hour")
+    expect tab.texts(css("dialog .alert")) == ["That isn't enough, since “Bus” was due 1 h ago."]
+    expect listed_on(tab).is_empty()
+    tab.click("Push back")
+    expect tab.has_text(css("dialog .form-error"), "“Bus” would still be overdue.")
+    tab.click("3 hours")
+    tab.click("Push back")
+    expect deadlines(trip) == today(["15:00", "17:00", "22:00"]) and tab.count(css(".alarm")) == 0
+  })
+}
+
+test "a second tab is refused and told why, whether or not it has heard" with test_tabs {
+  set_time_limit(2m)
+  play(() => {
+    Day { trip, cy, bus, .. } = planned_day()
+    (first, second) = (trip.open(trip.ann), trip.ann.open_tab("/trips/{trip.id}", browser: "other"))
+    for tab in [first, second] { choose(tab, "Bus", "1 hour") }
+    second.set_network(each(:offline, :ok))
+    (change, refusal) = each(
+      ("delay", out_of_date),
+      ("add", out_of_date),
+      ("tick", "You've already ticked that one off."),
+      ("remove", "That check-in has been removed."),
+      ("take back", ""),
+    )
+    match change {
+      "delay" => first.click("Push back")
+      "add" => _ = trip.add(plan("Bar", 1, "21:00"))
+      "tick" => trip.tick(bus)
+      "remove" => remove_as_shown(trip, bus)
+      else => trip.take_back(cy)
+    }
+
+    wait(2s)
+    before = deadlines(trip)
+    second.click("Push back")
+    second.set_network(:ok)
+    wait(10s)
+    if refusal.is_empty() {
+      expect deadlines(trip) == today(["13:00", "15:00", "20:00"])
+      return
+    }
+
+    expect second.has_text(css("dialog .form-error"), refusal)
+    second.click("Push back")
+    expect deadlines(trip) == before
+    if change == "delay" { expect before == today(["13:00", "15:00", "20:00"]) }
+  })
+}
+
+test "starting again lists the latest deadlines, once she has chosen an amount afresh"
+    with test_tabs {
+  play(() => {
+    Day { trip, bus, .. } = planned_day()
+    tab = trip.open(trip.ann)
+    choose(tab, "Bus", "1 hour")
+    push_back_as_shown(trip, bus, 60)
+    wait(2s)
+    tab.click("Start again")
+    expect tab.value("Minutes late") == "" and listed_on(tab).is_empty()
+    tab.click("30 minutes")
+    expect listed_on(tab) == ["Bus 1:30 PM", "Hostel 3:30 PM", "Dinner 8:30 PM"]
+    tab.click("Push back")
+    expect deadlines(trip) == today(["13:30", "15:30", "20:30"])
+  })
+}
+
+test "a second tap, or a reply that's lost or late, moves them once" with test_tabs {
+  play(() => {
+    trip = planned_day().trip
+    tab = trip.open(trip.ann)
+    choose(tab, "Bus", "1 hour")
+    tab.set_network(each(:ok, :lost_reply(1), :lost_reply(100), :late_request(5s), :repeat(5s)))
+    tab.double_click("Push back")
+    wait(1m)
+    tab.set_network(:ok)
+    wait(1m)
+    if tab.is_visible("Push back") { tab.click("Push back") }
+    expect deadlines(trip) == today(["13:00", "15:00", "20:00"])
   })
 }

@@ -57,7 +57,8 @@ fn make(call: TripCall, user: User, edit db: State, edit tx: Tx, trip_id: Text) 
     :update_check_in(id, change) =>
       _ = check_ins.update(user, edit db, edit tx, trip_id, id, change)
     :remove_check_in(id, seen) => check_ins.remove(user, edit db, edit tx, trip_id, id, seen)
-    :push_back(id, seen, minutes) => delays.push_back(user, edit db, edit tx, trip_id, id, seen, minutes)
+    :push_back(id, seen, minutes) =>
+      delays.push_back(user, edit db, edit tx, trip_id, id, seen, minutes)
     :tick(id, message) => check_ins.tick(user, edit db, edit tx, trip_id, id, message)
     :undo_tick(id, seen) => check_ins.undo_tick(user, edit db, edit tx, trip_id, id, seen)
     :offer(spans) => watches.offer(user, edit db, edit tx, trip_id, spans)

@@ -2,23 +2,29 @@
 // moves to another list when its deadline passes, and someone may be typing just then.
 import ../../src/board { Board, Entry }
 import ./check_in_forms { EditCheckInDialog, NewCheckInDialog, TickDialog }
+import ./clocks { Clocks }
+import ./delay_form { DelayDialog }
 import ./follow_up_views { FollowUpDialog }
 import ./offer_form { OfferDialog }
 
 pub type BoardForm =
   | add_check_in
   | change(id: Text)
+  | delay(id: Text)
   | tick(id: Text)
   | follow_up(id: Text)
   | offer(around: Moment)
 
-pub view OpenForm(trip: Board, wanted: BoardForm, on.close) {
+pub view OpenForm(trip: Board, wanted: BoardForm, clocks: Clocks, on.close) {
   match wanted {
     :add_check_in => <NewCheckInDialog trip={trip} on.close={on.close()}/>
     :offer(around) => <OfferDialog trip={trip} around={around} on.close={on.close()}/>
     :change(id) => if find_entry(trip, id) is some(entry) {
       <EditCheckInDialog trip={trip} entry={entry} on.close={on.close()}/>
     }
+
+    // This outlasts its check-in, so that it can still say why it was refused.
+    :delay(id) => <DelayDialog trip={trip} id={id} clocks={clocks} on.close={on.close()}/>
     :follow_up(id) => if find_entry(trip, id) is some(entry) {
       <FollowUpDialog trip={trip} entry={entry} on.close={on.close()}/>
     }

@@ -33,12 +33,7 @@ pub view CheckInList(trip: Board, entries: List<Entry>, clocks: Clocks, on.open:
 view Description(trip: Board, entry: Entry, clocks: Clocks) {
   <div class="about">
     <h3>{entry.plan.title}</h3>
-    there = Clocks { ..clocks, zone: entry.plan.zone else "" }
-    if there.day_and_time(entry.deadline) != clocks.day_and_time(entry.deadline) {
-      <small class="muted">
-        "{there.day_and_time(entry.deadline)}, {city_of(there.zone)} time"
-      </small>
-    }
+    <TimeThere at={entry.deadline} zone={entry.plan.zone} clocks={clocks}/>
     if entry.moved_from is some(earlier) {
       <small class="muted">"Moved from {clocks.time_near(earlier, entry.deadline)}"</small>
     }
@@ -51,6 +46,15 @@ view Description(trip: Board, entry: Entry, clocks: Clocks) {
     <StatusNote trip={trip} entry={entry} clocks={clocks}/>
     if not entry.follow_ups.is_empty() { <FollowUpLog entry={entry} clocks={clocks}/> }
   </div>
+}
+
+// A deadline by the clocks where she'll be, if the reader's differ.
+pub view TimeThere(at: Moment, zone: Text?, clocks: Clocks) {
+  there = Clocks { ..clocks, zone: zone else "" }
+
+  if there.day_and_time(at) != clocks.day_and_time(at) {
+    <small class="muted">"{there.day_and_time(at)}, {city_of(there.zone)} time"</small>
+  }
 }
 
 view StatusNote(trip: Board, entry: Entry, clocks: Clocks) {
@@ -119,6 +123,7 @@ view TravelerButtons(trip: Board, entry: Entry, on.open: BoardForm) {
       </button>
       <menus.Menu aria-label="Options for {@title}" class="ghost icon">
         view label() { <Icon name={icons.ellipsis}/> }
+        <menus.MenuItem on.click={on.open(:delay(entry.id))}>"Running late"</menus.MenuItem>
         <menus.MenuItem on.click={on.open(:change(entry.id))}>"Move or edit"</menus.MenuItem>
         if not entry.was_missed and entry.follow_ups.is_empty() {
           <menus.MenuItem on.click={remove()}>"Remove"</menus.MenuItem>

@@ -44,7 +44,7 @@ pub view EditCheckInDialog(trip: Board, entry: Entry, on.close) {
         on.close()
       }
     >
-      <PlanFields plan={edit @draft} trip={trip} saved={entry}/>
+      <PlanFields plan={edit @draft} trip={trip} saved={copy entry}/>
       <FormButtons submit="Save" on.cancel={on.close()}/>
     </form>
   </FormDialog>
@@ -82,7 +82,8 @@ view PlanFields(edit plan: Draft<Plan>, trip: Board, saved: Entry? = none) {
   }
 }
 
-// A saved deadline may be the later of two that the clocks show alike. It stays so until it's retyped.
+// A saved deadline may be the later of two that the clocks show alike. It stays so until it's
+// retyped.
 fn deadline_at(date: time.Date, of_day: time.TimeOfDay, zone: Str, saved: Entry?) -> Moment? {
   if saved is some(entry) and entry.plan == Plan { ..entry.plan, date, time: of_day, zone } {
     return entry.deadline

@@ -60,7 +60,7 @@ view TripScreen(id: Text, edit zone: Text = "") at "/trips/{id}" in Shell {
     </div>
   </main>
   if @open_form is some(wanted) {
-    <OpenForm trip={@trip} wanted={wanted} on.close={@open_form = none}/>
+    <OpenForm trip={@trip} wanted={wanted} clocks={@clocks} on.close={@open_form = none}/>
   }
 }
 
