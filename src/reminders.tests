@@ -1,6 +1,6 @@
 // Runs generated steps on the server and on a plain model of an alarm, which goes through every
 // quarter of an hour. The server's jobs only run when their rows say that they're due.
-import calls { Edit }
+import calls { Edit, Seen }
 import time
 import server/backend
 import server/saved_state { Tx }
@@ -8,6 +8,7 @@ import ../share/coverage { Span }
 import ./alarms { run_alarm_job }
 import ./board { InCharge, Response }
 import ./check_ins { Plan }
+import ./delays { Listed }
 import ./escalation { run_escalation_job }
 import ./follow_ups { Report }
 import ./rows { Outcome }
@@ -31,6 +32,7 @@ type Step =
   | hand_back(Friend)
   | follow_up(Friend, Stop, Outcome)
   | move(Stop, Quarters)
+  | delay(Stop, Quarters)
   | tick(Stop)
 
 // ## The model
@@ -51,6 +53,8 @@ data Model {
   has_run_out: Bool = false,
   is_first_reminder_due: Bool = false,
 }
+
+fn Due.moves_with(self, first: Due) -> Bool { not @is_ticked and first.deadline <= @deadline }
 
 fn Model.is_raising(self, stop: Due) -> Bool {
   stop.deadline <= @now and not stop.is_ticked and not stop.is_safe
@@ -162,6 +166,15 @@ fn Model.call(edit self, step: Step) -> Bool {
       if @stops[Int(stop)].is_ticked { return false }
       (@stops[Int(stop)].deadline, @stops[Int(stop)].is_safe) = (@now + ahead, false)
     }
+    :delay(stop, quarters) => {
+      first = copy @stops[Int(stop)]
+      if first.is_ticked or first.deadline + quarters <= @now { return false }
+      for edit due in @stops {
+        if due.moves_with(first) {
+          (due.deadline, due.is_safe) = (due.deadline + quarters, false)
+        }
+      }
+    }
     :tick(stop) => {
       if @stops[Int(stop)].is_ticked { return false }
       @stops[Int(stop)].is_ticked = true
@@ -248,6 +261,24 @@ fn Real.call(edit self, edit tx: Tx, step: Step, model: Model) {
     :move(stop, ahead) => {
       change = Edit.of(plan_at(model.stops[Int(stop)].deadline), plan_at(model.now + ahead))
       _ = check_ins.update(user, edit @db, edit tx, @trip_id, @stops[Int(stop)], change)
+    }
+    :delay(stop, quarters) => {
+      var listed = List<Listed>()
+      for i, due in model.stops {
+        if due.moves_with(model.stops[Int(stop)]) {
+          listed.push(Listed { id: @stops[i], deadline: quarter(due.deadline) })
+        }
+      }
+
+      delays.push_back(
+        user,
+        edit @db,
+        edit tx,
+        @trip_id,
+        @stops[Int(stop)],
+        Seen.of(listed),
+        15 * quarters,
+      )
     }
     :tick(stop) => check_ins.tick(user, edit @db, edit tx, @trip_id, @stops[Int(stop)], "")
     else => panic("that isn't a call")

@@ -1,11 +1,12 @@
 // Runs generated steps on the exports and on a plain model, which goes by whole hours. A proof that
 // a call is accepted leaves out a panic, and a refusal by a rule that's only checked. This doesn't.
-import calls { Edit }
+import calls { Edit, Seen }
 import time
 import server/saved_state { Tx }
 import ../share/coverage { Span }
 import ./alarms { run_alarm_job }
 import ./check_ins { Plan }
+import ./delays { Listed }
 import ./follow_ups { Report }
 import ./rows { Outcome, Person }
 import ./state { State, sample_state }
@@ -14,10 +15,11 @@ import ./status { Status }
 type Friend = bo | cy
 type Hours = Int where 0 <= it <= 3
 
-// Hours are counted from now, except that an offer is counted from an hour ago.
+// Hours are counted from now, except that an offer is counted from an hour ago. A delay is two.
 type Step =
   | wait
   | move(Hours)
+  | delay
   | tick
   | offer(Friend, Hours, Hours)
   | take_back(Friend)
@@ -55,6 +57,10 @@ fn Model.apply(edit self, step: Step) -> Bool {
       if @now + ahead == @deadline { return true }
       if ahead == 0 { return false }
       (@moved_from, @deadline) = (@deadline, @now + ahead)
+    }
+    :delay => {
+      if @ticked_at is not none or @deadline + 2 <= @now { return false }
+      (@moved_from, @deadline) = (@deadline, @deadline + 2)
     }
     :tick => {
       if @ticked_at is not none { return false }
@@ -157,6 +163,10 @@ fn Real.call(edit self, edit tx: Tx, step: Step, model: Model) {
     :move(ahead) => {
       change = Edit.of(plan_at(model.deadline), plan_at(model.now + ahead))
       _ = check_ins.update(user, edit @db, edit tx, @trip_id, @bus, change)
+    }
+    :delay => {
+      listed: List<Listed> = [Listed { id: @bus, deadline: hour(model.deadline) }]
+      delays.push_back(user, edit @db, edit tx, @trip_id, @bus, Seen.of(listed), 120)
     }
     :tick => check_ins.tick(user, edit @db, edit tx, @trip_id, @bus, "")
     :offer(_, from, length) => {
