@@ -79,6 +79,7 @@ def send_huge_texts():
         (mal.refusal, "board/show", dict(trip_id=huge)),
         (mal.refusal, "check_ins/add", dict(trip_id=trip, plan={**check_in(0), "zone": huge})),
         (mal.refusal, "check_ins/tick", dict(trip_id=trip, id=huge, message="")),
+        (mal.refusal, "delays/push_back", dict(trip_id=trip, id=huge, seen=[], minutes=5)),
         (mal.refusal, "friends/invite", dict(trip_id=trip, address=huge)),
         (mal.call, "friends/remove", dict(trip_id=trip, address=huge)),
         (mal.refusal, "reset/set_password", dict(code=huge, password=password)),
@@ -114,6 +115,7 @@ def fill_a_trip():
     timed(friends[0].call, "watches/take_back", trip_id=trip, id=first_watch["id"])
     wait_for(lambda: "One of your check-ins could go unnoticed for longer" in subjects_to(ann))
 
+    push_back_everything(ann, trip)
     replace_with_missed_check_ins(ann, trip)
     board = ann.call("board/show", trip_id=trip)
     with ThreadPoolExecutor(len(friends)) as pool:
@@ -124,6 +126,17 @@ def fill_a_trip():
     timed(friend.call, "friends/leave", trip_id=trip)
     assert "nobody" in json.dumps(ann.call("home/list")[0]["response"])
     end_the_trip(ann, friends[:-1], board)
+
+
+def push_back_everything(ann, trip):
+    before = ann.call("board/show", trip_id=trip)["entries"]
+    listed = [dict(id=it["id"], deadline=it["deadline"]) for it in sorted(before, key=lambda it: it["id"])]
+    delay = dict(trip_id=trip, id=before[0]["id"], seen=listed, minutes=48 * 60)
+    timed(ann.call, "delays/push_back", **delay)
+    assert "wasn't applied" in timed(ann.refusal, "delays/push_back", **delay)
+    after = ann.call("board/show", trip_id=trip)["entries"]
+    shifts = [datetime.fromisoformat(new["deadline"]) - datetime.fromisoformat(old["deadline"]) for old, new in zip(before, after)]
+    assert shifts == [timedelta(hours=48)] * 200
 
 
 def pass_the_charge(friends, trip):
