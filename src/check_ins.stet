@@ -156,7 +156,7 @@ export mutation update(
   plan_of(edited)
 }
 
-spec fn keeps_history(was: CheckIn, edited: CheckIn, now: Moment) -> Bool {
+pub spec fn keeps_history(was: CheckIn, edited: CheckIn, now: Moment) -> Bool {
   if edited.deadline == was.deadline {
     (edited.moved_from, edited.first_miss) == (was.moved_from, was.first_miss)
   } else {

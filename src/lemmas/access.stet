@@ -30,6 +30,7 @@ pub proof fn lists_check_ins(db: State, viewer: Viewer) {
   }
 
   claim if viewer.check_ins(db) returns found { found.all_distinct(((id, _)) => id) }
+  claim if viewer.check_ins(db) returns found { found.strictly_sorted((a, b) => a.0 < b.0) }
 }
 
 pub proof fn lists_watches(db: State, viewer: Viewer, friend_id: Text) {
