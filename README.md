@@ -1,6 +1,6 @@
 # Someone Awake to Notice
 
-A trip check-in board. A solo traveler lists the moments when she expects to check in, and the friends she chooses offer hours when they'll be awake to look. The board shows, in each reader's time zone, which check-ins nobody would be watching and how long a missed one could go unnoticed. If she misses one, it raises the alarm and mails her friends. It keeps reminding them, for up to three days, until one who is on watch takes charge, and whoever is on watch records what they did. It doesn't contact the emergency services.
+A trip check-in board. A solo traveler lists the moments when she expects to check in, and the friends she chooses offer hours when they'll be awake to look. The board shows, in each reader's time zone, which check-ins nobody would be watching and how long a missed one could go unnoticed. If she's running late, she can push back the rest of the trip in one go. If she misses one, it raises the alarm and mails her friends. It keeps reminding them, for up to three days, until one who is on watch takes charge, and whoever is on watch records what they did. It doesn't contact the emergency services.
 
     stet run --watch       # serves it at http://127.0.0.1:8081, and prints the mail it would send
     stet prove             # proves the rules
@@ -48,6 +48,12 @@ The proofs stop at what the server's functions return and save. They trust Stet'
 - If a friend's leaving, or taking back a watch, leaves nobody on watch during an alarm, a letter is queued for each other friend.
 - If it lengthens an upcoming check-in's gap, her warning is queued, or is saved as owed within ten minutes. That an owed warning then goes on time is only tested.
 
+**Running late** (src/delays.stet, share/delay.stet)
+- A delay is accepted exactly when it's the traveler's, on an unticked check-in, from 5 minutes to 48 hours, comes with an up-to-date list of what would move, and leaves each of those deadlines ahead and within two years.
+- That check-in, and each unticked one that's due with it or later, then moves by exactly that amount, and keeps its title, details and time zone. No other check-in changes, and a refusal changes none.
+- A delay puts its own list out of date, so sending that again is refused, unless she has since put every deadline back. That the form sends the list that it showed is only tested.
+- Only a check-in that was due before the chosen one can still be raising the alarm. A delay that ends the alarm queues word of that for each friend, and any other queues no all-clear. That it has no other mail of its own is only tested.
+
 **Reminders** (src/reminders.stet, src/escalation.stet)
 - Given when the count began, a reminder is owed to those on watch at 15 minutes, and to everyone at 30 and hourly until 72 hours. No hour of that passes without one being owed to everyone.
 - The time that's saved for the job is no later than the next of those. When it finds one owed to everyone, it reminds each friend.
@@ -57,7 +63,7 @@ The proofs stop at what the server's functions return and save. They trust Stet'
 - Given some watches, "until" is the first moment that none of them covers, and the hours that are kept are exactly those that they cover. That the page passes in the right friend's watches is only tested.
 
 **Valid calls** (src/charge.stet, src/check_ins.stet, src/watches.stet, src/follow_ups.stet, src/friends.stet, src/trips.stet)
-- A valid new check-in, move, tick or follow-up is accepted, and saved as it was sent. Which moment a typed time means, and telling that a form is out of date, are only tested.
+- A valid new check-in, move, tick or follow-up is accepted, and saved as it was sent. An edit that leaves the day, time and zone alone keeps the deadline. Which moment a typed time means, and telling that a form is out of date, are only tested.
 - A valid offer is accepted if there's room for all of its days. It adds exactly the hours that were offered, from now on.
 - A friend who has room can always go on watch at once, which commits them to an hour at most. They can always leave, or take back a watch that isn't over, and an invitee can always accept.
 - "I'm on it" is accepted exactly when it's from a friend on watch, during an alarm, and no other friend is in charge. It puts them in charge, and adds no hours. Only the friend in charge can hand it back, and they always can.
@@ -84,7 +90,7 @@ The proofs stop at what the server's functions return and save. They trust Stet'
 
 ## Stet's parts
 The page uses the starter's look, icons, avatar, dialog, toasts, menus, tooltips and combobox. It leaves out:
-- extra/data_table, since a check-in is a card with its own log, and the cards only have one useful order.
+- extra/data_table, since a check-in is a card with its own log, and the cards only have one useful order. The same order is all that the list in "Running late" needs.
 - widgets/tabs, since the timeline and the check-ins are read together.
 - widgets/relative_time, which goes by the device's clock and shows one unit. "Overdue by 1 h 50 min" has to be exact, and by the server's clock.
 - MultiSelect for invitations, since each address may be refused for a reason of its own.
