@@ -152,6 +152,8 @@ export mutation update(
   save(edit db, trip_id, id, edited)
   prove facts.check_in(old db, trip_id, id) == saved and facts.check_in(db, trip_id, id) == edited
   escalation.settle(edit db, traveler, tx.now)
+  prove traveler.trip_id == trip_id and tx.now == old tx.now
+  prove was_in_alarm == facts.is_in_alarm(old db, trip_id, old tx.now)
   if was_in_alarm { escalation.stand_down(db, edit tx, traveler, :moved) }
   plan_of(edited)
 }

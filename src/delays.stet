@@ -108,6 +108,7 @@ export mutation push_back(
   prove facts.check_in(old db, trip_id, id) is some(chosen)
     and seen.value.has(Listed { id, deadline: chosen.deadline })
     and facts.check_in(db, trip_id, id)?.deadline != chosen.deadline
+  prove was_in_alarm == facts.is_in_alarm(old db, trip_id, tx.now) and tx.now == old tx.now
   if was_in_alarm { escalation.stand_down(db, edit tx, traveler, :moved) }
 }
 
