@@ -9,7 +9,7 @@ Seen with the built server and Chromium 156, with the browser's time zone set to
 - **Input.** Bo offers 16:30 to 18:00 UTC on January 20, 2027. Ann adds Bus on that day at 12:00, in America/Havana.
 - **Right answer.** The form and the board describe the same deadline, and the board shows the 12:00 that she typed. If they can't, she's told. SPEC.md has the app show which check-ins nobody would be watching, and NOTES.md says that a deadline is typed in the time zone where she'll be.
 - **What it did.** The form said "Watched by Bo until 1:00 PM." After "Add", her card said "11:00 AM" and "Could go unnoticed for 30 min.", and Bo's said "11:00 AM, Havana time". The saved deadline was 16:00 UTC. "Move or edit" still showed 12:00. Nothing warned either of them.
-- **How widely.** The same hour's difference was there for Havana on every day tried from January 10 to March 13, 2027. The other 423 zones that were tried agreed, on a day in each of January, July and November. The server and this browser disagree about Havana's clocks, and I couldn't tell here which is right. So expect it wherever a country has lately changed its clocks, on some browsers and not others.
+- **How widely.** The same hour's difference was there for Havana on every day tried from January 10 to March 13, 2027. Over 400 other zones agreed, on a day in each of January, July and November. The server and this browser disagree about Havana's clocks, and I couldn't tell here which is right. So expect it wherever a country has lately changed its clocks, on some browsers and not others.
 
 ### For the owner to decide
 Each of these was seen, and none breaks a rule in NOTES.md.
