@@ -13,57 +13,60 @@ Storage has no cap for each account. An address such as zoë@example.com can joi
 NOTES.md has the rules and the other limits. In the code, start with share/coverage.stet for the gap, src/rules.stet for what every change has to obey, src/access.stet for who sees what, and src/escalation.stet for what happens during an alarm. The claims are written in the words of src/facts.stet. The page starts at site/src/app.stet.
 
 ## What's proved
-The proofs stop at what the server's functions return and save. They trust Stet's store, and that signing in found the right person, and they say nothing of a call that panics.
+The proofs stop at what the server's functions return and save. So they don't cover the page, such as the gap that a form shows before it's saved, or turning a local time into a deadline and back. They trust Stet's store, and that signing in found the right person, and they say nothing of a call that panics.
+
+A trip is *in alarm* while a check-in is past its deadline, and is neither ticked nor reported safe.
 
 **The board** (src/board.stet, src/home.stet)
 - It lists each of the trip's check-ins once, with its saved deadline, its tick and what it was moved from.
 - A gap ends at the first moment, from the deadline on, at which one of this trip's current friends is on watch for it. All of their watches count, and no others do.
 - In "N of M watched", M is the check-ins that are still ahead and not ticked, and N is those of them with someone on watch at the deadline. The longest gap is the longest of those M.
-- A check-in that's past its deadline and isn't ticked is found safe exactly when its latest follow-up says that all is well, and was made since that deadline. Otherwise it's missed. "Latest" trusts the store to give out ids in order.
-- It says who is on it, or that nobody is, exactly when the trip is in alarm. It names the friend who is saved as being in charge for just as long as their hour lasts and they stay on watch, and "until" is the earlier of those two ends. Its "since", and how long nobody has been on it, are only tested.
-- The list of trips has just those that you're on, each with its board's totals and who is on it.
+- A check-in that's past its deadline and isn't ticked is "Reported safe" exactly when its latest follow-up says that all is well, and was made since that deadline. Otherwise it's missed. "Latest" trusts the store to give out ids in order.
+- During an alarm, and only then, it says who is in charge or that nobody is. It names a friend until their hour is up or they go off watch, and shows the earlier of those as "until". "Since" and "Unanswered for" are only tested.
+- The list of trips has just those that you're on. Each has the same totals and friend in charge as its board. Its "Next check-in" is only tested.
 
 **Privacy** (src/privacy.stet, src/main.stet)
 - Only the traveler and her friends can open a trip. A stranger, an invitee or a former friend gets the same refusal from every call on it as for a trip that doesn't exist, except that an invitee may answer.
 - No query's reply depends on a trip that the caller isn't on, except that an invitee gets its id and who its traveler is.
 - A friend's board has no other friend's address, and no invitations.
 - A friend who leaves is out. So is one who is removed, given that no two accounts have one address.
-- The first two of these cover the exports that src/privacy.stet lists, which is every one that's about a trip today. For any that's added, the compiler checks that it reaches what's inside a trip's rows, and its friends, invitations, watches, alarms, charge and warnings, only through the functions that src/main.stet lists. The jobs that send mail, which it also lists, can read any trip. It could still read the accounts, whose each trip is, how many invitations someone has sent in a day, and the ids of check-ins and follow-ups. A mutation could also queue mail for a trip's people, and count it.
+
+The first two cover every call that's about a trip today, but a new one has to be added to src/privacy.stet. Until it is, the compiler only checks that it gets a trip's details through the functions that src/main.stet lists. It could still read the accounts, whose each trip is, how many invitations someone has sent in a day, and the ids of check-ins and follow-ups. It could also queue mail for a trip's people, and count it. The jobs that send mail can read any trip.
 
 **Every change** (src/rules.stet). These are proved for every mutation and job, and checked again as each change is saved.
 - A friend is someone whom the traveler invited and who accepted.
 - Only she changes her trip and its check-ins. She can't backdate a deadline or a tick, and a moved deadline records the one before it.
-- A check-in that was missed still counts as missed after any change, and only goes with its trip, once she has ticked it off.
-- Moving a deadline never extends anyone's hours. Only a friend adds to their own hours, and never in the past. Their past hours stay for as long as they're a friend, and their watches go when they do.
+- A miss stays on the record, even if she moves the check-in or ticks it off. It only goes when the trip is deleted, and she has to tick it off first.
+- Moving a deadline never extends anyone's hours. A friend's hours are only added to by that friend, and never in the past. Their past hours stay for as long as they're a friend, and their watches go when they do.
 - Only a friend on watch records a follow-up, on a check-in that was missed, and it's never changed.
-- An open check-in has an alarm at its deadline, until that has passed.
-- A trip has room for one friend in charge. Only that friend puts themselves there or renews their hour, which runs from then.
+- Each unticked check-in has a timer set for its deadline, until that has passed.
+- At most one friend is in charge of a trip. Nobody else can put them in charge, or renew their hour.
 - Deleting a trip removes its rows from every table. Backups and the log on disk may still hold them.
 
-**Alarms and warnings** (src/alarms.stet, src/check_ins.stet, src/follow_ups.stet, src/lost_hours.stet, src/warnings.stet). These stop at the mail queue.
-- An alarm that's due only goes once a letter is queued for the traveler and for each friend, or with the whole trip. Setting or removing one that isn't due queues none.
+**Alarms and warnings** (src/alarms.stet, src/check_ins.stet, src/follow_ups.stet, src/lost_hours.stet, src/warnings.stet). These prove that a letter is handed to the mail queue. That it stays there and is sent is only tested.
+- Once a deadline has passed, its timer isn't cleared until a letter is queued for the traveler and for each friend, or the trip is deleted. Setting or clearing a timer before its deadline queues none.
 - Ticking off a check-in that was missed queues a letter for each friend, even if she moved it first.
 - A follow-up that turns "Reported safe" back into an alarm queues a letter for the traveler and for each friend. No other follow-up says that she may still need help.
 - A follow-up or a move that ends the alarm queues word of that for each friend. One that doesn't end it queues no all-clear.
 - If a friend's leaving, or taking back a watch, leaves nobody on watch during an alarm, a letter is queued for each other friend.
-- If it lengthens an upcoming check-in's gap, her warning is queued, or is saved as owed within ten minutes. That an owed warning then goes on time is only tested.
+- If either lengthens an upcoming check-in's gap, her warning is queued, or is saved as owed within ten minutes. That an owed warning then goes on time is only tested.
 
 **Running late** (src/delays.stet, share/delay.stet)
 - A delay is accepted exactly when it's the traveler's, on an unticked check-in, from 5 minutes to 48 hours, comes with an up-to-date list of what would move, and leaves each of those deadlines ahead and within two years.
 - That check-in, and each unticked one that's due with it or later, then moves by exactly that amount, and keeps its title, details and time zone. No other check-in changes, and a refusal changes none.
-- A delay puts its own list out of date, so sending that again is refused, unless she has since put every deadline back. That the form sends the list that it showed is only tested.
-- Only a check-in that was due before the chosen one can still be raising the alarm. A delay that ends the alarm queues word of that for each friend, and any other queues no all-clear. That it has no other mail of its own is only tested.
+- A delay puts its own list out of date, so sending that again is refused, unless she has since put every deadline back. Opening the form afresh starts a new delay. That the form sends the list that it showed is only tested.
+- After a delay, only a check-in that was due before the chosen one can still be raising the alarm. A delay that ends the alarm queues word of that for each friend, and any other queues no all-clear. That it has no other mail of its own is only tested.
 
 **Reminders** (src/reminders.stet, src/escalation.stet)
-- Given when the count began, a reminder is owed to those on watch at 15 minutes, and to everyone at 30 and hourly until 72 hours. No hour of that passes without one being owed to everyone.
-- The time that's saved for the job is no later than the next of those. When it finds one owed to everyone, it reminds each friend.
-- When the count begins, that the job runs on time, and that a reminder is then queued unless one is waiting, are only tested.
+- While nobody is in charge of an alarm, a reminder falls due for those on watch after 15 minutes, and for everyone after 30 and then hourly, until 72 hours. No hour of that passes without one falling due for everyone.
+- Whenever the server works out when to look at an alarm again, that's no later than the next reminder. If it then finds one due for everyone, it reminds each friend.
+- The rest is only tested: when those minutes are counted from, that every alarm is given such a time and is looked at then, sending the 15-minute reminder and the traveler's own, and that reminding a friend queues a letter unless one is waiting.
 
 **A friend's hours** (share/coverage.stet)
-- Given some watches, "until" is the first moment that none of them covers, and the hours that are kept are exactly those that they cover. That the page passes in the right friend's watches is only tested.
+- A friend is on watch "until" the first moment that none of their watches covers. When they take one back, the hours that they keep are exactly those that their other watches cover. Just these two calculations are proved. That the page gives them the right watches is only tested.
 
 **Valid calls** (src/charge.stet, src/check_ins.stet, src/watches.stet, src/follow_ups.stet, src/friends.stet, src/trips.stet)
-- A valid new check-in, move, tick or follow-up is accepted, and saved as it was sent. An edit that leaves the day, time and zone alone keeps the deadline. Which moment a typed time means, and telling that a form is out of date, are only tested.
+- A valid new check-in, move, tick or follow-up is accepted, and saved as it was sent. An edit that leaves the day, time and zone alone keeps the deadline. Telling that a form is out of date is only tested.
 - A valid offer is accepted if there's room for all of its days. It adds exactly the hours that were offered, from now on.
 - A friend who has room can always go on watch at once, which commits them to an hour at most. They can always leave, or take back a watch that isn't over, and an invitee can always accept.
 - "I'm on it" is accepted exactly when it's from a friend on watch, during an alarm, and no other friend is in charge. It puts them in charge, and adds no hours. Only the friend in charge can hand it back, and they always can.
@@ -71,7 +74,7 @@ The proofs stop at what the server's functions return and save. They trust Stet'
 
 ## What's checked as each change is saved, but not proved
 - A name and an address are set once, by their owner.
-- When an alarm that's due goes, each person on the trip has an alarm waiting in the mail queue.
+- When a timer is cleared after its deadline, each person on the trip has a letter of alarm waiting in the mail queue.
 - A warning stays owed until one is waiting in that queue, or its trip is deleted.
 
 ## What's only tested
