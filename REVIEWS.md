@@ -52,7 +52,7 @@ Each of these was seen, and none breaks a rule in NOTES.md.
 1. **Strangers who fill the store stop her from calling off an alarm.** This follows up the last review's point 6. With `STET_MEMORY=256M`, 24 new accounts filled it in three minutes. Her miss was still mailed. But her late tick, "Running late", "I'm on it", a follow-up and going on watch were all refused with "This site has no room to save that." A tick before its deadline worked, and so did the late one after a restart. Should those calls work even then?
 2. **"Heard that all is well" can overrule worse news that its author hasn't seen.** Bo has that chosen in his form when Cy records "Called for help", with "Police say the bus crashed". His form shows nothing of it. A minute later he presses "Record", the alarm ends, and Cy is mailed that Ann has been reported safe. Should the form show a newer follow-up first?
 3. **A pin on the timeline can hide a worse one.** At 360 pixels wide, Hostel's green pin at 12:10 covers the pin and the gap of Bus, which is unwatched at 12:00. A ticked check-in's gray pin hid a missed one's red pin in the same way. The cards are right. Should the worst be on top?
-4. **A session ends 30 days after sign-in, even in the middle of a watch.** Bo's hidden tab was then titled "Sign in again", and stayed so through her miss. Should a session last while it's in use?
+4. **A session ends 30 days after sign-in, even while a board is open.** Bo's hidden tab was then titled "Sign in again", and stayed so through her miss. Should a session last while it's in use?
 5. **One account can make the site send 10,000 mails in half a minute,** by setting all of its check-ins for one moment. Another trip's alarm still went on time, but a relay's sending limit would be shared with it.
 6. **Undoing a tick doesn't take back its mail.** She misses Bus, pushes it back, ticks it off by mistake and undoes that. Her friends' last mail is "Ann has now checked in".
 7. **A zone's usual name isn't found if it has an underscore.** America/Los_Angeles gets "Try the nearest capital or large city." "Los Angeles" works.
