@@ -1,11 +1,13 @@
 import tasks
 import test_tabs { BrowserTab, css }
 import time
-import server/scenarios { becomes_true, wait }
+import server/scenarios { becomes_true, checkpoint, wait }
+import ./escalation { before_noon }
 import ./friends { befriend }
 import ./main { play }
 import ./scenes { clock, hours, plan, shared_trip, utc, wait_until }
 import ./check_ins { Plan }
+import ./trip_mail { subjects_to }
 import ./zones
 
 with scenarios
@@ -395,5 +397,60 @@ test "what's said of a friend's hours is what going through them an hour at a ti
     question = tab.texts(css("dialog")).join("")
     expect kept.all(words => question.contains(words))
     expect question.split_text("from ").list().size == kept.size + 1
+  })
+}
+
+// ## While the question is open
+
+const nobody_else = "Nobody else is watching “Bus”."
+const deserted = "Nobody is on watch for Ann"
+
+test "the question follows the board, so a friend who is now the last on watch is told"
+    with test_tabs {
+  play(() => {
+    noon = before_noon([("11:00", "15:00")], [("11:00", "15:00")])
+    wait_until(1, "12:05")
+    (tab, since) = (noon.trip.open(noon.trip.bo), checkpoint())
+    tab.click("Take back Mon, Mar 1, 11:00 AM to 3:00 PM")
+    expect tab.is_visible("End this watch now?")
+      and tab.is_visible("No check-in will lose its only watcher.")
+    noon.trip.take_back(noon.cy)
+    wait(3s)
+    expect tab.is_visible(nobody_else)
+    tab.click("Take it back")
+    wait(10s)
+    expect noon.trip.board().watches.all(it => it.phase is :over) and tab.count(css("dialog")) == 0
+    expect subjects_to("cy", since) == [deserted]
+  })
+}
+
+test "a friend whose page hasn't heard that he's the last on watch stays on, and is asked again"
+    with test_tabs {
+  play(() => {
+    trip = shared_trip()
+    (cy, _) = (befriend(trip.ann, trip.id, "Cy"), trip.add(plan("Bus", 1, "12:00")))
+    for friend in [copy trip.bo, copy cy] { trip.offer(friend, hours(1, "11:00", "15:00")) }
+    (at, name, subject) = each(
+      ("12:05", "cy", deserted),
+      ("11:30", "ann", "One of your check-ins could go unnoticed for longer"),
+    )
+    wait_until(1, at)
+    wait(10s)
+    (tab, since) = (trip.open(trip.bo), checkpoint())
+    tab.click("Take back Mon, Mar 1, 11:00 AM to 3:00 PM")
+    tab.set_network(:offline)
+    trip.take_back(cy)
+    expect tab.is_visible("No check-in will lose its only watcher.")
+    tab.click("Take it back")
+    tab.set_network(:ok)
+    wait(10s)
+    expect trip.board().watches.filter(it => it.phase is :on).map(it => it.friend.name) == ["Bo"]
+    expect since.outgoing_calls("MAIL").is_empty()
+    expect tab.is_visible("End this watch now?") and tab.is_visible(nobody_else)
+
+    tab.click("Take it back")
+    wait(10s)
+    expect trip.board().watches.all(it => it.phase is :over)
+    expect subjects_to(name, since) == [subject] and since.outgoing_calls("MAIL").size == 1
   })
 }
