@@ -1,13 +1,14 @@
 import tasks
 import test_tabs { BrowserTab, css }
 import time
-import server/scenarios { becomes_true, checkpoint, wait }
+import server/scenarios { TestClient, becomes_true, checkpoint, wait }
 import ./escalation { before_noon }
 import ./friends { befriend }
 import ./main { play }
-import ./scenes { clock, hours, plan, shared_trip, utc, wait_until }
+import ./scenes { SharedTrip, clock, hours, plan, shared_trip, utc, wait_until }
 import ./check_ins { Plan }
 import ./trip_mail { subjects_to }
+import ./rows { Outcome }
 import ./zones
 
 with scenarios
@@ -453,4 +454,102 @@ test "a friend whose page hasn't heard that he's the last on watch stays on, and
     expect trip.board().watches.all(it => it.phase is :over)
     expect subjects_to(name, since) == [subject] and since.outgoing_calls("MAIL").size == 1
   })
+}
+
+// Times are in tens of minutes after 09:00.
+type Tens = Int where 1 <= it <= 6
+type Stop = bus | hike
+
+type Change =
+  | cy_offers(Tens)
+  | cy_takes_back
+  | cy_is_removed
+  | cy_follows_up(Outcome)
+  | bo_offers(Tens)
+  | add(Tens)
+  | move(Stop, Tens)
+  | tick(Stop)
+
+type Changes = List<Change> where it.size <= 3
+
+// A change that's refused is as good as any other.
+fn make(change: Change, trip: SharedTrip, cy: TestClient, stops: [Text]) {
+  nine = utc(1, "09:00")
+  {
+    match change {
+      :cy_offers(at) => trip.offer(cy, Span { start: nine + 10m * at, end: nine + 10m * (at + 2) })
+      :cy_takes_back => if trip.board().watches
+          .any(it => it.friend.name == "Cy" and it.phase is not :over) {
+        trip.take_back(cy)
+      }
+      :cy_is_removed => trip.ann.send(Server.friends.remove(trip.id, "cy@example.com"))
+      :cy_follows_up(outcome) => trip.follow_up(cy, stops[0], outcome)
+      :bo_offers(at) => trip.offer(trip.bo, Span { start: nine + 10m * at, end: nine + 2h })
+      :add(at) => _ = trip.add(plan("Stop {trip.board().entries.size}", 1, tens_text(at)))
+      :move(stop, at) => trip.move(stops[Int(stop)], 1, tens_text(at))
+      :tick(stop) => trip.tick(stops[Int(stop)])
+    }
+  } catch _ {}
+}
+
+fn tens_text(tens: Tens) -> Text {
+  if tens == 6 { "10:00" } else { "09:{tens}0" }
+}
+
+// Goes through the minutes, to find the check-ins that this watch alone would notice first.
+fn titles_relying_on(watch_id: Str, shown: board.Board) -> List<Text> {
+  var titles = List<Text>()
+  for entry in shown.entries {
+    if entry.status is not :missed | :upcoming { continue }
+    for minute in 0..180 {
+      moment = max(entry.deadline, Clock.now()) + 1m * minute
+      watching = shown.watches.filter(it => it.span.includes(moment))
+      if watching.is_empty() { continue }
+      if watching.all(it => it.id == watch_id) { titles.push("“{entry.plan.title}”") }
+      break
+    }
+  }
+
+  titles
+}
+
+test "whatever changes while he's asked, a friend stops just when he has been told what it costs" (
+  is_ahead: Bool,
+  earlier: Changes,
+  meanwhile: Changes,
+  has_heard: Bool,
+) with test_tabs {
+  set_time_limit(5m)
+  play(() => {
+    trip = shared_trip()
+    cy = befriend(trip.ann, trip.id, "Cy")
+    stops = [trip.add(plan("Bus", 1, "09:01")), trip.add(plan("Hike", 1, "09:30"))]
+    trip.offer(trip.bo, hours(1, if is_ahead { "09:05" } else { "09:00" }, "09:45"))
+    watch_id = copy trip.board().watches[0].id
+    trip.offer(cy, hours(1, "09:00", "09:35"))
+    wait_until(1, "09:01:30")
+    for change in earlier { make(change, trip, cy, stops) }
+
+    tab = trip.open(trip.bo)
+    tab.click(css(".my-watches li:first-child button"))
+    if not has_heard { tab.set_network(:offline) }
+    for change in meanwhile { make(change, trip, cy, stops) }
+    wait(if has_heard { 3s } else { 0s })
+    at_stake = titles_relying_on(watch_id, trip.board())
+    was_told = at_stake.all(title => tab.has_text(css("dialog"), title))
+    expect was_told or not has_heard
+
+    tab.click("Take it back")
+    tab.set_network(:ok)
+    wait(10s)
+    expect still_has(trip, watch_id) == not was_told
+    if was_told { return }
+    expect at_stake.all(title => tab.has_text(css("dialog"), title))
+    tab.click("Take it back")
+    expect not still_has(trip, watch_id)
+  })
+}
+
+fn still_has(trip: SharedTrip, watch_id: Str) -> Bool {
+  trip.board().watches.any(it => it.id == watch_id and it.phase is not :over)
 }
