@@ -1,7 +1,7 @@
 # Notes
 
 ## Open questions for the owner
-There are none.
+1. Should "Leave this trip?" also name the check-ins whose gaps would grow? Rule 22 is taken to be about taking back one watch. Leaving only says that their watches go too, and is never refused. She and the other friends are mailed as for a watch that's taken back.
 
 ## Rules that must always hold
 Anyone can be the *traveler* on their own trips and a *friend* on other people's. Nobody is in charge of the site. A trip is *in alarm* while any of its check-ins is raising the alarm, and *unanswered* while it's in alarm with nobody in charge.
@@ -34,6 +34,7 @@ Anyone can be the *traveler* on their own trips and a *friend* on other people's
 19. However an alarm ends, every friend is sent word after the last of its mail, unless a newer alarm overtakes that.
 20. A delay moves every check-in that its form listed by exactly its amount, or none of them. No other check-in changes.
 21. One delay is never applied twice by a second tap, a second tab or a lost reply.
+22. No friend takes back a watch without being told which gaps that lengthens.
 
 ## Other rules that a user would notice
 - A check-in is missed from the moment of its deadline, by the server's clock. There's no grace period.
@@ -51,6 +52,7 @@ Anyone can be the *traveler* on their own trips and a *friend* on other people's
 - A delay has no mail of its own, and counts as a move of each check-in. So a miss stays on the record, and if the delay ends the alarm, each friend is mailed once that she has moved her missed check-in.
 - A friend offers hours by their own clocks, for up to 31 days in a row, leaving out any time that those skip. An offer that has begun counts from now, and one that's inside an earlier offer of theirs adds nothing.
 - Taking back a watch that has begun ends it now. The friend is first told of any missed or upcoming check-in that would then go unnoticed for longer, and which of its hours their other watches still commit them to, since only that one is taken back.
+- That question follows the board while it's open. If confirming would lengthen the gap of a check-in that it didn't name, the watch stays, nobody is mailed, and the friend is asked again with the latest. Any other change doesn't stop them.
 - "Until" is the end of a friend's unbroken hours, across their own adjoining or overlapping watches. With several friends on watch, the overview gives the latest.
 - A missed deadline is mailed to the traveler and all her friends, whether or not they're on watch, and even if she ticks or moves it before the mail is queued. They're mailed again when she ticks it off, even if she moved it first.
 - A follow-up that turns "Reported safe" back into an alarm is mailed to all of them too, even if it only says that there was no answer.

@@ -44,6 +44,8 @@ fn set_up_circle(name: Str) -> Customer {
   soon = Plan { ..plan("{name}'s taxi", 1, "09:00"), time: time.time_of_day(Clock.now() + 2s) }
   (taxi, bus) = (trip.add(soon), trip.add(plan("{name}'s bus", 9, "12:00")))
   trip.offer(friend, hours(9, "11:00", "13:00"))
+  trip.take_back(friend)
+  trip.offer(friend, hours(9, "11:00", "14:00"))
   trip.move(bus, 9, "12:30")
   trip.tick(trip.add(plan("{name}'s hike", 10, "12:00")))
   remove_as_shown(trip, trip.add(plan("{name}'s mistake", 11, "12:00")))
@@ -174,7 +176,7 @@ fn refuses_friends_calls(trip: SharedTrip, id: Str, caller: TestClient, kind: Ca
     Server.watches.start_now(trip.id),
     Server.charge.take_on(trip.id),
     Server.charge.hand_back(trip.id),
-    Server.watches.take_back(trip.id, trip.board().watches[0].id),
+    trip.take_back_call(trip.board().watches[0].id),
   ]
   for call in others { expect caller.send(call) fails e and e.kind == kind }
 }

@@ -111,7 +111,7 @@ test "a call that beats the job after an outage loses none of the mail that was 
       watches.offer(user, edit db, edit tx, "t", [Span { start: tx.now, end: tx.now + 1h }])
     "start" => watches.start_now(user, edit db, edit tx, "t")
     "leave" => friends.leave(user, edit db, edit tx, "t")
-    "take back" => watches.take_back(user, edit db, edit tx, "t", "w")
+    "take back" => watches.take_back(user, edit db, edit tx, "t", "w", Set.of(["missed", "next"]))
     "press" => charge.take_on(user, edit db, edit tx, "t")
     else => follow_ups.record(user, edit db, edit tx, "t", "missed", Report {
       outcome: :no_answer,

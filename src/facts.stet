@@ -156,6 +156,46 @@ pub spec fn is_noticed_later(before: State, after: State, trip_id: Str, now: Mom
   }
 }
 
+pub spec fn is_watched_without(
+  db: State,
+  trip_id: Str,
+  friend_id: Str,
+  watch_id: Str,
+  moment: Moment,
+) -> Bool {
+  any other_id: Text {
+    db.friend_rows().row((trip_id, other_id)) is not none and any id: Text {
+      (other_id != friend_id or id != watch_id)
+        and watch(db, trip_id, other_id, id) is some(span)
+        and span.start <= moment < span.end
+    }
+  }
+}
+
+// The check-in is missed or upcoming, and from now on this watch would notice it before any other.
+pub spec fn relies_on_watch(
+  db: State,
+  trip_id: Str,
+  id: Str,
+  friend_id: Str,
+  watch_id: Str,
+  now: Moment,
+) -> Bool {
+  check_in(db, trip_id, id) is some(saved)
+    and saved.tick is none
+    and not is_reported_safe(db, trip_id, id, now)
+    and watch(db, trip_id, friend_id, watch_id) is some(span)
+    and any moment: Moment {
+      moment >= max(saved.deadline, now)
+        and span.start <= moment < span.end
+        and every sooner: Moment {
+          if max(saved.deadline, now) <= sooner <= moment {
+            not is_watched_without(db, trip_id, friend_id, watch_id, sooner)
+          }
+        }
+    }
+}
+
 // Two states have the same accounts, and the same rows for this trip.
 pub spec fn agree_on(a: State, b: State, trip_id: Str) -> Bool {
   identical(a.people, b.people)

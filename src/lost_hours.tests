@@ -46,7 +46,7 @@ test "she's warned of a longer gap at once, and of any more as one, ten minutes 
 test "taking back a watch that lengthens no gap sends no warning" {
   play(() => {
     (trip, since) = (trip_with_a_short_gap(), checkpoint())
-    trip.bo.send(Server.watches.take_back(trip.id, trip.board().watches[2].id))
+    trip.bo.send(Server.watches.take_back(trip.id, trip.board().watches[2].id, Set()))
     wait(15m)
     expect count_to("ann", since) == 0
   })

@@ -38,7 +38,7 @@ pub type TripCall =
   | undo_tick(Text, Seen<Tick>)
   | offer(Offer)
   | start_now
-  | take_back(Text)
+  | take_back(Text, Set<Text>)
   | follow_up(Text, Report)
   | take_charge
   | hand_back
@@ -63,7 +63,7 @@ fn make(call: TripCall, user: User, edit db: State, edit tx: Tx, trip_id: Text) 
     :undo_tick(id, seen) => check_ins.undo_tick(user, edit db, edit tx, trip_id, id, seen)
     :offer(spans) => watches.offer(user, edit db, edit tx, trip_id, spans)
     :start_now => watches.start_now(user, edit db, edit tx, trip_id)
-    :take_back(id) => watches.take_back(user, edit db, edit tx, trip_id, id)
+    :take_back(id, named) => watches.take_back(user, edit db, edit tx, trip_id, id, named)
     :follow_up(id, report) => follow_ups.record(user, edit db, edit tx, trip_id, id, report)
     :take_charge => charge.take_on(user, edit db, edit tx, trip_id)
     :hand_back => charge.hand_back(user, edit db, edit tx, trip_id)

@@ -246,7 +246,7 @@ fn Real.call(edit self, edit tx: Tx, step: Step, model: Model) {
 
       shown = board.show(user, @db, tx.now, @trip_id)
       id = shown.watches.first_where(it => it.friend.is_me and it.span == wanted)?.id else ""
-      watches.take_back(user, edit @db, edit tx, @trip_id, id)
+      watches.take_back(user, edit @db, edit tx, @trip_id, id, Set.of(@stops))
     }
     :press(_) => charge.take_on(user, edit @db, edit tx, @trip_id)
     :hand_back(_) => charge.hand_back(user, edit @db, edit tx, @trip_id)

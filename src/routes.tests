@@ -22,13 +22,13 @@ type Step =
   | delay
   | tick
   | offer(Friend, Hours, Hours)
-  | take_back(Friend)
+  | take_back(Friend, was_told: Bool)
   | follow_up(Friend, Outcome)
   | leave(Friend)
 
 fn caller_of(step: Step) -> Text {
   match step {
-    :offer(friend, _, _) | :take_back(friend) | :follow_up(friend, _) | :leave(friend) =>
+    :offer(friend, _, _) | :take_back(friend, _) | :follow_up(friend, _) | :leave(friend) =>
       friend.name
     else => "ann"
   }
@@ -72,8 +72,12 @@ fn Model.apply(edit self, step: Step) -> Bool {
       is_repeat = @watches.any(it => it.friend == friend and it.start <= start and end <= it.end)
       if not is_repeat { @watches.push(Watch { friend, start, end }) }
     }
-    :take_back(friend) => {
+    :take_back(friend, was_told) => {
       position = @last_offered(friend) else return false
+      var without = copy self
+      without.watches[position].end = @now
+      is_open = @status() is :missed | :upcoming
+      if is_open and without.noticed_at() != @noticed_at() and not was_told { return false }
       @watches[position].end = @now
     }
     :follow_up(friend, outcome) => {
@@ -115,6 +119,11 @@ fn Model.status(self) -> Status {
 
 fn Model.gap(self) -> Duration? {
   @watched().map(((_, number)) => 1h * (number - @deadline)).filter(wait => wait >= 0s).min()
+}
+
+// The first hour, from now on, in which someone would see that she's overdue.
+fn Model.noticed_at(self) -> Int? {
+  @watched().map(((_, number)) => number).filter(number => number >= max(@deadline, @now)).min()
 }
 
 // Whom one step mails, by name.
@@ -173,12 +182,13 @@ fn Real.call(edit self, edit tx: Tx, step: Step, model: Model) {
       start = hour(model.now - 1 + from)
       watches.offer(user, edit @db, edit tx, @trip_id, [Span { start, end: start + 1h * length }])
     }
-    :take_back(friend) => {
+    :take_back(friend, was_told) => {
       wanted = model.last_offered(friend)
         .map(at => Span { start: hour(model.watches[at].start), end: hour(model.watches[at].end) })
       shown = board.show(user, @db, hour(model.now), @trip_id)
       id = shown.watches.first_where(it => it.friend.is_me and it.span == wanted)?.id else ""
-      watches.take_back(user, edit @db, edit tx, @trip_id, id)
+      named: List<Text> = if was_told { [@bus] } else { [] }
+      watches.take_back(user, edit @db, edit tx, @trip_id, id, Set.of(named))
     }
     :follow_up(_, outcome) =>
       follow_ups.record(user, edit @db, edit tx, @trip_id, @bus, Report { outcome, note: "" })

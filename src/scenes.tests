@@ -55,11 +55,16 @@ pub fn SharedTrip.offer(self, friend: TestClient, span: Span) {
   friend.send(Server.watches.offer(@id, [span]))
 }
 
+// This is sent as if the friend had been warned about every check-in.
+pub fn SharedTrip.take_back_call(self, watch_id: Str) -> calls.ExportCall<()> {
+  Server.watches.take_back(@id, watch_id, Set.of(@board().entries.map(it => it.id)))
+}
+
 // Takes back the first of their watches that isn't over.
 pub fn SharedTrip.take_back(self, friend: TestClient) {
   shown = friend.send(Server.board.show(@id))
   watch = shown.watches.first_where(it => it.friend.is_me and it.phase is not :over)
-  friend.send(Server.watches.take_back(@id, watch?.id else panic("they have none")))
+  friend.send(@take_back_call(watch?.id else panic("they have none")))
 }
 
 pub fn SharedTrip.follow_up(self, friend: TestClient, id: Str, outcome: Outcome, note: Str = "") {

@@ -230,11 +230,7 @@ test "she's warned when a check-in loses its last watcher, and not before" {
     for warnings, friend in [copy trip.bo, cy] {
       watch_id = copy trip.board().watches[0].id
       friend.send(
-        if leaves {
-          Server.friends.leave(trip.id)
-        } else {
-          Server.watches.take_back(trip.id, watch_id)
-        }
+        if leaves { Server.friends.leave(trip.id) } else { trip.take_back_call(watch_id) }
       )
       wait(10s)
       expect count_to("ann", since) == warnings

@@ -4,7 +4,7 @@ import server/backend { Tx, User }
 import server/private_rows { Private }
 import ../share/coverage { Span }
 import ./access { Viewer }
-import ./board
+import ./board { Board }
 import ./escalation
 import ./facts
 import ./lost_hours
@@ -130,11 +130,35 @@ export mutation start_now(user: User, edit db: State, edit tx: Tx, trip_id: Text
   escalation.settle(edit db, friend, tx.now)
 }
 
+spec fn names_all(
+  named: Set<Text>,
+  db: State,
+  trip_id: Str,
+  friend_id: Str,
+  watch_id: Str,
+  now: Moment,
+) -> Bool {
+  every id: Text {
+    if facts.relies_on_watch(db, trip_id, id, friend_id, watch_id, now) { named.has(id) }
+  }
+}
+
 // A watch that has begun ends now, and the part that has passed stays on the record.
-export mutation take_back(user: User, edit db: State, edit tx: Tx, trip_id: Text, id: Text) {
+// `named` has the ids of the check-ins that the friend was told would go unnoticed for longer.
+export mutation take_back(
+  user: User,
+  edit db: State,
+  edit tx: Tx,
+  trip_id: Text,
+  id: Text,
+  named: Set<Text>,
+) {
   spec was = facts.watch(old db, trip_id, user.id, id)
   claim succeeds
-    == (facts.is_friend(old db, trip_id, user.id) and was is some(span) and span.end > old tx.now)
+    == (facts.is_friend(old db, trip_id, user.id)
+      and was is some(span)
+      and span.end > old tx.now
+      and names_all(named, old db, trip_id, user.id, id, old tx.now))
 
   // None of this watch is left to count on. Another of theirs may cover the same hours.
   claim if succeeds and facts.watch(db, trip_id, user.id, id) is some(left) {
@@ -156,6 +180,7 @@ export mutation take_back(user: User, edit db: State, edit tx: Tx, trip_id: Text
   if span.end <= tx.now { fail calls.invalid("That watch is already over.") }
 
   before = board.build(db, friend, tx.now)
+  check_named(before, user.id, id, span, named, tx.now)
   escalation.catch_up(edit db, edit tx, friend)
   if span.start < tx.now {
     db.change_watch((trip_id, user.id, id), Span { start: span.start, end: tx.now })
@@ -165,4 +190,27 @@ export mutation take_back(user: User, edit db: State, edit tx: Tx, trip_id: Text
 
   escalation.settle(edit db, friend, tx.now)
   lost_hours.report(edit db, edit tx, friend, before)
+}
+
+fn check_named(
+  trip: Board,
+  friend_id: Str,
+  watch_id: Str,
+  span: Span,
+  named: Set<Text>,
+  now: Moment,
+) {
+  others =
+    trip.watches.filter(it => it.friend.id != friend_id or it.id != watch_id).map(it => it.span)
+  has_unnamed = trip.entries.any(entry => {
+    entry.status is :missed | :upcoming
+      and not named.has(entry.id)
+      and coverage.relies_on(max(entry.deadline, now), span, others)
+  })
+
+  if has_unnamed {
+    fail calls.invalid(
+      "Your watch wasn't taken back, because the board had changed. Read this again, and confirm if you still mean to."
+    )
+  }
 }

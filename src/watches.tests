@@ -87,7 +87,7 @@ test "going on and off watch can't fill the server" {
     for count in 0..400 {
       trip.bo.send(Server.watches.start_now(trip.id))
       wait(1s)
-      trip.bo.send(Server.watches.take_back(trip.id, trip.board().watches[count].id))
+      trip.bo.send(trip.take_back_call(trip.board().watches[count].id))
     }
 
     expect trip.bo.send(Server.watches.start_now(trip.id)) fails e
@@ -100,7 +100,7 @@ test "taking back a watch that has begun keeps only what has passed" {
     trip = shared_trip()
     (early, late) = (trip.add(plan("Bus", 1, "10:30")), trip.add(plan("Hike", 1, "11:30")))
     trip.offer(trip.bo, hours(1, "10:00", "12:00"))
-    taking_back = Server.watches.take_back(trip.id, trip.board().watches[0].id)
+    taking_back = trip.take_back_call(trip.board().watches[0].id)
     wait_until(1, "11:00")
     expect befriend(trip.ann, trip.id, "Cy").send(taking_back) fails e and e.kind is :not_found
     trip.bo.send(taking_back)
@@ -115,11 +115,11 @@ test "a move, an offer and a withdrawal at the same time all take effect" {
       trip = shared_trip()
       (cy, bus) = (befriend(trip.ann, trip.id, "Cy"), trip.add(plan("Bus", 2, "18:00")))
       trip.offer(trip.bo, hours(2, "20:00", "22:00"))
-      bos_watch = copy trip.board().watches[0].id
+      taking_back = trip.take_back_call(trip.board().watches[0].id)
       moving = calls.Edit.of(plan("Bus", 2, "18:00"), plan("Bus", 2, "21:00"))
       _ = tasks.map_index(3, turn => match turn {
         0 => trip.ann.post_call(Server.check_ins.update(trip.id, bus, moving))
-        1 => trip.bo.post_call(Server.watches.take_back(trip.id, bos_watch))
+        1 => trip.bo.post_call(taking_back)
         else => cy.post_call(Server.watches.offer(trip.id, [hours(2, "23:00", "23:30")]))
       })
 
@@ -217,7 +217,7 @@ test "when the clocks go forward, a friend is on watch just while those show the
             == (clock(from) <= shown < clock(until))
         }
 
-        for watch in offered { trip.bo.send(Server.watches.take_back(trip.id, watch.id)) }
+        for watch in offered { trip.bo.send(trip.take_back_call(watch.id)) }
       }
     }
   })
@@ -552,4 +552,21 @@ test "whatever changes while he's asked, a friend stops just when he has been to
 
 fn still_has(trip: SharedTrip, watch_id: Str) -> Bool {
   trip.board().watches.any(it => it.id == watch_id and it.phase is not :over)
+}
+
+test "of two friends who each confirm at once that the other is watching, one stays on watch" {
+  play(() => {
+    simulate(only: [], () => {
+      trip = shared_trip()
+      both = [copy trip.bo, befriend(trip.ann, trip.id, "Cy")]
+      _ = trip.add(plan("Bus", 1, "12:00"))
+      for i, friend in both { trip.offer(friend, hours(1, "1{i}:00", "13:00")) }
+      ids = trip.board().watches.map(it => it.id)
+      _ = tasks.map_index(
+        2,
+        i => both[i].post_call(Server.watches.take_back(trip.id, ids[i], Set())),
+      )
+      expect trip.board().watches.size == 1
+    })
+  })
 }

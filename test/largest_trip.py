@@ -67,6 +67,10 @@ def watch(day, hour):
     return dict(start=start.isoformat(), end=(start + timedelta(hours=1)).isoformat())
 
 
+def ids_on(board):
+    return [entry["id"] for entry in board["entries"]]
+
+
 def send_huge_texts():
     mal = Person("mal")
     huge = "\ufdfa" * 600_000  # This character is among the costliest to normalize.
@@ -112,7 +116,9 @@ def fill_a_trip():
     assert board["outlook"] == dict(upcoming=200, watched=0, longest_gap=2 * 3600 * 1000)
 
     first_watch = next(it for it in board["watches"] if it["friend"]["name"] == "friend0")
-    timed(friends[0].call, "watches/take_back", trip_id=trip, id=first_watch["id"])
+    taking_back = dict(trip_id=trip, id=first_watch["id"])
+    assert "wasn't taken back" in timed(friends[0].refusal, "watches/take_back", **taking_back, named=[])
+    timed(friends[0].call, "watches/take_back", **taking_back, named=[board["entries"][0]["id"]])
     wait_for(lambda: "One of your check-ins could go unnoticed for longer" in subjects_to(ann))
 
     push_back_everything(ann, trip)
@@ -151,7 +157,7 @@ def end_the_trip(ann, friends, board):
     trip = board["trip_id"]
     on_watch = {it["friend"]["email"]: it["id"] for it in ann.call("board/show", trip_id=trip)["watches"] if it["phase"] == "on"}
     for friend in friends:
-        timed(friend.call, "watches/take_back", trip_id=trip, id=on_watch[friend.address])
+        timed(friend.call, "watches/take_back", trip_id=trip, id=on_watch[friend.address], named=ids_on(board))
     assert "Check in first" in timed(ann.refusal, "trips/delete", trip_id=trip)
     watch_for_a_moment(friends[0], trip)
     for entry in board["entries"]:
@@ -169,7 +175,7 @@ def watch_for_a_moment(friend, trip):
     # They have all the watches that they can offer, and the one that they've just taken back.
     board = friend.call("board/show", trip_id=trip)
     for spare in [it for it in board["watches"] if it["friend"]["is_me"] and it["phase"] == "ahead"][-2:]:
-        friend.call("watches/take_back", trip_id=trip, id=spare["id"])
+        friend.call("watches/take_back", trip_id=trip, id=spare["id"], named=ids_on(board))
     start = datetime.now(timezone.utc) + timedelta(seconds=4)
     timed(friend.call, "watches/offer", trip_id=trip, spans=[dict(start=start.isoformat(), end=(start + timedelta(seconds=3)).isoformat())])
     wait_for(lambda: subjects_to(friend)[-2:] == ["Your watch has begun, and ann is overdue", "Nobody is on watch for ann"])

@@ -1,11 +1,12 @@
 // The form that's open on a board. The screen keeps it, and not a check-in's card, since a card
 // moves to another list when its deadline passes, and someone may be typing just then.
-import ../../src/board { Board, Entry }
+import ../../src/board { Board, Entry, Watch }
 import ./check_in_forms { EditCheckInDialog, NewCheckInDialog, TickDialog }
 import ./clocks { Clocks }
 import ./delay_form { DelayDialog }
 import ./follow_up_views { FollowUpDialog }
 import ./offer_form { OfferDialog }
+import ./watches_panel { TakeBackDialog }
 
 pub type BoardForm =
   | add_check_in
@@ -14,6 +15,7 @@ pub type BoardForm =
   | tick(id: Text)
   | follow_up(id: Text)
   | offer(around: Moment)
+  | take_back(id: Text)
 
 pub view OpenForm(trip: Board, wanted: BoardForm, clocks: Clocks, on.close) {
   match wanted {
@@ -31,7 +33,14 @@ pub view OpenForm(trip: Board, wanted: BoardForm, clocks: Clocks, on.close) {
     :tick(id) => if find_entry(trip, id) is some(entry) {
       <TickDialog trip={trip} entry={entry} on.close={on.close()}/>
     }
+    :take_back(id) => if find_open_watch(trip, id) is some(watch) {
+      <TakeBackDialog trip={trip} watch={watch} clocks={clocks} on.close={on.close()}/>
+    }
   }
 }
 
 fn find_entry(trip: Board, id: Str) -> Entry? { trip.entries.first_where(entry => entry.id == id) }
+
+fn find_open_watch(trip: Board, id: Str) -> Watch? {
+  trip.watches.first_where(watch => watch.id == id and watch.phase is not :over)
+}

@@ -3,11 +3,12 @@ import icons { Icon }
 import locale
 import widgets/dialog
 import ../../share/coverage { Span }
-import ../../src/board { Board, Watch }
+import ../../src/board { Board, Entry, Watch }
 import ../../src/watches
 import ./board_forms { BoardForm }
 import ./clocks { Clocks }
 import ./cover_note { latest_known_time }
+import ./layout { FormButtons }
 
 pub view WatchesPanel(trip: Board, clocks: Clocks, on.open: BoardForm) {
   live mine = trip.watches.filter(watch => watch.friend.is_me and watch.phase is not :over)
@@ -18,7 +19,9 @@ pub view WatchesPanel(trip: Board, clocks: Clocks, on.open: BoardForm) {
       <p class="muted">"You have none coming up. Only you can add to your hours."</p>
     } else {
       <ul class="list">
-        for watch in @mine { <WatchRow trip={trip} watch={watch} clocks={clocks}/> }
+        for watch in @mine {
+          <WatchRow watch={watch} clocks={clocks} on.take_back={on.open(:take_back(watch.id))}/>
+        }
       </ul>
     }
     <button on.click={on.open(:offer(trip.now + 1h))}>
@@ -27,17 +30,7 @@ pub view WatchesPanel(trip: Board, clocks: Clocks, on.open: BoardForm) {
   </section>
 }
 
-view WatchRow(trip: Board, watch: Watch, clocks: Clocks) {
-  action take_back() {
-    skip if running
-
-    question = if watch.phase is :on { "End this watch now?" } else { "Take back this watch?" }
-    detail = cost_of_losing(trip, watch) + hours_kept(trip, watch, clocks)
-    if await dialog.confirm(question, detail, accept: "Take it back") {
-      await Server.watches.take_back(trip.trip_id, watch.id)
-    }
-  }
-
+view WatchRow(watch: Watch, clocks: Clocks, on.take_back) {
   <li>
     <div>
       <b>{clocks.day(watch.span.start)}</b>
@@ -47,25 +40,43 @@ view WatchRow(trip: Board, watch: Watch, clocks: Clocks) {
     <button
       class="ghost icon"
       aria-label="Take back {clocks.hours(watch.span)}"
-      on.click={take_back()}
+      on.click={on.take_back()}
     >
       <Icon name={icons.x}/>
     </button>
   </li>
 }
 
-// Names the open check-ins that would go unnoticed for longer, from now on.
-fn cost_of_losing(trip: Board, watch: Watch) -> Text {
-  current = trip.watches.filter(it => it.phase is not :over)
-  with_it = current.map(it => it.span)
-  without_it = current.filter(it => it.id != watch.id).map(it => it.span)
-  now = latest_known_time(trip)
-  stranded = trip.entries.filter(entry => {
-    since = max(entry.deadline, now)
-    entry.status is :upcoming | :missed | :unconfirmed
-      and coverage.first_watched(since, with_it) != coverage.first_watched(since, without_it)
-  })
+// This isn't `dialog.confirm`, whose words would stay as they were while the board changed.
+pub view TakeBackDialog(trip: Board, watch: Watch, clocks: Clocks, on.close) {
+  live question = if watch.phase is :on { "End this watch now?" } else { "Take back this watch?" }
+  live stranded = stranded_without(trip, watch)
 
+  <dialog.AlertDialog aria-label={@question} aria-describedby="cost" on.close={on.close()}>
+    <form
+      on.submit={
+        await Server.watches.take_back(trip.trip_id, watch.id, Set.of(@stranded.map(it => it.id)))
+        await on.close()
+      }
+    >
+      <h2>{@question}</h2>
+      <p id="cost" role="status">{cost_of_losing(@stranded) + hours_kept(trip, watch, clocks)}</p>
+      <FormButtons submit="Take it back" on.cancel={on.close()}/>
+    </form>
+  </dialog.AlertDialog>
+}
+
+// The open check-ins that would go unnoticed for longer, from now on.
+fn stranded_without(trip: Board, watch: Watch) -> List<Entry> {
+  others = trip.watches.filter(it => it.phase is not :over and it.id != watch.id).map(it => it.span)
+  now = latest_known_time(trip)
+  trip.entries.filter(entry => {
+    entry.status is :upcoming | :missed | :unconfirmed
+      and coverage.relies_on(max(entry.deadline, now), watch.span, others)
+  })
+}
+
+fn cost_of_losing(stranded: [Entry]) -> Text {
   if stranded.is_empty() { return "No check-in will lose its only watcher." }
   "Nobody else is watching {locale.list(stranded.map(entry => "“{entry.plan.title}”"))}."
 }
