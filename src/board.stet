@@ -83,6 +83,22 @@ spec fn are_right(entries: [Entry], db: State, trip_id: Str, now: Moment) -> Boo
     }
 }
 
+// Each watch of each current friend is there under its own id, and nothing else is.
+pub spec fn are_right_watches(watches: [Watch], db: State, trip_id: Str) -> Bool {
+  (every watch in watches {
+    db.friend_rows().row((trip_id, watch.friend.id)) is not none
+      and facts.watch(db, trip_id, watch.friend.id, watch.id) == watch.span
+  })
+    and every friend_id: Text {
+      every id: Text {
+        if db.friend_rows().row((trip_id, friend_id)) is not none
+            and facts.watch(db, trip_id, friend_id, id) is not none {
+          any watch in watches { watch.friend.id == friend_id and watch.id == id }
+        }
+      }
+    }
+}
+
 spec fn is_longest_gap(gap: Duration?, entries: [Entry]) -> Bool {
   (gap == 0s or any entry in entries { entry.status is :upcoming and entry.gap == gap })
     and every entry in entries {

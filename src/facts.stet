@@ -156,6 +156,26 @@ pub spec fn is_noticed_later(before: State, after: State, trip_id: Str, now: Mom
   }
 }
 
+// The same for one check-in, which may also be raising the alarm. Its wait then counts from now.
+pub spec fn is_left_longer(
+  before: State,
+  after: State,
+  trip_id: Str,
+  id: Str,
+  now: Moment,
+) -> Bool {
+  check_in(after, trip_id, id) is some(saved)
+    and saved.tick is none
+    and not is_reported_safe(after, trip_id, id, now)
+    and any moment: Moment {
+      moment >= max(saved.deadline, now)
+        and is_watched(before, trip_id, moment)
+        and every sooner: Moment {
+          if max(saved.deadline, now) <= sooner <= moment { not is_watched(after, trip_id, sooner) }
+        }
+    }
+}
+
 pub spec fn is_watched_without(
   db: State,
   trip_id: Str,

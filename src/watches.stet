@@ -160,6 +160,13 @@ export mutation take_back(
       and span.end > old tx.now
       and names_all(named, old db, trip_id, user.id, id, old tx.now))
 
+  // Nobody is left unnoticed for longer by a friend who wasn't told so.
+  claim every check_in_id: Text {
+    if succeeds and facts.is_left_longer(old db, db, trip_id, check_in_id, old tx.now) {
+      named.has(check_in_id)
+    }
+  }
+
   // None of this watch is left to count on. Another of theirs may cover the same hours.
   claim if succeeds and facts.watch(db, trip_id, user.id, id) is some(left) {
     left.end <= old tx.now
@@ -180,6 +187,7 @@ export mutation take_back(
   if span.end <= tx.now { fail calls.invalid("That watch is already over.") }
 
   before = board.build(db, friend, tx.now)
+  proof board.has_right_watches(db, friend, tx.now)
   check_named(before, user.id, id, span, named, tx.now)
   escalation.catch_up(edit db, edit tx, friend)
   if span.start < tx.now {
@@ -190,6 +198,32 @@ export mutation take_back(
 
   escalation.settle(edit db, friend, tx.now)
   lost_hours.report(edit db, edit tx, friend, before)
+  proof costs_only_what_relied_on_it(old db, db, trip_id, user.id, id, old tx.now)
+}
+
+proof fn costs_only_what_relied_on_it(
+  before: State,
+  after: State,
+  trip_id: Text,
+  friend_id: Text,
+  watch_id: Text,
+  now: Moment,
+) {
+  require after.watch_rows().differs_only_at(before.watch_rows(), (trip_id, friend_id, watch_id))
+  require identical(after.friend_rows(), before.friend_rows())
+  require identical(after.check_ins, before.check_ins)
+  require identical(after.follow_ups, before.follow_ups)
+  claim every id: Text {
+    if facts.is_left_longer(before, after, trip_id, id, now) {
+      facts.relies_on_watch(before, trip_id, id, friend_id, watch_id, now)
+    }
+  }
+
+  prove every moment: Moment {
+    if facts.is_watched_without(before, trip_id, friend_id, watch_id, moment) {
+      facts.is_watched(after, trip_id, moment)
+    }
+  }
 }
 
 fn check_named(
@@ -200,8 +234,25 @@ fn check_named(
   named: Set<Text>,
   now: Moment,
 ) {
+  claim every db: State {
+    if trip.is_right(db, trip.trip_id, now)
+        and facts.watch(db, trip.trip_id, friend_id, watch_id) == span
+        and board.are_right_watches(trip.watches, db, trip.trip_id) {
+      succeeds == names_all(named, db, trip.trip_id, friend_id, watch_id, now)
+    }
+  }
+
   others =
     trip.watches.filter(it => it.friend.id != friend_id or it.id != watch_id).map(it => it.span)
+  prove every db: State {
+    if board.are_right_watches(trip.watches, db, trip.trip_id) {
+      every moment: Moment {
+        coverage.is_watched(moment, others)
+          == facts.is_watched_without(db, trip.trip_id, friend_id, watch_id, moment)
+      }
+    }
+  }
+
   has_unnamed = trip.entries.any(entry => {
     entry.status is :missed | :upcoming
       and not named.has(entry.id)

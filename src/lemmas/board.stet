@@ -40,6 +40,70 @@ proof fn lists_all_watches(db: State, viewer: Viewer, now: Moment) {
   }
 }
 
+proof fn names_friends_watches(db: State, viewer: Viewer, friend: Friend, now: Moment) {
+  claim if watches_by(db, viewer, friend, now) returns watches {
+    are_watches_of(watches, db, viewer.trip_id, friend.id)
+  }
+
+  access.lists_watches(db, viewer, friend.id)
+}
+
+spec fn are_watches_of(watches: [Watch], db: State, trip_id: Str, friend_id: Str) -> Bool {
+  (every watch in watches {
+    watch.friend.id == friend_id and facts.watch(db, trip_id, friend_id, watch.id) == watch.span
+  })
+    and every id: Text {
+      if facts.watch(db, trip_id, friend_id, id) is not none {
+        any watch in watches { watch.id == id }
+      }
+    }
+}
+
+proof fn names_all_watches(db: State, viewer: Viewer, now: Moment) {
+  claim if list_watches(db, viewer, now) returns watches {
+    are_right_watches(watches, db, viewer.trip_id)
+  }
+
+  access.lists_friends(db, viewer)
+  if list_friends(db, viewer) returns friends
+      and friends.map(friend => watches_by(db, viewer, friend, now)) returns lists {
+    prove every id: Text {
+      (any i in 0..friends.size { friends[i].id == id })
+        == (db.friend_rows().row((viewer.trip_id, id)) is not none)
+    }
+
+    prove lists.size == friends.size
+    prove every i in 0..friends.size {
+      are_watches_of(lists[i], db, viewer.trip_id, friends[i].id)
+    } by {
+      names_friends_watches(db, viewer, friends[i], now)
+    }
+
+    if list_watches(db, viewer, now) returns watches {
+      prove every i in 0..friends.size {
+        every watch in lists[i] { watches.has(watch) }
+      }
+
+      prove every i in 0..friends.size {
+        every id: Text {
+          if facts.watch(db, viewer.trip_id, friends[i].id, id) is not none {
+            any watch in watches { watch.friend.id == friends[i].id and watch.id == id }
+          }
+        }
+      }
+    }
+  }
+}
+
+pub proof fn has_right_watches(db: State, viewer: Viewer, now: Moment) {
+  claim if build(db, viewer, now) returns built {
+    are_right_watches(built.watches, db, viewer.trip_id)
+  }
+
+  unfold build
+  names_all_watches(db, viewer, now)
+}
+
 proof fn lists_right_entries(db: State, viewer: Viewer, spans: [Span], now: Moment) {
   require are_watched_hours(spans, db, viewer.trip_id)
   claim if list_entries(db, viewer, spans, now) returns entries {
