@@ -390,6 +390,22 @@ test "on a missed check-in, the form says when a delay isn't enough" with test_t
   })
 }
 
+test "the refusal of too short a delay goes once she changes the amount" with test_tabs {
+  play(() => {
+    trip = planned_day().trip
+    wait_until(1, "15:00")
+    tab = trip.open(trip.ann)
+    choose(tab, "Bus", "1 hour")
+    tab.click("Push back")
+    expect tab.has_text(css("dialog"), "“Bus” would still be overdue.")
+    tab.type("Minutes late", "240")
+    expect listed_on(tab)[0] == "Bus 4:00 PM"
+    expect not tab.screen().contains("would still be overdue")
+    tab.click("Push back")
+    expect deadlines(trip)[0] == utc(1, "16:00")
+  })
+}
+
 test "a second tab is refused and told why, whether or not it has heard" with test_tabs {
   set_time_limit(2m)
   play(() => {
