@@ -49,6 +49,7 @@ Anyone can be the *traveler* on their own trips and a *friend* on other people's
 - "Running late" is on every unticked check-in, even one that's missed or reported safe. Its *delay* is from 5 minutes to 48 hours, in whole minutes that really pass. It moves that check-in, and every unticked one that's due at the same moment or later.
 - Its form lists each new deadline with its gap. It goes by the check-ins as they were when it opened, though the gaps follow her friends' hours. If other check-ins would now move, or from other deadlines, it says so in place of the list, and the delay is refused. She can then start again from the latest, and has to choose the amount afresh.
 - A delay is also refused if it would leave a deadline in the past, or put one over two years ahead. Each refusal says why.
+- In the forms for a delay, a check-in and an offer, a refusal goes as soon as anything in the form is retyped.
 - A delay has no mail of its own, and counts as a move of each check-in. So a miss stays on the record, and if the delay ends the alarm, each friend is mailed once that she has moved her missed check-in.
 - A friend offers hours by their own clocks, for up to 31 days in a row, leaving out any time that those skip. An offer that has begun counts from now, and one that's inside an earlier offer of theirs adds nothing.
 - Taking back a watch that has begun ends it now. The friend is first told of any missed or upcoming check-in that would then go unnoticed for longer, and which of its hours their other watches still commit them to, since only that one is taken back.

@@ -9,7 +9,7 @@ import ../../src/check_ins { Plan }
 import ../../src/zones
 import ./clocks { Clocks, length_text, own_zone }
 import ./cover_note { CoverNote }
-import ./layout { Field, FormButtons, FormDialog, LongField }
+import ./layout { Field, FormButtons, FormDialog, LongField, drop_refusal }
 
 // A new check-in is probably in the same time zone as the last one.
 pub view NewCheckInDialog(trip: Board, on.close) {
@@ -20,6 +20,7 @@ pub view NewCheckInDialog(trip: Board, on.close) {
     <form
       edits={edit @draft}
       key={trip.trip_id}
+      on.input={drop_refusal()}
       on.submit={
         _ = await Server.check_ins.add(trip.trip_id, form)
         on.close()
@@ -39,6 +40,7 @@ pub view EditCheckInDialog(trip: Board, entry: Entry, on.close) {
     <form
       edits={edit @draft}
       key={entry.id}
+      on.input={drop_refusal()}
       on.submit={
         await Server.check_ins.update(trip.trip_id, entry.id, form)
         on.close()

@@ -9,7 +9,7 @@ import ../../src/delays { Listed }
 import ./check_in_card { TimeThere }
 import ./clocks { Clocks, length_text }
 import ./cover_note { CoverNote }
-import ./layout { Field, FormButtons, FormDialog }
+import ./layout { Field, FormButtons, FormDialog, drop_refusal }
 
 const usual_delays: List<(Minutes, Text)> = [(30, "30 minutes"), (60, "1 hour"), (180, "3 hours")]
 
@@ -33,6 +33,7 @@ pub view DelayDialog(trip: Board, id: Text, clocks: Clocks, on.close) {
     <form
       id="delay"
       data-never-store=""
+      on.input={drop_refusal()}
       on.submit={
         // allow(unchecked-edit): no refresh changes `listed`.
         await Server.delays.push_back(trip.trip_id, id, Seen.of(as_listed(@listed)), form)

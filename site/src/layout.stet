@@ -1,6 +1,7 @@
 // What the screens share.
 import avatar { Avatar }
 import icons { Icon }
+import notices
 import tab
 import widgets/dialog
 import widgets/toasts
@@ -72,6 +73,16 @@ pub view FormDialog(title: Str, on.close, children: view()) {
       children()
     </div>
   </dialog.Dialog>
+}
+
+// For a form with a preview, as something is typed. Stet would keep the refusal of the earlier
+// entry until the next press of a button.
+pub fn drop_refusal() {
+  for notice in notices.all {
+    if notice.kind is :invalid and notice.form is not none and notice.field is none {
+      notice.choose(:dismiss)
+    }
+  }
 }
 
 pub view FormButtons(submit: Str, on.cancel) {

@@ -7,7 +7,7 @@ import ../../share/coverage { Span }
 import ../../src/board { Board }
 import ../../src/watches
 import ./clocks { Clocks, city_of, own_zone, zone_as_if_utc }
-import ./layout { Field, FormButtons, FormDialog }
+import ./layout { Field, FormButtons, FormDialog, drop_refusal }
 
 type DayCount = Int where 1 <= it <= 31, "Choose from 1 to 31 days."
 
@@ -57,6 +57,7 @@ pub view OfferDialog(trip: Board, around: Moment, on.close) {
       "When will you be awake, and willing to look at this page? These are {city_of(own_zone())} times."
     </p>
     <form
+      on.input={drop_refusal()}
       on.submit={
         await Server.watches.offer(trip.trip_id, @spans else return)
         toasts.show("Thank you. {trip.traveler} can see your hours.", kind: :success)
