@@ -6,7 +6,7 @@ import ./account { joined, mailed_code }
 import ./check_ins { Plan }
 import ./friends { befriend, invite_by_name }
 import ./main { play }
-import ./scenes { hours, plan, shared_trip, wait_until }
+import ./scenes { SharedTrip, hours, plan, shared_trip, wait_until }
 import ./trips { start_trip }
 import ./watches
 
@@ -465,5 +465,42 @@ test "whatever the relay does, each alarm reaches a friend, and their last mail 
       expect subjects_to("bo", ticked).has(all_clear)
         and (last == all_clear or last == stand_down?.1)
     }
+  })
+}
+
+// ## What a letter says when it's sent
+
+const friends_told = "Your friends are being told."
+const nobody_told = "Nobody is being told, since this trip has no friends on it. If you need help, call someone yourself."
+
+fn says_overdue(body: Str, trip: SharedTrip, who_is_told: Str) -> Bool {
+  body.replace("\r", "").trim()
+    == "https://app.example/trips/{trip.id}\n\nYour check-in is overdue. {who_is_told} If you're safe, tick it off or move its deadline."
+}
+
+// Bo has been invited, and hasn't answered.
+fn trip_with_no_friends() -> SharedTrip {
+  (ann, bo) = (joined("Ann"), joined("Bo"))
+  trip = SharedTrip { id: start_trip(ann), ann, bo }
+  invite_by_name(trip.ann, trip.id, "Bo")
+  wait(10s)
+  trip
+}
+
+test "she's mailed that nobody is being told, until someone accepts her invitation" {
+  play(() => {
+    (trip, since) = (trip_with_no_friends(), checkpoint())
+    _ = trip.add(plan("Bus", 1, "12:00"))
+    for count, at in ["12:01", "12:31"] {
+      wait_until(1, at)
+      expect count_to("ann", since) == count + 1
+      expect says_overdue(last_to("ann", since), trip, nobody_told)
+    }
+
+    wait_until(1, "13:00")
+    trip.bo.send(Server.friends.accept(trip.id))
+    wait_until(1, "13:31")
+    expect subjects_to("bo", since) == [reminder] and count_to("ann", since) == 3
+    expect says_overdue(last_to("ann", since), trip, friends_told)
   })
 }
