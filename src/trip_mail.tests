@@ -504,3 +504,77 @@ test "she's mailed that nobody is being told, until someone accepts her invitati
     expect says_overdue(last_to("ann", since), trip, friends_told)
   })
 }
+
+type Turn =
+  | miss
+  | tick(oldest: Bool)
+  | move
+  | report_safe
+  | accept
+  | leave
+  | remove
+  | half_an_hour
+  | relay_down
+  | relay_up
+
+type Turns = List<Turn> where it.size <= 8
+
+fn play_turn(turn: Turn, trip: SharedTrip) {
+  shown = trip.board()
+  missed = shown.entries.filter(it => it.status is :missed).map(it => it.id)
+  has_bo = not shown.friends.is_empty()
+  match turn {
+    :miss =>
+      _ = trip.add(Plan { ..plan("Bus", 1, "09:00"), time: time.time_of_day(Clock.now() + 5s) })
+    :tick(oldest) => if not missed.is_empty() {
+      trip.tick(missed[if oldest { 0 } else { missed.size - 1 }])
+    }
+    :move => if missed.first() is some(id) { trip.move(id, 2, "12:00") }
+    :report_safe => if has_bo and missed.first() is some(id) {
+      trip.bo.send(Server.watches.start_now(trip.id))
+      trip.follow_up(trip.bo, id, :heard_safe)
+    }
+    :accept => if not has_bo { trip.bo.send(Server.friends.accept(trip.id)) }
+    :leave | :remove => if has_bo {
+      if turn is :leave {
+        trip.bo.send(Server.friends.leave(trip.id))
+      } else {
+        trip.ann.send(Server.friends.remove(trip.id, "bo@example.com"))
+      }
+
+      invite_by_name(trip.ann, trip.id, "Bo")
+    }
+    :half_an_hour => wait(30m)
+    :relay_down => set_peer("smtp", :down, optional: true)
+    :relay_up => {
+      set_peer("smtp", :ok, optional: true)
+      wait(15m)
+    }
+  }
+
+  wait(10s)
+}
+
+// The relay has taken all that it will by the end of each turn, so no letter straddles two.
+test "however long a letter has waited, it says what the board does when it's sent" (
+  starts_with_bo: Bool,
+  starts_down: Bool,
+  turns: Turns,
+) {
+  set_time_limit(5m)
+  play(() => {
+    trip = trip_with_no_friends()
+    if starts_with_bo { play_turn(:accept, trip) }
+    if starts_down { play_turn(:relay_down, trip) }
+    for turn in [Turn.miss, :miss] + turns + [Turn.relay_up] {
+      since = checkpoint()
+      play_turn(turn, trip)
+      shown = trip.board()
+      for sent in since.outgoing_calls("MAIL ann@example.com") {
+        if sent.header("subject") != "Your check-in is overdue" { continue }
+        who_is_told = if shown.friends.is_empty() { nobody_told } else { friends_told }
+        expect says_overdue(last_as_reply([sent]).body, trip, who_is_told)
+      }
+    }
+  })
+}
