@@ -209,20 +209,22 @@ fn try_once(job: jobs.Job<Letter>) {
   address = smtp.Address.parse_international(letter.address)
     else fail jobs.give_up(error.other("bad address"))
   (url, closing) = if db.trips.has(letter.trip_id) {
-    (link(letter), advice(letter.news))
+    (link(letter), closing_of(db, letter))
   } else {
     (mail_settings.site_url(), advice_once_deleted)
   }
 
+  text = "{url}\n\n{subject(letter.news, traveler)}. {closing}\n"
   mailer = mail_settings.mailer()
   message = smtp.Mail {
     sender: smtp.Mailbox { name: "Someone Awake", address: mailer.sender },
     to: [smtp.Mailbox { name: "", address }],
     subject: subject(letter.news, traveler),
-    text: "{url}\n\n{subject(letter.news, traveler)}. {closing}\n",
+    text,
   }
 
-  verdict = mail.try_send_smtp(mailer.relay, job.idempotency_key, message)
+  // A mailbox hides a second mail with the same key, and a retry may have newer words.
+  verdict = mail.try_send_smtp(mailer.relay, "{job.idempotency_key} {text}", message)
 
   // Nobody has confirmed an invitation's address, so one that's refused was probably mistyped.
   if letter.news is :invited and verdict is :give_up(refusal, _) { fail jobs.give_up(refusal) }
@@ -277,6 +279,20 @@ fn subject(news: News, traveler: Str) -> Text {
   }
 }
 
+fn closing_of(db: State, letter: Letter) -> Text {
+  claim if letter.news is :overdue | :still_overdue {
+    result.starts_with("Your friends are being told.")
+      == any id: Text { db.friend_rows().row((letter.trip_id, id)) is not none }
+  }
+
+  if letter.news is not :overdue | :still_overdue { return advice(letter.news) }
+  if db.friend_rows().count_under(letter.trip_id) == 0 {
+    "Nobody is being told, since this trip has no friends on it. If you need help, call someone yourself. {advice(letter.news)}"
+  } else {
+    "Your friends are being told. {advice(letter.news)}"
+  }
+}
+
 table advice(news: News) -> Str {
   :invited                   => "To answer, open that link, and sign in or create an account with this address."
   :missed                    => "The board has the latest news, and says what to do."
@@ -287,7 +303,7 @@ table advice(news: News) -> Str {
   :reported_safe             => "A friend has heard that all is well. The board has the latest news."
   :moved                     => "The board shows the new deadline."
   :checked_in_late           => "The board shows whether any other check-in is overdue."
-  :overdue or :still_overdue => "Your friends are being told. If you're safe, tick it off or move its deadline."
+  :overdue or :still_overdue => "If you're safe, tick it off or move its deadline."
   :unwatched                 => "A friend has taken back their hours. The board shows the gap."
 }
 

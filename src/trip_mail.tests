@@ -505,6 +505,20 @@ test "she's mailed that nobody is being told, until someone accepts her invitati
   })
 }
 
+test "a retry has the same Message-ID, which hides a copy, only if it has the same words" {
+  play(() => {
+    (trip, since, accepts) = (trip_with_no_friends(), checkpoint(), each(false, true))
+    _ = trip.add(plan("Bus", 1, "09:05"))
+    set_peer("smtp", :drop)
+    wait_until(1, "09:05:10")
+    if accepts { trip.bo.send(Server.friends.accept(trip.id)) }
+    set_peer("smtp", :ok)
+    wait(10m)
+    ids = since.outgoing_calls("MAIL ann@example.com").map(sent => sent.header("message-id"))
+    expect ids.size >= 2 and (ids.first() == ids.last()) == not accepts
+  })
+}
+
 type Turn =
   | miss
   | tick(oldest: Bool)
