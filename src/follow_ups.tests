@@ -1,12 +1,15 @@
 import tasks
-import test_tabs { css }
+import test_tabs { BrowserTab, css }
 import server/saved_state
-import server/scenarios { becomes_true, kill, start }
+import server/scenarios { becomes_true, checkpoint, kill, start, wait }
+import ./charge { who_is_on_it }
 import ./check_ins
+import ./escalation { Noon, before_noon }
 import ./friends { befriend }
 import ./main { play }
 import ./scenes { hours, plan, shared_trip, wait_until }
 import ./state { sample_state }
+import ./trip_mail { subjects_to }
 import ./watches
 
 with scenarios
@@ -218,5 +221,73 @@ test "a friend who has called for help can record that, though she moves the dea
     trip.tick(bus)
     expect becomes_true(5s, () => tab.texts(css(".cover")) == ["Checked in 9:45 AM."])
     expect tab.is_visible("Missed its deadline of 9:30 AM")
+  })
+}
+
+// ## While the form is open
+
+const details = "Details for the next friend"
+
+// Bus is missed, Bo and Cy are both on watch, and Bo has filled in his form.
+fn filled_in(choice: Str) -> (Noon, BrowserTab) {
+  noon = before_noon([("11:00", "15:00")], [("11:00", "15:00")])
+  wait_until(1, "12:05")
+  tab = noon.trip.open(noon.trip.bo)
+  tab.click("Follow up: Bus")
+  tab.click(choice)
+  tab.type(details, "Her sister says so")
+  (noon, tab)
+}
+
+fn news_in_form(tab: BrowserTab) -> List<Text> { tab.texts(css("dialog .follow-ups li > *")) }
+
+const crash: List<Text> = ["Called for help", "Cy, 12:05 PM", "Police say the bus crashed"]
+
+test "an open form shows another friend's follow-up, and one press then records his"
+    with test_tabs {
+  play(() => {
+    (Noon { trip, cy, bus, .. }, tab) = filled_in("Heard that all is well")
+    trip.follow_up(cy, bus, :called_for_help, "Police say the bus crashed")
+    wait(3s)
+    expect news_in_form(tab) == crash
+    tab.click("Record")
+    expect trip.entry(bus).status is :found_safe and tab.is_visible("Reported safe")
+  })
+}
+
+test "word that all is well is refused over news that his form hadn't shown, and then shows it"
+    with test_tabs {
+  play(() => {
+    (Noon { trip, cy, bus, .. }, tab) = filled_in("Heard that all is well")
+    since = checkpoint()
+    tab.set_network(:offline)
+    trip.follow_up(cy, bus, :called_for_help, "Police say the bus crashed")
+    tab.click("Record")
+    tab.set_network(:ok)
+    wait(10s)
+    expect trip.entry(bus).status is :missed
+    expect trip.entry(bus).follow_ups.map(it => it.author) == ["Cy"]
+    expect who_is_on_it(trip) == "Cy from 12:05 to 13:05"
+      and since.outgoing_calls("MAIL").is_empty()
+    expect news_in_form(tab) == crash
+    expect tab.is_checked("Heard that all is well") and tab.value(details) == "Her sister says so"
+
+    tab.click("Record")
+    wait(10s)
+    expect trip.entry(bus).status is :found_safe
+    expect subjects_to("cy", since) == ["Ann has been reported safe"]
+  })
+}
+
+test "the other outcomes are recorded over news that his form hadn't shown" with test_tabs {
+  play(() => {
+    (Noon { trip, cy, bus, .. }, tab) =
+      filled_in(each("Tried, but no answer yet", "Called for help"))
+    tab.set_network(:offline)
+    trip.follow_up(cy, bus, :called_for_help, "Police say the bus crashed")
+    tab.click("Record")
+    tab.set_network(:ok)
+    wait(10s)
+    expect trip.entry(bus).follow_ups.map(it => it.author) == ["Cy", "Bo"]
   })
 }
