@@ -1,13 +1,13 @@
 import tasks
 import test_tabs { BrowserTab, css }
 import server/saved_state
-import server/scenarios { becomes_true, checkpoint, kill, start, wait }
+import server/scenarios { TestClient, becomes_true, checkpoint, kill, start, wait }
 import ./charge { who_is_on_it }
 import ./check_ins
 import ./escalation { Noon, before_noon }
 import ./friends { befriend }
 import ./main { play }
-import ./scenes { hours, plan, shared_trip, wait_until }
+import ./scenes { SharedTrip, hours, plan, shared_trip, wait_until }
 import ./state { sample_state }
 import ./trip_mail { subjects_to }
 import ./watches
@@ -290,4 +290,77 @@ test "the other outcomes are recorded over news that his form hadn't shown" with
     wait(10s)
     expect trip.entry(bus).follow_ups.map(it => it.author) == ["Cy", "Bo"]
   })
+}
+
+// Bo's own come from another device.
+data News { is_bos: Bool, is_on_hike: Bool, outcome: Outcome }
+type SomeNews = List<News> where it.size <= 2
+
+table Choice | label: Str {
+  no_answer  | "Tried, but no answer yet"
+  called     | "Called for help"
+  all_well   | "Heard that all is well"
+}
+
+test "whatever is recorded meanwhile, nobody reports her safe over news that they weren't shown" (
+  earlier: SomeNews,
+  heard: SomeNews,
+  unheard: SomeNews,
+  is_behind_at_first: Bool,
+  choice: Choice,
+) with test_tabs {
+  set_time_limit(5m)
+  play(() => {
+    trip = shared_trip()
+    cy = befriend(trip.ann, trip.id, "Cy")
+    (bus, hike) = (trip.add(plan("Bus", 1, "09:01")), trip.add(plan("Hike", 1, "09:01")))
+    for friend in [copy trip.bo, copy cy] { friend.send(Server.watches.start_now(trip.id)) }
+    wait_until(1, "09:01:10")
+    _ = record_all(earlier, "Earlier", trip, cy, bus, hike)
+
+    tab = trip.open(trip.bo)
+    var notes = List<Text>()
+    if not is_behind_at_first {
+      tab.click("Follow up: Bus")
+      notes = record_all(heard, "Heard", trip, cy, bus, hike)
+      wait(3s)
+    }
+
+    tab.set_network(:offline)
+    unshown = record_all(unheard, "Unheard", trip, cy, bus, hike)
+    if is_behind_at_first { tab.click("Follow up: Bus") }
+    expect tab.texts(css("dialog .follow-ups .typed")) == notes
+    tab.click(css("dialog label", text: choice.label))
+    tab.type(details, "Mine")
+    tab.click("Record")
+    tab.set_network(:ok)
+    wait(10s)
+
+    if choice is :all_well and unheard.any(it => not it.is_bos and not it.is_on_hike) {
+      expect trip.entry(bus).follow_ups.all(it => it.note != "Mine")
+      expect tab.texts(css("dialog .follow-ups .typed")) == notes + unshown
+      tab.click("Record")
+    }
+
+    expect trip.entry(bus).follow_ups.count(it => it.note == "Mine") == 1
+  })
+}
+
+// Returns the details of those that are about Bus.
+fn record_all(
+  items: [News],
+  word: Str,
+  trip: SharedTrip,
+  cy: TestClient,
+  bus: Str,
+  hike: Str,
+) -> List<Text> {
+  var notes = List<Text>()
+  for i, news in items {
+    author = if news.is_bos { trip.bo } else { cy }
+    trip.follow_up(author, if news.is_on_hike { hike } else { bus }, news.outcome, "{word} {i}")
+    if not news.is_on_hike { notes.push("{word} {i}") }
+  }
+
+  notes
 }
