@@ -36,6 +36,7 @@ Anyone can be the *traveler* on their own trips and a *friend* on other people's
 21. One delay is never applied twice by a second tap, a second tab or a lost reply.
 22. No friend takes back a watch without being told which gaps that lengthens.
 23. Her overdue mail matches the board's friends when it's sent.
+24. Nobody reports her safe over a newer follow-up that they weren't shown.
 
 ## Other rules that a user would notice
 - A check-in is missed from the moment of its deadline, by the server's clock. There's no grace period.
@@ -43,6 +44,7 @@ Anyone can be the *traveler* on their own trips and a *friend* on other people's
 - A watch covers its start and not its end. One from 20:00 to 22:00 covers a deadline at 20:00, and not one at 22:00.
 - If nobody is on watch at a deadline or ever after it, its gap has no end. Gaps are shown rounded up to the minute.
 - A missed check-in stops raising the alarm if its latest follow-up says that all is well, and was made since its current deadline.
+- The follow-up form shows each follow-up that reaches its check-in while it's open. "Heard that all is well" is refused if another friend has one there that neither the card nor the form had shown, even from just before the form opened. The form then shows it and keeps what was entered, to be recorded again. The other two outcomes are never refused for this.
 - Ticking off one check-in doesn't settle an earlier one. She can tick early, and undo that until the deadline. If it's over 12 hours early, the form first says how far off the deadline is, and that nobody will be alarmed then.
 - A date outside the current year shows its year. That goes by the server's clock, in the time zone that's shown.
 - She may move a deadline that she has missed. A check-in that was ticked or moved late can still be followed up. One that was moved late shows the first deadline that she missed.

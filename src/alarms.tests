@@ -73,7 +73,7 @@ test "word that she's safe that beats the alarm isn't overtaken by it" {
   var db = sample_state(), tx = saved_state.fake_tx("cy", deadline)
   db.check_ins.remove(("t", "missed"))
   report = Report { outcome: :heard_safe, note: "" }
-  follow_ups.record(backend.fake_user("cy"), edit db, edit tx, "t", "next", report)
+  follow_ups.record(backend.fake_user("cy"), edit db, edit tx, "t", "next", 0, report)
   ring(edit db, edit tx, ("t", "next"))
   expect letters_in(tx, :missed) == 3 and letters_in(tx, :reported_safe) == 2
 }
@@ -113,7 +113,7 @@ test "a call that beats the job after an outage loses none of the mail that was 
     "leave" => friends.leave(user, edit db, edit tx, "t")
     "take back" => watches.take_back(user, edit db, edit tx, "t", "w", Set.of(["missed", "next"]))
     "press" => charge.take_on(user, edit db, edit tx, "t")
-    else => follow_ups.record(user, edit db, edit tx, "t", "missed", Report {
+    else => follow_ups.record(user, edit db, edit tx, "t", "missed", 0, Report {
       outcome: :no_answer,
       note: "",
     })

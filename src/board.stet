@@ -50,7 +50,7 @@ pub data Entry {
   follow_ups: List<ShownFollowUp>,  // oldest first
 }
 
-pub data ShownFollowUp { author: Text, at: Moment, outcome: Outcome, note: Text }
+pub data ShownFollowUp { author: Text, is_mine: Bool, at: Moment, outcome: Outcome, note: Text }
 
 pub data Watch { key id: Text, friend: Friend, span: Span, phase: Phase }
 pub type Phase = ahead | on | over
@@ -291,11 +291,17 @@ fn entry_for(
     gap: coverage.unnoticed_gap(check_in.deadline, spans),
     status: status_of(check_in, follow_ups, now),
     was_missed: was_missed(check_in, now),
-    follow_ups: follow_ups.map(follow_up => show_follow_up(db, follow_up)),
+    follow_ups: follow_ups.map(follow_up => show_follow_up(db, viewer, follow_up)),
   }
 }
 
-fn show_follow_up(db: State, follow_up: FollowUp) -> ShownFollowUp {
+fn show_follow_up(db: State, viewer: Viewer, follow_up: FollowUp) -> ShownFollowUp {
   FollowUp { author_id, at, outcome, note, .. } = follow_up
-  ShownFollowUp { author: db.person(author_id).name, at, outcome, note }
+  ShownFollowUp {
+    author: db.person(author_id).name,
+    is_mine: author_id == viewer.user_id,
+    at,
+    outcome,
+    note,
+  }
 }

@@ -52,7 +52,16 @@ pub spec fn is_written_by(db: State, key: (Text, Text, Text), author_id: Str) ->
 }
 
 pub spec fn follow_up_count(db: State, trip_id: Str, author_id: Str) -> Int {
+  opaque
+
   db.follow_ups.keys_in(:under(trip_id)).count(key => is_written_by(db, key, author_id))
+}
+
+pub spec fn others_follow_up_count(db: State, trip_id: Str, check_in_id: Str, user_id: Str) -> Int {
+  opaque
+
+  db.follow_ups.keys_in(:under((trip_id, check_in_id)))
+    .count(key => not is_written_by(db, key, user_id))
 }
 
 // Ids sort in the order in which they were made.

@@ -21,12 +21,15 @@ const max_per_trip = 10_000
 pub type Outcome = rows.Outcome
 pub data Report { outcome: Outcome, note: Note }
 
+// `others_shown` is how many of the other friends' follow-ups on this check-in its author has been
+// shown. None is ever changed or removed, so any more than that are news to them.
 export mutation record(
   user: User,
   edit db: State,
   edit tx: Tx,
   trip_id: Text,
   check_in_id: Text,
+  others_shown: Size,
   report: Report,
 ) {
   claim succeeds
@@ -35,7 +38,9 @@ export mutation record(
       and facts.check_in(old db, trip_id, check_in_id) is some(check_in)
       and status.was_missed(check_in, old tx.now)
       and facts.follow_up_count(old db, trip_id, user.id) < 400
-      and (old db).follow_ups.count_under(trip_id) < 10_000)
+      and (old db).follow_ups.count_under(trip_id) < 10_000
+      and (report.outcome is not :heard_safe
+        or facts.others_follow_up_count(old db, trip_id, check_in_id, user.id) <= others_shown))
   claim if succeeds {
     any id: Text {
       facts.follow_up(old db, trip_id, check_in_id, id) is none
@@ -79,6 +84,13 @@ export mutation record(
 
   if db.follow_ups.count_under(trip_id) >= max_per_trip {
     fail calls.invalid("A trip can have up to {max_per_trip.with_commas()} follow-ups.")
+  }
+
+  if report.outcome is :heard_safe
+      and friend.others_follow_up_count(db, check_in_id) > others_shown {
+    fail calls.invalid(
+      "That wasn't recorded, because another friend has followed up. Read their news, and record yours again if all is still well."
+    )
   }
 
   escalation.catch_up(edit db, edit tx, friend)

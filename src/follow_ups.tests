@@ -118,8 +118,8 @@ test "a trip's follow-ups are limited, however many friends have come and gone" 
   }
 
   (bo, report) = (backend.fake_user("bo"), Report { outcome: :no_answer, note: "" })
-  record(bo, edit db, edit tx, "t", "missed", report)
-  expect record(bo, edit db, edit tx, "t", "missed", report) fails e
+  record(bo, edit db, edit tx, "t", "missed", 0, report)
+  expect record(bo, edit db, edit tx, "t", "missed", 0, report) fails e
     and "{e}".contains("up to 10,000")
 }
 
@@ -138,6 +138,28 @@ test "a late tick and a follow-up at the same time are both kept" {
     })
 
     expect trip.entry(bus).status is :ticked and trip.entry(bus).follow_ups.size == 1
+  })
+}
+
+test "word that all is well never lands on top of a call for help that's sent at the same time" {
+  play(() => {
+    simulate(only: [], () => {
+      trip = shared_trip()
+      both = [copy trip.bo, befriend(trip.ann, trip.id, "Cy")]
+      bus = trip.add(plan("Bus", 1, "09:01"))
+      for friend in both { friend.send(Server.watches.start_now(trip.id)) }
+      wait_until(1, "09:02")
+      _ = tasks.map_index(2, turn => {
+        report = Report {
+          outcome: if turn == 0 { :heard_safe } else { :called_for_help },
+          note: "",
+        }
+
+        both[turn].post_call(Server.follow_ups.record(trip.id, bus, 0, report))
+      })
+
+      expect trip.entry(bus).status is :missed
+    })
   })
 }
 
@@ -289,6 +311,21 @@ test "the other outcomes are recorded over news that his form hadn't shown" with
     tab.set_network(:ok)
     wait(10s)
     expect trip.entry(bus).follow_ups.map(it => it.author) == ["Cy", "Bo"]
+  })
+}
+
+test "pressing again after a lost reply records it once, though the form now shows it"
+    with test_tabs {
+  play(() => {
+    (Noon { trip, bus, .. }, tab) = filled_in("Heard that all is well")
+    tab.set_network(:lost_reply(100))
+    tab.click("Record")
+    wait(1m)
+    tab.set_network(:ok)
+    wait(1m)
+    expect news_in_form(tab) == ["Heard that all is well", "Bo, 12:05 PM", "Her sister says so"]
+    tab.click("Record")
+    expect trip.entry(bus).follow_ups.size == 1 and tab.count(css("dialog")) == 0
   })
 }
 

@@ -39,7 +39,7 @@ pub type TripCall =
   | offer(Offer)
   | start_now
   | take_back(Text, Set<Text>)
-  | follow_up(Text, Report)
+  | follow_up(Text, Size, Report)
   | take_charge
   | hand_back
 
@@ -64,7 +64,8 @@ fn make(call: TripCall, user: User, edit db: State, edit tx: Tx, trip_id: Text) 
     :offer(spans) => watches.offer(user, edit db, edit tx, trip_id, spans)
     :start_now => watches.start_now(user, edit db, edit tx, trip_id)
     :take_back(id, named) => watches.take_back(user, edit db, edit tx, trip_id, id, named)
-    :follow_up(id, report) => follow_ups.record(user, edit db, edit tx, trip_id, id, report)
+    :follow_up(id, shown, report) =>
+      follow_ups.record(user, edit db, edit tx, trip_id, id, shown, report)
     :take_charge => charge.take_on(user, edit db, edit tx, trip_id)
     :hand_back => charge.hand_back(user, edit db, edit tx, trip_id)
   }

@@ -256,6 +256,7 @@ fn Real.call(edit self, edit tx: Tx, step: Step, model: Model) {
       edit tx,
       @trip_id,
       @stops[Int(stop)],
+      @call_count,  // which is more than there are to have read
       Report { outcome, note: "" },
     )
     :move(stop, ahead) => {

@@ -23,12 +23,12 @@ type Step =
   | tick
   | offer(Friend, Hours, Hours)
   | take_back(Friend, was_told: Bool)
-  | follow_up(Friend, Outcome)
+  | follow_up(Friend, Outcome, has_read: Bool)
   | leave(Friend)
 
 fn caller_of(step: Step) -> Text {
   match step {
-    :offer(friend, _, _) | :take_back(friend, _) | :follow_up(friend, _) | :leave(friend) =>
+    :offer(friend, _, _) | :take_back(friend, _) | :follow_up(friend, _, _) | :leave(friend) =>
       friend.name
     else => "ann"
   }
@@ -46,6 +46,7 @@ data Model {
   friends: List<Friend> = [:bo, :cy],
   watches: List<Watch> = [],
   latest_news: (Outcome, Int)? = none,
+  authors: List<Friend> = [],
 }
 
 // Returns whether the step is accepted.
@@ -80,8 +81,13 @@ fn Model.apply(edit self, step: Step) -> Bool {
       if is_open and without.noticed_at() != @noticed_at() and not was_told { return false }
       @watches[position].end = @now
     }
-    :follow_up(friend, outcome) => {
+    :follow_up(friend, outcome, has_read) => {
       if not @watched().has((friend, @now)) or not @was_missed { return false }
+      if outcome is :heard_safe and not has_read and @authors.any(it => it != friend) {
+        return false
+      }
+
+      @authors.push(friend)
       @latest_news = (outcome, @now)
     }
     :leave(friend) => {
@@ -190,8 +196,15 @@ fn Real.call(edit self, edit tx: Tx, step: Step, model: Model) {
       named: List<Text> = if was_told { [@bus] } else { [] }
       watches.take_back(user, edit @db, edit tx, @trip_id, id, Set.of(named))
     }
-    :follow_up(_, outcome) =>
-      follow_ups.record(user, edit @db, edit tx, @trip_id, @bus, Report { outcome, note: "" })
+    :follow_up(friend, outcome, has_read) => {
+      // One who hasn't read them all has missed just the last.
+      count = model.authors.count(it => it != friend)
+      shown = if has_read or count == 0 { count } else { count - 1 }
+      follow_ups.record(user, edit @db, edit tx, @trip_id, @bus, shown, Report {
+        outcome,
+        note: "",
+      })
+    }
     :leave(_) => friends.leave(user, edit @db, edit tx, @trip_id)
   }
 }

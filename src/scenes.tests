@@ -67,8 +67,9 @@ pub fn SharedTrip.take_back(self, friend: TestClient) {
   friend.send(@take_back_call(watch?.id else panic("they have none")))
 }
 
+// This is sent as if the friend had read every follow-up, however many there are.
 pub fn SharedTrip.follow_up(self, friend: TestClient, id: Str, outcome: Outcome, note: Str = "") {
-  friend.send(Server.follow_ups.record(@id, id, Report { outcome, note }))
+  friend.send(Server.follow_ups.record(@id, id, 10_000, Report { outcome, note }))
 }
 
 pub fn SharedTrip.board(self) -> Board { @ann.send(Server.board.show(@id)) }

@@ -196,7 +196,7 @@ def follow_up_until_refused(friend, board):
     report = dict(outcome="no_answer", note="\x01" * 1000)
     for count, entry in enumerate(itertools.cycle(board["entries"])):
         try:
-            friend.call("follow_ups/record", trip_id=board["trip_id"], check_in_id=entry["id"], report=report)
+            friend.call("follow_ups/record", trip_id=board["trip_id"], check_in_id=entry["id"], others_shown=0, report=report)
         except urllib.error.HTTPError as error:
             assert re.search(r"up to \S+ follow-ups", json.load(error)["message"])
             return count

@@ -28,7 +28,7 @@ pub view OpenForm(trip: Board, wanted: BoardForm, clocks: Clocks, on.close) {
     // This outlasts its check-in, so that it can still say why it was refused.
     :delay(id) => <DelayDialog trip={trip} id={id} clocks={clocks} on.close={on.close()}/>
     :follow_up(id) => if find_entry(trip, id) is some(entry) {
-      <FollowUpDialog trip={trip} entry={entry} on.close={on.close()}/>
+      <FollowUpDialog key={id} trip={trip} entry={entry} clocks={clocks} on.close={on.close()}/>
     }
     :tick(id) => if find_entry(trip, id) is some(entry) {
       <TickDialog trip={trip} entry={entry} on.close={on.close()}/>

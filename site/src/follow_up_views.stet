@@ -21,9 +21,10 @@ pub view GoOnWatchButton(trip_id: Text) {
   </button>
 }
 
-pub view FollowUpLog(entry: Entry, clocks: Clocks) {
+// This leaves out the first `skipped` of them.
+pub view FollowUpLog(entry: Entry, clocks: Clocks, skipped: Int = 0) {
   <ol class="follow-ups" aria-label="Follow-ups">
-    for i, follow_up in entry.follow_ups key i {
+    for i, follow_up in entry.follow_ups[skipped..] key i {
       <li>
         <b>{outcome_text(follow_up.outcome)}</b>
         <small class="muted">
@@ -35,7 +36,13 @@ pub view FollowUpLog(entry: Entry, clocks: Clocks) {
   </ol>
 }
 
-pub view FollowUpDialog(trip: Board, entry: Entry, on.close) {
+pub view FollowUpDialog(trip: Board, entry: Entry, clocks: Clocks, on.close) {
+  // The card had shown this many, and the form shows the rest.
+  var count_at_first = entry.follow_ups.size
+
+  // Their own don't count, so that pressing again after a lost reply is still the same call.
+  live others_shown = entry.follow_ups.count(it => not it.is_mine)
+
   <FormDialog title="Follow up: {entry.plan.title}" on.close={on.close()}>
     if entry.tick is not none {
       <p class="alert success">"{trip.traveler} has now checked in."</p>
@@ -50,7 +57,7 @@ pub view FollowUpDialog(trip: Board, entry: Entry, on.close) {
     <form
       key={entry.id}
       on.submit={
-        await Server.follow_ups.record(trip.trip_id, entry.id, form)
+        await Server.follow_ups.record(trip.trip_id, entry.id, @others_shown, form)
         on.close()
       }
     >
@@ -69,6 +76,12 @@ pub view FollowUpDialog(trip: Board, entry: Entry, on.close) {
         name="note"
         placeholder="Whom you called, and what they said"
       />
+      if entry.follow_ups.size > @count_at_first {
+        <div class="alert warning stack" role="alert">
+          <b>"Recorded since you opened this"</b>
+          <FollowUpLog entry={entry} clocks={clocks} skipped={@count_at_first}/>
+        </div>
+      }
       <FormButtons submit="Record" on.cancel={on.close()}/>
     </form>
   </FormDialog>
