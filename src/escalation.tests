@@ -20,6 +20,7 @@ const deserted = "Nobody is on watch for Ann"
 const reported_safe = "Ann has been reported safe"
 const moved = "Ann has moved her missed check-in"
 const checked_in = "Ann has now checked in"
+const partly_checked_in = "Ann has checked in, but another check-in is still overdue"
 
 pub fn run_escalation_job(edit db: State, edit tx: Tx, trip_id: Text) {
   if db.escalation_rows().get(trip_id)?.due is some(due) and due <= tx.now {
@@ -202,6 +203,50 @@ test "a move ends the charge, and the next miss starts with nobody on it" {
     both = [at("12:00", missed), at("12:20", moved), at("12:40", missed)]
     expect noon.mail_to("bo") == both[..] + [at("12:55", reminder), at("13:00", checked_in)]
     expect noon.mail_to("cy") == both[..] + [at("13:00", checked_in)]
+  })
+}
+
+test "word of her tick says that another check-in is still overdue, until none is" {
+  play(() => {
+    noon = before_noon([])
+    hostel = noon.trip.add(plan("Hostel", 1, "12:05"))
+    wait_until(1, "12:10")
+    noon.trip.tick(hostel)
+    step_until(1, "12:35")
+    wait_until(1, "12:40")
+    noon.trip.tick(noon.bus)
+    wait(10s)
+    for name in ["bo", "cy"] {
+      expect noon.mail_to(name) == [
+        at("12:00", missed),
+        at("12:05", missed),
+        at("12:10", partly_checked_in),
+        at("12:35", reminder),
+        at("12:40", checked_in),
+      ]
+    }
+  })
+}
+
+test "word of a tick that has waited for the relay doesn't say that she's still overdue" {
+  play(() => {
+    noon = before_noon([])
+    hostel = noon.trip.add(plan("Hostel", 1, "12:05"))
+    wait_until(1, "12:09")
+    set_peer("smtp", :down)
+    since = checkpoint()
+    wait_until(1, "12:10")
+    noon.trip.tick(hostel)
+
+    // The reminder at 12:35 drops word of the first tick.
+    (second_tick, count) = each(("12:20", 2), ("12:40", 1))
+    wait_until(1, second_tick)
+    noon.trip.tick(noon.bus)
+    set_peer("smtp", :ok)
+    wait(15m)
+    for name in ["bo", "cy"] {
+      expect subjects_to(name, since) == List<Text>.filled(count, checked_in)
+    }
   })
 }
 
