@@ -19,6 +19,7 @@ const reminder = "Nobody has answered the alarm for Ann"
 const reported_safe = "Ann has been reported safe"
 const moved = "Ann has moved her missed check-in"
 const all_clear = "Ann has now checked in"
+const partly_clear = "Ann has checked in, but another check-in is still overdue"
 
 pub fn count_to(name: Str, since: Checkpoint) -> Int {
   since.outgoing_calls("MAIL {name}@example.com").size
@@ -571,16 +572,15 @@ fn play_turn(turn: Turn, trip: SharedTrip) {
 
 // The relay has taken all that it will by the end of each turn, so no letter straddles two.
 test "however long a letter has waited, it says what the board does when it's sent" (
-  starts_with_bo: Bool,
   starts_down: Bool,
   turns: Turns,
 ) {
   set_time_limit(5m)
   play(() => {
     trip = trip_with_no_friends()
-    if starts_with_bo { play_turn(:accept, trip) }
+    if each(true, false) { play_turn(:accept, trip) }
     if starts_down { play_turn(:relay_down, trip) }
-    for turn in [Turn.miss, :miss] + turns + [Turn.relay_up] {
+    for turn in [Turn.miss, :miss, :tick(false)] + turns + [Turn.relay_up] {
       since = checkpoint()
       play_turn(turn, trip)
       shown = trip.board()
@@ -588,6 +588,12 @@ test "however long a letter has waited, it says what the board does when it's se
         if sent.header("subject") != "Your check-in is overdue" { continue }
         who_is_told = if shown.friends.is_empty() { nobody_told } else { friends_told }
         expect says_overdue(last_as_reply([sent]).body, trip, who_is_told)
+      }
+
+      is_in_alarm = shown.entries.any(it => it.status is :missed)
+      for subject in subjects_to("bo", since) {
+        if not subject.contains("checked in") { continue }
+        expect subject == if is_in_alarm { partly_clear } else { all_clear }
       }
     }
   })
