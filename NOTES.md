@@ -35,7 +35,7 @@ Anyone can be the *traveler* on their own trips and a *friend* on other people's
 20. A delay moves every check-in that its form listed by exactly its amount, or none of them. No other check-in changes.
 21. One delay is never applied twice by a second tap, a second tab or a lost reply.
 22. No friend takes back a watch without being told which gaps that lengthens.
-23. Her overdue mail matches the board's friends when it's sent.
+23. Her overdue mail, and word of her tick, match the board's friends and alarm when they're sent.
 24. Nobody reports her safe over a newer follow-up that they weren't shown.
 
 ## Other rules that a user would notice
@@ -58,7 +58,7 @@ Anyone can be the *traveler* on their own trips and a *friend* on other people's
 - Taking back a watch that has begun ends it now. The friend is first told of any missed or upcoming check-in that would then go unnoticed for longer, and which of its hours their other watches still commit them to, since only that one is taken back.
 - That question follows the board while it's open. If confirming would lengthen the gap of a check-in that it didn't name, the watch stays, nobody is mailed, and the friend is asked again with the latest. Any other change doesn't stop them.
 - "Until" is the end of a friend's unbroken hours, across their own adjoining or overlapping watches. With several friends on watch, the overview gives the latest.
-- A missed deadline is mailed to the traveler and all her friends, whether or not they're on watch, and even if she ticks or moves it before the mail is queued. They're mailed again when she ticks it off, even if she moved it first.
+- A missed deadline is mailed to the traveler and all her friends, whether or not they're on watch, and even if she ticks or moves it before the mail is queued. They're mailed again when she ticks it off, even if she moved it first. If the trip is in alarm when that's sent, its subject says that another check-in is still overdue.
 - If the trip has no friends when her overdue mail or a reminder of it is sent, it says that nobody is being told, and to call someone herself. Invitations don't count.
 - A follow-up that turns "Reported safe" back into an alarm is mailed to all of them too, even if it only says that there was no answer.
 - If the last friend on watch stops or leaves while a check-in is raising the alarm, every other friend is mailed, and that's an alarm too. If that watch runs out instead, every friend is, including that one, unless another starts at that moment. Her removing that friend sends nothing.

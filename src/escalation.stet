@@ -274,6 +274,11 @@ pub fn is_still_watching(db: State, trip_id: Str, address: Str, now: Moment) -> 
   })
 }
 
+// The same, for word of a tick, which outlasts its trip.
+pub fn is_still_in_alarm(db: State, trip_id: Str, now: Moment) -> Bool {
+  db.trips.has(trip_id) and is_in_alarm(db, access.for_job(db, trip_id), now)
+}
+
 // Every friend is told if the change ended the alarm, and nobody is otherwise.
 pub spec fn are_stood_down(
   before: State,

@@ -257,8 +257,12 @@ test "a further miss starts the count afresh, even once she has ticked it off" {
     wait_until(1, "12:35")
     noon.trip.tick(hike)
     step_until(1, "13:45")
-    expect noon.mail_to("cy")
-      == [at("12:00", missed), at("12:30", missed), at("12:35", checked_in), at("13:00", reminder)]
+    expect noon.mail_to("cy") == [
+      at("12:00", missed),
+      at("12:30", missed),
+      at("12:35", partly_checked_in),
+      at("13:00", reminder),
+    ]
   })
 }
 

@@ -8,6 +8,7 @@ import server/mail
 import server/rules
 import server/saved_state { Tx }
 import ./escalation
+import ./facts
 import ./mail_settings
 import ./state { database, State }
 import ./warnings
@@ -203,9 +204,9 @@ fn would_overtake(letter: Letter) -> Bool {
 }
 
 fn try_once(job: jobs.Job<Letter>) {
-  (letter, db) = (job.value, database.state())
+  (letter, db, now) = (job.value, database.state(), Clock.now())
   traveler = traveler_if_still_shared(db, letter) else return
-  if not is_still_true(db, letter, Clock.now()) { return }
+  if not is_still_true(db, letter, now) { return }
   address = smtp.Address.parse_international(letter.address)
     else fail jobs.give_up(error.other("bad address"))
   (url, closing) = if db.trips.has(letter.trip_id) {
@@ -214,12 +215,13 @@ fn try_once(job: jobs.Job<Letter>) {
     (mail_settings.site_url(), advice_once_deleted)
   }
 
-  text = "{url}\n\n{subject(letter.news, traveler)}. {closing}\n"
+  subject = subject_of(db, letter, traveler, now)
+  text = "{url}\n\n{subject}. {closing}\n"
   mailer = mail_settings.mailer()
   message = smtp.Mail {
     sender: smtp.Mailbox { name: "Someone Awake", address: mailer.sender },
     to: [smtp.Mailbox { name: "", address }],
-    subject: subject(letter.news, traveler),
+    subject,
     text,
   }
 
@@ -263,14 +265,21 @@ fn link(letter: Letter) -> Href {
   if letter.news is :invited { site_url } else { "{site_url}/trips/{letter.trip_id}" }
 }
 
-fn subject(news: News, traveler: Str) -> Text {
-  match news {
+fn subject_of(db: State, letter: Letter, traveler: Str, now: Moment) -> Text {
+  claim if letter.news is :checked_in_late {
+    (result == "{traveler} has now checked in")
+      == (db.trips.row(letter.trip_id) is none or not facts.is_in_alarm(db, letter.trip_id, now))
+  }
+
+  match letter.news {
     :invited => "{traveler} would like you to watch over a trip"
     :missed => "{traveler} has missed a check-in"
     :may_need_help => "{traveler} may still need help"
     :nobody_on_watch => "Nobody is on watch for {traveler}"
     :reported_safe => "{traveler} has been reported safe"
     :moved => "{traveler} has moved her missed check-in"
+    :checked_in_late if escalation.is_still_in_alarm(db, letter.trip_id, now) =>
+      "{traveler} has checked in, but another check-in is still overdue"
     :checked_in_late => "{traveler} has now checked in"
     :watch_begun => "Your watch has begun, and {traveler} is overdue"
     :unanswered => "Nobody has answered the alarm for {traveler}"

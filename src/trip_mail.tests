@@ -216,7 +216,7 @@ test "a friend who stops watching still gets the all-clear that their alarm drop
     wait(1m)
     set_peer("smtp", :ok)
     wait(15m)
-    expect subjects_to("bo", since) == [all_clear] and subjects_to("cy", since) == [deserted]
+    expect subjects_to("bo", since) == [partly_clear] and subjects_to("cy", since) == [deserted]
   })
 }
 
@@ -447,7 +447,9 @@ test "whatever the relay does, each alarm reaches a friend, and their last mail 
     expect not removes_cy or count_to("cy", since_removal) == 0
     subjects = subjects_to("bo", since)
     all_clears = [all_clear, reported_safe, moved]
-    expect subjects.filter(it => not all_clears.has(it) and it != reminder).sorted()
+    expect subjects
+        .filter(it => not all_clears.has(it) and it != partly_clear and it != reminder)
+        .sorted()
       == alarms.sorted()
 
     // A reminder is the latest news if she's still missing.
@@ -463,8 +465,12 @@ test "whatever the relay does, each alarm reaches a friend, and their last mail 
     }
 
     if since_tick is some(ticked) {
-      expect subjects_to("bo", ticked).has(all_clear)
-        and (last == all_clear or last == stand_down?.1)
+      word = if overdue.is_empty() or deletes_trip { all_clear } else { partly_clear }
+      after_tick = subjects_to("bo", ticked)
+
+      // If the alarm ended some other way, word of her tick may have gone before that.
+      expect after_tick.has(word) or (stand_down is not none and after_tick.has(partly_clear))
+      expect last == word or last == stand_down?.1
     }
   })
 }
