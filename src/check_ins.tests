@@ -1,4 +1,4 @@
-import test_tabs { css }
+import test_tabs { BrowserTab, css }
 import server/scenarios { kill, move_clock, start, wait }
 import ../share/coverage { Span }
 import ./main { play }
@@ -231,4 +231,54 @@ fn shows_other_years(screen: Str, this_year: Int) {
       expect rest.starts_with(", {year}") == (year != this_year)
     }
   }
+}
+
+// ## Where the server's clocks and the browser's disagree
+
+fn choose_zone(tab: BrowserTab, zone: Str) {
+  label = zone.replace("_", " ")
+  tab.type("Time zone", label)
+  tab.click(css("[role=option]", text: label))
+}
+
+// Bo watches from 16:30 to 18:00 UTC on March 5, and Ann types a deadline for that day.
+fn type_bus(of_day: Str, zone: Str) -> (SharedTrip, BrowserTab) {
+  trip = shared_trip()
+  trip.offer(trip.bo, hours(5, "16:30", "18:00"))
+  tab = trip.open(trip.ann)
+  tab.click("Add a check-in")
+  tab.type("After what?", "Bus")
+  choose_zone(tab, zone)
+  tab.type("Day", "2027-03-05")
+  tab.type("Deadline", of_day)
+  (trip, tab)
+}
+
+// The server has Havana at UTC-4 that day, and the tests' browsers have it at UTC-5. Once they've
+// caught up, this needs a zone and a day that they still disagree about.
+test "the form gives the gap of the server's deadline, and says that her browser disagrees"
+    with test_tabs {
+  play(() => {
+    (trip, tab) = type_bus("12:00", "America/Havana")
+    expect tab.texts(css("dialog .cover b")) == ["Could go unnoticed for 30 min."]
+    expect tab.has_text(css("dialog .alert"), "Your browser shows this 12:00 PM as 11:00 AM")
+    tab.click("Add")
+    expect trip.board().entries.map(it => it.deadline) == [utc(5, "16:00")]
+    expect tab.texts(css(".cover b")) == ["Could go unnoticed for 30 min."]
+
+    tab.click("Options for Bus")
+    tab.click("Move or edit")
+    expect tab.has_text(css("dialog .alert"), "Your browser shows this 12:00 PM as 11:00 AM")
+    tab.type("Deadline", "00:30")
+    expect tab.texts(css("dialog .cover b")) == ["Could go unnoticed for 12 h."]
+    expect tab.has_text(css("dialog .alert"), "shows this 12:30 AM as Thu, Mar 4, 11:30 PM")
+  })
+}
+
+test "the form has no such notice where they agree" with test_tabs {
+  play(() => {
+    (_, tab) = type_bus("12:00", "America/Lima")
+    expect tab.texts(css("dialog .cover")) == ["Watched by Bo until 1:00 PM."]
+    expect tab.count(css("dialog .alert")) == 0
+  })
 }
