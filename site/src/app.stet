@@ -1,13 +1,19 @@
 // The page. Each screen is a view with an address. To add one, write it in a file of its own and
 // import that file here.
 import calls { CallError }
+import locale
 import site
 import ./layout { Layout }
 import ./account_screen
 import ./home_screen
+import ./offer_form
 import ./reset_screens
 import ./trip_screen
 import ./welcome { Welcome }
+
+// A browser's clocks may differ from the server's, so only the server says what moment a deadline
+// is. An offer is different, since the moments that its form shows are the ones that it sends.
+claim never uses locale.moment_at except [offer_form.when_clocks_reach]
 
 // The page's settings, which an ordinary app leaves as they are.
 const config = site.Config {}
