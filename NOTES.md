@@ -49,6 +49,7 @@ Anyone can be the *traveler* on their own trips and a *friend* on other people's
 - A date outside the current year shows its year. That goes by the server's clock, in the time zone that's shown.
 - She may move a deadline that she has missed. A check-in that was ticked or moved late can still be followed up. One that was moved late shows the first deadline that she missed.
 - A deadline is typed in the time zone where she'll be. A time that the clocks skip is refused, and one that they repeat means the earlier. A delay can put a deadline at the later, and an edit that leaves its day, time and zone alone keeps it there.
+- Where the server and a browser disagree about a zone's clocks, the server decides. The form for a check-in gives the gap of the deadline that will be saved, or none until the server has said what that is. If her browser shows it as another time in that zone, the form gives both times, and she can still save it.
 - "Running late" is on every unticked check-in, even one that's missed or reported safe. Its *delay* is from 5 minutes to 48 hours, in whole minutes that really pass. It moves that check-in, and every unticked one that's due at the same moment or later.
 - Its form lists each new deadline with its gap. It goes by the check-ins as they were when it opened, though the gaps follow her friends' hours. If other check-ins would now move, or from other deadlines, it says so in place of the list, and the delay is refused. She can then start again from the latest, and has to choose the amount afresh.
 - A delay is also refused if it would leave a deadline in the past, or put one over two years ahead. Each refusal says why.

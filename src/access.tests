@@ -26,7 +26,7 @@ test "each route keeps one circle of friends apart from another" {
   access_test.run(play, set_up_circle, [
     :shared("/_calls/account/join"),
     :shared("/_calls/reset/*"),
-    :shared("/_calls/zones/search"),
+    :shared("/_calls/zones/*"),
   ])
 }
 

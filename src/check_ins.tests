@@ -282,3 +282,67 @@ test "the form has no such notice where they agree" with test_tabs {
     expect tab.count(css("dialog .alert")) == 0
   })
 }
+
+test "the form gives no gap until the server has answered, and she can save meanwhile"
+    with test_tabs {
+  play(() => {
+    (trip, tab) = type_bus("12:00", "America/Lima")
+    tab.set_network(:offline)
+    tab.type("Deadline", "11:00")
+    expect tab.count(css("dialog .cover")) == 0
+    saves_at_once = each(false, true)
+    if saves_at_once { tab.click("Add") }
+    tab.set_network(:ok)
+    wait(10s)
+    expect tab.texts(css(".cover b")) == ["Could go unnoticed for 30 min."]
+    expect trip.board().entries.size == if saves_at_once { 1 } else { 0 }
+  })
+}
+
+test "the form gives no gap for a time that the clocks skip, which won't be saved" with test_tabs {
+  play(() => {
+    (_, tab) = type_bus("02:30", "America/New_York")
+    tab.type("Day", "2027-03-14")
+    expect tab.count(css("dialog .cover")) == 0 and not tab.screen().contains("skip")
+    tab.click("Add")
+    expect tab.has_text(css("dialog .form-error"), "The clocks there skip that time.")
+  })
+}
+
+// These have lately changed their clocks, or change them at odd times or by odd amounts.
+const odd_zones: List<Text> = [
+  "America/Havana",
+  "America/Vancouver",
+  "America/Asuncion",
+  "Africa/Casablanca",
+  "Asia/Gaza",
+  "Australia/Lord_Howe",
+]
+
+type OddZone = Int where 0 <= it <= 5
+type Day = Int where 1 <= it <= 700
+type Hour = Int where 4 <= it <= 22
+
+test "in any zone, the form has the card's gap, and a notice just if the card has another time" (
+  odd_zone: OddZone,
+  day: Day,
+  hour: Hour,
+) with test_tabs {
+  set_time_limit(5m)
+  play(() => {
+    (zone, typed) = (odd_zones[odd_zone], utc(1, "00:00") + 24h * day + 1h * hour)
+    (trip, tab) = type_bus("{hour.zero_pad(2)}:00", zone)
+    trip.offer(trip.bo, Span { start: typed + 9h, end: typed + 10h })
+    tab.type("Day", "{time.date(typed)}")
+    wait(3s)
+    (gap, notices) = (tab.texts(css("dialog .cover b")), tab.texts(css("dialog .alert")))
+    tab.click("Add")
+    expect gap.size == 1 and tab.texts(css(".cover b")) == gap
+
+    tab.type("Show times in", "{zone.cut('/').1?.replace("_", " ") else never} time")
+    shown = tab.texts(css(".due b"))[0]
+    typed_time = "{(hour + 11) % 12 + 1}:00 {if hour < 12 { "AM" } else { "PM" }}"
+    expect notices.size == if shown == typed_time { 0 } else { 1 }
+    expect notices.all(it => it.starts_with("Your browser shows this {typed_time} as {shown}."))
+  })
+}

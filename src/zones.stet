@@ -22,6 +22,16 @@ fn is_offered(name: Str) -> Bool {
   name == "UTC" or (name.has('/') and not name.starts_with("Etc/"))
 }
 
+// The deadline that a form would save. A browser's own idea of a zone's clocks may differ.
+export query find_moment(
+  _user: User,
+  date: time.Date,
+  of_day: time.TimeOfDay,
+  zone_name: Text,
+) -> Moment {
+  moment_at(date, of_day, zone_name)
+}
+
 // A time that the clocks show twice is taken as the earlier, so that friends start looking sooner.
 pub fn moment_at(date: time.Date, of_day: time.TimeOfDay, zone_name: Str) -> Moment {
   place = tzdata.load(zone_name) else fail calls.invalid("Choose a time zone from the list.")

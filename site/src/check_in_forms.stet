@@ -7,7 +7,7 @@ import ../../share/coverage
 import ../../src/board { Board, Entry }
 import ../../src/check_ins { Plan }
 import ../../src/zones
-import ./clocks { Clocks, length_text, own_zone }
+import ./clocks { Clocks, city_of, length_text, own_zone }
 import ./cover_note { CoverNote }
 import ./layout { Field, FormButtons, FormDialog, LongField, drop_refusal }
 
@@ -72,26 +72,65 @@ view PlanFields(edit plan: Draft<Plan>, trip: Board, saved: Entry? = none) {
   />
   if @plan.date.value() is some(date)
       and @plan.time.value() is some(of_day)
-      and @plan.zone.value() is some(zone)
-      and deadline_at(date, of_day, zone, saved) is some(deadline) {
-    gap = coverage.unnoticed_gap(deadline, trip.watches.map(watch => watch.span))
-    <CoverNote
-      deadline={deadline}
-      gap={gap}
-      watches={trip.watches}
-      clocks={Clocks { zone, now: trip.now }}
+      and @plan.zone.value() is some(zone) {
+    <DeadlinePreview
+      key="{date} {of_day} {zone}"
+      trip={trip}
+      date={date}
+      of_day={of_day}
+      zone={zone}
+      saved={saved}
     />
+  }
+}
+
+// This is empty until the server has said what moment that is.
+view DeadlinePreview(
+  trip: Board,
+  date: time.Date,
+  of_day: time.TimeOfDay,
+  zone: Text,
+  saved: Entry?,
+) {
+  var found: Moment? = none
+
+  // A live query would hold the form back while it loaded, and show its own refusal.
+  task ask_server {
+    while @found is none {
+      @found = await Server.zones.find_moment(date, of_day, zone) catch refusal {
+        if refusal.kind is :invalid { return }
+        await sleep(2s)
+        continue
+      }
+    }
+  }
+
+  deadline = kept_deadline(date, of_day, zone, saved) else @found else return
+  clocks = Clocks { zone, now: trip.now }
+
+  <CoverNote
+    deadline={deadline}
+    gap={coverage.unnoticed_gap(deadline, trip.watches.map(watch => watch.span))}
+    watches={trip.watches}
+    clocks={clocks}
+  />
+  if clocks.as_if_utc(deadline) != date.at(of_day) {
+    shown = if clocks.date_of(deadline) == date {
+      clocks.time(deadline)
+    } else {
+      clocks.day_and_time(deadline)
+    }
+    <p class="alert warning" role="status">
+      "Your browser shows this {locale.time(of_day)} as {shown}. It disagrees with the server about the clocks in {city_of(zone)}, and the server's decide."
+    </p>
   }
 }
 
 // A saved deadline may be the later of two that the clocks show alike. It stays so until it's
 // retyped.
-fn deadline_at(date: time.Date, of_day: time.TimeOfDay, zone: Str, saved: Entry?) -> Moment? {
-  if saved is some(entry) and entry.plan == Plan { ..entry.plan, date, time: of_day, zone } {
-    return entry.deadline
-  }
-
-  locale.moment_at(date, of_day, zone)
+fn kept_deadline(date: time.Date, of_day: time.TimeOfDay, zone: Str, saved: Entry?) -> Moment? {
+  entry = try saved
+  if entry.plan == Plan { ..entry.plan, date, time: of_day, zone } { entry.deadline } else { none }
 }
 
 view ZoneField(edit zone: Draft<Text?>) {
