@@ -121,7 +121,7 @@ view DeadlinePreview(
       clocks.day_and_time(deadline)
     }
     <p class="alert warning" role="status">
-      "Your browser shows this {locale.time(of_day)} as {shown}. It disagrees with the server about the clocks in {city_of(zone)}, and the server's decide."
+      "Your browser shows this {locale.time(of_day)} as {shown}. It disagrees with the server about the clocks in {city_of(zone)}, and the server decides."
     </p>
   }
 }

@@ -77,8 +77,8 @@ pub view FollowUpDialog(trip: Board, entry: Entry, clocks: Clocks, on.close) {
         placeholder="Whom you called, and what they said"
       />
       if entry.follow_ups.size > @count_at_first {
-        <div class="alert warning stack" role="alert">
-          <b>"Recorded since you opened this"</b>
+        <div class="alert warning" role="alert">
+          <b>"New since you opened this"</b>
           <FollowUpLog entry={entry} clocks={clocks} skipped={@count_at_first}/>
         </div>
       }
