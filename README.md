@@ -8,7 +8,9 @@ A trip check-in board. A solo traveler lists the moments when she expects to che
 
 To try it, create two accounts in two browsers, with the codes that are printed, and have one invite the other. A built server starts with no settings, but nobody can join until it can send mail, or has `SMTP=log` to print it.
 
-Storage has no cap for each account. An address such as zoë@example.com can join and travel, but can't be invited. Mail as watches run out during an alarm has no limit, and needs none, since she can remove a friend who abuses it.
+Storage has no cap for each account. The forms refuse an address such as zoë@example.com. Mail as watches run out during an alarm has no limit, and needs none, since she can remove a friend who abuses it.
+
+The server and a browser can disagree about a time zone's clocks, as where a country has lately changed them. The server's then decide what moment a typed deadline is, but each browser shows that moment by its own. So a card may say 11:00 AM for a deadline that she typed as 12:00 PM. Her form tells her so, and its gap is the one that will be saved. A friend whose browser disagrees isn't told. The server's clocks are those that it was built with.
 
 NOTES.md has the rules and the other limits. In the code, start with share/coverage.stet for the gap, src/rules.stet for what every change has to obey, src/access.stet for who sees what, and src/escalation.stet for what happens during an alarm. The claims are written in the words of src/facts.stet. The page starts at site/src/app.stet.
 
@@ -51,6 +53,14 @@ The first two cover every call that's about a trip today, but a new one has to b
 - If a friend's leaving, or taking back a watch, leaves nobody on watch during an alarm, a letter is queued for each other friend.
 - If either lengthens an upcoming check-in's gap, her warning is queued, or is saved as owed within ten minutes. That an owed warning then goes on time is only tested.
 
+**What a letter says** (src/trip_mail.stet). That these words are chosen as each letter is sent, and are the ones that go, is only tested.
+- Her overdue mail says "Your friends are being told" exactly when the trip has a friend.
+- Word of a tick has the subject "… has now checked in" exactly when the trip isn't in alarm, or has been deleted.
+
+**Being told first** (src/watches.stet, src/follow_ups.stet). The page says what it has shown. That it says so truly, and then shows the latest, is only tested.
+- A watch is only taken back if the call names each missed or upcoming check-in that would then go unnoticed for longer. Leaving the trip needs no such list.
+- "Heard that all is well" is only recorded if the other friends have no more follow-ups on that check-in than the call says were shown. No other outcome is refused for that.
+
 **Running late** (src/delays.stet, share/delay.stet)
 - A delay is accepted exactly when it's the traveler's, on an unticked check-in, from 5 minutes to 48 hours, comes with an up-to-date list of what would move, and leaves each of those deadlines ahead and within two years.
 - That check-in, and each unticked one that's due with it or later, then moves by exactly that amount, and keeps its title, details and time zone. No other check-in changes, and a refusal changes none.
@@ -68,7 +78,7 @@ The first two cover every call that's about a trip today, but a new one has to b
 **Valid calls** (src/charge.stet, src/check_ins.stet, src/watches.stet, src/follow_ups.stet, src/friends.stet, src/trips.stet)
 - A valid new check-in, move, tick or follow-up is accepted, and saved as it was sent. An edit that leaves the day, time and zone alone keeps the deadline. Telling that a form is out of date is only tested.
 - A valid offer is accepted if there's room for all of its days. It adds exactly the hours that were offered, from now on.
-- A friend who has room can always go on watch at once, which commits them to an hour at most. They can always leave, or take back a watch that isn't over, and an invitee can always accept.
+- A friend who has room can always go on watch at once, which commits them to an hour at most. They can always leave, or take back a watch that isn't over once they've been told which check-ins rely on it. An invitee can always accept.
 - "I'm on it" is accepted exactly when it's from a friend on watch, during an alarm, and no other friend is in charge. It puts them in charge, and adds no hours. Only the friend in charge can hand it back, and they always can.
 - She can delete a trip exactly when none of its unticked check-ins was missed, and can always remove a friend.
 
@@ -96,6 +106,7 @@ The page uses the starter's look, icons, avatar, dialog, toasts, menus, tooltips
 - extra/data_table, since a check-in is a card with its own log, and the cards only have one useful order. The same order is all that the list in "Running late" needs.
 - widgets/tabs, since the timeline and the check-ins are read together.
 - widgets/relative_time, which goes by the device's clock and shows one unit. "Overdue by 1 h 50 min" has to be exact, and by the server's clock.
+- dialog.confirm for taking back a watch, since its words can't follow the board. That question is a dialog.AlertDialog.
 - MultiSelect for invitations, since each address may be refused for a reason of its own.
 
 ## Putting it online
