@@ -214,19 +214,31 @@ pub fn Viewer.latest_follow_up(self, db: State, check_in_id: Str) -> List<Follow
   [@open(db.follow_ups.get(key) else panic("its key was just listed"))]
 }
 
-pub fn Viewer.own_follow_up_count(self, db: State) -> Int {
-  claim result == facts.follow_up_count(db, @trip_id, @user_id)
-
-  db.follow_ups.keys_in(:under(@trip_id)).count(key => @has_written(db, key))
-}
-
 pub fn Viewer.others_follow_up_count(self, db: State, check_in_id: Str) -> Int {
   claim result == facts.others_follow_up_count(db, @trip_id, check_in_id, @user_id)
 
-  db.follow_ups.keys_in(:under((@trip_id, check_in_id))).count(key => not @has_written(db, key))
+  db.follow_ups.all().under((@trip_id, check_in_id)).keys().count(key => {
+    db.follow_ups.read(key, stored => @look_inside(stored).author_id == @user_id) != true
+  })
 }
 
 // This copies no notes, since other changes wait for it.
-fn Viewer.has_written(self, db: State, key: (Text, Text, Text)) -> Bool {
-  db.follow_ups.read(key, stored => @look_inside(stored).author_id == @user_id) == true
+pub fn Viewer.own_follow_up_count(self, db: State) -> Int {
+  claim result == facts.follow_up_count(db, @trip_id, @user_id)
+
+  var own = List<(Text, Text, Text)>()
+  for row in db.follow_ups.all().under(@trip_id) {
+    invariant own.all_distinct(key => key)
+    invariant every key: (Text, Text, Text) {
+      own.has(key)
+        == (key.0 == @trip_id
+          and facts.is_written_by(db, key, @user_id)
+          and not _rest.rows_left().has(key))
+    }
+
+    if row.read(stored => @look_inside(stored).author_id == @user_id) { own.push(row.key()) }
+  }
+
+  proof counts_own_follow_ups(db, @trip_id, @user_id, own)
+  own.size
 }

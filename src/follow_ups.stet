@@ -106,7 +106,9 @@ export mutation record(
   }
 
   was_in_alarm = escalation.is_in_alarm(db, friend, tx.now)
-  db.follow_ups.insert((trip_id, check_in_id, tx.new_id()), Private(trip_id, follow_up))
+  id = tx.new_id()
+  spec new_id = id
+  db.follow_ups.insert((trip_id, check_in_id, id), Private(trip_id, follow_up))
   if was is :missed | :found_safe and outcome is not :heard_safe {
     charge.take_if_free(edit db, friend, tx.now)
   } else {
@@ -114,4 +116,7 @@ export mutation record(
   }
 
   if was_in_alarm { escalation.stand_down(db, edit tx, friend, :reported_safe) }
+  prove facts.follow_up(old db, trip_id, check_in_id, new_id) is none
+    and facts.follow_up(db, trip_id, check_in_id, new_id) is some(saved)
+    and (saved.outcome, saved.note) == (report.outcome, report.note)
 }

@@ -78,6 +78,25 @@ pub proof fn lists_latest_follow_up_last(db: State, viewer: Viewer, check_in_id:
   }
 }
 
+// The two lists have the same keys, and neither has any twice.
+proof fn counts_own_follow_ups(db: State, trip_id: Text, user_id: Text, own: [(Text, Text, Text)]) {
+  require own.all_distinct(key => key)
+  require every key: (Text, Text, Text) {
+    own.has(key) == (key.0 == trip_id and facts.is_written_by(db, key, user_id))
+  }
+
+  claim if db.follow_ups.keys_in(:under(trip_id)) returns keys {
+    own.size == keys.count(key => facts.is_written_by(db, key, user_id))
+  }
+
+  if db.follow_ups.keys_in(:under(trip_id)) returns keys {
+    written = keys.filter(key => facts.is_written_by(db, key, user_id))
+    prove every key in own { keys.has(key) }
+    pigeonhole(own, key => key, written)
+    pigeonhole(written, key => key, own)
+  }
+}
+
 // ## Each is the same in any two states that agree on the trip
 
 proof fn same_walk<K: store.SavedKey + Ordered, V: Copy + Owned, By: store.Indexes<K, V>>(
