@@ -87,6 +87,7 @@ def send_huge_texts():
         (mal.refusal, "friends/invite", dict(trip_id=trip, address=huge)),
         (mal.call, "friends/remove", dict(trip_id=trip, address=huge)),
         (mal.refusal, "reset/set_password", dict(code=huge, password=password)),
+        (mal.refusal, "zones/find_moment", dict(date="2030-01-01", of_day="12:00", zone_name=huge)),
         (mal.call, "zones/search", dict(typed=huge)),
     ]:
         timed(send, export, **arguments)
@@ -117,7 +118,7 @@ def fill_a_trip():
 
     first_watch = next(it for it in board["watches"] if it["friend"]["name"] == "friend0")
     taking_back = dict(trip_id=trip, id=first_watch["id"])
-    assert "wasn't taken back" in timed(friends[0].refusal, "watches/take_back", **taking_back, named=[])
+    assert "wasn't taken back" in timed(friends[0].refusal, "watches/take_back", **taking_back, named=[str(n) for n in range(150_000)])
     timed(friends[0].call, "watches/take_back", **taking_back, named=[board["entries"][0]["id"]])
     wait_for(lambda: "One of your check-ins could go unnoticed for longer" in subjects_to(ann))
 
@@ -125,7 +126,10 @@ def fill_a_trip():
     replace_with_missed_check_ins(ann, trip)
     board = ann.call("board/show", trip_id=trip)
     with ThreadPoolExecutor(len(friends)) as pool:
-        recorded = sum(pool.map(lambda friend: follow_up_until_refused(friend, board), friends))
+        recorded = sum(pool.map(lambda friend: follow_up_until_refused(friend, board), friends[:-1]))
+    all_is_well = dict(check_in_id=board["entries"][0]["id"], others_shown=0, report=dict(outcome="heard_safe", note=""))
+    assert "Read their news" in timed(friend.refusal, "follow_ups/record", trip_id=trip, **all_is_well)
+    recorded += follow_up_until_refused(friend, board)
     assert sum(len(entry["follow_ups"]) for entry in ann.call("board/show", trip_id=trip)["entries"]) == recorded == 8000
     assert friend.call("home/list")[0]["missed"] == 200
     pass_the_charge(friends, trip)
