@@ -235,11 +235,7 @@ fn shows_other_years(screen: Str, this_year: Int) {
 
 // ## Where the server's clocks and the browser's disagree
 
-fn choose_zone(tab: BrowserTab, zone: Str) {
-  label = zone.replace("_", " ")
-  tab.type("Time zone", label)
-  tab.click(css("[role=option]", text: label))
-}
+fn city_of(zone: Str) -> Text { (zone.cut('/').1 else never).replace("_", " ") }
 
 // Bo watches from 16:30 to 18:00 UTC on March 5, and Ann types a deadline for that day.
 fn type_bus(of_day: Str, zone: Str) -> (SharedTrip, BrowserTab) {
@@ -248,7 +244,8 @@ fn type_bus(of_day: Str, zone: Str) -> (SharedTrip, BrowserTab) {
   tab = trip.open(trip.ann)
   tab.click("Add a check-in")
   tab.type("After what?", "Bus")
-  choose_zone(tab, zone)
+  tab.type("Time zone", city_of(zone))
+  tab.click(zone.replace("_", " "))
   tab.type("Day", "2027-03-05")
   tab.type("Deadline", of_day)
   (trip, tab)
@@ -339,7 +336,7 @@ test "in any zone, the form has the card's gap, and a notice just if the card ha
     tab.click("Add")
     expect gap.size == 1 and tab.texts(css(".cover b")) == gap
 
-    tab.type("Show times in", "{zone.cut('/').1?.replace("_", " ") else never} time")
+    tab.type("Show times in", "{city_of(zone)} time")
     shown = tab.texts(css(".due b"))[0]
     typed_time = "{(hour + 11) % 12 + 1}:00 {if hour < 12 { "AM" } else { "PM" }}"
     expect notices.size == if shown == typed_time { 0 } else { 1 }
