@@ -8,11 +8,7 @@ A trip check-in board. A solo traveler lists the moments when she expects to che
 
 To try it, create two accounts in two browsers, with the codes that are printed, and have one invite the other. A built server starts with no settings, but nobody can join until it can send mail, or has `SMTP=log` to print it.
 
-Storage has no cap for each account. The forms refuse an address such as zoë@example.com. Mail as watches run out during an alarm has no limit, and needs none, since she can remove a friend who abuses it.
-
-The server and a browser can disagree about a time zone's clocks, as where a country has lately changed them. The server's then decide what moment a typed deadline is, but each browser shows that moment by its own. So a card may say 11:00 AM for a deadline that she typed as 12:00 PM. Her form tells her so, and its gap is the one that will be saved. A friend whose browser disagrees isn't told. The server's clocks are those that it was built with.
-
-NOTES.md has the rules and the other limits. In the code, start with share/coverage.stet for the gap, src/rules.stet for what every change has to obey, src/access.stet for who sees what, and src/escalation.stet for what happens during an alarm. The claims are written in the words of src/facts.stet. The page starts at site/src/app.stet.
+NOTES.md has the rules. In the code, start with share/coverage.stet for the gap, src/rules.stet for what every change has to obey, src/access.stet for who sees what, and src/escalation.stet for what happens during an alarm. The claims are written in the words of src/facts.stet. The page starts at site/src/app.stet.
 
 ## What's proved
 The proofs stop at what the server's functions return and save. So they don't cover the page, such as the gap that a form shows before it's saved, or turning a local time into a deadline and back. They trust Stet's store, and that signing in found the right person, and they say nothing of a call that panics.
@@ -100,6 +96,32 @@ The first two cover every call that's about a trip today, but a new one has to b
 - That an earlier build's alarm is picked up. The search for those as the server starts was only tried by hand.
 - Which deadline a moved check-in shows as the one that was missed.
 - Signing in, the other limits, lost replies, restarts, and people acting at the same time.
+
+## Limits
+**Sizes**
+- A traveler can have 50 trips, and send 40 invitations in a UTC day. Nothing can be planned over two years ahead.
+- A trip can have 20 friends, 200 check-ins and 10,000 follow-ups, of which each friend can record 400. A board with 8,000 takes about five seconds to open.
+- A friend can have 200 watches on a trip, or 400 by going on watch at once. A watch lasts up to 25 hours, and one offer covers up to 31 days in a row.
+
+**On a trip**
+- "Leave this trip?" says that the friend's watches will be taken back, but names no gaps.
+- Once she has moved a missed check-in, a follow-up on it mails nobody, even "Called for help". So she may not learn that there's a search to call off.
+- Undoing a tick doesn't take back its mail, and no mail can be recalled once it's on its way to the relay.
+- A friend who keeps taking charge and handing it back can put off the reminders without end. Nor is there a limit on the mail as watches run out during an alarm. She can remove a friend who abuses either.
+- Opening "Running late" afresh starts a second delay, even if the first was saved and only its reply was lost.
+- A pin on the timeline can hide a worse one that's close to it. The cards show both.
+
+**Times and accounts**
+- The server knows the time zones that it was built with, and a browser may disagree about one whose clocks have lately changed. The server decides what moment a deadline is, but each browser shows it by its own clocks, so her 12:00 PM may be shown as 11:00 AM. Her form then gives both times, and she can still save it. A friend isn't told.
+- When the clocks go back, the two passes of the repeated hour read alike, as in "1:30 AM, Moved from 1:30 AM".
+- The search for a time zone finds "Los Angeles", but not "America/Los_Angeles".
+- The forms refuse an address such as zoë@example.com.
+- A session ends 30 days after sign-in, even while a board is open.
+
+**For a host**
+- Anyone can join, and storage has no cap for each account. If strangers fill the store, a miss is still mailed, but a late tick, a delay, a follow-up, taking charge and going on watch may all be refused.
+- One account can make the site send 10,000 mails in half a minute, which counts toward the relay's sending limit.
+- A deleted trip may still be in the backups, and in the log on disk. If that log is cut short after a crash, the server starts without its later changes.
 
 ## Stet's parts
 The page uses the starter's look, icons, avatar, dialog, toasts, menus, tooltips and combobox. It leaves out:
