@@ -8,14 +8,16 @@ import server/two_worlds
 import ./account { joined, mailed_code }
 import ./board
 import ./charge
-import ./check_ins { Plan, remove_as_shown, undo_call }
-import ./delays { push_back_as_shown }
-import ./friends { befriend, invite_by_name }
+import ./check_ins { Plan }
+import ./friends
 import ./main { play }
 import ./reset
 import ./rows { Tick }
-import ./scenes { SharedTrip, hours, plan, shared_trip, utc }
-import ./trips { start_trip }
+import ./scenes {
+  SharedTrip, befriend, delay_call, hours, invite_by_name, plan, push_back_as_shown,
+  remove_as_shown, shared_trip, start_trip, undo_call, utc,
+}
+import ./trips
 import ./watches
 
 with scenarios
@@ -161,7 +163,7 @@ fn refuses_travelers_calls(trip: SharedTrip, id: Str, caller: TestClient, kind: 
     Server.trips.delete(trip.id),
     Server.friends.remove(trip.id, "bo@example.com"),
     Server.check_ins.remove(trip.id, id, Seen.of(planned)),
-    delays.delay_call(trip, id, 30),
+    delay_call(trip, id, 30),
     Server.check_ins.tick(trip.id, id, ""),
     Server.check_ins.undo_tick(trip.id, id, Seen.of(Tick { at: utc(1, "09:00"), message: "" })),
   ]

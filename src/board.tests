@@ -2,9 +2,8 @@
 import test_tabs { BoundingBox, BrowserTab, css }
 import server/scenarios
 import ../share/coverage { Span }
-import ./friends { befriend }
 import ./main { play }
-import ./scenes { hours, plan, shared_trip, utc, wait_until }
+import ./scenes { befriend, hours, plan, shared_trip, utc, wait_until }
 
 with scenarios
 

@@ -2,30 +2,12 @@ import tasks
 import test_tabs { css }
 import server/scenarios { TestClient, becomes_true, kill, start, wait }
 import ./account { joined }
-import ./board
-import ./escalation { before_noon }
 import ./main { play }
-import ./scenes { SharedTrip, hours, plan, utc, wait_until }
+import ./scenes { before_noon, hours, plan, take_charge, wait_until, who_is_on_it }
 import ./watches
 import ./friends
 
 with scenarios
-
-pub fn take_charge(trip: SharedTrip, friend: TestClient) {
-  friend.send(Server.charge.take_on(trip.id))
-}
-
-// What someone's board says, with its times to the minute.
-pub fn who_is_on_it(trip: SharedTrip, reader: TestClient? = none) -> Text {
-  match (reader else trip.ann).send(Server.board.show(trip.id)).response {
-    none => "no alarm"
-    some(:nobody(since)) => "nobody since {minute(since)}"
-    some(:friend(it)) => "{it.name} from {minute(it.since)} to {minute(it.until)}"
-    some(:lapsed(_)) => panic("only a page says that")
-  }
-}
-
-fn minute(moment: Moment) -> Text { "{moment}"[11..16] }
 
 test "a press lasts an hour, adds no hours, mails nobody and survives a restart" {
   play(() => {

@@ -2,17 +2,11 @@ import test_tabs { BrowserTab, css }
 import server/scenarios { kill, move_clock, start, wait }
 import ../share/coverage { Span }
 import ./main { play }
-import ./scenes { SharedTrip, hours, plan, shared_trip, utc, wait_until }
+import ./scenes {
+  SharedTrip, hours, plan, plan_at, remove_as_shown, shared_trip, undo_call, utc, wait_until,
+}
 
 with scenarios
-
-pub fn remove_as_shown(trip: SharedTrip, id: Str) {
-  trip.ann.send(Server.check_ins.remove(trip.id, id, Seen.of(trip.entry(id).plan)))
-}
-
-pub fn undo_call(trip: SharedTrip, id: Str) -> calls.ExportCall<()> {
-  Server.check_ins.undo_tick(trip.id, id, Seen.of(trip.entry(id).tick else panic("no tick")))
-}
 
 test "check-ins are listed by when they're due, whatever their own clocks say" {
   play(() => {
@@ -167,10 +161,6 @@ test "she ticks off the wrong check-in, undoes that, and removes it" with test_t
 }
 
 fn moment(text: Str) -> Moment { time.parse("{text}:00Z") else panic("no such time") }
-
-fn plan_at(title: Str, deadline: Moment) -> Plan {
-  Plan { title, note: "", date: time.date(deadline), time: time.time_of_day(deadline), zone: "UTC" }
-}
 
 test "she's warned before ticking over 12 hours early, and next year's date shows its year"
     with test_tabs {

@@ -3,32 +3,15 @@ import test_tabs { BrowserTab, css }
 import time
 import server/scenarios { TestClient, checkpoint, kill, start, wait }
 import ./account { joined }
-import ./charge { take_charge, who_is_on_it }
-import ./check_ins { Plan, remove_as_shown }
-import ./friends { befriend }
+import ./check_ins { Plan }
 import ./main { play }
-import ./scenes { SharedTrip, hours, plan, shared_trip, utc, wait_until }
-import ./trip_mail { subjects_to }
 import ../share/coverage
+import ./scenes {
+  SharedTrip, befriend, delay_call, hours, listed_for, plan, push_back_as_shown, remove_as_shown,
+  shared_trip, subjects_to, take_charge, utc, wait_until, who_is_on_it,
+}
 
 with scenarios
-
-// What the form on this check-in would list just now.
-fn listed_for(trip: SharedTrip, id: Str) -> List<Listed> {
-  first = trip.entry(id)
-  trip.board().entries
-    .filter(it => it.tick is none and it.deadline >= first.deadline)
-    .map(it => Listed { id: it.id, deadline: it.deadline })
-    .sorted_by(it => it.id)
-}
-
-pub fn delay_call(trip: SharedTrip, id: Str, minutes: Minutes) -> calls.ExportCall<()> {
-  Server.delays.push_back(trip.id, id, Seen.of(listed_for(trip, id)), minutes)
-}
-
-pub fn push_back_as_shown(trip: SharedTrip, id: Str, minutes: Minutes) {
-  trip.ann.send(delay_call(trip, id, minutes))
-}
 
 // Ann has Bus at 12:00, Hostel at 14:00 and Dinner at 19:00. Bo watches from 11:00 to 15:00, and Cy
 // from 16:00 to 20:00.

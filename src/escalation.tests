@@ -1,12 +1,15 @@
 import server/scenarios {
   Checkpoint, TestClient, checkpoint, kill, move_clock, set_peer, start, wait,
 }
-import ./charge { take_charge, who_is_on_it }
-import ./friends { befriend }
+import ./charge
+import ./friends
 import ./main { play }
-import ./scenes { SharedTrip, hours, plan, shared_trip, utc, wait_until }
+import ./scenes {
+  at, before_noon, hours, last_to, plan, step_until, subjects_to, take_charge, utc, wait_until,
+  who_is_on_it,
+}
 import ./state { sample_state }
-import ./trip_mail { last_to, subjects_to }
+import ./trip_mail
 import ./trips
 import ./watches
 
@@ -27,39 +30,6 @@ pub fn run_escalation_job(edit db: State, edit tx: Tx, trip_id: Text) {
     catch_up_on(edit db, edit tx, trip_id)
     expect not (db.escalation_rows().get(trip_id)?.due is some(next) and next <= tx.now)
   }
-}
-
-// Ann is about to miss her bus at 12:00. Bo and Cy are her friends.
-pub data Noon { trip: SharedTrip, cy: TestClient, bus: Text, since: Checkpoint }
-
-pub fn before_noon(bo: [(Str, Str)], cy: [(Str, Str)] = []) -> Noon {
-  trip = shared_trip()
-  (other, bus) = (befriend(trip.ann, trip.id, "Cy"), trip.add(plan("Bus", 1, "12:00")))
-  for (from, until) in bo { trip.offer(trip.bo, hours(1, from, until)) }
-  for (from, until) in cy { trip.offer(other, hours(1, from, until)) }
-  wait_until(1, "11:50")
-  Noon { trip, cy: other, bus, since: checkpoint() }
-}
-
-// Lists someone's mail so far, each with the minute in which the relay took it.
-fn Noon.mail_to(self, name: Str) -> List<(Moment, Text)> {
-  @since.outgoing_calls("MAIL {name}@example.com").map(mail => {
-    sent = Clock.now() - Duration.from_ms(scenarios.now() - mail.at)
-    (sent.round_down(1m), mail.header("subject"))
-  })
-}
-
-fn at(of_day: Str, subject: Str) -> (Moment, Text) { (utc(1, of_day), subject) }
-
-// A long wait moves the clock in jumps, which would make mail late. This lands on each quarter
-// hour.
-fn step_until(day: Int, of_day: Str) {
-  while Clock.now().round_down(15m) + 15m < utc(day, of_day) {
-    wait(Clock.now().round_down(15m) + 15m - Clock.now(), jumps: 2)
-    wait(3s)
-  }
-
-  wait_until(day, of_day)
 }
 
 // ## Standing down

@@ -2,14 +2,14 @@ import tasks
 import test_tabs { BrowserTab, css }
 import server/saved_state
 import server/scenarios { TestClient, becomes_true, checkpoint, kill, start, wait }
-import ./charge { who_is_on_it }
 import ./check_ins
-import ./escalation { Noon, before_noon }
-import ./friends { befriend }
+import ./friends
 import ./main { play }
-import ./scenes { SharedTrip, hours, plan, shared_trip, wait_until }
+import ./scenes {
+  Noon, SharedTrip, before_noon, befriend, hours, plan, shared_trip, subjects_to, wait_until,
+  who_is_on_it,
+}
 import ./state { sample_state }
-import ./trip_mail { subjects_to }
 import ./watches
 
 with scenarios

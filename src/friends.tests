@@ -3,23 +3,10 @@ import test_tabs { css }
 import server/scenarios { TestClient, becomes_true, wait }
 import ./account { joined }
 import ./main { play }
-import ./trips { start_trip }
 import ./home
+import ./scenes { befriend, invite_by_name, start_trip }
 
 with scenarios
-
-pub fn invite_by_name(traveler: TestClient, trip_id: Str, name: Str) {
-  address = Email.read("{name}@example.com") else panic("that's an address")
-  traveler.send(Server.friends.invite(trip_id, address))
-}
-
-// Has someone join the site and become a friend on the trip.
-pub fn befriend(traveler: TestClient, trip_id: Str, name: Str) -> TestClient {
-  friend = joined(name)
-  invite_by_name(traveler, trip_id, name)
-  friend.send(Server.friends.accept(trip_id))
-  friend
-}
 
 fn trip_count(client: TestClient) -> Int { client.send(Server.home.list()).size }
 

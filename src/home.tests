@@ -2,9 +2,8 @@ import test_tabs { css }
 import server/scenarios
 import ./account { joined }
 import ./main { play }
-import ./scenes { hours, plan, shared_trip, wait_until }
-import ./trips { start_trip }
 import ./check_ins
+import ./scenes { hours, plan, shared_trip, start_trip, wait_until }
 
 with scenarios
 

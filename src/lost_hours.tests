@@ -1,10 +1,12 @@
 import tasks
 import server/scenarios { checkpoint, kill, set_peer, start, wait }
 import ../share/coverage { Span }
-import ./friends { befriend, invite_by_name }
+import ./friends
 import ./main { play }
-import ./scenes { SharedTrip, hours, plan, shared_trip, utc, wait_until }
-import ./trip_mail { count_to, subjects_to }
+import ./scenes {
+  SharedTrip, befriend, count_to, hours, invite_by_name, plan, shared_trip, subjects_to, utc,
+  wait_until,
+}
 import ./watches
 
 with scenarios

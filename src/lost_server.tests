@@ -1,9 +1,8 @@
 // What a page says once it can't reach the server.
 import test_tabs { BrowserTab, css }
 import server/scenarios { becomes_true, kill, start, wait }
-import ./charge { take_charge }
 import ./main { play }
-import ./scenes { hours, plan, shared_trip, wait_until }
+import ./scenes { hours, plan, shared_trip, take_charge, wait_until }
 
 with scenarios, test_tabs
 

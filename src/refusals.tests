@@ -3,8 +3,8 @@ import test_tabs { css }
 import time
 import server/scenarios
 import ./main { play }
-import ./scenes { plan, shared_trip, wait_until }
 import ./check_ins
+import ./scenes { plan, shared_trip, wait_until }
 
 with scenarios, test_tabs
 

@@ -4,10 +4,13 @@ import server/scenarios {
 }
 import ./account { joined, mailed_code }
 import ./check_ins { Plan }
-import ./friends { befriend, invite_by_name }
+import ./friends
 import ./main { play }
-import ./scenes { SharedTrip, hours, plan, shared_trip, wait_until }
-import ./trips { start_trip }
+import ./scenes {
+  SharedTrip, befriend, count_to, hours, invite_by_name, last_to, plan, shared_trip, start_trip,
+  subjects_to, wait_until,
+}
+import ./trips
 import ./watches
 
 with scenarios
@@ -20,18 +23,6 @@ const reported_safe = "Ann has been reported safe"
 const moved = "Ann has moved her missed check-in"
 const all_clear = "Ann has now checked in"
 const partly_clear = "Ann has checked in, but another check-in is still overdue"
-
-pub fn count_to(name: Str, since: Checkpoint) -> Int {
-  since.outgoing_calls("MAIL {name}@example.com").size
-}
-
-pub fn last_to(name: Str, since: Checkpoint) -> Text {
-  last_as_reply(since.outgoing_calls("MAIL {name}@example.com")).body
-}
-
-pub fn subjects_to(name: Str, since: Checkpoint) -> List<Text> {
-  since.outgoing_calls("MAIL {name}@example.com").map(sent => sent.header("subject"))
-}
 
 test "an invitation is mailed, without the trip's title" {
   play(() => {

@@ -1,15 +1,10 @@
 import test_tabs { css, open_tab }
 import server/scenarios { TestClient, checkpoint, set_peer, wait }
 import ./account { join_by_form, joined }
-import ./friends { befriend }
+import ./friends
 import ./main { play }
 import ./board
-import ./scenes { hours, plan, shared_trip, wait_until }
-import ./trip_mail { last_to, subjects_to }
-
-pub fn start_trip(traveler: TestClient, title: Str = "Andes") -> Text {
-  traveler.send(Server.trips.start(TripDetails { title, if_missed: "Call the hostel." }))
-}
+import ./scenes { befriend, hours, last_to, plan, shared_trip, start_trip, subjects_to, wait_until }
 
 test "a newcomer joins and starts a trip, which nobody else sees" with scenarios, test_tabs {
   play(() => {

@@ -2,13 +2,13 @@ import tasks
 import test_tabs { BrowserTab, css }
 import time
 import server/scenarios { TestClient, becomes_true, checkpoint, wait }
-import ./escalation { before_noon }
-import ./friends { befriend }
+import ./friends
 import ./main { play }
-import ./scenes { SharedTrip, clock, hours, plan, shared_trip, utc, wait_until }
 import ./check_ins { Plan }
-import ./trip_mail { subjects_to }
 import ./rows { Outcome }
+import ./scenes {
+  SharedTrip, before_noon, befriend, clock, hours, plan, shared_trip, subjects_to, utc, wait_until,
+}
 import ./zones
 
 with scenarios
