@@ -10,6 +10,7 @@ import ./scenes {
   SharedTrip, befriend, delay_call, hours, listed_for, plan, push_back_as_shown, remove_as_shown,
   shared_trip, subjects_to, take_charge, utc, wait_until, who_is_on_it,
 }
+import ./subjects { missed, moved, overdue }
 
 with scenarios
 
@@ -50,10 +51,8 @@ test "a delayed check-in is missed at its new deadline, and not at its old one" 
     expect not day.trip.entry(day.bus).was_missed
     wait_until(1, "13:01")
     expect day.trip.entry(day.bus).status is :missed
-    expect subjects_to("ann", since) == ["Your check-in is overdue"]
-    for name in ["bo", "cy"] {
-      expect subjects_to(name, since) == ["Ann has missed a check-in"]
-    }
+    expect subjects_to("ann", since) == [overdue]
+    for name in ["bo", "cy"] { expect subjects_to(name, since) == [missed] }
   })
 }
 
@@ -206,9 +205,7 @@ test "a delay has to take a missed check-in past now, and then stands each frien
     expect trip.board().entries.map(it => it.first_miss)
       == [some(utc(1, "12:00")), utc(1, "14:00"), none]
     expect trip.board().response is none and subjects_to("ann", since).is_empty()
-    for name in ["bo", "cy"] {
-      expect subjects_to(name, since) == ["Ann has moved her missed check-in"]
-    }
+    for name in ["bo", "cy"] { expect subjects_to(name, since) == [moved] }
 
     expect remove_as_shown(trip, hostel) fails e and e.message.contains("stays on the record")
   })

@@ -9,21 +9,15 @@ import ./scenes {
   who_is_on_it,
 }
 import ./state { sample_state }
+import ./subjects {
+  checked_in, may_need_help, missed, moved, nobody_on_watch, overdue, partly_checked_in,
+  reported_safe, unanswered, watch_begun,
+}
 import ./trip_mail
 import ./trips
 import ./watches
 
 with scenarios
-
-const missed = "Ann has missed a check-in"
-const overdue = "Your check-in is overdue"
-const reminder = "Nobody has answered the alarm for Ann"
-const begun = "Your watch has begun, and Ann is overdue"
-const deserted = "Nobody is on watch for Ann"
-const reported_safe = "Ann has been reported safe"
-const moved = "Ann has moved her missed check-in"
-const checked_in = "Ann has now checked in"
-const partly_checked_in = "Ann has checked in, but another check-in is still overdue"
 
 pub fn run_escalation_job(edit db: State, edit tx: Tx, trip_id: Text) {
   if db.escalation_rows().get(trip_id)?.due is some(due) and due <= tx.now {
@@ -52,7 +46,7 @@ test "friends are stood down when the last miss is reported safe, and not before
         at("12:00", missed),
         at("12:05", missed),
         at("12:12", reported_safe),
-        at("12:40", "Ann may still need help"),
+        at("12:40", may_need_help),
       ]
     }
 
@@ -104,8 +98,9 @@ test "an alarm that nobody answers keeps calling for 72 hours" {
     step_until(4, "16:00")
     hourly = List.filled_by(72, i => utc(1, "12:30") + 1h * i)
     expect hourly.last() == utc(4, "11:30")
-    to_both = hourly.map(due => (due, "{reminder}")) + [at("12:00", missed), at("14:00", deserted)]
-    expect noon.mail_to("bo") == (to_both + [at("12:15", reminder)]).sorted()
+    to_both =
+      hourly.map(due => (due, "{unanswered}")) + [at("12:00", missed), at("14:00", nobody_on_watch)]
+    expect noon.mail_to("bo") == (to_both + [at("12:15", unanswered)]).sorted()
     expect noon.mail_to("cy") == to_both.sorted()
     expect noon.mail_to("ann") == [at("12:00", overdue)] + hourly.map(due => (due, "{overdue}"))
     expect who_is_on_it(noon.trip) == "nobody since 12:00"
@@ -135,7 +130,7 @@ test "the first reminders follow the end of a charge, which only its own friend 
     if hands_back { trip.bo.send(Server.charge.hand_back(trip.id)) }
     for time in [first, later] { wait_until(1, time) }
     for name in ["bo", "cy"] {
-      expect noon.mail_to(name) == [at("12:00", missed), at(first, reminder)]
+      expect noon.mail_to(name) == [at("12:00", missed), at(first, unanswered)]
     }
 
     expect noon.mail_to("ann") == [at("12:00", overdue)]
@@ -151,7 +146,7 @@ test "the count starts when she removes the friend in charge, who gets no more m
     noon.trip.ann.send(Server.friends.remove(noon.trip.id, "bo@example.com"))
     wait_until(1, "13:00")
     expect noon.mail_to("bo") == [at("12:00", missed)]
-    expect noon.mail_to("cy") == [at("12:00", missed), at("12:50", reminder)]
+    expect noon.mail_to("cy") == [at("12:00", missed), at("12:50", unanswered)]
     expect noon.mail_to("ann") == [at("12:00", overdue), at("12:50", overdue)]
     expect ["Andes", "Bus", "Bo"].all(word => not last_to("cy", noon.since).contains(word))
   })
@@ -171,7 +166,7 @@ test "a move ends the charge, and the next miss starts with nobody on it" {
     trip.tick(noon.bus)
     wait_until(1, "21:00")
     both = [at("12:00", missed), at("12:20", moved), at("12:40", missed)]
-    expect noon.mail_to("bo") == both[..] + [at("12:55", reminder), at("13:00", checked_in)]
+    expect noon.mail_to("bo") == both[..] + [at("12:55", unanswered), at("13:00", checked_in)]
     expect noon.mail_to("cy") == both[..] + [at("13:00", checked_in)]
   })
 }
@@ -191,7 +186,7 @@ test "word of her tick says that another check-in is still overdue, until none i
         at("12:00", missed),
         at("12:05", missed),
         at("12:10", partly_checked_in),
-        at("12:35", reminder),
+        at("12:35", unanswered),
         at("12:40", checked_in),
       ]
     }
@@ -231,7 +226,7 @@ test "a further miss starts the count afresh, even once she has ticked it off" {
       at("12:00", missed),
       at("12:30", missed),
       at("12:35", partly_checked_in),
-      at("13:00", reminder),
+      at("13:00", unanswered),
     ]
   })
 }
@@ -245,7 +240,7 @@ test "reminders still come if a fast clock is put right, and her deadline then p
     noon.trip.offer(noon.cy, hours(2, "11:00", "12:00"))
     expect who_is_on_it(noon.trip) == "no alarm"
     wait(3h)
-    expect subjects_to("cy", noon.since) == [missed, reminder]
+    expect subjects_to("cy", noon.since) == [missed, unanswered]
   })
 }
 
@@ -262,13 +257,13 @@ test "only the ends of unbroken hours are mailed, and a charge ends with them" {
     step_until(1, "16:10")
     both: List<(Moment, Text)> = [
       at("12:00", missed),
-      at("12:45", deserted),
-      at("13:15", reminder),
-      at("14:15", reminder),
-      at("15:15", reminder),
+      at("12:45", nobody_on_watch),
+      at("13:15", unanswered),
+      at("14:15", unanswered),
+      at("15:15", unanswered),
     ]
     expect noon.mail_to("bo") == both
-    expect noon.mail_to("cy") == (both + [at("15:00", begun)]).sorted()
+    expect noon.mail_to("cy") == (both + [at("15:00", watch_begun)]).sorted()
   })
 }
 
@@ -281,7 +276,8 @@ test "a watch that takes over is mailed though someone is in charge, and leaves 
     take_charge(noon.trip, noon.trip.bo)
     wait_until(1, "12:40")
     expect noon.mail_to("bo") == [at("12:00", missed)]
-    expect noon.mail_to("cy") == [at("12:00", missed), at("12:20", begun), at("12:30", begun)]
+    expect noon.mail_to("cy")
+      == [at("12:00", missed), at("12:20", watch_begun), at("12:30", watch_begun)]
   })
 }
 
@@ -298,7 +294,7 @@ test "hours that are offered during an alarm are mailed as they begin, unless th
     noon.trip.offer(noon.cy, hours(1, "12:10", "13:00"))
     wait_until(1, "12:14")
     expect noon.mail_to("bo") == [at("12:00", missed)]
-    expect noon.mail_to("cy") == [at("12:00", missed), at("12:10", begun)]
+    expect noon.mail_to("cy") == [at("12:00", missed), at("12:10", watch_begun)]
   })
 }
 
@@ -312,9 +308,13 @@ test "a server that comes back sends what it owes once" {
     wait_until(1, "15:10")
     start([])
     wait_until(1, "15:31")
-    both: List<(Moment, Text)> = [at("12:00", missed), at("15:10", reminder), at("15:30", reminder)]
+    both: List<(Moment, Text)> = [
+      at("12:00", missed),
+      at("15:10", unanswered),
+      at("15:30", unanswered),
+    ]
     expect noon.mail_to("bo") == both
-    expect noon.mail_to("cy").sorted() == (both + [at("15:10", begun)]).sorted()
+    expect noon.mail_to("cy").sorted() == (both + [at("15:10", watch_begun)]).sorted()
     expect noon.mail_to("ann") == ["12:00", "15:10", "15:30"].map(time => at(time, overdue))
   })
 }
@@ -328,7 +328,7 @@ test "a watch that came and went while the server was down is only mailed as hav
     start([])
     wait(1m)
     for name in ["bo", "cy"] {
-      expect subjects_to(name, noon.since).sorted() == [missed, deserted]
+      expect subjects_to(name, noon.since).sorted() == [missed, nobody_on_watch]
     }
   })
 }
@@ -361,7 +361,7 @@ test "a relay that comes back says once that a watch has begun, and only if it's
     wait_until(1, back)
     set_peer("smtp", :ok)
     wait_until(1, "13:04")
-    expect subjects_to("cy", noon.since)[1..] == List<Text>.filled(count, begun)
+    expect subjects_to("cy", noon.since)[1..] == List<Text>.filled(count, watch_begun)
   })
 }
 
@@ -373,7 +373,7 @@ test "a server that was down over the deadline sends one reminder, and keeps the
     start([])
     wait_until(1, "15:31")
     expect noon.mail_to("cy").sorted()
-      == [at("15:10", missed), at("15:10", reminder), at("15:30", reminder)]
+      == [at("15:10", missed), at("15:10", unanswered), at("15:30", unanswered)]
     expect noon.mail_to("ann") == [at("15:10", overdue), at("15:30", overdue)]
   })
 }
@@ -396,7 +396,7 @@ test "a relay that comes back brings one reminder, unless someone has taken char
     wait_until(1, "15:29")
     count = if is_answered { 0 } else { 1 }
     for name in ["bo", "cy"] {
-      expect subjects_to(name, noon.since)[1..] == List<Text>.filled(count, reminder)
+      expect subjects_to(name, noon.since)[1..] == List<Text>.filled(count, unanswered)
     }
 
     expect subjects_to("ann", noon.since) == List<Text>.filled(1 + count, overdue)
@@ -443,6 +443,6 @@ test "her all-clear waits for a reminder that's already on its way" {
     expect subjects_to("cy", noon.since) == [missed, checked_in]
     expect not subjects_to("bo", noon.since).has(checked_in)
     wait(5m)
-    expect subjects_to("bo", noon.since) == [missed, reminder, checked_in]
+    expect subjects_to("bo", noon.since) == [missed, unanswered, checked_in]
   })
 }

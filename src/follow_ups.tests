@@ -10,6 +10,7 @@ import ./scenes {
   who_is_on_it,
 }
 import ./state { sample_state }
+import ./subjects { reported_safe }
 import ./watches
 
 with scenarios
@@ -297,7 +298,7 @@ test "word that all is well is refused over news that his form hadn't shown, and
     tab.click("Record")
     wait(10s)
     expect trip.entry(bus).status is :found_safe
-    expect subjects_to("cy", since) == ["Ann has been reported safe"]
+    expect subjects_to("cy", since) == [reported_safe]
   })
 }
 

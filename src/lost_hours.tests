@@ -7,11 +7,10 @@ import ./scenes {
   SharedTrip, befriend, count_to, hours, invite_by_name, plan, shared_trip, subjects_to, utc,
   wait_until,
 }
+import ./subjects { nobody_on_watch, overdue, unwatched }
 import ./watches
 
 with scenarios
-
-const warning = "One of your check-ins could go unnoticed for longer"
 
 // She's due tomorrow at 12:00, and Bo has three watches after that.
 fn trip_with_a_short_gap() -> SharedTrip {
@@ -29,7 +28,7 @@ test "she's warned of a longer gap at once, and of any more as one, ten minutes 
     (trip, since) = (trip_with_a_short_gap(), checkpoint())
     trip.take_back(trip.bo)
     wait(5s)
-    expect subjects_to("ann", since) == [warning]
+    expect subjects_to("ann", since) == [unwatched]
     for at in ["09:02", "09:03"] {
       wait_until(1, at)
       trip.take_back(trip.bo)
@@ -40,7 +39,7 @@ test "she's warned of a longer gap at once, and of any more as one, ten minutes 
     start([])
     for (at, count) in [("09:09:59", 1), ("09:10:05", 2), ("10:00", 2)] {
       wait_until(1, at)
-      expect subjects_to("ann", since) == List<Text>.filled(count, warning)
+      expect subjects_to("ann", since) == List<Text>.filled(count, unwatched)
     }
   })
 }
@@ -65,10 +64,9 @@ test "fifty take-backs send two warnings, and hold back no alarm" {
     }
 
     wait_until(1, "09:05:05")
-    expect subjects_to("ann", since) == [warning, "Your check-in is overdue"]
+    expect subjects_to("ann", since) == [unwatched, overdue]
     wait_until(1, "10:00")
-    expect subjects_to("ann", since)
-      == [warning, "Your check-in is overdue", warning, "Your check-in is overdue"]
+    expect subjects_to("ann", since) == [unwatched, overdue, unwatched, overdue]
   })
 }
 
@@ -83,8 +81,8 @@ test "two friends who stop at the same time raise one alarm, and lose no warning
       since = checkpoint()
       _ = tasks.map_index(2, turn => trip.take_back(both[turn]))
       wait(30s)
-      expect subjects_to("bo", since) + subjects_to("cy", since) == ["Nobody is on watch for Ann"]
-      expect subjects_to("ann", since) == [warning]
+      expect subjects_to("bo", since) + subjects_to("cy", since) == [nobody_on_watch]
+      expect subjects_to("ann", since) == [unwatched]
     })
   })
 }

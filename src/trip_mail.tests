@@ -10,26 +10,21 @@ import ./scenes {
   SharedTrip, befriend, count_to, hours, invite_by_name, last_to, plan, shared_trip, start_trip,
   subjects_to, wait_until,
 }
+import ./subjects {
+  checked_in, invited, may_need_help, missed, moved, nobody_on_watch, overdue, partly_checked_in,
+  reported_safe, unanswered,
+}
 import ./trips
 import ./watches
 
 with scenarios
-
-const alarm = "Ann has missed a check-in"
-const renewed_alarm = "Ann may still need help"
-const deserted = "Nobody is on watch for Ann"
-const reminder = "Nobody has answered the alarm for Ann"
-const reported_safe = "Ann has been reported safe"
-const moved = "Ann has moved her missed check-in"
-const all_clear = "Ann has now checked in"
-const partly_clear = "Ann has checked in, but another check-in is still overdue"
 
 test "an invitation is mailed, without the trip's title" {
   play(() => {
     (ann, since) = (joined("Ann"), checkpoint())
     invite_by_name(ann, start_trip(ann), "bo")
     wait(10s)
-    expect last_to("bo", since).contains("Ann would like you to watch over a trip")
+    expect last_to("bo", since).contains(invited)
     expect count_to("bo", since) == 1 and not last_to("bo", since).contains("Andes")
   })
 }
@@ -84,7 +79,7 @@ test "a missed check-in is mailed once to those on the trip, even after a restar
       and not last_to("bo", since).contains("bus")
     trip.tick(bus)
     wait(10s)
-    expect last_to("bo", since).contains("Ann has now checked in")
+    expect last_to("bo", since).contains(checked_in)
   })
 }
 
@@ -111,7 +106,7 @@ test "friends who were told of a miss hear that she has checked in, even if she 
     trip.move(bus, 1, "11:00")
     trip.tick(bus)
     wait(10s)
-    expect subjects_to("bo", since) == [moved, all_clear]
+    expect subjects_to("bo", since) == [moved, checked_in]
   })
 }
 
@@ -132,8 +127,8 @@ test "everyone is mailed once when a follow-up raises the alarm again" {
     trip.follow_up(trip.bo, bus, each(:called_for_help, :no_answer), "Rang the police.")
     trip.follow_up(trip.bo, bus, :no_answer)
     wait(1m)
-    for name in ["bo", "cy"] { expect subjects_to(name, since) == [renewed_alarm] }
-    expect subjects_to("ann", since) == ["Your check-in is overdue"]
+    for name in ["bo", "cy"] { expect subjects_to(name, since) == [may_need_help] }
+    expect subjects_to("ann", since) == [overdue]
     expect ["Andes", "Bus", "Bo", "police"].all(word => not last_to("cy", since).contains(word))
   })
 }
@@ -152,7 +147,7 @@ test "a renewed alarm drops an all-clear that's still waiting" {
     wait(1m)
     set_peer("smtp", :ok)
     wait(15m)
-    expect subjects_to("bo", since) == [renewed_alarm]
+    expect subjects_to("bo", since) == [may_need_help]
   })
 }
 
@@ -173,7 +168,7 @@ test "the other friends are mailed when the last one on watch goes while she's m
     if leaves { trip.bo.send(Server.friends.leave(trip.id)) } else { trip.take_back(trip.bo) }
     wait(1m)
     expect since.outgoing_calls("MAIL").size == if is_safe { 0 } else { 1 }
-    expect is_safe or subjects_to("cy", since) == [deserted]
+    expect is_safe or subjects_to("cy", since) == [nobody_on_watch]
   })
 }
 
@@ -189,7 +184,7 @@ test "a watch that runs out while she's missing is mailed, but taking back a lat
     trip.take_back(trip.bo)
     wait(1m)
     expect since.outgoing_calls("MAIL").size == 2
-    for name in ["bo", "cy"] { expect subjects_to(name, since) == [deserted] }
+    for name in ["bo", "cy"] { expect subjects_to(name, since) == [nobody_on_watch] }
   })
 }
 
@@ -207,7 +202,8 @@ test "a friend who stops watching still gets the all-clear that their alarm drop
     wait(1m)
     set_peer("smtp", :ok)
     wait(15m)
-    expect subjects_to("bo", since) == [partly_clear] and subjects_to("cy", since) == [deserted]
+    expect subjects_to("bo", since) == [partly_checked_in]
+      and subjects_to("cy", since) == [nobody_on_watch]
   })
 }
 
@@ -261,7 +257,7 @@ test "friends aren't told that she has now checked in once she has missed the ne
     since = checkpoint()
     set_peer("smtp", :ok)
     wait(15m)
-    expect subjects_to("bo", since) == [alarm]
+    expect subjects_to("bo", since) == [missed]
   })
 }
 
@@ -282,7 +278,7 @@ test "after an outage, friends hear of a miss before they hear that she has chec
 
     set_peer("smtp", :ok)
     wait(15m)
-    for name in ["bo", "cy"] { expect subjects_to(name, since) == [alarm, all_clear] }
+    for name in ["bo", "cy"] { expect subjects_to(name, since) == [missed, checked_in] }
   })
 }
 
@@ -297,9 +293,9 @@ test "one friend's delayed alarm doesn't hold up another's all-clear" {
     (_, since) = (befriend(trip.ann, trip.id, "Cy"), checkpoint())
     trip.tick(bus)
     wait(20s)
-    expect subjects_to("cy", since) == [all_clear] and count_to("bo", since) == 0
+    expect subjects_to("cy", since) == [checked_in] and count_to("bo", since) == 0
     wait(15m)
-    expect subjects_to("bo", since) == [alarm, all_clear]
+    expect subjects_to("bo", since) == [missed, checked_in]
   })
 }
 
@@ -313,7 +309,7 @@ test "an alarm that the relay refuses, as for a sending limit, is sent once that
     wait_until(1, "09:11")
     set_peer("smtp", :ok)
     wait(20m)
-    expect subjects_to("bo", since) == [alarm]
+    expect subjects_to("bo", since) == [missed]
   })
 }
 
@@ -326,7 +322,7 @@ test "a refused invitation is given up at once, and other mail after three days"
     since = checkpoint()
     set_peer("smtp", :status(550))
     invite_by_name(trip.ann, trip.id, "typo")
-    (outage, subjects) = each<(Duration, List<Text>)>((71h, [alarm, reminder]), (74h, []))
+    (outage, subjects) = each<(Duration, List<Text>)>((71h, [missed, unanswered]), (74h, []))
     wait(outage, jumps: 150)
     set_peer("smtp", :ok)
     wait(25m)
@@ -368,37 +364,37 @@ test "whatever the relay does, each alarm reaches a friend, and their last mail 
     cy = befriend(trip.ann, trip.id, "Cy")
     wait(10s)
     since = checkpoint()
-    var overdue = List<Text>(), alarms = List<Text>(), since_tick: Checkpoint? = none
+    var raising = List<Text>(), alerts = List<Text>(), since_tick: Checkpoint? = none
     var settled = List<Text>(), stand_down: (Checkpoint, Text)? = none
     for turn, event in [Event.miss] + events {
       match event {
         :miss => {
           soon = Plan { ..plan("Bus", 1, "09:00"), time: time.time_of_day(Clock.now() + 5s) }
-          overdue.push(trip.add(soon))
-          alarms.push(alarm)
+          raising.push(trip.add(soon))
+          alerts.push(missed)
           stand_down = none
           since_tick = none
         }
-        :renew => if overdue.last() is some(id) {
+        :renew => if raising.last() is some(id) {
           cy.send(Server.watches.start_now(trip.id))
           trip.follow_up(cy, id, :heard_safe)
           trip.follow_up(cy, id, :called_for_help)
-          alarms.push(renewed_alarm)
+          alerts.push(may_need_help)
           since_tick = none
         }
-        :desert => if not overdue.is_empty() {
+        :desert => if not raising.is_empty() {
           cy.send(Server.watches.start_now(trip.id))
           trip.take_back(cy)
-          alarms.push(deserted)
+          alerts.push(nobody_on_watch)
           since_tick = none
         }
-        :tick => if overdue.pop() is some(id) {
+        :tick => if raising.pop() is some(id) {
           since_tick = checkpoint()
           trip.tick(id)
         }
-        :report_safe | :move => if overdue.pop() is some(id) {
+        :report_safe | :move => if raising.pop() is some(id) {
           settled.push(id)
-          if overdue.is_empty() {
+          if raising.is_empty() {
             stand_down = (checkpoint(), if event is :move { moved } else { reported_safe })
           }
 
@@ -419,7 +415,7 @@ test "whatever the relay does, each alarm reaches a friend, and their last mail 
     }
 
     if deletes_trip {
-      for id in overdue + settled {
+      for id in raising + settled {
         expect trip.ann.send(Server.trips.delete(trip.id)) fails e and e.kind is :invalid
         since_tick = checkpoint()
         trip.tick(id)
@@ -437,30 +433,30 @@ test "whatever the relay does, each alarm reaches a friend, and their last mail 
     wait(30m)
     expect not removes_cy or count_to("cy", since_removal) == 0
     subjects = subjects_to("bo", since)
-    all_clears = [all_clear, reported_safe, moved]
+    all_clears = [checked_in, reported_safe, moved]
     expect subjects
-        .filter(it => not all_clears.has(it) and it != partly_clear and it != reminder)
+        .filter(it => not all_clears.has(it) and it != partly_checked_in and it != unanswered)
         .sorted()
-      == alarms.sorted()
+      == alerts.sorted()
 
     // A reminder is the latest news if she's still missing.
     last = subjects.last() else panic("he was never told")
-    if last == reminder and not overdue.is_empty() and not deletes_trip { return }
+    if last == unanswered and not raising.is_empty() and not deletes_trip { return }
     if stand_down is some((ended, word)) {
       expect subjects_to("bo", ended).has(word)
       expect subjects[(subjects.find_last_where(it => it == word) else never)..].all(
         it => all_clears.has(it)
       )
     } else if since_tick is none {
-      expect alarms.has(last)
+      expect alerts.has(last)
     }
 
     if since_tick is some(ticked) {
-      word = if overdue.is_empty() or deletes_trip { all_clear } else { partly_clear }
+      word = if raising.is_empty() or deletes_trip { checked_in } else { partly_checked_in }
       after_tick = subjects_to("bo", ticked)
 
       // If the alarm ended some other way, word of her tick may have gone before that.
-      expect after_tick.has(word) or (stand_down is not none and after_tick.has(partly_clear))
+      expect after_tick.has(word) or (stand_down is not none and after_tick.has(partly_checked_in))
       expect last == word or last == stand_down?.1
     }
   })
@@ -473,7 +469,7 @@ const nobody_told = "Nobody is being told, since this trip has no friends on it.
 
 fn says_overdue(body: Str, trip: SharedTrip, who_is_told: Str) -> Bool {
   body.replace("\r", "").trim()
-    == "https://app.example/trips/{trip.id}\n\nYour check-in is overdue. {who_is_told} If you're safe, tick it off or move its deadline."
+    == "https://app.example/trips/{trip.id}\n\n{overdue}. {who_is_told} If you're safe, tick it off or move its deadline."
 }
 
 // Bo has been invited, and hasn't answered.
@@ -498,7 +494,7 @@ test "she's mailed that nobody is being told, until someone accepts her invitati
     wait_until(1, "13:00")
     trip.bo.send(Server.friends.accept(trip.id))
     wait_until(1, "13:31")
-    expect subjects_to("bo", since) == [reminder] and count_to("ann", since) == 3
+    expect subjects_to("bo", since) == [unanswered] and count_to("ann", since) == 3
     expect says_overdue(last_to("ann", since), trip, friends_told)
   })
 }
@@ -533,16 +529,16 @@ type Turns = List<Turn> where it.size <= 8
 
 fn play_turn(turn: Turn, trip: SharedTrip) {
   shown = trip.board()
-  missed = shown.entries.filter(it => it.status is :missed).map(it => it.id)
+  raising = shown.entries.filter(it => it.status is :missed).map(it => it.id)
   has_bo = not shown.friends.is_empty()
   match turn {
     :miss =>
       _ = trip.add(Plan { ..plan("Bus", 1, "09:00"), time: time.time_of_day(Clock.now() + 5s) })
-    :tick(oldest) => if not missed.is_empty() {
-      trip.tick(missed[if oldest { 0 } else { missed.size - 1 }])
+    :tick(oldest) => if not raising.is_empty() {
+      trip.tick(raising[if oldest { 0 } else { raising.size - 1 }])
     }
-    :move => if missed.first() is some(id) { trip.move(id, 2, "12:00") }
-    :report_safe => if has_bo and missed.first() is some(id) {
+    :move => if raising.first() is some(id) { trip.move(id, 2, "12:00") }
+    :report_safe => if has_bo and raising.first() is some(id) {
       trip.bo.send(Server.watches.start_now(trip.id))
       trip.follow_up(trip.bo, id, :heard_safe)
     }
@@ -582,7 +578,7 @@ test "however long a letter has waited, it says what the board does when it's se
       play_turn(turn, trip)
       shown = trip.board()
       for sent in since.outgoing_calls("MAIL ann@example.com") {
-        if sent.header("subject") != "Your check-in is overdue" { continue }
+        if sent.header("subject") != overdue { continue }
         who_is_told = if shown.friends.is_empty() { nobody_told } else { friends_told }
         expect says_overdue(last_as_reply([sent]).body, trip, who_is_told)
       }
@@ -590,7 +586,7 @@ test "however long a letter has waited, it says what the board does when it's se
       is_in_alarm = shown.entries.any(it => it.status is :missed)
       for subject in subjects_to("bo", since) {
         if not subject.contains("checked in") { continue }
-        expect subject == if is_in_alarm { partly_clear } else { all_clear }
+        expect subject == if is_in_alarm { partly_checked_in } else { checked_in }
       }
     }
   })

@@ -5,6 +5,7 @@ import ./friends
 import ./main { play }
 import ./board
 import ./scenes { befriend, hours, last_to, plan, shared_trip, start_trip, subjects_to, wait_until }
+import ./subjects { checked_in }
 
 test "a newcomer joins and starts a trip, which nobody else sees" with scenarios, test_tabs {
   play(() => {
@@ -88,7 +89,7 @@ test "her all-clear outlasts the trip, but not for a friend who has gone" with s
     wait(1m)
     set_peer("smtp", :ok)
     wait(15m)
-    expect subjects_to("bo", since) == ["Ann has now checked in"]
+    expect subjects_to("bo", since) == [checked_in]
     expect since.outgoing_calls("MAIL").size == 1
     expect last_to("bo", since).contains("has been deleted")
       and not last_to("bo", since).contains(trip.id)

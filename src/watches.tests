@@ -9,6 +9,7 @@ import ./rows { Outcome }
 import ./scenes {
   SharedTrip, before_noon, befriend, clock, hours, plan, shared_trip, subjects_to, utc, wait_until,
 }
+import ./subjects { nobody_on_watch, unwatched }
 import ./zones
 
 with scenarios
@@ -404,7 +405,6 @@ test "what's said of a friend's hours is what going through them an hour at a ti
 // ## While the question is open
 
 const nobody_else = "Nobody else is watching “Bus”."
-const deserted = "Nobody is on watch for Ann"
 
 test "the question follows the board, so a friend who is now the last on watch is told"
     with test_tabs {
@@ -421,7 +421,7 @@ test "the question follows the board, so a friend who is now the last on watch i
     tab.click("Take it back")
     wait(10s)
     expect noon.trip.board().watches.all(it => it.phase is :over) and tab.count(css("dialog")) == 0
-    expect subjects_to("cy", since) == [deserted]
+    expect subjects_to("cy", since) == [nobody_on_watch]
   })
 }
 
@@ -431,10 +431,7 @@ test "a friend whose page hasn't heard that he's the last on watch stays on, and
     trip = shared_trip()
     (cy, _) = (befriend(trip.ann, trip.id, "Cy"), trip.add(plan("Bus", 1, "12:00")))
     for friend in [copy trip.bo, copy cy] { trip.offer(friend, hours(1, "11:00", "15:00")) }
-    (at, name, subject) = each(
-      ("12:05", "cy", deserted),
-      ("11:30", "ann", "One of your check-ins could go unnoticed for longer"),
-    )
+    (at, name, subject) = each(("12:05", "cy", nobody_on_watch), ("11:30", "ann", unwatched))
     wait_until(1, at)
     wait(10s)
     (tab, since) = (trip.open(trip.bo), checkpoint())
