@@ -86,7 +86,7 @@ The first two cover every call that's about a trip today, but a new one has to b
 ## What's only tested
 - Everything on the page, including the timeline and what it says once it has lost the server, and all conversion between time zones.
 - The rest of a board: its titles and notes, its lists of friends, watches and follow-ups, and the order of each list.
-- That a valid call doesn't panic or trip one of the three checks above. src/routes.tests compares generated calls with a plain model.
+- That a valid call doesn't panic or trip one of the three checks above. src/exports.tests compares generated calls with a plain model.
 - That the other calls work, such as inviting, undoing a tick and editing a trip, and that each refusal says why.
 - That the reply to a change on one trip tells nothing of another. Whether the time that a reply takes gives anything away isn't checked at all.
 - That a trip with 20 friends at every limit still opens, and that a huge text isn't slow to answer (test/largest_trip.py).

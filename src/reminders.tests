@@ -1,22 +1,22 @@
 // Runs generated steps on the server and on a plain model of an alarm, which goes through every
 // quarter of an hour. The server's jobs only run when their rows say that they're due.
 import calls { Edit, Seen }
-import time
 import server/backend
 import server/saved_state { Tx }
 import ../share/coverage { Span }
 import ./alarms { run_alarm_job }
 import ./board { InCharge, Response }
-import ./check_ins { Plan }
+import ./charge
+import ./check_ins
 import ./delays { Listed }
 import ./escalation { run_escalation_job }
 import ./follow_ups { Report }
+import ./rig { Rig, start_rig }
 import ./rows { Outcome }
-import ./state { State, sample_state }
-import ./trips
-import ./watches
-import ./charge
+import ./scenes { plan_at }
+import ./state
 import ./trip_mail
+import ./watches
 
 type Friend = bo | cy
 type Stop = bus | hike
@@ -203,23 +203,6 @@ fn Model.response(self) -> Response? {
 
 fn quarter(number: Int) -> Moment { state.now + 15m * number }
 
-fn plan_at(number: Int) -> Plan {
-  due = quarter(number)
-  Plan { title: "Bus", note: "", date: time.date(due), time: time.time_of_day(due), zone: "UTC" }
-}
-
-data Real { db: State, trip_id: Text, stops: List<Text>, call_count: Int = 0 }
-
-fn start_real() -> Real {
-  var db = sample_state(), tx = saved_state.fake_tx("ann", quarter(0))
-  ann = backend.fake_user("ann")
-  trip_id = trips.start(ann, edit db, edit tx, trips.TripDetails { title: "Andes", if_missed: "" })
-  for friend in Friend.all { db.add_friend(trip_id, friend.name, quarter(0)) }
-  stops =
-    Model {}.stops.map(it => check_ins.add(ann, edit db, edit tx, trip_id, plan_at(it.deadline)))
-  Real { db, trip_id, stops }
-}
-
 fn caller_of(step: Step) -> Text {
   match step {
     :offer(friend, _, _)
@@ -231,12 +214,14 @@ fn caller_of(step: Step) -> Text {
   }
 }
 
-fn Real.call(edit self, edit tx: Tx, step: Step, model: Model) {
+fn call(edit rig: Rig, edit tx: Tx, step: Step, model: Model) {
   user = backend.fake_user(tx.user_id)
   match step {
     :offer(_, from, length) => {
       start = quarter(model.now + from - 1)
-      watches.offer(user, edit @db, edit tx, @trip_id, [Span { start, end: start + 15m * length }])
+      watches.offer(user, edit rig.db, edit tx, rig.trip_id, [
+        Span { start, end: start + 15m * length },
+      ])
     }
     :take_back(friend) => {
       wanted = model.first_open(friend).map(at => Span {
@@ -244,57 +229,58 @@ fn Real.call(edit self, edit tx: Tx, step: Step, model: Model) {
         end: quarter(model.watches[at].end),
       })
 
-      shown = board.show(user, @db, tx.now, @trip_id)
+      shown = board.show(user, rig.db, tx.now, rig.trip_id)
       id = shown.watches.first_where(it => it.friend.is_me and it.span == wanted)?.id else ""
-      watches.take_back(user, edit @db, edit tx, @trip_id, id, Set.of(@stops))
+      watches.take_back(user, edit rig.db, edit tx, rig.trip_id, id, Set.of(rig.stops))
     }
-    :press(_) => charge.take_on(user, edit @db, edit tx, @trip_id)
-    :hand_back(_) => charge.hand_back(user, edit @db, edit tx, @trip_id)
+    :press(_) => charge.take_on(user, edit rig.db, edit tx, rig.trip_id)
+    :hand_back(_) => charge.hand_back(user, edit rig.db, edit tx, rig.trip_id)
     :follow_up(_, stop, outcome) => follow_ups.record(
       user,
-      edit @db,
+      edit rig.db,
       edit tx,
-      @trip_id,
-      @stops[Int(stop)],
-      @call_count,  // which is more than there are to have read
+      rig.trip_id,
+      rig.stops[Int(stop)],
+      rig.change_count,  // which is more than there are to have read
       Report { outcome, note: "" },
     )
     :move(stop, ahead) => {
-      change = Edit.of(plan_at(model.stops[Int(stop)].deadline), plan_at(model.now + ahead))
-      _ = check_ins.update(user, edit @db, edit tx, @trip_id, @stops[Int(stop)], change)
+      was = plan_at("Bus", quarter(model.stops[Int(stop)].deadline))
+      change = Edit.of(was, plan_at("Bus", quarter(model.now + ahead)))
+      _ = check_ins.update(user, edit rig.db, edit tx, rig.trip_id, rig.stops[Int(stop)], change)
     }
     :delay(stop, quarters) => {
       var listed = List<Listed>()
       for i, due in model.stops {
         if due.moves_with(model.stops[Int(stop)]) {
-          listed.push(Listed { id: @stops[i], deadline: quarter(due.deadline) })
+          listed.push(Listed { id: rig.stops[i], deadline: quarter(due.deadline) })
         }
       }
 
       delays.push_back(
         user,
-        edit @db,
+        edit rig.db,
         edit tx,
-        @trip_id,
-        @stops[Int(stop)],
+        rig.trip_id,
+        rig.stops[Int(stop)],
         Seen.of(listed),
         15 * quarters,
       )
     }
-    :tick(stop) => check_ins.tick(user, edit @db, edit tx, @trip_id, @stops[Int(stop)], "")
+    :tick(stop) => check_ins.tick(user, edit rig.db, edit tx, rig.trip_id, rig.stops[Int(stop)], "")
     else => panic("that isn't a call")
   }
 }
 
-fn Real.run_jobs(edit self, edit tx: Tx, rings_first: Bool) {
-  if not rings_first { run_escalation_job(edit @db, edit tx, @trip_id) }
-  for id in @stops {
-    if alarms.is_due(@db, (@trip_id, id), tx.now) {
-      run_alarm_job(edit @db, edit tx, (@trip_id, id))
+fn run_jobs(edit rig: Rig, edit tx: Tx, rings_first: Bool) {
+  if not rings_first { run_escalation_job(edit rig.db, edit tx, rig.trip_id) }
+  for id in rig.stops {
+    if alarms.is_due(rig.db, (rig.trip_id, id), tx.now) {
+      run_alarm_job(edit rig.db, edit tx, (rig.trip_id, id))
     }
   }
 
-  run_escalation_job(edit @db, edit tx, @trip_id)
+  run_escalation_job(edit rig.db, edit tx, rig.trip_id)
 }
 
 table news_for(mail: Mail) -> trip_mail.News {
@@ -304,57 +290,44 @@ table news_for(mail: Mail) -> trip_mail.News {
   :stand_down  => :reported_safe
 }
 
-fn compare(real: Real, before: State, edit tx: Tx, edit model: Model) {
-  saved_state.run_rules(before, real.db, edit tx)
-  expect tx.broken_rule is none
+fn compare(rig: Rig, tx: Tx, edit model: Model) {
   sent = model.send()
   for name in ["ann", "bo", "cy"] {
     for mail in Mail.all {
-      queued = trip_mail.waiting_count(tx, news_for(mail), real.trip_id, "{name}@example.com")
+      queued = rig.queued_for(name, tx, news_for(mail))
       expect (name, mail, queued) == (name, mail, sent.count(it => it.0 == name and it.1 == mail))
     }
   }
 
-  expect board.show(backend.fake_user("ann"), real.db, tx.now, real.trip_id).response
+  expect board.show(backend.fake_user("ann"), rig.db, tx.now, rig.trip_id).response
     == model.response()
 }
 
-fn pass(edit real: Real, edit model: Model, quarters: Int, rings_first: Bool) {
+fn pass(edit rig: Rig, edit model: Model, quarters: Int, rings_first: Bool) {
   for _ in 0..quarters { model.pass_a_quarter() }
-  before = copy real.db
-  var tx = saved_state.fake_tx("", quarter(model.now))
-  real.run_jobs(edit tx, rings_first)
-  compare(real, before, edit tx, edit model)
+  now = quarter(model.now)
+  saved = rig.change("", now, (server, tx) => run_jobs(edit server, edit tx, rings_first))
+  compare(rig, saved else panic("a job is never refused"), edit model)
 }
 
-fn call(edit real: Real, edit model: Model, step: Step) {
-  before = copy real.db
-  var tx = saved_state.fake_tx(caller_of(step), quarter(model.now))
-
-  // Each fake transaction starts its ids afresh, so skip those that earlier calls may have used.
-  for _ in 0..real.call_count { _ = tx.new_id() }
-  real.call_count += 1
-  real.call(edit tx, step, model) catch _ {
-    real.db = before
-    expect not model.call(step)
-    return
-  }
-
-  expect model.call(step)
-  compare(real, before, edit tx, edit model)
+fn try_call(edit rig: Rig, edit model: Model, step: Step) {
+  now = quarter(model.now)
+  saved = rig.change(caller_of(step), now, (server, tx) => call(edit server, edit tx, step, model))
+  expect (saved is not none) == model.call(step)
+  if saved is some(tx) { compare(rig, tx, edit model) }
 }
 
 test "who is on it, and the mail at each quarter of an hour, agree with a plain model" (
   steps: List<Step>,
   rings_first: Bool,
 ) {
-  var real = start_real(), model = Model {}
+  var model = Model {}, rig = start_rig(model.stops.map(it => quarter(it.deadline)))
   for step in [Step.offer(:bo, 1, 5), :offer(:cy, 3, 5), :wait(1)] + steps {
     match step {
-      :wait(quarters) => for _ in 0..quarters { pass(edit real, edit model, 1, rings_first) }
-      :outage(quarters) => pass(edit real, edit model, quarters, rings_first)
-      :three_days_down => pass(edit real, edit model, 71 * 4, rings_first)
-      else => call(edit real, edit model, step)
+      :wait(quarters) => for _ in 0..quarters { pass(edit rig, edit model, 1, rings_first) }
+      :outage(quarters) => pass(edit rig, edit model, quarters, rings_first)
+      :three_days_down => pass(edit rig, edit model, 71 * 4, rings_first)
+      else => try_call(edit rig, edit model, step)
     }
   }
 }

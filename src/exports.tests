@@ -1,16 +1,22 @@
 // Runs generated steps on the exports and on a plain model, which goes by whole hours. A proof that
 // a call is accepted leaves out a panic, and a refusal by a rule that's only checked. This doesn't.
 import calls { Edit, Seen }
-import time
+import server/backend
 import server/saved_state { Tx }
 import ../share/coverage { Span }
 import ./alarms { run_alarm_job }
-import ./check_ins { Plan }
+import ./board
+import ./check_ins
 import ./delays { Listed }
 import ./follow_ups { Report }
-import ./rows { Outcome, Person }
-import ./state { State, sample_state }
+import ./friends
+import ./rig { Rig, start_rig }
+import ./rows { Outcome }
+import ./scenes { plan_at }
+import ./state
 import ./status { Status }
+import ./trip_mail
+import ./watches
 
 type Friend = bo | cy
 type Hours = Int where 0 <= it <= 3
@@ -33,6 +39,8 @@ fn caller_of(step: Step) -> Text {
     else => "ann"
   }
 }
+
+// ## The model
 
 data Watch { friend: Friend, start: Int, end: Int }
 
@@ -152,105 +160,76 @@ fn mail_owed(before: Model, after: Model, caller: Str) -> Mailed {
   owed
 }
 
-fn hour(number: Int) -> Moment { Moment.epoch() + 1h * (100 + number) }
+// ## The server
 
-fn plan_at(number: Int) -> Plan {
-  due = hour(number)
-  Plan { title: "Bus", note: "", date: time.date(due), time: time.time_of_day(due), zone: "UTC" }
-}
+fn hour(number: Int) -> Moment { state.now + 1h * number }
 
-data Real { db: State, trip_id: Text, bus: Text, call_count: Int = 0, mailed: Mailed = Mailed {} }
-
-// The sample has the same friends watching another trip, which mustn't count.
-fn start_real() -> Real {
-  var db = sample_state(), tx = saved_state.fake_tx("ann", hour(0))
-  ann = backend.fake_user("ann")
-  trip_id = trips.start(ann, edit db, edit tx, trips.TripDetails { title: "Andes", if_missed: "" })
-  for friend in Friend.all { db.add_friend(trip_id, friend.name, hour(0)) }
-  bus = check_ins.add(ann, edit db, edit tx, trip_id, plan_at(1))
-  Real { db, trip_id, bus }
-}
-
-fn Real.call(edit self, edit tx: Tx, step: Step, model: Model) {
-  user = backend.fake_user(tx.user_id)
+fn call(edit rig: Rig, edit tx: Tx, step: Step, model: Model) {
+  (user, bus) = (backend.fake_user(tx.user_id), copy rig.stops[0])
   match step {
-    :wait => run_alarm_job(edit @db, edit tx, (@trip_id, @bus))
+    :wait => run_alarm_job(edit rig.db, edit tx, (rig.trip_id, bus))
     :move(ahead) => {
-      change = Edit.of(plan_at(model.deadline), plan_at(model.now + ahead))
-      _ = check_ins.update(user, edit @db, edit tx, @trip_id, @bus, change)
+      change =
+        Edit.of(plan_at("Bus", hour(model.deadline)), plan_at("Bus", hour(model.now + ahead)))
+      _ = check_ins.update(user, edit rig.db, edit tx, rig.trip_id, bus, change)
     }
     :delay => {
-      listed: List<Listed> = [Listed { id: @bus, deadline: hour(model.deadline) }]
-      delays.push_back(user, edit @db, edit tx, @trip_id, @bus, Seen.of(listed), 120)
+      listed: List<Listed> = [Listed { id: bus, deadline: hour(model.deadline) }]
+      delays.push_back(user, edit rig.db, edit tx, rig.trip_id, bus, Seen.of(listed), 120)
     }
-    :tick => check_ins.tick(user, edit @db, edit tx, @trip_id, @bus, "")
+    :tick => check_ins.tick(user, edit rig.db, edit tx, rig.trip_id, bus, "")
     :offer(_, from, length) => {
       start = hour(model.now - 1 + from)
-      watches.offer(user, edit @db, edit tx, @trip_id, [Span { start, end: start + 1h * length }])
+      watches.offer(user, edit rig.db, edit tx, rig.trip_id, [
+        Span { start, end: start + 1h * length },
+      ])
     }
     :take_back(friend, was_told) => {
       wanted = model.last_offered(friend)
         .map(at => Span { start: hour(model.watches[at].start), end: hour(model.watches[at].end) })
-      shown = board.show(user, @db, hour(model.now), @trip_id)
+      shown = board.show(user, rig.db, hour(model.now), rig.trip_id)
       id = shown.watches.first_where(it => it.friend.is_me and it.span == wanted)?.id else ""
-      named: List<Text> = if was_told { [@bus] } else { [] }
-      watches.take_back(user, edit @db, edit tx, @trip_id, id, Set.of(named))
+      named: List<Text> = if was_told { [bus] } else { [] }
+      watches.take_back(user, edit rig.db, edit tx, rig.trip_id, id, Set.of(named))
     }
     :follow_up(friend, outcome, has_read) => {
       // One who hasn't read them all has missed just the last.
       count = model.authors.count(it => it != friend)
       shown = if has_read or count == 0 { count } else { count - 1 }
-      follow_ups.record(user, edit @db, edit tx, @trip_id, @bus, shown, Report {
+      follow_ups.record(user, edit rig.db, edit tx, rig.trip_id, bus, shown, Report {
         outcome,
         note: "",
       })
     }
-    :leave(_) => friends.leave(user, edit @db, edit tx, @trip_id)
+    :leave(_) => friends.leave(user, edit rig.db, edit tx, rig.trip_id)
   }
 }
 
-fn Real.apply(edit self, step: Step, model: Model) -> Bool {
-  before = copy @db
-  var tx = saved_state.fake_tx(
-    caller_of(step),
-    hour(if step is :wait { model.now + 1 } else { model.now }),
-  )
-  @mailed = Mailed {}
-
-  // Each fake transaction starts its ids afresh, so skip those that earlier calls may have used.
-  for _ in 0..@call_count { _ = tx.new_id() }
-  @call_count += 1
-  @call(edit tx, step, model) catch _ {
-    @db = before
-    return false
+fn mail_in(tx: Tx, rig: Rig) -> Mailed {
+  Mailed {
+    alarms: addressees(tx, rig, :missed),
+    stand_downs: addressees(tx, rig, :reported_safe),
+    all_clears: addressees(tx, rig, :checked_in_late),
   }
-
-  saved_state.run_rules(before, @db, edit tx)
-  expect tx.broken_rule is none
-  @mailed = Mailed {
-    alarms: @addressees(tx, :missed),
-    stand_downs: @addressees(tx, :reported_safe),
-    all_clears: @addressees(tx, :checked_in_late),
-  }
-
-  true
 }
 
-fn Real.addressees(self, tx: Tx, news: trip_mail.News) -> List<Text> {
-  ["bo", "cy", "ann"].flat_map(name => {
-    List.filled(trip_mail.waiting_count(tx, news, @trip_id, "{name}@example.com"), "{name}")
-  })
+fn addressees(tx: Tx, rig: Rig, news: trip_mail.News) -> List<Text> {
+  ["bo", "cy", "ann"].flat_map(name => List.filled(rig.queued_for(name, tx, news), "{name}"))
 }
 
 test "the exports accept what a plain model does, and the board and the mail agree with it" (
   steps: List<Step>,
 ) {
-  var real = start_real(), model = Model {}
+  var model = Model {}, rig = start_rig([hour(model.deadline)])
   for step in steps {
-    (before, is_accepted) = (copy model, real.apply(step, model))
-    expect is_accepted == model.apply(step)
-    expect real.mailed == mail_owed(before, model, caller_of(step))
-    shown = board.show(backend.fake_user("ann"), real.db, hour(model.now), real.trip_id)
+    before = copy model
+    now = hour(if step is :wait { model.now + 1 } else { model.now })
+    saved =
+      rig.change(caller_of(step), now, (server, tx) => call(edit server, edit tx, step, model))
+    expect (saved is not none) == model.apply(step)
+    mailed = if saved is some(tx) { mail_in(tx, rig) } else { Mailed {} }
+    expect mailed == mail_owed(before, model, caller_of(step))
+    shown = board.show(backend.fake_user("ann"), rig.db, hour(model.now), rig.trip_id)
     entry = shown.entries[0]
     expect (entry.status, entry.gap) == (model.status(), model.gap())
     expect entry.was_missed == model.was_missed
