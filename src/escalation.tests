@@ -5,8 +5,8 @@ import ./charge
 import ./friends
 import ./main { play }
 import ./scenes {
-  at, before_noon, hours, last_to, plan, step_until, subjects_to, take_charge, utc, wait_until,
-  who_is_on_it,
+  at, before_noon, hours, last_to, plan, push_back_as_shown, step_until, subjects_to, take_charge,
+  undo_call, utc, wait_until, who_is_on_it,
 }
 import ./state { sample_state }
 import ./subjects {
@@ -86,6 +86,56 @@ test "after an outage, friends hear of the miss, then of the move, and then of h
     for name in ["bo", "cy"] {
       expect subjects_to(name, noon.since) == [missed, moved, checked_in]
     }
+  })
+}
+
+test "a call for help on a check-in that she has pushed back is saved, and does nothing else" {
+  play(() => {
+    noon = before_noon([("11:00", "15:00")])
+    trip = noon.trip
+    wait_until(1, "12:05")
+    push_back_as_shown(trip, noon.bus, 60)
+    wait_until(1, "12:07")
+    since = checkpoint()
+    trip.follow_up(trip.bo, noon.bus, :called_for_help)
+    wait(5m)
+    bus = trip.entry(noon.bus)
+    expect bus.status is :upcoming and bus.follow_ups.map(it => it.outcome) == [:called_for_help]
+    expect who_is_on_it(trip) == "no alarm" and since.outgoing_calls("MAIL").is_empty()
+  })
+}
+
+test "undoing a tick mails nobody, and the check-in can then be missed again" {
+  play(() => {
+    noon = before_noon([("11:00", "15:00")])
+    trip = noon.trip
+    wait_until(1, "12:05")
+    push_back_as_shown(trip, noon.bus, 60)
+    wait_until(1, "12:10")
+    trip.tick(noon.bus)
+    wait_until(1, "12:15")
+    trip.ann.send(undo_call(trip, noon.bus))
+    step_until(1, "13:02")
+    expect noon.mail_to("cy")
+      == [at("12:00", missed), at("12:05", moved), at("12:10", checked_in), at("13:00", missed)]
+  })
+}
+
+test "word of her tick doesn't count a check-in that was reported safe as overdue" {
+  play(() => {
+    noon = before_noon([("11:00", "15:00")])
+    (trip, hostel) = (noon.trip, noon.trip.add(plan("Hostel", 1, "12:10")))
+    wait_until(1, "12:05")
+    trip.follow_up(trip.bo, noon.bus, :heard_safe)
+    wait_until(1, "12:12")
+    trip.tick(hostel)
+    wait(10s)
+    expect noon.mail_to("cy") == [
+      at("12:00", missed),
+      at("12:05", reported_safe),
+      at("12:10", missed),
+      at("12:12", checked_in),
+    ]
   })
 }
 

@@ -1,11 +1,12 @@
 import tasks
+import test_tabs
 import server/scenarios { checkpoint, kill, set_peer, start, wait }
 import ../share/coverage { Span }
 import ./friends
 import ./main { play }
 import ./scenes {
-  SharedTrip, befriend, count_to, hours, invite_by_name, plan, shared_trip, subjects_to, utc,
-  wait_until,
+  SharedTrip, before_noon, befriend, count_to, hours, invite_by_name, plan, shared_trip,
+  subjects_to, utc, wait_until,
 }
 import ./subjects { nobody_on_watch, overdue, unwatched }
 import ./watches
@@ -84,6 +85,23 @@ test "two friends who stop at the same time raise one alarm, and lose no warning
       expect subjects_to("bo", since) + subjects_to("cy", since) == [nobody_on_watch]
       expect subjects_to("ann", since) == [unwatched]
     })
+  })
+}
+
+test "the last friend on watch leaves in one press, naming no gap, and the other is alerted"
+    with test_tabs {
+  play(() => {
+    noon = before_noon([("11:00", "15:00")])
+    wait_until(1, "12:05")
+    (tab, since) = (noon.trip.open(noon.trip.bo), checkpoint())
+    tab.click("Trip options")
+    tab.click("Leave trip")
+    expect tab.is_visible("Leave this trip?")
+    expect tab.is_visible("You'll no longer see it, and your watches will be taken back.")
+    tab.click("Leave")
+    wait(1m)
+    expect noon.trip.board().friends.map(it => it.name) == ["Cy"]
+    expect subjects_to("cy", since) == [nobody_on_watch] and since.outgoing_calls("MAIL").size == 1
   })
 }
 
