@@ -4,6 +4,7 @@ import server/jobs
 import server/saved_state { Tx }
 import ./access
 import ./escalation
+import ./letters { News }
 import ./state { database, State }
 import ./trip_mail
 
@@ -45,7 +46,7 @@ pub fn set(edit db: State, edit tx: Tx, key: (Text, Text), deadline: Moment?) {
 }
 
 // `news` is what her friends are told.
-pub fn raise(db: State, edit tx: Tx, news: trip_mail.News, trip_id: Str) {
+pub fn raise(db: State, edit tx: Tx, news: News, trip_id: Str) {
   claim trip_mail.has_told_friends(db, news, trip_id)
     and trip_mail.has_told_traveler(db, :overdue, trip_id)
 

@@ -6,6 +6,7 @@ import ./access
 import ./check_ins { Plan }
 import ./delays { Listed }
 import ./follow_ups { Report }
+import ./letters { Line }
 import ./state { sample_state }
 import ./friends
 import ./watches
@@ -17,9 +18,9 @@ pub fn run_alarm_job(edit db: State, edit tx: Tx, key: (Text, Text)) {
   escalate_and_ring(edit db, edit tx, key)
 }
 
-fn letters_in(tx: Tx, news: trip_mail.News) -> Int {
+fn letters_in(tx: Tx, line: Line) -> Int {
   ["ann", "bo", "cy", "di"].sum(
-    name => trip_mail.waiting_count(tx, news, "t", "{name}@example.com")
+    name => trip_mail.waiting_count(tx, line, "t", "{name}@example.com")
   )
 }
 
@@ -28,7 +29,7 @@ test "an alarm rings once, from its deadline on, for the traveler and both her f
   for (offset, letters) in [(-1ms, 0), (0s, 3), (1ms, 0)] {
     var tx = saved_state.fake_tx("", deadline + offset)
     ring(edit db, edit tx, ("t", "next"))
-    expect letters_in(tx, :missed) == letters
+    expect letters_in(tx, :alerts) == letters
   }
 }
 
@@ -37,8 +38,8 @@ test "a late tick that beats the alarm is mailed as missed, and then as checked 
   var db = sample_state(), tx = saved_state.fake_tx("ann", deadline + offset)
   check_ins.tick(backend.fake_user("ann"), edit db, edit tx, "t", "next", "")
   ring(edit db, edit tx, ("t", "next"))
-  expect letters_in(tx, :missed) == letters
-  expect letters_in(tx, :checked_in_late) == all_clears
+  expect letters_in(tx, :alerts) == letters
+  expect letters_in(tx, :ticks) == all_clears
 }
 
 test "a late move that beats the alarm is still mailed as missed" {
@@ -49,7 +50,7 @@ test "a late move that beats the alarm is still mailed as missed" {
   moving = Edit.of(was, Plan { ..was, zone: "America/Lima" })
   _ = check_ins.update(ann, edit db, edit tx, "t", "next", moving)
   ring(edit db, edit tx, ("t", "next"))
-  expect letters_in(tx, :missed) == letters
+  expect letters_in(tx, :alerts) == letters
 }
 
 test "a delay that beats the alarm is still mailed as missed, and then as moved" {
@@ -58,7 +59,7 @@ test "a delay that beats the alarm is still mailed as missed, and then as moved"
   db.check_ins.remove(("t", "missed"))
   delay_next(edit db, edit tx)
   ring(edit db, edit tx, ("t", "next"))
-  expect letters_in(tx, :missed) == letters and letters_in(tx, :moved) == stand_downs
+  expect letters_in(tx, :alerts) == letters and letters_in(tx, :stand_downs) == stand_downs
 }
 
 fn delay_next(edit db: State, edit tx: Tx) {
@@ -75,7 +76,7 @@ test "word that she's safe that beats the alarm isn't overtaken by it" {
   report = Report { outcome: :heard_safe, note: "" }
   follow_ups.record(backend.fake_user("cy"), edit db, edit tx, "t", "next", 0, report)
   ring(edit db, edit tx, ("t", "next"))
-  expect letters_in(tx, :missed) == 3 and letters_in(tx, :reported_safe) == 2
+  expect letters_in(tx, :alerts) == 3 and letters_in(tx, :stand_downs) == 2
 }
 
 // Bo's watch ended three hours ago, and Cy's has just begun.
@@ -119,8 +120,8 @@ test "a call that beats the job after an outage loses none of the mail that was 
     })
   }
 
-  expect letters_in(tx, :watch_begun) == 1
-  for news in [trip_mail.News.unanswered, :watch_begun] {
-    expect trip_mail.waiting_count(tx, news, "t", "cy@example.com") == 1
+  expect letters_in(tx, :watch_starts) == 1
+  for line in [Line.reminders, :watch_starts] {
+    expect trip_mail.waiting_count(tx, line, "t", "cy@example.com") == 1
   }
 }

@@ -10,6 +10,7 @@ import ../share/coverage { Span }
 import ./access { Viewer }
 import ./alarms
 import ./facts
+import ./letters { News }
 import ./reminders { Audience }
 import ./rows { Answer, Charge, CheckIn, Escalation }
 import ./state { database, State }
@@ -285,7 +286,7 @@ pub spec fn are_stood_down(
   after: State,
   trip_id: Str,
   now: Moment,
-  news: trip_mail.News,
+  news: News,
 ) -> Bool {
   if facts.is_in_alarm(before, trip_id, now) and not facts.is_in_alarm(after, trip_id, now) {
     trip_mail.has_told_friends(after, news, trip_id)
@@ -295,7 +296,7 @@ pub spec fn are_stood_down(
 }
 
 // For a change that may have ended the alarm without a tick. `news` says how.
-pub fn stand_down(db: State, edit tx: Tx, viewer: Viewer, news: trip_mail.News) {
+pub fn stand_down(db: State, edit tx: Tx, viewer: Viewer, news: News) {
   claim if facts.is_in_alarm(db, viewer.trip_id, old tx.now) {
     trip_mail.tell_friends never called
   } else {

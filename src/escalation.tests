@@ -3,6 +3,7 @@ import server/scenarios {
 }
 import ./charge
 import ./friends
+import ./letters { Line }
 import ./main { play }
 import ./scenes {
   at, before_noon, hours, last_to, plan, push_back_as_shown, step_until, subjects_to, take_charge,
@@ -474,8 +475,8 @@ test "an earlier build's alarm is picked up, and a long-forgotten one mails nobo
   var db = sample_state(), tx = saved_state.fake_tx("", state.now + later)
   for id in ["next", "moved"] { db.check_ins.remove(("t", id)) }
   catch_up_on(edit db, edit tx, "t")
-  for news in [trip_mail.News.unanswered, :nobody_on_watch] {
-    expect trip_mail.waiting_count(tx, news, "t", "cy@example.com") == count
+  for line in [Line.reminders, :alerts] {
+    expect trip_mail.waiting_count(tx, line, "t", "cy@example.com") == count
   }
 
   expect db.escalation_rows().get("t")?.answer == Answer.nobody(state.now - 1h)

@@ -10,12 +10,12 @@ import ./check_ins
 import ./delays { Listed }
 import ./follow_ups { Report }
 import ./friends
+import ./letters { Line }
 import ./rig { Rig, start_rig }
 import ./rows { Outcome }
 import ./scenes { plan_at }
 import ./state
 import ./status { Status }
-import ./trip_mail
 import ./watches
 
 type Friend = bo | cy
@@ -207,14 +207,14 @@ fn call(edit rig: Rig, edit tx: Tx, step: Step, model: Model) {
 
 fn mail_in(tx: Tx, rig: Rig) -> Mailed {
   Mailed {
-    alarms: addressees(tx, rig, :missed),
-    stand_downs: addressees(tx, rig, :reported_safe),
-    all_clears: addressees(tx, rig, :checked_in_late),
+    alarms: addressees(tx, rig, :alerts),
+    stand_downs: addressees(tx, rig, :stand_downs),
+    all_clears: addressees(tx, rig, :ticks),
   }
 }
 
-fn addressees(tx: Tx, rig: Rig, news: trip_mail.News) -> List<Text> {
-  ["bo", "cy", "ann"].flat_map(name => List.filled(rig.queued_for(name, tx, news), "{name}"))
+fn addressees(tx: Tx, rig: Rig, line: Line) -> List<Text> {
+  ["bo", "cy", "ann"].flat_map(name => List.filled(rig.queued_for(name, tx, line), "{name}"))
 }
 
 test "the exports accept what a plain model does, and the board and the mail agree with it" (

@@ -11,11 +11,11 @@ import ./check_ins
 import ./delays { Listed }
 import ./escalation { run_escalation_job }
 import ./follow_ups { Report }
+import ./letters { Line }
 import ./rig { Rig, start_rig }
 import ./rows { Outcome }
 import ./scenes { plan_at }
 import ./state
-import ./trip_mail
 import ./watches
 
 type Friend = bo | cy
@@ -283,18 +283,18 @@ fn run_jobs(edit rig: Rig, edit tx: Tx, rings_first: Bool) {
   run_escalation_job(edit rig.db, edit tx, rig.trip_id)
 }
 
-table news_for(mail: Mail) -> trip_mail.News {
-  :alarm       => :missed
-  :reminder    => :unanswered
-  :watch_begun => :watch_begun
-  :stand_down  => :reported_safe
+table line_for(mail: Mail) -> Line {
+  :alarm       => :alerts
+  :reminder    => :reminders
+  :watch_begun => :watch_starts
+  :stand_down  => :stand_downs
 }
 
 fn compare(rig: Rig, tx: Tx, edit model: Model) {
   sent = model.send()
   for name in ["ann", "bo", "cy"] {
     for mail in Mail.all {
-      queued = rig.queued_for(name, tx, news_for(mail))
+      queued = rig.queued_for(name, tx, line_for(mail))
       expect (name, mail, queued) == (name, mail, sent.count(it => it.0 == name and it.1 == mail))
     }
   }

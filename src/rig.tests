@@ -3,6 +3,7 @@
 import server/backend
 import server/saved_state { Tx }
 import ./check_ins
+import ./letters { Line }
 import ./scenes { plan_at }
 import ./state { State, sample_state }
 import ./trip_mail
@@ -45,6 +46,6 @@ pub fn Rig.change<E>(
   tx
 }
 
-pub fn Rig.queued_for(self, name: Str, tx: Tx, news: trip_mail.News) -> Int {
-  trip_mail.waiting_count(tx, news, @trip_id, "{name}@example.com")
+pub fn Rig.queued_for(self, name: Str, tx: Tx, line: Line) -> Int {
+  trip_mail.waiting_count(tx, line, @trip_id, "{name}@example.com")
 }

@@ -146,16 +146,13 @@ fn Change.mails_due_alarms(self, tx: Tx) -> Bool {
   @after.alarms.all_changes(@before.alarms, ((trip_id, _), was, _) => {
     trip = @after.trips.get(trip_id) else return true
     if not (was is some(deadline) and deadline <= @now) { return true }
-    @has_mail_for(tx, :overdue, trip_id, trip.owner)
-      and @after.friends.all()
-        .under(trip_id)
-        .keys()
-        .all(key => @has_mail_for(tx, :missed, trip_id, key.1))
+    @has_alert_for(tx, trip_id, trip.owner)
+      and @after.friends.all().under(trip_id).keys().all(key => @has_alert_for(tx, trip_id, key.1))
   })
 }
 
-fn Change.has_mail_for(self, tx: Tx, news: trip_mail.News, trip_id: Str, user_id: Str) -> Bool {
-  trip_mail.waiting_count(tx, news, trip_id, @after.person(user_id).email) > 0
+fn Change.has_alert_for(self, tx: Tx, trip_id: Str, user_id: Str) -> Bool {
+  trip_mail.waiting_count(tx, :alerts, trip_id, @after.person(user_id).email) > 0
 }
 
 // ## Watches
@@ -203,7 +200,7 @@ fn Change.drops_leavers_watches(self) -> Bool {
 fn Change.mails_owed_warnings(self, tx: Tx) -> Bool {
   @after.warning_pauses.all_changes(@before.warning_pauses, (trip_id, was, pause) => {
     is_cleared = was?.is_owed == true and pause?.is_owed != true and @after.trips.has(trip_id)
-    not is_cleared or trip_mail.has_warning_waiting(tx, trip_id)
+    not is_cleared or trip_mail.waiting_count(tx, :warnings, trip_id) > 0
   })
 }
 

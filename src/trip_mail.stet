@@ -9,23 +9,10 @@ import server/rules
 import server/saved_state { Tx }
 import ./escalation
 import ./facts
+import ./letters { Line, News }
 import ./mail_settings
 import ./state { database, State }
 import ./warnings
-
-pub type News =
-  | invited
-  | missed
-  | may_need_help
-  | nobody_on_watch
-  | checked_in_late
-  | overdue
-  | unwatched
-  | reported_safe
-  | moved
-  | unanswered
-  | still_overdue
-  | watch_begun
 
 // `traveler_id` is for when the trip has been deleted. An earlier build's letters don't have it.
 data Letter { news: News, trip_id: Text, address: Text, traveler_id: Text? = none }
@@ -39,52 +26,29 @@ Letters is jobs.Queue {
   Value = Letter
 }
 
-// The queue counts and removes letters by their line, which it calls their owner. Each person has
-// their own, so that one friend's full mailbox holds up nobody else's news.
-fn line_for(news: News, trip_id: Str, address: Str) -> Text {
-  match news {
-    :missed | :may_need_help | :nobody_on_watch | :overdue => "{trip_id}/alarms/{address}"
-    :unanswered | :still_overdue => "{trip_id}/reminders/{address}"
-    :watch_begun => "{trip_id}/watch-starts/{address}"
-    :reported_safe | :moved => "{trip_id}/stand-downs/{address}"
-    :checked_in_late => "{trip_id}/all-clears/{address}"
-    :unwatched => warning_line(trip_id)
-    :invited => trip_id
-  }
-}
-
-// A letter from each of the lines that hold a friend's alarms, and their all-clears.
-const reminder_lines: List<News> = [:unanswered, :watch_begun]
-const alarm_lines: List<News> = [News.missed][..] + reminder_lines
-const all_clear_lines: List<News> = [:reported_safe, :checked_in_late]
-
-fn warning_line(trip_id: Str) -> Text { "{trip_id}/warnings" }
-
 pub fn queue(db: State, edit tx: Tx, news: News, trip_id: Str, address: Str) {
   letter = Letter { news, trip_id, address, traveler_id: db.trips.get(trip_id)?.owner }
-  Letters {}.add(edit tx, line_for(news, trip_id, address), letter)
+  Letters {}.add(edit tx, news.line.key(trip_id, address), letter)
 }
 
-// This counts all the letters in the same line as `news`, including any that's being sent.
-pub fn waiting_count(tx: Tx, news: News, trip_id: Str, address: Str) -> Int {
-  Letters {}.count_for(tx, line_for(news, trip_id, address))
+// This includes any letter that's being sent.
+pub fn waiting_count(tx: Tx, line: Line, trip_id: Str, address: Str = "") -> Int {
+  Letters {}.count_for(tx, line.key(trip_id, address))
 }
 
-pub fn has_warning_waiting(tx: Tx, trip_id: Str) -> Bool {
-  Letters {}.count_for(tx, warning_line(trip_id)) > 0
-}
-
-// Letters go in any order, so an all-clear could otherwise follow a later alarm.
+// An alert never waits, so an all-clear could otherwise follow a later one.
 fn withdraw_all_clears(edit tx: Tx, trip_id: Str, address: Str) {
-  for news in all_clear_lines {
-    Letters {}.remove_for(edit tx, line_for(news, trip_id, address))
+  for line in Line.all {
+    if line.role is :all_clear { Letters {}.remove_for(edit tx, line.key(trip_id, address)) }
   }
 }
 
 // For a friend who has left or been removed.
 pub fn withdraw_news(edit tx: Tx, trip_id: Str, address: Str) {
-  for news in alarm_lines {
-    Letters {}.remove_for(edit tx, line_for(news, trip_id, address))
+  for line in Line.all {
+    if line.role is :alert | :passing_alert {
+      Letters {}.remove_for(edit tx, line.key(trip_id, address))
+    }
   }
 
   withdraw_all_clears(edit tx, trip_id, address)
@@ -119,8 +83,10 @@ pub fn tell_friends(db: State, edit tx: Tx, news: News, trip_id: Str) {
 
   for address in friend_addresses(db, trip_id) {
     queue(db, edit tx, news, trip_id, address)
-    for line in reminder_lines {
-      Letters {}.retry_now_for(edit tx, line_for(line, trip_id, address))
+    for line in Line.all {
+      if line.role is :passing_alert {
+        Letters {}.retry_now_for(edit tx, line.key(trip_id, address))
+      }
     }
   }
 }
@@ -145,13 +111,15 @@ pub fn tell_traveler(db: State, edit tx: Tx, news: News, trip_id: Str) {
 pub fn remind_friend(db: State, edit tx: Tx, news: News, trip_id: Str, friend_id: Str) {
   address = db.person(friend_id).email
   withdraw_all_clears(edit tx, trip_id, address)
-  if waiting_count(tx, news, trip_id, address) == 0 { queue(db, edit tx, news, trip_id, address) }
+  if waiting_count(tx, news.line, trip_id, address) == 0 {
+    queue(db, edit tx, news, trip_id, address)
+  }
 }
 
 pub fn remind_traveler(db: State, edit tx: Tx, trip_id: Str) {
   trip = db.trips.get(trip_id) else return
   address = db.person(trip.owner).email
-  if [News.overdue, :still_overdue].all(news => waiting_count(tx, news, trip_id, address) == 0) {
+  if [Line.alerts, :reminders].all(line => waiting_count(tx, line, trip_id, address) == 0) {
     queue(db, edit tx, :still_overdue, trip_id, address)
   }
 }
@@ -189,24 +157,19 @@ fn send(job: jobs.Job<Letter>) {
   }
 }
 
-// An all-clear waits until its friend's alarms have gone, and her own word comes last.
 fn would_overtake(letter: Letter) -> Bool {
-  earlier = match letter.news {
-    :reported_safe | :moved => alarm_lines
-    :checked_in_late => alarm_lines + [News.reported_safe]
-    else => return false
-  }
+  earlier = Line.all.filter(line => letter.news.line.waits_for(line))
 
   // Only a change can count a line.
-  database.change(rules.no_caller(), (_, tx) => {
-    earlier.any(news => waiting_count(tx, news, letter.trip_id, letter.address) > 0)
+  not earlier.is_empty() and database.change(rules.no_caller(), (_, tx) => {
+    earlier.any(line => waiting_count(tx, line, letter.trip_id, letter.address) > 0)
   })
 }
 
 fn try_once(job: jobs.Job<Letter>) {
   (letter, db, now) = (job.value, database.state(), Clock.now())
-  traveler = traveler_if_still_shared(db, letter) else return
-  if not is_still_true(db, letter, now) { return }
+  if not is_still_theirs(db, letter) or not is_still_true(db, letter, now) { return }
+  traveler = db.person(db.trips.get(letter.trip_id)?.owner else letter.traveler_id else return).name
   address = smtp.Address.parse_international(letter.address)
     else fail jobs.give_up(error.other("bad address"))
   (url, closing) = if db.trips.has(letter.trip_id) {
@@ -234,29 +197,23 @@ fn try_once(job: jobs.Job<Letter>) {
 }
 
 // A letter may wait for days if the relay is down, and its addressee may be removed meanwhile.
-// Only her friends' news outlasts the trip, so that they still hear how it ended.
-fn traveler_if_still_shared(db: State, letter: Letter) -> Text? {
-  Letter { news, trip_id, address, traveler_id } = letter
-  trip = db.trips.get(trip_id)
-  traveler = db.person(trip?.owner else try traveler_id)
-  is_shared = match news {
-    :invited => db.invitation_rows().has((trip_id, address))
-    :missed | :may_need_help | :nobody_on_watch | :reported_safe | :moved | :checked_in_late =>
-      trip is none or friend_addresses(db, trip_id).has(address)
-    :unanswered | :watch_begun => friend_addresses(db, trip_id).has(address)
-    :overdue | :still_overdue | :unwatched => trip is not none and address == traveler.email
+fn is_still_theirs(db: State, letter: Letter) -> Bool {
+  Letter { news, trip_id, address, .. } = letter
+  trip = db.trips.get(trip_id) else return news.lasts is :beyond_trip
+  match news.addressee {
+    :invitee => db.invitation_rows().has((trip_id, address))
+    :friend => friend_addresses(db, trip_id).has(address)
+    :traveler => address == db.person(trip.owner).email
   }
-
-  if is_shared { traveler.name } else { none }
 }
 
 // One that's out of date is dropped here, and isn't withdrawn when the alarm ends. It might be on
 // its way by then, and the all-clear has to wait for it.
 fn is_still_true(db: State, letter: Letter, now: Moment) -> Bool {
-  match letter.news {
-    :unanswered | :still_overdue => escalation.is_still_unanswered(db, letter.trip_id, now)
-    :watch_begun => escalation.is_still_watching(db, letter.trip_id, letter.address, now)
-    else => true
+  match letter.news.lasts {
+    :while_unanswered => escalation.is_still_unanswered(db, letter.trip_id, now)
+    :while_on_watch => escalation.is_still_watching(db, letter.trip_id, letter.address, now)
+    :with_trip | :beyond_trip => true
   }
 }
 

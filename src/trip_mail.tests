@@ -19,22 +19,6 @@ import ./watches
 
 with scenarios
 
-// A waiting letter is saved with its line's name, so a new name would leave it out of the order.
-test line_for {
-  :invited, "t", "a"         => "t"
-  :unwatched, "t", "a"       => "t/warnings"
-  :missed, "t", "a"          => "t/alarms/a"
-  :may_need_help, "t", "a"   => "t/alarms/a"
-  :nobody_on_watch, "t", "a" => "t/alarms/a"
-  :overdue, "t", "a"         => "t/alarms/a"
-  :unanswered, "t", "a"      => "t/reminders/a"
-  :still_overdue, "t", "a"   => "t/reminders/a"
-  :watch_begun, "t", "a"     => "t/watch-starts/a"
-  :reported_safe, "t", "a"   => "t/stand-downs/a"
-  :moved, "t", "a"           => "t/stand-downs/a"
-  :checked_in_late, "t", "a" => "t/all-clears/a"
-}
-
 test "an invitation is mailed, without the trip's title" {
   play(() => {
     (ann, since) = (joined("Ann"), checkpoint())

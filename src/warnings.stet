@@ -23,7 +23,7 @@ pub fn warn(edit db: State, edit tx: Tx, trip_id: Str) {
   }
 
   // Warnings that piled up in an outage would all arrive together.
-  is_owed = trip_mail.has_warning_waiting(tx, trip_id)
+  is_owed = trip_mail.waiting_count(tx, :warnings, trip_id) > 0
   if not is_owed { trip_mail.tell_traveler(db, edit tx, :unwatched, trip_id) }
   db.save_pause(trip_id, WarningPause { until: longest, is_owed })
 }
