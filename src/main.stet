@@ -15,6 +15,7 @@ import server/saved_state
 import ./access
 import ./alarms
 import ./charge
+import ./delivery
 import ./escalation
 import ./follow_ups
 import ./friends
@@ -34,7 +35,7 @@ claim never uses access.for_job except [
   alarms.ring_when_due,
   escalation.catch_up_when_due,
   escalation.pick_up_earlier_alarms,
-  trip_mail.send,
+  delivery.send,
 ]
 
 // Who is on a trip is read through a Viewer, about the caller, or to send them mail.
@@ -44,7 +45,7 @@ claim never uses state.State.friend_rows except [
   access.trip_ids,
   trip_mail.tell_friends,
   trip_mail.alarm_friends,
-  trip_mail.send,
+  delivery.send,
   state.State.rules,
 ]
 
@@ -52,7 +53,7 @@ claim never uses state.State.invitation_rows except [
   access.Viewer.invited_addresses,
   access.inviters,
   access.own_invitation,
-  trip_mail.send,
+  delivery.send,
 ]
 
 claim never uses state.State.watch_rows except [
@@ -88,7 +89,7 @@ claim never uses trip_mail.alarm_friends except [
 claim never uses trip_mail.remind_friend except [escalation.catch_up]
 
 // No export can read a warning that's owed, or put it off.
-claim never uses warnings.note_sent except [trip_mail.send_queued]
+claim never uses warnings.note_sent except [delivery.send_queued]
 
 claim never uses state.State.pause_rows except [
   warnings.warn,

@@ -8,13 +8,13 @@ import ./board
 import ./charge
 import ./check_ins
 import ./delays
+import ./delivery
 import ./escalation
 import ./follow_ups
 import ./friends
 import ./home
 import ./reset
 import ./state { database }
-import ./trip_mail
 import ./trips
 import ./warnings
 import ./watches
@@ -47,7 +47,7 @@ pub fn add(edit router: backend.Router) {
   router.background(() => escalation.catch_up_when_due())
   router.background(() => escalation.pick_up_earlier_alarms())
   router.background(() => warnings.end_pauses_when_due())
-  router.background(() => trip_mail.send_queued())
+  router.background(() => delivery.send_queued())
 }
 
 // Says who sent each request.

@@ -7,8 +7,8 @@ import ./check_ins { Plan }
 import ./friends
 import ./main { play }
 import ./scenes {
-  SharedTrip, befriend, count_to, hours, invite_by_name, last_to, plan, shared_trip, start_trip,
-  subjects_to, wait_until,
+  befriend, count_to, hours, invite_by_name, last_to, plan, shared_trip, start_trip, subjects_to,
+  wait_until,
 }
 import ./subjects {
   checked_in, invited, may_need_help, missed, moved, nobody_on_watch, overdue, partly_checked_in,
@@ -458,136 +458,6 @@ test "whatever the relay does, each alarm reaches a friend, and their last mail 
       // If the alarm ended some other way, word of her tick may have gone before that.
       expect after_tick.has(word) or (stand_down is not none and after_tick.has(partly_checked_in))
       expect last == word or last == stand_down?.1
-    }
-  })
-}
-
-// ## What a letter says when it's sent
-
-const friends_told = "Your friends are being told."
-const nobody_told = "Nobody is being told, since this trip has no friends on it. If you need help, call someone yourself."
-
-fn says_overdue(body: Str, trip: SharedTrip, who_is_told: Str) -> Bool {
-  body.replace("\r", "").trim()
-    == "https://app.example/trips/{trip.id}\n\n{overdue}. {who_is_told} If you're safe, tick it off or move its deadline."
-}
-
-// Bo has been invited, and hasn't answered.
-fn trip_with_no_friends() -> SharedTrip {
-  (ann, bo) = (joined("Ann"), joined("Bo"))
-  trip = SharedTrip { id: start_trip(ann), ann, bo }
-  invite_by_name(trip.ann, trip.id, "Bo")
-  wait(10s)
-  trip
-}
-
-test "she's mailed that nobody is being told, until someone accepts her invitation" {
-  play(() => {
-    (trip, since) = (trip_with_no_friends(), checkpoint())
-    _ = trip.add(plan("Bus", 1, "12:00"))
-    for count, at in ["12:01", "12:31"] {
-      wait_until(1, at)
-      expect count_to("ann", since) == count + 1
-      expect says_overdue(last_to("ann", since), trip, nobody_told)
-    }
-
-    wait_until(1, "13:00")
-    trip.bo.send(Server.friends.accept(trip.id))
-    wait_until(1, "13:31")
-    expect subjects_to("bo", since) == [unanswered] and count_to("ann", since) == 3
-    expect says_overdue(last_to("ann", since), trip, friends_told)
-  })
-}
-
-test "a retry has the same Message-ID, which hides a copy, only if it has the same words" {
-  play(() => {
-    (trip, since, accepts) = (trip_with_no_friends(), checkpoint(), each(false, true))
-    _ = trip.add(plan("Bus", 1, "09:05"))
-    set_peer("smtp", :drop)
-    wait_until(1, "09:05:10")
-    if accepts { trip.bo.send(Server.friends.accept(trip.id)) }
-    set_peer("smtp", :ok)
-    wait(10m)
-    ids = since.outgoing_calls("MAIL ann@example.com").map(sent => sent.header("message-id"))
-    expect ids.size >= 2 and (ids.first() == ids.last()) == not accepts
-  })
-}
-
-type Turn =
-  | miss
-  | tick(oldest: Bool)
-  | move
-  | report_safe
-  | accept
-  | leave
-  | remove
-  | half_an_hour
-  | relay_down
-  | relay_up
-
-type Turns = List<Turn> where it.size <= 8
-
-fn play_turn(turn: Turn, trip: SharedTrip) {
-  shown = trip.board()
-  raising = shown.entries.filter(it => it.status is :missed).map(it => it.id)
-  has_bo = not shown.friends.is_empty()
-  match turn {
-    :miss =>
-      _ = trip.add(Plan { ..plan("Bus", 1, "09:00"), time: time.time_of_day(Clock.now() + 5s) })
-    :tick(oldest) => if not raising.is_empty() {
-      trip.tick(raising[if oldest { 0 } else { raising.size - 1 }])
-    }
-    :move => if raising.first() is some(id) { trip.move(id, 2, "12:00") }
-    :report_safe => if has_bo and raising.first() is some(id) {
-      trip.bo.send(Server.watches.start_now(trip.id))
-      trip.follow_up(trip.bo, id, :heard_safe)
-    }
-    :accept => if not has_bo { trip.bo.send(Server.friends.accept(trip.id)) }
-    :leave | :remove => if has_bo {
-      if turn is :leave {
-        trip.bo.send(Server.friends.leave(trip.id))
-      } else {
-        trip.ann.send(Server.friends.remove(trip.id, "bo@example.com"))
-      }
-
-      invite_by_name(trip.ann, trip.id, "Bo")
-    }
-    :half_an_hour => wait(30m)
-    :relay_down => set_peer("smtp", :down, optional: true)
-    :relay_up => {
-      set_peer("smtp", :ok, optional: true)
-      wait(15m)
-    }
-  }
-
-  wait(10s)
-}
-
-// The relay has taken all that it will by the end of each turn, so no letter straddles two.
-test "however long a letter has waited, it says what the board does when it's sent" (
-  starts_down: Bool,
-  turns: Turns,
-) {
-  set_time_limit(5m)
-  play(() => {
-    trip = trip_with_no_friends()
-    if each(true, false) { play_turn(:accept, trip) }
-    if starts_down { play_turn(:relay_down, trip) }
-    for turn in [Turn.miss, :miss, :tick(false)] + turns + [Turn.relay_up] {
-      since = checkpoint()
-      play_turn(turn, trip)
-      shown = trip.board()
-      for sent in since.outgoing_calls("MAIL ann@example.com") {
-        if sent.header("subject") != overdue { continue }
-        who_is_told = if shown.friends.is_empty() { nobody_told } else { friends_told }
-        expect says_overdue(last_as_reply([sent]).body, trip, who_is_told)
-      }
-
-      is_in_alarm = shown.entries.any(it => it.status is :missed)
-      for subject in subjects_to("bo", since) {
-        if not subject.contains("checked in") { continue }
-        expect subject == if is_in_alarm { partly_checked_in } else { checked_in }
-      }
     }
   })
 }
