@@ -41,7 +41,7 @@ The first two cover every call that's about a trip today, but a new one has to b
 - At most one friend is in charge of a trip. Nobody else can put them in charge, or renew their hour.
 - Deleting a trip removes its rows from every table. Backups and the log on disk may still hold them.
 
-**Alarms and warnings** (src/alarms.stet, src/check_ins.stet, src/follow_ups.stet, src/lost_hours.stet, src/warnings.stet). These prove that a letter is handed to the mail queue. That it stays there and is sent is only tested.
+**Alarms and warnings** (src/timers.stet, src/check_ins.stet, src/follow_ups.stet, src/lost_hours.stet, src/warnings.stet). These prove that a letter is handed to the mail queue. That it stays there and is sent is only tested.
 - Once a deadline has passed, its timer isn't cleared until a letter is queued for the traveler and for each friend, or the trip is deleted. Setting or clearing a timer before its deadline queues none.
 - Ticking off a check-in that was missed queues a letter for each friend, even if she moved it first.
 - A follow-up that turns "Reported safe" back into an alarm queues a letter for the traveler and for each friend. No other follow-up says that she may still need help.

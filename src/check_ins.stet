@@ -4,12 +4,12 @@ import time
 import server/backend { Tx, User }
 import server/private_rows { Private }
 import ./access
-import ./alarms
 import ./escalation
 import ./facts
 import ./rows { CheckIn, Note, Title, furthest_ahead }
 import ./state { State }
 import ./status
+import ./timers
 import ./trip_mail
 import ./zones
 
@@ -89,7 +89,7 @@ export mutation add(user: User, edit db: State, edit tx: Tx, trip_id: Text, plan
   check_in = plan.to_check_in()
   check_deadline(check_in.deadline, tx.now)
   id = tx.new_id()
-  alarms.set(edit db, edit tx, (trip_id, id), check_in.deadline)
+  timers.set(edit db, edit tx, (trip_id, id), check_in.deadline)
   db.check_ins.insert((trip_id, id), Private(trip_id, check_in))
   id
 }
@@ -125,10 +125,10 @@ export mutation update(
   claim if succeeds and facts.check_in(old db, trip_id, id) is some(was) {
     facts.check_in(db, trip_id, id) is some(edited)
       and keeps_history(was, edited, old tx.now)
-      and db.alarm_rows().differs_only_at((old db).alarm_rows(), (trip_id, id))
-      and db.alarm_rows().row((trip_id, id))
+      and db.timer_rows().differs_only_at((old db).timer_rows(), (trip_id, id))
+      and db.timer_rows().row((trip_id, id))
         == if edited.deadline == was.deadline {
-          (old db).alarm_rows().row((trip_id, id))
+          (old db).timer_rows().row((trip_id, id))
         } else {
           some(edited.deadline)
         }
@@ -146,7 +146,7 @@ export mutation update(
   was_in_alarm = escalation.is_in_alarm(db, traveler, tx.now)
   escalation.catch_up(edit db, edit tx, traveler)
   if edited.deadline != saved.deadline {
-    alarms.set(edit db, edit tx, (trip_id, id), edited.deadline)
+    timers.set(edit db, edit tx, (trip_id, id), edited.deadline)
   }
 
   save(edit db, trip_id, id, edited)
@@ -221,7 +221,7 @@ export mutation remove(
   }
 
   db.check_ins.remove((trip_id, id))
-  alarms.set(edit db, edit tx, (trip_id, id), none)
+  timers.set(edit db, edit tx, (trip_id, id), none)
 }
 
 // This takes no Seen, since word that she's safe shouldn't be refused over a screen that's behind.
@@ -242,7 +242,7 @@ export mutation tick(
       and db.check_ins.differs_only_at(old db.check_ins, (trip_id, id))
   }
 
-  // Friends who were alarmed may still be looking for her, so word is queued for each of them.
+  // Friends who were alerted may still be looking for her, so word is queued for each of them.
   claim if succeeds
       and facts.check_in(old db, trip_id, id) is some(was)
       and status.was_missed(was, old tx.now) {
@@ -255,7 +255,7 @@ export mutation tick(
   escalation.catch_up(edit db, edit tx, traveler)
   check_in.tick = Tick { at: tx.now, message }
   save(edit db, trip_id, id, check_in)
-  alarms.call_off(edit db, edit tx, (trip_id, id), status.was_missed(check_in, tx.now))
+  timers.clear_for_tick(edit db, edit tx, (trip_id, id), status.was_missed(check_in, tx.now))
   escalation.settle(edit db, traveler, tx.now)
 }
 
@@ -279,6 +279,6 @@ export mutation undo_tick(
   }
 
   check_in.tick = none
-  alarms.set(edit db, edit tx, (trip_id, id), check_in.deadline)
+  timers.set(edit db, edit tx, (trip_id, id), check_in.deadline)
   save(edit db, trip_id, id, check_in)
 }

@@ -35,10 +35,10 @@ pub fn State.change_watch(edit self, key: (Text, Text, Text), span: Span) {
 
 pub fn State.remove_watch(edit self, key: (Text, Text, Text)) { @watches.remove(key) }
 
-pub fn State.alarm_rows(self) -> read AlarmTable { @alarms }
+pub fn State.timer_rows(self) -> read TimerTable { @timers }
 
-pub fn State.save_alarm(edit self, key: (Text, Text), deadline: Moment?) {
-  if deadline is some(due) { @alarms.put(key, due) } else { @alarms.remove(key) }
+pub fn State.save_timer(edit self, key: (Text, Text), deadline: Moment?) {
+  if deadline is some(due) { @timers.put(key, due) } else { @timers.remove(key) }
 }
 
 pub fn State.pause_rows(self) -> read PauseTable { @warning_pauses }
@@ -68,7 +68,7 @@ pub fn State.delete_trip(edit self, trip_id: Str) {
   _ = @check_ins.remove_range(:under(trip_id))
   _ = @watches.remove_range(:under(trip_id))
   _ = @follow_ups.remove_range(:under(trip_id))
-  _ = @alarms.remove_range(:under(trip_id))
+  _ = @timers.remove_range(:under(trip_id))
   @warning_pauses.remove(trip_id)
   @escalations.remove(trip_id)
 }

@@ -3,12 +3,12 @@ import calls { Seen }
 import server/backend { Tx, User }
 import ../share/delay { Minutes }
 import ./access { Viewer }
-import ./alarms
 import ./check_ins
 import ./escalation
 import ./facts
 import ./rows { CheckIn, furthest_ahead }
 import ./state { State }
+import ./timers
 
 // A check-in that the form listed, with the deadline that it's to move from.
 pub data Listed { id: Text, deadline: Moment }
@@ -85,7 +85,7 @@ export mutation push_back(
   // The same form can't be sent again, with any amount.
   claim if succeeds { not is_up_to_date(seen.value, db, trip_id, id) }
 
-  // Only an earlier check-in than the one she chose can still be alarming her friends.
+  // Only an earlier check-in than the one she chose can still be raising the alarm.
   claim every other: Text {
     if succeeds and facts.is_raising(db, trip_id, other, now) {
       facts.check_in(old db, trip_id, other) is some(missed)
@@ -161,7 +161,7 @@ spec fn would_all_move(moving: [(Text, CheckIn)], db: State, trip_id: Str, first
     }
 }
 
-// The two states differ in just these check-ins and their alarms.
+// The two states differ in just these check-ins and their timers.
 spec fn are_moved(
   moving: [(Text, CheckIn)],
   before: State,
@@ -174,12 +174,12 @@ spec fn are_moved(
     facts.check_in(after, trip_id, id) is some(moved)
       and is_delayed(was, moved, amount, now)
       and after.check_ins.row((trip_id, id))?.owner == trip_id
-      and after.alarm_rows().row((trip_id, id)) == moved.deadline
+      and after.timer_rows().row((trip_id, id)) == moved.deadline
   })
     and every key: (Text, Text) {
       (key.0 == trip_id and any (id, _) in moving { id == key.1 })
         or (identical(after.check_ins.row(key), before.check_ins.row(key))
-          and after.alarm_rows().row(key) == before.alarm_rows().row(key))
+          and after.timer_rows().row(key) == before.timer_rows().row(key))
     }
 }
 
@@ -198,7 +198,7 @@ fn move_all(
     invariant are_moved(moving[..done], old db, db, trip_id, amount, old tx.now)
 
     moved = check_ins.moved_to(check_in, check_in.deadline + amount, tx.now)
-    alarms.set(edit db, edit tx, (trip_id, id), moved.deadline)
+    timers.set(edit db, edit tx, (trip_id, id), moved.deadline)
     check_ins.save(edit db, trip_id, id, moved)
   }
 }

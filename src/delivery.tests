@@ -83,7 +83,7 @@ test "a missed check-in is mailed once to those on the trip, even after a restar
   })
 }
 
-test "a deadline that was met or moved alarms nobody, until the new one passes" {
+test "a deadline that was met or moved alerts nobody, until the new one passes" {
   play(() => {
     trip = shared_trip()
     wait(10s)
@@ -188,7 +188,7 @@ test "a watch that runs out while she's missing is mailed, but taking back a lat
   })
 }
 
-test "a friend who stops watching still gets the all-clear that their alarm drops for the others" {
+test "a friend who stops watching still gets the all-clear that their alert drops for the others" {
   play(() => {
     trip = shared_trip()
     (_, bus) = (befriend(trip.ann, trip.id, "Cy"), trip.add(plan("Bus", 1, "09:10")))
@@ -282,7 +282,7 @@ test "after an outage, friends hear of a miss before they hear that she has chec
   })
 }
 
-test "one friend's delayed alarm doesn't hold up another's all-clear" {
+test "one friend's delayed alert doesn't hold up another's all-clear" {
   play(() => {
     trip = shared_trip()
     bus = trip.add(plan("Bus", 1, "09:10"))
@@ -299,7 +299,7 @@ test "one friend's delayed alarm doesn't hold up another's all-clear" {
   })
 }
 
-test "an alarm that the relay refuses, as for a sending limit, is sent once that's over" {
+test "an alert that the relay refuses, as for a sending limit, is sent once that's over" {
   play(() => {
     trip = shared_trip()
     _ = trip.add(plan("Bus", 1, "09:10"))
@@ -352,7 +352,7 @@ type Event =
 
 type Events = List<Event> where it.size <= 10
 
-test "whatever the relay does, each alarm reaches a friend, and their last mail is the latest news" (
+test "whatever the relay does, each alert reaches a friend, and their last mail is the latest news" (
   events: Events,
   is_reminder_near: Bool,
   removes_cy: Bool,

@@ -8,13 +8,13 @@ import server/rules
 import server/saved_state { Tx }
 import ../share/coverage { Span }
 import ./access { Viewer }
-import ./alarms
 import ./facts
 import ./letters { News }
 import ./reminders { Audience }
 import ./rows { Answer, Charge, CheckIn, Escalation }
 import ./state { database, State }
 import ./status { status_of }
+import ./timers
 import ./trip_mail
 
 const charge_length = 1h
@@ -113,7 +113,7 @@ fn catch_up_on(edit db: State, edit tx: Tx, trip_id: Text) {
   if db.trips.has(trip_id) { catch_up(edit db, edit tx, access.for_job(db, trip_id)) }
 }
 
-// An alarm that an earlier build rang has no row, so nothing else would wake up for it.
+// An alarm that began under an earlier build has no row, so nothing else would wake up for it.
 pub fn pick_up_earlier_alarms() {
   at_start = database.state()
   for trip_id in at_start.trips.all().keys() {
@@ -134,7 +134,7 @@ pub fn catch_up(edit db: State, edit tx: Tx, viewer: Viewer) {
     has_reminded_friends(old db, viewer.trip_id)
   }
 
-  claim trip_mail.tell_friends never called
+  claim trip_mail.send_all_clear never called
 
   (trip_id, now) = (viewer.trip_id, tx.now)
   current = answer(db, viewer, now) else return close(edit db, viewer, now)
@@ -146,7 +146,7 @@ pub fn catch_up(edit db: State, edit tx: Tx, viewer: Viewer) {
   }
 
   misses = list_misses(db, viewer, now)
-  unmailed = misses.filter(miss => alarms.is_due(db, (trip_id, miss.id), now))
+  unmailed = misses.filter(miss => timers.is_due(db, (trip_id, miss.id), now))
 
   // An earlier build's alarm may be long forgotten, and then its past isn't mailed.
   recent = misses.filter(miss => unmailed.has(miss) or now - miss.deadline < reminders.stop_after)
@@ -208,7 +208,7 @@ fn mail_friends(db: State, edit tx: Tx, viewer: Viewer, audience: Audience, as_o
   }
 
   if have_run_out(all_hours, as_of, now) {
-    trip_mail.alarm_friends(db, edit tx, :nobody_on_watch, trip_id)
+    trip_mail.alert_friends(db, edit tx, :nobody_on_watch, trip_id)
   }
 }
 
@@ -291,19 +291,19 @@ pub spec fn are_stood_down(
   if facts.is_in_alarm(before, trip_id, now) and not facts.is_in_alarm(after, trip_id, now) {
     trip_mail.has_told_friends(after, news, trip_id)
   } else {
-    trip_mail.tell_friends never called
+    trip_mail.send_all_clear never called
   }
 }
 
 // For a change that may have ended the alarm without a tick. `news` says how.
 pub fn stand_down(db: State, edit tx: Tx, viewer: Viewer, news: News) {
   claim if facts.is_in_alarm(db, viewer.trip_id, old tx.now) {
-    trip_mail.tell_friends never called
+    trip_mail.send_all_clear never called
   } else {
     trip_mail.has_told_friends(db, news, viewer.trip_id)
   }
 
   if not is_in_alarm(db, viewer, tx.now) {
-    trip_mail.tell_friends(db, edit tx, news, viewer.trip_id)
+    trip_mail.send_all_clear(db, edit tx, news, viewer.trip_id)
   }
 }

@@ -475,7 +475,7 @@ test "an earlier build's alarm is picked up, and a long-forgotten one mails nobo
   var db = sample_state(), tx = saved_state.fake_tx("", state.now + later)
   for id in ["next", "moved"] { db.check_ins.remove(("t", id)) }
   catch_up_on(edit db, edit tx, "t")
-  for line in [Line.reminders, :alerts] {
+  for line in [Line.reminders, :lasting_alerts] {
     expect trip_mail.waiting_count(tx, line, "t", "cy@example.com") == count
   }
 

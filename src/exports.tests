@@ -4,7 +4,6 @@ import calls { Edit, Seen }
 import server/backend
 import server/saved_state { Tx }
 import ../share/coverage { Span }
-import ./alarms { run_alarm_job }
 import ./board
 import ./check_ins
 import ./delays { Listed }
@@ -16,6 +15,7 @@ import ./rows { Outcome }
 import ./scenes { plan_at }
 import ./state
 import ./status { Status }
+import ./timers { run_timer_job }
 import ./watches
 
 type Friend = bo | cy
@@ -141,22 +141,22 @@ fn Model.noticed_at(self) -> Int? {
 }
 
 // Whom one step mails, by name.
-data Mailed { alarms: List<Text> = [], stand_downs: List<Text> = [], all_clears: List<Text> = [] }
+data Mailed { alerts: List<Text> = [], stand_downs: List<Text> = [], ticks: List<Text> = [] }
 
 fn mail_owed(before: Model, after: Model, caller: Str) -> Mailed {
   var owed = Mailed {}
   names: List<Text> = after.friends.map(friend => "{friend.name}")
-  if after.status() is :missed and before.status() is not :missed { owed.alarms = names + ["ann"] }
+  if after.status() is :missed and before.status() is not :missed { owed.alerts = names + ["ann"] }
   is_deserted = before.is_watched_now() and not after.is_watched_now()
   if before.status() is :missed and after.status() is :missed and is_deserted {
-    owed.alarms = names.filter(it => it != caller)
+    owed.alerts = names.filter(it => it != caller)
   }
 
   if before.status() is :missed and after.status() is :found_safe | :upcoming {
     owed.stand_downs = names
   }
 
-  if after.was_missed and after.ticked_at != before.ticked_at { owed.all_clears = names }
+  if after.was_missed and after.ticked_at != before.ticked_at { owed.ticks = names }
   owed
 }
 
@@ -167,7 +167,7 @@ fn hour(number: Int) -> Moment { state.now + 1h * number }
 fn call(edit rig: Rig, edit tx: Tx, step: Step, model: Model) {
   (user, bus) = (backend.fake_user(tx.user_id), copy rig.stops[0])
   match step {
-    :wait => run_alarm_job(edit rig.db, edit tx, (rig.trip_id, bus))
+    :wait => run_timer_job(edit rig.db, edit tx, (rig.trip_id, bus))
     :move(ahead) => {
       change =
         Edit.of(plan_at("Bus", hour(model.deadline)), plan_at("Bus", hour(model.now + ahead)))
@@ -207,9 +207,9 @@ fn call(edit rig: Rig, edit tx: Tx, step: Step, model: Model) {
 
 fn mail_in(tx: Tx, rig: Rig) -> Mailed {
   Mailed {
-    alarms: addressees(tx, rig, :alerts),
+    alerts: addressees(tx, rig, :lasting_alerts),
     stand_downs: addressees(tx, rig, :stand_downs),
-    all_clears: addressees(tx, rig, :ticks),
+    ticks: addressees(tx, rig, :ticks),
   }
 }
 

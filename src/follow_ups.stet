@@ -3,13 +3,13 @@ import calls
 import server/backend { Tx, User }
 import server/private_rows { Private }
 import ./access
-import ./alarms
 import ./charge
 import ./escalation
 import ./facts
 import ./rows { FollowUp, Note }
 import ./state { State }
 import ./status
+import ./timers
 import ./trip_mail
 
 // Each friend on a trip has their own limit, so that none can keep another from raising the alarm.
@@ -57,15 +57,15 @@ export mutation record(
       and trip_mail.has_told_traveler(old db, :overdue, trip_id)
   }
 
-  claim if not renews_alarm { alarms.raise(news: :may_need_help) never called }
+  claim if not renews_alarm { trip_mail.alert_everyone(news: :may_need_help) never called }
 
   claim if succeeds {
     escalation.are_stood_down(old db, db, trip_id, old tx.now, :reported_safe)
   }
 
   claim never uses trip_mail.queue except [
-    alarms.raise,
-    trip_mail.tell_friends,
+    trip_mail.alert_everyone,
+    trip_mail.send_all_clear,
     escalation.catch_up,
   ]
 
@@ -96,13 +96,13 @@ export mutation record(
   escalation.catch_up(edit db, edit tx, friend)
 
   // If the miss were only mailed after this, it would overtake word that she's safe.
-  alarms.ring(edit db, edit tx, (trip_id, check_in_id))
+  timers.ring(edit db, edit tx, (trip_id, check_in_id))
 
   Report { outcome, note } = report
   follow_up = FollowUp { author_id: user.id, watch_id, at: tx.now, outcome, note }
   was = status.status_of(check_in, friend.latest_follow_up(db, check_in_id), tx.now)
   if was is :found_safe and outcome is not :heard_safe {
-    alarms.raise(db, edit tx, :may_need_help, trip_id)
+    trip_mail.alert_everyone(db, edit tx, :may_need_help, trip_id)
   }
 
   was_in_alarm = escalation.is_in_alarm(db, friend, tx.now)

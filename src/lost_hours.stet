@@ -45,7 +45,7 @@ pub fn report(edit db: State, edit tx: Tx, friend: Viewer, before: Board) {
   // The others may have gone to bed, believing that this friend had it in hand.
   is_missing = after.entries.any(entry => entry.status is :missed)
   if is_missing and is_watched(before, tx.now) and not is_watched(after, tx.now) {
-    trip_mail.alarm_friends(
+    trip_mail.alert_friends(
       db,
       edit tx,
       :nobody_on_watch,

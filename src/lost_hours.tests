@@ -54,7 +54,7 @@ test "taking back a watch that lengthens no gap sends no warning" {
   })
 }
 
-test "fifty take-backs send two warnings, and hold back no alarm" {
+test "fifty take-backs send two warnings, and hold back no alert" {
   play(() => {
     trip = shared_trip()
     (_, _) = (trip.add(plan("Taxi", 1, "09:05")), trip.add(plan("Bus", 2, "12:00")))
@@ -71,7 +71,7 @@ test "fifty take-backs send two warnings, and hold back no alarm" {
   })
 }
 
-test "two friends who stop at the same time raise one alarm, and lose no warning" {
+test "two friends who stop at the same time send one alert, and lose no warning" {
   play(() => {
     simulate(only: [], () => {
       trip = shared_trip()

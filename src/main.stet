@@ -13,7 +13,6 @@ import server/http
 import server/private_rows
 import server/saved_state
 import ./access
-import ./alarms
 import ./charge
 import ./delivery
 import ./escalation
@@ -23,6 +22,7 @@ import ./lost_hours
 import ./privacy
 import ./routes
 import ./state { database }
+import ./timers
 import ./trip_mail
 import ./warnings
 import ./watches
@@ -32,7 +32,7 @@ claim never uses private_rows.read_as except [access.viewer, access.for_job, sta
 
 // Only these jobs get one without being on the trip, and they reply to nobody.
 claim never uses access.for_job except [
-  alarms.ring_when_due,
+  timers.ring_when_due,
   escalation.catch_up_when_due,
   escalation.pick_up_earlier_alarms,
   delivery.send,
@@ -43,8 +43,8 @@ claim never uses state.State.friend_rows except [
   access.viewer,
   access.Viewer.friend_ids,
   access.trip_ids,
-  trip_mail.tell_friends,
-  trip_mail.alarm_friends,
+  trip_mail.send_all_clear,
+  trip_mail.alert_friends,
   delivery.send,
   state.State.rules,
 ]
@@ -62,26 +62,26 @@ claim never uses state.State.watch_rows except [
   access.Viewer.own_watch_count,
 ]
 
-// No query can read an alarm, and one that's due is mailed before anything replaces it.
-claim never uses state.State.alarm_rows except [
-  alarms.ring_when_due,
-  alarms.ring,
-  alarms.set,
-  alarms.call_off,
+// No query can read a timer, and one that's due is mailed before anything replaces it.
+claim never uses state.State.timer_rows except [
+  timers.ring_when_due,
+  timers.ring,
+  timers.set,
+  timers.clear_for_tick,
   escalation.catch_up,
 ]
 
-claim never uses state.State.save_alarm except [alarms.set]
+claim never uses state.State.save_timer except [timers.set]
 
-// While they're a friend, only a new alarm takes back an all-clear.
+// While they're a friend, only a new alert takes back an all-clear.
 claim never uses trip_mail.withdraw_all_clears except [
-  trip_mail.alarm_friends,
+  trip_mail.alert_friends,
   trip_mail.remind_friend,
   friends.drop,
 ]
 
-claim never uses trip_mail.alarm_friends except [
-  alarms.raise,
+claim never uses trip_mail.alert_friends except [
+  trip_mail.alert_everyone,
   lost_hours.report,
   escalation.catch_up,
 ]

@@ -4,7 +4,6 @@ import calls { Edit, Seen }
 import server/backend
 import server/saved_state { Tx }
 import ../share/coverage { Span }
-import ./alarms { run_alarm_job }
 import ./board { InCharge, Response }
 import ./charge
 import ./check_ins
@@ -16,6 +15,7 @@ import ./rig { Rig, start_rig }
 import ./rows { Outcome }
 import ./scenes { plan_at }
 import ./state
+import ./timers { run_timer_job }
 import ./watches
 
 type Friend = bo | cy
@@ -37,7 +37,7 @@ type Step =
 
 // ## The model
 
-type Mail = alarm | reminder | watch_begun | stand_down
+type Mail = lasting_alert | reminder | watch_begun | stand_down
 
 data Watch { friend: Friend, start: Int, end: Int }
 data Due { deadline: Int, is_ticked: Bool = false, is_safe: Bool = false, was_missed: Bool = false }
@@ -92,7 +92,7 @@ fn Model.pass_a_quarter(edit self) {
     if @stops[i].deadline != @now or @stops[i].is_ticked { continue }
     (@stops[i].was_missed, @count_from) = (true, @now)
     @waiting.retain(((_, mail)) => mail is not :reminder)
-    @tell(["ann", "bo", "cy"], :alarm)
+    @tell(["ann", "bo", "cy"], :lasting_alert)
   }
 
   if not was_in_alarm { return }
@@ -108,14 +108,15 @@ fn Model.pass_a_quarter(edit self) {
 
 // What goes out now, given all that has happened since the server last ran.
 fn Model.send(edit self) -> List<(Text, Mail)> {
-  if @has_run_out and not @is_watched(@now) { @tell(["bo", "cy"], :alarm) }
+  if @has_run_out and not @is_watched(@now) { @tell(["bo", "cy"], :lasting_alert) }
   for friend in Friend.all {
     if @is_first_reminder_due and @is_on(friend, @now) { @tell([friend.name], :reminder) }
   }
 
   var sent = List<(Text, Mail)>()
   for (name, mail) in @waiting {
-    is_repeat = sent.has((name, mail)) or (name == "ann" and @waiting.has((name, Mail.alarm)))
+    is_repeat =
+      sent.has((name, mail)) or (name == "ann" and @waiting.has((name, Mail.lasting_alert)))
     goes = match mail {
       :reminder => not is_repeat and 1 <= @now - @count_from < 72 * 4
       :watch_begun => not is_repeat and @is_on(Friend.from_name(name) else never, @now)
@@ -145,7 +146,7 @@ fn Model.call(edit self, step: Step) -> Bool {
     :take_back(friend) => {
       @watches[@first_open(friend) else return false].end = @now
       if was_in_alarm and was_watched and not @is_watched(@now) {
-        @tell([if friend is :bo { "cy" } else { "bo" }], :alarm)
+        @tell([if friend is :bo { "cy" } else { "bo" }], :lasting_alert)
       }
     }
     :press(friend) => return was_in_alarm and @is_on(friend, @now) and @take_charge(friend)
@@ -158,7 +159,7 @@ fn Model.call(edit self, step: Step) -> Bool {
       if not was.was_missed or not @is_on(friend, @now) { return false }
       @stops[Int(stop)].is_safe = outcome is :heard_safe and was.deadline <= @now
       if @is_raising(@stops[Int(stop)]) {
-        if not @is_raising(was) { @tell(["ann", "bo", "cy"], :alarm) }
+        if not @is_raising(was) { @tell(["ann", "bo", "cy"], :lasting_alert) }
         _ = @take_charge(friend)
       }
     }
@@ -275,8 +276,8 @@ fn call(edit rig: Rig, edit tx: Tx, step: Step, model: Model) {
 fn run_jobs(edit rig: Rig, edit tx: Tx, rings_first: Bool) {
   if not rings_first { run_escalation_job(edit rig.db, edit tx, rig.trip_id) }
   for id in rig.stops {
-    if alarms.is_due(rig.db, (rig.trip_id, id), tx.now) {
-      run_alarm_job(edit rig.db, edit tx, (rig.trip_id, id))
+    if timers.is_due(rig.db, (rig.trip_id, id), tx.now) {
+      run_timer_job(edit rig.db, edit tx, (rig.trip_id, id))
     }
   }
 
@@ -284,10 +285,10 @@ fn run_jobs(edit rig: Rig, edit tx: Tx, rings_first: Bool) {
 }
 
 table line_for(mail: Mail) -> Line {
-  :alarm       => :alerts
-  :reminder    => :reminders
-  :watch_begun => :watch_starts
-  :stand_down  => :stand_downs
+  :lasting_alert => :lasting_alerts
+  :reminder      => :reminders
+  :watch_begun   => :watch_starts
+  :stand_down    => :stand_downs
 }
 
 fn compare(rig: Rig, tx: Tx, edit model: Model) {

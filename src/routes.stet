@@ -3,7 +3,6 @@ import server/backend
 import server/http
 import ./account
 import ./account_mail
-import ./alarms
 import ./board
 import ./charge
 import ./check_ins
@@ -15,6 +14,7 @@ import ./friends
 import ./home
 import ./reset
 import ./state { database }
+import ./timers
 import ./trips
 import ./warnings
 import ./watches
@@ -43,7 +43,7 @@ pub fn add(edit router: backend.Router) {
   backend.add_sign_out(edit router, database)
   router.background(() => account_mail.send_codes(database))
   router.background(() => account_mail.send_links(database))
-  router.background(() => alarms.ring_when_due())
+  router.background(() => timers.ring_when_due())
   router.background(() => escalation.catch_up_when_due())
   router.background(() => escalation.pick_up_earlier_alarms())
   router.background(() => warnings.end_pauses_when_due())

@@ -35,7 +35,7 @@ fn Change.deletes_whole_trips(self) -> Bool {
       and @after.check_ins.count_under(trip_id) == 0
       and @after.watches.count_under(trip_id) == 0
       and @after.follow_ups.count_under(trip_id) == 0
-      and @after.alarms.count_under(trip_id) == 0
+      and @after.timers.count_under(trip_id) == 0
       and not @after.warning_pauses.has(trip_id)
       and not @after.escalations.has(trip_id)
   })
@@ -103,7 +103,7 @@ fn Change.shows_moves(self) -> Bool {
   })
 }
 
-// Her friends have been alarmed, so no run of later changes may make it look as if they weren't.
+// Her friends have been alerted, so no run of later changes may make it look as if they weren't.
 fn Change.keeps_misses(self) -> Bool {
   @after.check_ins.all_changes(@before.check_ins, ((trip_id, _), old_row, new_row) => {
     was_missed = contents(old_row) is some(was) and status.was_missed(was, @now)
@@ -122,28 +122,28 @@ fn Change.keeps_misses_until_ticked(self) -> Bool {
   })
 }
 
-fn Change.keeps_alarms_set(self) -> Bool {
-  @after.check_ins.all_changes(@before.check_ins, (key, _, _) => @keeps_alarm_right(key))
-    and @after.alarms.all_changes(@before.alarms, (key, _, _) => @keeps_alarm_right(key))
+fn Change.keeps_timers_set(self) -> Bool {
+  @after.check_ins.all_changes(@before.check_ins, (key, _, _) => @keeps_timer_right(key))
+    and @after.timers.all_changes(@before.timers, (key, _, _) => @keeps_timer_right(key))
 }
 
-fn Change.keeps_alarm_right(self, key: (Text, Text)) -> Bool {
-  has_right_alarm(@after, key, @now) or not has_right_alarm(@before, key, @now)
+fn Change.keeps_timer_right(self, key: (Text, Text)) -> Bool {
+  has_right_timer(@after, key, @now) or not has_right_timer(@before, key, @now)
 }
 
-// Once a deadline has passed, its alarm may or may not have rung yet.
-fn has_right_alarm(db: State, key: (Text, Text), now: Moment) -> Bool {
-  alarm = db.alarms.get(key)
+// Once a deadline has passed, its timer may or may not have rung yet.
+fn has_right_timer(db: State, key: (Text, Text), now: Moment) -> Bool {
+  timer = db.timers.get(key)
   match contents(db.check_ins.get(key)) {
     some(open) if open.tick is none =>
-      alarm == open.deadline or (alarm is none and open.deadline <= now)
-    else => alarm is none
+      timer == open.deadline or (timer is none and open.deadline <= now)
+    else => timer is none
   }
 }
 
-// This counts each person's letters, which a proof can't. `alarms.set` proves what they say.
-fn Change.mails_due_alarms(self, tx: Tx) -> Bool {
-  @after.alarms.all_changes(@before.alarms, ((trip_id, _), was, _) => {
+// This counts each person's letters, which a proof can't. `timers.set` proves what they say.
+fn Change.mails_due_timers(self, tx: Tx) -> Bool {
+  @after.timers.all_changes(@before.timers, ((trip_id, _), was, _) => {
     trip = @after.trips.get(trip_id) else return true
     if not (was is some(deadline) and deadline <= @now) { return true }
     @has_alert_for(tx, trip_id, trip.owner)
@@ -152,7 +152,7 @@ fn Change.mails_due_alarms(self, tx: Tx) -> Bool {
 }
 
 fn Change.has_alert_for(self, tx: Tx, trip_id: Str, user_id: Str) -> Bool {
-  trip_mail.waiting_count(tx, :alerts, trip_id, @after.person(user_id).email) > 0
+  trip_mail.waiting_count(tx, :lasting_alerts, trip_id, @after.person(user_id).email) > 0
 }
 
 // ## Watches

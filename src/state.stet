@@ -11,7 +11,7 @@ import ./rows { CheckIn, DailyCount, Escalation, FollowUp, Person, SavedWatch, T
 
 pub type PersonTable = store.Table<(Text, Text), Moment, store.InMemory, PersonIndexes>
 pub type WatchTable = store.Table<(Text, Text, Text), Private<SavedWatch>>
-pub type AlarmTable = store.Table<(Text, Text), Moment, store.InMemory, AlarmIndexes>
+pub type TimerTable = store.Table<(Text, Text), Moment, store.InMemory, TimerIndexes>
 pub type PauseTable = store.Table<Text, WarningPause, store.InMemory, PauseIndexes>
 pub type EscalationTable = store.Table<Text, Escalation, store.InMemory, EscalationIndexes>
 
@@ -40,7 +40,7 @@ pub type State {
   pub follow_ups: store.Table<(Text, Text, Text), Private<FollowUp>> = store.Table(),
 
   // The deadlines that are still to be mailed about if they pass, by trip and check-in.
-  alarms: AlarmTable = store.Table(),
+  timers: TimerTable = store.Table(),
 
   warning_pauses: PauseTable = store.Table(),  // by trip
 
@@ -48,7 +48,8 @@ pub type State {
   escalations: EscalationTable = store.Table(),
 }
 
-pub State is store.Tables
+// The timers were first saved as "alarms", so that name has to stay on disk.
+pub State is store.Tables { timers as "alarms" }
 
 pub data TripIndexes { traveler: store.Index<Text> }
 
@@ -63,9 +64,9 @@ pub PersonIndexes is store.Indexes<(Text, Text), Moment> {
   fn add_keys(edit self, key: (Text, Text), _since: Moment) { @person.add(key.1) }
 }
 
-pub data AlarmIndexes { due: store.Due }
+pub data TimerIndexes { due: store.Due }
 
-pub AlarmIndexes is store.Indexes<(Text, Text), Moment> {
+pub TimerIndexes is store.Indexes<(Text, Text), Moment> {
   fn add_keys(edit self, _key: (Text, Text), deadline: Moment) { @due.add(deadline) }
 }
 
@@ -117,7 +118,7 @@ pub State is saved_state.Stored {
       check_ins: _,
       watches: _,
       follow_ups: _,
-      alarms: _,
+      timers: _,
       warning_pauses: _,
       escalations: _,
     } = after
@@ -187,10 +188,10 @@ pub State is saved_state.Stored {
     kept_follow_ups = tx.keeps_rule("a follow-up is never changed", change.keeps_follow_ups())
     proved require kept_follow_ups
 
-    kept_alarms = tx.keeps_rule("an alarm follows its deadline", change.keeps_alarms_set())
-    proved require kept_alarms
+    kept_timers = tx.keeps_rule("a timer follows its deadline", change.keeps_timers_set())
+    proved require kept_timers
 
-    tx.guard_rule("an alarm that's due is mailed before it goes", change.mails_due_alarms(tx))
+    tx.guard_rule("a timer that's due is mailed before it goes", change.mails_due_timers(tx))
 
     tx.guard_rule("a warning stays owed until it's mailed", change.mails_owed_warnings(tx))
 

@@ -20,9 +20,9 @@ pub fn sample_state() -> State {
   db.check_ins.insert(("t", "done"), due(-2h, ticked: -3h))
   db.check_ins.insert(("t", "missed"), due(-1h))
   db.check_ins.insert(("t", "next"), due(5h))
-  db.alarms.insert(("t", "next"), now + 5h)
+  db.timers.insert(("t", "next"), now + 5h)
   db.check_ins.insert(("t", "moved"), due(8h, was: 7h))
-  db.alarms.insert(("t", "moved"), now + 8h)
+  db.timers.insert(("t", "moved"), now + 8h)
   db.watches.insert(("t", "bo", "over"), watch(-5h, -3h))
   db.watches.insert(("t", "bo", "w"), watch(-1h, 1h))
   db.watches.insert(("t", "cy", "w"), watch(4h, 6h))
@@ -117,7 +117,7 @@ test "a deleted trip leaves no rows" {
     "check-ins",
     "watches",
     "follow-ups",
-    "alarms",
+    "timers",
     "pauses",
     "escalations",
   )
@@ -131,7 +131,7 @@ test "a deleted trip leaves no rows" {
     if forgotten != "check-ins" { _ = db.check_ins.remove_range(:all) }
     if forgotten != "watches" { _ = db.watches.remove_range(:all) }
     if forgotten != "follow-ups" { _ = db.follow_ups.remove_range(:all) }
-    if forgotten != "alarms" { _ = db.alarms.remove_range(:all) }
+    if forgotten != "timers" { _ = db.timers.remove_range(:all) }
     if forgotten != "pauses" { _ = db.warning_pauses.remove_range(:all) }
     if forgotten != "escalations" { _ = db.escalations.remove_range(:all) }
   })
@@ -142,12 +142,12 @@ test "a deleted trip leaves no rows" {
 fn set_deadline(edit db: State, id: Str, wait: Duration, owner: Str = "t") {
   was = if id == "next" { some(5h) } else { none }
   db.check_ins.put(("t", id), due(wait, was: was, trip_id: owner))
-  db.alarms.put(("t", id), now + wait)
+  db.timers.put(("t", id), now + wait)
 }
 
 fn remove_check_in(edit db: State, id: Str) {
   db.check_ins.remove(("t", id))
-  db.alarms.remove(("t", id))
+  db.timers.remove(("t", id))
 }
 
 test "only the traveler changes a check-in" {
@@ -189,7 +189,7 @@ test "a miss is ticked off before it goes" {
   expect breaks("ticked off before", "ann", db => db.delete_trip("t"))
 }
 
-test "an alarm follows its deadline" {
+test "a timer follows its deadline" {
   (id, check_in) = each(("next", due(6h, was: 5h)), ("new", due(6h)))
   expect breaks("follows its deadline", "ann", db => db.check_ins.put(("t", id), check_in))
   expect breaks(
@@ -197,19 +197,19 @@ test "an alarm follows its deadline" {
     "ann",
     db => db.check_ins.put(("t", "next"), due(5h, ticked: 0s)),
   )
-  expect breaks("follows its deadline", each("ann", ""), db => db.alarms.remove(("t", "next")))
+  expect breaks("follows its deadline", each("ann", ""), db => db.timers.remove(("t", "next")))
 }
 
-test "an alarm that has rung isn't set for another time" {
-  expect breaks("follows its deadline", "", db => db.alarms.put(("t", "missed"), now + 1h))
+test "a timer that has rung isn't set for another time" {
+  expect breaks("follows its deadline", "", db => db.timers.put(("t", "missed"), now + 1h))
 }
 
-test "an alarm that's due is mailed before it goes" {
+test "a timer that's due is mailed before it goes" {
   (tells_friends, tells_traveler) = (each(false, true), each(false, true))
   before = sample_state()
   var after = copy before, tx = saved_state.fake_tx(each("", "ann", "bo"), now + 5h)
-  after.alarms.remove(("t", "next"))
-  if tells_friends { trip_mail.tell_friends(after, edit tx, :missed, "t") }
+  after.timers.remove(("t", "next"))
+  if tells_friends { trip_mail.alert_friends(after, edit tx, :missed, "t") }
   if tells_traveler { trip_mail.tell_traveler(after, edit tx, :overdue, "t") }
   saved_state.run_rules(before, after, edit tx)
   expect (tx.broken_rule is none) == (tells_friends and tells_traveler)

@@ -37,7 +37,7 @@ fn withdraw_all_clears(edit tx: Tx, trip_id: Str, address: Str) {
 // For a friend who has left or been removed.
 pub fn withdraw_news(edit tx: Tx, trip_id: Str, address: Str) {
   for line in Line.all {
-    if line.role is :alert | :passing_alert {
+    if line.role is :lasting_alert | :passing_alert {
       Letters {}.remove_for(edit tx, line.key(trip_id, address))
     }
   }
@@ -67,9 +67,9 @@ pub spec fn has_told_traveler(db: State, news: News, trip_id: Str) -> Bool {
   }
 }
 
-// Sends an all-clear. It waits for their reminders, so those that it puts out of date are tried
-// now, which drops them.
-pub fn tell_friends(db: State, edit tx: Tx, news: News, trip_id: Str) {
+// Queues one for each friend. It waits for their passing alerts, so those are tried now, which
+// drops any that it has put out of date.
+pub fn send_all_clear(db: State, edit tx: Tx, news: News, trip_id: Str) {
   claim has_told_friends(db, news, trip_id)
 
   for address in friend_addresses(db, trip_id) {
@@ -82,7 +82,7 @@ pub fn tell_friends(db: State, edit tx: Tx, news: News, trip_id: Str) {
   }
 }
 
-pub fn alarm_friends(db: State, edit tx: Tx, news: News, trip_id: Str, except_id: Str? = none) {
+pub fn alert_friends(db: State, edit tx: Tx, news: News, trip_id: Str, except_id: Str? = none) {
   claim has_told_friends_but(db, news, trip_id, except_id)
 
   for address in friend_addresses(db, trip_id, except_id) {
@@ -98,6 +98,14 @@ pub fn tell_traveler(db: State, edit tx: Tx, news: News, trip_id: Str) {
   queue(db, edit tx, news, trip_id, db.person(trip.owner).email)
 }
 
+// `news` is what her friends are told.
+pub fn alert_everyone(db: State, edit tx: Tx, news: News, trip_id: Str) {
+  claim has_told_friends(db, news, trip_id) and has_told_traveler(db, :overdue, trip_id)
+
+  alert_friends(db, edit tx, news, trip_id)
+  tell_traveler(db, edit tx, :overdue, trip_id)
+}
+
 // One that's still waiting does instead, so that an outage doesn't end in a burst.
 pub fn remind_friend(db: State, edit tx: Tx, news: News, trip_id: Str, friend_id: Str) {
   address = db.person(friend_id).email
@@ -110,7 +118,7 @@ pub fn remind_friend(db: State, edit tx: Tx, news: News, trip_id: Str, friend_id
 pub fn remind_traveler(db: State, edit tx: Tx, trip_id: Str) {
   trip = db.trips.get(trip_id) else return
   address = db.person(trip.owner).email
-  if [Line.alerts, :reminders].all(line => waiting_count(tx, line, trip_id, address) == 0) {
+  if [Line.lasting_alerts, :reminders].all(line => waiting_count(tx, line, trip_id, address) == 0) {
     queue(db, edit tx, :still_overdue, trip_id, address)
   }
 }

@@ -1,4 +1,4 @@
-// These call the mutations directly, since a scene can't get in between a deadline and its alarm.
+// These call the mutations directly, since a scene can't get in between a deadline and its timer.
 import calls { Edit, Seen }
 import server/backend
 import ../share/coverage { Span }
@@ -14,7 +14,7 @@ import ./charge
 
 const deadline = state.now + 5h
 
-pub fn run_alarm_job(edit db: State, edit tx: Tx, key: (Text, Text)) {
+pub fn run_timer_job(edit db: State, edit tx: Tx, key: (Text, Text)) {
   escalate_and_ring(edit db, edit tx, key)
 }
 
@@ -24,25 +24,25 @@ fn letters_in(tx: Tx, line: Line) -> Int {
   )
 }
 
-test "an alarm rings once, from its deadline on, for the traveler and both her friends" {
+test "a timer rings once, from its deadline on, for the traveler and both her friends" {
   var db = sample_state()
   for (offset, letters) in [(-1ms, 0), (0s, 3), (1ms, 0)] {
     var tx = saved_state.fake_tx("", deadline + offset)
     ring(edit db, edit tx, ("t", "next"))
-    expect letters_in(tx, :alerts) == letters
+    expect letters_in(tx, :lasting_alerts) == letters
   }
 }
 
-test "a late tick that beats the alarm is mailed as missed, and then as checked in" {
-  (offset, letters, all_clears) = each((-1ms, 0, 0), (0s, 3, 2))
+test "a late tick that beats the timer is mailed as missed, and then as checked in" {
+  (offset, letters, ticks) = each((-1ms, 0, 0), (0s, 3, 2))
   var db = sample_state(), tx = saved_state.fake_tx("ann", deadline + offset)
   check_ins.tick(backend.fake_user("ann"), edit db, edit tx, "t", "next", "")
   ring(edit db, edit tx, ("t", "next"))
-  expect letters_in(tx, :alerts) == letters
-  expect letters_in(tx, :ticks) == all_clears
+  expect letters_in(tx, :lasting_alerts) == letters
+  expect letters_in(tx, :ticks) == ticks
 }
 
-test "a late move that beats the alarm is still mailed as missed" {
+test "a late move that beats the timer is still mailed as missed" {
   (offset, letters) = each((-1ms, 0), (0s, 3))
   var db = sample_state(), tx = saved_state.fake_tx("ann", deadline + offset)
   ann = backend.fake_user("ann")
@@ -50,16 +50,16 @@ test "a late move that beats the alarm is still mailed as missed" {
   moving = Edit.of(was, Plan { ..was, zone: "America/Lima" })
   _ = check_ins.update(ann, edit db, edit tx, "t", "next", moving)
   ring(edit db, edit tx, ("t", "next"))
-  expect letters_in(tx, :alerts) == letters
+  expect letters_in(tx, :lasting_alerts) == letters
 }
 
-test "a delay that beats the alarm is still mailed as missed, and then as moved" {
+test "a delay that beats the timer is still mailed as missed, and then as moved" {
   (offset, letters, stand_downs) = each((-1ms, 0, 0), (0s, 3, 2))
   var db = sample_state(), tx = saved_state.fake_tx("ann", deadline + offset)
   db.check_ins.remove(("t", "missed"))
   delay_next(edit db, edit tx)
   ring(edit db, edit tx, ("t", "next"))
-  expect letters_in(tx, :alerts) == letters and letters_in(tx, :stand_downs) == stand_downs
+  expect letters_in(tx, :lasting_alerts) == letters and letters_in(tx, :stand_downs) == stand_downs
 }
 
 fn delay_next(edit db: State, edit tx: Tx) {
@@ -70,13 +70,13 @@ fn delay_next(edit db: State, edit tx: Tx) {
   delays.push_back(backend.fake_user("ann"), edit db, edit tx, "t", "next", Seen.of(listed), 30)
 }
 
-test "word that she's safe that beats the alarm isn't overtaken by it" {
+test "word that she's safe that beats the timer isn't overtaken by it" {
   var db = sample_state(), tx = saved_state.fake_tx("cy", deadline)
   db.check_ins.remove(("t", "missed"))
   report = Report { outcome: :heard_safe, note: "" }
   follow_ups.record(backend.fake_user("cy"), edit db, edit tx, "t", "next", 0, report)
   ring(edit db, edit tx, ("t", "next"))
-  expect letters_in(tx, :alerts) == 3 and letters_in(tx, :stand_downs) == 2
+  expect letters_in(tx, :lasting_alerts) == 3 and letters_in(tx, :stand_downs) == 2
 }
 
 // Bo's watch ended three hours ago, and Cy's has just begun.
