@@ -1,7 +1,7 @@
 // Sends the letters that trip_mail.stet has queued, in order, if they're still called for.
 import error
 import smtp
-import server/jobs { Queue }
+import server/jobs
 import server/mail
 import server/rules
 import server/saved_state { Tx }
@@ -9,15 +9,12 @@ import ./escalation
 import ./letters { Line }
 import ./mail_settings
 import ./state { database, State }
-import ./trip_mail { Letter, Letters }
+import ./trip_mail { Letter }
 import ./warnings
 import ./wording { Wording }
 
-// Runs until the server stops. Left to itself, the queue would give up as soon as
-// the relay refused a letter, though that may only mean a sending limit or a full mailbox.
-pub fn send_queued() {
-  Letters {}.run(database, :one_peer, send, note_sent, options: jobs.Options { give_up: :not_ever })
-}
+// Runs until the server stops.
+pub fn send_queued() { trip_mail.run_queue(send, note_sent) }
 
 fn note_sent(edit db: State, edit tx: Tx, letter: Letter, _answer: ()) {
   if letter.news is :unwatched { warnings.note_sent(edit db, letter.trip_id, tx.now) }

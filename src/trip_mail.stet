@@ -1,20 +1,31 @@
 // Queues the mail about a trip, and withdraws what's waiting. letters.stet lists its kinds.
+import error
 import json { Json }
 import server/jobs
 import server/saved_state { Tx }
 import ./letters { Line, News }
-import ./state { State }
+import ./state { database, State }
 
 // `traveler_id` is for when the trip has been deleted. An earlier build's letters don't have it.
 pub data Letter { news: News, trip_id: Text, address: Text, traveler_id: Text? = none }
 
 pub Letter is Json { is_saved = true }
 
-pub data Letters {}
+// This is private, so that a letter is only added or removed by the functions that claims name.
+data Letters {}
 
-pub Letters is jobs.Queue {
+Letters is jobs.Queue {
   name = "letters"
   Value = Letter
+}
+
+// Hands each letter to `send` until the server stops. Left to itself, the queue would give up as
+// soon as the relay refused one, though that may only mean a sending limit or a full mailbox.
+pub fn run_queue(
+  send: concurrent fn(jobs.Job<Letter>) fails error.Error,
+  note_sent: pure fn(edit State, edit Tx, Letter, ()) fails error.Error,
+) {
+  Letters {}.run(database, :one_peer, send, note_sent, options: jobs.Options { give_up: :not_ever })
 }
 
 pub fn queue(db: State, edit tx: Tx, news: News, trip_id: Str, address: Str) {
