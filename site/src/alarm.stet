@@ -5,7 +5,7 @@ import ../../src/charge
 import ./board_forms { BoardForm }
 import ./check_in_card { CheckInList }
 import ./clocks { Clocks, length_text }
-import ./follow_up_views { is_on_watch }
+import ./from_board { is_on_watch }
 
 pub view Alarm(trip: Board, missed: List<Entry>, clocks: Clocks, on.open: BoardForm) {
   <div class="alarm stack">

@@ -8,8 +8,8 @@ import ../../src/check_ins
 import ./board_forms { BoardForm }
 import ./clocks { Clocks, city_of, length_text }
 import ./cover_note { CoverNote }
-import ./follow_up_views { FollowUpLog, GoOnWatchButton, is_on_watch }
-import ./timeline { tone }
+import ./follow_up_views { FollowUpLog, GoOnWatchButton }
+import ./from_board { is_on_watch, tone }
 
 pub view CheckInList(trip: Board, entries: List<Entry>, clocks: Clocks, on.open: BoardForm) {
   <ol class="check-ins">

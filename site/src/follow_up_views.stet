@@ -3,16 +3,13 @@ import ../../src/board { Board, Entry, ShownFollowUp }
 import ../../src/follow_ups { Outcome }
 import ../../src/watches
 import ./clocks { Clocks }
+import ./from_board { is_on_watch }
 import ./layout { FormButtons, FormDialog, LongField }
 
 table outcome_text(outcome: Outcome) -> Str {
   :no_answer       => "Tried, but no answer yet"
   :called_for_help => "Called for help"
   :heard_safe      => "Heard that all is well"
-}
-
-pub fn is_on_watch(trip: Board) -> Bool {
-  trip.watches.any(watch => watch.friend.is_me and watch.phase is :on)
 }
 
 pub view GoOnWatchButton(trip_id: Text) {

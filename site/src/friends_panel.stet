@@ -4,8 +4,8 @@ import icons { Icon }
 import widgets/dialog
 import ../../src/board { Board, Friend }
 import ../../src/friends
+import ./from_board { hue_of }
 import ./layout { Field }
-import ./timeline { hue_of }
 
 pub view FriendsPanel(trip: Board) {
   <section class="card stack friends">

@@ -3,7 +3,7 @@ import ../../share/outlook { Outlook }
 import ../../src/board { Board }
 import ./board_forms { BoardForm }
 import ./clocks { Clocks, length_text }
-import ./cover_note { latest_known_time, names_of, names_on_watch, watchers_at }
+import ./from_board { latest_known_time, names_of, names_on_watch, watchers_at }
 
 pub view Overview(trip: Board, clocks: Clocks, on.open: BoardForm) {
   <dl class="overview dark">

@@ -2,6 +2,7 @@
 import locale
 import ../../src/board { Board, Entry, Friend }
 import ./clocks { Clocks, length_text }
+import ./from_board { hue_of, tone }
 import ./timeline_layout { Bar, Day, Mark, busy_dates, lay_out }
 
 const days_at_first = 7
@@ -95,17 +96,6 @@ view Legend(trip: Board) {
     }
     <span><i class="hatched"></i>"A missed check-in would go unnoticed"</span>
   </p>
-}
-
-pub fn hue_of(trip: Board, friend: Friend) -> Int { (trip.friends.find(friend) else 0) % 6 + 1 }
-
-pub fn tone(entry: Entry) -> Literal {
-  match entry.status {
-    :ticked | :found_safe => "settled"
-    :upcoming if entry.gap == 0s => "watched"
-    :upcoming if entry.gap is not none => "unwatched"
-    else => "urgent"
-  }
 }
 
 fn verdict(entry: Entry) -> Text {

@@ -7,7 +7,7 @@ import ../../src/board { Board, Entry, Watch }
 import ../../src/watches
 import ./board_forms { BoardForm }
 import ./clocks { Clocks }
-import ./cover_note { latest_known_time }
+import ./from_board { latest_known_time }
 import ./layout { FormButtons }
 
 pub view WatchesPanel(trip: Board, clocks: Clocks, on.open: BoardForm) {
