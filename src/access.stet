@@ -198,20 +198,19 @@ pub fn Viewer.follow_ups(self, db: State, check_in_id: Str) -> List<FollowUp> {
   rows_under(db.follow_ups, (@trip_id, check_in_id)).map(((_, stored)) => @open(stored))
 }
 
-// The last of those, if there is one, for a change that shouldn't copy them all.
-pub fn Viewer.latest_follow_up(self, db: State, check_in_id: Str) -> List<FollowUp> {
-  claim result.is_empty()
-    or any id: Text { facts.is_latest_follow_up(db, @trip_id, check_in_id, id) }
+// The last of those, for a change that shouldn't copy them all.
+pub fn Viewer.latest_follow_up(self, db: State, check_in_id: Str) -> FollowUp? {
+  claim result is none or any id: Text { facts.is_latest_follow_up(db, @trip_id, check_in_id, id) }
   claim every id: Text {
     if facts.is_latest_follow_up(db, @trip_id, check_in_id, id) {
-      result.last() == facts.follow_up(db, @trip_id, check_in_id, id)
+      result == facts.follow_up(db, @trip_id, check_in_id, id)
     }
   }
 
   keys = db.follow_ups.all().under((@trip_id, check_in_id)).reversed().limit(1).keys()
-  key = keys.first() else return []
+  key = try keys.first()
   prove facts.is_latest_follow_up(db, @trip_id, check_in_id, key.2)
-  [@open(db.follow_ups.get(key) else panic("its key was just listed"))]
+  @open(db.follow_ups.get(key) else panic("its key was just listed"))
 }
 
 pub fn Viewer.others_follow_up_count(self, db: State, check_in_id: Str) -> Int {

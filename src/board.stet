@@ -289,7 +289,7 @@ fn entry_for(
     first_miss: check_in.first_miss,
     tick: check_in.tick,
     gap: coverage.unnoticed_gap(check_in.deadline, spans),
-    status: status_of(check_in, follow_ups, now),
+    status: status_of(check_in, follow_ups.last(), now),
     was_missed: was_missed(check_in, now),
     follow_ups: follow_ups.map(follow_up => show_follow_up(db, viewer, follow_up)),
   }

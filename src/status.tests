@@ -1,4 +1,10 @@
+import server/backend
+import server/private_rows { Private }
+import ./access
+import ./board
+import ./escalation
 import ./rows { Outcome, Tick }
+import ./state { sample_state }
 
 const deadline = Moment.epoch() + 100h
 
@@ -8,12 +14,27 @@ fn bus(ticked: Duration? = none) -> CheckIn {
   CheckIn { title: "Bus", note: "", deadline, zone: "UTC", tick }
 }
 
+// This saves them in order, so that the board and the alarm each have to find the latest.
 fn status_after(news: [(Outcome, Duration)]) -> Status {
-  follow_ups = news.map(((outcome, offset)) => {
-    FollowUp { author_id: "bo", watch_id: "w", at: deadline + offset, outcome, note: "" }
-  })
+  var db = sample_state()
+  _ = db.check_ins.remove_range(:all)
+  db.check_ins.insert(("t", "bus"), Private("t", bus()))
+  for i, (outcome, offset) in news {
+    follow_up = FollowUp {
+      author_id: "bo",
+      watch_id: "w",
+      at: deadline + offset,
+      outcome,
+      note: "",
+    }
 
-  status_of(bus(), follow_ups, deadline + 1h)
+    db.follow_ups.insert(("t", "bus", "{i}"), Private("t", follow_up))
+  }
+
+  (ann, now) = (backend.fake_user("ann"), deadline + 1h)
+  shown = board.show(ann, db, now, "t").entries[0].status
+  expect escalation.is_in_alarm(db, access.viewer(db, ann, "t"), now) == (shown is :missed)
+  shown
 }
 
 test "word that she's safe counts from the very moment of the deadline" {
