@@ -213,24 +213,31 @@ pub fn Viewer.latest_follow_up(self, db: State, check_in_id: Str) -> FollowUp? {
   @open(db.follow_ups.get(key) else panic("its key was just listed"))
 }
 
-pub fn Viewer.others_follow_up_count(self, db: State, check_in_id: Str) -> Int {
-  claim result == facts.others_follow_up_count(db, @trip_id, check_in_id, @user_id)
-
-  db.follow_ups.all().under((@trip_id, check_in_id)).keys().count(key => {
-    db.follow_ups.read(key, stored => @look_inside(stored).author_id == @user_id) != true
-  })
-}
-
-// This copies no notes, since other changes wait for it.
+// On the whole trip.
 pub fn Viewer.own_follow_up_count(self, db: State) -> Int {
   claim result == facts.follow_up_count(db, @trip_id, @user_id)
 
+  @count_own_under(db, @trip_id)
+}
+
+pub fn Viewer.others_follow_up_count(self, db: State, check_in_id: Str) -> Int {
+  claim result == facts.others_follow_up_count(db, @trip_id, check_in_id, @user_id)
+
+  db.follow_ups.count_under((@trip_id, check_in_id)) - @count_own_under(db, (@trip_id, check_in_id))
+}
+
+// This takes one walk and copies no notes, since other changes wait for it. It lists the keys,
+// where a number would do, so that its proof can match them with the saved ones.
+fn Viewer.count_own_under(self, db: State, prefix: store.Prefix<(Text, Text, Text)>) -> Int {
+  claim result
+    == db.follow_ups.keys_in(:under(prefix)).count(key => facts.is_written_by(db, key, @user_id))
+
   var own = List<(Text, Text, Text)>()
-  for row in db.follow_ups.all().under(@trip_id) {
+  for row in db.follow_ups.all().under(prefix) {
     invariant own.all_distinct(key => key)
     invariant every key: (Text, Text, Text) {
       own.has(key)
-        == (key.0 == @trip_id
+        == (prefix.covers(key)
           and facts.is_written_by(db, key, @user_id)
           and not _rest.rows_left().has(key))
     }
@@ -238,6 +245,6 @@ pub fn Viewer.own_follow_up_count(self, db: State) -> Int {
     if row.read(stored => @look_inside(stored).author_id == @user_id) { own.push(row.key()) }
   }
 
-  proof counts_own_follow_ups(db, @trip_id, @user_id, own)
+  proof counts_own_follow_ups(db, prefix, @user_id, own)
   own.size
 }

@@ -55,13 +55,8 @@ pub spec fn follow_up_count(db: State, trip_id: Str, author_id: Str) -> Int {
   db.follow_ups.keys_in(:under(trip_id)).count(key => is_written_by(db, key, author_id))
 }
 
-// With `keys_in` here too, the proof of `follow_ups.record` gets stuck.
 pub spec fn others_follow_up_count(db: State, trip_id: Str, check_in_id: Str, user_id: Str) -> Int {
-  opaque
-
-  db.follow_ups.all()
-    .under((trip_id, check_in_id))
-    .keys()
+  db.follow_ups.keys_in(:under((trip_id, check_in_id)))
     .count(key => not is_written_by(db, key, user_id))
 }
 

@@ -79,17 +79,22 @@ pub proof fn lists_latest_follow_up_last(db: State, viewer: Viewer, check_in_id:
 }
 
 // The two lists have the same keys, and neither has any twice.
-proof fn counts_own_follow_ups(db: State, trip_id: Text, user_id: Text, own: [(Text, Text, Text)]) {
+proof fn counts_own_follow_ups(
+  db: State,
+  prefix: store.Prefix<(Text, Text, Text)>,
+  user_id: Text,
+  own: [(Text, Text, Text)],
+) {
   require own.all_distinct(key => key)
   require every key: (Text, Text, Text) {
-    own.has(key) == (key.0 == trip_id and facts.is_written_by(db, key, user_id))
+    own.has(key) == (prefix.covers(key) and facts.is_written_by(db, key, user_id))
   }
 
-  claim if db.follow_ups.keys_in(:under(trip_id)) returns keys {
+  claim if db.follow_ups.keys_in(:under(prefix)) returns keys {
     own.size == keys.count(key => facts.is_written_by(db, key, user_id))
   }
 
-  if db.follow_ups.keys_in(:under(trip_id)) returns keys {
+  if db.follow_ups.keys_in(:under(prefix)) returns keys {
     written = keys.filter(key => facts.is_written_by(db, key, user_id))
     prove every key in own { keys.has(key) }
     pigeonhole(own, key => key, written)
