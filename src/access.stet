@@ -156,6 +156,13 @@ pub fn Viewer.check_in(self, db: State, id: Str) -> CheckIn {
   )
 }
 
+// For the traveler, who can't move or tick one that she has ticked off.
+pub fn Viewer.unticked_check_in(self, db: State, id: Str) -> CheckIn {
+  check_in = @check_in(db, id)
+  if check_in.tick is not none { fail calls.invalid("You've already ticked that one off.") }
+  check_in
+}
+
 pub fn Viewer.check_ins(self, db: State) -> List<(Text, CheckIn)> {
   rows_under(db.check_ins, @trip_id).map(((key, stored)) => (key.1, @open(stored)))
 }

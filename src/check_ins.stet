@@ -139,22 +139,18 @@ export mutation update(
   }
 
   traveler = access.traveler(db, user, trip_id)
-  saved = traveler.check_in(db, id)
-  if saved.tick is not none { fail calls.invalid("You've already ticked that one off.") }
-
+  saved = traveler.unticked_check_in(db, id)
   edited = edit_of(saved, change.over(plan_of(saved)), tx.now)
-  was_in_alarm = escalation.is_in_alarm(db, traveler, tx.now)
-  escalation.catch_up(edit db, edit tx, traveler)
-  if edited.deadline != saved.deadline {
-    timers.set(edit db, edit tx, (trip_id, id), edited.deadline)
-  }
+  escalation.change_misses(edit db, edit tx, traveler, :moved, (draft, draft_tx) => {
+    if edited.deadline != saved.deadline {
+      timers.set(edit draft, edit draft_tx, (trip_id, id), edited.deadline)
+    }
 
-  save(edit db, trip_id, id, edited)
+    save(edit draft, trip_id, id, edited)
+  })
+
+  // This carries what `edit_of` claims over to the saved row.
   prove facts.check_in(old db, trip_id, id) == saved and facts.check_in(db, trip_id, id) == edited
-  escalation.settle(edit db, traveler, tx.now)
-  prove traveler.trip_id == trip_id and tx.now == old tx.now
-  prove was_in_alarm == facts.is_in_alarm(old db, trip_id, old tx.now)
-  if was_in_alarm { escalation.stand_down(db, edit tx, traveler, :moved) }
   plan_of(edited)
 }
 
@@ -250,8 +246,9 @@ export mutation tick(
   }
 
   traveler = access.traveler(db, user, trip_id)
-  var check_in = traveler.check_in(db, id)
-  if check_in.tick is not none { fail calls.invalid("You've already ticked that one off.") }
+  var check_in = traveler.unticked_check_in(db, id)
+
+  // This isn't `change_misses`, since word of a tick goes whether or not it ends the alarm.
   escalation.catch_up(edit db, edit tx, traveler)
   check_in.tick = Tick { at: tx.now, message }
   save(edit db, trip_id, id, check_in)

@@ -99,17 +99,14 @@ export mutation push_back(
   traveler = access.traveler(db, user, trip_id)
   amount = 1m * minutes
   moving = check_request(db, traveler, id, seen, amount, tx.now)
-  was_in_alarm = escalation.is_in_alarm(db, traveler, tx.now)
-  escalation.catch_up(edit db, edit tx, traveler)
-  move_all(edit db, edit tx, trip_id, moving, amount)
-  escalation.settle(edit db, traveler, tx.now)
+  escalation.change_misses(edit db, edit tx, traveler, :moved, (draft, draft_tx) => {
+    move_all(edit draft, edit draft_tx, trip_id, moving, amount)
+  })
 
   // The chosen check-in is still listed with the deadline that it has left.
   prove facts.check_in(old db, trip_id, id) is some(chosen)
     and seen.value.has(Listed { id, deadline: chosen.deadline })
     and facts.check_in(db, trip_id, id)?.deadline != chosen.deadline
-  prove was_in_alarm == facts.is_in_alarm(old db, trip_id, tx.now) and tx.now == old tx.now
-  if was_in_alarm { escalation.stand_down(db, edit tx, traveler, :moved) }
 }
 
 // Returns the check-ins to move.
@@ -130,8 +127,7 @@ fn check_request(
       }
   }
 
-  first = traveler.check_in(db, id)
-  if first.tick is not none { fail calls.invalid("You've already ticked that one off.") }
+  first = traveler.unticked_check_in(db, id)
 
   proof access.lists_check_ins(db, traveler)
   moving =

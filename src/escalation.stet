@@ -2,6 +2,7 @@
 //
 // Its saved row is only true as of some moment, and time is added to that with the hours and the
 // misses as they now stand. So a change to either calls `catch_up` first, and `settle` afterward.
+// One that may end the alarm without a tick goes through `change_misses`, which does both.
 import tasks
 import server/jobs
 import server/rules
@@ -295,8 +296,22 @@ pub spec fn are_stood_down(
   }
 }
 
-// For a change that may have ended the alarm without a tick. `news` says how.
-pub fn stand_down(db: State, edit tx: Tx, viewer: Viewer, news: News) {
+// Makes a change that may end the alarm without a tick. If it does, her friends get `stand_down`.
+pub fn change_misses(
+  edit db: State,
+  edit tx: Tx,
+  viewer: Viewer,
+  stand_down: News,
+  make_change: fn(edit State, edit Tx),
+) {
+  was_in_alarm = is_in_alarm(db, viewer, tx.now)
+  catch_up(edit db, edit tx, viewer)
+  make_change(edit db, edit tx)
+  settle(edit db, viewer, tx.now)
+  if was_in_alarm { stand_down_if_over(db, edit tx, viewer, stand_down) }
+}
+
+fn stand_down_if_over(db: State, edit tx: Tx, viewer: Viewer, news: News) {
   claim if facts.is_in_alarm(db, viewer.trip_id, old tx.now) {
     trip_mail.send_all_clear never called
   } else {

@@ -2,13 +2,13 @@
 import calls
 import server/backend { Tx, User }
 import server/private_rows { Private }
-import ./access
+import ./access { Viewer }
 import ./charge
 import ./escalation
 import ./facts
 import ./rows { FollowUp, Note }
 import ./state { State }
-import ./status
+import ./status { Status }
 import ./timers
 import ./trip_mail
 
@@ -20,6 +20,9 @@ const max_per_trip = 10_000
 
 pub type Outcome = rows.Outcome
 pub data Report { outcome: Outcome, note: Note }
+
+// A follow-up is saved by its trip, its check-in and its own id.
+type Key = (Text, Text, Text)
 
 // `others_shown` is how many of the other friends' follow-ups on this check-in its author has been
 // shown. None is ever changed or removed, so any more than that are news to them.
@@ -70,19 +73,48 @@ export mutation record(
   ]
 
   friend = access.friend(db, user, trip_id)
+  follow_up = check_request(db, friend, check_in_id, others_shown, report, tx.now)
   check_in = friend.check_in(db, check_in_id)
-  if not status.was_missed(check_in, tx.now) {
+  was = status.status_of(check_in, friend.latest_follow_up(db, check_in_id), tx.now)
+  key = (trip_id, check_in_id, tx.new_id())
+  if was is :missed | :found_safe and report.outcome is not :heard_safe {
+    add_as_worried(edit db, edit tx, friend, key, follow_up, was)
+  } else {
+    escalation.change_misses(edit db, edit tx, friend, :reported_safe, (draft, draft_tx) => {
+      add(edit draft, edit draft_tx, key, follow_up)
+    })
+  }
+
+  // This tells the prover which id the second claim is about.
+  prove is_added(old db, db, key, follow_up)
+}
+
+spec fn is_added(before: State, after: State, key: Key, follow_up: FollowUp) -> Bool {
+  facts.follow_up(before, key.0, key.1, key.2) is none
+    and facts.follow_up(after, key.0, key.1, key.2) == follow_up
+}
+
+// Returns the follow-up to save.
+fn check_request(
+  db: State,
+  friend: Viewer,
+  check_in_id: Str,
+  others_shown: Size,
+  report: Report,
+  now: Moment,
+) -> FollowUp {
+  if not status.was_missed(friend.check_in(db, check_in_id), now) {
     fail calls.invalid("That check-in isn't overdue. It may just have been moved.")
   }
 
-  watch_id = friend.current_watch_id(db, tx.now) else fail calls.forbidden(
+  watch_id = friend.current_watch_id(db, now) else fail calls.forbidden(
     "Only a friend who's on watch can record a follow-up. Go on watch first."
   )
   if friend.own_follow_up_count(db) >= max_per_friend {
     fail calls.invalid("You can record up to {max_per_friend} follow-ups on one trip.")
   }
 
-  if db.follow_ups.count_under(trip_id) >= max_per_trip {
+  if db.follow_ups.count_under(friend.trip_id) >= max_per_trip {
     fail calls.invalid("A trip can have up to {max_per_trip.with_commas()} follow-ups.")
   }
 
@@ -93,30 +125,50 @@ export mutation record(
     )
   }
 
+  FollowUp {
+    author_id: friend.user_id,
+    watch_id,
+    at: now,
+    outcome: report.outcome,
+    note: report.note,
+  }
+}
+
+// This leaves its check-in raising the alarm, so it can't end that. It counts as "I'm on it".
+fn add_as_worried(
+  edit db: State,
+  edit tx: Tx,
+  friend: Viewer,
+  key: Key,
+  follow_up: FollowUp,
+  was: Status,
+) {
+  claim is_added(old db, db, key, follow_up)
+  claim if follow_up.outcome is not :heard_safe
+      and facts.is_in_alarm(old db, friend.trip_id, old tx.now) {
+    facts.is_in_alarm(db, friend.trip_id, old tx.now)
+  }
+
+  claim if was is :found_safe {
+    trip_mail.has_told_friends(old db, :may_need_help, friend.trip_id)
+      and trip_mail.has_told_traveler(old db, :overdue, friend.trip_id)
+  }
+
   escalation.catch_up(edit db, edit tx, friend)
+  add(edit db, edit tx, key, follow_up)
+  if was is :found_safe {
+    trip_mail.alert_everyone(db, edit tx, :may_need_help, friend.trip_id)
+  }
+
+  charge.take_if_free(edit db, friend, tx.now)
+}
+
+fn add(edit db: State, edit tx: Tx, key: Key, follow_up: FollowUp) {
+  claim is_added(old db, db, key, follow_up)
+
+  (trip_id, check_in_id, _) = key
 
   // If the miss were only mailed after this, it would overtake word that she's safe.
   timers.ring(edit db, edit tx, (trip_id, check_in_id))
-
-  Report { outcome, note } = report
-  follow_up = FollowUp { author_id: user.id, watch_id, at: tx.now, outcome, note }
-  was = status.status_of(check_in, friend.latest_follow_up(db, check_in_id), tx.now)
-  if was is :found_safe and outcome is not :heard_safe {
-    trip_mail.alert_everyone(db, edit tx, :may_need_help, trip_id)
-  }
-
-  was_in_alarm = escalation.is_in_alarm(db, friend, tx.now)
-  id = tx.new_id()
-  spec new_id = id
-  db.follow_ups.insert((trip_id, check_in_id, id), Private(trip_id, follow_up))
-  if was is :missed | :found_safe and outcome is not :heard_safe {
-    charge.take_if_free(edit db, friend, tx.now)
-  } else {
-    escalation.settle(edit db, friend, tx.now)
-  }
-
-  if was_in_alarm { escalation.stand_down(db, edit tx, friend, :reported_safe) }
-  prove facts.follow_up(old db, trip_id, check_in_id, new_id) is none
-    and facts.follow_up(db, trip_id, check_in_id, new_id) is some(saved)
-    and (saved.outcome, saved.note) == (report.outcome, report.note)
+  db.follow_ups.insert(key, Private(trip_id, follow_up))
 }
