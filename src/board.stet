@@ -146,12 +146,14 @@ export query show(user: User, db: State, now: Now, trip_id: Text) -> Board {
 pub fn build(db: State, viewer: Viewer, now: Moment) -> Board {
   claim result.is_right(db, viewer.trip_id, now)
   claim is_right_response(result.response, db, viewer.trip_id, now)
+  claim are_right_watches(result.watches, db, viewer.trip_id)
   claim (any watch in result.watches { watch.span.includes(now) })
     == facts.is_watched(db, viewer.trip_id, now)
 
   watches = list_watches(db, viewer, now)
+  proof lists_all_watches(db, viewer, now)
   spans = watches.map(watch => watch.span)
-  prove are_watched_hours(spans, db, viewer.trip_id) by { lists_all_watches(db, viewer, now) }
+  prove are_watched_hours(spans, db, viewer.trip_id)
   unordered = list_entries(db, viewer, spans, now)
   prove are_right(unordered, db, viewer.trip_id, now) by {
     lists_right_entries(db, viewer, spans, now)

@@ -137,31 +137,34 @@ pub spec fn holds_charge(db: State, trip_id: Str, friend_id: Str, now: Moment) -
     }
 }
 
-// A check-in is raising the alarm, and the change has left nobody on watch.
+// The trip is in alarm, and the change has left nobody on watch.
 pub spec fn is_deserted(before: State, after: State, trip_id: Str, now: Moment) -> Bool {
-  is_watched(before, trip_id, now) and not is_watched(after, trip_id, now) and any id: Text {
-    check_in(after, trip_id, id) is some(saved)
-      and saved.tick is none
-      and saved.deadline <= now
-      and not is_heard_safe(after, trip_id, id, saved.deadline)
-  }
+  is_in_alarm(after, trip_id, now)
+    and is_watched(before, trip_id, now)
+    and not is_watched(after, trip_id, now)
 }
 
-// Someone would have noticed an upcoming check-in by some moment, and now nobody would have.
-pub spec fn is_noticed_later(before: State, after: State, trip_id: Str, now: Moment) -> Bool {
-  any id: Text {
-    check_in(after, trip_id, id) is some(saved)
-      and saved.tick is none
-      and now < saved.deadline
-      and any moment: Moment {
-        moment >= saved.deadline and is_watched(before, trip_id, moment) and every sooner: Moment {
-          if saved.deadline <= sooner <= moment { not is_watched(after, trip_id, sooner) }
-        }
+// The check-in is missed or upcoming, and would go unnoticed for longer: someone would have been on
+// watch for it by some moment, and now nobody is. If it's missed, its wait counts from now.
+spec fn waits_longer(
+  db: State,
+  trip_id: Str,
+  id: Str,
+  now: Moment,
+  was_covered: fn(Moment) -> Bool,
+  is_covered: fn(Moment) -> Bool,
+) -> Bool {
+  check_in(db, trip_id, id) is some(saved)
+    and saved.tick is none
+    and not is_reported_safe(db, trip_id, id, now)
+    and any moment: Moment {
+      moment >= max(saved.deadline, now) and was_covered(moment) and every sooner: Moment {
+        if max(saved.deadline, now) <= sooner <= moment { not is_covered(sooner) }
       }
-  }
+    }
 }
 
-// The same for one check-in, which may also be raising the alarm. Its wait then counts from now.
+// A change has had that effect on this check-in.
 pub spec fn is_left_longer(
   before: State,
   after: State,
@@ -169,16 +172,43 @@ pub spec fn is_left_longer(
   id: Str,
   now: Moment,
 ) -> Bool {
-  check_in(after, trip_id, id) is some(saved)
-    and saved.tick is none
-    and not is_reported_safe(after, trip_id, id, now)
-    and any moment: Moment {
-      moment >= max(saved.deadline, now)
-        and is_watched(before, trip_id, moment)
-        and every sooner: Moment {
-          if max(saved.deadline, now) <= sooner <= moment { not is_watched(after, trip_id, sooner) }
-        }
-    }
+  waits_longer(
+    after,
+    trip_id,
+    id,
+    now,
+    moment => is_watched(before, trip_id, moment),
+    moment => is_watched(after, trip_id, moment),
+  )
+}
+
+// It has had that effect on one that's upcoming.
+pub spec fn is_noticed_later(before: State, after: State, trip_id: Str, now: Moment) -> Bool {
+  any id: Text {
+    check_in(after, trip_id, id) is some(saved)
+      and now < saved.deadline
+      and is_left_longer(before, after, trip_id, id, now)
+  }
+}
+
+// Taking back this watch would have that effect.
+pub spec fn relies_on_watch(
+  db: State,
+  trip_id: Str,
+  id: Str,
+  friend_id: Str,
+  watch_id: Str,
+  now: Moment,
+) -> Bool {
+  watch(db, trip_id, friend_id, watch_id) is some(span)
+    and waits_longer(
+      db,
+      trip_id,
+      id,
+      now,
+      moment => span.start <= moment < span.end,
+      moment => is_watched_without(db, trip_id, friend_id, watch_id, moment),
+    )
 }
 
 pub spec fn is_watched_without(
@@ -195,30 +225,6 @@ pub spec fn is_watched_without(
         and span.start <= moment < span.end
     }
   }
-}
-
-// The check-in is missed or upcoming, and from now on this watch would notice it before any other.
-pub spec fn relies_on_watch(
-  db: State,
-  trip_id: Str,
-  id: Str,
-  friend_id: Str,
-  watch_id: Str,
-  now: Moment,
-) -> Bool {
-  check_in(db, trip_id, id) is some(saved)
-    and saved.tick is none
-    and not is_reported_safe(db, trip_id, id, now)
-    and watch(db, trip_id, friend_id, watch_id) is some(span)
-    and any moment: Moment {
-      moment >= max(saved.deadline, now)
-        and span.start <= moment < span.end
-        and every sooner: Moment {
-          if max(saved.deadline, now) <= sooner <= moment {
-            not is_watched_without(db, trip_id, friend_id, watch_id, sooner)
-          }
-        }
-    }
 }
 
 // Two states have the same accounts, and the same rows for this trip.

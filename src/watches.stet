@@ -187,7 +187,6 @@ export mutation take_back(
   if span.end <= tx.now { fail calls.invalid("That watch is already over.") }
 
   before = board.build(db, friend, tx.now)
-  proof board.has_right_watches(db, friend, tx.now)
   check_named(before, user.id, id, span, named, tx.now)
   escalation.catch_up(edit db, edit tx, friend)
   if span.start < tx.now {

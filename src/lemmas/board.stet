@@ -3,45 +3,6 @@ part of board
 
 proof fn lists_friends_watches(db: State, viewer: Viewer, friend: Friend, now: Moment) {
   claim if watches_by(db, viewer, friend, now) returns watches {
-    every moment: Moment {
-      (any watch in watches { watch.span.includes(moment) })
-        == facts.is_on_watch(db, viewer.trip_id, friend.id, moment)
-    }
-  }
-
-  access.lists_watches(db, viewer, friend.id)
-}
-
-proof fn lists_all_watches(db: State, viewer: Viewer, now: Moment) {
-  claim if list_watches(db, viewer, now) returns watches {
-    every moment: Moment {
-      (any watch in watches { watch.span.includes(moment) })
-        == facts.is_watched(db, viewer.trip_id, moment)
-    }
-  }
-
-  access.lists_friends(db, viewer)
-  if list_friends(db, viewer) returns friends
-      and friends.map(friend => watches_by(db, viewer, friend, now)) returns lists {
-    prove every id: Text {
-      (any i in 0..friends.size { friends[i].id == id })
-        == (db.friend_rows().row((viewer.trip_id, id)) is not none)
-    }
-
-    prove lists.size == friends.size
-    prove every i in 0..friends.size {
-      every moment: Moment {
-        (any watch in lists[i] { watch.span.includes(moment) })
-          == facts.is_on_watch(db, viewer.trip_id, friends[i].id, moment)
-      }
-    } by {
-      lists_friends_watches(db, viewer, friends[i], now)
-    }
-  }
-}
-
-proof fn names_friends_watches(db: State, viewer: Viewer, friend: Friend, now: Moment) {
-  claim if watches_by(db, viewer, friend, now) returns watches {
     are_watches_of(watches, db, viewer.trip_id, friend.id)
   }
 
@@ -59,7 +20,7 @@ spec fn are_watches_of(watches: [Watch], db: State, trip_id: Str, friend_id: Str
     }
 }
 
-proof fn names_all_watches(db: State, viewer: Viewer, now: Moment) {
+proof fn lists_all_watches(db: State, viewer: Viewer, now: Moment) {
   claim if list_watches(db, viewer, now) returns watches {
     are_right_watches(watches, db, viewer.trip_id)
   }
@@ -76,7 +37,7 @@ proof fn names_all_watches(db: State, viewer: Viewer, now: Moment) {
     prove every i in 0..friends.size {
       are_watches_of(lists[i], db, viewer.trip_id, friends[i].id)
     } by {
-      names_friends_watches(db, viewer, friends[i], now)
+      lists_friends_watches(db, viewer, friends[i], now)
     }
 
     if list_watches(db, viewer, now) returns watches {
@@ -93,15 +54,6 @@ proof fn names_all_watches(db: State, viewer: Viewer, now: Moment) {
       }
     }
   }
-}
-
-pub proof fn has_right_watches(db: State, viewer: Viewer, now: Moment) {
-  claim if build(db, viewer, now) returns built {
-    are_right_watches(built.watches, db, viewer.trip_id)
-  }
-
-  unfold build
-  names_all_watches(db, viewer, now)
 }
 
 proof fn lists_right_entries(db: State, viewer: Viewer, spans: [Span], now: Moment) {
