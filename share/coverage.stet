@@ -52,16 +52,16 @@ pub fn unnoticed_gap(deadline: Moment, watches: [Span]) -> Duration? {
   first - deadline
 }
 
-// Whether someone who is missing from `since` on would go unnoticed for longer without this watch.
-pub fn relies_on(since: Moment, watch: Span, others: [Span]) -> Bool {
+// Whether someone who is missing from `since` on would go unnoticed for longer with only `others`.
+pub fn relies_on(since: Moment, watches: [Span], others: [Span]) -> Bool {
   claim result == any moment: Moment {
-    moment >= since and watch.includes(moment) and every sooner: Moment {
+    moment >= since and is_watched(moment, watches) and every sooner: Moment {
       if since <= sooner <= moment { not is_watched(sooner, others) }
     }
   }
 
-  from = max(since, watch.start)
-  from < watch.end and not (first_watched(since, others) is some(first) and first <= from)
+  from = first_watched(since, watches) else return false
+  not (first_watched(since, others) is some(first) and first <= from)
 }
 
 // The first moment, from `since` on, at which none of these watches is on.

@@ -73,7 +73,7 @@ spec fn Entry.is_right(self, db: State, trip_id: Str, now: Moment) -> Bool {
 }
 
 // Each of the trip's check-ins is there once, and nothing else is.
-spec fn are_right(entries: [Entry], db: State, trip_id: Str, now: Moment) -> Bool {
+pub spec fn are_right(entries: [Entry], db: State, trip_id: Str, now: Moment) -> Bool {
   (every entry in entries { entry.is_right(db, trip_id, now) })
     and entries.all_distinct(entry => entry.id)
     and every id: Text {

@@ -138,7 +138,10 @@ pub spec fn holds_charge(db: State, trip_id: Str, friend_id: Str, now: Moment) -
 }
 
 // The trip is in alarm, and the change has left nobody on watch.
+// It's opaque because the proofs that only pass it on get lost inside it.
 pub spec fn is_deserted(before: State, after: State, trip_id: Str, now: Moment) -> Bool {
+  opaque
+
   is_in_alarm(after, trip_id, now)
     and is_watched(before, trip_id, now)
     and not is_watched(after, trip_id, now)

@@ -123,5 +123,7 @@ export mutation leave(user: User, edit db: State, edit tx: Tx, trip_id: Text) {
   friend = access.friend(db, user, trip_id)
   before = board.build(db, friend, tx.now)
   drop(edit db, edit tx, friend, user.id)
-  lost_hours.report(edit db, edit tx, friend, before)
+  loss = lost_hours.of_friend(before, user.id)
+  proof lost_hours.leaving_loses_friend(before, old db, db, trip_id, user.id, tx.now)
+  lost_hours.report(edit db, edit tx, friend, loss)
 }

@@ -4,7 +4,7 @@ import server/backend { Tx, User }
 import server/private_rows { Private }
 import ../share/coverage { Span }
 import ./access { Viewer }
-import ./board { Board }
+import ./board
 import ./escalation
 import ./facts
 import ./lost_hours
@@ -187,7 +187,14 @@ export mutation take_back(
   if span.end <= tx.now { fail calls.invalid("That watch is already over.") }
 
   before = board.build(db, friend, tx.now)
-  check_named(before, user.id, id, span, named, tx.now)
+  loss = lost_hours.of_watch(before, user.id, id)
+  proof lost_hours.strands_what_relies_on_watch(before, db, trip_id, user.id, id, tx.now)
+  if loss.entries.any(entry => not named.has(entry.id) and loss.strands(entry, tx.now)) {
+    fail calls.invalid(
+      "Your watch wasn't taken back, because the board had changed. Read this again, and confirm if you still mean to."
+    )
+  }
+
   escalation.catch_up(edit db, edit tx, friend)
   if span.start < tx.now {
     db.change_watch((trip_id, user.id, id), Span { start: span.start, end: tx.now })
@@ -196,71 +203,7 @@ export mutation take_back(
   }
 
   escalation.settle(edit db, friend, tx.now)
-  lost_hours.report(edit db, edit tx, friend, before)
-  proof costs_only_what_relied_on_it(old db, db, trip_id, user.id, id, old tx.now)
-}
-
-proof fn costs_only_what_relied_on_it(
-  before: State,
-  after: State,
-  trip_id: Text,
-  friend_id: Text,
-  watch_id: Text,
-  now: Moment,
-) {
-  require after.watch_rows().differs_only_at(before.watch_rows(), (trip_id, friend_id, watch_id))
-  require identical(after.friend_rows(), before.friend_rows())
-  require identical(after.check_ins, before.check_ins)
-  require identical(after.follow_ups, before.follow_ups)
-  claim every id: Text {
-    if facts.is_left_longer(before, after, trip_id, id, now) {
-      facts.relies_on_watch(before, trip_id, id, friend_id, watch_id, now)
-    }
-  }
-
-  prove every moment: Moment {
-    if facts.is_watched_without(before, trip_id, friend_id, watch_id, moment) {
-      facts.is_watched(after, trip_id, moment)
-    }
-  }
-}
-
-fn check_named(
-  trip: Board,
-  friend_id: Str,
-  watch_id: Str,
-  span: Span,
-  named: Set<Text>,
-  now: Moment,
-) {
-  claim every db: State {
-    if trip.is_right(db, trip.trip_id, now)
-        and facts.watch(db, trip.trip_id, friend_id, watch_id) == span
-        and board.are_right_watches(trip.watches, db, trip.trip_id) {
-      succeeds == names_all(named, db, trip.trip_id, friend_id, watch_id, now)
-    }
-  }
-
-  others =
-    trip.watches.filter(it => it.friend.id != friend_id or it.id != watch_id).map(it => it.span)
-  prove every db: State {
-    if board.are_right_watches(trip.watches, db, trip.trip_id) {
-      every moment: Moment {
-        coverage.is_watched(moment, others)
-          == facts.is_watched_without(db, trip.trip_id, friend_id, watch_id, moment)
-      }
-    }
-  }
-
-  has_unnamed = trip.entries.any(entry => {
-    entry.status is :missed | :upcoming
-      and not named.has(entry.id)
-      and coverage.relies_on(max(entry.deadline, now), span, others)
-  })
-
-  if has_unnamed {
-    fail calls.invalid(
-      "Your watch wasn't taken back, because the board had changed. Read this again, and confirm if you still mean to."
-    )
-  }
+  proof lost_hours.taking_back_loses_watch(before, old db, db, trip_id, user.id, id, tx.now)
+  lost_hours.report(edit db, edit tx, friend, loss)
+  proof lost_hours.costs_only_what_relied_on_it(old db, db, trip_id, user.id, id, old tx.now)
 }

@@ -72,7 +72,7 @@ fn stranded_without(trip: Board, watch: Watch) -> List<Entry> {
   now = latest_known_time(trip)
   trip.entries.filter(entry => {
     entry.status is :upcoming | :missed | :unconfirmed
-      and coverage.relies_on(max(entry.deadline, now), watch.span, others)
+      and coverage.relies_on(max(entry.deadline, now), [watch.span], others)
   })
 }
 
