@@ -54,7 +54,7 @@ Anyone can be the *traveler* on their own trips and a *friend* on other people's
 
 ### Who is mailed
 - She and all her friends are alerted to a miss, even if she ticks or moves it before the mail is queued. So they are when any follow-up turns "Reported safe" back into an alarm. If the trip has no friends, her mail says that nobody is being told, and to call someone herself.
-- After 15 unanswered minutes, the friends who are on watch are reminded. After 30, and every hour from then, every friend is, and she gets her overdue mail. The count, with its 72 hours, starts afresh when a charge ends and at each further miss.
+- After 15 unanswered minutes, the friends who are on watch are reminded. After 30, and every hour from then, every friend is, and she gets her overdue mail. That stops after 72 hours. The count starts afresh when a charge ends and at each further miss.
 - If the last friend on watch stops or leaves during an alarm, every other friend is alerted. If that watch runs out instead, every friend is, unless another starts at that moment. Her removing that friend sends nothing.
 - A friend whose unbroken hours begin during an alarm is alerted, even if someone is in charge or the 72 hours are up. Hours that begin the moment they're offered, or the moment the alarm does, don't count.
 - Friends get one stand-down when a follow-up, a move or a delay ends the alarm, and none while another check-in is raising it. Word of a tick goes either way, and during an alarm its subject says that another check-in is still overdue.

@@ -7,6 +7,39 @@ import ./board
 import ./scenes { befriend, hours, last_to, plan, shared_trip, start_trip, subjects_to, wait_until }
 import ./subjects { checked_in }
 
+test "the example in README.md runs as it's shown" with scenarios, test_tabs {
+  play(() => {
+    (hers, his) = (open_tab("/"), open_tab("/", browser: "private"))
+    join_by_form(hers, "Ann")
+    join_by_form(his, "Bo")
+    hers.click("Plan a trip")
+    hers.type("Where are you going?", "Andes")
+    hers.click("Create trip")
+    hers.type("A friend's email", "bo@example.com")
+    hers.click("Invite")
+    wait(5s)
+    his.click("Accept")
+
+    hers.click("Add a check-in")
+    hers.type("After what?", "Night bus")
+    hers.type("Day", "2027-03-02")
+    hers.type("Deadline", "12:00")
+    hers.click("Add")
+    wait(5s)
+    expect hers.is_visible("Could go unnoticed indefinitely.")
+    expect his.is_visible("Could go unnoticed indefinitely.")
+
+    his.click("Offer hours")
+    his.type("From", "12:30")
+    his.type("Until", "14:00")
+    his.type("Day", "2027-03-02")
+    his.click("Offer")
+    wait(5s)
+    expect his.is_visible("Could go unnoticed for 30 min.")
+    expect hers.is_visible("Could go unnoticed for 30 min. Next on watch: Bo, from 12:30 PM.")
+  })
+}
+
 test "a newcomer joins and starts a trip, which nobody else sees" with scenarios, test_tabs {
   play(() => {
     tab = open_tab("/")
