@@ -1,7 +1,5 @@
 import time
-import server/scenarios {
-  Checkpoint, anonymous, as_user, checkpoint, kill, last_as_reply, set_peer, start, wait,
-}
+import server/scenarios { Checkpoint, anonymous, as_user, checkpoint, kill, set_peer, start, wait }
 import ./account { joined, mailed_code }
 import ./check_ins { Plan }
 import ./friends

@@ -1,6 +1,4 @@
-import server/scenarios {
-  Checkpoint, TestClient, checkpoint, kill, move_clock, set_peer, start, wait,
-}
+import server/scenarios { checkpoint, kill, move_clock, set_peer, start, wait }
 import ./charge
 import ./friends
 import ./letters { Line }

@@ -1,5 +1,5 @@
 import test_tabs { css, open_tab }
-import server/scenarios { TestClient, checkpoint, set_peer, wait }
+import server/scenarios { checkpoint, set_peer, wait }
 import ./account { join_by_form, joined }
 import ./friends
 import ./main { play }
