@@ -1,7 +1,7 @@
 // The sentence that says who would notice if a deadline were missed, and how soon.
 import icons { Icon }
 import locale
-import ../../src/board { Board, Watch }
+import ../../src/board { Watch }
 import ./clocks { Clocks, length_text }
 import ./from_board { names_on_watch, watchers_at }
 

@@ -1,5 +1,5 @@
 // What friends did about a missed check-in, and the form that adds to that.
-import ../../src/board { Board, Entry, ShownFollowUp }
+import ../../src/board { Board, Entry }
 import ../../src/follow_ups { Outcome }
 import ../../src/watches
 import ./clocks { Clocks }

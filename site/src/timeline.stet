@@ -1,6 +1,6 @@
 // A picture of the trip with a row for each day, in which the unwatched hours stand out.
 import locale
-import ../../src/board { Board, Entry, Friend }
+import ../../src/board { Board, Entry }
 import ./clocks { Clocks, length_text }
 import ./from_board { hue_of, tone }
 import ./timeline_layout { Bar, Day, Mark, busy_dates, lay_out }
